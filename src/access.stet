@@ -3,12 +3,14 @@ import settings
 import server/auth
 import server/config
 import server/http
+import server/verbs
 
 // A higher role may use the routes of a lower one.
 pub const scale_role = 0
 pub const operator_role = 1
 pub const manager_role = 2
 
+pub type Operator = verbs.HasRole<Text, operator_role>
 pub type Manager = http.Staff<Text>
 
 pub type Callers { scales: config.Tokens, operators: config.Tokens, managers: config.Tokens }

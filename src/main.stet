@@ -8,11 +8,13 @@ import server/config
 import server/http
 import server/saved_state
 import ./access
+import ./lines
 import ./products
 import ./state { database }
 
 fn add_routes(edit router: http.Router<Text>) {
   products.add_routes(edit router)
+  lines.add_routes(edit router)
   router.health("/healthz", () => true)
 }
 

@@ -4,13 +4,30 @@ import json { Json }
 import server/http { Created, Reply, Request, Response }
 import server/verbs { Verbs }
 import ./acceptance
-import ./access { Manager }
+import ./access { Manager, Operator }
+import ./paging { Page, Wanted }
 import ./state { database, Product }
 import ./units { Code, Weight }
 
-pub fn add_routes(edit router: http.Router<Text>) { router.write("POST /products", add) }
+pub fn add_routes(edit router: http.Router<Text>) {
+  router.read("GET /products", list)
+  router.write("POST /products", add)
+  router.write("PUT /products/:product/limits", set_limits)
+}
 
 data ProductJson is Json { product: Code, label_grams: Weight, limits: acceptance.Limits }
+
+fn to_json(code: Code, product: Product) -> ProductJson {
+  ProductJson { product: code, label_grams: product.label_grams, limits: product.limits }
+}
+
+fn list(_: Operator, request: Request, wanted: Wanted) -> Page<ProductJson> {
+  database.read(request, state => {
+    page = state.products.all()
+      .page(wanted.cursor, wanted.limit, (code, product) => some(to_json(code, product)))
+    Page { items: page.items, next: page.next }
+  })
+}
 
 fn add(manager: Manager, request: Request, new: ProductJson) -> Response {
   database.write(request, manager, (state, _) => {
@@ -20,5 +37,18 @@ fn add(manager: Manager, request: Request, new: ProductJson) -> Response {
 
     state.products.insert(new.product, Product { label_grams: new.label_grams, limits: new.limits })
     Created(copy new).respond()
+  })
+}
+
+fn set_limits(
+  manager: Manager,
+  request: Request,
+  product: Code,
+  limits: acceptance.Limits,
+) -> Response {
+  database.write(request, manager, (state, _) => {
+    changed = Product { ..state.product(product), limits }
+    state.products.put(product, changed)
+    http.json_of(200, to_json(product, changed))
   })
 }

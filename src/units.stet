@@ -6,6 +6,10 @@ pub type Grams = Decimal(2)
 // One bag's net weight. A bag that missed its fill weighs 0.
 pub type Weight = Grams where 0 <= it <= 100_000
 
+// A line's filler heads are numbered from 1.
+pub const max_heads = 64
+pub type Head = Int where 1 <= it <= max_heads
+
 // The plant's own name for a product, a line or a lot. It has to fit in a path.
 pub type Code = Text
   where is_code(it), "must be 1 to 64 letters, digits, '-', '_' or '.', and not begin with '.'"

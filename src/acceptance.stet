@@ -1,10 +1,80 @@
-// What a lot has to meet.
+// Adding up a lot's bags, and deciding whether it passes.
 import json { Json }
-import ./units { Weight }
+import ./units { Grams, Weight }
 
 // A bag is light if it weighs less than `light_below_grams`.
 pub data Limits is Json {
   min_average_grams: Weight,
   light_below_grams: Weight,
   max_light_bags: Size,
+}
+
+// What a product's bags are measured against.
+pub data Terms { label_grams: Weight, limits: Limits }
+
+// Running totals of some bags. `excess` is what the heavy ones hold above the label weight, and
+// `shortfall` is what the others lack.
+pub data Tally {
+  bags: Size = 0,
+  light_bags: Size = 0,
+  total: Grams = 0,
+  excess: Grams = 0,
+  shortfall: Grams = 0,
+}
+
+pub fn Tally.add(edit self, grams: Weight, terms: Terms) {
+  claim every earlier: List<Weight> {
+    if is_tally_of(old self, earlier, terms) { is_tally_of(self, earlier + [grams], terms) }
+  }
+
+  // However heavy a bag is, it can't rescue a lot that has too many light ones.
+  claim if old @light_bags > terms.limits.max_light_bags { not @passes(terms.limits) }
+
+  @bags += 1
+  @total += grams
+  if grams < terms.limits.light_below_grams { @light_bags += 1 }
+  if grams > terms.label_grams {
+    @excess += grams - terms.label_grams
+  } else {
+    @shortfall += terms.label_grams - grams
+  }
+}
+
+// This is rounded down, so that it never seems to meet a limit that the exact average misses.
+pub fn Tally.average(self) -> Grams? {
+  if @bags == 0 { none } else { @total.div(@bags, :down) }
+}
+
+pub fn Tally.meets_average(self, limits: Limits) -> Bool {
+  @average() is some(average) and average >= limits.min_average_grams
+}
+
+pub fn Tally.meets_light_count(self, limits: Limits) -> Bool {
+  @light_bags <= limits.max_light_bags
+}
+
+pub fn Tally.passes(self, limits: Limits) -> Bool {
+  @meets_average(limits) and @meets_light_count(limits)
+}
+
+// Whether `tally` has the figures of exactly these bags.
+spec fn is_tally_of(tally: Tally, bags: [Weight], terms: Terms) -> Bool {
+  label = terms.label_grams.units
+  tally.bags == bags.size
+    and tally.light_bags == bags.count(bag => bag < terms.limits.light_below_grams)
+    and tally.total.units == bags.sum(bag => bag.units)
+    and tally.excess.units == bags.sum(bag => max(bag.units - label, 0))
+    and tally.shortfall.units == bags.sum(bag => max(label - bag.units, 0))
+}
+
+pub proof fn a_new_tally_has_no_bags(terms: Terms) { claim is_tally_of(Tally {}, [], terms) }
+
+// A lot passes exactly when it has bags, their exact average is high enough, and few enough of them
+// are light.
+pub proof fn passing_takes_both_limits(tally: Tally, bags: [Weight], terms: Terms) {
+  require is_tally_of(tally, bags, terms)
+  claim tally.passes(terms.limits)
+    == (bags.size > 0
+      and bags.sum(bag => bag.units) >= terms.limits.min_average_grams.units * bags.size
+      and bags.count(bag => bag < terms.limits.light_below_grams) <= terms.limits.max_light_bags)
 }

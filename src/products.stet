@@ -3,10 +3,10 @@ import error
 import json { Json }
 import server/http { Created, Reply, Request, Response }
 import server/verbs { Verbs }
-import ./acceptance
+import ./acceptance { Terms }
 import ./access { Manager, Operator }
 import ./paging { Page, Wanted }
-import ./state { database, Product }
+import ./state { database }
 import ./units { Code, Weight }
 
 pub fn add_routes(edit router: http.Router<Text>) {
@@ -17,14 +17,14 @@ pub fn add_routes(edit router: http.Router<Text>) {
 
 data ProductJson is Json { product: Code, label_grams: Weight, limits: acceptance.Limits }
 
-fn to_json(code: Code, product: Product) -> ProductJson {
-  ProductJson { product: code, label_grams: product.label_grams, limits: product.limits }
+fn to_json(code: Code, terms: Terms) -> ProductJson {
+  ProductJson { product: code, label_grams: terms.label_grams, limits: terms.limits }
 }
 
 fn list(_: Operator, request: Request, wanted: Wanted) -> Page<ProductJson> {
   database.read(request, state => {
     page = state.products.all()
-      .page(wanted.cursor, wanted.limit, (code, product) => some(to_json(code, product)))
+      .page(wanted.cursor, wanted.limit, (code, terms) => some(to_json(code, terms)))
     Page { items: page.items, next: page.next }
   })
 }
@@ -35,7 +35,7 @@ fn add(manager: Manager, request: Request, new: ProductJson) -> Response {
       fail error.conflict("there's already a product with that code", code: "product_exists")
     }
 
-    state.products.insert(new.product, Product { label_grams: new.label_grams, limits: new.limits })
+    state.products.insert(new.product, Terms { label_grams: new.label_grams, limits: new.limits })
     Created(copy new).respond()
   })
 }
@@ -47,7 +47,7 @@ fn set_limits(
   limits: acceptance.Limits,
 ) -> Response {
   database.write(request, manager, (state, _) => {
-    changed = Product { ..state.product(product), limits }
+    changed = Terms { ..state.product(product), limits }
     state.products.put(product, changed)
     http.json_of(200, to_json(product, changed))
   })

@@ -2,16 +2,14 @@
 import error
 import server/saved_state { Tx }
 import server/store
-import ./acceptance
+import ./acceptance { Terms }
 import ./access { manager_role }
-import ./units { Code, Head, Weight }
-
-pub data Product { label_grams: Weight, limits: acceptance.Limits }
+import ./units { Code, Head }
 
 pub data Line { heads: Head }
 
 pub type State {
-  pub products: store.Table<Code, Product> = store.Table(),
+  pub products: store.Table<Code, Terms> = store.Table(),
   pub lines: store.Table<Code, Line> = store.Table(),
 }
 
@@ -19,7 +17,7 @@ pub State is store.Tables
 
 pub const database = saved_state.Database<State>.new()
 
-pub fn State.product(self, code: Code) -> Product {
+pub fn State.product(self, code: Code) -> Terms {
   @products.get(code) else fail error.new(404, "there's no such product", code: "unknown_product")
 }
 

@@ -9,12 +9,14 @@ import server/http
 import server/saved_state
 import ./access
 import ./lines
+import ./lots
 import ./products
 import ./state { database }
 
 fn add_routes(edit router: http.Router<Text>) {
   products.add_routes(edit router)
   lines.add_routes(edit router)
+  lots.add_routes(edit router)
   router.health("/healthz", () => true)
 }
 

@@ -1,5 +1,6 @@
 // These tests run the real server on a simulated network, disk and clock.
-import server/scenarios { TestClient, anonymous, as_user, kill, start }
+import json
+import server/scenarios { Reply, TestClient, anonymous, as_user, kill, start, wait }
 
 with scenarios
 
@@ -72,5 +73,55 @@ test "lines have 1 to 64 heads, and are listed a page at a time" {
     expect first.json_at("items") == `[{"line":"a","heads":1}]`
     expect operator().get("/lines?limit=1&cursor={first.text_at("next")}").body
       == `{"items":[{"line":"b","heads":64}],"next":null}`
+  })
+}
+
+// Adds two products, and the line "north" with four heads.
+fn set_up_plant() {
+  for code in ["whole", "diced"] {
+    expect manager().post("/products", product_json(code)).status() == 201
+  }
+
+  expect manager().post("/lines", `{"line":"north","heads":4}`).status() == 201
+}
+
+fn open_lot(lot: Str, product: Str, line: Str = "north") -> Reply {
+  operator()
+    .post("/lots", json.object().put("lot", lot).put("line", line).put("product", product).finish())
+}
+
+test "a lot needs a known line and product, and a code of its own" {
+  with_server(() => {
+    set_up_plant()
+    expect open_lot("L1", "plums").text_at("error") == "unknown_product"
+    expect open_lot("L1", "whole", "south").text_at("error") == "unknown_line"
+    expect open_lot("L1", "whole").text_at("status") == "open"
+    expect open_lot("L1", "diced").text_at("error") == "lot_exists"
+    expect operator().get("/lots/L2").status() == 404
+  })
+}
+
+test "a lot keeps the limits that it was opened with, and the newest lot is listed first" {
+  with_server(() => {
+    set_up_plant()
+    _ = open_lot("old", "whole")
+    stricter = usual_limits.replace("485", "490")
+    _ = manager().put("/products/whole/limits", stricter)
+    wait(1m)
+    _ = open_lot("new", "whole")
+    listed = operator().get("/lots")
+    expect listed.json_at("items.0.limits") == stricter
+    expect listed.json_at("items.1.limits") == usual_limits
+  })
+}
+
+test "a lot that's closed with no bags fails, and closing it again changes nothing" {
+  with_server(() => {
+    set_up_plant()
+    _ = open_lot("L1", "whole")
+    closed = operator().post("/lots/L1/close", "")
+    expect closed.text_at("status") == "failed" and closed.json_at("average_grams") == "null"
+    wait(1h)
+    expect operator().post("/lots/L1/close", "").body == closed.body
   })
 }

@@ -2,15 +2,33 @@
 import error
 import server/saved_state { Tx }
 import server/store
-import ./acceptance { Terms }
+import ./acceptance { Tally, Terms }
 import ./access { manager_role }
 import ./units { Code, Head }
 
 pub data Line { heads: Head }
 
+// `terms` are the product's as they were when the lot was opened. `by_head` starts with head 1.
+pub data Lot {
+  line: Code,
+  product: Code,
+  terms: Terms,
+  opened_at: Moment,
+  closed_at: Moment? = none,
+  tally: Tally = Tally {},
+  by_head: List<Tally>,
+}
+
+pub data LotIndexes { opened_at: store.Index<Moment> }
+
+pub LotIndexes is store.Indexes<Code, Lot> {
+  fn add_keys(edit self, _code: Code, lot: Lot) { @opened_at.add(lot.opened_at) }
+}
+
 pub type State {
   pub products: store.Table<Code, Terms> = store.Table(),
   pub lines: store.Table<Code, Line> = store.Table(),
+  pub lots: store.Table<Code, Lot, store.InMemory, LotIndexes> = store.Table(),
 }
 
 pub State is store.Tables
@@ -21,12 +39,33 @@ pub fn State.product(self, code: Code) -> Terms {
   @products.get(code) else fail error.new(404, "there's no such product", code: "unknown_product")
 }
 
+pub fn State.line(self, code: Code) -> Line {
+  @lines.get(code) else fail error.new(404, "there's no such line", code: "unknown_line")
+}
+
+pub fn State.lot(self, code: Code) -> Lot {
+  @lots.get(code) else fail error.new(404, "there's no such lot", code: "unknown_lot")
+}
+
 pub State is saved_state.Stored {
   fn rules(before: State, after: State, edit tx: Tx) {
     // A new table won't compile until it's listed here.
-    State { products, lines: _ } = after
+    State { products, lines: _, lots } = after
 
     by_manager = products.all_changes(before.products, (_, _, _) => tx.role >= manager_role)
     tx.guard_rule("only the manager sets limits", by_manager)
+
+    only_open_lots = lots.all_old_rows(before.lots, lot => lot.closed_at is none)
+    kept_closed_lots = tx.keeps_rule("a closed lot never changes", only_open_lots)
+    proved require kept_closed_lots
+
+    same_terms = lots.all_changes(before.lots, (_, old_lot, new_lot) => {
+      lot = new_lot else return false
+      if old_lot is some(was) { return lot.terms == was.terms }
+      before.products.get(lot.product) == some(lot.terms)
+    })
+
+    kept_terms = tx.keeps_rule("a lot keeps the limits that its product had", same_terms)
+    proved require kept_terms
   }
 }

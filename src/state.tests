@@ -1,0 +1,46 @@
+// These tests break each rule in `State.rules` on purpose. The routes never do, so nothing else
+// would notice if a rule were weakened or removed.
+import ./access { operator_role }
+
+const terms = Terms {
+  label_grams: 500,
+  limits: acceptance.Limits { min_average_grams: 500, light_below_grams: 485, max_light_bags: 1 },
+}
+
+const laxer_terms = Terms {
+  ..terms,
+  limits: acceptance.Limits { ..terms.limits, max_light_bags: 9 },
+}
+
+fn new_lot() -> Lot {
+  Lot { line: "north", product: "whole", terms, opened_at: Moment.epoch(), by_head: [Tally {}] }
+}
+
+// Returns whether the rules let someone in this role make this edit, starting from a State that has
+// an open lot and a closed one.
+fn is_allowed(role: Int, make_edit: fn(edit State)) -> Bool {
+  var before = State {}
+  before.products.put("whole", terms)
+  before.lots.put("open", new_lot())
+  before.lots.put("closed", Lot { ..new_lot(), closed_at: Moment.epoch() })
+  var after = copy before, tx = saved_state.fake_tx("someone", Moment.epoch(), role)
+  make_edit(edit after)
+  saved_state.run_rules(before, after, edit tx)
+  tx.broken_rule is none
+}
+
+test "only the manager sets limits" {
+  expect is_allowed(manager_role, state => state.products.put("whole", laxer_terms))
+  expect not is_allowed(operator_role, state => state.products.put("whole", laxer_terms))
+}
+
+test "a closed lot never changes" {
+  expect not is_allowed(manager_role, state => state.lots.put("closed", new_lot()))
+  expect not is_allowed(manager_role, state => state.lots.remove("closed"))
+}
+
+test "a lot keeps the limits that its product had" {
+  lax_lot = Lot { ..new_lot(), terms: laxer_terms }
+  expect is_allowed(operator_role, state => state.lots.put("new", new_lot()))
+  expect not is_allowed(operator_role, state => state.lots.put(each("new", "open"), lax_lot))
+}

@@ -1,17 +1,30 @@
 // Who may do what. Each caller sends a token from one of three settings, which decides their role.
+import error
 import settings
 import server/auth
 import server/config
 import server/http
 import server/verbs
 
-// A higher role may use the routes of a lower one.
+// A manager may do all that an operator may.
 pub const scale_role = 0
 pub const operator_role = 1
 pub const manager_role = 2
 
 pub type Operator = verbs.HasRole<Text, operator_role>
 pub type Manager = http.Staff<Text>
+
+// Only a scale may post a weight, so that nobody can type in bags to make a lot pass.
+pub check Scale { pub readonly caller: http.SignedIn<Text> }
+
+pub Scale is verbs.Caller<Text> {
+  checks = ["scale"]
+
+  fn admit(take by: http.SignedIn<Text>, _given: (), edit _tx: verbs.NoDatabase) -> Scale {
+    if by.role != scale_role { fail error.forbidden("only a scale may post weights") }
+    Scale { caller: by }
+  }
+}
 
 pub type Callers { scales: config.Tokens, operators: config.Tokens, managers: config.Tokens }
 

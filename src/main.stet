@@ -7,7 +7,9 @@ import system
 import server/config
 import server/http
 import server/saved_state
+import server/saved_state_disk
 import ./access
+import ./bags
 import ./lines
 import ./lots
 import ./products
@@ -17,8 +19,12 @@ fn add_routes(edit router: http.Router<Text>) {
   products.add_routes(edit router)
   lines.add_routes(edit router)
   lots.add_routes(edit router)
+  bags.add_routes(edit router)
   router.health("/healthz", () => true)
 }
+
+// A fast scale that posts each bag by itself uses more keys in a day than the default allows.
+const store_options = saved_state.Options { max_idempotency_keys_per_caller: 2_000_000 }
 
 fn main() {
   system.private_file_modes()  // so that this machine's other users can't read what it saves
@@ -29,7 +35,7 @@ fn main() {
 
   // Check the settings first, since opening the data may upgrade it, and that can't be undone.
   http_config.validate(host)
-  with saved_state.Store = database.open() {
+  with saved_state.Store = saved_state_disk.open(database, store_options) {
     cores.each(config.core_count(port), _ => {
       http.serve(
         host,

@@ -1,6 +1,8 @@
 // These tests run the real server on a simulated network, disk and clock.
 import json
+import tasks
 import server/scenarios { Reply, TestClient, anonymous, as_user, kill, start, wait }
+import ./units { Grams }
 
 with scenarios
 
@@ -123,5 +125,114 @@ test "a lot that's closed with no bags fails, and closing it again changes nothi
     expect closed.text_at("status") == "failed" and closed.json_at("average_grams") == "null"
     wait(1h)
     expect operator().post("/lots/L1/close", "").body == closed.body
+  })
+}
+
+fn bag_json(lot: Str, head: Int, grams: Grams) -> Text {
+  json.object().put("lot", lot).put("head", head).put("grams", grams).finish()
+}
+
+fn batch_json(bags: [Text]) -> Text { `{"bags":[` + bags.join(",") + "]}" }
+
+// Posts these weights as one batch, from the heads 1 to 4 in turn.
+fn fill(lot: Str, weights: [Grams]) {
+  bags = List.filled_by(weights.size, i => bag_json(lot, i % 4 + 1, weights[i]))
+  expect scale().post("/bags/batch", batch_json(bags)).status() == 201
+}
+
+test "a lot's report has its excess grams, in all and for each head" {
+  with_server(() => {
+    set_up_plant()
+    _ = open_lot("L1", "whole")
+    fill("L1", [501, 498, 512.5, 484, 503, 500, 514.25, 499])
+    report = operator().post("/lots/L1/close", "")
+    expect report.text_at("status") == "passed"
+    expect report.int_at("bags") == 8 and report.int_at("light_bags") == 1
+    expect report.json_at("average_grams") == "501.46"
+    expect report.json_at("excess_grams") == "30.75"
+      and report.json_at("shortfall_grams") == "19.00"
+    expect report.json_at("heads.2")
+      == `{"head":3,"bags":2,"average_grams":513.37,"light_bags":0,"excess_grams":26.75,"shortfall_grams":0.00}`
+  })
+}
+
+test "a lot fails on its average alone, or on its light bags alone" {
+  with_server(() => {
+    set_up_plant()
+    for lot in ["low", "uneven"] { _ = open_lot(lot, "whole") }
+    fill("low", [500, 499.99])
+    fill("uneven", [484, 484, 600])
+
+    low = operator().post("/lots/low/close", "")
+    expect low.text_at("status") == "failed"
+    expect low.json_at("meets_average") == "false" and low.json_at("meets_light_count") == "true"
+
+    uneven = operator().post("/lots/uneven/close", "")
+    expect uneven.text_at("status") == "failed"
+    expect uneven.json_at("meets_average") == "true"
+      and uneven.json_at("meets_light_count") == "false"
+  })
+}
+
+test "a bad bag is refused, along with the rest of its batch" {
+  with_server(() => {
+    set_up_plant()
+    for lot in ["L1", "done"] { _ = open_lot(lot, "whole") }
+    _ = operator().post("/lots/done/close", "")
+    for (bad, status) in [
+      (bag_json("done", 1, 500), 409),
+      (bag_json("L9", 1, 500), 404),
+      (bag_json("L1", 0, 500), 400),
+      (bag_json("L1", 5, 500), 400),
+      (bag_json("L1", 1, -0.01), 400),
+      (bag_json("L1", 1, 100_000.01), 400),
+      (`{"lot":"L1","head":1,"grams":500.001}`, 400),
+    ] {
+      expect scale().post("/bags", bad).status() == status
+      refused = scale().post("/bags/batch", batch_json([bag_json("L1", 1, 500), bad]))
+      expect refused.status() == status and refused.text_at("field").starts_with("bags[1]")
+    }
+
+    expect operator().post("/bags", bag_json("L1", 1, 500)).status() == 403
+    expect manager().post("/bags", bag_json("L1", 1, 500)).status() == 403
+    expect operator().get("/lots/L1").int_at("bags") == 0
+  })
+}
+
+test "when a lot is closed as two scales post, its report has just the bags that were accepted" {
+  with_server(() => {
+    set_up_plant()
+    _ = open_lot("L1", "whole")
+    replies = simulate(only: [], () => tasks.map_index(3, i => {
+      if i == 0 { return operator().post("/lots/L1/close", "") }
+      client("scale-{i}").post("/bags", bag_json("L1", i, 500))
+    }))
+
+    expect replies[1..].all(reply => reply.status() is 201 | 409)
+    expect replies[0].int_at("bags") == replies[1..].count(reply => reply.status() == 201)
+    expect operator().get("/lots/L1").body == replies[0].body
+  })
+}
+
+fn post_with_key(i: Int) -> Reply {
+  scale().with_header("idempotency-key", "bag-{i}").post("/bags", bag_json("L1", i + 1, 502))
+}
+
+// This runs many times, each with a different fault: a crash, a power loss, a full disk or a failed
+// sync, at each write and sync in turn.
+test "whatever fails, an acknowledged bag is kept and a retry doesn't count it twice" {
+  with_server(() => {
+    set_up_plant()
+    _ = open_lot("L1", "whole")
+    replies = simulate(() => tasks.map_index(3, i => post_with_key(i)))
+
+    saved = operator().get("/lots/L1")
+    for i, reply in replies {
+      if reply.end is :status(201) { expect saved.int_at("heads.{i}.bags") == 1 }
+    }
+
+    for i in 0..3 { expect post_with_key(i).status() == 201 }
+    report = operator().get("/lots/L1")
+    expect report.int_at("bags") == 3 and report.json_at("excess_grams") == "6.00"
   })
 }

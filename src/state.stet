@@ -3,10 +3,14 @@ import error
 import server/saved_state { Tx }
 import server/store
 import ./acceptance { Tally, Terms }
-import ./access { manager_role }
-import ./units { Code, Head }
+import ./access { manager_role, scale_role }
+import ./units { Code, Head, Weight }
 
-pub data Line { heads: Head }
+// `bags` is how many it has filled, and so the number of its latest.
+pub data Line { heads: Head, bags: Size = 0 }
+
+// `at` is when the server received it.
+pub data Bag { lot: Code, product: Code, head: Head, grams: Weight, at: Moment }
 
 // `terms` are the product's as they were when the lot was opened. `by_head` starts with head 1.
 pub data Lot {
@@ -29,6 +33,7 @@ pub type State {
   pub products: store.Table<Code, Terms> = store.Table(),
   pub lines: store.Table<Code, Line> = store.Table(),
   pub lots: store.Table<Code, Lot, store.InMemory, LotIndexes> = store.Table(),
+  pub bags: store.Table<(Code, Int), Bag, store.OnDisk> = store.Table(),  // by line and number
 }
 
 pub State is store.Tables
@@ -50,7 +55,7 @@ pub fn State.lot(self, code: Code) -> Lot {
 pub State is saved_state.Stored {
   fn rules(before: State, after: State, edit tx: Tx) {
     // A new table won't compile until it's listed here.
-    State { products, lines: _, lots } = after
+    State { products, lines: _, lots, bags } = after
 
     by_manager = products.all_changes(before.products, (_, _, _) => tx.role >= manager_role)
     tx.guard_rule("only the manager sets limits", by_manager)
@@ -67,5 +72,31 @@ pub State is saved_state.Stored {
 
     kept_terms = tx.keeps_rule("a lot keeps the limits that its product had", same_terms)
     proved require kept_terms
+
+    added_by_scale = bags.all_changes(before.bags, (_, old_bag, _) => {
+      old_bag is none and tx.role == scale_role
+    })
+
+    tx.guard_rule("only a scale adds a bag, and nobody changes one", added_by_scale)
+
+    counts_match = bags.totals_match(
+      before.bags,
+      key: bag => bag.lot,
+      amount: _ => 1,
+      totals: lots,
+      totals_before: before.lots,
+      total: lot => lot.tally.bags,
+    )
+
+    weights_match = bags.totals_match(
+      before.bags,
+      key: bag => bag.lot,
+      amount: bag => bag.grams.units,
+      totals: lots,
+      totals_before: before.lots,
+      total: lot => lot.tally.total.units,
+    )
+
+    tx.guard_rule("each bag counts once in its lot", counts_match and weights_match)
   }
 }

@@ -44,3 +44,20 @@ test "a lot keeps the limits that its product had" {
   expect is_allowed(operator_role, state => state.lots.put("new", new_lot()))
   expect not is_allowed(operator_role, state => state.lots.put(each("new", "open"), lax_lot))
 }
+
+fn add_bag(edit state: State, counted: [Weight]) {
+  bag = Bag { lot: "open", product: "whole", head: 1, grams: 500, at: Moment.epoch() }
+  state.bags.put(("north", 1), bag)
+  _ = state.lots.update("open", lot => for grams in counted { lot.tally.add(grams, terms) })
+}
+
+test "only a scale adds a bag" {
+  expect is_allowed(scale_role, state => add_bag(edit state, [500]))
+  expect not is_allowed(each(operator_role, manager_role), state => add_bag(edit state, [500]))
+}
+
+test "each bag counts once in its lot" {
+  expect not is_allowed(scale_role, state => add_bag(edit state, []))
+  expect not is_allowed(scale_role, state => add_bag(edit state, [250, 250]))
+  expect not is_allowed(scale_role, state => add_bag(edit state, [501]))
+}

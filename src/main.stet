@@ -10,6 +10,7 @@ import server/saved_state
 import server/saved_state_disk
 import ./access
 import ./bags
+import ./baselines
 import ./lines
 import ./lots
 import ./products
@@ -20,6 +21,7 @@ fn add_routes(edit router: http.Router<Text>) {
   lines.add_routes(edit router)
   lots.add_routes(edit router)
   bags.add_routes(edit router)
+  baselines.add_routes(edit router)
   router.health("/healthz", () => true)
 }
 

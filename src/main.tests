@@ -236,3 +236,67 @@ test "whatever fails, an acknowledged bag is kept and a retry doesn't count it t
     expect report.int_at("bags") == 3 and report.json_at("excess_grams") == "6.00"
   })
 }
+
+// Each head fills 20 bags of 501 g and 503 g by turns, which gives limits of 502 g ± 5.32 g.
+fn fill_stable(lot: Str) {
+  fill(lot, List.filled_by(80, i => if i / 4 % 2 == 0 { Grams(501) } else { Grams(503) }))
+}
+
+fn period_json(product: Str, from: Moment, to: Moment? = none) -> Text {
+  json.object().put("product", product).put("from", from).put("to", to).finish()
+}
+
+fn choose_baseline(product: Str, from: Moment, to: Moment? = none) -> Reply {
+  manager().post("/lines/north/baselines", period_json(product, from, to))
+}
+
+const stable_limits: Str =
+  `{"head":1,"center_grams":502.00,"lower_grams":496.68,"upper_grams":507.32}`
+
+test "a baseline uses only its own period, product and line" {
+  with_server(() => {
+    set_up_plant()
+    _ = manager().post("/lines", `{"line":"south","heads":4}`)
+    _ = open_lot("W", "whole")
+    _ = open_lot("D", "diced")
+    _ = open_lot("S", "whole", "south")
+
+    fill("W", [600])
+    wait(1m)
+    from = Clock.now()
+    wait(1m)
+    fill_stable("W")
+    fill("D", [600])
+    fill("S", [600])
+    wait(1m)
+    to = Clock.now()
+    wait(1m)
+    fill("W", [600])
+
+    chosen = choose_baseline("whole", from, to)
+    expect chosen.json_at("heads.0") == stable_limits and chosen.text_at("chosen_by") == "mara"
+    expect operator().get("/lines/north/baselines").json_at("items") == "[{chosen.body}]"
+    expect operator().get("/lines/south/baselines").json_at("items") == "[]"
+    expect operator().post("/lines/north/baselines", period_json("whole", from, to)).status() == 403
+  })
+}
+
+test "a period that can't give limits is refused, and an idle head gets none" {
+  with_server(() => {
+    set_up_plant()
+    _ = open_lot("W", "whole")
+    from = Clock.now()
+    wait(1m)
+    expect choose_baseline("plums", from).text_at("error") == "unknown_product"
+    expect choose_baseline("whole", from, from + 1h).text_at("error") == "bad_period"
+    expect choose_baseline("whole", from, from - 1s).text_at("error") == "bad_period"
+    expect choose_baseline("whole", from).text_at("error") == "too_few_bags"
+
+    for _ in 0..19 { fill("W", [500]) }
+    expect choose_baseline("whole", from).contains("head 1 filled 19 bags")
+    fill("W", [500])
+    expect choose_baseline("whole", from).text_at("error") == "no_variation"
+    fill("W", [501])
+    expect choose_baseline("whole", from).json_at("heads_without_limits") == "[2,3,4]"
+  })
+}

@@ -4,6 +4,7 @@ import server/saved_state { Tx }
 import server/store
 import ./acceptance { Tally, Terms }
 import ./access { manager_role, scale_role }
+import ./control
 import ./units { Code, Head, Weight }
 
 // `bags` is how many it has filled, and so the number of its latest.
@@ -11,6 +12,21 @@ pub data Line { heads: Head, bags: Size = 0 }
 
 // `at` is when the server received it.
 pub data Bag { lot: Code, product: Code, head: Head, grams: Weight, at: Moment }
+
+pub data BagIndexes { period: store.Index<(Code, Code, Moment)> }  // by line and product
+
+pub BagIndexes is store.Indexes<(Code, Int), Bag> {
+  fn add_keys(edit self, key: (Code, Int), bag: Bag) { @period.add((key.0, bag.product, bag.at)) }
+}
+
+// `by_head` starts with head 1, and has none for a head that filled no bags in the period.
+pub data Baseline {
+  from: Moment,
+  to: Moment,
+  chosen_by: Text,
+  chosen_at: Moment,
+  by_head: List<control.Limits?>,
+}
 
 // `terms` are the product's as they were when the lot was opened. `by_head` starts with head 1.
 pub data Lot {
@@ -33,7 +49,12 @@ pub type State {
   pub products: store.Table<Code, Terms> = store.Table(),
   pub lines: store.Table<Code, Line> = store.Table(),
   pub lots: store.Table<Code, Lot, store.InMemory, LotIndexes> = store.Table(),
-  pub bags: store.Table<(Code, Int), Bag, store.OnDisk> = store.Table(),  // by line and number
+
+  // By line and number.
+  pub bags: store.Table<(Code, Int), Bag, store.OnDisk, BagIndexes> = store.Table(),
+
+  // By line, product and number. The one with the highest number is in force.
+  pub baselines: store.Table<(Code, Code, Int), Baseline> = store.Table(),
 }
 
 pub State is store.Tables
@@ -55,10 +76,16 @@ pub fn State.lot(self, code: Code) -> Lot {
 pub State is saved_state.Stored {
   fn rules(before: State, after: State, edit tx: Tx) {
     // A new table won't compile until it's listed here.
-    State { products, lines: _, lots, bags } = after
+    State { products, lines: _, lots, bags, baselines } = after
 
     by_manager = products.all_changes(before.products, (_, _, _) => tx.role >= manager_role)
+      and baselines.all_changes(before.baselines, (_, _, _) => tx.role >= manager_role)
+
     tx.guard_rule("only the manager sets limits", by_manager)
+
+    only_added = baselines.all_old_rows(before.baselines, _ => false)
+    kept_baselines = tx.keeps_rule("a baseline's limits never change", only_added)
+    proved require kept_baselines
 
     only_open_lots = lots.all_old_rows(before.lots, lot => lot.closed_at is none)
     kept_closed_lots = tx.keeps_rule("a closed lot never changes", only_open_lots)

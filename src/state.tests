@@ -16,13 +16,25 @@ fn new_lot() -> Lot {
   Lot { line: "north", product: "whole", terms, opened_at: Moment.epoch(), by_head: [Tally {}] }
 }
 
+fn baseline(width: control.Width) -> Baseline {
+  at = Moment.epoch()
+  Baseline {
+    from: at,
+    to: at,
+    chosen_by: "mara",
+    chosen_at: at,
+    by_head: [control.Limits { center: 500, width }],
+  }
+}
+
 // Returns whether the rules let someone in this role make this edit, starting from a State that has
-// an open lot and a closed one.
+// an open lot, a closed one and a baseline.
 fn is_allowed(role: Int, make_edit: fn(edit State)) -> Bool {
   var before = State {}
   before.products.put("whole", terms)
   before.lots.put("open", new_lot())
   before.lots.put("closed", Lot { ..new_lot(), closed_at: Moment.epoch() })
+  before.baselines.put(("north", "whole", 1), baseline(5))
   var after = copy before, tx = saved_state.fake_tx("someone", Moment.epoch(), role)
   make_edit(edit after)
   saved_state.run_rules(before, after, edit tx)
@@ -60,4 +72,16 @@ test "each bag counts once in its lot" {
   expect not is_allowed(scale_role, state => add_bag(edit state, []))
   expect not is_allowed(scale_role, state => add_bag(edit state, [250, 250]))
   expect not is_allowed(scale_role, state => add_bag(edit state, [501]))
+}
+
+test "only the manager adds a baseline, and nobody changes one" {
+  expect is_allowed(manager_role, state => state.baselines.put(("north", "whole", 2), baseline(9)))
+  expect not is_allowed(
+    scale_role,
+    state => state.baselines.put(("north", "whole", 2), baseline(9)),
+  )
+  expect not is_allowed(
+    manager_role,
+    state => state.baselines.put(("north", "whole", 1), baseline(9)),
+  )
 }

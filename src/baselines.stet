@@ -1,0 +1,154 @@
+// The routes by which the quality manager chooses the period that control limits come from.
+import error
+import json { Json }
+import server/http { Created, Reply, Request, Response }
+import server/verbs { Verbs }
+import ./access { Manager, Operator }
+import ./control
+import ./paging { Page, Wanted }
+import ./state { database, Baseline, State }
+import ./units { Code, Grams, Weight }
+
+// This keeps a request well within its time limit.
+const max_period_bags = 250_000
+
+pub fn add_routes(edit router: http.Router<Text>) {
+  router.read("GET /lines/:line/baselines", list)
+  router.with(
+    http.Options { time_limit: 60s },
+    group => group.write("POST /lines/:line/baselines", choose),
+  )
+}
+
+data HeadLimits is Json { head: Int, center_grams: Grams, lower_grams: Grams, upper_grams: Grams }
+
+data BaselineJson is Json {
+  product: Text,
+  baseline: Int,
+  from: Moment,
+  to: Moment,
+  chosen_by: Text,
+  chosen_at: Moment,
+  heads: List<HeadLimits>,
+  heads_without_limits: List<Int>,
+}
+
+fn to_json(product: Str, number: Int, baseline: Baseline) -> BaselineJson {
+  var heads = List<HeadLimits>(), heads_without_limits = List<Int>()
+  for index, found in baseline.by_head {
+    head = index + 1
+    if found is some(limits) {
+      heads.push(HeadLimits {
+        head,
+        center_grams: limits.center,
+        lower_grams: limits.lower(),
+        upper_grams: limits.upper(),
+      })
+    } else {
+      heads_without_limits.push(head)
+    }
+  }
+
+  BaselineJson {
+    product,
+    baseline: number,
+    from: baseline.from,
+    to: baseline.to,
+    chosen_by: baseline.chosen_by,
+    chosen_at: baseline.chosen_at,
+    heads,
+    heads_without_limits,
+  }
+}
+
+fn list(_: Operator, request: Request, line: Code, wanted: Wanted) -> Page<BaselineJson> {
+  database.read(request, state => {
+    _ = state.line(line)
+    page = state.baselines.all()
+      .under(line)
+      .page(
+        wanted.cursor,
+        wanted.limit,
+        ((_, product, number), baseline) => some(to_json(product, number, baseline)),
+      )
+    Page { items: page.items, next: page.next }
+  })
+}
+
+// The period includes both of its ends. Without `to`, it ends now.
+data Period is Json { product: Code, from: Moment, to: Moment? }
+
+fn choose(manager: Manager, request: Request, line: Code, period: Period) -> Response {
+  now = Clock.now()
+  to = period.to else now
+  error.check(to <= now, "the period has to be over", code: "bad_period")
+  error.check(period.from <= to, "the period ends before it begins", code: "bad_period")
+
+  // Bags never change, so they can be read ahead of the change, and scales needn't wait for that.
+  by_head = database.read(request, state => {
+    limits_by_head(weights_by_head(state, line, period.product, period.from, to, max_period_bags))
+  })
+
+  database.write(request, manager, (state, tx) => {
+    baseline = Baseline { from: period.from, to, chosen_by: tx.user_id, chosen_at: tx.now, by_head }
+    number = state.baselines.count_under((line, period.product)) + 1
+    state.baselines.insert((line, period.product, number), baseline)
+    Created(to_json(period.product, number, baseline)).respond()
+  })
+}
+
+fn weights_by_head(
+  state: State,
+  line: Code,
+  product: Code,
+  from: Moment,
+  to: Moment,
+  max_bags: Int,
+) -> List<List<Weight>> {
+  _ = state.product(product)
+  var by_head = List.filled(state.line(line).heads, List<Weight>()), count = 0
+  for row in state.bags
+      .all_by(it => it.period)
+      .from((line, product, from))
+      .through((line, product, to)) {
+    count += 1
+    if count > max_bags {
+      fail error.new(422, "choose a period of at most {max_bags} bags", code: "too_many_bags")
+    }
+
+    bag = row.value()
+    by_head[bag.head - 1].push(bag.grams)
+  }
+
+  if count == 0 {
+    fail error.new(422, "the line packed none of that product in the period", code: "too_few_bags")
+  }
+
+  by_head
+}
+
+fn limits_by_head(weights: [List<Weight>]) -> List<control.Limits?> {
+  var by_head = List<control.Limits?>()
+  for index, bags in weights {
+    by_head.push(if bags.is_empty() { none } else { head_limits(index + 1, bags) })
+  }
+
+  by_head
+}
+
+fn head_limits(head: Int, bags: [Weight]) -> control.Limits {
+  control.limits_from(bags) catch why {
+    fail match why {
+      :too_few_bags => error.new(
+        422,
+        "head {head} filled {bags.size} bags in the period, and needs {control.min_bags}",
+        code: "too_few_bags",
+      )
+      :no_variation => error.new(
+        422,
+        "head {head}'s bags hardly vary, so every other weight would be an outlier",
+        code: "no_variation",
+      )
+    }
+  }
+}

@@ -1,0 +1,38 @@
+// What a line remembers from one bag to the next, so as to find runs and drifts.
+import server/store
+import ./patterns { longest_span }
+import ./units { Code, Head, Weight }
+
+// What the line is packing, and the number of the baseline in force for that, if there is one.
+pub data Setup { product: Code, baseline: Int? }
+
+// `by_head` starts with head 1, and has each head's latest bags since the setup last changed,
+// oldest first. No other module can write it, so none can carry a run over to another product.
+pub type Watch { pub readonly setup: Setup? = none, pub readonly by_head: List<List<Weight>> }
+pub Watch is store.Row
+
+pub fn Watch.new(heads: Head) -> Watch { Watch { by_head: List.filled(heads, List<Weight>()) } }
+
+pub fn Watch.add(edit self, setup: Setup, head: Head, grams: Weight) {
+  require head <= @by_head.size
+  claim @setup == some(setup) and @by_head.size == old @by_head.size
+
+  // A change of product forgets every head's bags, even if that head fills none of the new one.
+  claim if old @setup != some(setup) {
+    @by_head[head - 1] == [grams]
+      and every i in 0..@by_head.size { i == head - 1 or @by_head[i].is_empty() }
+  }
+
+  // Otherwise a head's latest nine are kept.
+  claim if old @setup == some(setup) {
+    @by_head[head - 1] == (old @by_head)[head - 1].last_items(8) + [grams]
+      and every i in 0..@by_head.size { i == head - 1 or @by_head[i] == (old @by_head)[i] }
+  }
+
+  if @setup != some(setup) {
+    @by_head = List.filled(@by_head.size, List<Weight>())
+    @setup = setup
+  }
+
+  @by_head[head - 1] = @by_head[head - 1].last_items(longest_span - 1) + [grams]
+}

@@ -4,6 +4,7 @@ import json { Json }
 import server/http { Created, Reply, Request, Response }
 import server/verbs { Verbs }
 import ./access { Scale }
+import ./patterns { Signal }
 import ./state { database, Bag, State }
 import ./units { Code, Head, Weight }
 
@@ -18,7 +19,7 @@ pub fn add_routes(edit router: http.Router<Text>) {
 }
 
 data NewBag is Json { lot: Code, head: Head, grams: Weight }
-data Receipt is Json { line: Text, bag: Int }
+data Receipt is Json { line: Text, bag: Int, has_limits: Bool, signals: List<Signal> }
 
 fn record(edit state: State, new: NewBag, now: Moment) -> Receipt {
   var lot = state.lot(new.lot)
@@ -35,8 +36,23 @@ fn record(edit state: State, new: NewBag, now: Moment) -> Receipt {
   lot.tally.add(new.grams, lot.terms)
   lot.by_head[new.head - 1].add(new.grams, lot.terms)
 
-  receipt = Receipt { line: lot.line, bag: line.bags }
-  bag = Bag { lot: new.lot, product: lot.product, head: new.head, grams: new.grams, at: now }
+  setup = state.current_setup(lot.line, lot.product)
+  limits = state.control_limits(lot.line, setup, new.head)
+  line.watch.add(setup, new.head, new.grams)
+  recent = line.watch.by_head[new.head - 1]
+  signals = if limits is some(found) { patterns.signals(recent, found) } else { [] }
+
+  receipt = Receipt { line: lot.line, bag: line.bags, has_limits: limits is not none, signals }
+  bag = Bag {
+    lot: new.lot,
+    product: lot.product,
+    head: new.head,
+    grams: new.grams,
+    at: now,
+    baseline: setup.baseline,
+    signals,
+  }
+
   state.bags.insert((lot.line, line.bags), bag)
   state.lines.put(lot.line, line)
   state.lots.put(new.lot, lot)

@@ -78,19 +78,23 @@ fn list(_: Operator, request: Request, line: Code, wanted: Wanted) -> Page<Basel
 // The period includes both of its ends. Without `to`, it ends now.
 data Period is Json { product: Code, from: Moment, to: Moment? }
 
+// A bag's time is rounded down like this, so a finer `from` would miss a bag that came just after
+// it.
+fn whole_ms(time: Moment) -> Moment { Moment.from_ms(time.ms()) }
+
 fn choose(manager: Manager, request: Request, line: Code, period: Period) -> Response {
   now = Clock.now()
-  to = period.to else now
+  (from, to) = (whole_ms(period.from), whole_ms(period.to else now))
   error.check(to <= now, "the period has to be over", code: "bad_period")
-  error.check(period.from <= to, "the period ends before it begins", code: "bad_period")
+  error.check(from <= to, "the period ends before it begins", code: "bad_period")
 
   // Bags never change, so they can be read ahead of the change, and scales needn't wait for that.
   by_head = database.read(request, state => {
-    limits_by_head(weights_by_head(state, line, period.product, period.from, to, max_period_bags))
+    limits_by_head(weights_by_head(state, line, period.product, from, to, max_period_bags))
   })
 
   database.write(request, manager, (state, tx) => {
-    baseline = Baseline { from: period.from, to, chosen_by: tx.user_id, chosen_at: tx.now, by_head }
+    baseline = Baseline { from, to, chosen_by: tx.user_id, chosen_at: tx.now, by_head }
     number = state.baselines.count_under((line, period.product)) + 1
     state.baselines.insert((line, period.product, number), baseline)
     Created(to_json(period.product, number, baseline)).respond()

@@ -7,6 +7,7 @@ import ./access { Manager, Operator }
 import ./paging { Page, Wanted }
 import ./state { database, Line }
 import ./units { Code, Head }
+import ./watch { Watch }
 
 pub fn add_routes(edit router: http.Router<Text>) {
   router.read("GET /lines", list)
@@ -32,7 +33,7 @@ fn add(manager: Manager, request: Request, new: LineJson) -> Response {
       fail error.conflict("there's already a line with that code", code: "line_exists")
     }
 
-    state.lines.insert(new.line, Line { heads: new.heads })
+    state.lines.insert(new.line, Line { heads: new.heads, watch: Watch(new.heads) })
     Created(copy new).respond()
   })
 }

@@ -11,6 +11,7 @@ import server/saved_state_disk
 import ./access
 import ./bags
 import ./baselines
+import ./charts
 import ./lines
 import ./lots
 import ./products
@@ -22,6 +23,7 @@ fn add_routes(edit router: http.Router<Text>) {
   lots.add_routes(edit router)
   bags.add_routes(edit router)
   baselines.add_routes(edit router)
+  charts.add_routes(edit router)
   router.health("/healthz", () => true)
 }
 

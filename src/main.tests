@@ -1,7 +1,7 @@
 // These tests run the real server on a simulated network, disk and clock.
 import json
 import tasks
-import server/scenarios { Reply, TestClient, anonymous, as_user, kill, start, wait }
+import server/scenarios { Reply, TestClient, anonymous, as_user, kill, power_loss, start, wait }
 import ./units { Grams }
 
 with scenarios
@@ -298,5 +298,88 @@ test "a period that can't give limits is refused, and an idle head gets none" {
     expect choose_baseline("whole", from).text_at("error") == "no_variation"
     fill("W", [501])
     expect choose_baseline("whole", from).json_at("heads_without_limits") == "[2,3,4]"
+  })
+}
+
+// Opens the lots W and D, of whole and diced fruit, and gives each product the stable baseline.
+fn set_up_baselines() {
+  set_up_plant()
+  from = Clock.now() - 1m
+  for (lot, product) in [("D", "diced"), ("W", "whole")] {
+    _ = open_lot(lot, product)
+    fill_stable(lot)
+    expect choose_baseline(product, from).status() == 201
+  }
+}
+
+// Posts one bag, and returns the kinds of its signals.
+fn weigh(lot: Str, head: Int, grams: Grams) -> Text {
+  receipt = scale().post("/bags", bag_json(lot, head, grams))
+  List.filled_by(receipt.int_at("signals.size"), i => receipt.text_at("signals.{i}.kind")).join(" ")
+}
+
+test "the chart shows each bag against the limits that it was weighed under" {
+  with_server(() => {
+    set_up_baselines()
+    expect weigh("W", 2, 507.33) == "outlier" and weigh("W", 1, 507.32) == ""
+
+    chart = operator().get("/lines/north/chart?limit=3")
+    expect chart.int_at("items.0.bag") == 162 and chart.int_at("items.1.head") == 2
+    expect chart.json_at("items.1.signals") == `[{"kind":"outlier","direction":"heavier"}]`
+    expect chart.json_at("items.1.upper_grams") == "507.32"
+    expect chart.json_at("items.2.upper_grams") == "null"  // It came before the baseline.
+
+    first = operator().get("/lines/north/chart?head=2&limit=1")
+    second = operator().get("/lines/north/chart?head=2&limit=1&cursor={first.text_at("next")}")
+    expect first.int_at("items.0.bag") == 161 and second.int_at("items.0.bag") == 158
+    expect operator().get("/lines/north/chart?head=5").status() == 400
+    expect operator().get("/lines/south/chart").status() == 404
+  })
+}
+
+test "limits don't follow a drift, until the manager chooses a new baseline" {
+  with_server(() => {
+    set_up_baselines()
+    wait(1m)
+    from = Clock.now()
+    fill("W", List.filled_by(400, i => Grams(520 + i / 4 % 2)))
+    expect weigh("W", 1, 520) == "outlier run"
+    expect operator().get("/lines/north/chart").json_at("items.0.upper_grams") == "507.32"
+
+    expect choose_baseline("whole", from).int_at("baseline") == 2
+    expect weigh("W", 1, 520) == ""
+    chart = operator().get("/lines/north/chart")
+    expect chart.json_at("items.0.center_grams") == "520.50"
+    expect chart.json_at("items.1.center_grams") == "502.00"
+  })
+}
+
+test "a run goes on through a new lot of the same product, and a power cut" {
+  with_server(() => {
+    set_up_baselines()
+    for _ in 0..8 { expect weigh("W", 1, 503) == "" }
+    _ = open_lot("W2", "whole")
+    power_loss()
+    start([])
+    expect weigh("W2", 1, 503) == "run"
+  })
+}
+
+test "a run starts again after a product change, even one that its head took no part in" {
+  with_server(() => {
+    set_up_baselines()
+    for _ in 0..8 { expect weigh("W", 1, 503) == "" }
+    expect weigh("D", each(1, 2), 503) == ""
+    for _ in 0..8 { expect weigh("W", 1, 503) == "" }
+    expect weigh("W", 1, 503) == "run"
+  })
+}
+
+test "a drift isn't counted across a product change" {
+  with_server(() => {
+    set_up_baselines()
+    for grams in 498..=502 { expect weigh("W", 1, Grams(grams)) == "" }
+    for grams in 503..=507 { expect weigh("D", 1, Grams(grams)) == "" }
+    expect weigh("D", 1, 507.1) == "drift"
   })
 }

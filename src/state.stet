@@ -5,18 +5,34 @@ import server/store
 import ./acceptance { Tally, Terms }
 import ./access { manager_role, scale_role }
 import ./control
+import ./patterns { Signal }
 import ./units { Code, Head, Weight }
+import ./watch { Setup, Watch }
 
 // `bags` is how many it has filled, and so the number of its latest.
-pub data Line { heads: Head, bags: Size = 0 }
+pub data Line { heads: Head, bags: Size = 0, watch: Watch }
 
-// `at` is when the server received it.
-pub data Bag { lot: Code, product: Code, head: Head, grams: Weight, at: Moment }
+// `at` is when the server received it, and `baseline` is the number of the one in force then.
+pub data Bag {
+  lot: Code,
+  product: Code,
+  head: Head,
+  grams: Weight,
+  at: Moment,
+  baseline: Int? = none,
+  signals: List<Signal> = [],
+}
 
-pub data BagIndexes { period: store.Index<(Code, Code, Moment)> }  // by line and product
+pub data BagIndexes {
+  period: store.Index<(Code, Code, Moment)>,  // by line, product and time
+  head: store.Index<(Code, Int)>,             // by line and head
+}
 
 pub BagIndexes is store.Indexes<(Code, Int), Bag> {
-  fn add_keys(edit self, key: (Code, Int), bag: Bag) { @period.add((key.0, bag.product, bag.at)) }
+  fn add_keys(edit self, key: (Code, Int), bag: Bag) {
+    @period.add((key.0, bag.product, bag.at))
+    @head.add((key.0, bag.head))
+  }
 }
 
 // `by_head` starts with head 1, and has none for a head that filled no bags in the period.
@@ -71,6 +87,19 @@ pub fn State.line(self, code: Code) -> Line {
 
 pub fn State.lot(self, code: Code) -> Lot {
   @lots.get(code) else fail error.new(404, "there's no such lot", code: "unknown_lot")
+}
+
+// What applies to this line's next bag of this product.
+pub fn State.current_setup(self, line: Code, product: Code) -> Setup {
+  latest = @baselines.count_under((line, product))
+  Setup { product, baseline: if latest == 0 { none } else { latest } }
+}
+
+// The only source of control limits. There are none without a baseline that covers the head.
+pub fn State.control_limits(self, line: Code, setup: Setup, head: Head) -> control.Limits? {
+  key = (line, setup.product, try setup.baseline)
+  baseline = @baselines.get(key) else panic("a baseline is never removed")
+  baseline.by_head[head - 1]
 }
 
 pub State is saved_state.Stored {

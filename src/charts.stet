@@ -1,0 +1,75 @@
+// The route for a line's control chart.
+import error
+import json { Json }
+import server/http { Request }
+import server/verbs { Verbs }
+import ./access { Operator }
+import ./paging { Page, PageSize }
+import ./patterns { Signal }
+import ./state { database, Bag, State }
+import ./units { Code, Grams, Head }
+import ./watch { Setup }
+
+pub fn add_routes(edit router: http.Router<Text>) { router.read("GET /lines/:line/chart", show) }
+
+// A bag, with the limits that were in force for its head when it was weighed.
+data Point {
+  bag: Int,
+  at: Moment,
+  lot: Text,
+  product: Text,
+  head: Int,
+  grams: Grams,
+  baseline: Int?,
+  center_grams: Grams?,
+  lower_grams: Grams?,
+  upper_grams: Grams?,
+  signals: List<Signal>,
+}
+
+Point is Json { writes_null = true }
+
+fn point(state: State, line: Code, number: Int, bag: Bag) -> Point {
+  limits =
+    state.control_limits(line, Setup { product: bag.product, baseline: bag.baseline }, bag.head)
+  Point {
+    bag: number,
+    at: bag.at,
+    lot: bag.lot,
+    product: bag.product,
+    head: bag.head,
+    grams: bag.grams,
+    baseline: bag.baseline,
+    center_grams: limits?.center,
+    lower_grams: limits?.lower(),
+    upper_grams: limits?.upper(),
+    signals: bag.signals,
+  }
+}
+
+data Wanted is http.Query { head: Head?, cursor: Text = "", limit: PageSize = 100 }
+
+// The newest bag comes first.
+fn show(_: Operator, request: Request, line: Code, wanted: Wanted) -> Page<Point> {
+  database.read(request, state => {
+    heads = state.line(line).heads
+    page = if wanted.head is some(head) {
+      error.check(head <= heads, "that line has {heads} heads", code: "unknown_head")
+      bags = state.bags.all_with_key(it => it.head, (line, head)).reversed()
+      bags.page(
+        wanted.cursor,
+        wanted.limit,
+        ((_, number), bag) => some(point(state, line, number, bag)),
+      )
+    } else {
+      bags = state.bags.all().under(line).reversed()
+      bags.page(
+        wanted.cursor,
+        wanted.limit,
+        ((_, number), bag) => some(point(state, line, number, bag)),
+      )
+    }
+
+    Page { items: page.items, next: page.next }
+  })
+}

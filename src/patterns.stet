@@ -63,3 +63,14 @@ pub fn signals(recent: [Weight], limits: Limits) -> List<Signal> {
 
   found
 }
+
+// How far a head's latest bags have gone the way of this pattern, whether or not they show it.
+// Returns none if there are too few of them to say.
+pub fn Signal.movement(self, recent: [Weight], limits: Limits) -> Grams? {
+  if recent.size < @kind.span { return none }
+  bags = recent[recent.size - @kind.span..]
+  match @kind {
+    :outlier | :run => bags.sum(bag => @direction.past(bag, limits.center))
+    :drift => @direction.past(bags[bags.size - 1], bags[0])
+  }
+}

@@ -4,6 +4,7 @@ import json { Json }
 import server/http { Created, Reply, Request, Response }
 import server/verbs { Verbs }
 import ./access { Scale }
+import ./alerts
 import ./patterns { Signal }
 import ./state { database, Bag, State }
 import ./units { Code, Head, Weight }
@@ -37,12 +38,22 @@ fn record(edit state: State, new: NewBag, now: Moment) -> Receipt {
   lot.by_head[new.head - 1].add(new.grams, lot.terms)
 
   setup = state.current_setup(lot.line, lot.product)
-  limits = state.control_limits(lot.line, setup, new.head)
+  limits = state.control_limits(lot.line, line.heads, setup)
   line.watch.add(setup, new.head, new.grams)
-  recent = line.watch.by_head[new.head - 1]
-  signals = if limits is some(found) { patterns.signals(recent, found) } else { [] }
+  reading = alerts.Reading {
+    number: line.bags,
+    at: now,
+    setup,
+    head: new.head,
+    recent: line.watch.by_head,
+    limits,
+  }
 
-  receipt = Receipt { line: lot.line, bag: line.bags, has_limits: limits is not none, signals }
+  signals = reading.signals()
+  for alert in alerts.observe(edit line.ongoing, reading) { state.save_alert(lot.line, alert) }
+
+  has_limits = limits[new.head - 1] is not none
+  receipt = Receipt { line: lot.line, bag: line.bags, has_limits, signals }
   bag = Bag {
     lot: new.lot,
     product: lot.product,

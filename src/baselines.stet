@@ -97,8 +97,18 @@ fn choose(manager: Manager, request: Request, line: Code, period: Period) -> Res
     baseline = Baseline { from, to, chosen_by: tx.user_id, chosen_at: tx.now, by_head }
     number = state.baselines.count_under((line, period.product)) + 1
     state.baselines.insert((line, period.product, number), baseline)
+    end_alerts(edit state, line, period.product)
     Created(to_json(period.product, number, baseline)).respond()
   })
+}
+
+// They were raised under the baseline that's being replaced.
+fn end_alerts(edit state: State, code: Code, product: Code) {
+  var line = state.line(code)
+  if line.watch.setup?.product != product { return }
+  for ongoing in line.ongoing { state.save_alert(code, ongoing.alert) }
+  line.ongoing.clear()
+  state.lines.put(code, line)
 }
 
 fn weights_by_head(

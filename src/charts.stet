@@ -29,9 +29,9 @@ data Point {
 
 Point is Json { writes_null = true }
 
-fn point(state: State, line: Code, number: Int, bag: Bag) -> Point {
-  limits =
-    state.control_limits(line, Setup { product: bag.product, baseline: bag.baseline }, bag.head)
+fn point(state: State, line: Code, heads: Head, number: Int, bag: Bag) -> Point {
+  setup = Setup { product: bag.product, baseline: bag.baseline }
+  limits = state.control_limits(line, heads, setup)[bag.head - 1]
   Point {
     bag: number,
     at: bag.at,
@@ -59,14 +59,14 @@ fn show(_: Operator, request: Request, line: Code, wanted: Wanted) -> Page<Point
       bags.page(
         wanted.cursor,
         wanted.limit,
-        ((_, number), bag) => some(point(state, line, number, bag)),
+        ((_, number), bag) => some(point(state, line, heads, number, bag)),
       )
     } else {
       bags = state.bags.all().under(line).reversed()
       bags.page(
         wanted.cursor,
         wanted.limit,
-        ((_, number), bag) => some(point(state, line, number, bag)),
+        ((_, number), bag) => some(point(state, line, heads, number, bag)),
       )
     }
 

@@ -16,6 +16,7 @@ import ./lines
 import ./lots
 import ./products
 import ./state { database }
+import ./status
 
 fn add_routes(edit router: http.Router<Text>) {
   products.add_routes(edit router)
@@ -24,6 +25,7 @@ fn add_routes(edit router: http.Router<Text>) {
   bags.add_routes(edit router)
   baselines.add_routes(edit router)
   charts.add_routes(edit router)
+  status.add_routes(edit router)
   router.health("/healthz", () => true)
 }
 

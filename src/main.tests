@@ -383,3 +383,64 @@ test "a drift isn't counted across a product change" {
     expect weigh("D", 1, 507.1) == "drift"
   })
 }
+
+fn diagnosis() -> Text {
+  status = operator().get("/lines/north")
+  "{status.text_at("diagnosis")} {status.json_at("moved_heads")}"
+}
+
+test "a line isn't called steady until it has a baseline for what it's packing" {
+  with_server(() => {
+    set_up_plant()
+    expect diagnosis() == "no_baseline []"
+    for (lot, product) in [("W", "whole"), ("D", "diced")] { _ = open_lot(lot, product) }
+    fill_stable("W")
+    _ = choose_baseline("whole", Clock.now() - 1m)
+    expect diagnosis() == "steady []"
+    fill("D", [900])
+    expect diagnosis() == "no_baseline []"
+    expect operator().get("/lines/north").json_at("heads_without_limits") == "[1,2,3,4]"
+  })
+}
+
+test "operators are told which head drifts, and the alert is kept once it's over" {
+  with_server(() => {
+    set_up_baselines()
+    for step in 0..7 { fill("W", [502, 502, Grams(499 + step), 502]) }
+    expect diagnosis() == "head_moved [3]"
+    ongoing = operator().get("/lines/north/alerts")
+    expect ongoing.json_at("items") == operator().get("/lines/north").json_at("alerts")
+    expect ongoing.text_at("items.0.kind") == "drift"
+      and ongoing.text_at("items.0.direction") == "heavier"
+
+    fill("W", [502, 502, 502, 502])
+    expect diagnosis() == "steady []"
+    ended = operator().get("/lines/north/alerts")
+    expect ended.json_at("items") == ongoing.json_at("items").replace("true", "false")
+    expect ended.int_at("items.0.first_bag") == 183 and ended.int_at("items.0.last_bag") == 187
+  })
+}
+
+test "operators are told when the whole line moves, and of a head that has moved further" {
+  with_server(() => {
+    set_up_baselines()
+    fill("W", [492])
+    expect diagnosis() == "undecided []"
+    fill("W", [492, 492, 492, 492])
+    expect diagnosis() == "line_moved []"
+    for _ in 0..2 { fill("W", [492, 450, 492, 492]) }
+    expect diagnosis() == "line_moved [2]"
+  })
+}
+
+test "a new baseline ends the alerts under the old one" {
+  with_server(() => {
+    set_up_baselines()
+    to = Clock.now()
+    wait(1m)
+    fill("W", [520, 520, 520, 520])
+    _ = choose_baseline("whole", to - 1m, to)
+    expect diagnosis() == "steady []"
+    expect not operator().get("/lines/north/alerts").contains(`"is_ongoing":true`)
+  })
+}

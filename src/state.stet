@@ -4,13 +4,14 @@ import server/saved_state { Tx }
 import server/store
 import ./acceptance { Tally, Terms }
 import ./access { manager_role, scale_role }
+import ./alerts { Alert, Ongoing }
 import ./control
 import ./patterns { Signal }
 import ./units { Code, Head, Weight }
 import ./watch { Setup, Watch }
 
 // `bags` is how many it has filled, and so the number of its latest.
-pub data Line { heads: Head, bags: Size = 0, watch: Watch }
+pub data Line { heads: Head, bags: Size = 0, watch: Watch, ongoing: List<Ongoing> = [] }
 
 // `at` is when the server received it, and `baseline` is the number of the one in force then.
 pub data Bag {
@@ -71,6 +72,10 @@ pub type State {
 
   // By line, product and number. The one with the highest number is in force.
   pub baselines: store.Table<(Code, Code, Int), Baseline> = store.Table(),
+
+  // By line, first bag and kind. One is saved as it's raised and again as it ends, and in between
+  // its line has the latest version.
+  pub alerts: store.Table<(Code, Int, Text), Alert, store.OnDisk> = store.Table(),
 }
 
 pub State is store.Tables
@@ -89,23 +94,28 @@ pub fn State.lot(self, code: Code) -> Lot {
   @lots.get(code) else fail error.new(404, "there's no such lot", code: "unknown_lot")
 }
 
+pub fn State.save_alert(edit self, line: Code, alert: Alert) {
+  @alerts.put((line, alert.first_bag, alert.signal.kind.name), alert)
+}
+
 // What applies to this line's next bag of this product.
 pub fn State.current_setup(self, line: Code, product: Code) -> Setup {
   latest = @baselines.count_under((line, product))
   Setup { product, baseline: if latest == 0 { none } else { latest } }
 }
 
-// The only source of control limits. There are none without a baseline that covers the head.
-pub fn State.control_limits(self, line: Code, setup: Setup, head: Head) -> control.Limits? {
-  key = (line, setup.product, try setup.baseline)
-  baseline = @baselines.get(key) else panic("a baseline is never removed")
-  baseline.by_head[head - 1]
+// The only source of control limits. The list starts with head 1, and has none for a head that no
+// baseline covers.
+pub fn State.control_limits(self, line: Code, heads: Head, setup: Setup) -> List<control.Limits?> {
+  number = setup.baseline else return List.filled(heads, none)
+  baseline = @baselines.get((line, setup.product, number)) else panic("a baseline is never removed")
+  baseline.by_head
 }
 
 pub State is saved_state.Stored {
   fn rules(before: State, after: State, edit tx: Tx) {
     // A new table won't compile until it's listed here.
-    State { products, lines: _, lots, bags, baselines } = after
+    State { products, lines: _, lots, bags, baselines, alerts: _ } = after
 
     by_manager = products.all_changes(before.products, (_, _, _) => tx.role >= manager_role)
       and baselines.all_changes(before.baselines, (_, _, _) => tx.role >= manager_role)

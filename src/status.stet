@@ -1,0 +1,109 @@
+// The routes that tell operators how a line is doing, and which alerts it has had.
+import json { Json }
+import server/http { Request }
+import server/verbs { Verbs }
+import ./access { Operator }
+import ./alerts { Alert, Scope }
+import ./paging { Page, Wanted }
+import ./patterns { Direction, Kind }
+import ./state { database }
+import ./units { Code }
+
+pub fn add_routes(edit router: http.Router<Text>) {
+  router.read("GET /lines/:line", show)
+  router.read("GET /lines/:line/alerts", list_alerts)
+}
+
+data AlertJson is Json {
+  product: Text,
+  head: Int,
+  kind: Kind,
+  direction: Direction,
+  scope: Scope,
+  is_ongoing: Bool,
+  first_bag: Int,
+  last_bag: Int,
+  raised_at: Moment,
+}
+
+fn to_json(alert: Alert, is_ongoing: Bool) -> AlertJson {
+  AlertJson {
+    product: alert.setup.product,
+    head: alert.head,
+    kind: alert.signal.kind,
+    direction: alert.signal.direction,
+    scope: alert.scope,
+    is_ongoing,
+    first_bag: alert.first_bag,
+    last_bag: alert.last_bag,
+    raised_at: alert.raised_at,
+  }
+}
+
+type Diagnosis = no_baseline | steady | undecided | head_moved | line_moved
+
+fn diagnose(has_baseline: Bool, ongoing: [Alert]) -> Diagnosis {
+  if not has_baseline { return :no_baseline }
+  if ongoing.any(alert => alert.scope is :line) { return :line_moved }
+  if ongoing.any(alert => alert.scope is :head) { return :head_moved }
+  if ongoing.is_empty() { :steady } else { :undecided }
+}
+
+// `moved_heads` are those that moved by themselves, which one may do while the whole line has too.
+data Status {
+  line: Text,
+  heads: Int,
+  bags: Int,
+  product: Text?,
+  baseline: Int?,
+  diagnosis: Diagnosis,
+  moved_heads: List<Int>,
+  heads_without_limits: List<Int>,
+  alerts: List<AlertJson>,
+}
+
+Status is Json { writes_null = true }
+
+fn show(_: Operator, request: Request, line: Code) -> Status {
+  database.read(request, state => {
+    found = state.line(line)
+    setup = found.watch.setup.map(latest => state.current_setup(line, latest.product))
+    limits = setup.map(current => state.control_limits(line, found.heads, current))
+
+    ongoing = found.ongoing.map(it => it.alert)
+    heads = List.filled_by(found.heads, index => index + 1)
+    Status {
+      line,
+      heads: found.heads,
+      bags: found.bags,
+      product: setup?.product,
+      baseline: setup?.baseline,
+      diagnosis: diagnose(setup?.baseline is not none, ongoing),
+      moved_heads: heads.filter(
+        head => ongoing.any(alert => alert.head == head and alert.scope is :head)
+      ),
+      heads_without_limits: heads.filter(
+        head => not (limits is some(all) and all[head - 1] is not none)
+      ),
+      alerts: ongoing.map(alert => to_json(alert, true)),
+    }
+  })
+}
+
+// The newest alert comes first.
+fn list_alerts(_: Operator, request: Request, line: Code, wanted: Wanted) -> Page<AlertJson> {
+  database.read(request, state => {
+    ongoing = state.line(line).ongoing.map(it => it.alert)
+    page = state.alerts.all()
+      .under(line)
+      .reversed()
+      .page(wanted.cursor, wanted.limit, (_, saved) => {
+        latest = ongoing.first_where(
+          alert => alert.first_bag == saved.first_bag and alert.signal == saved.signal
+        )
+        some(if latest is some(alert) { to_json(alert, true) } else { to_json(saved, false) })
+      })
+
+    Page { items: page.items, next: page.next }
+  })
+}

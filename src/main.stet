@@ -12,6 +12,7 @@ import ./access
 import ./bags
 import ./baselines
 import ./charts
+import ./giveaway
 import ./lines
 import ./lots
 import ./products
@@ -26,6 +27,7 @@ fn add_routes(edit router: http.Router<Text>) {
   baselines.add_routes(edit router)
   charts.add_routes(edit router)
   status.add_routes(edit router)
+  giveaway.add_routes(edit router)
   router.health("/healthz", () => true)
 }
 

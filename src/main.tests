@@ -1,6 +1,8 @@
 // These tests run the real server on a simulated network, disk and clock.
 import json
 import tasks
+import server/access_test { Customer }
+import server/request_search
 import server/scenarios { Reply, TestClient, anonymous, as_user, kill, power_loss, start, wait }
 import ./units { Grams }
 
@@ -442,5 +444,70 @@ test "a new baseline ends the alerts under the old one" {
     _ = choose_baseline("whole", to - 1m, to)
     expect diagnosis() == "steady []"
     expect not operator().get("/lines/north/alerts").contains(`"is_ongoing":true`)
+  })
+}
+
+test "giveaway is totaled by product, and a lot is in just one of two adjoining periods" {
+  with_server(() => {
+    set_up_plant()
+    expect operator().get("/giveaway").body == `{"excess_grams":0.00,"products":[]}`
+    _ = open_lot("W1", "whole")
+    wait(1h)
+    boundary = open_lot("W2", "whole").text_at("opened_at")
+    _ = open_lot("D1", "diced")
+    fill("W1", [501, 490])
+    fill("W2", [502.5])
+    fill("D1", [510])
+
+    all = operator().get("/giveaway")
+    expect all.json_at("excess_grams") == "13.50" and all.text_at("products.0.product") == "diced"
+    expect all.json_at("products.1") == `{"product":"whole","lots":2,"bags":3,"excess_grams":3.50}`
+    expect operator().get("/giveaway?before={boundary}").json_at("excess_grams") == "1.00"
+    expect operator().get("/giveaway?from={boundary}").json_at("excess_grams") == "12.50"
+    expect operator().get("/giveaway?from={boundary}&before=2020-01-01T00:00:00Z").status() == 400
+  })
+}
+
+// There's one plant, whose people share all of its data, so these only have roles to test.
+fn set_up_people(name: Str) -> Customer {
+  (product, line, lot) = ("{name}-whole", "{name}-north", "{name}-1")
+  _ = manager().post("/products", product_json(product))
+  _ = manager().put("/products/{product}/limits", usual_limits)
+  _ = manager().post("/lines", json.object().put("line", line).put("heads", 2).finish())
+  for code in [lot, "{name}-2"] { _ = open_lot(code, product, line) }
+  _ = scale()
+    .post("/bags/batch", batch_json(List.filled_by(20, i => bag_json(lot, 1, Grams(501 + i % 2)))))
+  _ = manager().post("/lines/{line}/baselines", period_json(product, Moment.epoch()))
+  _ = scale().post("/bags", bag_json(lot, 1, 520))
+  _ = operator().post("/lots/{name}-2/close", "")
+  Customer {
+    people: [manager(), operator(), scale()],
+    refused: [
+      (scale(), "/* except /bags/* /healthz"),
+      (operator(), "POST PUT /* except /lots/*"),
+      (manager(), "/bags/*"),
+    ],
+  }
+}
+
+test "each route is refused to strangers, and to roles that don't need it" {
+  set_time_limit(5m)
+  access_test.run(with_server, set_up_people, [:shared("/*")])
+}
+
+// This sends thousands of generated requests, and fails if one breaks a rule in state.stet, causes
+// a panic or gets a 500.
+test "no sequence of requests breaks a rule" (seed: request_search.Seed) {
+  request_search.run(with_server, seed, set_up_people)
+}
+
+test "the server doesn't start if two roles share a name or a token" {
+  clash = each(
+    "OPERATOR_TOKENS=mara:a-token-of-its-own-for-tests",
+    "OPERATOR_TOKENS=omar:token-of-scale-1-for-tests",
+  )
+  scenarios.run(main, autostart: false, settings: [tokens[0], clash, tokens[2]], () => {
+    ended = scenarios.run_command("")
+    expect ended.exit_code == 2 and ended.stderr.contains("shares a name or a token")
   })
 }

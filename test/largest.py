@@ -1,0 +1,106 @@
+#!/usr/bin/env python3
+"""Runs the built server at its largest sizes: 64 heads, full batches, the longest codes and the
+longest baseline period. Then kills it, and checks that nothing was lost."""
+import json
+import os
+import random
+import subprocess
+import time
+import urllib.error
+import urllib.request
+
+HEADS, BATCH, PERIOD_BAGS = 64, 1_000, 250_000
+LINE, PRODUCT, LOT = "n" * 64, "w" * 64, "L" * 64
+ROLES = ["manager", "operator", "scale"]
+
+
+def start():
+    tokens = {f"{role.upper()}_TOKENS": f"{role}:token-of-the-{role}" for role in ROLES}
+    server = subprocess.Popen([os.environ["PROGRAM"]], env=os.environ | tokens,
+                              stdout=subprocess.PIPE, stderr=open("server.log", "a"))
+    assert server.stdout.readline(), "the server didn't start"
+    return server
+
+
+def call(role, path, body=None, status=200):
+    data = None if body is None else json.dumps(body).encode()
+    headers = {"authorization": f"Bearer token-of-the-{role}", "content-type": "application/json"}
+    try:
+        reply = urllib.request.urlopen(urllib.request.Request(os.environ["URL"] + path, data, headers))
+    except urllib.error.HTTPError as refusal:
+        reply = refusal
+    answer = json.load(reply)
+    assert reply.status == status, (path, reply.status, answer)
+    return answer
+
+
+def timed(what, work):
+    began = time.monotonic()
+    result = work()
+    print(f"{what}: {time.monotonic() - began:.2f} s")
+    return result
+
+
+sent = []  # every bag's weight, in hundredths of a gram
+noise = random.Random(2027)
+
+
+def fill(batches, hundredths):
+    """Posts batches from each head in turn. `hundredths` is given the head and the round."""
+    for _ in range(batches):
+        bags = []
+        for _ in range(BATCH):
+            head = len(sent) % HEADS + 1
+            sent.append(hundredths(head, len(sent) // HEADS))
+            bags.append({"lot": LOT, "head": head, "grams": sent[-1] / 100})
+        call("scale", "/bags/batch", {"bags": bags}, 201)
+
+
+def stable(_head, _round):
+    return round(noise.gauss(50_300, 200))
+
+
+server = start()
+try:
+    limits = {"min_average_grams": 500, "light_below_grams": 485, "max_light_bags": 0}
+    call("manager", "/products", {"product": PRODUCT, "label_grams": 500, "limits": limits}, 201)
+    call("manager", "/lines", {"line": LINE, "heads": HEADS}, 201)
+    call("operator", "/lots", {"lot": LOT, "line": LINE, "product": PRODUCT}, 201)
+    call("scale", "/bags/batch", {"bags": [{"lot": LOT, "head": 1, "grams": 1}] * (BATCH + 1)}, 400)
+
+    timed("a full period's bags", lambda: fill(PERIOD_BAGS // BATCH, stable))
+    period = {"product": PRODUCT, "from": "2020-01-01T00:00:00Z"}
+    baseline = timed("its baseline", lambda: call("manager", f"/lines/{LINE}/baselines", period, 201))
+    assert len(baseline["heads"]) == HEADS
+    for head in baseline["heads"]:  # Three sigma is 6 g.
+        assert abs(head["lower_grams"] - 497) < 0.5 and abs(head["upper_grams"] - 509) < 0.5, head
+
+    fill(1, lambda head, round: stable(head, round) + (2_000 if head == 17 else 0))
+    status = call("operator", f"/lines/{LINE}")
+    assert status["diagnosis"] == "head_moved" and 17 in status["moved_heads"], status
+
+    # Every head then has an outlier, a run and a drift at once, which is the most work for a bag.
+    timed("two batches with every alert", lambda: fill(2, lambda _, round: 60_000 + round))
+    status = call("operator", f"/lines/{LINE}")
+    assert status["diagnosis"] == "line_moved" and len(status["alerts"]) == 3 * HEADS
+
+    # And here each bag ends one alert and raises another, which is the most to save.
+    timed("a batch of new alerts", lambda: fill(1, lambda _, round: 10_000_000 * (round % 2)))
+    assert call("manager", f"/lines/{LINE}/baselines", period, 422)["error"] == "too_many_bags"
+
+    server.kill()
+    server.wait()
+    server = timed("a restart", start)
+    for path in ["chart?limit=1000", "chart?limit=1000&head=64", "alerts?limit=1000"]:
+        page = timed(path, lambda: call("operator", f"/lines/{LINE}/{path}"))
+        assert len(page["items"]) == 1000
+
+    report = call("operator", f"/lots/{LOT}/close", {})
+    assert report["status"] == "failed" and report["bags"] == len(sent)
+    assert round(report["excess_grams"] * 100) == sum(max(bag - 50_000, 0) for bag in sent)
+    assert call("operator", "/giveaway")["excess_grams"] == report["excess_grams"]
+
+    server.terminate()
+    assert server.wait(30) == 0, "the server didn't stop cleanly"
+finally:
+    server.kill()

@@ -4,6 +4,8 @@
 - **How long is a long run, or a steady drift?** We use the usual Nelson rules: beyond three sigma,
   nine bags on one side, six bags rising or falling. On a stable line they raise a false alert about
   once in 150 bags, which may be too often for a fast one.
+- **When has the whole line moved?** When most of the other heads moved at least half as far. For a
+  pattern that's no larger than the noise, chance can decide that, so trust an alert that lasts.
 - **Is the limit on light bags a count or a share?** It's a count for the lot, as the spec words it,
   so it doesn't grow with the size of the lot.
 - **Do new acceptance limits apply to a lot that's being packed?** No. A lot keeps the limits that
@@ -21,3 +23,27 @@
 5. A closed lot's figures and verdict never change.
 6. Only the quality manager chooses baselines and acceptance limits, and only scales add bags.
 7. A head isn't blamed when the other heads moved with it, nor the line when they stayed put.
+
+## Other rules
+- A line's bags are charted in the order that they arrive, and timed by the server's clock. So a
+  late bag from an earlier product's open lot counts as a product change.
+- The product changes when a bag's product differs from that of the line's previous bag. A new lot
+  of the same product doesn't break a run.
+- A new baseline applies from the next bag, starts runs afresh and ends the ongoing alerts. Earlier
+  bags aren't judged again, and stay on the chart with the limits that they were weighed under.
+- A baseline's period includes both ends, has to be over, and may hold up to 250,000 bags. It's
+  refused if a head filled only 1 to 19 of them, or if a head's weights hardly vary. Nothing checks
+  that the period was stable, since that's the manager's call.
+- A head that filled no bags in the period has no limits, and is listed as such. Its bags still
+  count in their lot.
+- A weight exactly on a control limit isn't an outlier, one on the center breaks a run, and a
+  repeated weight breaks a drift.
+- An alert lasts until its head fills a bag without that signal, or the product or baseline changes.
+  Its scope can change until then, and stays undecided if too few other heads are filling.
+- A bag exactly at `light_below_grams` isn't light, and a lot exactly on a limit meets it. Averages
+  are shown rounded down, and a lot that's closed with no bags fails.
+- A bag is refused unless its lot is open and it weighs from 0 to 100,000 g.
+- A lot belongs to one line, and its code is never used again. A product's label weight and a line's
+  number of heads are fixed, and nothing is ever deleted.
+- A token is withdrawn by removing it from its setting and restarting. No name or token may be in
+  two roles.

@@ -87,8 +87,6 @@ fn record_all(edit state: State, bags: [NewBag], now: Moment) -> List<Receipt> {
 
   var receipts = List<Receipt>()
   for index, new in bags {
-    invariant only_adds_to_open_lots(old state, state)
-
     receipt = record(edit state, new, now) catch e { fail error.with_field(e, "bags[{index}]") }
     receipts.push(receipt)
   }

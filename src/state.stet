@@ -7,6 +7,7 @@ import ./access { manager_role, scale_role }
 import ./alerts { Alert, Ongoing }
 import ./control
 import ./patterns { Signal }
+import ./recount
 import ./units { Code, Head, Weight }
 import ./watch { Setup, Watch }
 
@@ -145,24 +146,6 @@ pub State is saved_state.Stored {
 
     tx.guard_rule("only a scale adds a bag, and nobody changes one", added_by_scale)
 
-    counts_match = bags.totals_match(
-      before.bags,
-      key: bag => bag.lot,
-      amount: _ => 1,
-      totals: lots,
-      totals_before: before.lots,
-      total: lot => lot.tally.bags,
-    )
-
-    weights_match = bags.totals_match(
-      before.bags,
-      key: bag => bag.lot,
-      amount: bag => bag.grams.units,
-      totals: lots,
-      totals_before: before.lots,
-      total: lot => lot.tally.total.units,
-    )
-
-    tx.guard_rule("each bag counts once in its lot", counts_match and weights_match)
+    tx.guard_rule("each bag counts once in its lot", recount.lots_follow_bags(before, after))
   }
 }

@@ -13,7 +13,8 @@ const laxer_terms = Terms {
 }
 
 fn new_lot() -> Lot {
-  Lot { line: "north", product: "whole", terms, opened_at: Moment.epoch(), by_head: [Tally {}] }
+  by_head: List<Tally> = [Tally {}, Tally {}]
+  Lot { line: "north", product: "whole", terms, opened_at: Moment.epoch(), by_head }
 }
 
 fn baseline(width: control.Width) -> Baseline {
@@ -57,10 +58,20 @@ test "a lot keeps the limits that its product had" {
   expect not is_allowed(operator_role, state => state.lots.put(each("new", "open"), lax_lot))
 }
 
-fn add_bag(edit state: State, counted: [Weight]) {
-  bag = Bag { lot: "open", product: "whole", head: 1, grams: 500, at: Moment.epoch() }
+fn new_bag(grams: Weight = 500) -> Bag {
+  Bag { lot: "open", product: "whole", head: 1, grams, at: Moment.epoch() }
+}
+
+// Saves one bag, and adds the `counted` weights to the open lot and its first head.
+fn add_bag(edit state: State, counted: [Weight], bag: Bag = new_bag()) {
   state.bags.put(("north", 1), bag)
-  _ = state.lots.update("open", lot => for grams in counted { lot.tally.add(grams, terms) })
+  _ = state.lots.update(
+    "open",
+    lot => for grams in counted {
+      lot.tally.add(grams, terms)
+      lot.by_head[0].add(grams, terms)
+    },
+  )
 }
 
 test "only a scale adds a bag" {
@@ -72,6 +83,52 @@ test "each bag counts once in its lot" {
   expect not is_allowed(scale_role, state => add_bag(edit state, []))
   expect not is_allowed(scale_role, state => add_bag(edit state, [250, 250]))
   expect not is_allowed(scale_role, state => add_bag(edit state, [501]))
+}
+
+test "a bag counts in its own lot and under its own head" {
+  stray = each(
+    Bag { ..new_bag(), lot: "closed" },
+    Bag { ..new_bag(), lot: "unknown" },
+    Bag { ..new_bag(), head: 2 },
+    Bag { ..new_bag(), head: 3 },
+  )
+
+  expect not is_allowed(scale_role, state => add_bag(edit state, [500], stray))
+  expect not is_allowed(scale_role, state => state.bags.put(("north", 1), stray))
+}
+
+type Figure = bags | light_bags | total | excess | shortfall
+
+// Puts one figure out by the least that it can be, in the open lot's own tally or a head's.
+fn miscount(edit state: State, head: Head?, figure: Figure) {
+  _ = state.lots.update("open", lot => {
+    edit tally = if head is some(number) { lot.by_head[number - 1] } else { lot.tally }
+    match figure {
+      :bags => tally.bags += 1
+      :light_bags => tally.light_bags = if tally.light_bags == 0 { 1 } else { 0 }
+      :total => tally.total += 0.01
+      :excess => tally.excess += 0.01
+      :shortfall => tally.shortfall += 0.01
+    }
+  })
+}
+
+test "every figure of a lot and of its heads moves by just its new bags" {
+  grams = each<Weight>(484.99, 485, 500, 500.01)
+  (head, figure) = (each<Head?>(none, 1, 2), each(Figure.all))
+  expect is_allowed(scale_role, state => add_bag(edit state, [grams], new_bag(grams)))
+  expect not is_allowed(scale_role, state => miscount(edit state, head, figure))
+  expect not is_allowed(scale_role, state => {
+    add_bag(edit state, [grams], new_bag(grams))
+    miscount(edit state, head, figure)
+  })
+}
+
+test "a lot starts with no bags, and keeps its heads" {
+  started = Lot { ..new_lot(), by_head: [Tally { bags: 1 }] }
+  expect not is_allowed(operator_role, state => state.lots.put("new", started))
+  shrunk = Lot { ..new_lot(), by_head: [Tally {}] }
+  expect not is_allowed(operator_role, state => state.lots.put("open", shrunk))
 }
 
 test "only the manager adds a baseline, and nobody changes one" {

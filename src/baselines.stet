@@ -6,6 +6,7 @@ import server/verbs { Verbs }
 import ./access { Manager, Operator }
 import ./control
 import ./paging { Page, Wanted }
+import ./sample { Period, Sample }
 import ./state { database, Baseline, State }
 import ./units { Code, Grams, Weight }
 
@@ -76,30 +77,46 @@ fn list(_: Operator, request: Request, line: Code, wanted: Wanted) -> Page<Basel
 }
 
 // The period includes both of its ends. Without `to`, it ends now.
-data Period is Json { product: Code, from: Moment, to: Moment? }
+data Choice is Json { product: Code, from: Moment, to: Moment? }
 
 // A bag's time is rounded down like this, so a finer `from` would miss a bag that came just after
 // it.
 fn whole_ms(time: Moment) -> Moment { Moment.from_ms(time.ms()) }
 
-fn choose(manager: Manager, request: Request, line: Code, period: Period) -> Response {
+fn choose(manager: Manager, request: Request, line: Code, choice: Choice) -> Response {
   now = Clock.now()
-  (from, to) = (whole_ms(period.from), whole_ms(period.to else now))
+  (from, to) = (whole_ms(choice.from), whole_ms(choice.to else now))
   error.check(to <= now, "the period has to be over", code: "bad_period")
   error.check(from <= to, "the period ends before it begins", code: "bad_period")
 
   // Bags never change, so they can be read ahead of the change, and scales needn't wait for that.
-  by_head = database.read(request, state => {
-    limits_by_head(weights_by_head(state, line, period.product, from, to, max_period_bags))
-  })
-
+  period = Period { line, product: choice.product, from, to }
+  read_ahead = database.read(request, state => Sample.read(state, period, max_period_bags))
   database.write(request, manager, (state, tx) => {
-    baseline = Baseline { from, to, chosen_by: tx.user_id, chosen_at: tx.now, by_head }
-    number = state.baselines.count_under((line, period.product)) + 1
-    state.baselines.insert((line, period.product, number), baseline)
-    end_alerts(edit state, line, period.product)
-    Created(to_json(period.product, number, baseline)).respond()
+    var sample = copy read_ahead
+    sample.catch_up(state)
+    Created(save(edit state, sample, tx.user_id, tx.now)).respond()
   })
+}
+
+fn save(edit state: State, sample: Sample, chosen_by: Str, now: Moment) -> BaselineJson {
+  Period { line, product, from, to } = sample.period
+  if sample.by_head.all(bags => bags.is_empty()) {
+    fail error.new(422, "the line packed none of that product in the period", code: "too_few_bags")
+  }
+
+  baseline = Baseline {
+    from,
+    to,
+    chosen_by,
+    chosen_at: now,
+    by_head: limits_by_head(sample.by_head),
+  }
+
+  number = state.baselines.count_under((line, product)) + 1
+  state.baselines.insert((line, product, number), baseline)
+  end_alerts(edit state, line, product)
+  to_json(product, number, baseline)
 }
 
 // They were raised under the baseline that's being replaced.
@@ -109,36 +126,6 @@ fn end_alerts(edit state: State, code: Code, product: Code) {
   for ongoing in line.ongoing { state.save_alert(code, ongoing.alert) }
   line.ongoing.clear()
   state.lines.put(code, line)
-}
-
-fn weights_by_head(
-  state: State,
-  line: Code,
-  product: Code,
-  from: Moment,
-  to: Moment,
-  max_bags: Int,
-) -> List<List<Weight>> {
-  _ = state.product(product)
-  var by_head = List.filled(state.line(line).heads, List<Weight>()), count = 0
-  for row in state.bags
-      .all_by(it => it.period)
-      .from((line, product, from))
-      .through((line, product, to)) {
-    count += 1
-    if count > max_bags {
-      fail error.new(422, "choose a period of at most {max_bags} bags", code: "too_many_bags")
-    }
-
-    bag = row.value()
-    by_head[bag.head - 1].push(bag.grams)
-  }
-
-  if count == 0 {
-    fail error.new(422, "the line packed none of that product in the period", code: "too_few_bags")
-  }
-
-  by_head
 }
 
 fn limits_by_head(weights: [List<Weight>]) -> List<control.Limits?> {

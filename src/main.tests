@@ -1,6 +1,7 @@
 // These tests run the real server on a simulated network, disk and clock.
 import json
 import tasks
+import time
 import server/access_test { Customer }
 import server/request_search
 import server/scenarios { Reply, TestClient, anonymous, as_user, kill, power_loss, start, wait }
@@ -280,6 +281,59 @@ test "a baseline uses only its own period, product and line" {
     expect operator().get("/lines/north/baselines").json_at("items") == "[{chosen.body}]"
     expect operator().get("/lines/south/baselines").json_at("items") == "[]"
     expect operator().post("/lines/north/baselines", period_json("whole", from, to)).status() == 403
+  })
+}
+
+fn time_at(reply: Reply, path: Str) -> Moment {
+  time.parse(reply.text_at(path)) else panic("the server sends RFC 3339")
+}
+
+// When the line's latest bag was weighed, as the manager reads it from the chart.
+fn latest_time() -> Moment { time_at(manager().get("/lines/north/chart"), "items.0.at") }
+
+test "a bag exactly on an end of the period is in the baseline, and one just outside isn't" {
+  with_server(() => {
+    set_up_plant()
+    _ = open_lot("W", "whole")
+    fill("W", [523])
+    first = latest_time()
+    wait(1m)
+    fill_stable("W")
+    wait(1m)
+    fill("W", [544])
+    last = latest_time()
+    wait(1m)
+
+    for (from, to, center) in [
+      (first, last, "504.86"),
+      (first, last - 1ms, "503.00"),
+      (first + 1ms, last, "504.00"),
+      (first + 1ms, last - 1ms, "502.00"),
+      (first + 999us, last - 1us, "503.00"),  // The ends are rounded down, as a bag's time is.
+    ] {
+      expect choose_baseline("whole", from, to).json_at("heads.0.center_grams") == center
+    }
+  })
+}
+
+test "a baseline that's chosen as scales post has the bags that were saved in its period" {
+  with_server(() => {
+    set_up_plant()
+    _ = open_lot("W", "whole")
+    fill_stable("W")
+    wait(1m)
+    replies = simulate(only: [], () => tasks.map_index(3, i => {
+      if i == 0 { return choose_baseline("whole", Moment.epoch()) }
+      client("scale-{i}").post("/bags", bag_json("W", i, 523))
+    }))
+
+    to = time_at(replies[0], "to")
+    for head in 1..=2 {
+      bag = operator().get("/lines/north/chart?head={head}")
+      is_in = bag.json_at("items.0.baseline") == "null" and time_at(bag, "items.0.at") <= to
+      expect replies[0].json_at("heads.{head - 1}.center_grams")
+        == if is_in { "503.00" } else { "502.00" }
+    }
   })
 }
 

@@ -1,0 +1,54 @@
+// The bags that a baseline is worked out from.
+import error
+import ./state { Bag, State }
+import ./units { Code, Weight }
+
+// What one line packed of one product, from one time to another. Both ends are included.
+pub data Period { line: Code, product: Code, from: Moment, to: Moment }
+
+// `by_head` starts with head 1. `last_seen` is the number of the line's latest bag when they were
+// read. No other module can write these, so none can add a bag from outside the period.
+pub type Sample {
+  pub readonly period: Period,
+  pub readonly by_head: List<List<Weight>>,
+  last_seen: Int,
+  count: Size = 0,
+  max_bags: Size,
+}
+
+pub fn Sample.read(state: State, period: Period, max_bags: Size) -> Sample {
+  _ = state.product(period.product)
+  line = state.line(period.line)
+  by_head = List.filled(line.heads, List<Weight>())
+  var sample = Sample { period, by_head, last_seen: line.bags, max_bags }
+  for row in state.bags
+      .all_by(it => it.period)
+      .from((period.line, period.product, period.from))
+      .through((period.line, period.product, period.to)) {
+    sample.offer(row.key().0, row.value())
+  }
+
+  sample
+}
+
+// Adds the period's bags that have been saved since it was read. A bag gets its time before it's
+// saved, so there can be some even though the period was over.
+pub fn Sample.catch_up(edit self, state: State) {
+  (code, latest) = (copy @period.line, state.line(@period.line).bags)
+  for number in @last_seen + 1..=latest {
+    @offer(code, state.bags.get((code, number)) else panic("a bag is never removed"))
+  }
+
+  @last_seen = latest
+}
+
+fn Sample.offer(edit self, line: Code, bag: Bag) {
+  if line != @period.line or bag.product != @period.product { return }
+  if bag.at < @period.from or bag.at > @period.to { return }
+  if @count >= @max_bags {
+    fail error.new(422, "choose a period of at most {@max_bags} bags", code: "too_many_bags")
+  }
+
+  @count += 1
+  @by_head[bag.head - 1].push(bag.grams)
+}

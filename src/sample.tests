@@ -1,0 +1,77 @@
+import ./state { Line }
+import ./units { Grams }
+import ./watch { Watch }
+import ./acceptance
+
+const terms = acceptance.Terms {
+  label_grams: 500,
+  limits: acceptance.Limits { min_average_grams: 500, light_below_grams: 485, max_light_bags: 1 },
+}
+
+test "a period with more bags than the limit is refused, and isn't cut short" {
+  var plant = State {}
+  plant.products.put("whole", terms)
+  plant.lines.put("north", Line { heads: 1, watch: Watch(1) })
+  at = Moment.epoch()
+  for number in 1..=3 {
+    plant.bags.put(("north", number), Bag { lot: "L1", product: "whole", head: 1, grams: 500, at })
+  }
+
+  period = Period { line: "north", product: "whole", from: at, to: at }
+  expect Sample.read(plant, period, 3).by_head[0].size == 3
+  expect Sample.read(plant, period, 2) fails error.Error { status: 422, .. }
+}
+
+// One code begins with the other, so that a walk of the index that overshot would reach it.
+table TestCode | code: Str {
+  short        | "a"
+  long         | "a1"
+}
+
+type TestHead = Int where 1 <= it <= 2
+type Gap = Int where 0 <= it <= 1  // in ms since the bag before, so that many share a time
+type Instant = Int where 0 <= it <= 6
+data TestBag { line: TestCode, product: TestCode, head: TestHead, gap: Gap }
+
+test "a sample has every bag of its line and product from one end to the other, in order" (
+  bags: List<TestBag>,
+  from: Instant,
+  length: Instant,
+  read_after: Instant,
+) {
+  var plant = State {}
+  for name in TestCode.all {
+    plant.products.put(name.code, terms)
+    plant.lines.put(name.code, Line { heads: 2, watch: Watch(2) })
+  }
+
+  (line, product) = (each(TestCode.all), each(TestCode.all))
+  period = Period {
+    line: line.code,
+    product: product.code,
+    from: Moment.from_ms(from),
+    to: Moment.from_ms(from + length),
+  }
+
+  var early = Sample.read(plant, period, bags.size), expected: List<List<Weight>> = [[], []], ms = 0
+  for index, bag in bags {
+    if index == read_after { early = Sample.read(plant, period, bags.size) }
+    ms += bag.gap
+    grams = Weight(Grams(index * 37 % 1_000))
+    _ = plant.lines.update(bag.line.code, it => it.bags += 1)
+    plant.bags.insert((bag.line.code, plant.line(bag.line.code).bags), Bag {
+      lot: "L1",
+      product: bag.product.code,
+      head: bag.head,
+      grams,
+      at: Moment.from_ms(ms),
+    })
+
+    if bag.line == line and bag.product == product and from <= ms <= from + length {
+      expected[bag.head - 1].push(grams)
+    }
+  }
+
+  early.catch_up(plant)
+  expect Sample.read(plant, period, bags.size).by_head == expected and early.by_head == expected
+}

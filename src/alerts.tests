@@ -21,7 +21,7 @@ fn Bench.new(heads: Head) -> Bench {
 fn Bench.weigh(edit self, head: Head, grams: Weight) {
   @bags += 1
   setup = Setup { product: @product, baseline: 1 }
-  @watch.add(setup, head, grams)
+  @watch.add(setup, @bags, head, grams)
   reading = Reading {
     number: @bags,
     at: Moment.epoch(),

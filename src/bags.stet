@@ -39,7 +39,7 @@ fn record(edit state: State, new: NewBag, now: Moment) -> Receipt {
 
   setup = state.current_setup(lot.line, lot.product)
   limits = state.control_limits(lot.line, line.heads, setup)
-  line.watch.add(setup, new.head, new.grams)
+  line.watch.add(setup, line.bags, new.head, new.grams)
   reading = alerts.Reading {
     number: line.bags,
     at: now,

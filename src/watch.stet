@@ -1,6 +1,7 @@
 // What a line remembers from one bag to the next, so as to find runs and drifts.
 import server/store
 import ./patterns { longest_span }
+import ./trail { Mark, Trails }
 import ./units { Code, Head, Weight }
 
 // What the line is packing, and the number of the baseline in force for that, if there is one.
@@ -8,12 +9,19 @@ pub data Setup { product: Code, baseline: Int? }
 
 // `by_head` starts with head 1, and has each head's latest bags since the setup last changed,
 // oldest first. No other module can write it, so none can carry a run over to another product.
-pub type Watch { pub readonly setup: Setup? = none, pub readonly by_head: List<List<Weight>> }
+// `trails` is empty in a line that was saved before there were any, until its heads fill more bags.
+pub type Watch {
+  pub readonly setup: Setup? = none,
+  pub readonly by_head: List<List<Weight>>,
+  pub readonly trails: Trails = Trails(),
+}
+
 pub Watch is store.Row
 
 pub fn Watch.new(heads: Head) -> Watch { Watch { by_head: List.filled(heads, List<Weight>()) } }
 
-pub fn Watch.add(edit self, setup: Setup, head: Head, grams: Weight) {
+// `bag` is its number on the line.
+pub fn Watch.add(edit self, setup: Setup, bag: Int, head: Head, grams: Weight) {
   require head <= @by_head.size
   claim @setup == some(setup) and @by_head.size == old @by_head.size
 
@@ -31,8 +39,10 @@ pub fn Watch.add(edit self, setup: Setup, head: Head, grams: Weight) {
 
   if @setup != some(setup) {
     @by_head = List.filled(@by_head.size, List<Weight>())
+    @trails = Trails()
     @setup = setup
   }
 
   @by_head[head - 1] = @by_head[head - 1].last_items(longest_span - 1) + [grams]
+  @trails.add(head, Mark { bag, grams })
 }

@@ -1,0 +1,35 @@
+// When each head filled its latest bags, so that heads of different speeds can be compared over the
+// same stretch. Time is told by the line's bag numbers, since a batch's bags share one clock time.
+import server/store
+import ./patterns { longest_span }
+import ./units { Head, Weight }
+
+// This lets a head's run be compared with a head that's ten times as fast.
+const max_marks = 100
+
+pub data Mark { bag: Int, grams: Weight }
+
+// Each head's bags, oldest first: its latest nine, and back to the one before any other head's
+// nine.
+pub type Trails { by_head: List<List<Mark>> = [] }
+pub Trails is store.Row
+
+pub fn Trails.new() -> Trails { Trails {} }
+
+pub fn Trails.add(edit self, head: Head, mark: Mark) {
+  if @by_head.size < head { @by_head.grow_to(head, []) }
+  @by_head[head - 1].push(mark)
+  while @can_forget_oldest(head) { _ = @by_head[head - 1].remove(0) }
+}
+
+fn Trails.can_forget_oldest(self, head: Head) -> Bool {
+  marks = @by_head[head - 1]
+  if marks.size <= longest_span { return false }
+  (oldest, next) = (marks[0].bag, marks[1].bag)
+  marks.size > max_marks
+    or not @by_head.any(other => other.last_items(longest_span).any(it => oldest < it.bag < next))
+}
+
+pub fn Trails.of(self, head: Head) -> [Mark] {
+  if head <= @by_head.size { @by_head[head - 1] } else { [] }
+}

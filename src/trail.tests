@@ -1,0 +1,49 @@
+// The heads fill bags in this order, this many times over.
+fn after_rounds(count: Int, order: [Head]) -> Trails {
+  var trails = Trails {}
+  for i in 0..count * order.size {
+    trails.add(order[i % order.size], Mark { bag: i + 1, grams: 500 })
+  }
+
+  trails
+}
+
+test "heads that fill in turn remember ten bags each" {
+  trails = after_rounds(50, [1, 2, 3])
+  expect trails.of(each(1, 2, 3)).size == 10 and trails.of(4).is_empty()
+}
+
+test "a head that has stopped makes the others remember only so much, and not for good" {
+  var trails = after_rounds(20, [1, 2])
+  for bag in 41..300 {
+    trails.add(1, Mark { bag, grams: 500 })
+    expect trails.of(1).size <= max_marks
+  }
+
+  expect trails.of(1).size == 9 and trails.of(2).size == 10
+}
+
+type TestHead = Int where 1 <= it <= 3
+type Length = Int where 1 <= it <= 11
+
+test "a head remembers its last bag before each of any head's latest nine, up to the most" (
+  streaks: List<(TestHead, Length)>,
+) {
+  var trails = Trails {}, all: List<List<Int>> = [[], [], []], bag = 0
+  for (head, length) in streaks {
+    for _ in 0..length {
+      bag += 1
+      trails.add(head, Mark { bag, grams: 500 })
+      all[head - 1].push(bag)
+    }
+
+    for index, own in all {
+      kept = trails.of(index + 1).map(mark => mark.bag)
+      expect kept == own.last_items(kept.size) and kept.size >= min(own.size, 9)
+      for moment in all.flat_map(other => copy other.last_items(9)) {
+        needed = own.count(it => it > moment) + 1
+        if needed <= min(own.size, max_marks) { expect kept.size >= needed }
+      }
+    }
+  }
+}

@@ -3,8 +3,12 @@
 // The other heads are the witnesses. Each is asked as of its bag just before the signal, and again
 // after its next. Either alone would blame a head for a move of the whole line: the first head to
 // show it is ahead of all the rest, and the last is behind them when the line is put right.
+//
+// Heads fill at different speeds, so a witness is read at the moments of the pattern's own bags.
+// Its latest few bags could cover a much longer or shorter time.
 import ./control
 import ./patterns { Signal }
+import ./trail { Trails }
 import ./units { Grams, Head, Weight }
 import ./watch { Setup }
 
@@ -55,14 +59,15 @@ fn verdict(witnesses: [Witness]) -> Scope {
   :undecided
 }
 
-// A bag that has just been weighed. `recent` has every head's latest bags, including this one, and
-// `limits` has every head's limits.
+// A bag that has just been weighed. `recent` and `trails` have every head's latest bags, including
+// this one, and `limits` has every head's limits.
 pub type Reading {
   pub number: Int,
   pub at: Moment,
   pub setup: Setup,
   pub head: Head,
   pub recent: [List<Weight>],
+  pub trails: read Trails,
   pub limits: [control.Limits?],
 }
 
@@ -71,37 +76,40 @@ pub fn Reading.signals(self) -> List<Signal> {
   patterns.signals(@recent[@head - 1], limits)
 }
 
-fn Reading.movement(self, head: Int, signal: Signal) -> Grams? {
-  signal.movement(@recent[head - 1], try @limits[head - 1])
+// A witness has followed if it's nearer to having moved as far than to not having moved at all.
+// Returns none if it has no bags to tell by.
+fn Ongoing.has_followed(self, reading: Reading, witness: Head, side: trail.Side) -> Bool? {
+  weights = try reading.trails.alongside(witness, @alert.head, @alert.signal.kind, side)
+  other = try @alert.signal.movement(weights, try reading.limits[witness - 1])
+  other * 2 >= @movement
 }
-
-// Another head has followed if it's nearer to having moved as far than to not having moved at all.
-fn has_followed(other: Grams, movement: Grams) -> Bool { other * 2 >= movement }
 
 // Starts asking the witnesses about this bag, which shows the alert's signal.
 fn Ongoing.new(take alert: Alert, reading: Reading) -> Ongoing {
-  movement = reading.movement(reading.head, alert.signal)
-    else panic("a head that shows a pattern has limits and enough bags")
+  limits = reading.limits[reading.head - 1] else panic("a head that shows a pattern has limits")
+  var ongoing = Ongoing {
+    alert: Alert { ..alert, last_bag: reading.number },
+    movement: alert.signal.movement(reading.recent[reading.head - 1], limits)
+      else panic("a head that shows a pattern has enough bags"),
+    witnesses: List.filled(reading.limits.size, Witness.waiting),
+  }
 
-  var witnesses = List.filled(reading.limits.size, Witness.waiting)
-  for index, edit witness in witnesses {
-    if index + 1 == reading.head or reading.limits[index] is none {
-      witness = :excluded
-    } else if reading.movement(index + 1, alert.signal) is some(other)
-        and has_followed(other, movement) {
-      witness = :followed
+  for head in 1..=reading.limits.size {
+    if head == reading.head or reading.limits[head - 1] is none {
+      ongoing.witnesses[head - 1] = :excluded
+    } else if ongoing.has_followed(reading, head, :before) == true {
+      ongoing.witnesses[head - 1] = :followed
     }
   }
 
-  var ongoing = Ongoing { alert: Alert { ..alert, last_bag: reading.number }, movement, witnesses }
   ongoing.revise_scope()
   ongoing
 }
 
 fn Ongoing.hear(edit self, reading: Reading) {
   if @witnesses[reading.head - 1] is not :waiting { return }
-  other = reading.movement(reading.head, @alert.signal) else return
-  @witnesses[reading.head - 1] = if has_followed(other, @movement) { :followed } else { :stayed }
+  has_followed = @has_followed(reading, reading.head, :after) else return
+  @witnesses[reading.head - 1] = if has_followed { :followed } else { :stayed }
   @revise_scope()
 }
 

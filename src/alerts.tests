@@ -28,6 +28,7 @@ fn Bench.weigh(edit self, head: Head, grams: Weight) {
     setup,
     head,
     recent: @watch.by_head,
+    trails: @watch.trails,
     limits: @limits,
   }
 
@@ -142,4 +143,87 @@ test "through noise, a shift of two sigma is found and put down to the right cau
   }
 
   expect right[0] > 400 and right[1] > 400 and wrong == 0
+}
+
+// The tests below give each head a pace of its own. It fills a bag once in that many ticks.
+type Pace = Int where 1 <= it <= 8
+
+// Runs the line for some ticks. `offset` gives a head's error in grams at a tick, or none while
+// it's stopped. `check` is called after each bag.
+fn Bench.run(
+  edit self,
+  paces: [Pace],
+  ticks: Int,
+  offset: fn(Int, Int) -> Grams?,
+  check: fn(List<Alert>),
+) {
+  for tick in 0..ticks {
+    for index, pace in paces {
+      if (tick + index) % pace != 0 { continue }
+      @weigh(index + 1, 500 + (offset(index + 1, tick) else continue))
+      check(@ongoing.map(it => it.alert))
+    }
+  }
+}
+
+// A move that sets in over `rise` ticks, holds, and is put right over `fall` ticks. It holds for
+// long enough that the slowest head fills a bag.
+type Ticks = Int where 1 <= it <= 80
+type Height = Int where -20 <= it <= 20
+data Move { start: Ticks, rise: Ticks, hold: Ticks, fall: Ticks, grams: Height }
+
+fn Move.ticks(self) -> Int { 8 + @start + @rise + 8 + @hold + @fall + 16 }
+
+fn Move.at(self, tick: Int) -> Grams {
+  (begun, left) = (tick - 8 - @start, @ticks() - 16 - tick)
+  risen = Grams(@grams * begun.clamp(0, @rise)).div(@rise, :down)
+  if left >= @fall { risen } else { Grams(@grams * max(left, 0)).div(@fall, :down) }
+}
+
+type Paces = List<Pace> where 2 <= it.size <= 5
+
+test "no head is blamed for a move of the whole line, however fast each fills" (
+  paces: Paces,
+  move: Move,
+) {
+  var bench = Bench(paces.size)
+  bench.run(
+    paces,
+    move.ticks(),
+    (_, tick) => move.at(tick),
+    alerts => { expect not alerts.any(alert => alert.scope is :head) },
+  )
+}
+
+test "the line isn't blamed for a move of one head, however fast each fills" (
+  paces: Paces,
+  move: Move,
+) {
+  var bench = Bench(paces.size)
+  bench.run(
+    paces,
+    move.ticks(),
+    (head, tick) => if head == 1 { move.at(tick) } else { 0 },
+    alerts => {
+      expect alerts.all(alert => alert.head == 1 and alert.scope is not :line)
+    },
+  )
+}
+
+test "a slow head's drift is the line's if a fast one rose as far in that time" {
+  var together = Bench(2), alone = Bench(2)
+  together.run([8, 1], 50, (_, tick) => Grams(tick).div(10, :down) - 3, _ => {})
+  alone.run(
+    [8, 1],
+    50,
+    (head, tick) => if head == 1 { Grams(tick).div(10, :down) - 3 } else { 0 },
+    _ => {},
+  )
+  expect together.now().contains("1 drift line") and alone.now() == "1 drift head"
+}
+
+test "a fast head's run is the line's if a slow one has moved since it began" {
+  var bench = Bench(2)
+  bench.run([1, 8], 96, (_, tick) => if tick >= 80 { 2 } else { 0 }, _ => {})
+  expect bench.now() == "1 run line"
 }

@@ -46,6 +46,7 @@ fn record(edit state: State, new: NewBag, now: Moment) -> Receipt {
     setup,
     head: new.head,
     recent: line.watch.by_head,
+    trails: line.watch.trails,
     limits,
   }
 

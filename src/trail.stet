@@ -1,7 +1,7 @@
 // When each head filled its latest bags, so that heads of different speeds can be compared over the
 // same stretch. Time is told by the line's bag numbers, since a batch's bags share one clock time.
 import server/store
-import ./patterns { longest_span }
+import ./patterns { longest_span, Kind }
 import ./units { Head, Weight }
 
 // This lets a head's run be compared with a head that's ten times as fast.
@@ -32,4 +32,29 @@ fn Trails.can_forget_oldest(self, head: Head) -> Bool {
 
 pub fn Trails.of(self, head: Head) -> [Mark] {
   if head <= @by_head.size { @by_head[head - 1] } else { [] }
+}
+
+pub type Side = before | after
+
+// What `witness` filled just before, or just after, each bag of the pattern that `head` last
+// showed. One bag of a slow witness may stand for several. Returns none if its trail doesn't cover
+// them all.
+pub fn Trails.alongside(self, witness: Head, head: Head, kind: Kind, side: Side) -> List<Weight>? {
+  (pattern, marks) = (@of(head).last_items(kind.span), @of(witness))
+  if pattern.size < kind.span { return none }
+  if pattern.get(1) is some(second) and (try marks.first()).bag > second.bag { return none }
+
+  var weights = List<Weight>(), next = 0
+  for own in pattern {
+    while next < marks.size and marks[next].bag < own.bag { next += 1 }
+    weights.push((try marks.get(if side is :before { next - 1 } else { next })).grams)
+  }
+
+  // A drift is measured between two bags. If the witness filled none during it, the first is its
+  // last one before.
+  if kind is :drift and next > 0 and marks[next - 1].bag < pattern[0].bag {
+    weights[0] = marks[next - 1].grams
+  }
+
+  weights
 }

@@ -25,7 +25,7 @@ pub data Alert {
   scope: Scope = :undecided,
 }
 
-// What another head says of the alert's latest bag. A head without limits can't be a witness.
+// What another head last said of the alert. A head without limits can't be a witness.
 pub type Witness = excluded | waiting | followed | stayed
 
 // An alert whose head hasn't yet filled a bag without the signal. `witnesses` starts with head 1.
@@ -84,8 +84,10 @@ fn Ongoing.has_followed(self, reading: Reading, witness: Head, side: trail.Side)
   other * 2 >= @movement
 }
 
-// Starts asking the witnesses about this bag, which shows the alert's signal.
-fn Ongoing.new(take alert: Alert, reading: Reading) -> Ongoing {
+// Asks the witnesses about this bag, which shows the alert's signal. `earlier` is what they said of
+// the head's previous bag. An answer stands until the witness fills again or stops, since a fast
+// head would otherwise ask again before enough of them had answered.
+fn Ongoing.new(take alert: Alert, earlier: [Witness], reading: Reading) -> Ongoing {
   limits = reading.limits[reading.head - 1] else panic("a head that shows a pattern has limits")
   var ongoing = Ongoing {
     alert: Alert { ..alert, last_bag: reading.number },
@@ -94,11 +96,17 @@ fn Ongoing.new(take alert: Alert, reading: Reading) -> Ongoing {
     witnesses: List.filled(reading.limits.size, Witness.waiting),
   }
 
+  since = oldest_evidence(ongoing.alert, reading.trails)
   for head in 1..=reading.limits.size {
     if head == reading.head or reading.limits[head - 1] is none {
       ongoing.witnesses[head - 1] = :excluded
-    } else if ongoing.has_followed(reading, head, :before) == true {
-      ongoing.witnesses[head - 1] = :followed
+    } else if reading.trails.latest_bag(head) >= since
+        and ongoing.has_followed(reading, head, :before) is some(has_followed) {
+      ongoing.witnesses[head - 1] = if has_followed {
+        :followed
+      } else {
+        earlier.get(head - 1) else :waiting
+      }
     }
   }
 
@@ -106,17 +114,44 @@ fn Ongoing.new(take alert: Alert, reading: Reading) -> Ongoing {
   ongoing
 }
 
+// A witness has no say until it has filled a bag with this number or a later one. So one that has
+// stopped has none, and nor does one whose last bag may belong to an earlier outlier.
+fn oldest_evidence(alert: Alert, trails: Trails) -> Int {
+  if alert.signal.kind is not :outlier { return trails.horizon() }
+  last_good = trails.of(alert.head).last_where(mark => mark.bag < alert.first_bag)
+  max(trails.horizon(), last_good?.bag else 0)
+}
+
+// Only a witness's first bag after the alert's latest is heard.
 fn Ongoing.hear(edit self, reading: Reading) {
-  if @witnesses[reading.head - 1] is not :waiting { return }
-  has_followed = @has_followed(reading, reading.head, :after) else return
-  @witnesses[reading.head - 1] = if has_followed { :followed } else { :stayed }
+  marks = reading.trails.of(reading.head)
+  if @witnesses[reading.head - 1] is :excluded { return }
+  if marks.size > 1 and marks[marks.size - 2].bag > @alert.last_bag { return }
+
+  follows_now = @has_followed(reading, reading.head, :after) else return
+
+  // If its previous bag had followed, it hasn't stayed put, even if that was too long ago to count.
+  if follows_now {
+    @witnesses[reading.head - 1] = :followed
+  } else if @has_followed(reading, reading.head, :before) != true {
+    @witnesses[reading.head - 1] = :stayed
+  }
+
   @revise_scope()
 }
 
-// The verdict on an earlier bag stands until there's one on the latest.
+// If too few have answered for a verdict, the earlier one stands, unless those few are against it.
 fn Ongoing.revise_scope(edit self) {
   latest = verdict(@witnesses)
-  if latest is not :undecided { @alert.scope = latest }
+  if latest is not :undecided {
+    @alert.scope = latest
+    return
+  }
+
+  (followed, stayed) =
+    (@witnesses.count(it => it is :followed), @witnesses.count(it => it is :stayed))
+  leaning = if followed > stayed { Scope.line } else { Scope.head }
+  if followed + stayed > 0 and leaning != @alert.scope { @alert.scope = :undecided }
 }
 
 // Brings a line's ongoing alerts up to date with a bag. Returns those that it raised or ended.
@@ -132,7 +167,7 @@ pub fn observe(edit ongoing: List<Ongoing>, reading: Reading) -> List<Alert> {
       kept.push(heard)
     } else if new_signals.find(alert.signal) is some(index) {
       _ = new_signals.remove(index)
-      kept.push(Ongoing(alert, reading))
+      kept.push(Ongoing(alert, earlier.witnesses, reading))
     } else {
       changed.push(alert)
     }
@@ -148,7 +183,7 @@ pub fn observe(edit ongoing: List<Ongoing>, reading: Reading) -> List<Alert> {
       raised_at: reading.at,
     }
 
-    raised = Ongoing(alert, reading)
+    raised = Ongoing(alert, [], reading)
     changed.push(raised.alert)
     kept.push(raised)
   }

@@ -227,3 +227,97 @@ test "a fast head's run is the line's if a slow one has moved since it began" {
   bench.run([1, 8], 96, (_, tick) => if tick >= 80 { 2 } else { 0 }, _ => {})
   expect bench.now() == "1 run line"
 }
+
+// What one of head 1's witnesses does. It may stop for good, some ticks into a test's first part.
+data Other { pace: Pace, stops_at: Ticks? }
+type Others = List<Other> where 1 <= it.size <= 5
+
+// Keeps head 1 ten grams heavy throughout. The others are out by `first` and then by `second`, and
+// each part is long enough for the slowest head to show a run. Returns head 1's alerts' scopes.
+fn scopes_after(pace: Pace, others: [Other], first: Grams, second: Grams) -> List<Scope> {
+  var bench = Bench(others.size + 1)
+  offset_by_part = [first, first, second]
+  bench.run(
+    [pace] + others.map(it => it.pace),
+    240,
+    (head, tick) => {
+      if head == 1 { return 10 }
+      if others[head - 2].stops_at is some(stop) and tick >= 80 + stop { return none }
+      offset_by_part[tick / 80]
+    },
+    _ => {},
+  )
+
+  bench.ongoing.filter(it => it.alert.head == 1).map(it => it.alert.scope)
+}
+
+test "a head that stays off when the line is put right is blamed, if half the others still fill" (
+  pace: Pace,
+  others: Others,
+) {
+  filling = others.count(it => it.stops_at is none)
+  scopes = scopes_after(pace, others, 10, 0)
+  if 2 * filling >= others.size {
+    expect scopes == [:head, :head]
+  } else if filling > 0 {
+    expect scopes == [:undecided, :undecided]
+  }
+}
+
+test "a head isn't blamed once the others that still fill have followed it" (
+  pace: Pace,
+  others: Others,
+) {
+  filling = others.count(it => it.stops_at is none)
+  scopes = scopes_after(pace, others, 0, 10)
+  if 2 * filling > others.size {
+    expect scopes == [:line, :line]
+  } else if filling > 0 {
+    expect scopes == [:undecided, :undecided]
+  }
+}
+
+test "a head that fills between each two of the others' bags is still blamed" {
+  var bench = Bench(4)
+  for other in 2..=4 {
+    bench.weigh(1, 510)
+    bench.weigh(other, 500)
+  }
+
+  expect bench.now() == "1 outlier head"
+}
+
+test "heads that stopped while the line was off don't speak for a later outlier" {
+  var bench = Bench(4)
+  bench.rounds(1, [510, 510, 510, 510])
+  bench.rounds(each(1, 20), [500, 500])
+  bench.rounds(1, [510, 500])
+  expect bench.now().ends_with("1 outlier undecided")
+}
+
+test "a fast head isn't blamed for the last bag of a move that a very slow one showed too" {
+  var bench = Bench(2)
+  bench.rounds(2, [510, 510])
+  bench.rounds(20, [510])
+  bench.weigh(2, 500)
+  expect bench.now() == "1 outlier line, 1 run line"
+  bench.weigh(1, 510)
+  bench.weigh(2, 500)
+  expect bench.now().starts_with("1 outlier head")
+}
+
+test "no head is blamed for a move of the whole line, whichever heads stop during it" (
+  heads: Others,
+  move: Move,
+) {
+  var bench = Bench(heads.size)
+  bench.run(
+    heads.map(it => it.pace),
+    move.ticks(),
+    (head, tick) => {
+      if heads[head - 1].stops_at is some(stop) and tick >= 3 * stop { return none }
+      move.at(tick)
+    },
+    alerts => { expect not alerts.any(alert => alert.scope is :head) },
+  )
+}

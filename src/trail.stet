@@ -34,6 +34,19 @@ pub fn Trails.of(self, head: Head) -> [Mark] {
   if head <= @by_head.size { @by_head[head - 1] } else { [] }
 }
 
+// The number of a head's latest bag, or 0 if it has filled none.
+pub fn Trails.latest_bag(self, head: Head) -> Int { @of(head).last()?.bag else 0 }
+
+// A head whose latest bag is older than this counts as stopped, since another has filled nine more.
+pub fn Trails.horizon(self) -> Int {
+  var horizon = 0
+  for marks in @by_head {
+    if marks.size >= longest_span { horizon = max(horizon, marks[marks.size - longest_span].bag) }
+  }
+
+  horizon
+}
+
 pub type Side = before | after
 
 // What `witness` filled just before, or just after, each bag of the pattern that `head` last

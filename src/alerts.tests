@@ -321,3 +321,31 @@ test "no head is blamed for a move of the whole line, whichever heads stop durin
     alerts => { expect not alerts.any(alert => alert.scope is :head) },
   )
 }
+
+// As `rounds_blaming`, with heads of many speeds. Returns the scope of head 1's run after each bag.
+fn noisy_scopes(pace: Pace, moved: Int, edit rng: random.Rng) -> List<Scope> {
+  var bench = Bench(8), scopes = List<Scope>()
+  paces: List<Pace> = [pace, 1, 2, 3, 4, 5, 6, 8]
+  bench.run(
+    paces,
+    40 * pace,
+    (head, _) => {
+      Grams.from_float(2.0 * rng.normal() + if head <= moved { 4.0 } else { 0.0 }, :half_up)
+    },
+    alerts => {
+      if alerts.first_where(it => it.head == 1 and it.signal.kind is :run) is some(run) {
+        scopes.push(run.scope)
+      }
+    },
+  )
+
+  scopes
+}
+
+test "through noise, a shift of two sigma is put down to the right cause at any speed" {
+  var rng = random.new(2027), scopes = List<Scope>()
+  pace = each<Pace>(1, 3, 8)
+  (moved, right, wrong) = each((1, Scope.head, Scope.line), (8, Scope.line, Scope.head))
+  for _ in 0..20 { scopes.append(noisy_scopes(pace, moved, edit rng)) }
+  expect 10 * scopes.count(it => it == right) > 9 * scopes.size and not scopes.has(wrong)
+}

@@ -489,6 +489,46 @@ test "operators are told when the whole line moves, and of a head that has moved
   })
 }
 
+test "a head that stopped during a move of the line doesn't keep the line blamed" {
+  with_server(() => {
+    set_up_baselines()
+    fill("W", [492, 492, 492, 492])
+    for _ in 0..8 { fill("W", [502, 502, 502]) }
+    expect diagnosis() == "line_moved []"  // Head 4 may only be slow.
+    fill("W", [502, 502, 502])
+    expect diagnosis() == "steady []"
+    for _ in 0..2 { fill("W", [512, 502, 502]) }
+    expect diagnosis() == "head_moved [1]"
+  })
+}
+
+test "a head that was stopped because it had moved is still named" {
+  with_server(() => {
+    set_up_baselines()
+    fill("W", [502, 502, 502, 492])
+    for _ in 0..12 { fill("W", [502, 502, 502]) }
+    expect diagnosis() == "head_moved [4]"
+  })
+}
+
+test "a slow head's drift is compared with a fast one's bags from before a power cut" {
+  with_server(() => {
+    set_up_baselines()
+    (others_rise, expected) = each((0, "head_moved [1]"), (1, "line_moved []"))
+    for step in -2..=3 {
+      if step == 2 {
+        power_loss()
+        start([])
+      }
+
+      fast = List.filled_by(15, i => bag_json("W", 2 + i % 3, Grams(502 + others_rise * step)))
+      _ = scale().post("/bags/batch", batch_json([bag_json("W", 1, Grams(502 + step))] + fast))
+    }
+
+    expect diagnosis() == expected
+  })
+}
+
 test "a new baseline ends the alerts under the old one" {
   with_server(() => {
     set_up_baselines()

@@ -7,6 +7,7 @@ import ./alerts { Alert, Scope }
 import ./paging { Page, Wanted }
 import ./patterns { Direction, Kind }
 import ./state { database }
+import ./trail { Trails }
 import ./units { Code }
 
 pub fn add_routes(edit router: http.Router<Text>) {
@@ -42,11 +43,16 @@ fn to_json(alert: Alert, is_ongoing: Bool) -> AlertJson {
 
 type Diagnosis = no_baseline | steady | undecided | head_moved | line_moved
 
-fn diagnose(has_baseline: Bool, ongoing: [Alert]) -> Diagnosis {
+// A stopped head's alert lasts until it fills again, so it can't say that the line is still off. If
+// the line is, the heads that are filling have alerts of their own.
+fn diagnose(has_baseline: Bool, ongoing: [Alert], trails: Trails) -> Diagnosis {
   if not has_baseline { return :no_baseline }
-  if ongoing.any(alert => alert.scope is :line) { return :line_moved }
+  if ongoing.any(alert => alert.scope is :line and not trails.has_stopped(alert.head)) {
+    return :line_moved
+  }
+
   if ongoing.any(alert => alert.scope is :head) { return :head_moved }
-  if ongoing.is_empty() { :steady } else { :undecided }
+  if ongoing.any(alert => alert.scope is :undecided) { :undecided } else { :steady }
 }
 
 // `moved_heads` are those that moved by themselves, which one may do while the whole line has too.
@@ -78,7 +84,7 @@ fn show(_: Operator, request: Request, line: Code) -> Status {
       bags: found.bags,
       product: setup?.product,
       baseline: setup?.baseline,
-      diagnosis: diagnose(setup?.baseline is not none, ongoing),
+      diagnosis: diagnose(setup?.baseline is not none, ongoing, found.watch.trails),
       moved_heads: heads.filter(
         head => ongoing.any(alert => alert.head == head and alert.scope is :head)
       ),

@@ -47,6 +47,8 @@ pub fn Trails.horizon(self) -> Int {
   horizon
 }
 
+pub fn Trails.has_stopped(self, head: Head) -> Bool { @latest_bag(head) < @horizon() }
+
 pub type Side = before | after
 
 // What `witness` filled just before, or just after, each bag of the pattern that `head` last

@@ -157,12 +157,12 @@ fn Ongoing.revise_scope(edit self) {
 // Brings a line's ongoing alerts up to date with a bag. Returns those that it raised or ended.
 pub fn observe(edit ongoing: List<Ongoing>, reading: Reading) -> List<Alert> {
   var changed = List<Alert>(), kept = List<Ongoing>(), new_signals = reading.signals()
-  for earlier in ongoing {
+  for earlier in replace(edit ongoing, []) {
     alert = earlier.alert
     if alert.setup != reading.setup {
       changed.push(alert)
     } else if alert.head != reading.head {
-      var heard = copy earlier
+      var heard = earlier
       heard.hear(reading)
       kept.push(heard)
     } else if new_signals.find(alert.signal) is some(index) {

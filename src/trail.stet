@@ -59,17 +59,16 @@ pub fn Trails.alongside(self, witness: Head, head: Head, kind: Kind, side: Side)
   if pattern.size < kind.span { return none }
   if pattern.get(1) is some(second) and (try marks.first()).bag > second.bag { return none }
 
-  var weights = List<Weight>(), next = 0
-  for own in pattern {
-    while next < marks.size and marks[next].bag < own.bag { next += 1 }
-    weights.push((try marks.get(if side is :before { next - 1 } else { next })).grams)
+  var weights = List.filled(pattern.size, Weight(0)), next = marks.size
+  for index, own in reverse pattern {
+    while next > 0 and marks[next - 1].bag > own.bag { next -= 1 }
+    weights[index] = (try marks.get(if side is :before { next - 1 } else { next })).grams
   }
 
   // A drift is measured between two bags. If the witness filled none during it, the first is its
   // last one before.
-  if kind is :drift and next > 0 and marks[next - 1].bag < pattern[0].bag {
-    weights[0] = marks[next - 1].grams
-  }
+  is_idle = marks.get(next) is some(first) and first.bag > @latest_bag(head)
+  if kind is :drift and is_idle and next > 0 { weights[0] = marks[next - 1].grams }
 
   weights
 }

@@ -45,12 +45,15 @@ sent = []  # every bag's weight, in hundredths of a gram
 noise = random.Random(2027)
 
 
-def fill(batches, hundredths):
-    """Posts batches from each head in turn. `hundredths` is given the head and the round."""
+def fill(batches, hundredths, first_heads_pace=1):
+    """Posts batches from each head in turn. `hundredths` is given the head and the round. Head 1
+    fills once in `first_heads_pace` rounds, and head 2 takes its other turns."""
     for _ in range(batches):
         bags = []
         for _ in range(BATCH):
             head = len(sent) % HEADS + 1
+            if head == 1 and len(sent) // HEADS % first_heads_pace:
+                head = 2
             sent.append(hundredths(head, len(sent) // HEADS))
             bags.append({"lot": LOT, "head": head, "grams": sent[-1] / 100})
         call("scale", "/bags/batch", {"bags": bags}, 201)
@@ -83,6 +86,11 @@ try:
     timed("two batches with every alert", lambda: fill(2, lambda _, round: 60_000 + round))
     status = call("operator", f"/lines/{LINE}")
     assert status["diagnosis"] == "line_moved" and len(status["alerts"]) == 3 * HEADS
+
+    # A slow head makes every other remember the most bags that it can.
+    timed("eight more with a slow head", lambda: fill(8, lambda _, round: 60_000 + round, 12))
+    status = call("operator", f"/lines/{LINE}")
+    assert status["diagnosis"] == "line_moved" and status["moved_heads"] == [], status
 
     # And here each bag ends one alert and raises another, which is the most to save.
     timed("a batch of new alerts", lambda: fill(1, lambda _, round: 10_000_000 * (round % 2)))

@@ -5,9 +5,11 @@ import server/http { Created, Reply, Request, Response }
 import server/verbs { Verbs }
 import ./access { Scale }
 import ./alerts
+import ./history { lines_remember_their_bags }
 import ./patterns { Signal }
 import ./state { database, Bag, State }
 import ./units { Code, Head, Weight }
+import ./watch { Setup }
 
 const max_batch = 1_000
 
@@ -23,6 +25,18 @@ data NewBag is Json { lot: Code, head: Head, grams: Weight }
 data Receipt is Json { line: Text, bag: Int, has_limits: Bool, signals: List<Signal> }
 
 fn record(edit state: State, new: NewBag, now: Moment) -> Receipt {
+  // The bag is saved as the next on its lot's line, under its product's latest baseline.
+  claim if succeeds { is_saved(old state, state, new, result) }
+
+  // It's judged by that baseline's limits for its own head, and only by bags since the last change.
+  claim if succeeds and lines_remember_their_bags(old state) {
+    is_judged_rightly(state, new, result) and lines_remember_their_bags(state)
+  }
+
+  // A valid bag is never refused, and no bag moves a limit.
+  claim succeeds == is_acceptable(old state, new)
+  claim identical(state.baselines, (old state).baselines)
+
   var lot = state.lot(new.lot)
   if lot.closed_at is not none {
     fail error.conflict("that lot is closed", code: "lot_closed")
@@ -68,7 +82,38 @@ fn record(edit state: State, new: NewBag, now: Moment) -> Receipt {
   state.bags.insert((lot.line, line.bags), bag)
   state.lines.put(lot.line, line)
   state.lots.put(new.lot, lot)
+  proof history.lines_keep_up(old state, state, receipt.line)
   receipt
+}
+
+spec fn is_acceptable(state: State, new: NewBag) -> Bool {
+  lot = state.lots.row(new.lot) else return false
+  lot.closed_at is none and state.lines.row(lot.line) is some(line) and new.head <= line.heads
+}
+
+spec fn is_saved(before: State, after: State, new: NewBag, receipt: Receipt) -> Bool {
+  lot = before.lots.row(new.lot) else return false
+  line = before.lines.row(lot.line) else return false
+  bag = after.bags.row((lot.line, receipt.bag)) else return false
+  (receipt.line == lot.line and receipt.bag == line.bags + 1)
+    and after.bags.differs_only_at(before.bags, (lot.line, receipt.bag))
+    and (bag.lot == new.lot and bag.head == new.head and bag.grams == new.grams)
+    and bag.product == lot.product
+    and bag.baseline == history.latest_baseline(before, lot.line, lot.product)
+    and bag.signals == receipt.signals
+}
+
+spec fn is_judged_rightly(state: State, new: NewBag, receipt: Receipt) -> Bool {
+  lot = state.lots.row(new.lot) else return false
+  bag = state.bags.row((lot.line, receipt.bag)) else return false
+  setup = Setup { product: bag.product, baseline: bag.baseline }
+  limits = history.saved_limits(state, lot.line, setup, new.head)
+    else return not receipt.has_limits and receipt.signals.is_empty()
+
+  weights = history.weights_since_change(state.bags, lot.line, receipt.bag, setup, new.head)
+  receipt.has_limits and every signal: Signal {
+    receipt.signals.has(signal) == patterns.ends_in(weights, signal, limits)
+  }
 }
 
 fn add(scale: Scale, request: Request, new: NewBag) -> Response {
@@ -85,9 +130,13 @@ data Receipts is Json { bags: List<Receipt> }
 
 fn record_all(edit state: State, bags: [NewBag], now: Moment) -> List<Receipt> {
   claim only_adds_to_open_lots(old state, state)
+  claim if succeeds { result.size == bags.size }
+  claim if succeeds and lines_remember_their_bags(old state) { lines_remember_their_bags(state) }
 
   var receipts = List<Receipt>()
   for index, new in bags {
+    invariant if lines_remember_their_bags(old state) { lines_remember_their_bags(state) }
+
     receipt = record(edit state, new, now) catch e { fail error.with_field(e, "bags[{index}]") }
     receipts.push(receipt)
   }

@@ -6,6 +6,7 @@ import ./acceptance { Tally, Terms }
 import ./access { manager_role, scale_role }
 import ./alerts { Alert, Ongoing }
 import ./control
+import ./history { lines_remember_their_bags }
 import ./patterns { Signal }
 import ./recount
 import ./units { Code, Head, Weight }
@@ -147,5 +148,10 @@ pub State is saved_state.Stored {
     tx.guard_rule("only a scale adds a bag, and nobody changes one", added_by_scale)
 
     tx.guard_rule("each bag counts once in its lot", recount.lots_follow_bags(before, after))
+
+    // Only tests skip these proofs, as package.stet says.
+    if not tx.skips_proof {
+      proved require if lines_remember_their_bags(before) { lines_remember_their_bags(after) }
+    }
   }
 }

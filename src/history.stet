@@ -1,0 +1,59 @@
+// What claims say about a line's saved bags and baselines. None of this runs.
+part proofs/history
+
+import server/store
+import ./control
+import ./state { Bag, BagIndexes, Line, State }
+import ./units { Code, Head, Weight }
+import ./watch { Setup, Watch }
+
+pub type Bags = store.Table<(Code, Int), Bag, store.OnDisk, BagIndexes>
+
+// The number of the manager's latest baseline for this line and product, if there is one.
+pub spec fn latest_baseline(state: State, line: Code, product: Code) -> Int? {
+  count = state.baselines.count_in(:under((line, product)))
+  if count == 0 { none } else { count }
+}
+
+// The limits that one of a line's baselines gives a head.
+pub spec fn saved_limits(state: State, line: Code, setup: Setup, head: Int) -> control.Limits? {
+  baseline = try state.baselines.row((line, setup.product, try setup.baseline))
+  if 1 <= head <= baseline.by_head.size { baseline.by_head[head - 1] } else { none }
+}
+
+// A head's weights, oldest first, among the line's bags up to number `last`. It looks back only as
+// far as a bag of another product or baseline, whichever head filled that.
+pub spec fn weights_since_change(
+  bags: Bags,
+  line: Code,
+  last: Int,
+  setup: Setup,
+  head: Int,
+) -> [Weight] {
+  decreases last
+
+  if last <= 0 { return [] }
+  bag = bags.row((line, last)) else return []
+  if bag.product != setup.product or bag.baseline != setup.baseline { return [] }
+  earlier = weights_since_change(bags, line, last - 1, setup, head)
+  if bag.head == head { earlier + [bag.grams] } else { earlier }
+}
+
+// Whether what a line remembers is just each head's latest nine of those.
+pub spec fn remembers_its_bags(bags: Bags, code: Code, line: Line) -> Bool {
+  every setup: Setup {
+    every i in 0..line.watch.by_head.size {
+      weights_since_change(bags, code, line.bags, setup, i + 1).last_items(9)
+        == if line.watch.setup == some(setup) { line.watch.by_head[i][..] } else { [] }
+    }
+  }
+}
+
+// `State.rules` has every change keep this true.
+pub spec fn lines_remember_their_bags(state: State) -> Bool {
+  every code: Code {
+    if state.lines.row(code) is some(line) { remembers_its_bags(state.bags, code, line) }
+  }
+}
+
+pub proof fn a_new_server_remembers_its_bags() { claim lines_remember_their_bags(State {}) }

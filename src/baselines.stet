@@ -5,6 +5,7 @@ import server/http { Created, Reply, Request, Response }
 import server/verbs { Verbs }
 import ./access { Manager, Operator }
 import ./control
+import ./history
 import ./paging { Page, Wanted }
 import ./sample { Period, Sample }
 import ./state { database, Baseline, State }
@@ -100,6 +101,16 @@ fn choose(manager: Manager, request: Request, line: Code, choice: Choice) -> Res
 }
 
 fn save(edit state: State, sample: Sample, chosen_by: Str, now: Moment) -> BaselineJson {
+  // It becomes the baseline in force, and each head's limits come from its own bags in the sample.
+  claim if succeeds {
+    (line, product) = (sample.period.line, sample.period.product)
+    history.latest_baseline(state, line, product) == result.baseline
+      and state.baselines.differs_only_at((old state).baselines, (line, product, result.baseline))
+      and state.baselines.row((line, product, result.baseline)) is some(saved)
+      and (saved.from == sample.period.from and saved.to == sample.period.to)
+      and are_each_heads(saved.by_head, sample.by_head)
+  }
+
   Period { line, product, from, to } = sample.period
   if sample.by_head.all(bags => bags.is_empty()) {
     fail error.new(422, "the line packed none of that product in the period", code: "too_few_bags")
@@ -129,12 +140,26 @@ fn end_alerts(edit state: State, code: Code, product: Code) {
 }
 
 fn limits_by_head(weights: [List<Weight>]) -> List<control.Limits?> {
+  claim if succeeds { are_each_heads(result, weights) }
+
   var by_head = List<control.Limits?>()
   for index, bags in weights {
+    invariant are_each_heads(by_head, weights[..index])
+
     by_head.push(if bags.is_empty() { none } else { head_limits(index + 1, bags) })
   }
 
   by_head
+}
+
+spec fn are_each_heads(by_head: [control.Limits?], weights: [List<Weight>]) -> Bool {
+  by_head.size == weights.size and every i in 0..weights.size {
+    if by_head[i] is some(limits) {
+      control.are_limits_of(limits, weights[i])
+    } else {
+      weights[i].is_empty()
+    }
+  }
 }
 
 fn head_limits(head: Int, bags: [Weight]) -> control.Limits {

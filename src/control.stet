@@ -19,11 +19,7 @@ pub type Unusable = too_few_bags | no_variation
 
 // `bags` are in the order that they were filled. Both figures are rounded to the nearest hundredth.
 pub fn limits_from(bags: [Weight]) -> Limits {
-  claim if succeeds {
-    bags.size >= 20
-      and is_nearest(result.center.units, bags.sum(bag => bag.units), bags.size)
-      and is_nearest(result.width.units, 266 * moving_ranges(bags), 100 * (bags.size - 1))
-  }
+  claim if succeeds { are_limits_of(result, bags) }
 
   // It's refused only if there are too few bags, or the width would round to nothing.
   claim fails == (bags.size < 20 or 2 * 266 * moving_ranges(bags) < 100 * (bags.size - 1))
@@ -40,6 +36,12 @@ pub fn limits_from(bags: [Weight]) -> Limits {
   width = (ranges * 266).div(100 * (bags.size - 1), :half_up)
   if width == 0 { fail Unusable.no_variation }
   Limits { center: bags.sum().div(bags.size, :half_up), width }
+}
+
+pub spec fn are_limits_of(limits: Limits, bags: [Weight]) -> Bool {
+  bags.size >= 20
+    and is_nearest(limits.center.units, bags.sum(bag => bag.units), bags.size)
+    and is_nearest(limits.width.units, 266 * moving_ranges(bags), 100 * (bags.size - 1))
 }
 
 // The sum of the differences between each bag and the one before it.

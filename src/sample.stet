@@ -17,6 +17,8 @@ pub type Sample {
 }
 
 pub fn Sample.read(state: State, period: Period, max_bags: Size) -> Sample {
+  claim if succeeds { result.period == period and result.is_drawn_from(state) }
+
   _ = state.product(period.product)
   line = state.line(period.line)
   by_head = List.filled(line.heads, List<Weight>())
@@ -25,6 +27,8 @@ pub fn Sample.read(state: State, period: Period, max_bags: Size) -> Sample {
       .all_by(it => it.period)
       .from((period.line, period.product, period.from))
       .through((period.line, period.product, period.to)) {
+    invariant sample.period == period and sample.is_drawn_from(state)
+
     sample.offer(row.key().0, row.value())
   }
 
@@ -34,8 +38,14 @@ pub fn Sample.read(state: State, period: Period, max_bags: Size) -> Sample {
 // Adds the period's bags that have been saved since it was read. A bag gets its time before it's
 // saved, so there can be some even though the period was over.
 pub fn Sample.catch_up(edit self, state: State) {
+  claim @period == old @period
+  claim if succeeds and (old self).is_drawn_from(state) { @is_drawn_from(state) }
+
   (code, latest) = (copy @period.line, state.line(@period.line).bags)
   for number in @last_seen + 1..=latest {
+    invariant @period == old @period
+    invariant if (old self).is_drawn_from(state) { @is_drawn_from(state) }
+
     @offer(code, state.bags.get((code, number)) else panic("a bag is never removed"))
   }
 
@@ -43,6 +53,19 @@ pub fn Sample.catch_up(edit self, state: State) {
 }
 
 fn Sample.offer(edit self, line: Code, bag: Bag) {
+  // A bag is added to its own head's exactly when it's in the period.
+  claim @period == old @period and @by_head.size == old @by_head.size
+  claim if succeeds {
+    every i in 0..@by_head.size {
+      @by_head[i]
+        == if @period.has(line, bag) and bag.head == i + 1 {
+          (old @by_head)[i] + [bag.grams]
+        } else {
+          (old @by_head)[i]
+        }
+    }
+  }
+
   if line != @period.line or bag.product != @period.product { return }
   if bag.at < @period.from or bag.at > @period.to { return }
   if @count >= @max_bags {
@@ -51,4 +74,22 @@ fn Sample.offer(edit self, line: Code, bag: Bag) {
 
   @count += 1
   @by_head[bag.head - 1].push(bag.grams)
+}
+
+spec fn Period.has(self, line: Code, bag: Bag) -> Bool {
+  line == @line and bag.product == @product and @from <= bag.at <= @to
+}
+
+// Whether each weight is that of a saved bag, which that head filled in the period.
+spec fn Sample.is_drawn_from(self, state: State) -> Bool {
+  every i in 0..@by_head.size {
+    every grams in @by_head[i] {
+      any key: (Code, Int) {
+        state.bags.row(key) is some(bag)
+          and @period.has(key.0, bag)
+          and bag.head == i + 1
+          and bag.grams == grams
+      }
+    }
+  }
 }

@@ -128,6 +128,16 @@ pub State is saved_state.Stored {
     kept_baselines = tx.keeps_rule("a baseline's limits never change", only_added)
     proved require kept_baselines
 
+    // `current_setup` finds the latest by counting them.
+    in_order = baselines.all_changes(before.baselines, ((line, product, number), _, _) => {
+      before.baselines.count_under((line, product))
+        < number
+        <= baselines.count_under((line, product))
+    })
+
+    kept_order = tx.keeps_rule("baselines are numbered in the order they're chosen", in_order)
+    proved require kept_order
+
     only_open_lots = lots.all_old_rows(before.lots, lot => lot.closed_at is none)
     kept_closed_lots = tx.keeps_rule("a closed lot never changes", only_open_lots)
     proved require kept_closed_lots
@@ -146,6 +156,16 @@ pub State is saved_state.Stored {
     })
 
     tx.guard_rule("only a scale adds a bag, and nobody changes one", added_by_scale)
+
+    under_its_setup = bags.all_changes(before.bags, ((line, _), _, new_bag) => {
+      bag = new_bag else return true
+      lot = lots.get(bag.lot) else return false
+      line == lot.line
+        and before.current_setup(line, lot.product)
+          == Setup { product: bag.product, baseline: bag.baseline }
+    })
+
+    tx.guard_rule("a bag is saved under its lot's line, product and baseline", under_its_setup)
 
     tx.guard_rule("each bag counts once in its lot", recount.lots_follow_bags(before, after))
 

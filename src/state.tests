@@ -59,7 +59,7 @@ test "a lot keeps the limits that its product had" {
 }
 
 fn new_bag(grams: Weight = 500) -> Bag {
-  Bag { lot: "open", product: "whole", head: 1, grams, at: Moment.epoch() }
+  Bag { lot: "open", product: "whole", head: 1, grams, at: Moment.epoch(), baseline: 1 }
 }
 
 // Saves one bag, and adds the `counted` weights to the open lot and its first head.
@@ -95,6 +95,21 @@ test "a bag counts in its own lot and under its own head" {
 
   expect not is_allowed(scale_role, state => add_bag(edit state, [500], stray))
   expect not is_allowed(scale_role, state => state.bags.put(("north", 1), stray))
+}
+
+test "a bag is saved under its lot's line and product, and the baseline in force" {
+  misfiled = each(
+    Bag { ..new_bag(), product: "diced" },
+    Bag { ..new_bag(), baseline: none },
+    Bag { ..new_bag(), baseline: 2 },
+  )
+
+  expect not is_allowed(scale_role, state => add_bag(edit state, [500], misfiled))
+  expect not is_allowed(scale_role, state => {
+    add_bag(edit state, [500])
+    state.bags.remove(("north", 1))
+    state.bags.put(("south", 1), new_bag())
+  })
 }
 
 type Figure = bags | light_bags | total | excess | shortfall
@@ -140,5 +155,13 @@ test "only the manager adds a baseline, and nobody changes one" {
   expect not is_allowed(
     manager_role,
     state => state.baselines.put(("north", "whole", 1), baseline(9)),
+  )
+}
+
+test "a new baseline takes the next number for its line and product" {
+  expect is_allowed(manager_role, state => state.baselines.put(("north", "diced", 1), baseline(9)))
+  expect not is_allowed(
+    manager_role,
+    state => state.baselines.put(("north", "whole", each(0, 3)), baseline(9)),
   )
 }

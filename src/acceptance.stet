@@ -42,6 +42,11 @@ pub fn Tally.add(edit self, grams: Weight, terms: Terms) {
 
 // This is rounded down, so that it never seems to meet a limit that the exact average misses.
 pub fn Tally.average(self) -> Grams? {
+  claim (result is none) == (@bags == 0)
+  claim if result is some(average) and @total >= 0 {
+    average.units * @bags <= @total.units < (average.units + 1) * @bags
+  }
+
   if @bags == 0 { none } else { @total.div(@bags, :down) }
 }
 

@@ -6,6 +6,7 @@ import server/verbs { Verbs }
 import ./access { Scale }
 import ./alerts
 import ./history { lines_remember_their_bags }
+import ./ledger { lots_add_up }
 import ./patterns { Signal }
 import ./state { database, Bag, State }
 import ./units { Code, Head, Weight }
@@ -32,6 +33,9 @@ fn record(edit state: State, new: NewBag, now: Moment) -> Receipt {
   claim if succeeds and lines_remember_their_bags(old state) {
     is_judged_rightly(state, new, result) and lines_remember_their_bags(state)
   }
+
+  // It counts once in each figure of its lot and its head.
+  claim if succeeds and lots_add_up(old state) { lots_add_up(state) }
 
   // A valid bag is never refused, and no bag moves a limit.
   claim succeeds == is_acceptable(old state, new)
@@ -83,6 +87,7 @@ fn record(edit state: State, new: NewBag, now: Moment) -> Receipt {
   state.lines.put(lot.line, line)
   state.lots.put(new.lot, lot)
   proof history.lines_keep_up(old state, state, receipt.line)
+  proof ledger.lots_keep_up(old state, state, (receipt.line, receipt.bag))
   receipt
 }
 
@@ -132,10 +137,12 @@ fn record_all(edit state: State, bags: [NewBag], now: Moment) -> List<Receipt> {
   claim only_adds_to_open_lots(old state, state)
   claim if succeeds { result.size == bags.size }
   claim if succeeds and lines_remember_their_bags(old state) { lines_remember_their_bags(state) }
+  claim if succeeds and lots_add_up(old state) { lots_add_up(state) }
 
   var receipts = List<Receipt>()
   for index, new in bags {
     invariant if lines_remember_their_bags(old state) { lines_remember_their_bags(state) }
+    invariant if lots_add_up(old state) { lots_add_up(state) }
 
     receipt = record(edit state, new, now) catch e { fail error.with_field(e, "bags[{index}]") }
     receipts.push(receipt)

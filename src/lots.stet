@@ -58,9 +58,18 @@ fn figures(tally: Tally) -> format.Flat<Figures> {
   })
 }
 
+spec fn shows(shown: Figures, tally: Tally) -> Bool {
+  (shown.bags == tally.bags and shown.light_bags == tally.light_bags)
+    and (shown.excess_grams == tally.excess and shown.shortfall_grams == tally.shortfall)
+    and shown.average_grams == tally.average()
+}
+
 fn report(code: Str, lot: Lot) -> LotReport {
   claim (result.status is :passed)
     == (lot.closed_at is not none and lot.tally.passes(lot.terms.limits))
+
+  claim shows(result.figures.value, lot.tally) and result.heads.size == lot.by_head.size
+  claim every i, it in result.heads { it.head == i + 1 and shows(it.figures.value, lot.by_head[i]) }
 
   limits = lot.terms.limits
   LotReport {

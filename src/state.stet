@@ -7,6 +7,7 @@ import ./access { manager_role, scale_role }
 import ./alerts { Alert, Ongoing }
 import ./control
 import ./history { lines_remember_their_bags }
+import ./ledger { lots_add_up }
 import ./patterns { Signal }
 import ./recount
 import ./units { Code, Head, Weight }
@@ -172,6 +173,7 @@ pub State is saved_state.Stored {
     // Only tests skip these proofs, as package.stet says.
     if not tx.skips_proof {
       proved require if lines_remember_their_bags(before) { lines_remember_their_bags(after) }
+      proved require if lots_add_up(before) { lots_add_up(after) }
     }
   }
 }

@@ -88,6 +88,11 @@ fn Ongoing.has_followed(self, reading: Reading, witness: Head, side: trail.Side)
 // the head's previous bag. An answer stands until the witness fills again or stops, since a fast
 // head would otherwise ask again before enough of them had answered.
 fn Ongoing.new(take alert: Alert, earlier: [Witness], reading: Reading) -> Ongoing {
+  claim result.is_fair() and result.witnesses.size == reading.limits.size
+
+  // A head that has stopped has no say.
+  claim only_filling_heads_speak(result.witnesses, reading.trails)
+
   limits = reading.limits[reading.head - 1] else panic("a head that shows a pattern has limits")
   var ongoing = Ongoing {
     alert: Alert { ..alert, last_bag: reading.number },
@@ -97,7 +102,9 @@ fn Ongoing.new(take alert: Alert, earlier: [Witness], reading: Reading) -> Ongoi
   }
 
   since = oldest_evidence(ongoing.alert, reading.trails)
-  for head in 1..=reading.limits.size {
+  for head in 1..reading.limits.size + 1 {
+    invariant only_filling_heads_speak(ongoing.witnesses, reading.trails)
+
     if head == reading.head or reading.limits[head - 1] is none {
       ongoing.witnesses[head - 1] = :excluded
     } else if reading.trails.latest_bag(head) >= since
@@ -114,6 +121,12 @@ fn Ongoing.new(take alert: Alert, earlier: [Witness], reading: Reading) -> Ongoi
   ongoing
 }
 
+spec fn only_filling_heads_speak(witnesses: [Witness], trails: Trails) -> Bool {
+  every head: Head {
+    if witnesses.get(head - 1) is some(:followed | :stayed) { not trails.has_stopped(head) }
+  }
+}
+
 // A witness has no say until it has filled a bag with this number or a later one. So one that has
 // stopped has none, and nor does one whose last bag may belong to an earlier outlier.
 fn oldest_evidence(alert: Alert, trails: Trails) -> Int {
@@ -124,6 +137,8 @@ fn oldest_evidence(alert: Alert, trails: Trails) -> Int {
 
 // Only a witness's first bag after the alert's latest is heard.
 fn Ongoing.hear(edit self, reading: Reading) {
+  claim if (old self).is_fair() { @is_fair() }
+
   marks = reading.trails.of(reading.head)
   if @witnesses[reading.head - 1] is :excluded { return }
   if marks.size > 1 and marks[marks.size - 2].bag > @alert.last_bag { return }
@@ -142,6 +157,11 @@ fn Ongoing.hear(edit self, reading: Reading) {
 
 // If too few have answered for a verdict, the earlier one stands, unless those few are against it.
 fn Ongoing.revise_scope(edit self) {
+  claim @is_fair() and @witnesses == old @witnesses
+  claim @alert.scope == verdict(@witnesses)
+    or (verdict(@witnesses) is :undecided and @alert.scope == old @alert.scope)
+
+  proof each_witness_is_counted(@witnesses)
   latest = verdict(@witnesses)
   if latest is not :undecided {
     @alert.scope = latest
@@ -154,8 +174,25 @@ fn Ongoing.revise_scope(edit self) {
   if followed + stayed > 0 and leaning != @alert.scope { @alert.scope = :undecided }
 }
 
+// Rule 7, as far as the witnesses have answered: a head isn't blamed while most of those that have
+// say they followed it, nor the line while at least half of them say they stayed put.
+spec fn Ongoing.is_fair(self) -> Bool {
+  (followed, stayed) =
+    (@witnesses.count(it => it is :followed), @witnesses.count(it => it is :stayed))
+  match @alert.scope {
+    :head => followed <= stayed
+    :line => stayed == 0 or stayed < followed
+    :undecided => true
+  }
+}
+
 // Brings a line's ongoing alerts up to date with a bag. Returns those that it raised or ended.
 pub fn observe(edit ongoing: List<Ongoing>, reading: Reading) -> List<Alert> {
+  claim if (old ongoing).all(it => it.is_fair()) { ongoing.all(it => it.is_fair()) }
+
+  // No alert outlasts a change of product or baseline.
+  claim ongoing.all(it => it.alert.setup == reading.setup)
+
   var changed = List<Alert>(), kept = List<Ongoing>(), new_signals = reading.signals()
   for earlier in replace(edit ongoing, []) {
     alert = earlier.alert

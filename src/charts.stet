@@ -4,6 +4,7 @@ import json { Json }
 import server/http { Request }
 import server/verbs { Verbs }
 import ./access { Operator }
+import ./history
 import ./paging { Page, PageSize }
 import ./patterns { Signal }
 import ./state { database, Bag, State }
@@ -30,6 +31,16 @@ data Point {
 Point is Json { writes_null = true }
 
 fn point(state: State, line: Code, heads: Head, number: Int, bag: Bag) -> Point {
+  // A bag is drawn against its own head's limits, from the baseline that it was weighed under.
+  spec own = history.saved_limits(
+    state,
+    line,
+    Setup { product: bag.product, baseline: bag.baseline },
+    bag.head,
+  )
+  claim result.center_grams == own?.center
+  claim result.lower_grams == own?.lower() and result.upper_grams == own?.upper()
+
   setup = Setup { product: bag.product, baseline: bag.baseline }
   limits = state.control_limits(line, heads, setup)[bag.head - 1]
   Point {

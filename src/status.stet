@@ -46,6 +46,16 @@ type Diagnosis = no_baseline | steady | undecided | head_moved | line_moved
 // A stopped head's alert lasts until it fills again, so it can't say that the line is still off. If
 // the line is, the heads that are filling have alerts of their own.
 fn diagnose(has_baseline: Bool, ongoing: [Alert], trails: Trails) -> Diagnosis {
+  claim (result is :line_moved)
+    == (has_baseline
+      and ongoing.any(alert => alert.scope is :line and not trails.has_stopped(alert.head)))
+  claim if result is :head_moved { ongoing.any(alert => alert.scope is :head) }
+
+  // A line isn't called steady while a head that's filling has an alert.
+  claim if result is :steady {
+    has_baseline and ongoing.all(alert => trails.has_stopped(alert.head))
+  }
+
   if not has_baseline { return :no_baseline }
   if ongoing.any(alert => alert.scope is :line and not trails.has_stopped(alert.head)) {
     return :line_moved

@@ -114,6 +114,14 @@ test "heads without limits have no say, and a head with no witness stays undecid
   expect bench.now() == "1 outlier head" and single.now() == "1 outlier undecided"
 }
 
+test "a witness is measured from its own center" {
+  var bench = Bench(2)
+  bench.limits[1] = control.Limits { center: 520, width: 6 }
+  (other, scope) = each<(Weight, Str)>((524.99, "head"), (525, "line"))
+  bench.rounds(1, [510, other])
+  expect bench.now() == "1 outlier {scope}"
+}
+
 // Runs eight noisy heads for 40 rounds, with the first `moved` of them two sigma heavy. Returns how
 // many rounds, of the last 30, ended with head 1's run put down to this scope.
 fn rounds_blaming(scope: Scope, moved: Int, edit rng: random.Rng) -> Int {

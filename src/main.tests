@@ -393,6 +393,32 @@ test "the chart shows each bag against the limits that it was weighed under" {
   })
 }
 
+test "each line, product and head is judged by limits of its own" {
+  with_server(() => {
+    set_up_plant()
+    _ = manager().post("/lines", `{"line":"south","heads":4}`)
+    lots = [("NW", "north", "whole"), ("ND", "north", "diced"), ("SW", "south", "whole")]
+
+    // The centers are 20 g apart, which is far more than any head's limits allow.
+    for index, (lot, line, product) in lots {
+      _ = open_lot(lot, product, line)
+      fill(lot, List.filled_by(80, i => Grams(499 + 80 * index + 20 * (i % 4) + 2 * (i / 4 % 2))))
+      chosen = manager().post("/lines/{line}/baselines", period_json(product, Moment.epoch()))
+      expect chosen.json_at("heads.3.center_grams") == "{560 + 80 * index}.00"
+    }
+
+    for head in 1..=4 {
+      for index, (lot, line, _) in lots {
+        center = Grams(480 + 80 * index + 20 * head)
+        expect weigh(lot, head, center + 5.32) == ""
+          and weigh(lot, head, center - 5.33) == "outlier"
+        expect operator().get("/lines/{line}/chart?limit=1").json_at("items.0.center_grams")
+          == center.text()
+      }
+    }
+  })
+}
+
 test "limits don't follow a drift, until the manager chooses a new baseline" {
   with_server(() => {
     set_up_baselines()

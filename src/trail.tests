@@ -1,3 +1,5 @@
+import ./units { Grams }
+
 // The heads fill bags in this order, this many times over.
 fn after_rounds(count: Int, order: [Head]) -> Trails {
   var trails = Trails {}
@@ -46,4 +48,43 @@ test "a head remembers its last bag before each of any head's latest nine, up to
       }
     }
   }
+}
+
+// Each bag's weight is its number, so that a weight says which bag was picked.
+test "a witness is read at its bags on either side of each of the pattern's" (
+  streaks: List<(TestHead, Length)>,
+  kind: Kind,
+) {
+  var trails = Trails {}, all: List<List<Int>> = [[], [], []], bag = 0
+  for (head, length) in streaks {
+    for _ in 0..length {
+      bag += 1
+      trails.add(head, Mark { bag, grams: Grams(bag) })
+      all[head - 1].push(bag)
+    }
+
+    (pattern, witness) = (all[0].last_items(kind.span), all[1])
+    if pattern.size < kind.span { continue }
+
+    // The witness has to have been filling since before the pattern, and not too fast.
+    first = pattern[0]
+    prior = witness.last_where(it => it < first) else continue
+    if witness.count(it => it > first) >= max_marks { continue }
+
+    before = pattern.filter_map(own => witness.filter(it => it < own).max())
+    expect trails.alongside(2, 1, kind, :before) == some(before.map(it => Weight(Grams(it))))
+
+    var after = pattern.filter_map(own => witness.filter(it => it > own).min())
+    if after.size < kind.span {
+      expect trails.alongside(2, 1, kind, :after) is none
+    } else {
+      if kind is :drift and after[0] == after[5] { after[0] = prior }
+      expect trails.alongside(2, 1, kind, :after) == some(after.map(it => Weight(Grams(it))))
+    }
+  }
+}
+
+test "a witness that's too fast to be remembered for the whole of a run can't be read" {
+  expect after_rounds(20, [1] + [Head(2); 10]).alongside(2, 1, :run, :before) is not none
+  expect after_rounds(20, [1] + [Head(2); 15]).alongside(2, 1, :run, each(:before, :after)) is none
 }

@@ -4,8 +4,12 @@
 - **How long is a long run, or a steady drift?** We use the usual Nelson rules: beyond three sigma,
   nine bags on one side, six bags rising or falling. On a stable line they raise a false alert about
   once in 150 bags, which may be too often for a fast one.
-- **When has the whole line moved?** When most of the other heads moved at least half as far. For a
-  pattern that's no larger than the noise, chance can decide that, so trust an alert that lasts.
+- **When has the whole line moved?** When most of the other heads moved at least half as far over
+  the same stretch. For a pattern that's no larger than the noise, or a move that's over before the
+  slower heads fill a bag, chance can decide that, so trust an alert that lasts.
+- **When has a head stopped?** Nothing tells us, so we say when another head has filled nine bags
+  since its last. Until then it may only be slow, and what it last showed still counts. A stopped
+  head is still one of "the other heads", so if most are stopped a new alert stays undecided.
 - **Is the limit on light bags a count or a share?** It's a count for the lot, as the spec words it,
   so it doesn't grow with the size of the lot.
 - **Do new acceptance limits apply to a lot that's being packed?** No. A lot keeps the limits that
@@ -31,15 +35,21 @@
   of the same product doesn't break a run.
 - A new baseline applies from the next bag, starts runs afresh and ends the ongoing alerts. Earlier
   bags aren't judged again, and stay on the chart with the limits that they were weighed under.
-- A baseline's period includes both ends, has to be over, and may hold up to 250,000 bags. It's
-  refused if a head filled only 1 to 19 of them, or if a head's weights hardly vary. Nothing checks
-  that the period was stable, since that's the manager's call.
+- A baseline's period includes both ends, which are rounded down to a millisecond. It has to be
+  over, and may hold up to 250,000 bags. It's refused if a head filled only 1 to 19 of them, or if a
+  head's weights hardly vary. Nothing checks that the period was stable, since that's the manager's
+  call.
 - A head that filled no bags in the period has no limits, and is listed as such. Its bags still
   count in their lot.
 - A weight exactly on a control limit isn't an outlier, one on the center breaks a run, and a
   repeated weight breaks a drift.
 - An alert lasts until its head fills a bag without that signal, or the product or baseline changes.
-  Its scope can change until then, and stays undecided if too few other heads are filling.
+  Its scope can change until then, and stays undecided if too few other heads are filling. It goes
+  back to undecided if those few are against it.
+- A run or a drift can't be compared with a head that filled over 100 bags during it. So that of a
+  head that's over ten times slower than the rest, or has just restarted, may stay undecided.
+- A stopped head's alerts stay listed. One that was put down to the line no longer makes the
+  diagnosis `line_moved`, but one that was put down to the head still names it.
 - A bag exactly at `light_below_grams` isn't light, and a lot exactly on a limit meets it. Averages
   are shown rounded down, and a lot that's closed with no bags fails.
 - A bag is refused unless its lot is open and it weighs from 0 to 100,000 g.

@@ -63,25 +63,46 @@ times the average difference between one bag and the next. Three patterns raise 
 
 An alert's `scope` is `line` if most of the other heads moved at least half as far the same way, and
 `head` if at least half of them didn't. It's `undecided` until enough of them have filled a bag.
+Heads may fill at different speeds, so each is read at the moments of the pattern's own bags.
 
 ## What's proved, and what isn't
 **Proved**
-- A tally that's given each bag once has their exact count, total, light count, excess and shortfall.
-  A closed lot is reported as passed exactly when its tally has bags and meets both limits.
+- Each lot's count, total, light count, excess and shortfall are the sums of its saved bags, in all
+  and for each head, whichever route is called. Its report has those counts, that excess and
+  shortfall, and the average rounded down.
+- A closed lot is reported as passed exactly when it has saved bags and they meet both limits.
 - No route changes a closed lot, a lot's acceptance limits or a saved baseline.
-- The center and width worked out from a head's bags follow the formula above, to the nearest 0.01 g.
-- The signals found in a head's recent bags are exactly the three patterns above.
-- When a line's memory of recent bags is given another product or baseline, it forgets every head's.
-- Given which heads followed, the line is blamed exactly when most did, and a head only if at least
-  half didn't.
+- Each weight that a baseline is made of is that of a saved bag of its line, product, head and
+  period. The saved center and width follow the formula above, to the nearest 0.01 g, and the new
+  baseline is then the latest.
+- Recording a bag is refused only if its lot isn't open or its line has no such head. It's saved
+  under the latest baseline of its lot's line and product.
+- A bag's signals are exactly the three patterns above, by that baseline's limits for its own head,
+  and among that head's saved bags since the product or baseline last changed. The chart gives it
+  the same limits.
+- Given what the other heads answered, an alert is put down to the line when most of them followed,
+  and to its head when at least half stayed put. With fewer answers an earlier scope may stand, but
+  not against most of those answers. When an alert's head fills a bag, stopped heads lose their say.
+- Given a line's alerts, it's `line_moved` exactly when a head that's filling has one that's put
+  down to the line, and it's never `steady` while such a head has any.
+
+**Where the proofs stop**
+- They take the store's word for what it saves and reads, and end before a reply is turned into
+  JSON. Those about one bag or baseline are about the functions that the routes call, and it's only
+  tested that the routes pass them what was sent.
+- The sums and the bags since a change are proved of a new server, and to be kept by every change.
+  Data that an earlier version saved isn't checked again.
 
 **Checked on every change**
-- A lot's count and total weight move by just the bags that were saved for it.
+- Every figure of a lot and of its heads moves by just the bags that were saved for it.
+- A bag is saved under its lot's line and product, and the baseline in force.
 - Only the manager sets limits or baselines, only a scale adds a bag, and no bag is changed.
 
 **Only tested**
-- Picking out a baseline's bags, and judging each new bag under the right product and baseline.
-  Signals and lot figures are compared with a plain model.
-- Whether another head followed, an alert's life from start to end, and a line's diagnosis.
-- The figures for each head, the giveaway totals, and who may use each route.
+- That a baseline has all of its period's bags, once each and in order. That includes bags exactly
+  on its ends, and bags that are saved while it's being chosen.
+- What another head answers, and so that the right cause is blamed. Generated moves of one head and
+  of the whole line are run with heads up to eight times as fast as each other, and heads that stop.
+- An alert's life from start to end, and which heads a diagnosis names.
+- The giveaway totals, and who may use each route.
 - That an acknowledged bag survives crashes and disk faults, and that a retry counts it once.

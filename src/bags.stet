@@ -40,6 +40,7 @@ fn record(edit state: State, new: NewBag, now: Moment) -> Receipt {
   // A valid bag is never refused, and no bag moves a limit.
   claim succeeds == is_acceptable(old state, new)
   claim identical(state.baselines, (old state).baselines)
+  claim only_adds_to_open_lots(old state, state)
 
   var lot = state.lot(new.lot)
   if lot.closed_at is not none {
@@ -141,6 +142,7 @@ fn record_all(edit state: State, bags: [NewBag], now: Moment) -> List<Receipt> {
 
   var receipts = List<Receipt>()
   for index, new in bags {
+    invariant only_adds_to_open_lots(old state, state)
     invariant if lines_remember_their_bags(old state) { lines_remember_their_bags(state) }
     invariant if lots_add_up(old state) { lots_add_up(state) }
 
@@ -151,7 +153,7 @@ fn record_all(edit state: State, bags: [NewBag], now: Moment) -> List<Receipt> {
   receipts
 }
 
-// What the store's rules about lots need to know of a batch.
+// What the store's rules about lots need to know of a bag or a batch.
 spec fn only_adds_to_open_lots(before: State, after: State) -> Bool {
   every code: Code {
     match (before.lots.row(code), after.lots.row(code)) {

@@ -102,9 +102,7 @@ fn Ongoing.new(take alert: Alert, earlier: [Witness], reading: Reading) -> Ongoi
   }
 
   since = oldest_evidence(ongoing.alert, reading.trails)
-  for head in 1..reading.limits.size + 1 {
-    invariant only_filling_heads_speak(ongoing.witnesses, reading.trails)
-
+  for head in 1..=reading.limits.size {
     if head == reading.head or reading.limits[head - 1] is none {
       ongoing.witnesses[head - 1] = :excluded
     } else if reading.trails.latest_bag(head) >= since

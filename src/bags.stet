@@ -142,6 +142,7 @@ fn record_all(edit state: State, bags: [NewBag], now: Moment) -> List<Receipt> {
 
   var receipts = List<Receipt>()
   for index, new in bags {
+    // So each bag of a batch is judged and counted as it would be by itself.
     invariant only_adds_to_open_lots(old state, state)
     invariant if lines_remember_their_bags(old state) { lines_remember_their_bags(state) }
     invariant if lots_add_up(old state) { lots_add_up(state) }

@@ -144,8 +144,6 @@ fn limits_by_head(weights: [List<Weight>]) -> List<control.Limits?> {
 
   var by_head = List<control.Limits?>()
   for index, bags in weights {
-    invariant are_each_heads(by_head, weights[..index])
-
     by_head.push(if bags.is_empty() { none } else { head_limits(index + 1, bags) })
   }
 

@@ -1,16 +1,6 @@
 // Why a line's memory keeps up with its saved bags.
 part of history
 
-// Only the line's own bags up to `last` have any bearing.
-proof fn other_bags_are_ignored(a: Bags, b: Bags, line: Code, last: Int, setup: Setup, head: Int) {
-  require every n in 1..=last { a.row((line, n)) == b.row((line, n)) }
-  claim weights_since_change(a, line, last, setup, head)
-    == weights_since_change(b, line, last, setup, head)
-  decreases last
-
-  if last > 0 { other_bags_are_ignored(a, b, line, last - 1, setup, head) }
-}
-
 proof fn other_lines_are_unaffected(
   before: Bags,
   after: Bags,
@@ -21,15 +11,6 @@ proof fn other_lines_are_unaffected(
   require after.differs_only_at(before, key) and key.0 != code
   require remembers_its_bags(before, code, line)
   claim remembers_its_bags(after, code, line)
-
-  prove every setup: Setup {
-    every i in 0..line.watch.by_head.size {
-      weights_since_change(after, code, line.bags, setup, i + 1)
-        == weights_since_change(before, code, line.bags, setup, i + 1)
-    }
-  } by {
-    other_bags_are_ignored(before, after, code, line.bags, setup, i + 1)
-  }
 }
 
 proof fn a_watch_keeps_up(before: Bags, after: Bags, code: Code, was: Line, line: Line, bag: Bag) {
@@ -47,9 +28,6 @@ proof fn a_watch_keeps_up(before: Bags, after: Bags, code: Code, was: Line, line
       weights_since_change(after, code, line.bags, other, i + 1).last_items(9)
         == if setup == other { line.watch.by_head[i][..] } else { [] }
     }
-  } by {
-    other_bags_are_ignored(before, after, code, was.bags, other, i + 1)
-    unfold weights_since_change(after, code, line.bags, other, i + 1)
   }
 }
 

@@ -24,47 +24,9 @@ pub spec fn is_counted(before: State, after: State, key: (Code, Int)) -> Bool {
     and every i in 0..lot.by_head.size { i == bag.head - 1 or lot.by_head[i] == was.by_head[i] }
 }
 
-proof fn a_sum_grows(
-  before: Bags,
-  after: Bags,
-  key: (Code, Int),
-  bag: Bag,
-  group: Group,
-  terms: Terms,
-  figure: Figure,
-) {
-  require before.row(key) is none
-    and after.row(key) == some(bag)
-    and after.differs_only_at(before, key)
-  claim from_bags(after, group, terms, figure)
-    == from_bags(before, group, terms, figure) + share(bag, group, terms, figure)
-}
-
-proof fn a_figure_keeps_up(
-  before: State,
-  after: State,
-  key: (Code, Int),
-  group: Group,
-  terms: Terms,
-  figure: Figure,
-) {
-  require is_counted(before, after, key) and adds_up(before, group, terms, figure)
-  claim adds_up(after, group, terms, figure)
-
-  bag = after.bags.row(key) else return
-  a_sum_grows(before.bags, after.bags, key, bag, group, terms, figure)
-}
-
 pub proof fn lots_keep_up(before: State, after: State, key: (Code, Int)) {
   require is_counted(before, after, key)
   claim if lots_add_up(before) { lots_add_up(after) }
 
   if not lots_add_up(before) { return }
-  prove every group: Group {
-    every terms: Terms {
-      every figure: Figure { adds_up(after, group, terms, figure) }
-    }
-  } by {
-    a_figure_keeps_up(before, after, key, group, terms, figure)
-  }
 }

@@ -103,6 +103,6 @@ Heads may fill at different speeds, so each is read at the moments of the patter
   on its ends, and bags that are saved while it's being chosen.
 - What another head answers, and so that the right cause is blamed. Generated moves of one head and
   of the whole line are run with heads up to eight times as fast as each other, and heads that stop.
-- An alert's life from start to end, and which heads a diagnosis names.
+- An alert's life from start to end, which heads count as stopped, and which a diagnosis names.
 - The giveaway totals, and who may use each route.
 - That an acknowledged bag survives crashes and disk faults, and that a retry counts it once.

@@ -43,6 +43,7 @@ proof fn each_witness_is_counted(witnesses: [Witness]) {
 fn verdict(witnesses: [Witness]) -> Scope {
   spec others = witnesses.count(it => it is not :excluded)
   claim (result is :line) == (2 * witnesses.count(it => it is :followed) > others)
+  claim (result is :head) == (others > 0 and 2 * witnesses.count(it => it is :stayed) >= others)
 
   // Nobody is sent to a head unless another stayed put, or to the line unless another moved too.
   claim if result is :head {
@@ -172,11 +173,12 @@ fn Ongoing.revise_scope(edit self) {
   if followed + stayed > 0 and leaning != @alert.scope { @alert.scope = :undecided }
 }
 
-// Rule 7, as far as the witnesses have answered: a head isn't blamed while most of those that have
-// say they followed it, nor the line while at least half of them say they stayed put.
+// Rule 7, as far as the witnesses have answered. Their verdict holds if they have one. Either way,
+// a head isn't blamed while most answers say followed, nor the line while at least half say stayed.
 spec fn Ongoing.is_fair(self) -> Bool {
   (followed, stayed) =
     (@witnesses.count(it => it is :followed), @witnesses.count(it => it is :stayed))
+  if verdict(@witnesses) is not :undecided and verdict(@witnesses) != @alert.scope { return false }
   match @alert.scope {
     :head => followed <= stayed
     :line => stayed == 0 or stayed < followed

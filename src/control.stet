@@ -12,8 +12,17 @@ pub type Width = Grams where 0 < it <= 266_000
 
 pub data Limits { center: Weight, width: Width }
 
-pub fn Limits.lower(self) -> Grams { @center - @width }
-pub fn Limits.upper(self) -> Grams { @center + @width }
+pub fn Limits.lower(self) -> Grams {
+  claim result.units == @center.units - @width.units
+
+  @center - @width
+}
+
+pub fn Limits.upper(self) -> Grams {
+  claim result.units == @center.units + @width.units
+
+  @center + @width
+}
 
 pub type Unusable = too_few_bags | no_variation
 

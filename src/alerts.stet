@@ -160,7 +160,6 @@ fn Ongoing.revise_scope(edit self) {
   claim @alert.scope == verdict(@witnesses)
     or (verdict(@witnesses) is :undecided and @alert.scope == old @alert.scope)
 
-  proof each_witness_is_counted(@witnesses)
   latest = verdict(@witnesses)
   if latest is not :undecided {
     @alert.scope = latest

@@ -142,9 +142,13 @@ fn record_all(edit state: State, bags: [NewBag], now: Moment) -> List<Receipt> {
 
   var receipts = List<Receipt>()
   for index, new in bags {
-    // So each bag of a batch is judged and counted as it would be by itself.
+    // This also covers a batch that fails partway.
     invariant only_adds_to_open_lots(old state, state)
+
+    // Each bag of a batch is judged as it would be by itself.
     invariant if lines_remember_their_bags(old state) { lines_remember_their_bags(state) }
+
+    // The lots add up after each bag, and not just at the end.
     invariant if lots_add_up(old state) { lots_add_up(state) }
 
     receipt = record(edit state, new, now) catch e { fail error.with_field(e, "bags[{index}]") }

@@ -314,6 +314,29 @@ test "a fast head isn't blamed for the last bag of a move that a very slow one s
   expect bench.now().starts_with("1 outlier head")
 }
 
+test "a head that slows right down doesn't keep a verdict from before the others changed" {
+  var bench = Bench(3)
+  (first, second, was) = each<(Weight, Weight, Str)>((498, 500, "line"), (500, 498, "head"))
+  bench.rounds(12, [498, first, first])
+  expect bench.now().starts_with("1 run {was}")
+  for _ in 0..12 {
+    for i in 0..60 { bench.weigh(2 + i % 2, second) }
+    bench.weigh(1, 498)
+  }
+
+  expect bench.now().starts_with("1 run undecided")
+}
+
+test "a head that restarts long after the line was put right doesn't blame the line again" {
+  var bench = Bench(3)
+  bench.rounds(12, [498, 498, 498])
+  for i in 0..400 { bench.weigh(2 + i % 2, 500) }
+  bench.weigh(1, 498)
+  expect bench.now() == "1 run undecided"
+  bench.rounds(8, [498, 500, 500])
+  expect bench.now() == "1 run head"
+}
+
 test "no head is blamed for a move of the whole line, whichever heads stop during it" (
   heads: Others,
   move: Move,

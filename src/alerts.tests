@@ -337,6 +337,41 @@ test "a head that restarts long after the line was put right doesn't blame the l
   expect bench.now() == "1 run head"
 }
 
+// How many bags each of the others fills between two of head 1's.
+type Gap = Int where 1 <= it <= 150
+type Heads = Int where 2 <= it <= 4
+
+test "a run isn't put down to a cause that's long gone, however its head slows and restarts" (
+  heads: Heads,
+  gaps: List<Gap>,
+) {
+  var bench = Bench(heads), rounds_since_change = 0
+  (first, second, gone, cause) =
+    each<(Weight, Weight, Scope, Scope)>((498, 500, :line, :head), (500, 498, :head, :line))
+  bench.rounds(12, [Weight(498)] + List.filled(heads - 1, first))
+  expect bench.scope_of_head_1() == gone
+
+  for gap in gaps {
+    for _ in 0..gap {
+      for head in 2..=heads { bench.weigh(head, second) }
+    }
+
+    rounds_since_change += gap
+    for head in 1..=heads {
+      bench.weigh(head, if head == 1 { 498 } else { second })
+      if rounds_since_change > 100 { expect bench.scope_of_head_1() != gone }
+    }
+  }
+
+  // Once it's back up to speed, the right cause is found.
+  bench.rounds(9, [Weight(498)] + List.filled(heads - 1, second))
+  expect bench.scope_of_head_1() == cause
+}
+
+fn Bench.scope_of_head_1(self) -> Scope? {
+  @ongoing.first_where(it => it.alert.head == 1)?.alert.scope
+}
+
 test "no head is blamed for a move of the whole line, whichever heads stop during it" (
   heads: Others,
   move: Move,

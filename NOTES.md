@@ -47,7 +47,8 @@
   Its scope can change until then, and stays undecided if too few other heads are filling. It goes
   back to undecided if those few are against it.
 - A run or a drift can't be compared with a head that filled over 100 bags during it. So that of a
-  head that's over ten times slower than the rest, or has just restarted, may stay undecided.
+  head that's over ten times slower than the rest, or has just restarted, may be undecided, whatever
+  it was put down to before.
 - A stopped head's alerts stay listed. One that was put down to the line no longer makes the
   diagnosis `line_moved`, but one that was put down to the head still names it.
 - A bag exactly at `light_below_grams` isn't light, and a lot exactly on a limit meets it. Averages

@@ -106,13 +106,17 @@ fn Ongoing.new(take alert: Alert, earlier: [Witness], reading: Reading) -> Ongoi
   for head in 1..=reading.limits.size {
     if head == reading.head or reading.limits[head - 1] is none {
       ongoing.witnesses[head - 1] = :excluded
-    } else if reading.trails.latest_bag(head) >= since
-        and ongoing.has_followed(reading, head, :before) is some(has_followed) {
+    } else if ongoing.has_followed(reading, head, :before) is some(has_followed) {
+      if reading.trails.latest_bag(head) < since { continue }
       ongoing.witnesses[head - 1] = if has_followed {
         :followed
       } else {
         earlier.get(head - 1) else :waiting
       }
+    } else if not reading.trails.of(head).is_empty() {
+      // Its trail doesn't reach back over the pattern, so it may never be able to speak against the
+      // earlier verdict. That can't be left standing.
+      ongoing.alert.scope = :undecided
     }
   }
 

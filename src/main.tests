@@ -330,10 +330,27 @@ test "a baseline that's chosen as scales post has the bags that were saved in it
     to = time_at(replies[0], "to")
     for head in 1..=2 {
       bag = operator().get("/lines/north/chart?head={head}")
-      is_in = bag.json_at("items.0.baseline") == "null" and time_at(bag, "items.0.at") <= to
+      is_in = time_at(bag, "items.0.at") <= to
       expect replies[0].json_at("heads.{head - 1}.center_grams")
         == if is_in { "503.00" } else { "502.00" }
     }
+  })
+}
+
+test "choosing the same period again gives the same limits, even if a bag came at once" {
+  with_server(() => {
+    set_up_plant()
+    _ = open_lot("W", "whole")
+    fill_stable("W")
+    wait(1m)
+
+    // A real machine can save several changes in one millisecond, and this lets the fake one too.
+    scenarios.main_host().set_clock_speed(1)
+    first = choose_baseline("whole", Moment.epoch())
+    fill("W", [523])
+    wait(1m)
+    again = choose_baseline("whole", Moment.epoch(), time_at(first, "to"))
+    expect again.json_at("heads") == first.json_at("heads")
   })
 }
 

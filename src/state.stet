@@ -139,6 +139,18 @@ pub State is saved_state.Stored {
     kept_order = tx.keeps_rule("baselines are numbered in the order they're chosen", in_order)
     proved require kept_order
 
+    // With the next rule, no bag can join a period once its limits are saved, unless the clock is
+    // set back.
+    after_its_period = baselines.all_changes(before.baselines, (_, _, new_baseline) => {
+      baseline = new_baseline else return true
+      baseline.to < tx.now
+    })
+
+    tx.guard_rule("a baseline is saved only once its period is over", after_its_period)
+
+    timed_now = bags.all_changes(before.bags, (_, _, new_bag) => new_bag?.at == some(tx.now))
+    tx.guard_rule("a bag has the time at which it's saved", timed_now)
+
     only_open_lots = lots.all_old_rows(before.lots, lot => lot.closed_at is none)
     kept_closed_lots = tx.keeps_rule("a closed lot never changes", only_open_lots)
     proved require kept_closed_lots

@@ -18,12 +18,11 @@ fn new_lot() -> Lot {
 }
 
 fn baseline(width: control.Width) -> Baseline {
-  at = Moment.epoch()
   Baseline {
-    from: at,
-    to: at,
+    from: Moment.epoch() - 1h,
+    to: Moment.epoch() - 1ms,
     chosen_by: "mara",
-    chosen_at: at,
+    chosen_at: Moment.epoch(),
     by_head: [control.Limits { center: 500, width }],
   }
 }
@@ -164,4 +163,12 @@ test "a new baseline takes the next number for its line and product" {
     manager_role,
     state => state.baselines.put(("north", "whole", each(0, 3)), baseline(9)),
   )
+}
+
+test "a baseline isn't saved while a bag could still get a time in its period" {
+  early = Baseline { ..baseline(9), to: Moment.epoch() + each(0ms, 1ms) }
+  expect not is_allowed(manager_role, state => state.baselines.put(("north", "whole", 2), early))
+
+  mistimed = Bag { ..new_bag(), at: each(Moment.epoch() - 1ms, Moment.epoch() + 1ms) }
+  expect not is_allowed(scale_role, state => add_bag(edit state, [500], mistimed))
 }

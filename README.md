@@ -96,6 +96,7 @@ Heads may fill at different speeds, so each is read at the moments of the patter
 **Checked on every change**
 - Every figure of a lot and of its heads moves by just the bags that were saved for it.
 - A bag is saved under its lot's line and product, and the baseline in force.
+- A baseline is saved only once its period is over, and a bag has the time at which it's saved.
 - Only the manager sets limits or baselines, only a scale adds a bag, and no bag is changed.
 
 **Only tested**

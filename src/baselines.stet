@@ -1,4 +1,5 @@
 // The routes by which the quality manager chooses the period that control limits come from.
+import clock
 import error
 import json { Json }
 import server/http { Created, Reply, Request, Response }
@@ -90,10 +91,16 @@ fn choose(manager: Manager, request: Request, line: Code, choice: Choice) -> Res
   error.check(to <= now, "the period has to be over", code: "bad_period")
   error.check(from <= to, "the period ends before it begins", code: "bad_period")
 
+  // Until the period's last millisecond is over, a new bag would be in it.
+  _ = clock.sleep_until(to + 1ms)
+
   // Bags never change, so they can be read ahead of the change, and scales needn't wait for that.
   period = Period { line, product: choice.product, from, to }
   read_ahead = database.read(request, state => Sample.read(state, period, max_period_bags))
   database.write(request, manager, (state, tx) => {
+    // The clock may have been set back meanwhile.
+    error.check(to < tx.now, "the period has to be over", code: "bad_period")
+
     var sample = copy read_ahead
     sample.catch_up(state)
     Created(save(edit state, sample, tx.user_id, tx.now)).respond()

@@ -354,6 +354,22 @@ test "choosing the same period again gives the same limits, even if a bag came a
   })
 }
 
+test "a baseline takes its bags in the order they came, even if the clock was set back" {
+  with_server(() => {
+    set_up_plant()
+    _ = open_lot("W", "whole")
+    for step in 0..20 {
+      if step == 10 { scenarios.move_clock(-1h) }
+      fill("W", [Grams(500 + step)])
+    }
+
+    // Each bag is 1 g more than the one before, so the limits are 2.66 g from the center.
+    wait(2h)
+    expect choose_baseline("whole", Moment.epoch()).json_at("heads.0")
+      == `{"head":1,"center_grams":509.50,"lower_grams":506.84,"upper_grams":512.16}`
+  })
+}
+
 test "a period that can't give limits is refused, and an idle head gets none" {
   with_server(() => {
     set_up_plant()

@@ -29,7 +29,9 @@ table TestCode | code: Str {
 }
 
 type TestHead = Int where 1 <= it <= 2
-type Gap = Int where 0 <= it <= 1  // in ms since the bag before, so that many share a time
+
+// In ms since the bag before. Many share a time, and the clock may be set back.
+type Gap = Int where -1 <= it <= 2
 type Instant = Int where 0 <= it <= 6
 data TestBag { line: TestCode, product: TestCode, head: TestHead, gap: Gap }
 

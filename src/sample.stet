@@ -23,13 +23,21 @@ pub fn Sample.read(state: State, period: Period, max_bags: Size) -> Sample {
   line = state.line(period.line)
   by_head = List.filled(line.heads, List<Weight>())
   var sample = Sample { period, by_head, last_seen: line.bags, max_bags }
-  for row in state.bags
-      .all_by(it => it.period)
-      .from((period.line, period.product, period.from))
-      .through((period.line, period.product, period.to)) {
+
+  // The index is in order of time, which isn't the order of filling if the clock was set back. One
+  // more than the most is enough to refuse the period.
+  numbers = state.bags
+    .all_by(it => it.period)
+    .from((period.line, period.product, period.from))
+    .through((period.line, period.product, period.to))
+    .limit(max_bags + 1)
+    .keys()
+    .map(key => key.1)
+
+  for number in numbers.sorted() {
     invariant sample.period == period and sample.is_drawn_from(state)
 
-    sample.offer(row.key().0, row.value())
+    sample.offer(state.bags.get((period.line, number)) else panic("the index has only saved bags"))
   }
 
   sample
@@ -46,19 +54,20 @@ pub fn Sample.catch_up(edit self, state: State) {
     invariant @period == old @period
     invariant if (old self).is_drawn_from(state) { @is_drawn_from(state) }
 
-    @offer(code, state.bags.get((code, number)) else panic("a bag is never removed"))
+    @offer(state.bags.get((code, number)) else panic("a bag is never removed"))
   }
 
   @last_seen = latest
 }
 
-fn Sample.offer(edit self, line: Code, bag: Bag) {
+// `bag` is one of the period's line.
+fn Sample.offer(edit self, bag: Bag) {
   // A bag is added to its own head's exactly when it's in the period.
   claim @period == old @period and @by_head.size == old @by_head.size
   claim if succeeds {
     every i in 0..@by_head.size {
       @by_head[i]
-        == if @period.has(line, bag) and bag.head == i + 1 {
+        == if @period.has(@period.line, bag) and bag.head == i + 1 {
           (old @by_head)[i] + [bag.grams]
         } else {
           (old @by_head)[i]
@@ -66,7 +75,7 @@ fn Sample.offer(edit self, line: Code, bag: Bag) {
     }
   }
 
-  if line != @period.line or bag.product != @period.product { return }
+  if bag.product != @period.product { return }
   if bag.at < @period.from or bag.at > @period.to { return }
   if @count >= @max_bags {
     fail error.new(422, "choose a period of at most {@max_bags} bags", code: "too_many_bags")

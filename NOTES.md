@@ -3,10 +3,27 @@
 ## Open questions about the spec
 - **How long is a long run, or a steady drift?** We use the usual Nelson rules: beyond three sigma,
   nine bags on one side, six bags rising or falling. On a stable line they raise a false alert about
-  once in 150 bags, which may be too often for a fast one.
+  once in 150 bags, which may be too often for a fast one. A stable line of 24 heads names one of
+  them about a sixth of the time.
 - **When has the whole line moved?** When most of the other heads moved at least half as far over
-  the same stretch. For a pattern that's no larger than the noise, or a move that's over before the
-  slower heads fill a bag, chance can decide that, so trust an alert that lasts.
+  the same stretch. For a pattern that's no larger than the other heads' noise, or a move that's
+  over before the slower heads fill a bag, chance can decide that. So a head with a sigma of 0.5 g
+  that moves 2.5 g, among heads with 2 g, is named, but the diagnosis is `line_moved` about two
+  fifths of the time. We could ask that the other heads be outside their own noise too, but a small
+  move of the line would then be put down to heads more often.
+- **Should `line_moved` end as soon as most heads are back on target?** Today it lasts while most of
+  a run's nine bags are from the move. So a slow head, or one that restarts after a short stop and
+  is still off, gives `line_moved` for about four more of its bags.
+- **Do a line's bags arrive in the order they were filled?** We take it that they do. If each head
+  has a scale that posts its own batches, a move of the whole line is put down to some of its heads.
+  To support that, scales would have to send each bag's time.
+- **Can a line pack two products at once, on different heads?** We say no, but don't refuse it. Each
+  switch is a product change that ends every alert, so no run is found, and the line can read
+  `steady` while a head fills outliers. We could refuse to open such a lot, or watch each product's
+  heads apart.
+- **Is a line `steady` if the heads that are filling have no limits?** Today it is, whatever they
+  fill, so long as the product has a baseline. Only `heads_without_limits` shows it. It could be
+  `no_baseline` instead.
 - **When has a head stopped?** Nothing tells us, so we say when another head has filled nine bags
   since its last. Until then it may only be slow, and what it last showed still counts. A stopped
   head is still one of "the other heads", so if most are stopped a new alert stays undecided.
@@ -54,6 +71,8 @@
 - A bag exactly at `light_below_grams` isn't light, and a lot exactly on a limit meets it. Averages
   are shown rounded down, and a lot that's closed with no bags fails.
 - A bag is refused unless its lot is open and it weighs from 0 to 100,000 g.
+- Any scale may post to any line. One that uses over 2,000,000 idempotency keys in a day gets 429.
+- Giveaway counts open and failed lots too.
 - A lot belongs to one line, and its code is never used again. A product's label weight and a line's
   number of heads are fixed, and nothing is ever deleted.
 - A token is withdrawn by removing it from its setting and restarting. No name or token may be in

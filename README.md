@@ -101,9 +101,10 @@ Heads may fill at different speeds, so each is read at the moments of the patter
 
 **Only tested**
 - That a baseline has all of its period's bags, once each and in order. That includes bags exactly
-  on its ends, and bags that are saved while it's being chosen.
+  on its ends, bags that are saved while it's being chosen, and a clock that was set back.
 - What another head answers, and so that the right cause is blamed. Generated moves of one head and
-  of the whole line are run with heads up to eight times as fast as each other, and heads that stop.
+  of the whole line are run with heads up to eight times as fast as each other, and heads that stop,
+  slow down or restart. NOTES.md's open questions say when the blame can be wrong.
 - An alert's life from start to end, which heads count as stopped, and which a diagnosis names.
 - The giveaway totals, and who may use each route.
 - That an acknowledged bag survives crashes and disk faults, and that a retry counts it once.

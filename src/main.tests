@@ -600,6 +600,78 @@ test "a new baseline ends the alerts under the old one" {
   })
 }
 
+// Normal rounds weigh 500 g and 504 g by turns. As a baseline, they give 502 g ± 10.64 g.
+fn normal_grams(round: Int) -> Grams {
+  if round % 2 == 0 { 500 } else { 504 }
+}
+
+fn normal_rounds(lot: Str, count: Int, heads: [Int] = [1, 2, 3, 4]) -> List<Text> {
+  List.filled_by(
+    count * heads.size,
+    i => bag_json(lot, heads[i % heads.size], normal_grams(i / heads.size)),
+  )
+}
+
+fn post_bags(bags: [Text]) {
+  expect scale().post("/bags/batch", batch_json(bags)).status() == 201
+}
+
+// Opens the lot W and then D, and gives each one's product 20 normal rounds as its baseline.
+fn set_up_two_products() {
+  set_up_plant()
+  for (lot, product) in [("W", "whole"), ("D", "diced")] {
+    _ = open_lot(lot, product)
+    post_bags(normal_rounds(lot, 20))
+    expect choose_baseline(product, Moment.epoch()).json_at("heads.0.upper_grams") == "512.64"
+  }
+}
+
+test "a line that packs two products at once is unwatched" {
+  with_server(() => {
+    set_up_two_products()
+    expect diagnosis() == "steady []"
+    for round in 0..20 {
+      grams = normal_grams(round)
+      post_bags([
+        bag_json("W", 1, 560),
+        bag_json("D", 3, grams),
+        bag_json("W", 2, grams),
+        bag_json("D", 4, grams),
+      ])
+    }
+
+    expect diagnosis() == "unwatched []"
+      and operator().get("/lines/north").json_at("alerts") == "[]"
+    listed = operator().get("/lines/north/alerts")
+    expect listed.int_at("items.size") == 20
+    for i in 0..20 {
+      expect listed.int_at("items.{i}.head") == 1 and listed.text_at("items.{i}.kind") == "outlier"
+    }
+  })
+}
+
+test "a late bag of another product leaves the line unwatched for nine bags a head" {
+  with_server(() => {
+    set_up_two_products()
+    fill("W", [502])
+    expect diagnosis() == "steady []"
+    bags = normal_rounds("D", 9)
+    post_bags(bags[..35])
+    expect diagnosis() == "unwatched []"
+    post_bags(bags[35..])
+    expect diagnosis() == "steady []"
+  })
+}
+
+test "a head that moves is named, even while the product keeps changing" {
+  with_server(() => {
+    set_up_two_products()
+    fill("W", [502])
+    fill("D", [500, 560, 500, 500, 504])
+    expect diagnosis() == "head_moved [2]"
+  })
+}
+
 test "giveaway is totaled by product, and a lot is in just one of two adjoining periods" {
   with_server(() => {
     set_up_plant()

@@ -39,6 +39,20 @@ pub spec fn weights_since_change(
   if bag.head == head { earlier + [bag.grams] } else { earlier }
 }
 
+// Whether a bag's product differs from that of the line's previous bag.
+pub spec fn is_product_change(bags: Bags, line: Code, number: Int) -> Bool {
+  bag = bags.row((line, number)) else return false
+  number > 1 and bags.row((line, number - 1)) is some(previous) and previous.product != bag.product
+}
+
+// Whether two of a line's latest bags were product changes, counting back nine for each head.
+pub spec fn keeps_changing_product(bags: Bags, code: Code, line: Line) -> Bool {
+  any earlier in line.bags - 9 * line.heads + 1..=line.bags {
+    is_product_change(bags, code, earlier)
+      and any later in earlier + 1..=line.bags { is_product_change(bags, code, later) }
+  }
+}
+
 // Whether what a line remembers is just each head's latest nine of those.
 pub spec fn remembers_its_bags(bags: Bags, code: Code, line: Line) -> Bool {
   every setup: Setup {

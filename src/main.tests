@@ -672,6 +672,48 @@ test "a head that moves is named, even while the product keeps changing" {
   })
 }
 
+// The next test compares the diagnosis with a model that keeps every bag, and works it out from the
+// words of README.md. Its bags are on target, so that they raise no alerts.
+table TestProduct | lot: Str {
+  whole           | "W"
+  diced           | "D"
+}
+
+type FewHeads = Int where 1 <= it <= 3
+type Length = Int where 1 <= it <= 14
+data Streak { product: TestProduct, head: FewHeads, length: Length }
+type Streaks = List<Streak> where it.size <= 12
+
+fn expected_diagnosis(heads: Int, products: [TestProduct]) -> Str {
+  is_change = List.filled_by(products.size, i => i > 0 and products[i] != products[i - 1])
+  if is_change.last_items(9 * heads).count(it => it) >= 2 { "unwatched" } else { "steady" }
+}
+
+test "a line without alerts is steady just when a fault would have been seen" (
+  heads: FewHeads,
+  streaks: Streaks,
+) {
+  with_server(() => {
+    _ = manager().post("/lines", json.object().put("line", "north").put("heads", heads).finish())
+    var products = List<TestProduct>()
+    for product in TestProduct.all {
+      _ = manager().post("/products", product_json(product.name))
+      _ = open_lot(product.lot, product.name)
+      post_bags(normal_rounds(product.lot, 20, List.filled_by(heads, i => i + 1)))
+      products.grow_by(20 * heads, product)
+      expect choose_baseline(product.name, Moment.epoch()).status() == 201
+    }
+
+    for streak in streaks {
+      for _ in 0..streak.length {
+        expect weigh(streak.product.lot, min(streak.head, heads), 502) == ""
+        products.push(streak.product)
+        expect diagnosis() == "{expected_diagnosis(heads, products)} []"
+      }
+    }
+  })
+}
+
 test "giveaway is totaled by product, and a lot is in just one of two adjoining periods" {
   with_server(() => {
     set_up_plant()

@@ -4,9 +4,10 @@ import server/http { Request }
 import server/verbs { Verbs }
 import ./access { Operator }
 import ./alerts { Alert, Scope }
+import ./history
 import ./paging { Page, Wanted }
 import ./patterns { Direction, Kind }
-import ./state { database }
+import ./state { database, State }
 import ./trail { Trails }
 import ./units { Code }
 
@@ -80,30 +81,38 @@ data Status {
 
 Status is Json { writes_null = true }
 
-fn show(_: Operator, request: Request, line: Code) -> Status {
-  database.read(request, state => {
-    found = state.line(line)
-    setup = found.watch.setup.map(latest => state.current_setup(line, latest.product))
-    limits = setup.map(current => state.control_limits(line, found.heads, current))
+fn status_of(state: State, line: Code) -> Status {
+  // A line isn't called steady when its saved bags show that a fault could go unseen.
+  claim if succeeds and result.diagnosis is :steady {
+    state.lines.row(line) is some(saved)
+      and not history.keeps_changing_product(state.bags, line, saved)
+  }
 
-    ongoing = found.ongoing.map(it => it.alert)
-    heads = List.filled_by(found.heads, index => index + 1)
-    Status {
-      line,
-      heads: found.heads,
-      bags: found.bags,
-      product: setup?.product,
-      baseline: setup?.baseline,
-      diagnosis: diagnose(setup?.baseline is not none, ongoing, found.watch.trails),
-      moved_heads: heads.filter(
-        head => ongoing.any(alert => alert.head == head and alert.scope is :head)
-      ),
-      heads_without_limits: heads.filter(
-        head => not (limits is some(all) and all[head - 1] is not none)
-      ),
-      alerts: ongoing.map(alert => to_json(alert, true)),
-    }
-  })
+  found = state.line(line)
+  setup = found.watch.setup.map(latest => state.current_setup(line, latest.product))
+  limits = setup.map(current => state.control_limits(line, found.heads, current))
+
+  ongoing = found.ongoing.map(it => it.alert)
+  heads = List.filled_by(found.heads, index => index + 1)
+  Status {
+    line,
+    heads: found.heads,
+    bags: found.bags,
+    product: setup?.product,
+    baseline: setup?.baseline,
+    diagnosis: diagnose(setup?.baseline is not none, ongoing, found.watch.trails),
+    moved_heads: heads.filter(
+      head => ongoing.any(alert => alert.head == head and alert.scope is :head)
+    ),
+    heads_without_limits: heads.filter(
+      head => not (limits is some(all) and all[head - 1] is not none)
+    ),
+    alerts: ongoing.map(alert => to_json(alert, true)),
+  }
+}
+
+fn show(_: Operator, request: Request, line: Code) -> Status {
+  database.read(request, state => status_of(state, line))
 }
 
 // The newest alert comes first.

@@ -17,10 +17,6 @@
 - **Do a line's bags arrive in the order they were filled?** We take it that they do. If each head
   has a scale that posts its own batches, a move of the whole line is put down to some of its heads.
   To support that, scales would have to send each bag's time.
-- **Can a line pack two products at once, on different heads?** We say no, but don't refuse it. Each
-  switch is a product change that ends every alert, so no run is found, and the line can read
-  `steady` while a head fills outliers. We could refuse to open such a lot, or watch each product's
-  heads apart.
 - **Is a line `steady` if the heads that are filling have no limits?** Today it is, whatever they
   fill, so long as the product has a baseline. Only `heads_without_limits` shows it. It could be
   `no_baseline` instead.
@@ -44,12 +40,14 @@
 5. A closed lot's figures and verdict never change.
 6. Only the quality manager chooses baselines and acceptance limits, and only scales add bags.
 7. A head isn't blamed when the other heads moved with it, nor the line when they stayed put.
+8. A line never reads `steady` while its product keeps changing.
 
 ## Other rules
 - A line's bags are charted in the order that they arrive, and timed by the server's clock. So a
   late bag from an earlier product's open lot counts as a product change.
 - The product changes when a bag's product differs from that of the line's previous bag. A new lot
-  of the same product doesn't break a run.
+  of the same product doesn't break a run, and a line's first bag isn't a change.
+- A line may pack two products at once, but each switch is a product change that ends every alert.
 - A new baseline applies from the next bag, starts runs afresh and ends the ongoing alerts. Earlier
   bags aren't judged again, and stay on the chart with the limits that they were weighed under.
 - A baseline's period includes both ends, which are rounded down to a millisecond. It has to be

@@ -44,7 +44,7 @@ The manager may also use the operators' routes. Only scales may post bags.
 | Operator | `POST /lots`, `POST /lots/:lot/close` | Opens a lot, or closes it as `passed` or `failed` |
 | Operator | `GET /lots/:lot` | Its average, light bags and excess grams, in all and for each head |
 | Operator | `GET /giveaway?from=&before=` | Excess grams by product, for the lots opened between those optional times |
-| Operator | `GET /lines/:line` | `no_baseline`, `steady`, `undecided`, `head_moved` or `line_moved`, and the ongoing alerts |
+| Operator | `GET /lines/:line` | `no_baseline`, `steady`, `unwatched`, `undecided`, `head_moved` or `line_moved`, and the ongoing alerts |
 | Operator | `GET /lines/:line/chart?head=` | The line's bags, or one head's, with their limits and signals, newest first |
 | Operator | `GET /lines/:line/alerts` | Past and ongoing alerts, newest first |
 | Operator | `GET /lines`, `/products`, `/lots`, `/lines/:line/baselines` | Lists them |
@@ -64,6 +64,10 @@ times the average difference between one bag and the next. Three patterns raise 
 An alert's `scope` is `line` if most of the other heads moved at least half as far the same way, and
 `head` if at least half of them didn't. It's `undecided` until enough of them have filled a bag.
 Heads may fill at different speeds, so each is read at the moments of the pattern's own bags.
+
+A line is `unwatched`, in place of `steady`, when the service can't tell. Every other diagnosis
+comes first. That's when two or more of its latest bags were product changes, counting back nine
+bags for each of its heads, as when it packs two products at once.
 
 ## What's proved, and what isn't
 **Proved**
@@ -85,6 +89,8 @@ Heads may fill at different speeds, so each is read at the moments of the patter
   not against most of those answers. When an alert's head fills a bag, stopped heads lose their say.
 - Given a line's alerts, it's `line_moved` exactly when a head that's filling has one that's put
   down to the line, and it's never `steady` while such a head has any.
+- A line is never `steady` while its saved bags show that its product keeps changing, and it's
+  `unwatched` only then. That never hides a named head, or an alert of a head that's filling.
 
 **Where the proofs stop**
 - They take the store's word for what it saves and reads, and end before a reply is turned into

@@ -97,6 +97,11 @@ pub fn State.lot(self, code: Code) -> Lot {
   @lots.get(code) else fail error.new(404, "there's no such lot", code: "unknown_lot")
 }
 
+// `number` is from 1 to the line's count of bags.
+pub fn State.bag(self, line: Code, number: Int) -> Bag {
+  @bags.get((line, number)) else panic("a bag is never removed")
+}
+
 pub fn State.save_alert(edit self, line: Code, alert: Alert) {
   @alerts.put((line, alert.first_bag, alert.signal.kind.name), alert)
 }

@@ -4,6 +4,7 @@ import server/http { Request }
 import server/verbs { Verbs }
 import ./access { Operator }
 import ./alerts { Alert, Scope }
+import ./blind_spots
 import ./history
 import ./paging { Page, Wanted }
 import ./patterns { Direction, Kind }
@@ -42,7 +43,7 @@ fn to_json(alert: Alert, is_ongoing: Bool) -> AlertJson {
   }
 }
 
-type Diagnosis = no_baseline | steady | undecided | head_moved | line_moved
+type Diagnosis = no_baseline | steady | unwatched | undecided | head_moved | line_moved
 
 // A stopped head's alert lasts until it fills again, so it can't say that the line is still off. If
 // the line is, the heads that are filling have alerts of their own.
@@ -88,11 +89,24 @@ fn status_of(state: State, line: Code) -> Status {
       and not history.keeps_changing_product(state.bags, line, saved)
   }
 
+  // Only then is it called unwatched, and that never hides a named head or a filling head's alert.
+  claim if succeeds and result.diagnosis is :unwatched {
+    state.lines.row(line) is some(saved)
+      and history.keeps_changing_product(state.bags, line, saved)
+      and (result.baseline is not none and result.moved_heads.is_empty())
+      and saved.ongoing.all(it => saved.watch.trails.has_stopped(it.alert.head))
+  }
+
   found = state.line(line)
   setup = found.watch.setup.map(latest => state.current_setup(line, latest.product))
   limits = setup.map(current => state.control_limits(line, found.heads, current))
 
   ongoing = found.ongoing.map(it => it.alert)
+  var diagnosis = diagnose(setup?.baseline is not none, ongoing, found.watch.trails)
+  if diagnosis is :steady and blind_spots.keeps_changing_product(state, line, found) {
+    diagnosis = :unwatched
+  }
+
   heads = List.filled_by(found.heads, index => index + 1)
   Status {
     line,
@@ -100,7 +114,7 @@ fn status_of(state: State, line: Code) -> Status {
     bags: found.bags,
     product: setup?.product,
     baseline: setup?.baseline,
-    diagnosis: diagnose(setup?.baseline is not none, ongoing, found.watch.trails),
+    diagnosis,
     moved_heads: heads.filter(
       head => ongoing.any(alert => alert.head == head and alert.scope is :head)
     ),

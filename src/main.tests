@@ -672,6 +672,51 @@ test "a head that moves is named, even while the product keeps changing" {
   })
 }
 
+// Opens the lot W, and makes a baseline of these bags.
+fn set_up_one_product(baseline: [Text]) {
+  set_up_plant()
+  _ = open_lot("W", "whole")
+  post_bags(baseline)
+  expect choose_baseline("whole", Moment.epoch()).status() == 201
+}
+
+test "a line is unwatched from when heads without limits fill, until they've stopped" {
+  with_server(() => {
+    set_up_one_product(normal_rounds("W", 20, [1, 2]))
+    expect diagnosis() == "steady []"
+    expect operator().get("/lines/north").json_at("heads_without_limits") == "[3,4]"
+
+    post_bags(List.filled_by(100, i => bag_json("W", 3 + i % 2, 400)))
+    expect diagnosis() == "unwatched []"
+    kill()
+    start([])
+    expect diagnosis() == "unwatched []"
+
+    post_bags(normal_rounds("W", 8, [1, 2]))
+    expect diagnosis() == "unwatched []"
+    fill("W", [500])
+    expect diagnosis() == "steady []"
+  })
+}
+
+test "an alert comes before a head without limits, and a new baseline forgets that head's bags" {
+  with_server(() => {
+    set_up_one_product(normal_rounds("W", 20, [1, 2]))
+    to = latest_time()
+    fill("W", [560, 500, 400])
+    expect diagnosis() == "head_moved [1]"
+    fill("W", [500, 560, 400])
+    expect diagnosis() == "undecided []"
+    fill("W", [560, 560, 400])
+    expect diagnosis() == "line_moved []"
+
+    expect choose_baseline("whole", Moment.epoch(), to).json_at("heads_without_limits") == "[3,4]"
+    expect diagnosis() == "steady []"
+    fill("W", [500, 500, 400])
+    expect diagnosis() == "unwatched []"
+  })
+}
+
 // The next test compares the diagnosis with a model that keeps every bag, and works it out from the
 // words of README.md. Its bags are on target, so that they raise no alerts.
 table TestProduct | lot: Str {

@@ -53,6 +53,38 @@ pub spec fn keeps_changing_product(bags: Bags, code: Code, line: Line) -> Bool {
   }
 }
 
+// How many of a line's bags from number `first` to `last` a head filled.
+pub spec fn count_filled(bags: Bags, line: Code, first: Int, last: Int, head: Int) -> Int {
+  decreases last - first + 1
+
+  if first > last { return 0 }
+  count_filled(bags, line, first + 1, last, head)
+    + if bags.row((line, first))?.head == some(head) { 1 } else { 0 }
+}
+
+// Whether this bag and all since were filled under `setup`, and no head has filled nine since.
+pub spec fn is_recent(bags: Bags, code: Code, line: Line, setup: Setup, number: Int) -> Bool {
+  every it in number..=line.bags {
+    bags.row((code, it)) is some(bag)
+      and bag.product == setup.product
+      and bag.baseline == setup.baseline
+  } and every head: Head { count_filled(bags, code, number + 1, line.bags, head) < 9 }
+}
+
+// Whether a head without limits has filled a bag since the product or baseline last changed, and
+// hasn't stopped.
+pub spec fn fills_without_limits(state: State, code: Code, line: Line) -> Bool {
+  latest = state.bags.row((code, line.bags)) else return false
+  if latest_baseline(state, code, latest.product) != latest.baseline { return false }
+  setup = Setup { product: latest.product, baseline: latest.baseline }
+  any number in 1..=line.bags {
+    state.bags.row((code, number)) is some(bag)
+      and bag.head <= line.heads
+      and saved_limits(state, code, setup, bag.head) is none
+      and is_recent(state.bags, code, line, setup, number)
+  }
+}
+
 // Whether what a line remembers is just each head's latest nine of those.
 pub spec fn remembers_its_bags(bags: Bags, code: Code, line: Line) -> Bool {
   every setup: Setup {

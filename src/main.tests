@@ -726,34 +726,82 @@ table TestProduct | lot: Str {
 
 type FewHeads = Int where 1 <= it <= 3
 type Length = Int where 1 <= it <= 14
-data Streak { product: TestProduct, head: FewHeads, length: Length }
+
+// A head fills some bags. First the line may switch to the other product, and the manager may give
+// one a new baseline, with limits for the heads from 1 to `covers`.
+data Streak { switches: Bool, choice: Choice?, head: FewHeads, length: Length }
+data Choice { product: TestProduct, covers: FewHeads }
 type Streaks = List<Streak> where it.size <= 12
 
-fn expected_diagnosis(heads: Int, products: [TestProduct]) -> Str {
-  is_change = List.filled_by(products.size, i => i > 0 and products[i] != products[i - 1])
-  if is_change.last_items(9 * heads).count(it => it) >= 2 { "unwatched" } else { "steady" }
+// `baselines` has what each of a product's baselines covers, and a bag has the count of those then.
+data ModelBag { product: TestProduct, head: Int, baseline: Int }
+data Model { heads: Int, bags: List<ModelBag> = [], baselines: List<List<Int>> = [[], []] }
+
+fn Model.add(edit self, product: TestProduct, head: Int) {
+  @bags.push(ModelBag { product, head, baseline: @baselines[Int(product)].size })
+}
+
+fn Model.expected(self) -> Str {
+  product = @bags[@bags.size - 1].product
+  chosen = @baselines[Int(product)]
+  covers = chosen.last() else return "no_baseline"
+
+  is_change = List.filled_by(@bags.size, i => i > 0 and @bags[i].product != @bags[i - 1].product)
+  if is_change.last_items(9 * @heads).count(it => it) >= 2 { return "unwatched" }
+
+  last_other = @bags.find_last_where(bag => bag.product != product or bag.baseline != chosen.size)
+  since_change = @bags[(last_other else -1) + 1..].map(bag => bag.head)
+  for head in covers + 1..=@heads {
+    later = since_change[(since_change.find_last_where(it => it == head) else continue) + 1..]
+    has_stopped = later.any(other => later.count(it => it == other) >= 9)
+    if not has_stopped { return "unwatched" }
+  }
+
+  "steady"
+}
+
+// `filled_at` has when each head filled its first bags, for one product and then the other.
+fn Model.choose(edit self, choice: Choice, filled_at: [Moment]) {
+  covers = min(choice.covers, @heads)
+  to = filled_at[Int(choice.product) * @heads + covers - 1]
+  expect choose_baseline(choice.product.name, Moment.epoch(), to).status() == 201
+  @baselines[Int(choice.product)].push(covers)
+  expect diagnosis() == "{@expected()} []"
 }
 
 test "a line without alerts is steady just when a fault would have been seen" (
   heads: FewHeads,
+  covers: FewHeads,
   streaks: Streaks,
 ) {
   with_server(() => {
     _ = manager().post("/lines", json.object().put("line", "north").put("heads", heads).finish())
-    var products = List<TestProduct>()
+    var model = Model { heads }, filled_at = List<Moment>()
     for product in TestProduct.all {
       _ = manager().post("/products", product_json(product.name))
       _ = open_lot(product.lot, product.name)
-      post_bags(normal_rounds(product.lot, 20, List.filled_by(heads, i => i + 1)))
-      products.grow_by(20 * heads, product)
-      expect choose_baseline(product.name, Moment.epoch()).status() == 201
+
+      // One head fills after another, so that a period can leave out the last ones.
+      for head in 1..=heads {
+        wait(1s)
+        post_bags(normal_rounds(product.lot, 20, [head]))
+        for _ in 0..20 { model.add(product, head) }
+        filled_at.push(latest_time())
+      }
     }
 
+    for product in TestProduct.all { model.choose(Choice { product, covers }, filled_at) }
+    var product = TestProduct.diced
     for streak in streaks {
+      if streak.switches {
+        product = if product is :whole { :diced } else { :whole }
+      }
+
+      if streak.choice is some(choice) { model.choose(choice, filled_at) }
       for _ in 0..streak.length {
-        expect weigh(streak.product.lot, min(streak.head, heads), 502) == ""
-        products.push(streak.product)
-        expect diagnosis() == "{expected_diagnosis(heads, products)} []"
+        expect weigh(product.lot, min(streak.head, heads), 502) == ""
+        model.add(product, min(streak.head, heads))
+        expect diagnosis() == "{model.expected()} []"
       }
     }
   })

@@ -87,6 +87,7 @@ fn status_of(state: State, line: Code) -> Status {
   claim if succeeds and result.diagnosis is :steady {
     state.lines.row(line) is some(saved)
       and not history.keeps_changing_product(state.bags, line, saved)
+      and not history.fills_without_limits(state, line, saved)
   }
 
   // Only then is it called unwatched, and that never hides a named head or a filling head's alert.

@@ -17,9 +17,6 @@
 - **Do a line's bags arrive in the order they were filled?** We take it that they do. If each head
   has a scale that posts its own batches, a move of the whole line is put down to some of its heads.
   To support that, scales would have to send each bag's time.
-- **Is a line `steady` if the heads that are filling have no limits?** Today it is, whatever they
-  fill, so long as the product has a baseline. Only `heads_without_limits` shows it. It could be
-  `no_baseline` instead.
 - **When has a head stopped?** Nothing tells us, so we say when another head has filled nine bags
   since its last. Until then it may only be slow, and what it last showed still counts. A stopped
   head is still one of "the other heads", so if most are stopped a new alert stays undecided.
@@ -40,7 +37,8 @@
 5. A closed lot's figures and verdict never change.
 6. Only the quality manager chooses baselines and acceptance limits, and only scales add bags.
 7. A head isn't blamed when the other heads moved with it, nor the line when they stayed put.
-8. A line never reads `steady` while its product keeps changing.
+8. A line never reads `steady` while a head that's filling has no limits, or while its product keeps
+   changing.
 
 ## Other rules
 - A line's bags are charted in the order that they arrive, and timed by the server's clock. So a
@@ -55,7 +53,8 @@
   head's weights hardly vary. Nothing checks that the period was stable, since that's the manager's
   call.
 - A head that filled no bags in the period has no limits, and is listed as such. Its bags still
-  count in their lot.
+  count in their lot. It counts as filling only from its first bag under that baseline, so a line
+  can read `steady` between a new baseline and that bag.
 - A weight exactly on a control limit isn't an outlier, one on the center breaks a run, and a
   repeated weight breaks a drift.
 - An alert lasts until its head fills a bag without that signal, or the product or baseline changes.

@@ -66,8 +66,11 @@ An alert's `scope` is `line` if most of the other heads moved at least half as f
 Heads may fill at different speeds, so each is read at the moments of the pattern's own bags.
 
 A line is `unwatched`, in place of `steady`, when the service can't tell. Every other diagnosis
-comes first. That's when two or more of its latest bags were product changes, counting back nine
-bags for each of its heads, as when it packs two products at once.
+comes first. It can't tell if:
+- Two or more of the line's latest bags were product changes, counting back nine bags for each of
+  its heads. That happens when it packs two products at once.
+- A head without limits has filled a bag since the product or baseline last changed, and hasn't
+  stopped. A head has stopped once another has filled nine bags since its last.
 
 ## What's proved, and what isn't
 **Proved**
@@ -89,8 +92,8 @@ bags for each of its heads, as when it packs two products at once.
   not against most of those answers. When an alert's head fills a bag, stopped heads lose their say.
 - Given a line's alerts, it's `line_moved` exactly when a head that's filling has one that's put
   down to the line, and it's never `steady` while such a head has any.
-- A line is never `steady` while its saved bags show that its product keeps changing, and it's
-  `unwatched` only then. That never hides a named head, or an alert of a head that's filling.
+- A line is never `steady` while its saved bags show either of the two cases for `unwatched`, and
+  it's `unwatched` only then. That never hides a named head, or an alert of a head that's filling.
 
 **Where the proofs stop**
 - They take the store's word for what it saves and reads, and end before a reply is turned into
@@ -111,6 +114,6 @@ bags for each of its heads, as when it packs two products at once.
 - What another head answers, and so that the right cause is blamed. Generated moves of one head and
   of the whole line are run with heads up to eight times as fast as each other, and heads that stop,
   slow down or restart. NOTES.md's open questions say when the blame can be wrong.
-- An alert's life from start to end, which heads count as stopped, and which a diagnosis names.
+- An alert's life from start to end, whose alerts count as a stopped head's, and which a diagnosis names.
 - The giveaway totals, and who may use each route.
 - That an acknowledged bag survives crashes and disk faults, and that a retry counts it once.

@@ -53,13 +53,13 @@ pub spec fn keeps_changing_product(bags: Bags, code: Code, line: Line) -> Bool {
   }
 }
 
-// How many of a line's bags from number `first` to `last` a head filled.
-pub spec fn count_filled(bags: Bags, line: Code, first: Int, last: Int, head: Int) -> Int {
-  decreases last - first + 1
+// How many bags a head filled after the line's bag `number`, up to its bag `last`.
+pub spec fn count_filled(bags: Bags, line: Code, number: Int, last: Int, head: Int) -> Int {
+  decreases last - number
 
-  if first > last { return 0 }
-  count_filled(bags, line, first + 1, last, head)
-    + if bags.row((line, first))?.head == some(head) { 1 } else { 0 }
+  if number >= last { return 0 }
+  count_filled(bags, line, number + 1, last, head)
+    + if bags.row((line, number + 1))?.head == some(head) { 1 } else { 0 }
 }
 
 // Whether this bag and all since were filled under `setup`, and no head has filled nine since.
@@ -68,7 +68,7 @@ pub spec fn is_recent(bags: Bags, code: Code, line: Line, setup: Setup, number: 
     bags.row((code, it)) is some(bag)
       and bag.product == setup.product
       and bag.baseline == setup.baseline
-  } and every head: Head { count_filled(bags, code, number + 1, line.bags, head) < 9 }
+  } and every head: Head { count_filled(bags, code, number, line.bags, head) < 9 }
 }
 
 // Whether a head without limits has filled a bag since the product or baseline last changed, and

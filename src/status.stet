@@ -93,7 +93,8 @@ fn status_of(state: State, line: Code) -> Status {
   // Only then is it called unwatched, and that never hides a named head or a filling head's alert.
   claim if succeeds and result.diagnosis is :unwatched {
     state.lines.row(line) is some(saved)
-      and history.keeps_changing_product(state.bags, line, saved)
+      and (history.keeps_changing_product(state.bags, line, saved)
+        or history.fills_without_limits(state, line, saved))
       and (result.baseline is not none and result.moved_heads.is_empty())
       and saved.ongoing.all(it => saved.watch.trails.has_stopped(it.alert.head))
   }
@@ -104,9 +105,7 @@ fn status_of(state: State, line: Code) -> Status {
 
   ongoing = found.ongoing.map(it => it.alert)
   var diagnosis = diagnose(setup?.baseline is not none, ongoing, found.watch.trails)
-  if diagnosis is :steady and blind_spots.keeps_changing_product(state, line, found) {
-    diagnosis = :unwatched
-  }
+  if diagnosis is :steady and blind_spots.has_any(state, line, found) { diagnosis = :unwatched }
 
   heads = List.filled_by(found.heads, index => index + 1)
   Status {

@@ -74,3 +74,14 @@ pub proof fn lines_keep_up(before: State, after: State, code: Code) {
     }
   }
 }
+
+// Counting from an earlier bag never gives a head fewer.
+pub proof fn earlier_bags_count_too(bags: Bags, line: Code, from: Int, last: Int, head: Int) {
+  claim every first in 1..=from {
+    count_filled(bags, line, first, last, head) >= count_filled(bags, line, from, last, head)
+  }
+
+  decreases from
+
+  if from > 1 { earlier_bags_count_too(bags, line, from - 1, last, head) }
+}

@@ -717,6 +717,34 @@ test "an alert comes before a head without limits, and a new baseline forgets th
   })
 }
 
+test "a precise head that moves alone doesn't get the line blamed, until the others move too" {
+  with_server(() => {
+    set_up_one_product(
+      List
+        .filled_by(20, round => {
+          [bag_json("W", 1, if round % 2 == 0 { 501.8 } else { 502.2 })]
+            + List.filled_by(3, i => bag_json("W", 2 + i, normal_grams(round)))
+        })
+        .flat_map(bags => copy bags)
+    )
+
+    for round in 0..12 {
+      others = normal_grams(round)
+      fill("W", [504.5, others, others, others])
+    }
+
+    status = operator().get("/lines/north")
+    scopes = List.filled_by(status.int_at("alerts.size"), i => {
+      ["head", "kind", "scope"].map(field => status.json_at("alerts.{i}.{field}")).join(" ")
+    })
+
+    expect scopes == [`1 "outlier" "line"`, `1 "run" "head"`]
+    expect diagnosis() == "head_moved [1]"
+    fill("W", [530, 530, 530, 530])
+    expect diagnosis() == "line_moved []"
+  })
+}
+
 // The next test compares the diagnosis with a model that keeps every bag, and works it out from the
 // words of README.md. Its bags are on target, so that they raise no alerts.
 table TestProduct | lot: Str {

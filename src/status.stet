@@ -99,6 +99,11 @@ fn status_of(state: State, line: Code) -> Status {
       and saved.ongoing.all(it => saved.watch.trails.has_stopped(it.alert.head))
   }
 
+  // The line is never blamed on the word of a named head's alerts alone.
+  claim if succeeds and result.diagnosis is :line_moved {
+    result.alerts.any(alert => alert.scope is :line and not result.moved_heads.has(alert.head))
+  }
+
   found = state.line(line)
   setup = found.watch.setup.map(latest => state.current_setup(line, latest.product))
   limits = setup.map(current => state.control_limits(line, found.heads, current))

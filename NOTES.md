@@ -7,10 +7,7 @@
   them about a sixth of the time.
 - **When has the whole line moved?** When most of the other heads moved at least half as far over
   the same stretch. For a pattern that's no larger than the other heads' noise, or a move that's
-  over before the slower heads fill a bag, chance can decide that. So a head with a sigma of 0.5 g
-  that moves 2.5 g, among heads with 2 g, is named, but the diagnosis is `line_moved` about two
-  fifths of the time. We could ask that the other heads be outside their own noise too, but a small
-  move of the line would then be put down to heads more often.
+  over before the slower heads fill a bag, chance can decide that.
 - **Should `line_moved` end as soon as most heads are back on target?** Today it lasts while most of
   a run's nine bags are from the move. So a slow head, or one that restarts after a short stop and
   is still off, gives `line_moved` for about four more of its bags.
@@ -39,6 +36,7 @@
 7. A head isn't blamed when the other heads moved with it, nor the line when they stayed put.
 8. A line never reads `steady` while a head that's filling has no limits, or while its product keeps
    changing.
+9. The line is never blamed on the word of a named head's alerts alone.
 
 ## Other rules
 - A line's bags are charted in the order that they arrive, and timed by the server's clock. So a

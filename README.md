@@ -65,6 +65,9 @@ An alert's `scope` is `line` if most of the other heads moved at least half as f
 `head` if at least half of them didn't. It's `undecided` until enough of them have filled a bag.
 Heads may fill at different speeds, so each is read at the moments of the pattern's own bags.
 
+A head is named in `moved_heads` while it has an alert with the scope `head`. Its own alerts then
+don't make the diagnosis `line_moved`, whatever their scope, but other heads' alerts still do.
+
 A line is `unwatched`, in place of `steady`, when the service can't tell. Every other diagnosis
 comes first. It can't tell if:
 - Two or more of the line's latest bags were product changes, counting back nine bags for each of
@@ -90,8 +93,9 @@ comes first. It can't tell if:
 - Given what the other heads answered, an alert is put down to the line when most of them followed,
   and to its head when at least half stayed put. With fewer answers an earlier scope may stand, but
   not against most of those answers. When an alert's head fills a bag, stopped heads lose their say.
-- Given a line's alerts, it's `line_moved` exactly when a head that's filling has one that's put
-  down to the line, and it's never `steady` while such a head has any.
+- Given the alerts of a line with a baseline, it's `line_moved` exactly when a head that's filling,
+  and isn't named, has one that's put down to the line. Otherwise it's `head_moved` exactly when one
+  is put down to a head. It's never `steady` while a head that's filling has any.
 - A line is never `steady` while its saved bags show either of the two cases for `unwatched`, and
   it's `unwatched` only then. That never hides a named head, or an alert of a head that's filling.
 

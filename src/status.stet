@@ -45,13 +45,28 @@ fn to_json(alert: Alert, is_ongoing: Bool) -> AlertJson {
 
 type Diagnosis = no_baseline | steady | unwatched | undecided | head_moved | line_moved
 
-// A stopped head's alert lasts until it fills again, so it can't say that the line is still off. If
-// the line is, the heads that are filling have alerts of their own.
+// Whether a head is one of `moved_heads`.
+fn is_named(head: Int, ongoing: [Alert]) -> Bool {
+  ongoing.any(alert => alert.head == head and alert.scope is :head)
+}
+
+// A stopped head's alert lasts until it fills again, so it can't say that the line is still off.
+// Nor can a named head's, since a noisier head's bag may seem to follow its outlier by chance. If
+// the line is off, the other heads that are filling have alerts of their own.
+fn blames_line(alert: Alert, ongoing: [Alert], trails: Trails) -> Bool {
+  alert.scope is :line and not trails.has_stopped(alert.head) and not is_named(alert.head, ongoing)
+}
+
 fn diagnose(has_baseline: Bool, ongoing: [Alert], trails: Trails) -> Diagnosis {
   claim (result is :line_moved)
-    == (has_baseline
-      and ongoing.any(alert => alert.scope is :line and not trails.has_stopped(alert.head)))
-  claim if result is :head_moved { ongoing.any(alert => alert.scope is :head) }
+    == (has_baseline and ongoing.any(alert => {
+      alert.scope is :line
+        and not trails.has_stopped(alert.head)
+        and not ongoing.any(other => other.head == alert.head and other.scope is :head)
+    }))
+
+  claim (result is :head_moved)
+    == (has_baseline and result is not :line_moved and ongoing.any(alert => alert.scope is :head))
 
   // A line isn't called steady while a head that's filling has an alert.
   claim if result is :steady {
@@ -59,10 +74,7 @@ fn diagnose(has_baseline: Bool, ongoing: [Alert], trails: Trails) -> Diagnosis {
   }
 
   if not has_baseline { return :no_baseline }
-  if ongoing.any(alert => alert.scope is :line and not trails.has_stopped(alert.head)) {
-    return :line_moved
-  }
-
+  if ongoing.any(alert => blames_line(alert, ongoing, trails)) { return :line_moved }
   if ongoing.any(alert => alert.scope is :head) { return :head_moved }
   if ongoing.any(alert => alert.scope is :undecided) { :undecided } else { :steady }
 }
@@ -120,9 +132,7 @@ fn status_of(state: State, line: Code) -> Status {
     product: setup?.product,
     baseline: setup?.baseline,
     diagnosis,
-    moved_heads: heads.filter(
-      head => ongoing.any(alert => alert.head == head and alert.scope is :head)
-    ),
+    moved_heads: heads.filter(head => is_named(head, ongoing)),
     heads_without_limits: heads.filter(
       head => not (limits is some(all) and all[head - 1] is not none)
     ),

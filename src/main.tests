@@ -856,6 +856,18 @@ test "giveaway is totaled by product, and a lot is in just one of two adjoining 
   })
 }
 
+test "the giveaway refuses `to`, and says to use `before`" {
+  with_server(() => {
+    set_up_plant()
+    _ = open_lot("W", "whole")
+    fill("W", [510])
+    refused = operator().get("/giveaway?to=2020-01-01T00:00:00Z")
+    expect refused.status() == 400 and refused.text_at("message").contains("before")
+    expect operator().get("/giveaway?before=2020-01-01T00:00:00Z").body
+      == `{"excess_grams":0.00,"products":[]}`
+  })
+}
+
 // There's one plant, whose people share all of its data, so these only have roles to test.
 fn set_up_people(name: Str) -> Customer {
   (product, line, lot) = ("{name}-whole", "{name}-north", "{name}-1")

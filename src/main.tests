@@ -868,6 +868,28 @@ test "the giveaway refuses `to`, and says to use `before`" {
   })
 }
 
+test "any `to` is refused by the giveaway, and no other unknown name changes its answer" {
+  with_server(() => {
+    set_up_plant()
+    _ = open_lot("W", "whole")
+    fill("W", [510])
+    for rest in ["", "&from=2020-01-01T00:00:00Z", "&before=2020-01-01T00:00:00Z"] {
+      usual = operator().get("/giveaway?{rest.trim_prefix("&")}")
+      expect usual.status() == 200
+      for value in ["=2030-01-01T00:00:00Z", "=2020-01-01", "=now", "=", ""] {
+        for query in ["to{value}{rest}", "to{value}{rest}&to{value}"] {
+          refused = operator().get("/giveaway?{query}")
+          expect refused.status() == 400 and refused.text_at("message").contains("before")
+        }
+
+        for name in ["until", "total", "t"] {
+          expect operator().get("/giveaway?{name}{value}{rest}").body == usual.body
+        }
+      }
+    }
+  })
+}
+
 // There's one plant, whose people share all of its data, so these only have roles to test.
 fn set_up_people(name: Str) -> Customer {
   (product, line, lot) = ("{name}-whole", "{name}-north", "{name}-1")

@@ -43,7 +43,7 @@ The manager may also use the operators' routes. Only scales may post bags.
 | Scale | `POST /bags/batch` | The same for up to 1,000 `bags`, in the order they were filled. It saves all or none |
 | Operator | `POST /lots`, `POST /lots/:lot/close` | Opens a lot, or closes it as `passed` or `failed` |
 | Operator | `GET /lots/:lot` | Its average, light bags and excess grams, in all and for each head |
-| Operator | `GET /giveaway?from=&before=` | Excess grams by product, for the lots opened between those optional times |
+| Operator | `GET /giveaway?from=&before=` | Excess grams by product, for the lots opened between those optional times. It refuses a `to` |
 | Operator | `GET /lines/:line` | `no_baseline`, `steady`, `unwatched`, `undecided`, `head_moved` or `line_moved`, and the ongoing alerts |
 | Operator | `GET /lines/:line/chart?head=` | The line's bags, or one head's, with their limits and signals, newest first |
 | Operator | `GET /lines/:line/alerts` | Past and ongoing alerts, newest first |

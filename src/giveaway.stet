@@ -10,12 +10,15 @@ import ./units { Grams }
 pub fn add_routes(edit router: http.Router<Text>) { router.read("GET /giveaway", show) }
 
 // Lots that were opened from `from` on, and before `before`, so that adjoining periods add up.
-data Period is http.Query { from: Moment?, before: Moment? }
+// `to` is only read to refuse it, since a baseline's period has one. As a list, it takes any
+// values.
+data Period is http.Query { from: Moment?, before: Moment?, to: List<Text> = [] }
 
 data ProductTotal is Json { product: Text, lots: Int = 0, bags: Int = 0, excess_grams: Grams = 0 }
 data Giveaway is Json { excess_grams: Grams, products: List<ProductTotal> }
 
 fn show(_: Operator, request: Request, period: Period) -> Giveaway {
+  error.check(period.to.is_empty(), "end the period with `before`, not `to`", code: "bad_period")
   if period.from is some(from) and period.before is some(before) {
     error.check(from <= before, "the period ends before it begins", code: "bad_period")
   }

@@ -63,6 +63,34 @@ def stable(_head, _round):
     return round(noise.gauss(50_300, 200))
 
 
+def check_blind_spots(limits):
+    """Runs a second line, whose last head has no limits, to the bag at which each blind spot ends."""
+    def post(lot, heads, grams=502):
+        bags = [{"lot": lot, "head": head, "grams": grams} for head in heads]
+        call("scale", "/bags/batch", {"bags": bags}, 201)
+
+    def diagnosis():
+        return timed("a diagnosis", lambda: call("operator", "/lines/south"))["diagnosis"]
+
+    with_limits = list(range(1, HEADS))
+    call("manager", "/lines", {"line": "south", "heads": HEADS}, 201)
+    for code in ["A", "B"]:
+        call("manager", "/products", {"product": code, "label_grams": 500, "limits": limits}, 201)
+        call("operator", "/lots", {"lot": code, "line": "south", "product": code}, 201)
+        for grams in [500, 504] * 10:
+            post(code, with_limits, grams)
+        call("manager", "/lines/south/baselines", {"product": code, "from": "2020-01-01T00:00:00Z"}, 201)
+
+    late_product = [("A", [1]), ("B", (with_limits * 10)[:9 * HEADS - 1])]
+    no_limits = [("B", [HEADS] + with_limits * 8)]
+    for batches in [late_product, no_limits]:
+        for lot, heads in batches:
+            post(lot, heads)
+        assert diagnosis() == "unwatched"
+        post("B", [1])
+        assert diagnosis() == "steady"
+
+
 server = start()
 try:
     limits = {"min_average_grams": 500, "light_below_grams": 485, "max_light_bags": 0}
@@ -107,6 +135,8 @@ try:
     assert report["status"] == "failed" and report["bags"] == len(sent)
     assert round(report["excess_grams"] * 100) == sum(max(bag - 50_000, 0) for bag in sent)
     assert call("operator", "/giveaway")["excess_grams"] == report["excess_grams"]
+
+    check_blind_spots(limits)
 
     server.terminate()
     assert server.wait(30) == 0, "the server didn't stop cleanly"

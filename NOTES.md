@@ -1,28 +1,6 @@
 # Notes
 
 ## Open questions about the spec
-- **How long is a long run, or a steady drift?** We use the usual Nelson rules: beyond three sigma,
-  nine bags on one side, six bags rising or falling. On a stable line they raise a false alert about
-  once in 150 bags, which may be too often for a fast one. A stable line of 24 heads names one of
-  them about a sixth of the time.
-- **When has the whole line moved?** When most of the other heads moved at least half as far over
-  the same stretch. For a pattern that's no larger than the other heads' noise, or a move that's
-  over before the slower heads fill a bag, chance can decide that.
-- **Should `line_moved` end as soon as most heads are back on target?** Today it lasts while most of
-  a run's nine bags are from the move. So a slow head, or one that restarts after a short stop and
-  is still off, gives `line_moved` for about four more of its bags.
-- **Do a line's bags arrive in the order they were filled?** We take it that they do. If each head
-  has a scale that posts its own batches, a move of the whole line is put down to some of its heads.
-  To support that, scales would have to send each bag's time.
-- **When has a head stopped?** Nothing tells us, so we say when another head has filled nine bags
-  since its last. Until then it may only be slow, and what it last showed still counts. A stopped
-  head is still one of "the other heads", so if most are stopped a new alert stays undecided.
-- **Is the limit on light bags a count or a share?** It's a count for the lot, as the spec words it,
-  so it doesn't grow with the size of the lot.
-- **Do new acceptance limits apply to a lot that's being packed?** No. A lot keeps the limits that
-  its product had when it was opened.
-- **What is excess measured from?** From the label weight, bag by bag, and a light bag doesn't
-  cancel a heavy one. Scales are taken to send net weights.
 - **Can a wrong reading be taken back?** Not today. Every bag that's accepted counts for good.
 
 ## Rules that must always hold
@@ -39,8 +17,18 @@
 9. The line is never blamed on the word of a named head's alerts alone.
 
 ## Other rules
-- A line's bags are charted in the order that they arrive, and timed by the server's clock. So a
-  late bag from an earlier product's open lot counts as a product change.
+- The patterns are the usual Nelson rules: beyond three sigma, nine bags on one side, and six bags
+  rising or falling.
+- The whole line has moved when most of the other heads moved at least half as far over the same
+  stretch.
+- `line_moved` lasts while most of a run's nine bags are from the move, even once most heads are
+  back on target.
+- A head has stopped when another has filled nine bags since its last. Until then it may only be
+  slow, and what it last showed still counts. A stopped head is still one of "the other heads", so
+  if most are stopped a new alert stays undecided.
+- A line's bags must arrive in the order that they were filled. They're charted as they arrive, and
+  timed by the server's clock. So a late bag from an earlier product's open lot counts as a product
+  change.
 - The product changes when a bag's product differs from that of the line's previous bag. A new lot
   of the same product doesn't break a run, and a line's first bag isn't a change.
 - A line may pack two products at once, but each switch is a product change that ends every alert.
@@ -63,6 +51,10 @@
   it was put down to before.
 - A stopped head's alerts stay listed. One that was put down to the line no longer makes the
   diagnosis `line_moved`, but one that was put down to the head still names it.
+- The limit on light bags is a count for the lot, and doesn't grow with its size.
+- A lot keeps the acceptance limits that its product had when it was opened.
+- Excess is measured from the label weight, bag by bag, and a light bag doesn't cancel a heavy one.
+  Scales are taken to send net weights.
 - A bag exactly at `light_below_grams` isn't light, and a lot exactly on a limit meets it. Averages
   are shown rounded down, and a lot that's closed with no bags fails.
 - A bag is refused unless its lot is open and it weighs from 0 to 100,000 g.
@@ -70,5 +62,6 @@
 - Giveaway counts open and failed lots too.
 - A lot belongs to one line, and its code is never used again. A product's label weight and a line's
   number of heads are fixed, and nothing is ever deleted.
+- A name is one caller, however many tokens it has, so each scale needs a name of its own.
 - A token is withdrawn by removing it from its setting and restarting. No name or token may be in
   two roles.

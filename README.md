@@ -31,6 +31,13 @@ Then, in another shell:
     as operator /lines/north            # "diagnosis":"head_moved","moved_heads":[2]
     as operator /lots/L1/close -X POST  # "status":"passed", and "excess_grams":113.00
 
+When you connect the scales:
+- **A line's bags must arrive in the order that they were filled,** across all of its heads. The
+  service goes by that order, and can't check it.
+- **Give each scale a name of its own.** A name is one caller, however many tokens it has. Scales
+  that shared one would share their idempotency keys, so one's bag could be refused, or be taken for
+  a retry of the other's and not counted.
+
 ## Routes
 The manager may also use the operators' routes. Only scales may post bags.
 
@@ -75,6 +82,18 @@ comes first. It can't tell if:
 - A head without limits has filled a bag since the product or baseline last changed, and hasn't
   stopped. A head has stopped once another has filled nine bags since its last.
 
+### When the blame can be wrong
+- **Scales that post each head's bags in separate batches.** The bags then arrive out of order, and
+  a move of the whole line is put down to some of its heads.
+- **An outlier no larger than the other heads' noise.** Chance can decide its scope. So a precise
+  head that moves alone may give `line_moved` until it's named, as it is once it shows a run.
+- **A very slow or restarted head.** If it's over ten times slower than the rest, or back from a
+  long stop, its run or drift may be undecided. If it's still off when the line has been put right,
+  it can give `line_moved` for about four more of its bags. A move of the line that's over before
+  the slower heads fill a bag can be put down to a head.
+- **False alerts on a stable line.** The three patterns come up by chance about once in 150 bags. A
+  stable line of 24 heads names one of them about a sixth of the time.
+
 ## What's proved, and what isn't
 **Proved**
 - Each lot's count, total, light count, excess and shortfall are the sums of its saved bags, in all
@@ -117,7 +136,7 @@ comes first. It can't tell if:
   on its ends, bags that are saved while it's being chosen, and a clock that was set back.
 - What another head answers, and so that the right cause is blamed. Generated moves of one head and
   of the whole line are run with heads up to eight times as fast as each other, and heads that stop,
-  slow down or restart. NOTES.md's open questions say when the blame can be wrong.
+  slow down or restart.
 - An alert's life from start to end, whose alerts count as a stopped head's, and which a diagnosis names.
-- The giveaway totals, and who may use each route.
+- The giveaway's totals and its refusal of `to`, and who may use each route.
 - That an acknowledged bag survives crashes and disk faults, and that a retry counts it once.

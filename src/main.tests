@@ -240,6 +240,21 @@ test "whatever fails, an acknowledged bag is kept and a retry doesn't count it t
   })
 }
 
+test "scales share their idempotency keys only if they share a name" {
+  (name, counted) = each(("scale-1", 1), ("scale-2", 2))
+  scales = "SCALE_TOKENS=scale-1:token-of-scale-1-for-tests,{name}:token-of-scale-2-for-tests"
+  scenarios.run(main, settings: [tokens[0], tokens[1], scales], () => {
+    set_up_plant()
+    _ = open_lot("L1", "whole")
+    for each_scale in [client("scale-1"), client("scale-2")] {
+      keyed = each_scale.with_header("idempotency-key", "bag-1")
+      expect keyed.post("/bags", bag_json("L1", 1, 502)).status() == 201
+    }
+
+    expect operator().get("/lots/L1").int_at("bags") == counted
+  })
+}
+
 // Each head fills 20 bags of 501 g and 503 g by turns, which gives limits of 502 g ± 5.32 g.
 fn fill_stable(lot: Str) {
   fill(lot, List.filled_by(80, i => if i / 4 % 2 == 0 { Grams(501) } else { Grams(503) }))

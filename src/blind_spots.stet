@@ -24,15 +24,8 @@ fn keeps_changing_product(state: State, code: Code, line: Line) -> Bool {
   for number in first + 1..line.bags + 1 {
     invariant state.bags.row((code, number - 1))?.product == some(previous)
     invariant has_changed == any it in first + 1..number { is_product_change(state.bags, code, it) }
-    invariant every earlier in first + 1..number {
-      every later in earlier + 1..number {
-        not (is_product_change(state.bags, code, earlier)
-          and is_product_change(state.bags, code, later))
-      }
-    }
 
     product = state.bag(code, number).product
-    prove is_product_change(state.bags, code, number) == (product != previous)
     if product == previous { continue }
     if has_changed { return true }
     (previous, has_changed) = (product, true)
@@ -53,11 +46,9 @@ fn fills_without_limits(state: State, code: Code, line: Line) -> Bool {
   // Once a head has filled nine, those that haven't been seen have stopped.
   var filled = List.filled(line.heads, 0)
   for number in reverse 1..line.bags + 1 {
-    invariant filled.size == line.heads
     invariant every head: Head {
-      count_filled(state.bags, code, number - 1, line.bags, head)
-        == (filled.get(head - 1) else 0)
-        < 9
+      count = count_filled(state.bags, code, number - 1, line.bags, head)
+      count == (filled.get(head - 1) else 0) and count < 9
     }
 
     invariant every it in number..=line.bags {

@@ -1,20 +1,26 @@
 # Notes
 
 ## Open questions about the spec
-- **Can a wrong reading be taken back?** Not today. Every bag that's accepted counts for good.
+None.
 
 ## Rules that must always hold
 1. Control limits come only from the baseline that the quality manager chose. No later bag moves
    them.
 2. A lot passes only if both its average and its count of light bags meet the limits.
 3. A run or a drift is never counted across a product change.
-4. Every bag that a scale was told is saved counts exactly once in its lot's figures.
-5. A closed lot's figures and verdict never change.
-6. Only the quality manager chooses baselines and acceptance limits, and only scales add bags.
+4. Every bag that a scale was told is saved counts exactly once in its lot's figures, unless it was
+   voided while the lot was open.
+5. A closed lot's figures and verdict never change, and nor do a saved baseline's limits, whatever
+   is voided.
+6. Only the quality manager chooses baselines and acceptance limits and voids bags, and only scales
+   add bags.
 7. A head isn't blamed when the other heads moved with it, nor the line when they stayed put.
 8. A line never reads `steady` while a head that's filling has no limits, or while its product keeps
    changing.
 9. The line is never blamed on the word of a named head's alerts alone.
+10. A void hides nothing: the bag's weight, and who voided it, when and why, stay on record.
+11. A voided bag counts in no open lot, and in no baseline that's saved after the void.
+12. A voided bag's weight has no say in any later decision between head and line.
 
 ## Other rules
 - The patterns are the usual Nelson rules: beyond three sigma, nine bags on one side, and six bags
@@ -35,17 +41,23 @@
 - A new baseline applies from the next bag, starts runs afresh and ends the ongoing alerts. Earlier
   bags aren't judged again, and stay on the chart with the limits that they were weighed under.
 - A baseline's period includes both ends, which are rounded down to a millisecond. It has to be
-  over, and may hold up to 250,000 bags. It's refused if a head filled only 1 to 19 of them, or if a
-  head's weights hardly vary. Nothing checks that the period was stable, since that's the manager's
-  call.
-- A head that filled no bags in the period has no limits, and is listed as such. Its bags still
-  count in their lot. It counts as filling only from its first bag under that baseline, so a line
-  can read `steady` between a new baseline and that bag.
+  over, and may hold up to 250,000 bags, counting voided ones. It's refused if a head has only 1 to
+  19 that aren't voided, or if a head's weights hardly vary. Nothing checks that the period was
+  stable, since that's the manager's call.
+- A head that filled no bags in the period, or only voided ones, has no limits, and is listed as
+  such. Its bags still count in their lot. It counts as filling only from its first bag under that
+  baseline, so a line can read `steady` between a new baseline and that bag.
 - A weight exactly on a control limit isn't an outlier, one on the center breaks a run, and a
   repeated weight breaks a drift.
-- An alert lasts until its head fills a bag without that signal, or the product or baseline changes.
-  Its scope can change until then, and stays undecided if too few other heads are filling. It goes
-  back to undecided if those few are against it.
+- An alert lasts until its head fills a bag without that signal, the product or baseline changes, or
+  one of the bags that last showed it is voided. Its scope can change until then, and stays
+  undecided if too few other heads are filling. It goes back to undecided if those few are against
+  it.
+- When heads are compared, a voided bag is passed over, and its head's bags on either side stand in
+  for it.
+- After a void, an alert keeps its scope until the line's next bag. If the voided bag was filled
+  during the alert or shortly before it, the scope is then decided afresh from the bags that are
+  left, and is undecided if they're too few.
 - A run or a drift can't be compared with a head that filled over 100 bags during it. So that of a
   head that's over ten times slower than the rest, or has just restarted, may be undecided, whatever
   it was put down to before.
@@ -58,6 +70,9 @@
 - A bag exactly at `light_below_grams` isn't light, and a lot exactly on a limit meets it. Averages
   are shown rounded down, and a lot that's closed with no bags fails.
 - A bag is refused unless its lot is open and it weighs from 0 to 100,000 g.
+- A void can't be undone. Its reason is counted in Unicode code points, and kept as it was sent. Any
+  whole number that isn't a bag of the lot gets 404, even 0 or a negative one.
+- A closed lot's `voided_bags` and `rests_on_voids` go by just the voids from before it was closed.
 - Any scale may post to any line. One that uses over 2,000,000 idempotency keys in a day gets 429.
 - Giveaway counts open and failed lots too.
 - A lot belongs to one line, and its code is never used again. A product's label weight and a line's

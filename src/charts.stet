@@ -1,4 +1,4 @@
-// The route for a line's control chart.
+// The routes that list bags as the points of a control chart.
 import error
 import json { Json }
 import server/http { Request }
@@ -11,7 +11,10 @@ import ./state { database, Bag, State }
 import ./units { Code, Grams, Head }
 import ./watch { Setup }
 
-pub fn add_routes(edit router: http.Router<Text>) { router.read("GET /lines/:line/chart", show) }
+pub fn add_routes(edit router: http.Router<Text>) {
+  router.read("GET /lines/:line/chart", show)
+  router.read("GET /lots/:lot/bags", list_by_weight)
+}
 
 // A bag, with the limits that were in force for its head when it was weighed.
 data Point {
@@ -80,6 +83,25 @@ fn show(_: Operator, request: Request, line: Code, wanted: Wanted) -> Page<Point
         ((_, number), bag) => some(point(state, line, heads, number, bag)),
       )
     }
+
+    Page { items: page.items, next: page.next }
+  })
+}
+
+type Order = lightest | heaviest
+data ByWeight is http.Query { order: Order = :lightest, cursor: Text = "", limit: PageSize = 100 }
+
+// Bags of one weight are in order of number, and `heaviest` reverses that too.
+fn list_by_weight(_: Operator, request: Request, lot: Code, wanted: ByWeight) -> Page<Point> {
+  database.read(request, state => {
+    heads = state.line(state.lot(lot).line).heads
+    var bags = state.bags.all_by(it => it.weight).under(lot)
+    if wanted.order is :heaviest { bags = bags.reversed() }
+    page = bags.page(
+      wanted.cursor,
+      wanted.limit,
+      ((line, number), bag) => some(point(state, line, heads, number, bag)),
+    )
 
     Page { items: page.items, next: page.next }
   })

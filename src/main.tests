@@ -905,6 +905,49 @@ test "any `to` is refused by the giveaway, and no other unknown name changes its
   })
 }
 
+// The tests of voids have a line of two heads, with the open lot L1.
+fn set_up_two_heads() {
+  for code in ["whole", "diced"] { _ = manager().post("/products", product_json(code)) }
+  _ = manager().post("/lines", `{"line":"north","heads":2}`)
+  expect open_lot("L1", "whole").status() == 201
+}
+
+fn fill_by_turns(lot: Str, weights: [Grams]) {
+  post_bags(List.filled_by(weights.size, i => bag_json(lot, i % 2 + 1, weights[i])))
+}
+
+// The numbers of a list's bags, which it reads two to a page. `path` ends in "?" or "&".
+fn listed_bags(path: Str) -> List<Int> {
+  var numbers = List<Int>(), cursor = ""
+  loop {
+    page = operator().get("{path}limit=2&cursor={cursor}")
+    for i in 0..page.int_at("items.size") { numbers.push(page.int_at("items.{i}.bag")) }
+    if page.json_at("next") == "null" { return numbers }
+    cursor = page.text_at("next")
+  }
+}
+
+test "a lot's bags are listed by weight, and the heaviest first is the exact reverse" {
+  with_server(() => {
+    set_up_two_heads()
+    _ = open_lot("L10", "whole")
+    fill_by_turns("L1", [498, 499, 5_000, 498])
+    fill_by_turns("L10", [500.01, 500, 0, 500, 500, 100_000])
+    expect listed_bags("/lots/L1/bags?") == [1, 4, 2, 3]
+    expect listed_bags("/lots/L1/bags?order=heaviest&") == [3, 2, 4, 1]
+    expect listed_bags("/lots/L10/bags?order=lightest&") == [7, 6, 8, 9, 5, 10]
+    expect listed_bags("/lots/L10/bags?order=heaviest&") == [10, 5, 9, 8, 6, 7]
+    expect operator().get("/lots/L10/bags?order=heaviest").json_at("items.0")
+      == operator().get("/lines/north/chart").json_at("items.0")
+
+    for order in ["newest", "Heaviest", ""] {
+      expect operator().get("/lots/L1/bags?order={order}").status() == 400
+    }
+
+    expect operator().get("/lots/L2/bags").text_at("error") == "unknown_lot"
+  })
+}
+
 // There's one plant, whose people share all of its data, so these only have roles to test.
 fn set_up_people(name: Str) -> Customer {
   (product, line, lot) = ("{name}-whole", "{name}-north", "{name}-1")

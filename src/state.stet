@@ -30,12 +30,14 @@ pub data Bag {
 pub data BagIndexes {
   period: store.Index<(Code, Code, Moment)>,  // by line, product and time
   head: store.Index<(Code, Int)>,             // by line and head
+  weight: store.Index<(Code, Int)>,           // by lot and hundredths of a gram
 }
 
 pub BagIndexes is store.Indexes<(Code, Int), Bag> {
   fn add_keys(edit self, key: (Code, Int), bag: Bag) {
     @period.add((key.0, bag.product, bag.at))
     @head.add((key.0, bag.head))
+    @weight.add((bag.lot, bag.grams.units))
   }
 }
 

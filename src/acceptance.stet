@@ -12,6 +12,9 @@ pub data Limits is Json {
 // What a product's bags are measured against.
 pub data Terms { label_grams: Weight, limits: Limits }
 
+// What the bags that were taken out of a tally would add to its verdict.
+pub data Voided { bags: Size = 0, light_bags: Size = 0, total: Grams = 0 }
+
 // Running totals of some bags. `excess` is what the heavy ones hold above the label weight, and
 // `shortfall` is what the others lack.
 pub data Tally {
@@ -20,6 +23,7 @@ pub data Tally {
   total: Grams = 0,
   excess: Grams = 0,
   shortfall: Grams = 0,
+  voided: Voided = Voided {},
 }
 
 pub fn Tally.add(edit self, grams: Weight, terms: Terms) {
@@ -37,6 +41,24 @@ pub fn Tally.add(edit self, grams: Weight, terms: Terms) {
     @excess += grams - terms.label_grams
   } else {
     @shortfall += terms.label_grams - grams
+  }
+}
+
+// `grams` is the weight of a bag that was added, and hasn't been voided yet.
+pub fn Tally.void(edit self, grams: Weight, terms: Terms) {
+  @bags -= 1
+  @voided.bags += 1
+  @total -= grams
+  @voided.total += grams
+  if grams < terms.limits.light_below_grams {
+    @light_bags -= 1
+    @voided.light_bags += 1
+  }
+
+  if grams > terms.label_grams {
+    @excess -= grams - terms.label_grams
+  } else {
+    @shortfall -= terms.label_grams - grams
   }
 }
 
@@ -60,6 +82,18 @@ pub fn Tally.meets_light_count(self, limits: Limits) -> Bool {
 
 pub fn Tally.passes(self, limits: Limits) -> Bool {
   @meets_average(limits) and @meets_light_count(limits)
+}
+
+// Whether it meets both limits, but wouldn't with its voided bags.
+pub fn Tally.rests_on_voids(self, limits: Limits) -> Bool {
+  with_voided = Tally {
+    bags: @bags + @voided.bags,
+    light_bags: @light_bags + @voided.light_bags,
+    total: @total + @voided.total,
+    voided: Voided {},
+  }
+
+  @passes(limits) and not with_voided.passes(limits)
 }
 
 // Whether `tally` has the figures of exactly these bags.

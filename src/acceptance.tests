@@ -31,3 +31,26 @@ test "a light bag doesn't cancel the fruit that a heavy one gave away" {
   mixed = tally([510.5, 490, 500])
   expect mixed.excess == 10.5 and mixed.shortfall == 10
 }
+
+fn after_voiding(kept: [Weight], voided: [Weight]) -> Tally {
+  var result = tally(voided + kept)
+  for bag in voided { result.void(bag, terms) }
+  result
+}
+
+test "a voided bag leaves every figure as if it hadn't been added" (
+  kept: List<Weight>,
+  voided: List<Weight>,
+) {
+  result = after_voiding(kept, voided)
+  expect Tally { ..result, voided: Voided {} } == tally(kept) and result.voided.bags == voided.size
+}
+
+test "a lot rests on its voids if either limit would be missed with them, and it passes without" {
+  expect after_voiding([500], [499.99]).rests_on_voids(terms.limits)
+  expect after_voiding([484, 600], [484.99]).rests_on_voids(terms.limits)
+  expect not after_voiding([484, 600], [485]).rests_on_voids(terms.limits)
+  expect not after_voiding([501], [499]).rests_on_voids(terms.limits)
+  expect not after_voiding([499], [each<Weight>(0, 5_000)]).rests_on_voids(terms.limits)
+  expect not after_voiding([], [500]).rests_on_voids(terms.limits)
+}

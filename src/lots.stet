@@ -25,6 +25,7 @@ data Figures {
   light_bags: Int,
   excess_grams: Grams,
   shortfall_grams: Grams,
+  voided_bags: Int,
 }
 
 Figures is Json { writes_null = true }
@@ -42,6 +43,7 @@ data LotReport {
   status: Status,
   meets_average: Bool,
   meets_light_count: Bool,
+  rests_on_voids: Bool,
   figures: format.Flat<Figures>,
   heads: List<HeadReport>,
 }
@@ -55,19 +57,21 @@ fn figures(tally: Tally) -> format.Flat<Figures> {
     light_bags: tally.light_bags,
     excess_grams: tally.excess,
     shortfall_grams: tally.shortfall,
+    voided_bags: tally.voided.bags,
   })
 }
 
 spec fn shows(shown: Figures, tally: Tally) -> Bool {
   (shown.bags == tally.bags and shown.light_bags == tally.light_bags)
     and (shown.excess_grams == tally.excess and shown.shortfall_grams == tally.shortfall)
-    and shown.average_grams == tally.average()
+    and (shown.average_grams == tally.average() and shown.voided_bags == tally.voided.bags)
 }
 
 fn report(code: Str, lot: Lot) -> LotReport {
   claim (result.status is :passed)
     == (lot.closed_at is not none and lot.tally.passes(lot.terms.limits))
 
+  claim result.rests_on_voids == lot.tally.rests_on_voids(lot.terms.limits)
   claim shows(result.figures.value, lot.tally) and result.heads.size == lot.by_head.size
   claim every i, it in result.heads { it.head == i + 1 and shows(it.figures.value, lot.by_head[i]) }
 
@@ -89,6 +93,7 @@ fn report(code: Str, lot: Lot) -> LotReport {
     },
     meets_average: lot.tally.meets_average(limits),
     meets_light_count: lot.tally.meets_light_count(limits),
+    rests_on_voids: lot.tally.rests_on_voids(limits),
     figures: figures(lot.tally),
     heads: List.filled_by(lot.by_head.size, i => HeadReport {
       head: i + 1,

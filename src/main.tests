@@ -155,7 +155,8 @@ test "a lot's report has its excess grams, in all and for each head" {
     expect report.json_at("excess_grams") == "30.75"
       and report.json_at("shortfall_grams") == "19.00"
     expect report.json_at("heads.2")
-      == `{"head":3,"bags":2,"average_grams":513.37,"light_bags":0,"excess_grams":26.75,"shortfall_grams":0.00}`
+      == `{"head":3,"bags":2,"average_grams":513.37,"light_bags":0,"excess_grams":26.75,"shortfall_grams":0.00,"voided_bags":0}`
+    expect report.int_at("voided_bags") == 0 and report.json_at("rests_on_voids") == "false"
   })
 }
 

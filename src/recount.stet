@@ -43,5 +43,6 @@ fn tally_follows(was: Tally, tally: Tally, bags: [Bag], terms: Terms) -> Bool {
     total: was.total + bags.sum(bag => bag.grams),
     excess: was.excess + bags.sum(bag => max(bag.grams, label) - label),
     shortfall: was.shortfall + bags.sum(bag => label - min(bag.grams, label)),
+    voided: was.voided,
   }
 }

@@ -7,7 +7,7 @@ import ./access { Operator }
 import ./history
 import ./paging { Page, PageSize }
 import ./patterns { Signal }
-import ./state { database, Bag, State }
+import ./state { database, Bag, State, Void }
 import ./units { Code, Grams, Head }
 import ./watch { Setup }
 
@@ -29,6 +29,7 @@ data Point {
   lower_grams: Grams?,
   upper_grams: Grams?,
   signals: List<Signal>,
+  void: Void?,
 }
 
 Point is Json { writes_null = true }
@@ -44,6 +45,9 @@ fn point(state: State, line: Code, heads: Head, number: Int, bag: Bag) -> Point 
   claim result.center_grams == own?.center
   claim result.lower_grams == own?.lower() and result.upper_grams == own?.upper()
 
+  // A voided bag is shown with its weight, and with who voided it, when and why.
+  claim result.grams == bag.grams and result.void == bag.void
+
   setup = Setup { product: bag.product, baseline: bag.baseline }
   limits = state.control_limits(line, heads, setup)[bag.head - 1]
   Point {
@@ -58,6 +62,7 @@ fn point(state: State, line: Code, heads: Head, number: Int, bag: Bag) -> Point 
     lower_grams: limits?.lower(),
     upper_grams: limits?.upper(),
     signals: bag.signals,
+    void: bag.void,
   }
 }
 

@@ -32,7 +32,7 @@ Figures is Json { writes_null = true }
 
 data HeadReport is Json { head: Int, figures: format.Flat<Figures> }
 
-data LotReport {
+pub data LotReport {
   lot: Text,
   line: Text,
   product: Text,
@@ -48,7 +48,7 @@ data LotReport {
   heads: List<HeadReport>,
 }
 
-LotReport is Json { writes_null = true }
+pub LotReport is Json { writes_null = true }
 
 fn figures(tally: Tally) -> format.Flat<Figures> {
   format.Flat(Figures {
@@ -67,7 +67,7 @@ spec fn shows(shown: Figures, tally: Tally) -> Bool {
     and (shown.average_grams == tally.average() and shown.voided_bags == tally.voided.bags)
 }
 
-fn report(code: Str, lot: Lot) -> LotReport {
+pub fn report(code: Str, lot: Lot) -> LotReport {
   claim (result.status is :passed)
     == (lot.closed_at is not none and lot.tally.passes(lot.terms.limits))
 

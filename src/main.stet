@@ -18,12 +18,14 @@ import ./lots
 import ./products
 import ./state { database }
 import ./status
+import ./voids
 
 fn add_routes(edit router: http.Router<Text>) {
   products.add_routes(edit router)
   lines.add_routes(edit router)
   lots.add_routes(edit router)
   bags.add_routes(edit router)
+  voids.add_routes(edit router)
   baselines.add_routes(edit router)
   charts.add_routes(edit router)
   status.add_routes(edit router)

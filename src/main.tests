@@ -949,6 +949,105 @@ test "a lot's bags are listed by weight, and the heaviest first is the exact rev
   })
 }
 
+fn voids_json(bags: [Int], reason: Str = "hand on the pan") -> Text {
+  json.object().put("bags", copy bags).put("reason", reason).finish()
+}
+
+fn void(lot: Str, bags: [Int], reason: Str = "hand on the pan") -> Reply {
+  manager().post("/lots/{lot}/voids", voids_json(bags, reason))
+}
+
+// Some fields of a reply, as JSON, with spaces between.
+fn fields(reply: Reply, paths: Str) -> Text { paths.words().map(it => reply.json_at(it)).join(" ") }
+
+test "a voided bag leaves its open lot, and stays on the chart with its first void" {
+  with_server(() => {
+    set_up_two_heads()
+    fill_by_turns("L1", [498, 499, 5_000, 498])
+    wait(1m)
+    began = Clock.now() - 1ms
+    report = void("L1", [3, 3])
+    ended = Clock.now()
+    expect fields(report, "bags average_grams excess_grams shortfall_grams") == "3 498.33 0.00 5.00"
+    expect fields(report, "voided_bags rests_on_voids") == "1 false"
+    expect fields(report, "heads.0.bags heads.0.voided_bags heads.1.voided_bags") == "1 1 0"
+    expect fields(operator().get("/giveaway"), "products.0.bags excess_grams") == "3 0.00"
+
+    wait(1m)
+    again = void("L1", [3], "another reason")
+    expect again.status() == 200 and again.body == report.body
+
+    power_loss()
+    start([])
+    chart = operator().get("/lines/north/chart")
+    expect fields(chart, "items.0.void items.2.void items.3.void") == "null null null"
+    expect fields(chart, "items.1.grams items.1.void.by items.1.void.reason")
+      == `5000.00 "mara" "hand on the pan"`
+    expect began <= time_at(chart, "items.1.void.at") <= ended
+    expect listed_bags("/lots/L1/bags?") == [1, 4, 2, 3]
+    expect operator().post("/lots/L1/close", "").text_at("status") == "failed"
+  })
+}
+
+test "a pass that rests on a void says so, and a void after closing changes no figure" {
+  with_server(() => {
+    set_up_two_heads()
+    fill_by_turns("L1", [510, 480, 510, 480, 525])
+    expect fields(void("L1", [4]), "bags average_grams light_bags rests_on_voids")
+      == "4 506.25 1 true"
+
+    closed = operator().post("/lots/L1/close", "")
+    expect fields(closed, "status voided_bags rests_on_voids") == `"passed" 1 true`
+    late = void("L1", [2, 4])
+    expect late.status() == 200 and late.body == closed.body
+    expect fields(operator().get("/giveaway"), "products.0.bags excess_grams") == "4 45.00"
+  })
+}
+
+test "a lot whose bags are all voided fails" {
+  with_server(() => {
+    set_up_two_heads()
+    fill_by_turns("L1", [510, 510])
+    _ = void("L1", [1, 2])
+    expect fields(operator().post("/lots/L1/close", ""), "status bags average_grams rests_on_voids")
+      == `"failed" 0 null false`
+  })
+}
+
+test "a bad void is refused, along with the rest of its bags" {
+  with_server(() => {
+    set_up_two_heads()
+    _ = open_lot("L2", "whole")
+    for lot in ["L1", "L2"] { fill_by_turns(lot, [500]) }
+    for caller in [operator(), scale()] {
+      expect caller.post("/lots/L1/voids", voids_json([1])).status() == 403
+    }
+
+    for bad in [
+      voids_json([]),
+      voids_json([1; 1_001]),
+      voids_json([1], ""),
+      voids_json([1], "   "),
+      voids_json([1], "\t\n\u{a0}\u{3000}"),
+      voids_json([1], "x".repeat(201)),
+      `{"bags":[1]}`,
+      `{"reason":"wet"}`,
+      `{"bags":[1.5],"reason":"wet"}`,
+    ] {
+      expect manager().post("/lots/L1/voids", bad).status() == 400
+    }
+
+    for other in [2, 3, 0, -1, Int.max_value()] {
+      refused = void("L1", [1, other])
+      expect refused.status() == 404 and refused.text_at("error") == "unknown_bag"
+    }
+
+    expect void("L3", [1]).text_at("error") == "unknown_lot"
+    expect operator().get("/lots/L1/bags").json_at("items.0.void") == "null"
+    expect void("L1", [1; 1_000], "🍑".repeat(200)).int_at("voided_bags") == 1
+  })
+}
+
 // There's one plant, whose people share all of its data, so these only have roles to test.
 fn set_up_people(name: Str) -> Customer {
   (product, line, lot) = ("{name}-whole", "{name}-north", "{name}-1")
@@ -960,12 +1059,14 @@ fn set_up_people(name: Str) -> Customer {
     .post("/bags/batch", batch_json(List.filled_by(20, i => bag_json(lot, 1, Grams(501 + i % 2)))))
   _ = manager().post("/lines/{line}/baselines", period_json(product, Moment.epoch()))
   _ = scale().post("/bags", bag_json(lot, 1, 520))
+  _ = void(lot, [1])
   _ = operator().post("/lots/{name}-2/close", "")
   Customer {
     people: [manager(), operator(), scale()],
     refused: [
       (scale(), "/* except /bags/* /healthz"),
       (operator(), "POST PUT /* except /lots/*"),
+      (operator(), "POST /lots/:lot/voids"),
       (manager(), "/bags/*"),
     ],
   }

@@ -1,20 +1,22 @@
-// Recounts what a change added to each lot, for the store's rules. It doesn't call `Tally.add`,
-// since a slip there would then be in the recount too.
-import ./acceptance { Tally, Terms }
+// Recounts what a change did to each lot, for the store's rules. It doesn't call `Tally.add` or
+// `Tally.void`, since a slip there would then be in the recount too.
+import ./acceptance { Tally, Terms, Voided }
 import ./state { Bag, Lot, State }
 import ./units { Code }
 
-// Whether every figure of every lot has moved by just the bags that were added for it.
+// Whether every figure of every lot has moved by just the bags that were added for it, or
+// voided while it was open.
 pub fn lots_follow_bags(before: State, after: State) -> Bool {
-  var added = Map<Code, List<Bag>>()
+  var changed = Map<Code, List<Bag>>()
   _ = after.bags.all_changes(before.bags, (_, _, new_bag) => {
-    if new_bag is some(bag) { added.get_or_insert(bag.lot, []).push(bag) }
+    bag = new_bag else return true
+    if bag.void?.after_close != true { changed.get_or_insert(bag.lot, []).push(bag) }
     true
   })
 
-  added.all((code, bags) => lot_follows(before.lots.get(code), after.lots.get(code), bags))
+  changed.all((code, bags) => lot_follows(before.lots.get(code), after.lots.get(code), bags))
     and after.lots.all_changes(before.lots, (code, old_lot, new_lot) => {
-      added.has(code) or lot_follows(old_lot, new_lot, [])
+      changed.has(code) or lot_follows(old_lot, new_lot, [])
     })
 }
 
@@ -37,12 +39,22 @@ fn lot_follows(old_lot: Lot?, new_lot: Lot?, bags: [Bag]) -> Bool {
 
 fn tally_follows(was: Tally, tally: Tally, bags: [Bag], terms: Terms) -> Bool {
   (label, light_below) = (terms.label_grams, terms.limits.light_below_grams)
-  tally == Tally {
-    bags: was.bags + bags.size,
-    light_bags: was.light_bags + bags.count(bag => bag.grams < light_below),
-    total: was.total + bags.sum(bag => bag.grams),
-    excess: was.excess + bags.sum(bag => max(bag.grams, label) - label),
-    shortfall: was.shortfall + bags.sum(bag => label - min(bag.grams, label)),
-    voided: was.voided,
-  }
+  voided = bags.filter(bag => bag.void is not none)
+  (tally.bags == was.bags + bags.sum(bag => sign(bag)))
+    and tally.light_bags
+      == was.light_bags + bags.sum(bag => if bag.grams < light_below { sign(bag) } else { 0 })
+    and tally.total == was.total + bags.sum(bag => bag.grams * sign(bag))
+    and tally.excess == was.excess + bags.sum(bag => (max(bag.grams, label) - label) * sign(bag))
+    and tally.shortfall
+      == was.shortfall + bags.sum(bag => (label - min(bag.grams, label)) * sign(bag))
+    and tally.voided == Voided {
+      bags: was.voided.bags + voided.size,
+      light_bags: was.voided.light_bags + voided.count(bag => bag.grams < light_below),
+      total: was.voided.total + voided.sum(bag => bag.grams),
+    }
+}
+
+// A bag that has changed was either added or voided.
+fn sign(bag: Bag) -> Int {
+  if bag.void is none { 1 } else { -1 }
 }

@@ -1,5 +1,6 @@
 // The stored data, and the rules that every change to it has to follow.
 import error
+import json { Json }
 import server/saved_state { Tx }
 import server/store
 import ./acceptance { Tally, Terms }
@@ -16,6 +17,10 @@ import ./watch { Setup, Watch }
 // `bags` is how many it has filled, and so the number of its latest.
 pub data Line { heads: Head, bags: Size = 0, watch: Watch, ongoing: List<Ongoing> = [] }
 
+// The manager's word that a bag's reading was wrong. One that came after its lot was closed leaves
+// the lot's figures alone.
+pub data Void is Json { by: Text, at: Moment, reason: Text, after_close: Bool }
+
 // `at` is when the server received it, and `baseline` is the number of the one in force then.
 pub data Bag {
   lot: Code,
@@ -25,6 +30,7 @@ pub data Bag {
   at: Moment,
   baseline: Int? = none,
   signals: List<Signal> = [],
+  void: Void? = none,
 }
 
 pub data BagIndexes {
@@ -155,7 +161,10 @@ pub State is saved_state.Stored {
 
     tx.guard_rule("a baseline is saved only once its period is over", after_its_period)
 
-    timed_now = bags.all_changes(before.bags, (_, _, new_bag) => new_bag?.at == some(tx.now))
+    timed_now = bags.all_changes(before.bags, (_, old_bag, new_bag) => {
+      old_bag is not none or new_bag?.at == some(tx.now)
+    })
+
     tx.guard_rule("a bag has the time at which it's saved", timed_now)
 
     only_open_lots = lots.all_old_rows(before.lots, lot => lot.closed_at is none)
@@ -172,12 +181,30 @@ pub State is saved_state.Stored {
     proved require kept_terms
 
     added_by_scale = bags.all_changes(before.bags, (_, old_bag, _) => {
-      old_bag is none and tx.role == scale_role
+      old_bag is not none or tx.role == scale_role
     })
 
-    tx.guard_rule("only a scale adds a bag, and nobody changes one", added_by_scale)
+    tx.guard_rule("only a scale adds a bag", added_by_scale)
 
-    under_its_setup = bags.all_changes(before.bags, ((line, _), _, new_bag) => {
+    only_voided = bags.all_changes(before.bags, (_, old_bag, new_bag) => {
+      bag = new_bag else return false
+      was = old_bag else return bag.void is none
+      was.void is none and bag == Bag { ..was, void: bag.void }
+    })
+
+    tx.guard_rule("a saved bag never changes, except to be voided once", only_voided)
+
+    voided_openly = bags.all_changes(before.bags, (_, _, new_bag) => {
+      bag = new_bag else return true
+      void = bag.void else return true
+      (tx.role >= manager_role and void.by == tx.user_id and void.at == tx.now)
+        and void.after_close == (before.lots.get(bag.lot)?.closed_at is not none)
+    })
+
+    tx.guard_rule("only the manager voids a bag, and the void says who and when", voided_openly)
+
+    under_its_setup = bags.all_changes(before.bags, ((line, _), old_bag, new_bag) => {
+      if old_bag is not none { return true }
       bag = new_bag else return true
       lot = lots.get(bag.lot) else return false
       line == lot.line

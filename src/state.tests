@@ -30,11 +30,19 @@ fn baseline(width: control.Width) -> Baseline {
 // Returns whether the rules let someone in this role make this edit, starting from a State that has
 // an open lot, a closed one and a baseline.
 fn is_allowed(role: Int, make_edit: fn(edit State)) -> Bool {
-  var before = State {}
-  before.products.put("whole", terms)
-  before.lots.put("open", new_lot())
-  before.lots.put("closed", Lot { ..new_lot(), closed_at: Moment.epoch() })
-  before.baselines.put(("north", "whole", 1), baseline(5))
+  is_allowed_from(new_plant(), role, make_edit)
+}
+
+fn new_plant() -> State {
+  var plant = State {}
+  plant.products.put("whole", terms)
+  plant.lots.put("open", new_lot())
+  plant.lots.put("closed", Lot { ..new_lot(), closed_at: Moment.epoch() })
+  plant.baselines.put(("north", "whole", 1), baseline(5))
+  plant
+}
+
+fn is_allowed_from(before: State, role: Int, make_edit: fn(edit State)) -> Bool {
   var after = copy before, tx = saved_state.fake_tx("someone", Moment.epoch(), role)
   make_edit(edit after)
   saved_state.run_rules(before, after, edit tx)
@@ -111,7 +119,7 @@ test "a bag is saved under its lot's line and product, and the baseline in force
   })
 }
 
-type Figure = bags | light_bags | total | excess | shortfall
+type Figure = bags | light_bags | total | excess | shortfall | voided | voided_light | voided_total
 
 // Puts one figure out by the least that it can be, in the open lot's own tally or a head's.
 fn miscount(edit state: State, head: Head?, figure: Figure) {
@@ -123,6 +131,9 @@ fn miscount(edit state: State, head: Head?, figure: Figure) {
       :total => tally.total += 0.01
       :excess => tally.excess += 0.01
       :shortfall => tally.shortfall += 0.01
+      :voided => tally.voided.bags += 1
+      :voided_light => tally.voided.light_bags += 1
+      :voided_total => tally.voided.total += 0.01
     }
   })
 }
@@ -171,4 +182,72 @@ test "a baseline isn't saved while a bag could still get a time in its period" {
 
   mistimed = Bag { ..new_bag(), at: each(Moment.epoch() - 1ms, Moment.epoch() + 1ms) }
   expect not is_allowed(scale_role, state => add_bag(edit state, [500], mistimed))
+}
+
+const usual_void = Void { by: "someone", at: Moment.epoch(), reason: "wet", after_close: false }
+
+fn plant_with_a_bag(grams: Weight = 500) -> State {
+  var plant = new_plant()
+  add_bag(edit plant, [grams], Bag { ..new_bag(grams), at: Moment.epoch() - 1h })
+  plant
+}
+
+// Voids that bag, and takes it out of its lot unless the void says that the lot was closed.
+fn void_bag(edit state: State, void: Void = usual_void) {
+  grams = state.bag("north", 1).grams
+  _ = state.bags.update(("north", 1), bag => bag.void = copy void)
+  if void.after_close { return }
+  _ = state.lots.update("open", lot => {
+    lot.tally.void(grams, terms)
+    lot.by_head[0].void(grams, terms)
+  })
+}
+
+test "only the manager voids a bag, and the void says who did, when, and if the lot was closed" {
+  plant = plant_with_a_bag()
+  expect is_allowed_from(plant, manager_role, state => void_bag(edit state))
+  for role in [scale_role, operator_role] {
+    expect not is_allowed_from(plant, role, state => void_bag(edit state))
+  }
+
+  untrue = each(
+    Void { ..usual_void, by: "another" },
+    Void { ..usual_void, at: Moment.epoch() - 1ms },
+    Void { ..usual_void, after_close: true },
+  )
+
+  expect not is_allowed_from(plant, manager_role, state => void_bag(edit state, untrue))
+}
+
+test "a void hides nothing, and is never changed or undone" {
+  var plant = plant_with_a_bag()
+  _ = plant.lots.update("open", lot => lot.closed_at = Moment.epoch())
+  late = Void { ..usual_void, after_close: true }
+  expect is_allowed_from(plant, manager_role, state => void_bag(edit state, late))
+  expect not is_allowed_from(plant, manager_role, state => void_bag(edit state))
+  expect not is_allowed_from(plant, manager_role, state => state.bags.remove(("north", 1)))
+  expect not is_allowed_from(plant, manager_role, state => {
+    void_bag(edit state, late)
+    _ = state.bags.update(("north", 1), bag => bag.grams = 0)
+  })
+
+  void_bag(edit plant, late)
+  other = each<Void?>(none, Void { ..late, reason: "dry" })
+  expect not is_allowed_from(plant, manager_role, state => {
+    _ = state.bags.update(("north", 1), bag => bag.void = copy other)
+  })
+}
+
+test "a void moves every figure of an open lot and of its heads by just that bag" {
+  plant = plant_with_a_bag(each<Weight>(484.99, 485, 500, 500.01))
+  (head, figure) = (each<Head?>(none, 1, 2), each(Figure.all))
+  expect is_allowed_from(plant, manager_role, state => void_bag(edit state))
+  expect not is_allowed_from(plant, manager_role, state => {
+    void_bag(edit state)
+    miscount(edit state, head, figure)
+  })
+
+  expect not is_allowed_from(plant, manager_role, state => {
+    _ = state.bags.update(("north", 1), bag => bag.void = usual_void)
+  })
 }

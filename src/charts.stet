@@ -14,6 +14,7 @@ import ./watch { Setup }
 pub fn add_routes(edit router: http.Router<Text>) {
   router.read("GET /lines/:line/chart", show)
   router.read("GET /lots/:lot/bags", list_by_weight)
+  router.read("GET /lots/:lot/voids", list_voided)
 }
 
 // A bag, with the limits that were in force for its head when it was weighed.
@@ -107,6 +108,22 @@ fn list_by_weight(_: Operator, request: Request, lot: Code, wanted: ByWeight) ->
       wanted.limit,
       ((line, number), bag) => some(point(state, line, heads, number, bag)),
     )
+
+    Page { items: page.items, next: page.next }
+  })
+}
+
+// The lowest number comes first.
+fn list_voided(_: Operator, request: Request, lot: Code, wanted: paging.Wanted) -> Page<Point> {
+  database.read(request, state => {
+    heads = state.line(state.lot(lot).line).heads
+    page = state.bags
+      .all_with_key(it => it.voided, lot)
+      .page(
+        wanted.cursor,
+        wanted.limit,
+        ((line, number), bag) => some(point(state, line, heads, number, bag)),
+      )
 
     Page { items: page.items, next: page.next }
   })

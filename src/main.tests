@@ -1001,6 +1001,10 @@ test "a pass that rests on a void says so, and a void after closing changes no f
     late = void("L1", [2, 4])
     expect late.status() == 200 and late.body == closed.body
     expect fields(operator().get("/giveaway"), "products.0.bags excess_grams") == "4 45.00"
+
+    voids = operator().get("/lots/L1/voids")
+    expect fields(voids, "items.size items.0.bag items.1.bag") == "2 2 4"
+    expect fields(voids, "items.0.void.after_close items.1.void.after_close") == "true false"
   })
 }
 
@@ -1044,7 +1048,53 @@ test "a bad void is refused, along with the rest of its bags" {
 
     expect void("L3", [1]).text_at("error") == "unknown_lot"
     expect operator().get("/lots/L1/bags").json_at("items.0.void") == "null"
+    expect operator().get("/lots/L1/voids").body == `{"items":[],"next":null}`
     expect void("L1", [1; 1_000], "🍑".repeat(200)).int_at("voided_bags") == 1
+  })
+}
+
+test "a lot's voids are listed by number, without another lot's" {
+  with_server(() => {
+    set_up_two_heads()
+    _ = open_lot("L10", "whole")
+    for lot in ["L1", "L10", "L1"] { fill_by_turns(lot, [503, 502, 501, 500]) }
+    for (lot, bag) in [("L1", 12), ("L10", 6), ("L1", 2), ("L1", 10), ("L1", 1), ("L1", 9)] {
+      expect void(lot, [bag]).status() == 200
+    }
+
+    expect listed_bags("/lots/L1/voids?") == [1, 2, 9, 10, 12]
+    expect listed_bags("/lots/L10/voids?") == [6]
+    expect operator().get("/lots/L2/voids").text_at("error") == "unknown_lot"
+  })
+}
+
+test "when a lot is closed as its bag is voided twice, the one void agrees with the verdict" {
+  with_server(() => {
+    set_up_two_heads()
+    fill_by_turns("L1", [498, 5_000])
+    replies = simulate(only: [], () => tasks.map_index(3, i => {
+      if i == 0 { operator().post("/lots/L1/close", "") } else { void("L1", [2], "reason {i}") }
+    }))
+
+    expect replies.all(reply => reply.status() == 200)
+    expect operator().get("/lots/L1").body == replies[0].body
+    expect listed_bags("/lots/L1/voids?") == [2]
+    was_late = operator().get("/lots/L1/voids").json_at("items.0.void.after_close") == "true"
+    expect fields(replies[0], "status bags voided_bags")
+      == if was_late { `"passed" 2 0` } else { `"failed" 1 1` }
+  })
+}
+
+test "whatever fails, an acknowledged void is kept, and its bags are voided all or none" {
+  with_server(() => {
+    set_up_two_heads()
+    fill_by_turns("L1", [501, 5_000, 5_000])
+    reply = simulate(() => void("L1", [2, 3]))
+
+    voided = listed_bags("/lots/L1/voids?")
+    expect voided == [2, 3] or (voided.is_empty() and reply.end is not :status(200))
+    expect operator().get("/lots/L1").int_at("voided_bags") == voided.size
+    expect fields(void("L1", [2, 3]), "bags voided_bags excess_grams") == "1 2 1.00"
   })
 }
 

@@ -37,6 +37,7 @@ pub data BagIndexes {
   period: store.Index<(Code, Code, Moment)>,  // by line, product and time
   head: store.Index<(Code, Int)>,             // by line and head
   weight: store.Index<(Code, Int)>,           // by lot and hundredths of a gram
+  voided: store.Index<Code>,                  // by lot
 }
 
 pub BagIndexes is store.Indexes<(Code, Int), Bag> {
@@ -44,6 +45,7 @@ pub BagIndexes is store.Indexes<(Code, Int), Bag> {
     @period.add((key.0, bag.product, bag.at))
     @head.add((key.0, bag.head))
     @weight.add((bag.lot, bag.grams.units))
+    if bag.void is not none { @voided.add(bag.lot) }
   }
 }
 

@@ -94,7 +94,7 @@ fn choose(manager: Manager, request: Request, line: Code, choice: Choice) -> Res
   // Until the period's last millisecond is over, a new bag would be in it.
   _ = clock.sleep_until(to + 1ms)
 
-  // Bags never change, so they can be read ahead of the change, and scales needn't wait for that.
+  // The bags are read ahead of the change, so that scales needn't wait for that.
   period = Period { line, product: choice.product, from, to }
   read_ahead = database.read(request, state => Sample.read(state, period, max_period_bags))
   database.write(request, manager, (state, tx) => {
@@ -115,7 +115,7 @@ fn save(edit state: State, sample: Sample, chosen_by: Str, now: Moment) -> Basel
       and state.baselines.differs_only_at((old state).baselines, (line, product, result.baseline))
       and state.baselines.row((line, product, result.baseline)) is some(saved)
       and (saved.from == sample.period.from and saved.to == sample.period.to)
-      and are_each_heads(saved.by_head, sample.by_head)
+      and are_each_heads(saved.by_head, sample.weights())
   }
 
   Period { line, product, from, to } = sample.period
@@ -128,7 +128,7 @@ fn save(edit state: State, sample: Sample, chosen_by: Str, now: Moment) -> Basel
     to,
     chosen_by,
     chosen_at: now,
-    by_head: limits_by_head(sample.by_head),
+    by_head: limits_by_head(sample.weights()),
   }
 
   number = state.baselines.count_under((line, product)) + 1

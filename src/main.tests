@@ -1098,6 +1098,40 @@ test "whatever fails, an acknowledged void is kept, and its bags are voided all 
   })
 }
 
+fn head_1_limits(baseline: Reply) -> Text {
+  fields(baseline, "heads.0.lower_grams heads.0.upper_grams")
+}
+
+// Bag 21 is head 1's, and is empty.
+fn fill_with_an_empty_bag() {
+  rounds = normal_rounds("L1", 10, [1, 2])
+  post_bags(rounds + [bag_json("L1", 1, 0)] + rounds)
+}
+
+test "a new baseline leaves voided bags out, and a saved one keeps its limits" {
+  with_server(() => {
+    set_up_two_heads()
+    fill_with_an_empty_bag()
+    _ = operator().post("/lots/L1/close", "")
+    first = choose_baseline("whole", Moment.epoch())
+    to = time_at(first, "to")
+    expect head_1_limits(first) == "334.99 621.21"
+
+    _ = void("L1", [21])
+    saved = operator().get("/lines/north/baselines")
+    expect saved.json_at("items.0.heads") == first.json_at("heads")
+    expect head_1_limits(choose_baseline("whole", Moment.epoch(), to)) == "491.36 512.64"
+
+    _ = void("L1", [1])
+    refused = choose_baseline("whole", Moment.epoch(), to)
+    expect refused.status() == 422 and refused.text_at("error") == "too_few_bags"
+
+    // With none of its bags left, head 1 is like a head that filled none.
+    _ = void("L1", List.filled_by(10, i => 2 * i + 1) + List.filled_by(10, i => 2 * i + 22))
+    expect choose_baseline("whole", Moment.epoch(), to).json_at("heads_without_limits") == "[1]"
+  })
+}
+
 // There's one plant, whose people share all of its data, so these only have roles to test.
 fn set_up_people(name: Str) -> Customer {
   (product, line, lot) = ("{name}-whole", "{name}-north", "{name}-1")

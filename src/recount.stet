@@ -1,5 +1,5 @@
-// Recounts what a change did to each lot, for the store's rules. It doesn't call `Tally.add` or
-// `Tally.void`, since a slip there would then be in the recount too.
+// Recounts the bags that a change added or voided, for the store's rules. It doesn't call
+// `Tally.add` or `Tally.void`, since a slip there would then be in the recount too.
 import ./acceptance { Tally, Terms, Voided }
 import ./state { Bag, Lot, State }
 import ./units { Code }
@@ -57,4 +57,19 @@ fn tally_follows(was: Tally, tally: Tally, bags: [Bag], terms: Terms) -> Bool {
 // A bag that has changed was either added or voided.
 fn sign(bag: Bag) -> Int {
   if bag.void is none { 1 } else { -1 }
+}
+
+// Whether the log of voids has grown at each line's end, by just the bags that were voided.
+pub fn log_follows_voids(before: State, after: State) -> Bool {
+  var unlogged = Set<(Code, Int)>()
+  _ = after.bags.all_changes(before.bags, (key, _, new_bag) => {
+    if new_bag?.void is not none { unlogged.add(key) }
+    true
+  })
+
+  after.void_log.all_changes(before.void_log, ((line, place), _, number) => {
+    before.void_log.count_under(line) < place <= after.void_log.count_under(line)
+      and number is some(bag)
+      and unlogged.swap_remove((line, bag))
+  }) and unlogged.is_empty()
 }

@@ -6,12 +6,16 @@ import ./units { Code, Weight }
 // What one line packed of one product, from one time to another. Both ends are included.
 pub data Period { line: Code, product: Code, from: Moment, to: Moment }
 
-// `by_head` starts with head 1. `last_seen` is the number of the line's latest bag when they were
-// read. No other module can write these, so none can add a bag from outside the period.
+pub data Drawn { bag: Int, grams: Weight }
+
+// `by_head` starts with head 1, and leaves out voided bags, though `count` has them. `last_seen`
+// and `voids_seen` are how many bags and voids the line had when they were read. No other module
+// can write these, so none can add a bag from outside the period.
 pub type Sample {
   pub readonly period: Period,
-  pub readonly by_head: List<List<Weight>>,
+  pub readonly by_head: List<List<Drawn>>,
   last_seen: Int,
+  voids_seen: Int,
   count: Size = 0,
   max_bags: Size,
 }
@@ -21,8 +25,9 @@ pub fn Sample.read(state: State, period: Period, max_bags: Size) -> Sample {
 
   _ = state.product(period.product)
   line = state.line(period.line)
-  by_head = List.filled(line.heads, List<Weight>())
-  var sample = Sample { period, by_head, last_seen: line.bags, max_bags }
+  by_head = List.filled(line.heads, List<Drawn>())
+  voids_seen = state.void_log.count_under(period.line)
+  var sample = Sample { period, by_head, last_seen: line.bags, voids_seen, max_bags }
 
   // The index is in order of time, which isn't the order of filling if the clock was set back. One
   // more than the most is enough to refuse the period.
@@ -37,14 +42,18 @@ pub fn Sample.read(state: State, period: Period, max_bags: Size) -> Sample {
   for number in numbers.sorted() {
     invariant sample.period == period and sample.is_drawn_from(state)
 
-    sample.offer(state.bags.get((period.line, number)) else panic("the index has only saved bags"))
+    sample.offer(number, state.bag(period.line, number))
   }
 
   sample
 }
 
-// Adds the period's bags that have been saved since it was read. A bag gets its time before it's
-// saved, so there can be some even though the period was over.
+// Each head's weights, in the order that they were filled.
+pub fn Sample.weights(self) -> List<List<Weight>> { @by_head.map(bags => bags.map(it => it.grams)) }
+
+// Adds the period's bags that have been saved since it was read, and drops those that have been
+// voided. A bag gets its time before it's saved, so there can be new ones even though the period
+// was over.
 pub fn Sample.catch_up(edit self, state: State) {
   claim @period == old @period
   claim if succeeds and (old self).is_drawn_from(state) { @is_drawn_from(state) }
@@ -54,21 +63,33 @@ pub fn Sample.catch_up(edit self, state: State) {
     invariant @period == old @period
     invariant if (old self).is_drawn_from(state) { @is_drawn_from(state) }
 
-    @offer(state.bags.get((code, number)) else panic("a bag is never removed"))
+    @offer(number, state.bag(code, number))
   }
 
   @last_seen = latest
+  @drop_new_voids(state)
+}
+
+fn Sample.drop_new_voids(edit self, state: State) {
+  latest = state.void_log.count_under(@period.line)
+  var voided = Set<Int>()
+  for place in @voids_seen + 1..latest + 1 {
+    voided.add(state.void_log.get((@period.line, place)) else panic("the log has no gaps"))
+  }
+
+  for edit bags in @by_head { bags.retain(it => not voided.has(it.bag)) }
+  @voids_seen = latest
 }
 
 // `bag` is one of the period's line.
-fn Sample.offer(edit self, bag: Bag) {
-  // A bag is added to its own head's exactly when it's in the period.
+fn Sample.offer(edit self, number: Int, bag: Bag) {
+  // A bag is added to its own head's exactly when it's in the period and isn't voided.
   claim @period == old @period and @by_head.size == old @by_head.size
   claim if succeeds {
     every i in 0..@by_head.size {
       @by_head[i]
-        == if @period.has(@period.line, bag) and bag.head == i + 1 {
-          (old @by_head)[i] + [bag.grams]
+        == if @period.has(@period.line, bag) and bag.void is none and bag.head == i + 1 {
+          (old @by_head)[i] + [Drawn { bag: number, grams: bag.grams }]
         } else {
           (old @by_head)[i]
         }
@@ -82,7 +103,9 @@ fn Sample.offer(edit self, bag: Bag) {
   }
 
   @count += 1
-  @by_head[bag.head - 1].push(bag.grams)
+  if bag.void is none {
+    @by_head[bag.head - 1].push(Drawn { bag: number, grams: bag.grams })
+  }
 }
 
 spec fn Period.has(self, line: Code, bag: Bag) -> Bool {
@@ -92,13 +115,11 @@ spec fn Period.has(self, line: Code, bag: Bag) -> Bool {
 // Whether each weight is that of a saved bag, which that head filled in the period.
 spec fn Sample.is_drawn_from(self, state: State) -> Bool {
   every i in 0..@by_head.size {
-    every grams in @by_head[i] {
-      any key: (Code, Int) {
-        state.bags.row(key) is some(bag)
-          and @period.has(key.0, bag)
-          and bag.head == i + 1
-          and bag.grams == grams
-      }
+    every drawn in @by_head[i] {
+      state.bags.row((@period.line, drawn.bag)) is some(bag)
+        and @period.has(@period.line, bag)
+        and bag.head == i + 1
+        and bag.grams == drawn.grams
     }
   }
 }

@@ -1,4 +1,4 @@
-import ./state { Line }
+import ./state { Line, Void }
 import ./units { Grams }
 import ./watch { Watch }
 import ./acceptance
@@ -6,6 +6,12 @@ import ./acceptance
 const terms = acceptance.Terms {
   label_grams: 500,
   limits: acceptance.Limits { min_average_grams: 500, light_below_grams: 485, max_light_bags: 1 },
+}
+
+fn void_bag(edit plant: State, line: Code, number: Int) {
+  void = Void { by: "mara", at: Moment.epoch(), reason: "wet", after_close: true }
+  expect plant.bags.update((line, number), bag => bag.void = copy void)
+  plant.void_log.insert((line, plant.void_log.count_under(line) + 1), number)
 }
 
 test "a period with more bags than the limit is refused, and isn't cut short" {
@@ -20,6 +26,11 @@ test "a period with more bags than the limit is refused, and isn't cut short" {
   period = Period { line: "north", product: "whole", from: at, to: at }
   expect Sample.read(plant, period, 3).by_head[0].size == 3
   expect Sample.read(plant, period, 2) fails error.Error { status: 422, .. }
+
+  // A voided bag counts toward the limit too.
+  void_bag(edit plant, "north", 2)
+  expect Sample.read(plant, period, 3).by_head[0].size == 2
+  expect Sample.read(plant, period, 2) fails error.Error { status: 422, .. }
 }
 
 // One code begins with the other, so that a walk of the index that overshot would reach it.
@@ -33,9 +44,12 @@ type TestHead = Int where 1 <= it <= 2
 // In ms since the bag before. Many share a time, and the clock may be set back.
 type Gap = Int where -1 <= it <= 2
 type Instant = Int where 0 <= it <= 6
-data TestBag { line: TestCode, product: TestCode, head: TestHead, gap: Gap }
 
-test "a sample has every bag of its line and product from one end to the other, in order" (
+// Once it's saved, the bag of its line that's `voids` places before it may be voided.
+type Places = Int where 0 <= it <= 6
+data TestBag { line: TestCode, product: TestCode, head: TestHead, gap: Gap, voids: Places? }
+
+test "a sample has every unvoided bag of its line, product and period, in order" (
   bags: List<TestBag>,
   from: Instant,
   length: Instant,
@@ -55,13 +69,14 @@ test "a sample has every bag of its line and product from one end to the other, 
     to: Moment.from_ms(from + length),
   }
 
-  var early = Sample.read(plant, period, bags.size), expected: List<List<Weight>> = [[], []], ms = 0
+  var early = Sample.read(plant, period, bags.size), expected: List<List<Drawn>> = [[], []], ms = 0
   for index, bag in bags {
     if index == read_after { early = Sample.read(plant, period, bags.size) }
     ms += bag.gap
     grams = Weight(Grams(index * 37 % 1_000))
     _ = plant.lines.update(bag.line.code, it => it.bags += 1)
-    plant.bags.insert((bag.line.code, plant.line(bag.line.code).bags), Bag {
+    number = plant.line(bag.line.code).bags
+    plant.bags.insert((bag.line.code, number), Bag {
       lot: "L1",
       product: bag.product.code,
       head: bag.head,
@@ -70,7 +85,14 @@ test "a sample has every bag of its line and product from one end to the other, 
     })
 
     if bag.line == line and bag.product == product and from <= ms <= from + length {
-      expected[bag.head - 1].push(grams)
+      expected[bag.head - 1].push(Drawn { bag: number, grams })
+    }
+
+    wrong = number - (bag.voids else continue)
+    if wrong < 1 or plant.bag(bag.line.code, wrong).void is not none { continue }
+    void_bag(edit plant, bag.line.code, wrong)
+    if bag.line == line {
+      for edit own in expected { own.retain(it => it.bag != wrong) }
     }
   }
 

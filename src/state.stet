@@ -83,6 +83,9 @@ pub type State {
   // By line and number.
   pub bags: store.Table<(Code, Int), Bag, store.OnDisk, BagIndexes> = store.Table(),
 
+  // The numbers of each line's voided bags, by line and by the order of voiding, from 1.
+  pub void_log: store.Table<(Code, Int), Int, store.OnDisk> = store.Table(),
+
   // By line, product and number. The one with the highest number is in force.
   pub baselines: store.Table<(Code, Code, Int), Baseline> = store.Table(),
 
@@ -133,7 +136,7 @@ pub fn State.control_limits(self, line: Code, heads: Head, setup: Setup) -> List
 pub State is saved_state.Stored {
   fn rules(before: State, after: State, edit tx: Tx) {
     // A new table won't compile until it's listed here.
-    State { products, lines: _, lots, bags, baselines, alerts: _ } = after
+    State { products, lines: _, lots, bags, void_log: _, baselines, alerts: _ } = after
 
     by_manager = products.all_changes(before.products, (_, _, _) => tx.role >= manager_role)
       and baselines.all_changes(before.baselines, (_, _, _) => tx.role >= manager_role)
@@ -204,6 +207,12 @@ pub State is saved_state.Stored {
     })
 
     tx.guard_rule("only the manager voids a bag, and the void says who and when", voided_openly)
+
+    // A baseline that's being chosen relies on this to find the voids that came meanwhile.
+    tx.guard_rule(
+      "each void goes at the end of its line's log",
+      recount.log_follows_voids(before, after),
+    )
 
     under_its_setup = bags.all_changes(before.bags, ((line, _), old_bag, new_bag) => {
       if old_bag is not none { return true }

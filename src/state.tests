@@ -196,6 +196,7 @@ fn plant_with_a_bag(grams: Weight = 500) -> State {
 fn void_bag(edit state: State, void: Void = usual_void) {
   grams = state.bag("north", 1).grams
   _ = state.bags.update(("north", 1), bag => bag.void = copy void)
+  state.void_log.put(("north", 1), 1)
   if void.after_close { return }
   _ = state.lots.update("open", lot => {
     lot.tally.void(grams, terms)
@@ -235,6 +236,7 @@ test "a void hides nothing, and is never changed or undone" {
   other = each<Void?>(none, Void { ..late, reason: "dry" })
   expect not is_allowed_from(plant, manager_role, state => {
     _ = state.bags.update(("north", 1), bag => bag.void = copy other)
+    if other is not none { state.void_log.put(("north", 2), 1) }
   })
 }
 
@@ -249,5 +251,20 @@ test "a void moves every figure of an open lot and of its heads by just that bag
 
   expect not is_allowed_from(plant, manager_role, state => {
     _ = state.bags.update(("north", 1), bag => bag.void = usual_void)
+    state.void_log.put(("north", 1), 1)
   })
+}
+
+test "each void goes at the end of its line's log, and nothing else does" {
+  var plant = plant_with_a_bag()
+  entry = each<((Code, Int), Int)?>(none, (("north", 1), 2), (("north", 2), 1), (("south", 1), 1))
+  expect not is_allowed_from(plant, manager_role, state => {
+    void_bag(edit state)
+    state.void_log.remove(("north", 1))
+    if entry is some((key, number)) { state.void_log.put(key, number) }
+  })
+
+  void_bag(edit plant)
+  expect not is_allowed_from(plant, manager_role, state => state.void_log.remove(("north", 1)))
+  expect not is_allowed_from(plant, manager_role, state => state.void_log.put(("north", 2), 1))
 }

@@ -43,6 +43,7 @@ fn void_bag(edit state: State, code: Code, number: Int, void: Void) {
   if bag.void is not none { return }
 
   state.bags.put((lot.line, number), Bag { ..bag, void })
+  state.void_log.insert((lot.line, state.void_log.count_under(lot.line) + 1), number)
   if not void.after_close {
     lot.tally.void(bag.grams, lot.terms)
     lot.by_head[bag.head - 1].void(bag.grams, lot.terms)

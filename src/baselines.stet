@@ -9,7 +9,7 @@ import ./control
 import ./history
 import ./paging { Page, Wanted }
 import ./sample { Period, Sample }
-import ./state { database, Baseline, State }
+import ./state { database, Bag, Baseline, State }
 import ./units { Code, Grams, Weight }
 
 // This keeps a request well within its time limit.
@@ -34,9 +34,10 @@ data BaselineJson is Json {
   chosen_at: Moment,
   heads: List<HeadLimits>,
   heads_without_limits: List<Int>,
+  voided_since: Int,
 }
 
-fn to_json(product: Str, number: Int, baseline: Baseline) -> BaselineJson {
+fn to_json(product: Str, number: Int, baseline: Baseline, voided_since: Int) -> BaselineJson {
   var heads = List<HeadLimits>(), heads_without_limits = List<Int>()
   for index, found in baseline.by_head {
     head = index + 1
@@ -61,6 +62,7 @@ fn to_json(product: Str, number: Int, baseline: Baseline) -> BaselineJson {
     chosen_at: baseline.chosen_at,
     heads,
     heads_without_limits,
+    voided_since,
   }
 }
 
@@ -69,11 +71,12 @@ fn list(_: Operator, request: Request, line: Code, wanted: Wanted) -> Page<Basel
     _ = state.line(line)
     page = state.baselines.all()
       .under(line)
-      .page(
-        wanted.cursor,
-        wanted.limit,
-        ((_, product, number), baseline) => some(to_json(product, number, baseline)),
-      )
+      .page(wanted.cursor, wanted.limit, ((_, product, number), baseline) => {
+        some(
+          to_json(product, number, baseline, state.voided_since.get((line, product, number)) else 0)
+        )
+      })
+
     Page { items: page.items, next: page.next }
   })
 }
@@ -134,7 +137,24 @@ fn save(edit state: State, sample: Sample, chosen_by: Str, now: Moment) -> Basel
   number = state.baselines.count_under((line, product)) + 1
   state.baselines.insert((line, product, number), baseline)
   end_alerts(edit state, line, product)
-  to_json(product, number, baseline)
+  to_json(product, number, baseline, voided_since: 0)
+}
+
+// Counts these bags of one line and product, which have just been voided, against each baseline
+// that was made from them.
+pub fn count_voided(edit state: State, line: Code, product: Code, bags: [Bag]) {
+  for (key, baseline) in state.baselines.all().under((line, product)).to_list() {
+    count = bags.count(bag => was_made_from(key.2, baseline, bag))
+    if count > 0 {
+      state.voided_since.put(key, (state.voided_since.get(key) else 0) + count)
+    }
+  }
+}
+
+// If the clock was set back, a bag can have a time in the period though it came after the baseline.
+// It was then weighed under that baseline or a later one.
+fn was_made_from(number: Int, baseline: Baseline, bag: Bag) -> Bool {
+  baseline.from <= bag.at <= baseline.to and (bag.baseline else 0) < number
 }
 
 // They were raised under the baseline that's being replaced.

@@ -1102,6 +1102,12 @@ fn head_1_limits(baseline: Reply) -> Text {
   fields(baseline, "heads.0.lower_grams heads.0.upper_grams")
 }
 
+// For each of the line's baselines, by product and then number.
+fn voided_since() -> List<Int> {
+  listed = operator().get("/lines/north/baselines")
+  List.filled_by(listed.int_at("items.size"), i => listed.int_at("items.{i}.voided_since"))
+}
+
 // Bag 21 is head 1's, and is empty.
 fn fill_with_an_empty_bag() {
   rounds = normal_rounds("L1", 10, [1, 2])
@@ -1119,16 +1125,70 @@ test "a new baseline leaves voided bags out, and a saved one keeps its limits" {
 
     _ = void("L1", [21])
     saved = operator().get("/lines/north/baselines")
-    expect saved.json_at("items.0.heads") == first.json_at("heads")
-    expect head_1_limits(choose_baseline("whole", Moment.epoch(), to)) == "491.36 512.64"
+    expect saved.json_at("items.0.heads") == first.json_at("heads") and voided_since() == [1]
+    second = choose_baseline("whole", Moment.epoch(), to)
+    expect head_1_limits(second) == "491.36 512.64" and second.int_at("voided_since") == 0
 
-    _ = void("L1", [1])
+    _ = void("L1", [1, 1, 21])
+    expect voided_since() == [2, 1]
     refused = choose_baseline("whole", Moment.epoch(), to)
     expect refused.status() == 422 and refused.text_at("error") == "too_few_bags"
 
     // With none of its bags left, head 1 is like a head that filled none.
     _ = void("L1", List.filled_by(10, i => 2 * i + 1) + List.filled_by(10, i => 2 * i + 22))
     expect choose_baseline("whole", Moment.epoch(), to).json_at("heads_without_limits") == "[1]"
+  })
+}
+
+test "a baseline counts the voids of just the bags that it was made from" {
+  with_server(() => {
+    set_up_two_heads()
+    _ = manager().post("/lines", `{"line":"south","heads":2}`)
+    for (lot, product, line) in [("D", "diced", "north"), ("S", "whole", "south")] {
+      _ = open_lot(lot, product, line)
+    }
+
+    fill_by_turns("L1", [500])
+    wait(1m)
+    fill_by_turns("L1", [500])
+    from = latest_time()
+    for lot in ["L1", "D", "S"] { post_bags(normal_rounds(lot, 20, [1, 2])) }
+    wait(1m)
+    fill_by_turns("L1", [500])
+    to = latest_time()
+    wait(1m)
+    fill_by_turns("L1", [500])
+    expect choose_baseline("whole", from, to).status() == 201
+
+    // Bag 85 gets a time in the period, though it comes after the baseline.
+    scenarios.move_clock(-90s)
+    fill_by_turns("L1", [500])
+    expect from < latest_time() < to
+
+    for (lot, bag) in [("L1", 1), ("D", 43), ("S", 3), ("L1", 84), ("L1", 85)] {
+      expect void(lot, [bag]).status() == 200 and voided_since() == [0]
+    }
+
+    _ = void("L1", [2, 83])
+    expect voided_since() == [2]
+  })
+}
+
+test "a bag that's voided as a baseline is chosen is either left out of it or counted since" {
+  with_server(() => {
+    set_up_two_heads()
+    fill_with_an_empty_bag()
+    wait(1m)
+    replies = simulate(only: [], () => tasks.map_index(2, i => {
+      if i == 0 {
+        choose_baseline("whole", Moment.epoch(), Clock.now() - 1s)
+      } else {
+        void("L1", [21])
+      }
+    }))
+
+    expect "{head_1_limits(replies[0])} {voided_since()[0]}" is "491.36 512.64 0"
+      | "334.99 621.21 1"
   })
 }
 

@@ -89,6 +89,9 @@ pub type State {
   // By line, product and number. The one with the highest number is in force.
   pub baselines: store.Table<(Code, Code, Int), Baseline> = store.Table(),
 
+  // By a baseline's key: how many of the bags that it was made from have been voided, if any have.
+  pub voided_since: store.Table<(Code, Code, Int), Int> = store.Table(),
+
   // By line, first bag and kind. One is saved as it's raised and again as it ends, and in between
   // its line has the latest version.
   pub alerts: store.Table<(Code, Int, Text), Alert, store.OnDisk> = store.Table(),
@@ -136,7 +139,8 @@ pub fn State.control_limits(self, line: Code, heads: Head, setup: Setup) -> List
 pub State is saved_state.Stored {
   fn rules(before: State, after: State, edit tx: Tx) {
     // A new table won't compile until it's listed here.
-    State { products, lines: _, lots, bags, void_log: _, baselines, alerts: _ } = after
+    State { products, lines: _, lots, bags, void_log: _, baselines, voided_since: _, alerts: _ } =
+      after
 
     by_manager = products.all_changes(before.products, (_, _, _) => tx.role >= manager_role)
       and baselines.all_changes(before.baselines, (_, _, _) => tx.role >= manager_role)

@@ -4,6 +4,7 @@ import json { Json }
 import server/http { Request, Response }
 import server/verbs { Verbs }
 import ./access { Manager }
+import ./baselines
 import ./lots
 import ./state { database, Bag, State, Void }
 import ./units { Code }
@@ -30,17 +31,22 @@ fn add(manager: Manager, request: Request, lot: Code, new: NewVoids) -> Response
 }
 
 fn void_all(edit state: State, code: Code, new: NewVoids, by: Str, now: Moment) {
-  after_close = state.lot(code).closed_at is not none
-  void = Void { by, at: now, reason: new.reason, after_close }
-  for number in new.bags { void_bag(edit state, code, number, void) }
+  lot = state.lot(code)
+  void = Void { by, at: now, reason: new.reason, after_close: lot.closed_at is not none }
+  var voided = List<Bag>()
+  for number in new.bags {
+    if void_bag(edit state, code, number, void) is some(bag) { voided.push(bag) }
+  }
+
+  baselines.count_voided(edit state, lot.line, lot.product, voided)
 }
 
-// A bag that's already voided keeps its first void.
-fn void_bag(edit state: State, code: Code, number: Int, void: Void) {
+// Returns the bag, or none if it was already voided, and so keeps its first void.
+fn void_bag(edit state: State, code: Code, number: Int, void: Void) -> Bag? {
   var lot = state.lot(code)
   bag = state.bags.get((lot.line, number)) else fail unknown_bag(number)
   if bag.lot != code { fail unknown_bag(number) }
-  if bag.void is not none { return }
+  if bag.void is not none { return none }
 
   state.bags.put((lot.line, number), Bag { ..bag, void })
   state.void_log.insert((lot.line, state.void_log.count_under(lot.line) + 1), number)
@@ -49,6 +55,8 @@ fn void_bag(edit state: State, code: Code, number: Int, void: Void) {
     lot.by_head[bag.head - 1].void(bag.grams, lot.terms)
     state.lots.put(code, lot)
   }
+
+  bag
 }
 
 fn unknown_bag(number: Int) -> error.Error {

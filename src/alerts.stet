@@ -231,3 +231,24 @@ pub fn observe(edit ongoing: List<Ongoing>, reading: Reading) -> List<Alert> {
   ongoing = kept
   changed
 }
+
+// A bag that has just been voided. `filled_since` is how many its head has filled after it, though
+// it needn't count past the longest pattern.
+pub type Voiding { pub head: Head, pub filled_since: Size }
+
+// Brings a line's ongoing alerts up to date with a void. Returns those that it ended.
+pub fn observe_void(edit ongoing: List<Ongoing>, voiding: Voiding) -> List<Alert> {
+  var ended = List<Alert>(), kept = List<Ongoing>()
+  for earlier in replace(edit ongoing, []) {
+    // An ongoing alert was last shown by its head's latest bags.
+    if earlier.alert.head == voiding.head
+        and voiding.filled_since < earlier.alert.signal.kind.span {
+      ended.push(earlier.alert)
+    } else {
+      kept.push(earlier)
+    }
+  }
+
+  ongoing = kept
+  ended
+}

@@ -1,9 +1,10 @@
-// Compares `record` with a model that keeps every bag, and works each answer out from the spec's
-// words. The model calls none of the code that it checks.
+// Compares `record` and `void_all` with a model that keeps every bag, and works each answer out
+// from the spec's words. The model calls none of the code that it checks.
 import ./acceptance { Tally, Terms }
 import ./control
 import ./state { Baseline, Line, Lot }
 import ./units { Grams }
+import ./voids
 import ./watch { Watch }
 
 table TestLot | product: Str {
@@ -16,21 +17,33 @@ type TestHead = Int where 1 <= it <= 2
 type Offset = Int where -8 <= it <= 8  // in grams from 500
 type Slope = Int where -1 <= it <= 1
 type Length = Int where 1 <= it <= 11
+type Places = Int where 0 <= it <= 20
 
 // Bags come in streaks, since single ones would seldom make a run or a drift.
 type Step =
   | streak(lot: TestLot, head: TestHead, first: Offset, slope: Slope, length: Length)
   | new_baseline(lot: TestLot, center: Offset)
+  | void(places_back: Places)  // from the line's latest bag
+  | lose_trails                // as when a line from before there were any is opened
 
 // The model's limits are 6 g from the center. `baseline` counts the ones chosen for its product.
-data ModelBag { lot: TestLot, head: Int, grams: Int, baseline: Int, center: Int }
+data ModelBag {
+  lot: TestLot,
+  head: Int,
+  grams: Int,
+  baseline: Int,
+  center: Int,
+  is_voided: Bool = false,
+}
 
 fn expected_signals(history: [ModelBag]) -> List<Text> {
   latest = history[history.size - 1]
   var newest_first = List<Int>(), found = List<Text>()
   for bag in reverse history {
     if bag.lot.product != latest.lot.product or bag.baseline != latest.baseline { break }
-    if bag.head == latest.head { newest_first.push(bag.grams - latest.center) }
+    if bag.head != latest.head { continue }
+    if bag.is_voided { break }
+    newest_first.push(bag.grams - latest.center)
   }
 
   if newest_first[0] > 6 { found.push("outlier heavier") }
@@ -81,6 +94,25 @@ fn new_plant() -> State {
   plant
 }
 
+// Voids a bag, and checks that the only alerts to end are those that it was last shown by.
+fn check_void(edit plant: State, edit history: List<ModelBag>, number: Int) {
+  history[number - 1].is_voided = true
+  bag = history[number - 1]
+  later = history[number..].count(it => it.head == bag.head)
+  expected = plant.line("north").ongoing.map(it => it.alert).filter(alert => {
+    shown_by = match alert.signal.kind {
+      :outlier => 1
+      :run => 9
+      :drift => 6
+    }
+
+    alert.head != bag.head or later >= shown_by
+  })
+
+  voids.void_all(edit plant, bag.lot.name, [number], "wet", "mara", Moment.epoch())
+  expect plant.line("north").ongoing.map(it => it.alert) == expected
+}
+
 test "signals and lots agree with a model that keeps every bag" (steps: List<Step>) {
   var plant = new_plant(), history = List<ModelBag>()
   var centers = Map<Text, List<Int>>.of_pairs([("whole", [500]), ("diced", [500])])
@@ -91,6 +123,11 @@ test "signals and lots agree with a model that keeps every bag" (steps: List<Ste
         chosen.push(500 + offset)
         add_baseline(edit plant, lot.product, chosen.size, 500 + offset)
       }
+      :void(places_back) => if places_back < history.size {
+        check_void(edit plant, edit history, history.size - places_back)
+      }
+      :lose_trails =>
+        _ = plant.lines.update("north", it => it.watch = watch.without_trails(it.watch))
       :streak(lot, head, first, slope, length) => for i in 0..length {
         grams = 500 + first + slope * i
         chosen = centers.get(lot.product) else panic("each product has a baseline")
@@ -116,12 +153,19 @@ test "signals and lots agree with a model that keeps every bag" (steps: List<Ste
   }
 
   for lot in TestLot.all {
-    weights = history.filter(bag => bag.lot == lot).map(bag => bag.grams)
+    all = history.filter(bag => bag.lot == lot)
+    weights = all.filter(bag => not bag.is_voided).map(bag => bag.grams)
     tally = plant.lot(lot.name).tally
     expect tally.excess == Grams(weights.filter(grams => grams > 500).sum(grams => grams - 500))
-    expect tally.passes(terms.limits)
-      == (weights.size > 0
-        and weights.sum() >= 501 * weights.size
-        and weights.count(grams => grams < 495) <= 2)
+    expect tally.passes(terms.limits) == would_pass(weights)
+    expect tally.voided.bags == all.size - weights.size
+    expect tally.rests_on_voids(terms.limits)
+      == (would_pass(weights) and not would_pass(all.map(bag => bag.grams)))
   }
+}
+
+fn would_pass(weights: [Int]) -> Bool {
+  weights.size > 0
+    and weights.sum() >= 501 * weights.size
+    and weights.count(grams => grams < 495) <= 2
 }

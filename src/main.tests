@@ -1192,6 +1192,66 @@ test "a bag that's voided as a baseline is chosen is either left out of it or co
   })
 }
 
+// Bags 1 to 40 are the baseline, which gives limits of 491.36 g to 512.64 g.
+fn set_up_two_watched_heads() {
+  set_up_two_heads()
+  post_bags(normal_rounds("L1", 20, [1, 2]))
+  expect head_1_limits(choose_baseline("whole", Moment.epoch())) == "491.36 512.64"
+}
+
+// Head 1 fills 505 g and head 2 a normal bag. Returns the kinds of head 1's signals.
+fn heavy_round(round: Int) -> Text {
+  kinds = weigh("L1", 1, 505)
+  expect weigh("L1", 2, normal_grams(round)) == ""
+  kinds
+}
+
+test "a run ends when one of its last nine bags is voided, and the next starts after that bag" {
+  is_closed = each(false, true)
+  with_server(() => {
+    set_up_two_watched_heads()
+    _ = open_lot("L2", "whole")
+    for round in 0..10 { fill_by_turns("L2", [505, normal_grams(round)]) }
+    if is_closed { _ = operator().post("/lots/L2/close", "") }
+    expect diagnosis() == "head_moved [1]"
+    _ = void("L2", [41])
+    expect diagnosis() == "head_moved [1]"
+    _ = void("L2", [51])
+    expect diagnosis() == "steady []"
+    expect fields(
+      operator().get("/lines/north/alerts"),
+      "items.size items.0.scope items.0.is_ongoing",
+    ) == `1 "head" false`
+    expect operator().get("/lines/north/chart?head=1").text_at("items.0.signals.0.kind") == "run"
+
+    for round in 10..14 { expect heavy_round(round) == "" }
+    expect heavy_round(14) == "run"
+  })
+}
+
+test "a voided bag of another product is still a product change" {
+  with_server(() => {
+    set_up_two_watched_heads()
+    _ = open_lot("D", "diced")
+    for _ in 0..5 { expect weigh("L1", 1, 505) == "" }
+    expect weigh("D", 2, 500) == "" and void("D", [46]).status() == 200
+    for _ in 0..4 { expect weigh("L1", 1, 505) == "" }
+    expect diagnosis() == "unwatched []"
+  })
+}
+
+test "a voided bag still counts in whether a head is filling or has stopped" {
+  with_server(() => {
+    set_up_one_product(normal_rounds("W", 20, [1, 2]))
+    _ = weigh("W", 3, 400)
+    _ = void("W", [41])
+    expect diagnosis() == "unwatched []"
+    post_bags(normal_rounds("W", 9, [1]))
+    _ = void("W", [43, 50])
+    expect diagnosis() == "steady []"
+  })
+}
+
 // There's one plant, whose people share all of its data, so these only have roles to test.
 fn set_up_people(name: Str) -> Customer {
   (product, line, lot) = ("{name}-whole", "{name}-north", "{name}-1")

@@ -4,10 +4,12 @@ import json { Json }
 import server/http { Request, Response }
 import server/verbs { Verbs }
 import ./access { Manager }
+import ./alerts
 import ./baselines
 import ./lots
-import ./state { database, Bag, State, Void }
-import ./units { Code }
+import ./patterns { longest_span }
+import ./state { database, Bag, Line, State, Void }
+import ./units { Code, Head }
 
 const max_bags = 1_000
 const max_reason_chars = 200
@@ -25,16 +27,16 @@ data NewVoids is Json { bags: Numbers, reason: Reason }
 // If one bag is refused, none is voided.
 fn add(manager: Manager, request: Request, lot: Code, new: NewVoids) -> Response {
   database.write(request, manager, (state, tx) => {
-    void_all(edit state, lot, new, tx.user_id, tx.now)
+    void_all(edit state, lot, new.bags, new.reason, tx.user_id, tx.now)
     http.json_of(200, lots.report(lot, state.lot(lot)))
   })
 }
 
-fn void_all(edit state: State, code: Code, new: NewVoids, by: Str, now: Moment) {
+pub fn void_all(edit state: State, code: Code, numbers: [Int], reason: Str, by: Str, now: Moment) {
   lot = state.lot(code)
-  void = Void { by, at: now, reason: new.reason, after_close: lot.closed_at is not none }
+  void = Void { by, at: now, reason, after_close: lot.closed_at is not none }
   var voided = List<Bag>()
-  for number in new.bags {
+  for number in numbers {
     if void_bag(edit state, code, number, void) is some(bag) { voided.push(bag) }
   }
 
@@ -56,7 +58,28 @@ fn void_bag(edit state: State, code: Code, number: Int, void: Void) -> Bag? {
     state.lots.put(code, lot)
   }
 
+  tell_line(edit state, lot.line, number, bag.head)
   bag
+}
+
+// Ends the alerts that the voided bag showed, and keeps it out of later ones.
+fn tell_line(edit state: State, code: Code, number: Int, head: Head) {
+  var line = state.line(code)
+  filled_since = count_filled_since(state, code, line, number, head)
+  line.watch.void(head, filled_since)
+  voiding = alerts.Voiding { head, filled_since }
+  for alert in alerts.observe_void(edit line.ongoing, voiding) { state.save_alert(code, alert) }
+  state.lines.put(code, line)
+}
+
+// How many bags a head has filled after this one, as far back as its line remembers them.
+fn count_filled_since(state: State, code: Code, line: Line, number: Int, head: Head) -> Size {
+  marks = line.watch.trails.of(head).last_items(longest_span)
+  if marks.size >= line.watch.by_head[head - 1].size { return marks.count(it => it.bag > number) }
+
+  // The line was saved before there were trails, so it has weights without their numbers.
+  own = state.bags.all_with_key(it => it.head, (code, head))
+  own.after((code, number)).limit(longest_span).keys().size
 }
 
 fn unknown_bag(number: Int) -> error.Error {

@@ -7,9 +7,10 @@ import ./units { Code, Head, Weight }
 // What the line is packing, and the number of the baseline in force for that, if there is one.
 pub data Setup { product: Code, baseline: Int? }
 
-// `by_head` starts with head 1, and has each head's latest bags since the setup last changed,
-// oldest first. No other module can write it, so none can carry a run over to another product.
-// `trails` is empty in a line that was saved before there were any, until its heads fill more bags.
+// `by_head` starts with head 1, and has each head's latest bags since the setup last changed
+// and since its latest voided bag, oldest first. No other module can write it, so none can carry a
+// run over to another product. `trails` is empty in a line that was saved before there were any,
+// until its heads fill more bags.
 pub type Watch {
   pub readonly setup: Setup? = none,
   pub readonly by_head: List<List<Weight>>,
@@ -45,4 +46,12 @@ pub fn Watch.add(edit self, setup: Setup, bag: Int, head: Head, grams: Weight) {
 
   @by_head[head - 1] = @by_head[head - 1].last_items(longest_span - 1) + [grams]
   @trails.add(head, Mark { bag, grams })
+}
+
+// One of this head's bags has been voided, and it has filled `filled_since` more. Only those can be
+// part of a later run or drift.
+pub fn Watch.void(edit self, head: Head, filled_since: Size) {
+  require head <= @by_head.size
+
+  @by_head[head - 1] = copy @by_head[head - 1].last_items(filled_since)
 }

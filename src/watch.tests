@@ -15,3 +15,6 @@ test "a head that sat out another product or baseline starts afresh too" {
   expect watch.by_head[0] == [502] and watch.by_head[1].is_empty()
   expect watch.trails.of(1) == [Mark { bag: 3, grams: 502 }] and watch.trails.of(2).is_empty()
 }
+
+// The same watch as it's read from a line that was saved before there were trails.
+pub fn without_trails(watch: Watch) -> Watch { Watch { ..watch, trails: Trails() } }

@@ -107,7 +107,7 @@ fn Ongoing.new(take alert: Alert, earlier: [Witness], reading: Reading) -> Ongoi
     if head == reading.head or reading.limits[head - 1] is none {
       ongoing.witnesses[head - 1] = :excluded
     } else if ongoing.has_followed(reading, head, :before) is some(has_followed) {
-      if reading.trails.latest_bag(head) < since { continue }
+      if reading.trails.latest_weighed(head) < since { continue }
       ongoing.witnesses[head - 1] = if has_followed {
         :followed
       } else {
@@ -138,13 +138,16 @@ fn oldest_evidence(alert: Alert, trails: Trails) -> Int {
   max(trails.horizon(), last_good?.bag else 0)
 }
 
-// Only a witness's first bag after the alert's latest is heard.
+// Only a witness's first bag after the alert's latest is heard, not counting voided ones.
 fn Ongoing.hear(edit self, reading: Reading) {
   claim if (old self).is_fair() { @is_fair() }
 
   marks = reading.trails.of(reading.head)
   if @witnesses[reading.head - 1] is :excluded { return }
-  if marks.size > 1 and marks[marks.size - 2].bag > @alert.last_bag { return }
+  if trail.last_weighed(marks[..marks.size - 1]) is some(previous)
+      and previous.bag > @alert.last_bag {
+    return
+  }
 
   follows_now = @has_followed(reading, reading.head, :after) else return
 

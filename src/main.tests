@@ -1229,6 +1229,25 @@ test "a run ends when one of its last nine bags is voided, and the next starts a
   })
 }
 
+test "a voided outlier ends, and its weight isn't compared with another head's" {
+  is_voided = each(true, false)
+  with_server(() => {
+    set_up_two_watched_heads()
+    expect weigh("L1", 2, 5_000) == "outlier" and diagnosis() == "undecided []"
+    if is_voided {
+      _ = void("L1", [41])
+      expect fields(operator().get("/lines/north"), "diagnosis bags") == `"steady" 41`
+      expect fields(operator().get("/lines/north/alerts"), "items.0.kind items.0.is_ongoing")
+        == `"outlier" false`
+    }
+
+    _ = weigh("L1", 1, 560)
+    expect diagnosis() == if is_voided { "undecided []" } else { "line_moved [2]" }
+    _ = weigh("L1", 2, 500)
+    expect diagnosis() == if is_voided { "head_moved [1]" } else { "line_moved []" }
+  })
+}
+
 test "a voided bag of another product is still a product change" {
   with_server(() => {
     set_up_two_watched_heads()

@@ -7,7 +7,12 @@ import ./units { Head, Weight }
 // This lets a head's run be compared with a head that's ten times as fast.
 const max_marks = 100
 
-pub data Mark { bag: Int, grams: Weight }
+// A voided bag has no weight, so it only shows that its head was filling.
+pub data Mark { bag: Int, grams: Weight? }
+
+fn first_weighed(marks: [Mark]) -> Mark? { marks.first_where(mark => mark.grams is not none) }
+
+pub fn last_weighed(marks: [Mark]) -> Mark? { marks.last_where(mark => mark.grams is not none) }
 
 // Each head's bags, oldest first: its latest nine, and back to the one before any other head's
 // nine.
@@ -25,9 +30,16 @@ pub fn Trails.add(edit self, head: Head, mark: Mark) {
 fn Trails.can_forget_oldest(self, head: Head) -> Bool {
   marks = @by_head[head - 1]
   if marks.size <= longest_span { return false }
-  (oldest, next) = (marks[0].bag, marks[1].bag)
+
+  // A bag stands in for the voided ones that follow it.
+  (oldest, next) = (marks[0].bag, (first_weighed(marks[1..]) else marks[marks.size - 1]).bag)
   marks.size > max_marks
     or not @by_head.any(other => other.last_items(longest_span).any(it => oldest < it.bag < next))
+}
+
+pub fn Trails.void(edit self, head: Head, bag: Int) {
+  index = @of(head).find_where(mark => mark.bag == bag) else return
+  @by_head[head - 1][index].grams = none
 }
 
 pub fn Trails.of(self, head: Head) -> [Mark] {
@@ -36,6 +48,9 @@ pub fn Trails.of(self, head: Head) -> [Mark] {
 
 // The number of a head's latest bag, or 0 if it has filled none.
 pub fn Trails.latest_bag(self, head: Head) -> Int { @of(head).last()?.bag else 0 }
+
+// The same, leaving out voided bags.
+pub fn Trails.latest_weighed(self, head: Head) -> Int { last_weighed(@of(head))?.bag else 0 }
 
 // A head whose latest bag is older than this counts as stopped, since another has filled nine more.
 pub fn Trails.horizon(self) -> Int {
@@ -52,23 +67,34 @@ pub fn Trails.has_stopped(self, head: Head) -> Bool { @latest_bag(head) < @horiz
 pub type Side = before | after
 
 // What `witness` filled just before, or just after, each bag of the pattern that `head` last
-// showed. One bag of a slow witness may stand for several. Returns none if its trail doesn't cover
-// them all.
+// showed. One bag of a slow witness may stand for several, and voided ones are passed over. Returns
+// none if its trail doesn't cover them all.
 pub fn Trails.alongside(self, witness: Head, head: Head, kind: Kind, side: Side) -> List<Weight>? {
   (pattern, marks) = (@of(head).last_items(kind.span), @of(witness))
   if pattern.size < kind.span { return none }
-  if pattern.get(1) is some(second) and (try marks.first()).bag > second.bag { return none }
+  if pattern.get(1) is some(second) and (try first_weighed(marks)).bag > second.bag { return none }
+
+  // Its first bag after the pattern may have been forgotten.
+  if marks.size >= longest_span and marks[0].bag > @latest_bag(head) { return none }
 
   var weights = List.filled(pattern.size, Weight(0)), next = marks.size
   for index, own in reverse pattern {
     while next > 0 and marks[next - 1].bag > own.bag { next -= 1 }
-    weights[index] = (try marks.get(if side is :before { next - 1 } else { next })).grams
+    nearest = if side is :before {
+      last_weighed(marks[..next])
+    } else {
+      first_weighed(marks[next..])
+    }
+
+    weights[index] = try nearest?.grams
   }
 
   // A drift is measured between two bags. If the witness filled none during it, the first is its
   // last one before.
-  is_idle = marks.get(next) is some(first) and first.bag > @latest_bag(head)
-  if kind is :drift and is_idle and next > 0 { weights[0] = marks[next - 1].grams }
+  is_idle = first_weighed(marks[next..]) is some(first) and first.bag > @latest_bag(head)
+  if kind is :drift and is_idle and last_weighed(marks[..next])?.grams is some(grams) {
+    weights[0] = grams
+  }
 
   weights
 }

@@ -84,7 +84,33 @@ test "a witness is read at its bags on either side of each of the pattern's" (
   }
 }
 
+test "a witness's voided bags are passed over, as if it hadn't filled them" (
+  bags: List<(TestHead, Length, Bool)>,
+  kind: Kind,
+  side: Side,
+) {
+  // As above, the witness has to have been filling since before the pattern.
+  var voided = after_rounds(1, [2]), unfilled = after_rounds(1, [2]), bag = 1
+  for (head, length, is_wrong) in bags {
+    for _ in 0..length {
+      bag += 1
+      mark = Mark { bag, grams: Weight(Grams(bag)) }
+      voided.add(head, mark)
+      if head == 2 and is_wrong { voided.void(head, bag) } else { unfilled.add(head, mark) }
+      expect voided.latest_bag(head) == bag
+
+      if voided.of(2).size == max_marks { return }  // Voided bags use up its memory too.
+      expect voided.alongside(2, 1, kind, side) == unfilled.alongside(2, 1, kind, side)
+    }
+  }
+}
+
 test "a witness that's too fast to be remembered for the whole of a run can't be read" {
   expect after_rounds(20, [1] + [Head(2); 10]).alongside(2, 1, :run, :before) is not none
   expect after_rounds(20, [1] + [Head(2); 15]).alongside(2, 1, :run, each(:before, :after)) is none
+}
+
+test "a witness can't be read after an outlier once it may have forgotten its next bag" {
+  expect after_rounds(1, [1] + [Head(2); 8]).alongside(2, 1, :outlier, :after) is not none
+  expect after_rounds(1, [1] + [Head(2); 10]).alongside(2, 1, :outlier, :after) is none
 }

@@ -66,7 +66,7 @@ fn void_bag(edit state: State, code: Code, number: Int, void: Void) -> Bag? {
 fn tell_line(edit state: State, code: Code, number: Int, head: Head) {
   var line = state.line(code)
   filled_since = count_filled_since(state, code, line, number, head)
-  line.watch.void(head, filled_since)
+  line.watch.void(number, head, filled_since)
   voiding = alerts.Voiding { head, filled_since }
   for alert in alerts.observe_void(edit line.ongoing, voiding) { state.save_alert(code, alert) }
   state.lines.put(code, line)

@@ -48,10 +48,11 @@ pub fn Watch.add(edit self, setup: Setup, bag: Int, head: Head, grams: Weight) {
   @trails.add(head, Mark { bag, grams })
 }
 
-// One of this head's bags has been voided, and it has filled `filled_since` more. Only those can be
+// This bag has been voided, and its head has filled `filled_since` more. Only those can be
 // part of a later run or drift.
-pub fn Watch.void(edit self, head: Head, filled_since: Size) {
+pub fn Watch.void(edit self, bag: Int, head: Head, filled_since: Size) {
   require head <= @by_head.size
 
   @by_head[head - 1] = copy @by_head[head - 1].last_items(filled_since)
+  @trails.void(head, bag)
 }

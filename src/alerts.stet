@@ -29,7 +29,17 @@ pub data Alert {
 pub type Witness = excluded | waiting | followed | stayed
 
 // An alert whose head hasn't yet filled a bag without the signal. `witnesses` starts with head 1.
-pub data Ongoing { alert: Alert, movement: Grams, witnesses: List<Witness> }
+// Only the bags from `heard_from` to `heard_to` can have had a say in its scope, and it's stale if
+// one of them has been voided since the line's latest bag. In one that was saved before those were
+// kept, any bag may have.
+pub data Ongoing {
+  alert: Alert,
+  movement: Grams,
+  witnesses: List<Witness>,
+  heard_from: Int = 0,
+  heard_to: Int = Int.max_value(),
+  is_stale: Bool = false,
+}
 
 proof fn each_witness_is_counted(witnesses: [Witness]) {
   claim witnesses.count(it => it is not :excluded)
@@ -79,16 +89,27 @@ pub fn Reading.signals(self) -> List<Signal> {
 
 // A witness has followed if it's nearer to having moved as far than to not having moved at all.
 // Returns none if it has no bags to tell by.
-fn Ongoing.has_followed(self, reading: Reading, witness: Head, side: trail.Side) -> Bool? {
-  weights = try reading.trails.alongside(witness, @alert.head, @alert.signal.kind, side)
-  other = try @alert.signal.movement(weights, try reading.limits[witness - 1])
+fn Ongoing.has_followed(
+  self,
+  witness: Head,
+  side: trail.Side,
+  trails: Trails,
+  limits: [control.Limits?],
+) -> Bool? {
+  weights = try trails.alongside(witness, @alert.head, @alert.signal.kind, side)
+  other = try @alert.signal.movement(weights, try limits[witness - 1])
   other * 2 >= @movement
 }
 
 // Asks the witnesses about this bag, which shows the alert's signal. `earlier` is what they said of
 // the head's previous bag. An answer stands until the witness fills again or stops, since a fast
 // head would otherwise ask again before enough of them had answered.
-fn Ongoing.new(take alert: Alert, earlier: [Witness], reading: Reading) -> Ongoing {
+fn Ongoing.new(
+  take alert: Alert,
+  earlier: [Witness],
+  heard_from: Int,
+  reading: Reading,
+) -> Ongoing {
   claim result.is_fair() and result.witnesses.size == reading.limits.size
 
   // A head that has stopped has no say.
@@ -100,13 +121,16 @@ fn Ongoing.new(take alert: Alert, earlier: [Witness], reading: Reading) -> Ongoi
     movement: alert.signal.movement(reading.recent[reading.head - 1], limits)
       else panic("a head that shows a pattern has enough bags"),
     witnesses: List.filled(reading.limits.size, Witness.waiting),
+    heard_from,
+    heard_to: reading.number,
   }
 
   since = oldest_evidence(ongoing.alert, reading.trails)
   for head in 1..=reading.limits.size {
     if head == reading.head or reading.limits[head - 1] is none {
       ongoing.witnesses[head - 1] = :excluded
-    } else if ongoing.has_followed(reading, head, :before) is some(has_followed) {
+    } else if ongoing.has_followed(head, :before, reading.trails, reading.limits)
+        is some(has_followed) {
       if reading.trails.latest_weighed(head) < since { continue }
       ongoing.witnesses[head - 1] = if has_followed {
         :followed
@@ -149,16 +173,37 @@ fn Ongoing.hear(edit self, reading: Reading) {
     return
   }
 
-  follows_now = @has_followed(reading, reading.head, :after) else return
+  if not @take_answer(reading.head, reading.trails, reading.limits) { return }
+  @heard_to = reading.number
+  @revise_scope()
+}
+
+// Goes by the witness's first bag after the alert's latest. Returns false if it can't tell by that.
+fn Ongoing.take_answer(
+  edit self,
+  witness: Head,
+  trails: Trails,
+  limits: [control.Limits?],
+) -> Bool {
+  follows_now = @has_followed(witness, :after, trails, limits) else return false
 
   // If its previous bag had followed, it hasn't stayed put, even if that was too long ago to count.
   if follows_now {
-    @witnesses[reading.head - 1] = :followed
-  } else if @has_followed(reading, reading.head, :before) != true {
-    @witnesses[reading.head - 1] = :stayed
+    @witnesses[witness - 1] = :followed
+  } else if @has_followed(witness, :before, trails, limits) != true {
+    @witnesses[witness - 1] = :stayed
   }
 
-  @revise_scope()
+  true
+}
+
+// A scope that may rest on a voided bag can't be left standing, as an earlier verdict usually is.
+fn Ongoing.refreshed(take self) -> Ongoing {
+  if not @is_stale { return self }
+  var fresh = Ongoing { ..self, is_stale: false }
+  fresh.alert.scope = :undecided
+  fresh.revise_scope()
+  fresh
 }
 
 // If too few have answered for a verdict, the earlier one stands, unless those few are against it.
@@ -194,7 +239,7 @@ spec fn Ongoing.is_fair(self) -> Bool {
 
 // Brings a line's ongoing alerts up to date with a bag. Returns those that it raised or ended.
 pub fn observe(edit ongoing: List<Ongoing>, reading: Reading) -> List<Alert> {
-  claim if (old ongoing).all(it => it.is_fair()) { ongoing.all(it => it.is_fair()) }
+  claim if (old ongoing).all(it => it.is_fair() or it.is_stale) { ongoing.all(it => it.is_fair()) }
 
   // No alert outlasts a change of product or baseline.
   claim ongoing.all(it => it.alert.setup == reading.setup)
@@ -205,12 +250,13 @@ pub fn observe(edit ongoing: List<Ongoing>, reading: Reading) -> List<Alert> {
     if alert.setup != reading.setup {
       changed.push(alert)
     } else if alert.head != reading.head {
-      var heard = earlier
+      var heard = earlier.refreshed()
       heard.hear(reading)
       kept.push(heard)
     } else if new_signals.find(alert.signal) is some(index) {
       _ = new_signals.remove(index)
-      kept.push(Ongoing(alert, earlier.witnesses, reading))
+      fresh = earlier.refreshed()
+      kept.push(Ongoing(fresh.alert, fresh.witnesses, fresh.heard_from, reading))
     } else {
       changed.push(alert)
     }
@@ -226,7 +272,7 @@ pub fn observe(edit ongoing: List<Ongoing>, reading: Reading) -> List<Alert> {
       raised_at: reading.at,
     }
 
-    raised = Ongoing(alert, [], reading)
+    raised = Ongoing(alert, [], reading.trails.oldest_bag(), reading)
     changed.push(raised.alert)
     kept.push(raised)
   }
@@ -235,11 +281,45 @@ pub fn observe(edit ongoing: List<Ongoing>, reading: Reading) -> List<Alert> {
   changed
 }
 
-// A bag that has just been voided. `filled_since` is how many its head has filled after it, though
-// it needn't count past the longest pattern.
-pub type Voiding { pub head: Head, pub filled_since: Size }
+// A bag that has just been voided, and so has no weight in `trails`. `filled_since` is how many its
+// head has filled after it, though it needn't count past the longest pattern.
+pub type Voiding {
+  pub number: Int,
+  pub head: Head,
+  pub filled_since: Size,
+  pub trails: read Trails,
+  pub limits: [control.Limits?],
+}
 
-// Brings a line's ongoing alerts up to date with a void. Returns those that it ended.
+// Replaces each answer that the voided bag may have had a part in.
+fn Ongoing.forget(edit self, voiding: Voiding) {
+  if not (@heard_from <= voiding.number <= @heard_to) { return }
+
+  @is_stale = true
+  for witness in 1..=@witnesses.size {
+    // One that hasn't answered the alert's latest bag was measured against its head's earlier ones.
+    is_behind = voiding.trails.latest_weighed(witness) < @alert.last_bag
+    if witness == voiding.head or (voiding.head == @alert.head and is_behind) {
+      @ask_again(witness, voiding.trails, voiding.limits)
+    }
+  }
+}
+
+// It's asked as of its bags on either side of the alert's latest, as it was the first time.
+fn Ongoing.ask_again(edit self, witness: Head, trails: Trails, limits: [control.Limits?]) {
+  if @witnesses[witness - 1] is :excluded { return }
+
+  since = oldest_evidence(@alert, trails)
+  had_followed = @has_followed(witness, :before, trails, limits) == true
+    and trails.of(witness).any(it => it.grams is not none and since <= it.bag < @alert.last_bag)
+  @witnesses[witness - 1] = if had_followed { :followed } else { :waiting }
+  if @take_answer(witness, trails, limits) {
+    @heard_to = max(@heard_to, trails.latest_weighed(witness))
+  }
+}
+
+// Brings a line's ongoing alerts up to date with a void. Returns those that it ended. The others
+// keep their scope until the line's next bag.
 pub fn observe_void(edit ongoing: List<Ongoing>, voiding: Voiding) -> List<Alert> {
   var ended = List<Alert>(), kept = List<Ongoing>()
   for earlier in replace(edit ongoing, []) {
@@ -248,7 +328,9 @@ pub fn observe_void(edit ongoing: List<Ongoing>, voiding: Voiding) -> List<Alert
         and voiding.filled_since < earlier.alert.signal.kind.span {
       ended.push(earlier.alert)
     } else {
-      kept.push(earlier)
+      var other = earlier
+      other.forget(voiding)
+      kept.push(other)
     }
   }
 

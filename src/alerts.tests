@@ -7,6 +7,7 @@ type Bench {
   watch: Watch,
   product: Text = "whole",
   bags: Int = 0,
+  filled_by: List<Head> = [],
   ongoing: List<Ongoing> = [],
   saved: Map<(Int, Text), Alert> = Map(),
 }
@@ -20,6 +21,7 @@ fn Bench.new(heads: Head) -> Bench {
 
 fn Bench.weigh(edit self, head: Head, grams: Weight) {
   @bags += 1
+  @filled_by.push(head)
   setup = Setup { product: @product, baseline: 1 }
   @watch.add(setup, @bags, head, grams)
   reading = Reading {
@@ -414,4 +416,154 @@ test "through noise, a shift of two sigma is put down to the right cause at any 
   (moved, right, wrong) = each((1, Scope.head, Scope.line), (8, Scope.line, Scope.head))
   for _ in 0..20 { scopes.append(noisy_scopes(pace, moved, edit rng)) }
   expect 10 * scopes.count(it => it == right) > 9 * scopes.size and not scopes.has(wrong)
+}
+
+fn Bench.void(edit self, number: Int) {
+  head = @filled_by[number - 1]
+  filled_since = @filled_by[number..].count(it => it == head)
+  @watch.void(number, head, filled_since)
+  voiding = Voiding { number, head, filled_since, trails: @watch.trails, limits: @limits }
+  _ = observe_void(edit @ongoing, voiding)
+}
+
+test "a scope that rested on a voided bag lasts only until the line's next bag" {
+  var bench = Bench(2)
+  bench.rounds(1, [510, 5_000])
+  bench.void(2)
+  expect bench.now() == "1 outlier line"
+  (head, grams, scope) =
+    each<(Head, Weight, Str)>((1, 510, "undecided"), (2, 500, "head"), (2, 506, "line"))
+  bench.weigh(head, grams)
+  expect bench.now() == "1 outlier {scope}"
+}
+
+test "a witness's next bag answers in place of a voided one, even if it has already been filled" {
+  var bench = Bench(2)
+  bench.rounds(1, [510, 5_000])
+  bench.weigh(2, 500)
+  bench.void(2)
+  (head, grams) = each<(Head, Weight)>((1, 510), (2, 500))
+  bench.weigh(head, grams)
+  expect bench.now() == "1 outlier head"
+}
+
+test "a run is its head's again as soon as another head's wrong reading is voided" {
+  var bench = Bench(2)
+  bench.rounds(12, [502, 500])
+  bench.rounds(1, [502, 5_000])
+  bench.rounds(2, [502, 500])
+  bench.void(26)
+  expect bench.now() == "1 run line"
+  for _ in 0..10 {
+    for (head, grams) in [(1, 502), (2, 500)] {
+      bench.weigh(head, Grams(grams))
+      expect bench.now() == "1 run head"
+    }
+  }
+}
+
+test "an answer that was measured against a head's own voided bag doesn't stand" {
+  var bench = Bench(2)
+  (wrong, was) = each<(Weight, Str)>((507, "line"), (5_000, "head"))
+  bench.rounds(1, [wrong, 504])
+  bench.weigh(1, 520)
+  bench.void(1)
+  expect bench.now() == "1 outlier {was}"
+  bench.weigh(1, 520)
+  expect bench.now() == "1 outlier undecided"
+}
+
+test "a void doesn't give a say to a bag from before its head stopped" {
+  var bench = Bench(2)
+  bench.rounds(1, [510, 510])
+  bench.rounds(20, [500])
+  bench.rounds(1, [510, 5_000])
+  bench.weigh(2, 500)
+  bench.void(24)
+  bench.weigh(2, 500)
+  expect bench.now() == "1 outlier undecided"
+}
+
+test "a void from long before an alert, or after its head stopped, leaves it alone" {
+  var bench = Bench(2)
+  bench.rounds(30, [500, 500])
+  bench.rounds(9, [500, 498])
+  bench.rounds(200, [500])
+  bench.void(each(1, 2, 80, 278))
+  bench.weigh(1, 500)
+  expect bench.now() == "2 run head"
+}
+
+type BenchHead = Int where 1 <= it <= 3
+type Offset = Int where -8 <= it <= 8
+type Rounds = Int where 1 <= it <= 12
+
+// Some heads each fill a bag that's `offset` grams out, some times over.
+data Spell { bags: List<(BenchHead, Offset)>, rounds: Rounds }
+
+fn spell_bags(spells: [Spell]) -> List<(BenchHead, Offset)> {
+  spells.flat_map(spell => List.filled(spell.rounds, spell.bags).flat_map(bags => copy bags))
+}
+
+// Two lines fill the same bags, but for one wrong reading.
+test "once a bag is voided, no later scope depends on what it weighed" (
+  first: List<Spell>,
+  wrong_head: BenchHead,
+  wrong_offset: Offset,
+  until_voided: List<Spell>,
+  later: List<Spell>,
+) {
+  var benches = [Bench(3), Bench(3)]
+  weights: List<Weight> = [each<Weight>(0, 500.01, 5_000), Grams(500 + wrong_offset)]
+  for index, edit bench in benches {
+    for (head, offset) in spell_bags(first) { bench.weigh(head, Grams(500 + offset)) }
+    bench.weigh(wrong_head, weights[index])
+    wrong = bench.bags
+    for (head, offset) in spell_bags(until_voided) { bench.weigh(head, Grams(500 + offset)) }
+    bench.void(wrong)
+  }
+
+  voided_at = benches[0].bags
+  for (head, offset) in spell_bags(later) {
+    for edit bench in benches { bench.weigh(head, Grams(500 + offset)) }
+    for Ongoing { alert, .. } in benches[0].ongoing {
+      twin = benches[1].ongoing.first_where(
+        it => it.alert.first_bag == alert.first_bag and it.alert.signal == alert.signal
+      )
+
+      // No bag is judged again, so the wrong reading may have begun an alert of its own head.
+      if twin is none and alert.head == wrong_head and alert.first_bag <= voided_at { continue }
+      expect twin?.alert == alert
+    }
+  }
+}
+
+// Head 1 or 2 posts a reading that it never filled, which is voided some ticks later.
+type Fraction = Int where 0 <= it <= 99
+data Glitch { is_head_1: Bool, percent_through: Fraction, is_heavy: Bool, voided_after: Ticks }
+
+test "once a wrong reading is voided, neither a head nor the line is blamed for the other's move" (
+  paces: Paces,
+  move: Move,
+  glitch: Glitch,
+) {
+  (moved_heads, wrong_scope) = each((1, Scope.line), (paces.size, Scope.head))
+  var bench = Bench(paces.size), wrong = 0
+  posted_at = move.ticks() * glitch.percent_through / 100
+  voided_at = posted_at + glitch.voided_after - 1
+  for tick in 0..move.ticks() {
+    if tick == posted_at {
+      bench.weigh(if glitch.is_head_1 { 1 } else { 2 }, if glitch.is_heavy { 5_000 } else { 0 })
+      wrong = bench.bags
+    }
+
+    if tick == voided_at { bench.void(wrong) }
+    for index, pace in paces {
+      if (tick + index) % pace != 0 { continue }
+      bench.weigh(index + 1, 500 + if index < moved_heads { move.at(tick) } else { 0 })
+      if tick >= voided_at {
+        expect not bench.ongoing.any(it => it.alert.scope == wrong_scope)
+      }
+    }
+  }
 }

@@ -1248,6 +1248,21 @@ test "a voided outlier ends, and its weight isn't compared with another head's" 
   })
 }
 
+test "another head's alert keeps its scope after a void, until the next bag decides it afresh" {
+  with_server(() => {
+    set_up_two_watched_heads()
+    fill_by_turns("L1", [560, 5_000])
+    _ = void("L1", [42])
+    kill()
+    start([])
+    expect diagnosis() == "line_moved []"
+    _ = weigh("L1", 1, 560)
+    expect diagnosis() == "undecided []"
+    _ = weigh("L1", 2, 500)
+    expect diagnosis() == "head_moved [1]"
+  })
+}
+
 test "a voided bag of another product is still a product change" {
   with_server(() => {
     set_up_two_watched_heads()

@@ -52,6 +52,11 @@ pub fn Trails.latest_bag(self, head: Head) -> Int { @of(head).last()?.bag else 0
 // The same, leaving out voided bags.
 pub fn Trails.latest_weighed(self, head: Head) -> Int { last_weighed(@of(head))?.bag else 0 }
 
+// The number of the oldest bag that any head remembers, or 0 if there's none.
+pub fn Trails.oldest_bag(self) -> Int {
+  @by_head.filter_map(marks => marks.first()?.bag).min() else 0
+}
+
 // A head whose latest bag is older than this counts as stopped, since another has filled nine more.
 pub fn Trails.horizon(self) -> Int {
   var horizon = 0

@@ -67,7 +67,9 @@ fn tell_line(edit state: State, code: Code, number: Int, head: Head) {
   var line = state.line(code)
   filled_since = count_filled_since(state, code, line, number, head)
   line.watch.void(number, head, filled_since)
-  voiding = alerts.Voiding { head, filled_since }
+  setup = line.watch.setup else panic("a line that has filled a bag has a setup")
+  limits = state.control_limits(code, line.heads, setup)
+  voiding = alerts.Voiding { number, head, filled_since, trails: line.watch.trails, limits }
   for alert in alerts.observe_void(edit line.ongoing, voiding) { state.save_alert(code, alert) }
   state.lines.put(code, line)
 }

@@ -2,6 +2,7 @@
 import error
 import json { Json }
 import server/http { Request }
+import server/store
 import server/verbs { Verbs }
 import ./access { Operator }
 import ./history
@@ -67,30 +68,40 @@ fn point(state: State, line: Code, heads: Head, number: Int, bag: Bag) -> Point 
   }
 }
 
+// A full page of points with the longest reasons is over the store's usual size for a page.
+const max_page_bytes = 4 << 20
+
+// `bags` are all of one line, which has this many heads.
+fn points<O: store.Order<(Code, Int), Bag, store.OnDisk>>(
+  state: State,
+  heads: Head,
+  take bags: store.Iter<(Code, Int), Bag, store.OnDisk, O>,
+  cursor: Str,
+  limit: PageSize,
+) -> Page<Point> {
+  page = bags.page(
+    cursor,
+    limit,
+    ((line, number), bag) => some(point(state, line, heads, number, bag)),
+    max_page_bytes,
+  )
+
+  Page { items: page.items, next: page.next }
+}
+
 data Wanted is http.Query { head: Head?, cursor: Text = "", limit: PageSize = 100 }
 
 // The newest bag comes first.
 fn show(_: Operator, request: Request, line: Code, wanted: Wanted) -> Page<Point> {
   database.read(request, state => {
     heads = state.line(line).heads
-    page = if wanted.head is some(head) {
+    if wanted.head is some(head) {
       error.check(head <= heads, "that line has {heads} heads", code: "unknown_head")
       bags = state.bags.all_with_key(it => it.head, (line, head)).reversed()
-      bags.page(
-        wanted.cursor,
-        wanted.limit,
-        ((_, number), bag) => some(point(state, line, heads, number, bag)),
-      )
+      points(state, heads, bags, wanted.cursor, wanted.limit)
     } else {
-      bags = state.bags.all().under(line).reversed()
-      bags.page(
-        wanted.cursor,
-        wanted.limit,
-        ((_, number), bag) => some(point(state, line, heads, number, bag)),
-      )
+      points(state, heads, state.bags.all().under(line).reversed(), wanted.cursor, wanted.limit)
     }
-
-    Page { items: page.items, next: page.next }
   })
 }
 
@@ -103,13 +114,7 @@ fn list_by_weight(_: Operator, request: Request, lot: Code, wanted: ByWeight) ->
     heads = state.line(state.lot(lot).line).heads
     var bags = state.bags.all_by(it => it.weight).under(lot)
     if wanted.order is :heaviest { bags = bags.reversed() }
-    page = bags.page(
-      wanted.cursor,
-      wanted.limit,
-      ((line, number), bag) => some(point(state, line, heads, number, bag)),
-    )
-
-    Page { items: page.items, next: page.next }
+    points(state, heads, bags, wanted.cursor, wanted.limit)
   })
 }
 
@@ -117,14 +122,6 @@ fn list_by_weight(_: Operator, request: Request, lot: Code, wanted: ByWeight) ->
 fn list_voided(_: Operator, request: Request, lot: Code, wanted: paging.Wanted) -> Page<Point> {
   database.read(request, state => {
     heads = state.line(state.lot(lot).line).heads
-    page = state.bags
-      .all_with_key(it => it.voided, lot)
-      .page(
-        wanted.cursor,
-        wanted.limit,
-        ((line, number), bag) => some(point(state, line, heads, number, bag)),
-      )
-
-    Page { items: page.items, next: page.next }
+    points(state, heads, state.bags.all_with_key(it => it.voided, lot), wanted.cursor, wanted.limit)
   })
 }

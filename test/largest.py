@@ -1,6 +1,6 @@
 #!/usr/bin/env python3
-"""Runs the built server at its largest sizes: 64 heads, full batches, the longest codes and the
-longest baseline period. Then kills it, and checks that nothing was lost."""
+"""Runs the built server at its largest sizes: 64 heads, full batches, the longest codes, the longest
+baseline period and the largest voids. Then kills it, and checks that nothing was lost."""
 import json
 import os
 import random
@@ -42,6 +42,7 @@ def timed(what, work):
 
 
 sent = []  # every bag's weight, in hundredths of a gram
+voided = set()  # the numbers of those that were voided
 noise = random.Random(2027)
 
 
@@ -61,6 +62,22 @@ def fill(batches, hundredths, first_heads_pace=1):
 
 def stable(_head, _round):
     return round(noise.gauss(50_300, 200))
+
+
+def void(numbers):
+    voided.update(numbers)
+    report = call("manager", f"/lots/{LOT}/voids", {"bags": numbers, "reason": "🍑" * 200})
+    assert report["voided_bags"] == len(voided) and report["bags"] == len(sent) - len(voided)
+
+
+def check_voiding_the_heaviest():
+    page = timed("the heaviest bags", lambda: call("operator", f"/lots/{LOT}/bags?order=heaviest&limit={BATCH}"))
+    heaviest = [point["bag"] for point in page["items"]]
+    assert heaviest == sorted(range(1, len(sent) + 1), key=lambda bag: sent[bag - 1])[::-1][:BATCH]
+    timed("voiding them", lambda: void(heaviest))
+    page = timed("the voids", lambda: call("operator", f"/lots/{LOT}/voids?limit={BATCH}"))
+    assert [point["bag"] for point in page["items"]] == sorted(heaviest)
+    assert call("operator", f"/lines/{LINE}/baselines")["items"][0]["voided_since"] == BATCH
 
 
 def check_blind_spots(limits):
@@ -106,6 +123,8 @@ try:
     for head in baseline["heads"]:  # Three sigma is 6 g.
         assert abs(head["lower_grams"] - 497) < 0.5 and abs(head["upper_grams"] - 509) < 0.5, head
 
+    check_voiding_the_heaviest()
+
     fill(1, lambda head, round: stable(head, round) + (2_000 if head == 17 else 0))
     status = call("operator", f"/lines/{LINE}")
     assert status["diagnosis"] == "head_moved" and 17 in status["moved_heads"], status
@@ -120,6 +139,11 @@ try:
     status = call("operator", f"/lines/{LINE}")
     assert status["diagnosis"] == "line_moved" and status["moved_heads"] == [], status
 
+    # Each of these bags had a say in the alerts, and ends none, which is the most work for a void.
+    older = [bag for bag in range(len(sent) - 2 * BATCH, len(sent) - 600) if bag % HEADS != 1]
+    timed("voiding bags under every alert", lambda: void(older[-BATCH:]))
+    assert call("operator", f"/lines/{LINE}")["alerts"] == status["alerts"]
+
     # And here each bag ends one alert and raises another, which is the most to save.
     timed("a batch of new alerts", lambda: fill(1, lambda _, round: 10_000_000 * (round % 2)))
     assert call("manager", f"/lines/{LINE}/baselines", period, 422)["error"] == "too_many_bags"
@@ -132,8 +156,9 @@ try:
         assert len(page["items"]) == 1000
 
     report = call("operator", f"/lots/{LOT}/close", {})
-    assert report["status"] == "failed" and report["bags"] == len(sent)
-    assert round(report["excess_grams"] * 100) == sum(max(bag - 50_000, 0) for bag in sent)
+    assert report["status"] == "failed" and report["bags"] == len(sent) - len(voided)
+    counted = [bag for number, bag in enumerate(sent, 1) if number not in voided]
+    assert round(report["excess_grams"] * 100) == sum(max(bag - 50_000, 0) for bag in counted)
     assert call("operator", "/giveaway")["excess_grams"] == report["excess_grams"]
 
     check_blind_spots(limits)

@@ -281,25 +281,26 @@ pub fn observe(edit ongoing: List<Ongoing>, reading: Reading) -> List<Alert> {
   changed
 }
 
-// A bag that has just been voided, and so has no weight in `trails`. `filled_since` is how many its
-// head has filled after it, though it needn't count past the longest pattern.
+// Bags that have just been voided, by number and head. `recent` and `trails` no longer have their
+// weights.
 pub type Voiding {
-  pub number: Int,
-  pub head: Head,
-  pub filled_since: Size,
+  pub bags: [(Int, Head)],
+  pub recent: [List<Weight>],
   pub trails: read Trails,
   pub limits: [control.Limits?],
 }
 
-// Replaces each answer that the voided bag may have had a part in.
+// Replaces each answer that a voided bag may have had a part in.
 fn Ongoing.forget(edit self, voiding: Voiding) {
-  if not (@heard_from <= voiding.number <= @heard_to) { return }
+  heard = voiding.bags.filter(((number, _)) => @heard_from <= number <= @heard_to)
+  heads = Set.of(heard.map(((_, head)) => head))
+  if heads.is_empty() { return }
 
   @is_stale = true
   for witness in 1..=@witnesses.size {
     // One that hasn't answered the alert's latest bag was measured against its head's earlier ones.
     is_behind = voiding.trails.latest_weighed(witness) < @alert.last_bag
-    if witness == voiding.head or (voiding.head == @alert.head and is_behind) {
+    if heads.has(witness) or (heads.has(@alert.head) and is_behind) {
       @ask_again(witness, voiding.trails, voiding.limits)
     }
   }
@@ -318,14 +319,13 @@ fn Ongoing.ask_again(edit self, witness: Head, trails: Trails, limits: [control.
   }
 }
 
-// Brings a line's ongoing alerts up to date with a void. Returns those that it ended. The others
+// Brings a line's ongoing alerts up to date with voids. Returns those that it ended. The others
 // keep their scope until the line's next bag.
 pub fn observe_void(edit ongoing: List<Ongoing>, voiding: Voiding) -> List<Alert> {
   var ended = List<Alert>(), kept = List<Ongoing>()
   for earlier in replace(edit ongoing, []) {
-    // An ongoing alert was last shown by its head's latest bags.
-    if earlier.alert.head == voiding.head
-        and voiding.filled_since < earlier.alert.signal.kind.span {
+    // It was last shown by its head's latest bags, and `recent` stops short at a voided one.
+    if voiding.recent[earlier.alert.head - 1].size < earlier.alert.signal.kind.span {
       ended.push(earlier.alert)
     } else {
       var other = earlier

@@ -422,7 +422,13 @@ fn Bench.void(edit self, number: Int) {
   head = @filled_by[number - 1]
   filled_since = @filled_by[number..].count(it => it == head)
   @watch.void(number, head, filled_since)
-  voiding = Voiding { number, head, filled_since, trails: @watch.trails, limits: @limits }
+  voiding = Voiding {
+    bags: [(number, head)],
+    recent: @watch.by_head,
+    trails: @watch.trails,
+    limits: @limits,
+  }
+
   _ = observe_void(edit @ongoing, voiding)
 }
 

@@ -35,12 +35,13 @@ fn add(manager: Manager, request: Request, lot: Code, new: NewVoids) -> Response
 pub fn void_all(edit state: State, code: Code, numbers: [Int], reason: Str, by: Str, now: Moment) {
   lot = state.lot(code)
   void = Void { by, at: now, reason, after_close: lot.closed_at is not none }
-  var voided = List<Bag>()
+  var voided = List<(Int, Bag)>()
   for number in numbers {
-    if void_bag(edit state, code, number, void) is some(bag) { voided.push(bag) }
+    if void_bag(edit state, code, number, void) is some(bag) { voided.push((number, bag)) }
   }
 
-  baselines.count_voided(edit state, lot.line, lot.product, voided)
+  baselines.count_voided(edit state, lot.line, lot.product, voided.map(it => it.1))
+  revise_alerts(edit state, lot.line, voided.map(((number, bag)) => (number, bag.head)))
 }
 
 // Returns the bag, or none if it was already voided, and so keeps its first void.
@@ -58,18 +59,18 @@ fn void_bag(edit state: State, code: Code, number: Int, void: Void) -> Bag? {
     state.lots.put(code, lot)
   }
 
-  tell_line(edit state, lot.line, number, bag.head)
+  var line = state.line(lot.line)
+  line.watch.void(number, bag.head, count_filled_since(state, lot.line, line, number, bag.head))
+  state.lines.put(lot.line, line)
   bag
 }
 
-// Ends the alerts that the voided bag showed, and keeps it out of later ones.
-fn tell_line(edit state: State, code: Code, number: Int, head: Head) {
+// This is done once for all of a request's bags, since each alert may have to ask every head again.
+fn revise_alerts(edit state: State, code: Code, bags: [(Int, Head)]) {
   var line = state.line(code)
-  filled_since = count_filled_since(state, code, line, number, head)
-  line.watch.void(number, head, filled_since)
   setup = line.watch.setup else panic("a line that has filled a bag has a setup")
   limits = state.control_limits(code, line.heads, setup)
-  voiding = alerts.Voiding { number, head, filled_since, trails: line.watch.trails, limits }
+  voiding = alerts.Voiding { bags, recent: line.watch.by_head, trails: line.watch.trails, limits }
   for alert in alerts.observe_void(edit line.ongoing, voiding) { state.save_alert(code, alert) }
   state.lines.put(code, line)
 }

@@ -86,6 +86,10 @@ pub fn Tally.passes(self, limits: Limits) -> Bool {
 
 // Whether it meets both limits, but wouldn't with its voided bags.
 pub fn Tally.rests_on_voids(self, limits: Limits) -> Bool {
+  claim if @total >= 0 and @voided.total >= 0 {
+    result == (@passes(limits) and @misses_with_voided(limits))
+  }
+
   with_voided = Tally {
     bags: @bags + @voided.bags,
     light_bags: @light_bags + @voided.light_bags,
@@ -94,6 +98,11 @@ pub fn Tally.rests_on_voids(self, limits: Limits) -> Bool {
   }
 
   @passes(limits) and not with_voided.passes(limits)
+}
+
+pub spec fn Tally.misses_with_voided(self, limits: Limits) -> Bool {
+  @total.units + @voided.total.units < limits.min_average_grams.units * (@bags + @voided.bags)
+    or @light_bags + @voided.light_bags > limits.max_light_bags
 }
 
 // Whether `tally` has the figures of exactly these bags.

@@ -131,7 +131,7 @@ fn Ongoing.new(
       ongoing.witnesses[head - 1] = :excluded
     } else if ongoing.has_followed(head, :before, reading.trails, reading.limits)
         is some(has_followed) {
-      if reading.trails.latest_weighed(head) < since { continue }
+      if not reading.trails.has_weighed_since(head, since) { continue }
       ongoing.witnesses[head - 1] = if has_followed {
         :followed
       } else {
@@ -292,6 +292,8 @@ pub type Voiding {
 
 // Replaces each answer that a voided bag may have had a part in.
 fn Ongoing.forget(edit self, voiding: Voiding) {
+  claim @alert == old @alert and (@is_stale or self == old self)
+
   heard = voiding.bags.filter(((number, _)) => @heard_from <= number <= @heard_to)
   heads = Set.of(heard.map(((_, head)) => head))
   if heads.is_empty() { return }
@@ -299,7 +301,7 @@ fn Ongoing.forget(edit self, voiding: Voiding) {
   @is_stale = true
   for witness in 1..=@witnesses.size {
     // One that hasn't answered the alert's latest bag was measured against its head's earlier ones.
-    is_behind = voiding.trails.latest_weighed(witness) < @alert.last_bag
+    is_behind = not voiding.trails.has_weighed_since(witness, @alert.last_bag)
     if heads.has(witness) or (heads.has(@alert.head) and is_behind) {
       @ask_again(witness, voiding.trails, voiding.limits)
     }
@@ -315,13 +317,24 @@ fn Ongoing.ask_again(edit self, witness: Head, trails: Trails, limits: [control.
     and trails.of(witness).any(it => it.grams is not none and since <= it.bag < @alert.last_bag)
   @witnesses[witness - 1] = if had_followed { :followed } else { :waiting }
   if @take_answer(witness, trails, limits) {
-    @heard_to = max(@heard_to, trails.latest_weighed(witness))
+    @heard_to = max(@heard_to, trails.latest_bag(witness))
   }
 }
 
 // Brings a line's ongoing alerts up to date with voids. Returns those that it ended. The others
 // keep their scope until the line's next bag.
 pub fn observe_void(edit ongoing: List<Ongoing>, voiding: Voiding) -> List<Alert> {
+  // No alert is changed or lost. It ends just when its head no longer has the bags to show it.
+  spec was = (old ongoing).map(it => it.alert)
+  claim result == was.filter(it => voiding.recent[it.head - 1].size < it.signal.kind.span)
+  claim ongoing.map(it => it.alert)
+    == was.filter(it => voiding.recent[it.head - 1].size >= it.signal.kind.span)
+
+  // One whose answers have changed is decided afresh by the next bag.
+  claim if (old ongoing).all(it => it.is_fair() or it.is_stale) {
+    ongoing.all(it => it.is_fair() or it.is_stale)
+  }
+
   var ended = List<Alert>(), kept = List<Ongoing>()
   for earlier in replace(edit ongoing, []) {
     // It was last shown by its head's latest bags, and `recent` stops short at a voided one.

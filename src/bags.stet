@@ -6,7 +6,7 @@ import server/verbs { Verbs }
 import ./access { Scale }
 import ./alerts
 import ./history { lines_remember_their_bags }
-import ./ledger { lots_add_up }
+import ./ledger { lots_add_up, only_changes_open_lots }
 import ./patterns { Signal }
 import ./state { database, Bag, State }
 import ./units { Code, Head, Weight }
@@ -40,7 +40,7 @@ fn record(edit state: State, new: NewBag, now: Moment) -> Receipt {
   // A valid bag is never refused, and no bag moves a limit.
   claim succeeds == is_acceptable(old state, new)
   claim identical(state.baselines, (old state).baselines)
-  claim only_adds_to_open_lots(old state, state)
+  claim only_changes_open_lots(old state, state)
 
   var lot = state.lot(new.lot)
   if lot.closed_at is not none {
@@ -106,7 +106,7 @@ spec fn is_saved(before: State, after: State, new: NewBag, receipt: Receipt) -> 
     and (bag.lot == new.lot and bag.head == new.head and bag.grams == new.grams)
     and bag.product == lot.product
     and bag.baseline == history.latest_baseline(before, lot.line, lot.product)
-    and bag.signals == receipt.signals
+    and (bag.signals == receipt.signals and bag.void is none)
 }
 
 spec fn is_judged_rightly(state: State, new: NewBag, receipt: Receipt) -> Bool {
@@ -135,7 +135,7 @@ data Batch is Json { bags: NewBags }
 data Receipts is Json { bags: List<Receipt> }
 
 fn record_all(edit state: State, bags: [NewBag], now: Moment) -> List<Receipt> {
-  claim only_adds_to_open_lots(old state, state)
+  claim only_changes_open_lots(old state, state)
   claim if succeeds { result.size == bags.size }
   claim if succeeds and lines_remember_their_bags(old state) { lines_remember_their_bags(state) }
   claim if succeeds and lots_add_up(old state) { lots_add_up(state) }
@@ -143,7 +143,7 @@ fn record_all(edit state: State, bags: [NewBag], now: Moment) -> List<Receipt> {
   var receipts = List<Receipt>()
   for index, new in bags {
     // This also covers a batch that fails partway.
-    invariant only_adds_to_open_lots(old state, state)
+    invariant only_changes_open_lots(old state, state)
 
     // Each bag of a batch is judged as it would be by itself.
     invariant if lines_remember_their_bags(old state) { lines_remember_their_bags(state) }
@@ -156,17 +156,6 @@ fn record_all(edit state: State, bags: [NewBag], now: Moment) -> List<Receipt> {
   }
 
   receipts
-}
-
-// What the store's rules about lots need to know of a bag or a batch.
-spec fn only_adds_to_open_lots(before: State, after: State) -> Bool {
-  every code: Code {
-    match (before.lots.row(code), after.lots.row(code)) {
-      (some(was), some(lot)) => lot.terms == was.terms and (was.closed_at is none or lot == was)
-      (none, none) => true
-      else => false
-    }
-  }
 }
 
 // The bags are in the order that they were filled. If one is refused, none is saved.

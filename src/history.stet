@@ -22,7 +22,8 @@ pub spec fn saved_limits(state: State, line: Code, setup: Setup, head: Int) -> c
 }
 
 // A head's weights, oldest first, among the line's bags up to number `last`. It looks back only as
-// far as a bag of another product or baseline, whichever head filled that.
+// far as a bag of another product or baseline, whichever head filled that, or a voided one of its
+// own.
 pub spec fn weights_since_change(
   bags: Bags,
   line: Code,
@@ -35,8 +36,28 @@ pub spec fn weights_since_change(
   if last <= 0 { return [] }
   bag = bags.row((line, last)) else return []
   if bag.product != setup.product or bag.baseline != setup.baseline { return [] }
+  if bag.head == head and bag.void is not none { return [] }
   earlier = weights_since_change(bags, line, last - 1, setup, head)
   if bag.head == head { earlier + [bag.grams] } else { earlier }
+}
+
+// The numbers of that head's bags since the product or baseline changed, with the voided ones.
+pub spec fn numbers_since_change(
+  bags: Bags,
+  line: Code,
+  last: Int,
+  setup: Setup,
+  head: Int,
+) -> [Int] {
+  claim result.size >= weights_since_change(bags, line, last, setup, head).size
+  claim every number in result { number <= last }
+  decreases last
+
+  if last <= 0 { return [] }
+  bag = bags.row((line, last)) else return []
+  if bag.product != setup.product or bag.baseline != setup.baseline { return [] }
+  earlier = numbers_since_change(bags, line, last - 1, setup, head)
+  if bag.head == head { earlier + [last] } else { earlier }
 }
 
 // Whether a bag's product differs from that of the line's previous bag.
@@ -85,12 +106,15 @@ pub spec fn fills_without_limits(state: State, code: Code, line: Line) -> Bool {
   }
 }
 
-// Whether what a line remembers is just each head's latest nine of those.
+// Whether what a line remembers is just each head's latest nine of those weights and numbers.
 pub spec fn remembers_its_bags(bags: Bags, code: Code, line: Line) -> Bool {
   every setup: Setup {
     every i in 0..line.watch.by_head.size {
+      is_current = line.watch.setup == some(setup)
       weights_since_change(bags, code, line.bags, setup, i + 1).last_items(9)
-        == if line.watch.setup == some(setup) { line.watch.by_head[i][..] } else { [] }
+          == (if is_current { line.watch.by_head[i][..] } else { [] })
+        and numbers_since_change(bags, code, line.bags, setup, i + 1).last_items(9)
+          == if is_current { line.watch.trails.latest_nine(i + 1) } else { [] }
     }
   }
 }

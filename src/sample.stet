@@ -22,6 +22,7 @@ pub type Sample {
 
 pub fn Sample.read(state: State, period: Period, max_bags: Size) -> Sample {
   claim if succeeds { result.period == period and result.is_drawn_from(state) }
+  claim if succeeds { result.has_no_voided_bag(state) }
 
   _ = state.product(period.product)
   line = state.line(period.line)
@@ -41,6 +42,7 @@ pub fn Sample.read(state: State, period: Period, max_bags: Size) -> Sample {
 
   for number in numbers.sorted() {
     invariant sample.period == period and sample.is_drawn_from(state)
+    invariant sample.has_no_voided_bag(state)
 
     sample.offer(number, state.bag(period.line, number))
   }
@@ -57,11 +59,13 @@ pub fn Sample.weights(self) -> List<List<Weight>> { @by_head.map(bags => bags.ma
 pub fn Sample.catch_up(edit self, state: State) {
   claim @period == old @period
   claim if succeeds and (old self).is_drawn_from(state) { @is_drawn_from(state) }
+  claim if succeeds and (old self).can_find_its_voids(state) { @has_no_voided_bag(state) }
 
   (code, latest) = (copy @period.line, state.line(@period.line).bags)
   for number in @last_seen + 1..=latest {
     invariant @period == old @period
     invariant if (old self).is_drawn_from(state) { @is_drawn_from(state) }
+    invariant if (old self).can_find_its_voids(state) { @can_find_its_voids(state) }
 
     @offer(number, state.bag(code, number))
   }
@@ -71,9 +75,17 @@ pub fn Sample.catch_up(edit self, state: State) {
 }
 
 fn Sample.drop_new_voids(edit self, state: State) {
+  claim @period == old @period
+  claim if (old self).is_drawn_from(state) { @is_drawn_from(state) }
+  claim if (old self).can_find_its_voids(state) { @has_no_voided_bag(state) }
+
   latest = state.void_log.count_under(@period.line)
   var voided = Set<Int>()
   for place in @voids_seen + 1..latest + 1 {
+    invariant every it in @voids_seen + 1..place {
+      state.void_log.row((@period.line, it)) is some(bag) and voided.has(bag)
+    }
+
     voided.add(state.void_log.get((@period.line, place)) else panic("the log has no gaps"))
   }
 
@@ -85,6 +97,7 @@ fn Sample.drop_new_voids(edit self, state: State) {
 fn Sample.offer(edit self, number: Int, bag: Bag) {
   // A bag is added to its own head's exactly when it's in the period and isn't voided.
   claim @period == old @period and @by_head.size == old @by_head.size
+  claim @voids_seen == old @voids_seen
   claim if succeeds {
     every i in 0..@by_head.size {
       @by_head[i]
@@ -120,6 +133,26 @@ spec fn Sample.is_drawn_from(self, state: State) -> Bool {
         and @period.has(@period.line, bag)
         and bag.head == i + 1
         and bag.grams == drawn.grams
+    }
+  }
+}
+
+spec fn Sample.has_no_voided_bag(self, state: State) -> Bool {
+  every i in 0..@by_head.size {
+    every drawn in @by_head[i] { state.bags.row((@period.line, drawn.bag))?.void is none }
+  }
+}
+
+// Whether each of its bags that has been voided is in the part of the log that it hasn't seen.
+// That's so of any state after the one that it was read from, by the store's rule for the log.
+spec fn Sample.can_find_its_voids(self, state: State) -> Bool {
+  line = @period.line
+  every i in 0..@by_head.size {
+    every drawn in @by_head[i] {
+      state.bags.row((line, drawn.bag))?.void is none or any key: (Code, Int) {
+        (key.0 == line and @voids_seen < key.1 <= state.void_log.count_in(:under(line)))
+          and state.void_log.row(key) == some(drawn.bag)
+      }
     }
   }
 }

@@ -115,6 +115,8 @@ pub fn State.lot(self, code: Code) -> Lot {
 
 // `number` is from 1 to the line's count of bags.
 pub fn State.bag(self, line: Code, number: Int) -> Bag {
+  claim @bags.row((line, number)) == some(result)
+
   @bags.get((line, number)) else panic("a bag is never removed")
 }
 

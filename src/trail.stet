@@ -22,6 +22,11 @@ pub Trails is store.Row
 pub fn Trails.new() -> Trails { Trails {} }
 
 pub fn Trails.add(edit self, head: Head, mark: Mark) {
+  claim @latest_nine(head) == (old self).latest_nine(head).last_items(8) + [mark.bag]
+  claim every other: Int {
+    other == head or @latest_nine(other) == (old self).latest_nine(other)
+  }
+
   if @by_head.size < head { @by_head.grow_to(head, []) }
   @by_head[head - 1].push(mark)
   while @can_forget_oldest(head) { _ = @by_head[head - 1].remove(0) }
@@ -38,6 +43,8 @@ fn Trails.can_forget_oldest(self, head: Head) -> Bool {
 }
 
 pub fn Trails.void(edit self, head: Head, bag: Int) {
+  claim every other: Int { @latest_nine(other) == (old self).latest_nine(other) }
+
   index = @of(head).find_where(mark => mark.bag == bag) else return
   @by_head[head - 1][index].grams = none
 }
@@ -46,11 +53,26 @@ pub fn Trails.of(self, head: Head) -> [Mark] {
   if head <= @by_head.size { @by_head[head - 1] } else { [] }
 }
 
+// The numbers of a head's latest bags.
+pub spec fn Trails.latest_nine(self, head: Int) -> [Int] {
+  if not (1 <= head <= @by_head.size) { return [] }
+  @by_head[head - 1].last_items(9).map(mark => mark.bag)
+}
+
 // The number of a head's latest bag, or 0 if it has filled none.
 pub fn Trails.latest_bag(self, head: Head) -> Int { @of(head).last()?.bag else 0 }
 
-// The same, leaving out voided bags.
-pub fn Trails.latest_weighed(self, head: Head) -> Int { last_weighed(@of(head))?.bag else 0 }
+// Whether a head has filled a bag with this number or a later one, that hasn't been voided.
+pub fn Trails.has_weighed_since(self, head: Head, number: Int) -> Bool {
+  claim if result { @latest_bag(head) >= number }
+
+  for mark in reverse @of(head) {
+    if mark.bag < number { return false }
+    if mark.grams is not none { return true }
+  }
+
+  false
+}
 
 // The number of the oldest bag that any head remembers, or 0 if there's none.
 pub fn Trails.oldest_bag(self) -> Int {

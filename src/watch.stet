@@ -38,6 +38,12 @@ pub fn Watch.add(edit self, setup: Setup, bag: Int, head: Head, grams: Weight) {
       and every i in 0..@by_head.size { i == head - 1 or @by_head[i] == (old @by_head)[i] }
   }
 
+  // The trails keep the numbers of the same bags.
+  claim every i in 1..=@by_head.size {
+    kept = if old @setup == some(setup) { (old @trails).latest_nine(i) } else { [] }
+    @trails.latest_nine(i) == if i == head { kept.last_items(8) + [bag] } else { kept }
+  }
+
   if @setup != some(setup) {
     @by_head = List.filled(@by_head.size, List<Weight>())
     @trails = Trails()

@@ -18,7 +18,8 @@ proof fn a_watch_keeps_up(before: Bags, after: Bags, code: Code, was: Line, line
 
   require line.bags == was.bags + 1 and after.differs_only_at(before, (code, line.bags))
   require after.row((code, line.bags)) == some(bag)
-  require is_after_bag(line.watch, was.watch, setup, bag.head, bag.grams)
+  require is_after_bag(line.watch, was.watch, setup, line.bags, bag.head, bag.grams)
+  require bag.void is none
   require remembers_its_bags(before, code, was)
 
   claim remembers_its_bags(after, code, line)
@@ -29,16 +30,33 @@ proof fn a_watch_keeps_up(before: Bags, after: Bags, code: Code, was: Line, line
         == if setup == other { line.watch.by_head[i][..] } else { [] }
     }
   }
+
+  prove every other: Setup {
+    every i in 0..line.watch.by_head.size {
+      numbers_since_change(after, code, line.bags, other, i + 1).last_items(9)
+        == if setup == other { line.watch.trails.latest_nine(i + 1) } else { [] }
+    }
+  }
 }
 
 // What `Watch.add` does.
-spec fn is_after_bag(watch: Watch, was: Watch, setup: Setup, head: Head, grams: Weight) -> Bool {
+spec fn is_after_bag(
+  watch: Watch,
+  was: Watch,
+  setup: Setup,
+  number: Int,
+  head: Head,
+  grams: Weight,
+) -> Bool {
   watch.setup == some(setup)
     and watch.by_head.size == was.by_head.size
     and head <= was.by_head.size
     and every i in 0..watch.by_head.size {
       kept = if was.setup == some(setup) { was.by_head[i][..] } else { [] }
-      watch.by_head[i] == if i == head - 1 { kept.last_items(8) + [grams] } else { kept }
+      numbers = if was.setup == some(setup) { was.trails.latest_nine(i + 1) } else { [] }
+      watch.by_head[i] == (if i == head - 1 { kept.last_items(8) + [grams] } else { kept })
+        and watch.trails.latest_nine(i + 1)
+          == if i == head - 1 { numbers.last_items(8) + [number] } else { numbers }
     }
 }
 
@@ -52,7 +70,8 @@ pub spec fn is_one_bag_on(before: State, after: State, code: Code) -> Bool {
   line.bags == was.bags + 1
     and after.lines.differs_only_at(before.lines, code)
     and after.bags.differs_only_at(before.bags, (code, line.bags))
-    and is_after_bag(line.watch, was.watch, setup, bag.head, bag.grams)
+    and bag.void is none
+    and is_after_bag(line.watch, was.watch, setup, line.bags, bag.head, bag.grams)
 }
 
 pub proof fn lines_keep_up(before: State, after: State, code: Code) {
@@ -71,6 +90,142 @@ pub proof fn lines_keep_up(before: State, after: State, code: Code) {
   } by {
     if other != code and after.lines.row(other) is some(found) {
       other_lines_are_unaffected(before.bags, after.bags, (code, line.bags), other, found)
+    }
+  }
+}
+
+// Whether one bag has gained a void, and the others are as they were.
+spec fn is_voided(before: Bags, after: Bags, key: (Code, Int)) -> Bool {
+  was = before.row(key) else return false
+  bag = after.row(key) else return false
+  after.differs_only_at(before, key)
+    and bag.void is not none
+    and (bag.product == was.product and bag.baseline == was.baseline)
+    and (bag.head == was.head and bag.grams == was.grams)
+}
+
+// A void leaves its own head just the weights that came after it, and changes nothing else.
+proof fn a_void_cuts_weights_short(
+  before: Bags,
+  after: Bags,
+  code: Code,
+  voided: Int,
+  last: Int,
+  setup: Setup,
+  head: Int,
+) {
+  spec numbers = numbers_since_change(before, code, last, setup, head)
+  spec weights = weights_since_change(before, code, last, setup, head)
+  spec is_own = 1 <= voided <= last and before.row((code, voided))?.head == some(head)
+
+  require is_voided(before, after, (code, voided))
+
+  claim numbers_since_change(after, code, last, setup, head) == numbers
+  claim weights_since_change(after, code, last, setup, head)
+    == if is_own { weights.last_items(numbers.count(it => it > voided)) } else { weights }
+
+  decreases last
+
+  if last > 0 {
+    a_void_cuts_weights_short(before, after, code, voided, last - 1, setup, head)
+  }
+}
+
+// The numbers are in order, so those after any one are the last of them.
+proof fn later_numbers_come_last(
+  bags: Bags,
+  code: Code,
+  voided: Int,
+  last: Int,
+  setup: Setup,
+  head: Int,
+  most: Size,
+) {
+  spec numbers = numbers_since_change(bags, code, last, setup, head)
+
+  claim numbers.last_items(most).count(it => it > voided)
+    == min(numbers.count(it => it > voided), most)
+
+  decreases last
+
+  if last <= 0 or most == 0 { return }
+  later_numbers_come_last(bags, code, voided, last - 1, setup, head, most)
+  later_numbers_come_last(bags, code, voided, last - 1, setup, head, most - 1)
+}
+
+// What `Watch.void` does, given how many of the head's latest nine came after the voided bag.
+spec fn is_after_void(watch: Watch, was: Watch, voided: Int, head: Head) -> Bool {
+  later = was.trails.latest_nine(head).count(it => it > voided)
+  if was.setup is none {
+    return watch.setup is none and watch.by_head.size == was.by_head.size
+  }
+
+  watch.setup == was.setup
+    and watch.by_head.size == was.by_head.size
+    and every i in 0..watch.by_head.size {
+      watch.trails.latest_nine(i + 1) == was.trails.latest_nine(i + 1)
+        and watch.by_head[i][..]
+          == if i == head - 1 { was.by_head[i].last_items(later) } else { was.by_head[i][..] }
+    }
+}
+
+proof fn a_watch_follows_a_void(
+  before: Bags,
+  after: Bags,
+  code: Code,
+  was: Line,
+  line: Line,
+  voided: Int,
+  head: Head,
+) {
+  require is_voided(before, after, (code, voided))
+    and before.row((code, voided))?.head == some(head)
+  require line.bags == was.bags and 1 <= voided <= line.bags
+  require is_after_void(line.watch, was.watch, voided, head)
+  require remembers_its_bags(before, code, was)
+
+  claim remembers_its_bags(after, code, line)
+
+  prove every setup: Setup {
+    every i in 0..line.watch.by_head.size {
+      is_current = line.watch.setup == some(setup)
+      weights_since_change(after, code, line.bags, setup, i + 1).last_items(9)
+          == (if is_current { line.watch.by_head[i][..] } else { [] })
+        and numbers_since_change(after, code, line.bags, setup, i + 1).last_items(9)
+          == if is_current { line.watch.trails.latest_nine(i + 1) } else { [] }
+    }
+  } by {
+    a_void_cuts_weights_short(before, after, code, voided, line.bags, setup, i + 1)
+    later_numbers_come_last(before, code, voided, line.bags, setup, i + 1, 9)
+  }
+}
+
+// Whether one bag has been voided and its line's watch told, and the other lines are as they were.
+pub spec fn is_one_void_on(before: State, after: State, code: Code, voided: Int) -> Bool {
+  was = before.lines.row(code) else return false
+  line = after.lines.row(code) else return false
+  bag = before.bags.row((code, voided)) else return false
+  (line.bags == was.bags and 1 <= voided <= line.bags)
+    and after.lines.differs_only_at(before.lines, code)
+    and is_voided(before.bags, after.bags, (code, voided))
+    and is_after_void(line.watch, was.watch, voided, bag.head)
+}
+
+pub proof fn lines_follow_a_void(before: State, after: State, code: Code, voided: Int) {
+  require lines_remember_their_bags(before) and is_one_void_on(before, after, code, voided)
+  claim lines_remember_their_bags(after)
+
+  was = before.lines.row(code) else return
+  line = after.lines.row(code) else return
+  bag = before.bags.row((code, voided)) else return
+  a_watch_follows_a_void(before.bags, after.bags, code, was, line, voided, bag.head)
+  prove every other: Code {
+    if other != code and after.lines.row(other) is some(found) {
+      remembers_its_bags(after.bags, other, found)
+    }
+  } by {
+    if other != code and after.lines.row(other) is some(found) {
+      other_lines_are_unaffected(before.bags, after.bags, (code, voided), other, found)
     }
   }
 }

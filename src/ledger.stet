@@ -113,13 +113,6 @@ pub proof fn no_void_quietly_passes_a_lot(state: State, code: Code, lot: Lot) {
   claim lot.tally.total >= 0 and lot.tally.voided.total >= 0
   claim lot.tally.misses_with_voided(limits)
     == (total < limits.min_average_grams.units * count or light > limits.max_light_bags)
-
-  prove adds_up(state, all, lot.terms, :bags)
-    and adds_up(state, all, lot.terms, :total)
-    and adds_up(state, all, lot.terms, :light_bags)
-    and adds_up(state, all, lot.terms, :voided_bags)
-    and adds_up(state, all, lot.terms, :voided_total)
-    and adds_up(state, all, lot.terms, :voided_light_bags)
 }
 
 // What the store's rules about lots need to know of a change to bags.

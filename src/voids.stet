@@ -148,7 +148,6 @@ fn count_filled_since(state: State, code: Code, line: Line, number: Int, head: H
   }
 
   marks = line.watch.trails.of(head).last_items(longest_span)
-  prove line.watch.trails.latest_nine(head).size == marks.size
   prove if history.remembers_its_bags(state.bags, code, line)
       and line.watch.setup is some(setup)
       and head <= line.watch.by_head.size {

@@ -223,10 +223,6 @@ pub proof fn lines_follow_a_void(before: State, after: State, code: Code, voided
     if other != code and after.lines.row(other) is some(found) {
       remembers_its_bags(after.bags, other, found)
     }
-  } by {
-    if other != code and after.lines.row(other) is some(found) {
-      other_lines_are_unaffected(before.bags, after.bags, (code, voided), other, found)
-    }
   }
 }
 

@@ -31,6 +31,19 @@ Then, in another shell:
     as operator /lines/north            # "diagnosis":"head_moved","moved_heads":[2]
     as operator /lots/L1/close -X POST  # "status":"passed", and "excess_grams":113.00
 
+The manager can find a wrong reading and take it back:
+
+    as operator /lots --json '{"lot": "L2", "line": "north", "product": "whole-500"}'
+    for grams in 498 5000 499; do as scale /bags --json "{\"lot\": \"L2\", \"head\": 1, \"grams\": $grams}"; done
+    as manager '/lots/L2/bags?order=heaviest&limit=1'  # "bag":54, and "grams":5000.00
+    as manager /lots/L2/voids --json '{"bags": [54], "reason": "hand on the pan"}'  # "average_grams":498.50
+    as operator /lots/L2/voids  # "void":{"by":"mara", …
+
+    # A closed lot keeps its figures, but its bag no longer belongs in the baseline.
+    as manager /lots/L1/voids --json '{"bags": [1], "reason": "scale not zeroed"}'
+    as manager /lines/north/baselines  # "voided_since":1, so choose again
+    as manager /lines/north/baselines --json '{"product": "whole-500", "from": "2020-01-01T00:00:00Z"}'
+
 When you connect the scales:
 - **A line's bags must arrive in the order that they were filled,** across all of its heads. The
   service goes by that order, and can't check it.
@@ -46,10 +59,13 @@ The manager may also use the operators' routes. Only scales may post bags.
 | Manager | `POST /lines`, `POST /products` | Adds a line of up to 64 heads, or a product |
 | Manager | `PUT /products/:product/limits` | Sets the acceptance limits for lots that are opened from now on |
 | Manager | `POST /lines/:line/baselines` | Fixes a `product`'s control limits from the period `from` to `to`, or to now |
+| Manager | `POST /lots/:lot/voids` | Voids 1 to 1,000 `bags` by number, for a `reason` of 1 to 200 characters, and returns the lot's report. It voids all or none |
 | Scale | `POST /bags` | Saves a bag's `lot`, `head` and `grams`, and returns its signals |
 | Scale | `POST /bags/batch` | The same for up to 1,000 `bags`, in the order they were filled. It saves all or none |
 | Operator | `POST /lots`, `POST /lots/:lot/close` | Opens a lot, or closes it as `passed` or `failed` |
 | Operator | `GET /lots/:lot` | Its average, light bags and excess grams, in all and for each head |
+| Operator | `GET /lots/:lot/bags?order=` | Its bags as chart points, voided ones too: `lightest` first, with ties by number, or `heaviest` for the reverse |
+| Operator | `GET /lots/:lot/voids` | Its voided bags as chart points, lowest number first |
 | Operator | `GET /giveaway?from=&before=` | Excess grams by product, for the lots opened between those optional times. It refuses a `to` |
 | Operator | `GET /lines/:line` | `no_baseline`, `steady`, `unwatched`, `undecided`, `head_moved` or `line_moved`, and the ongoing alerts |
 | Operator | `GET /lines/:line/chart?head=` | The line's bags, or one head's, with their limits and signals, newest first |
@@ -94,24 +110,50 @@ comes first. It can't tell if:
 - **False alerts on a stable line.** The three patterns come up by chance about once in 150 bags. A
   stable line of 24 heads names one of them about a sixth of the time.
 
+## What a void does
+A voided bag stays on the chart with its weight and signals. Its `void` says `by` whom, `at` what
+time, for what `reason`, and whether it was `after_close`. Voiding it again changes nothing.
+- **An open lot** drops it from every figure, and so from its verdict and the giveaway. The report
+  counts it in `voided_bags`. `rests_on_voids` is true if the lot meets both limits, but wouldn't
+  with those bags counted.
+- **A closed lot's** report and giveaway don't change.
+- **A baseline** that's chosen afterwards leaves it out. A saved one keeps its limits, and its
+  `voided_since` counts how many of its bags have been voided.
+- **An ongoing alert** ends if the bag is among the one, nine or six that last showed it. Others
+  keep their scope until the line's next bag, and from then on the voided weight has no say.
+- **A void can delay a real run** or drift, since those count only the bags that a head filled after
+  its latest voided one. A head that's really off can take up to nine more bags to show a run, and
+  the line may read `steady` meanwhile.
+- **The bag was still filled.** It counts in the line's `bags`, in product changes, and in whether
+  its head is filling or has stopped.
+
+The first start on data from before there were voids indexes its bags, which takes about a second
+for 250,000. Once it has saved anything, going back to the earlier version may take a backup.
+
 ## What's proved, and what isn't
 **Proved**
 - Each lot's count, total, light count, excess and shortfall are the sums of its saved bags, in all
-  and for each head, whichever route is called. Its report has those counts, that excess and
-  shortfall, and the average rounded down.
-- A closed lot is reported as passed exactly when it has saved bags and they meet both limits.
-- No route changes a closed lot, a lot's acceptance limits or a saved baseline.
+  and for each head, whichever route is called. Bags that were voided while it was open are left
+  out, and counted in `voided_bags`. Its report has those counts, that excess and shortfall, and the
+  average rounded down.
+- A closed lot is reported as passed exactly when it has bags that count and they meet both limits.
+  `rests_on_voids` is true exactly when they meet both, but all of its saved bags together don't.
+- No route changes a closed lot, a lot's acceptance limits or a saved baseline's limits.
+- Voiding a bag is refused only if it isn't in that lot. It keeps its weight, signals and any
+  earlier void, or else gains one with the given name, time and reason. No other bag changes.
 - Each weight that a baseline is made of is that of a saved bag of its line, product, head and
-  period. The saved center and width follow the formula above, to the nearest 0.01 g, and the new
-  baseline is then the latest.
+  period. None is voided, even as it's being chosen, given the log of voids that's checked below.
+  The saved center and width follow the formula above, to the nearest 0.01 g, and the new baseline
+  is then the latest.
 - Recording a bag is refused only if its lot isn't open or its line has no such head. It's saved
   under the latest baseline of its lot's line and product.
 - A bag's signals are exactly the three patterns above, by that baseline's limits for its own head,
-  and among that head's saved bags since the product or baseline last changed. The chart gives it
-  the same limits.
+  and among that head's saved bags since the product or baseline last changed and since its latest
+  voided bag. The chart gives it the same limits, and shows its weight and any void.
 - Given what the other heads answered, an alert is put down to the line when most of them followed,
   and to its head when at least half stayed put. With fewer answers an earlier scope may stand, but
   not against most of those answers. When an alert's head fills a bag, stopped heads lose their say.
+  After a void, this holds again from the line's next bag, and the void itself changes no scope.
 - Given the alerts of a line with a baseline, it's `line_moved` exactly when a head that's filling,
   and isn't named, has one that's put down to the line. Otherwise it's `head_moved` exactly when one
   is put down to a head. It's never `steady` while a head that's filling has any.
@@ -126,17 +168,26 @@ comes first. It can't tell if:
   Data that an earlier version saved isn't checked again.
 
 **Checked on every change**
-- Every figure of a lot and of its heads moves by just the bags that were saved for it.
+- Every figure of a lot and of its heads moves by just the bags that were saved for it, or voided
+  while it was open.
 - A bag is saved under its lot's line and product, and the baseline in force.
 - A baseline is saved only once its period is over, and a bag has the time at which it's saved.
-- Only the manager sets limits or baselines, only a scale adds a bag, and no bag is changed.
+- Only the manager sets limits or baselines or voids a bag, and only a scale adds one.
+- No bag is removed or changed, except to be voided once. The void has the caller's name, the time
+  and whether the lot was closed, and goes at the end of its line's log of voids.
 
 **Only tested**
-- That a baseline has all of its period's bags, once each and in order. That includes bags exactly
-  on its ends, bags that are saved while it's being chosen, and a clock that was set back.
+- That a baseline has all of its period's unvoided bags, once each and in order. That includes bags
+  exactly on its ends, bags that are saved while it's being chosen, and a clock that was set back.
 - What another head answers, and so that the right cause is blamed. Generated moves of one head and
   of the whole line are run with heads up to eight times as fast as each other, and heads that stop,
   slow down or restart.
-- An alert's life from start to end, whose alerts count as a stopped head's, and which a diagnosis names.
+- An alert's life from start to end, whose alerts count as a stopped head's, and which a diagnosis
+  names.
+- Which alerts a void ends, and that a voided weight has no say in a later scope. Generated lines
+  that differ only in that weight are compared.
+- A baseline's `voided_since`, the order of a lot's bags and voids, and that a request voids all of
+  its bags or none.
 - The giveaway's totals and its refusal of `to`, and who may use each route.
-- That an acknowledged bag survives crashes and disk faults, and that a retry counts it once.
+- That an acknowledged bag or void survives crashes and disk faults, and that a retry counts it
+  once.

@@ -51,7 +51,12 @@ pub fn Sample.read(state: State, period: Period, max_bags: Size) -> Sample {
 }
 
 // Each head's weights, in the order that they were filled.
-pub fn Sample.weights(self) -> List<List<Weight>> { @by_head.map(bags => bags.map(it => it.grams)) }
+pub fn Sample.weights(self) -> List<List<Weight>> {
+  claim result.size == @by_head.size
+  claim every i in 0..result.size { result[i] == @by_head[i].map(it => it.grams) }
+
+  @by_head.map(bags => bags.map(it => it.grams))
+}
 
 // Adds the period's bags that have been saved since it was read, and drops those that have been
 // voided. A bag gets its time before it's saved, so there can be new ones even though the period

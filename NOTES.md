@@ -1,7 +1,10 @@
 # Notes
 
 ## Open questions about the spec
-None.
+- **What should a restore do once the lot is closed?** The ticket says that a restored bag counts in
+  its lot again, but rule 5 says that a closed lot never changes. Rule 5 is kept: the bag is restored
+  on the chart and for baselines, and the lot's report and giveaway stay as they were. So a lot that
+  passed only because of a mistaken void stays `passed`, with `rests_on_voids` true.
 
 ## Rules that must always hold
 1. Control limits come only from the baseline that the quality manager chose. No later bag moves
@@ -9,18 +12,21 @@ None.
 2. A lot passes only if both its average and its count of light bags meet the limits.
 3. A run or a drift is never counted across a product change.
 4. Every bag that a scale was told is saved counts exactly once in its lot's figures, unless it was
-   voided while the lot was open.
+   voided while the lot was open and hasn't been restored while it was open. No bag counts twice,
+   however often it's voided and restored.
 5. A closed lot's figures and verdict never change, and nor do a saved baseline's limits, whatever
-   is voided.
-6. Only the quality manager chooses baselines and acceptance limits and voids bags, and only scales
-   add bags.
+   is voided or restored.
+6. Only the quality manager chooses baselines and acceptance limits and voids or restores bags, and
+   only scales add bags.
 7. A head isn't blamed when the other heads moved with it, nor the line when they stayed put.
 8. A line never reads `steady` while a head that's filling has no limits, or while its product keeps
    changing.
 9. The line is never blamed on the word of a named head's alerts alone.
-10. A void hides nothing: the bag's weight, and who voided it, when and why, stay on record.
-11. A voided bag counts in no open lot, and in no baseline that's saved after the void.
-12. A voided bag's weight has no say in any later decision between head and line.
+10. A void hides nothing: the bag's weight stays on record, and so does every void and every
+    restore, with who did it, when and why.
+11. A voided bag counts in no open lot, and in no baseline that's saved while it's voided.
+12. A voided bag's weight has no say in any later decision between head and line, even once
+    the bag is restored.
 
 ## Other rules
 - The patterns are the usual Nelson rules: beyond three sigma, nine bags on one side, and six bags
@@ -70,9 +76,11 @@ None.
 - A bag exactly at `light_below_grams` isn't light, and a lot exactly on a limit meets it. Averages
   are shown rounded down, and a lot that's closed with no bags fails.
 - A bag is refused unless its lot is open and it weighs from 0 to 100,000 g.
-- A void can't be undone. Its reason is counted in Unicode code points, and kept as it was sent. Any
+- The reason for a void or a restore is counted in Unicode code points, and kept as it was sent. Any
   whole number that isn't a bag of the lot gets 404, even 0 or a negative one.
-- A closed lot's `voided_bags` and `rests_on_voids` go by just the voids from before it was closed.
+- A closed lot's `voided_bags` and `rests_on_voids` go by just the bags that were voided when it was
+  closed.
+- Voiding a restored bag again changes no alert, since alerts still treat it as voided.
 - Any scale may post to any line. One that uses over 2,000,000 idempotency keys in a day gets 429.
 - Giveaway counts open and failed lots too.
 - A lot belongs to one line, and its code is never used again. A product's label weight and a line's

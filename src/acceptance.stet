@@ -62,6 +62,14 @@ pub fn Tally.void(edit self, grams: Weight, terms: Terms) {
   }
 }
 
+// `grams` is the weight of a bag that's among the voided ones.
+pub fn Tally.restore(edit self, grams: Weight, terms: Terms) {
+  @add(grams, terms)
+  @voided.bags -= 1
+  @voided.total -= grams
+  if grams < terms.limits.light_below_grams { @voided.light_bags -= 1 }
+}
+
 // This is rounded down, so that it never seems to meet a limit that the exact average misses.
 pub fn Tally.average(self) -> Grams? {
   claim (result is none) == (@bags == 0)

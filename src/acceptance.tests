@@ -54,3 +54,13 @@ test "a lot rests on its voids if either limit would be missed with them, and it
   expect not after_voiding([499], [each<Weight>(0, 5_000)]).rests_on_voids(terms.limits)
   expect not after_voiding([], [500]).rests_on_voids(terms.limits)
 }
+
+test "a restored bag leaves every figure as if it hadn't been voided" (
+  kept: List<Weight>,
+  voided: List<Weight>,
+  restored: List<Weight>,
+) {
+  var result = after_voiding(kept, voided + restored)
+  for bag in restored { result.restore(bag, terms) }
+  expect result == after_voiding(kept + restored, voided)
+}

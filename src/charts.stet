@@ -1,5 +1,6 @@
 // The routes that list bags as the points of a control chart.
 import error
+import format
 import json { Json }
 import server/http { Request }
 import server/store
@@ -8,7 +9,7 @@ import ./access { Operator }
 import ./history
 import ./paging { Page, PageSize }
 import ./patterns { Signal }
-import ./state { database, Bag, State, Void }
+import ./state { database, Bag, Restore, State, Void }
 import ./units { Code, Grams, Head }
 import ./watch { Setup }
 
@@ -17,6 +18,8 @@ pub fn add_routes(edit router: http.Router<Text>) {
   router.read("GET /lots/:lot/bags", list_by_weight)
   router.read("GET /lots/:lot/voids", list_voided)
 }
+
+data PastVoidJson is Json { void: format.Flat<Void>, restored: Restore }
 
 // A bag, with the limits that were in force for its head when it was weighed.
 data Point {
@@ -32,6 +35,7 @@ data Point {
   upper_grams: Grams?,
   signals: List<Signal>,
   void: Void?,
+  past_voids: List<PastVoidJson>,
 }
 
 Point is Json { writes_null = true }
@@ -65,6 +69,10 @@ fn point(state: State, line: Code, heads: Head, number: Int, bag: Bag) -> Point 
     upper_grams: limits?.upper(),
     signals: bag.signals,
     void: bag.void,
+    past_voids: List.filled_by(bag.restores, i => {
+      past = state.past_voids.get((line, number, i + 1)) else panic("a past void is never removed")
+      PastVoidJson { void: format.Flat(past.void), restored: past.restored }
+    }),
   }
 }
 
@@ -118,7 +126,7 @@ fn list_by_weight(_: Operator, request: Request, lot: Code, wanted: ByWeight) ->
   })
 }
 
-// The lowest number comes first.
+// The lowest number comes first, and a bag stays in the list once it's restored.
 fn list_voided(_: Operator, request: Request, lot: Code, wanted: paging.Wanted) -> Page<Point> {
   database.read(request, state => {
     heads = state.line(state.lot(lot).line).heads

@@ -1018,6 +1018,20 @@ test "a lot whose bags are all voided fails" {
   })
 }
 
+fn bad_voids() -> List<Text> {
+  [
+    voids_json([]),
+    voids_json([1; 1_001]),
+    voids_json([1], ""),
+    voids_json([1], "   "),
+    voids_json([1], "\t\n\u{a0}\u{3000}"),
+    voids_json([1], "x".repeat(201)),
+    `{"bags":[1]}`,
+    `{"reason":"wet"}`,
+    `{"bags":[1.5],"reason":"wet"}`,
+  ]
+}
+
 test "a bad void is refused, along with the rest of its bags" {
   with_server(() => {
     set_up_two_heads()
@@ -1027,20 +1041,7 @@ test "a bad void is refused, along with the rest of its bags" {
       expect caller.post("/lots/L1/voids", voids_json([1])).status() == 403
     }
 
-    for bad in [
-      voids_json([]),
-      voids_json([1; 1_001]),
-      voids_json([1], ""),
-      voids_json([1], "   "),
-      voids_json([1], "\t\n\u{a0}\u{3000}"),
-      voids_json([1], "x".repeat(201)),
-      `{"bags":[1]}`,
-      `{"reason":"wet"}`,
-      `{"bags":[1.5],"reason":"wet"}`,
-    ] {
-      expect manager().post("/lots/L1/voids", bad).status() == 400
-    }
-
+    for bad in bad_voids() { expect manager().post("/lots/L1/voids", bad).status() == 400 }
     for other in [2, 3, 0, -1, Int.max_value()] {
       refused = void("L1", [1, other])
       expect refused.status() == 404 and refused.text_at("error") == "unknown_bag"
@@ -1286,6 +1287,114 @@ test "a voided bag still counts in whether a head is filling or has stopped" {
   })
 }
 
+fn restore(lot: Str, bags: [Int], reason: Str = "wrong number") -> Reply {
+  manager().post("/lots/{lot}/restores", voids_json(bags, reason))
+}
+
+test "a restored bag counts in its lot again, and its void stays on record" {
+  with_server(() => {
+    set_up_two_heads()
+    fill_by_turns("L1", [510, 480, 510, 480, 525])
+    unvoided = operator().get("/lots/L1")
+    expect fields(void("L1", [4]), "rests_on_voids") == "true"
+    first = operator().get("/lots/L1/voids").json_at("items.0.void")
+
+    wait(1m)
+    began = Clock.now() - 1ms
+    report = restore("L1", [4, 4])
+    ended = Clock.now()
+    expect report.status() == 200 and report.body == unvoided.body
+    expect fields(report, "bags average_grams light_bags excess_grams shortfall_grams")
+      == "5 501.00 2 45.00 40.00"
+    expect fields(report, "voided_bags rests_on_voids heads.1.bags") == "0 false 2"
+    expect operator().get("/giveaway").int_at("products.0.bags") == 5
+
+    wait(1m)
+    again = restore("L1", [1, 4], "another reason")
+    expect again.status() == 200 and again.body == report.body
+
+    power_loss()
+    start([])
+    chart = operator().get("/lines/north/chart")
+    at = "items.1.past_voids.0.restored.at"
+    restored = `"restored":{"by":"mara","at":` + chart.json_at(at) + `,"reason":"wrong number"}`
+    expect chart.json_at("items.1.void") == "null" and began <= time_at(chart, at) <= ended
+    expect chart.json_at("items.1.past_voids") == "[" + first.trim_suffix("}") + ",{restored}}]"
+    for i in [0, 2, 3, 4] { expect chart.json_at("items.{i}.past_voids") == "[]" }
+    expect operator().get("/lots/L1/voids").json_at("items") == "[{chart.json_at("items.1")}]"
+    expect operator().post("/lots/L1/close", "").text_at("status") == "failed"
+  })
+}
+
+test "a restored bag can be voided again, and its past voids come oldest first" {
+  with_server(() => {
+    set_up_two_heads()
+    fill_by_turns("L1", [498, 5_000, 499])
+    _ = void("L1", [2], "first")
+    _ = restore("L1", [2])
+    expect fields(void("L1", [2], "second"), "bags average_grams voided_bags") == "2 498.50 1"
+    expect fields(
+      operator().get("/lots/L1/voids"),
+      "items.size items.0.void.reason items.0.past_voids.size items.0.past_voids.0.reason",
+    ) == `1 "second" 1 "first"`
+
+    expect fields(restore("L1", [2]), "bags average_grams voided_bags") == "3 1999.00 0"
+    expect fields(
+      operator().get("/lots/L1/voids"),
+      "items.0.void items.0.past_voids.0.reason items.0.past_voids.1.reason",
+    ) == `null "first" "second"`
+  })
+}
+
+test "a bad restore is refused, along with the rest of its bags" {
+  with_server(() => {
+    set_up_two_heads()
+    _ = open_lot("L2", "whole")
+    for lot in ["L1", "L2"] { fill_by_turns(lot, [500]) }
+    _ = void("L1", [1])
+    voided = operator().get("/lots/L1/voids")
+    for caller in [operator(), scale()] {
+      expect caller.post("/lots/L1/restores", voids_json([1])).status() == 403
+    }
+
+    for bad in bad_voids() {
+      expect manager().post("/lots/L1/restores", bad).status() == 400
+    }
+
+    for other in [2, 3, 0, -1, Int.max_value()] {
+      refused = restore("L1", [1, other])
+      expect refused.status() == 404 and refused.text_at("error") == "unknown_bag"
+    }
+
+    expect restore("L3", [1]).text_at("error") == "unknown_lot"
+    expect operator().get("/lots/L1/voids").body == voided.body
+    expect voided.json_at("items.0.past_voids") == "[]"
+    expect restore("L1", [1; 1_000], "🍑".repeat(200)).int_at("bags") == 1
+  })
+}
+
+test "a restore changes no figure of a closed lot, whenever the bag was voided" {
+  with_server(() => {
+    set_up_two_heads()
+    fill_by_turns("L1", [510, 480, 510, 480, 525])
+    _ = void("L1", [4])
+    closed = operator().post("/lots/L1/close", "")
+    giveaway = operator().get("/giveaway")
+    expect fields(closed, "status voided_bags rests_on_voids") == `"passed" 1 true`
+    for _ in 0..2 {
+      expect void("L1", [2, 4]).body == closed.body and restore("L1", [2, 4]).body == closed.body
+    }
+
+    expect operator().get("/giveaway").body == giveaway.body
+    voids = operator().get("/lots/L1/voids")
+    expect fields(voids, "items.0.void items.0.past_voids.0.after_close") == "null true"
+    expect fields(
+      voids,
+      "items.1.void items.1.past_voids.0.after_close items.1.past_voids.1.after_close",
+    ) == "null false true"
+  })
+}
+
 // There's one plant, whose people share all of its data, so these only have roles to test.
 fn set_up_people(name: Str) -> Customer {
   (product, line, lot) = ("{name}-whole", "{name}-north", "{name}-1")
@@ -1297,7 +1406,8 @@ fn set_up_people(name: Str) -> Customer {
     .post("/bags/batch", batch_json(List.filled_by(20, i => bag_json(lot, 1, Grams(501 + i % 2)))))
   _ = manager().post("/lines/{line}/baselines", period_json(product, Moment.epoch()))
   _ = scale().post("/bags", bag_json(lot, 1, 520))
-  _ = void(lot, [1])
+  _ = void(lot, [1, 2])
+  _ = restore(lot, [2])
   _ = operator().post("/lots/{name}-2/close", "")
   Customer {
     people: [manager(), operator(), scale()],
@@ -1305,6 +1415,7 @@ fn set_up_people(name: Str) -> Customer {
       (scale(), "/* except /bags/* /healthz"),
       (operator(), "POST PUT /* except /lots/*"),
       (operator(), "POST /lots/:lot/voids"),
+      (operator(), "POST /lots/:lot/restores"),
       (manager(), "/bags/*"),
     ],
   }

@@ -1,16 +1,19 @@
-// Recounts the bags that a change added or voided, for the store's rules. It doesn't call
-// `Tally.add` or `Tally.void`, since a slip there would then be in the recount too.
-import ./acceptance { Tally, Terms, Voided }
+// Recounts the bags that a change added, voided or restored, for the store's rules. It doesn't call
+// Tally's methods, since a slip there would then be in the recount too.
+import ./acceptance { Tally, Terms }
 import ./state { Bag, Lot, State }
 import ./units { Code }
 
 // Whether every figure of every lot has moved by just the bags that were added for it, or
-// voided while it was open.
+// voided or restored while it was open.
 pub fn lots_follow_bags(before: State, after: State) -> Bool {
   var changed = Map<Code, List<Bag>>()
-  _ = after.bags.all_changes(before.bags, (_, _, new_bag) => {
+  _ = after.bags.all_changes(before.bags, (_, old_bag, new_bag) => {
     bag = new_bag else return true
-    if bag.void?.after_close != true { changed.get_or_insert(bag.lot, []).push(bag) }
+    if old_bag is none or before.lots.get(bag.lot)?.closed_at is none {
+      changed.get_or_insert(bag.lot, []).push(bag)
+    }
+
     true
   })
 
@@ -39,7 +42,7 @@ fn lot_follows(old_lot: Lot?, new_lot: Lot?, bags: [Bag]) -> Bool {
 
 fn tally_follows(was: Tally, tally: Tally, bags: [Bag], terms: Terms) -> Bool {
   (label, light_below) = (terms.label_grams, terms.limits.light_below_grams)
-  voided = bags.filter(bag => bag.void is not none)
+  earlier = bags.filter(bag => bag.void is not none or bag.restores > 0)
   (tally.bags == was.bags + bags.sum(bag => sign(bag)))
     and tally.light_bags
       == was.light_bags + bags.sum(bag => if bag.grams < light_below { sign(bag) } else { 0 })
@@ -47,23 +50,24 @@ fn tally_follows(was: Tally, tally: Tally, bags: [Bag], terms: Terms) -> Bool {
     and tally.excess == was.excess + bags.sum(bag => (max(bag.grams, label) - label) * sign(bag))
     and tally.shortfall
       == was.shortfall + bags.sum(bag => (label - min(bag.grams, label)) * sign(bag))
-    and tally.voided == Voided {
-      bags: was.voided.bags + voided.size,
-      light_bags: was.voided.light_bags + voided.count(bag => bag.grams < light_below),
-      total: was.voided.total + voided.sum(bag => bag.grams),
-    }
+    and tally.voided.bags == was.voided.bags - earlier.sum(bag => sign(bag))
+    and tally.voided.light_bags
+      == was.voided.light_bags
+        - earlier.sum(bag => if bag.grams < light_below { sign(bag) } else { 0 })
+    and tally.voided.total == was.voided.total - earlier.sum(bag => bag.grams * sign(bag))
 }
 
-// A bag that has changed was either added or voided.
+// A bag that has changed was added or restored, or else voided.
 fn sign(bag: Bag) -> Int {
   if bag.void is none { 1 } else { -1 }
 }
 
-// Whether the log of voids has grown at each line's end, by just the bags that were voided.
+// Whether the log of voids has grown at each line's end, by just the bags that were voided or
+// restored.
 pub fn log_follows_voids(before: State, after: State) -> Bool {
   var unlogged = Set<(Code, Int)>()
-  _ = after.bags.all_changes(before.bags, (key, _, new_bag) => {
-    if new_bag?.void is not none { unlogged.add(key) }
+  _ = after.bags.all_changes(before.bags, (key, old_bag, new_bag) => {
+    if new_bag?.void != old_bag?.void { unlogged.add(key) }
     true
   })
 

@@ -21,7 +21,14 @@ pub data Line { heads: Head, bags: Size = 0, watch: Watch, ongoing: List<Ongoing
 // the lot's figures alone.
 pub data Void is Json { by: Text, at: Moment, reason: Text, after_close: Bool }
 
+// The manager's word that a void was a mistake.
+pub data Restore is Json { by: Text, at: Moment, reason: Text }
+
+pub data PastVoid { void: Void, restored: Restore }
+
 // `at` is when the server received it, and `baseline` is the number of the one in force then.
+// `restores` is how many past voids it has. It `stays_out` of a lot that was closed without it,
+// once it's restored.
 pub data Bag {
   lot: Code,
   product: Code,
@@ -31,7 +38,13 @@ pub data Bag {
   baseline: Int? = none,
   signals: List<Signal> = [],
   void: Void? = none,
+  restores: Size = 0,
+  stays_out: Bool = false,
 }
+
+pub fn Bag.counts_in_lot(self) -> Bool { not @stays_out and @void?.after_close != false }
+
+pub fn Bag.was_ever_voided(self) -> Bool { @void is not none or @restores > 0 }
 
 pub data BagIndexes {
   period: store.Index<(Code, Code, Moment)>,  // by line, product and time
@@ -45,7 +58,7 @@ pub BagIndexes is store.Indexes<(Code, Int), Bag> {
     @period.add((key.0, bag.product, bag.at))
     @head.add((key.0, bag.head))
     @weight.add((bag.lot, bag.grams.units))
-    if bag.void is not none { @voided.add(bag.lot) }
+    if bag.was_ever_voided() { @voided.add(bag.lot) }
   }
 }
 
@@ -83,7 +96,10 @@ pub type State {
   // By line and number.
   pub bags: store.Table<(Code, Int), Bag, store.OnDisk, BagIndexes> = store.Table(),
 
-  // The numbers of each line's voided bags, by line and by the order of voiding, from 1.
+  // By line, bag and the order of restoring, from 1.
+  pub past_voids: store.Table<(Code, Int, Int), PastVoid, store.OnDisk> = store.Table(),
+
+  // A bag's number for each void and each restore, by line and by their order, from 1.
   pub void_log: store.Table<(Code, Int), Int, store.OnDisk> = store.Table(),
 
   // By line, product and number. The one with the highest number is in force.
@@ -141,8 +157,17 @@ pub fn State.control_limits(self, line: Code, heads: Head, setup: Setup) -> List
 pub State is saved_state.Stored {
   fn rules(before: State, after: State, edit tx: Tx) {
     // A new table won't compile until it's listed here.
-    State { products, lines: _, lots, bags, void_log: _, baselines, voided_since: _, alerts: _ } =
-      after
+    State {
+      products,
+      lines: _,
+      lots,
+      bags,
+      past_voids,
+      void_log: _,
+      baselines,
+      voided_since: _,
+      alerts: _,
+    } = after
 
     by_manager = products.all_changes(before.products, (_, _, _) => tx.role >= manager_role)
       and baselines.all_changes(before.baselines, (_, _, _) => tx.role >= manager_role)
@@ -197,13 +222,30 @@ pub State is saved_state.Stored {
 
     tx.guard_rule("only a scale adds a bag", added_by_scale)
 
-    only_voided = bags.all_changes(before.bags, (_, old_bag, new_bag) => {
+    only_voided = bags.all_changes(before.bags, ((line, number), old_bag, new_bag) => {
       bag = new_bag else return false
-      was = old_bag else return bag.void is none
-      was.void is none and bag == Bag { ..was, void: bag.void }
+      was = old_bag else return bag.void is none and bag.restores == 0 and not bag.stays_out
+      void = was.void else return bag == Bag { ..was, void: bag.void }
+      is_closed = before.lots.get(bag.lot)?.closed_at is not none
+      stays_out = was.stays_out or (is_closed and not void.after_close)
+      bag == Bag { ..was, void: none, restores: was.restores + 1, stays_out }
+        and past_voids.get((line, number, bag.restores))?.void == some(void)
     })
 
-    tx.guard_rule("a saved bag never changes, except to be voided once", only_voided)
+    tx.guard_rule("a saved bag never changes, except to be voided or restored", only_voided)
+
+    restored_openly = past_voids.all_changes(
+      before.past_voids,
+      ((line, number, place), old_row, new_row) => {
+        restored = new_row?.restored else return false
+        (tx.role >= manager_role and restored.by == tx.user_id and restored.at == tx.now)
+          and old_row is none
+          and before.bags.get((line, number))?.restores == some(place - 1)
+          and bags.get((line, number))?.restores == some(place)
+      },
+    )
+
+    tx.guard_rule("only the manager restores a bag, and that stays on record", restored_openly)
 
     voided_openly = bags.all_changes(before.bags, (_, _, new_bag) => {
       bag = new_bag else return true
@@ -214,9 +256,9 @@ pub State is saved_state.Stored {
 
     tx.guard_rule("only the manager voids a bag, and the void says who and when", voided_openly)
 
-    // A baseline that's being chosen relies on this to find the voids that came meanwhile.
+    // A baseline that's being chosen relies on this to find those that came meanwhile.
     tx.guard_rule(
-      "each void goes at the end of its line's log",
+      "each void and restore goes at the end of its line's log",
       recount.log_follows_voids(before, after),
     )
 

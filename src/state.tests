@@ -220,7 +220,7 @@ test "only the manager voids a bag, and the void says who did, when, and if the 
   expect not is_allowed_from(plant, manager_role, state => void_bag(edit state, untrue))
 }
 
-test "a void hides nothing, and is never changed or undone" {
+test "a void hides nothing, and is never changed or just removed" {
   var plant = plant_with_a_bag()
   _ = plant.lots.update("open", lot => lot.closed_at = Moment.epoch())
   late = Void { ..usual_void, after_close: true }
@@ -267,4 +267,95 @@ test "each void goes at the end of its line's log, and nothing else does" {
   void_bag(edit plant)
   expect not is_allowed_from(plant, manager_role, state => state.void_log.remove(("north", 1)))
   expect not is_allowed_from(plant, manager_role, state => state.void_log.put(("north", 2), 1))
+}
+
+const usual_restore = Restore { by: "someone", at: Moment.epoch(), reason: "wrong number" }
+
+fn plant_with_a_void(grams: Weight = 500) -> State {
+  var plant = plant_with_a_bag(grams)
+  void_bag(edit plant)
+  plant
+}
+
+// Restores that bag, and puts it back in its lot if that's open.
+fn restore_bag(edit state: State, restored: Restore = usual_restore) {
+  (was, is_closed) = (state.bag("north", 1), state.lot("open").closed_at is not none)
+  state.bags.put(("north", 1), Bag { ..was, void: none, restores: 1, stays_out: is_closed })
+  state.past_voids.put(("north", 1, 1), PastVoid { void: usual_void, restored })
+  state.void_log.put(("north", 2), 1)
+  if is_closed { return }
+  _ = state.lots.update("open", lot => {
+    lot.tally.restore(was.grams, terms)
+    lot.by_head[0].restore(was.grams, terms)
+  })
+}
+
+test "only the manager restores a bag, and the restore says who did and when" {
+  plant = plant_with_a_void()
+  expect is_allowed_from(plant, manager_role, state => restore_bag(edit state))
+  for role in [scale_role, operator_role] {
+    expect not is_allowed_from(plant, role, state => restore_bag(edit state))
+  }
+
+  untrue = each(
+    Restore { ..usual_restore, by: "another" },
+    Restore { ..usual_restore, at: Moment.epoch() - 1ms },
+  )
+
+  expect not is_allowed_from(plant, manager_role, state => restore_bag(edit state, untrue))
+}
+
+type Slip = no_record | other_void | extra_record | no_log | other_weight | other_standing
+
+test "a restore keeps its void on record, is logged, and changes nothing else of the bag" {
+  var plant = plant_with_a_void()
+  if each(false, true) {
+    _ = plant.lots.update("open", lot => lot.closed_at = Moment.epoch())
+  }
+
+  expect is_allowed_from(plant, manager_role, state => restore_bag(edit state))
+
+  slip = each(Slip.all)
+  expect not is_allowed_from(plant, manager_role, state => {
+    restore_bag(edit state)
+    match slip {
+      :no_record => state.past_voids.remove(("north", 1, 1))
+      :other_void => _ = state.past_voids.update(("north", 1, 1), it => it.void.reason = "dry")
+      :extra_record => state.past_voids.put(("north", 1, 2), PastVoid {
+        void: usual_void,
+        restored: usual_restore,
+      })
+      :no_log => state.void_log.remove(("north", 2))
+      :other_weight => _ = state.bags.update(("north", 1), bag => bag.grams = 0)
+      :other_standing =>
+        _ = state.bags.update(("north", 1), bag => bag.stays_out = not bag.stays_out)
+    }
+  })
+}
+
+test "a past void is never changed or removed, and a new bag has none" {
+  var plant = plant_with_a_void()
+  restore_bag(edit plant)
+  expect not is_allowed_from(plant, manager_role, state => state.past_voids.remove(("north", 1, 1)))
+  expect not is_allowed_from(plant, manager_role, state => {
+    _ = state.past_voids.update(("north", 1, 1), it => it.restored.reason = "another")
+  })
+
+  used = each(Bag { ..new_bag(), restores: 1 }, Bag { ..new_bag(), stays_out: true })
+  expect not is_allowed(scale_role, state => add_bag(edit state, [500], used))
+}
+
+test "a restore moves every figure of an open lot and of its heads by just that bag" {
+  plant = plant_with_a_void(each<Weight>(484.99, 485, 500, 500.01))
+  (head, figure) = (each<Head?>(none, 1, 2), each(Figure.all))
+  expect is_allowed_from(plant, manager_role, state => restore_bag(edit state))
+  expect not is_allowed_from(plant, manager_role, state => {
+    restore_bag(edit state)
+    miscount(edit state, head, figure)
+  })
+
+  expect not is_allowed_from(plant, manager_role, state => {
+    restore_bag(edit state)
+    state.lots.put("open", plant.lot("open"))
+  })
 }

@@ -1,4 +1,4 @@
-// The route by which the quality manager takes back wrong readings.
+// The routes by which the quality manager takes back wrong readings, and voids that were mistakes.
 import error
 import json { Json }
 import server/http { Request, Response }
@@ -10,13 +10,16 @@ import ./history { lines_remember_their_bags }
 import ./ledger { lots_add_up, only_changes_open_lots }
 import ./lots
 import ./patterns { longest_span }
-import ./state { database, Bag, Line, State, Void }
+import ./state { database, Bag, Line, PastVoid, Restore, State, Void }
 import ./units { Code, Head }
 
 const max_bags = 1_000
 const max_reason_chars = 200
 
-pub fn add_routes(edit router: http.Router<Text>) { router.write("POST /lots/:lot/voids", add) }
+pub fn add_routes(edit router: http.Router<Text>) {
+  router.write("POST /lots/:lot/voids", add)
+  router.write("POST /lots/:lot/restores", restore)
+}
 
 type Numbers = List<Int> where 1 <= it.size <= max_bags
 
@@ -24,12 +27,12 @@ type Reason = Text
   where it.char_count() <= max_reason_chars and not it.is_blank(),
     "must be 1 to 200 characters, and not all white space"
 
-data NewVoids is Json { bags: Numbers, reason: Reason }
+data Chosen is Json { bags: Numbers, reason: Reason }
 
 // If one bag is refused, none is voided.
-fn add(manager: Manager, request: Request, lot: Code, new: NewVoids) -> Response {
+fn add(manager: Manager, request: Request, lot: Code, chosen: Chosen) -> Response {
   database.write(request, manager, (state, tx) => {
-    void_all(edit state, lot, new.bags, new.reason, tx.user_id, tx.now)
+    void_all(edit state, lot, chosen.bags, chosen.reason, tx.user_id, tx.now)
     http.json_of(200, lots.report(lot, state.lot(lot)))
   })
 }
@@ -58,7 +61,7 @@ pub fn void_all(edit state: State, code: Code, numbers: [Int], reason: Str, by: 
   revise_alerts(edit state, lot.line, voided.map(((number, bag)) => (number, bag.head)))
 }
 
-// Returns the bag, or none if it was already voided, and so keeps its first void.
+// Returns the bag, or none if it was already voided, and so keeps that void.
 fn void_bag(edit state: State, code: Code, number: Int, reason: Str, by: Str, now: Moment) -> Bag? {
   claim if succeeds {
     is_on_record(old state, state, code, number, reason, by, now)
@@ -74,9 +77,7 @@ fn void_bag(edit state: State, code: Code, number: Int, reason: Str, by: Str, no
   claim succeeds == is_in_lot(old state, code, number)
 
   var lot = state.lot(code), line = state.line(lot.line)
-  if not (1 <= number <= line.bags) { fail unknown_bag(number) }
-  bag = state.bag(lot.line, number)
-  if bag.lot != code { fail unknown_bag(number) }
+  bag = bag_of_lot(state, code, lot.line, line.bags, number)
   if bag.void is not none { return none }
 
   spec key = (lot.line, number)
@@ -85,9 +86,11 @@ fn void_bag(edit state: State, code: Code, number: Int, reason: Str, by: Str, no
   state.lines.put(lot.line, line)
 
   void = Void { by, at: now, reason, after_close: lot.closed_at is not none }
-  state.bags.put((lot.line, number), Bag { ..bag, void })
+  voided = Bag { ..bag, void }
+  state.bags.put((lot.line, number), voided)
   state.void_log.insert((lot.line, state.void_log.count_under(lot.line) + 1), number)
-  if not void.after_close {
+  leaves_lot = bag.counts_in_lot() and not voided.counts_in_lot()
+  if leaves_lot {
     lot.tally.void(bag.grams, lot.terms)
     lot.by_head[bag.head - 1].void(bag.grams, lot.terms)
     state.lots.put(code, lot)
@@ -97,7 +100,7 @@ fn void_bag(edit state: State, code: Code, number: Int, reason: Str, by: Str, no
     history.lines_follow_a_void(old state, state, key.0, number)
   }
 
-  proof if not void.after_close { ledger.lots_keep_up(old state, state, key) }
+  proof if leaves_lot { ledger.lots_keep_up(old state, state, key) }
   bag
 }
 
@@ -107,7 +110,7 @@ spec fn is_in_lot(state: State, code: Code, number: Int) -> Bool {
   1 <= number <= line.bags and state.bags.row((lot.line, number))?.lot == some(code)
 }
 
-// Whether that bag is as it was but for its first void, and no other has changed.
+// Whether that bag is as it was but for its void, and no other has changed.
 spec fn is_on_record(
   before: State,
   after: State,
@@ -162,6 +165,48 @@ fn count_filled_since(state: State, code: Code, line: Line, number: Int, head: H
   // The line was saved before there were trails, so it has weights without their numbers.
   own = state.bags.all_with_key(it => it.head, (code, head))
   own.after((code, number)).limit(longest_span).keys().size
+}
+
+// If one bag is refused, none is restored.
+fn restore(manager: Manager, request: Request, lot: Code, chosen: Chosen) -> Response {
+  database.write(request, manager, (state, tx) => {
+    restored = Restore { by: tx.user_id, at: tx.now, reason: chosen.reason }
+    restore_all(edit state, lot, chosen.bags, restored)
+    http.json_of(200, lots.report(lot, state.lot(lot)))
+  })
+}
+
+// The line isn't told, so its runs, drifts and alerts go on treating the bags as voided.
+pub fn restore_all(edit state: State, code: Code, numbers: [Int], restored: Restore) {
+  for number in numbers { _ = restore_bag(edit state, code, number, restored) }
+}
+
+// Returns the bag, or none if it wasn't voided.
+fn restore_bag(edit state: State, code: Code, number: Int, restored: Restore) -> Bag? {
+  var lot = state.lot(code)
+  was = bag_of_lot(state, code, lot.line, state.line(lot.line).bags, number)
+  void = was.void else return none
+
+  stays_out = lot.closed_at is not none and not was.counts_in_lot()
+  bag = Bag { ..was, void: none, restores: was.restores + 1, stays_out }
+  state.bags.put((lot.line, number), bag)
+  state.past_voids.insert((lot.line, number, bag.restores), PastVoid { void, restored })
+  state.void_log.insert((lot.line, state.void_log.count_under(lot.line) + 1), number)
+  if bag.counts_in_lot() and not was.counts_in_lot() {
+    lot.tally.restore(bag.grams, lot.terms)
+    lot.by_head[bag.head - 1].restore(bag.grams, lot.terms)
+    state.lots.put(code, lot)
+  }
+
+  bag
+}
+
+// `latest` is the number of the line's latest bag.
+fn bag_of_lot(state: State, lot: Code, line: Code, latest: Int, number: Int) -> Bag {
+  if not (1 <= number <= latest) { fail unknown_bag(number) }
+  bag = state.bag(line, number)
+  if bag.lot != lot { fail unknown_bag(number) }
+  bag
 }
 
 fn unknown_bag(number: Int) -> error.Error {

@@ -1,8 +1,8 @@
-// Compares `record` and `void_all` with a model that keeps every bag, and works each answer out
-// from the spec's words. The model calls none of the code that it checks.
+// Compares `record`, `void_all` and `restore_all` with a model that keeps every bag, and works each
+// answer out from the spec's words. The model calls none of the code that it checks.
 import ./acceptance { Tally, Terms }
 import ./control
-import ./state { Baseline, Line, Lot }
+import ./state { Baseline, Line, Lot, Restore }
 import ./units { Grams }
 import ./voids
 import ./watch { Watch }
@@ -24,7 +24,9 @@ type Step =
   | streak(lot: TestLot, head: TestHead, first: Offset, slope: Slope, length: Length)
   | new_baseline(lot: TestLot, center: Offset)
   | void(places_back: Places)  // from the line's latest bag
-  | lose_trails                // as when a line from before there were any is opened
+  | restore(nth: Places)       // among the bags that have been voided, going round
+  | void_again(nth: Places)
+  | lose_trails  // as when a line from before there were any is opened
 
 // The model's limits are 6 g from the center. `baseline` counts the ones chosen for its product.
 data ModelBag {
@@ -34,6 +36,7 @@ data ModelBag {
   baseline: Int,
   center: Int,
   is_voided: Bool = false,
+  was_ever_voided: Bool = false,
 }
 
 fn expected_signals(history: [ModelBag]) -> List<Text> {
@@ -42,7 +45,7 @@ fn expected_signals(history: [ModelBag]) -> List<Text> {
   for bag in reverse history {
     if bag.lot.product != latest.lot.product or bag.baseline != latest.baseline { break }
     if bag.head != latest.head { continue }
-    if bag.is_voided { break }
+    if bag.was_ever_voided { break }
     newest_first.push(bag.grams - latest.center)
   }
 
@@ -97,6 +100,7 @@ fn new_plant() -> State {
 // Voids a bag, and checks that the only alerts to end are those that it was last shown by.
 fn check_void(edit plant: State, edit history: List<ModelBag>, number: Int) {
   history[number - 1].is_voided = true
+  history[number - 1].was_ever_voided = true
   bag = history[number - 1]
   later = history[number..].count(it => it.head == bag.head)
   expected = plant.line("north").ongoing.map(it => it.alert).filter(alert => {
@@ -113,6 +117,27 @@ fn check_void(edit plant: State, edit history: List<ModelBag>, number: Int) {
   expect plant.line("north").ongoing.map(it => it.alert) == expected
 }
 
+// Restores a bag that has been voided, or voids it again. Either way, all that the line remembers
+// for its runs and alerts has to stay as the first void left it.
+fn check_change_of_mind(edit plant: State, edit history: List<ModelBag>, nth: Int, is_void: Bool) {
+  numbers = List.filled_by(history.size, i => i + 1).filter(it => history[it - 1].was_ever_voided)
+  if numbers.is_empty() { return }
+  number = numbers[nth % numbers.size]
+  history[number - 1].is_voided = is_void
+  (lot, line) = (history[number - 1].lot.name, plant.line("north"))
+  if is_void {
+    voids.void_all(edit plant, lot, [number], "wet", "mara", Moment.epoch())
+  } else {
+    voids.restore_all(edit plant, lot, [number], Restore {
+      by: "mara",
+      at: Moment.epoch(),
+      reason: "dry",
+    })
+  }
+
+  expect plant.line("north") == line
+}
+
 test "signals and lots agree with a model that keeps every bag" (steps: List<Step>) {
   var plant = new_plant(), history = List<ModelBag>()
   var centers = Map<Text, List<Int>>.of_pairs([("whole", [500]), ("diced", [500])])
@@ -126,6 +151,8 @@ test "signals and lots agree with a model that keeps every bag" (steps: List<Ste
       :void(places_back) => if places_back < history.size {
         check_void(edit plant, edit history, history.size - places_back)
       }
+      :restore(nth) => check_change_of_mind(edit plant, edit history, nth, is_void: false)
+      :void_again(nth) => check_change_of_mind(edit plant, edit history, nth, is_void: true)
       :lose_trails =>
         _ = plant.lines.update("north", it => it.watch = watch.without_trails(it.watch))
       :streak(lot, head, first, slope, length) => for i in 0..length {

@@ -1395,6 +1395,52 @@ test "a restore changes no figure of a closed lot, whenever the bag was voided" 
   })
 }
 
+test "a restore brings back no alert, and the next run still starts after that bag" {
+  with_server(() => {
+    set_up_two_watched_heads()
+    for round in 0..10 { _ = heavy_round(round) }
+    expect diagnosis() == "head_moved [1]"
+    _ = void("L1", [51])
+    expect diagnosis() == "steady []"
+    alerts = operator().get("/lines/north/alerts")
+    expect restore("L1", [51]).int_at("bags") == 60 and diagnosis() == "steady []"
+    expect operator().get("/lines/north/alerts").body == alerts.body
+
+    for round in 10..14 { expect heavy_round(round) == "" }
+    expect heavy_round(14) == "run"
+  })
+}
+
+test "a restored bag's weight isn't compared with another head's" {
+  with_server(() => {
+    set_up_two_watched_heads()
+    _ = weigh("L1", 2, 5_000)
+    _ = void("L1", [41])
+    _ = restore("L1", [41])
+    _ = weigh("L1", 1, 560)
+    expect diagnosis() == "undecided []"
+    _ = weigh("L1", 2, 500)
+    expect diagnosis() == "head_moved [1]"
+  })
+}
+
+test "voiding a restored bag again doesn't unsettle an alert that it had no say in" {
+  with_server(() => {
+    set_up_two_watched_heads()
+    fill_by_turns("L1", [500, 5_000])
+    _ = void("L1", [42])
+    _ = restore("L1", [42])
+    fill_by_turns("L1", [560, 500])
+
+    // Head 2 then stops, so nobody could answer if the scope were decided afresh.
+    for _ in 0..10 { _ = weigh("L1", 1, 560) }
+    expect diagnosis() == "head_moved [1]"
+    expect void("L1", [42]).int_at("voided_bags") == 1
+    _ = weigh("L1", 1, 560)
+    expect diagnosis() == "head_moved [1]"
+  })
+}
+
 // There's one plant, whose people share all of its data, so these only have roles to test.
 fn set_up_people(name: Str) -> Customer {
   (product, line, lot) = ("{name}-whole", "{name}-north", "{name}-1")

@@ -58,7 +58,10 @@ pub fn void_all(edit state: State, code: Code, numbers: [Int], reason: Str, by: 
   }
 
   baselines.count_voided(edit state, lot.line, lot.product, voided.map(it => it.1))
-  revise_alerts(edit state, lot.line, voided.map(((number, bag)) => (number, bag.head)))
+
+  // A bag that was restored has had no say in any alert since its first void.
+  first_voids = voided.filter(((_, bag)) => bag.restores == 0)
+  revise_alerts(edit state, lot.line, first_voids.map(((number, bag)) => (number, bag.head)))
 }
 
 // Returns the bag, or none if it was already voided, and so keeps that void.

@@ -9,8 +9,8 @@ pub data Period { line: Code, product: Code, from: Moment, to: Moment }
 pub data Drawn { bag: Int, grams: Weight }
 
 // `by_head` starts with head 1, and leaves out voided bags, though `count` has them. `last_seen`
-// and `voids_seen` are how many bags and voids the line had when they were read. No other module
-// can write these, so none can add a bag from outside the period.
+// and `voids_seen` are how many bags and entries of its log the line had when they were read. No
+// other module can write these, so none can add a bag from outside the period.
 pub type Sample {
   pub readonly period: Period,
   pub readonly by_head: List<List<Drawn>>,
@@ -58,9 +58,9 @@ pub fn Sample.weights(self) -> List<List<Weight>> {
   @by_head.map(bags => bags.map(it => it.grams))
 }
 
-// Adds the period's bags that have been saved since it was read, and drops those that have been
-// voided. A bag gets its time before it's saved, so there can be new ones even though the period
-// was over.
+// Adds the period's bags that have been saved or restored since it was read, and drops those that
+// have been voided. A bag gets its time before it's saved, so there can be new ones even though the
+// period was over.
 pub fn Sample.catch_up(edit self, state: State) {
   claim @period == old @period
   claim if succeeds and (old self).is_drawn_from(state) { @is_drawn_from(state) }
@@ -76,55 +76,61 @@ pub fn Sample.catch_up(edit self, state: State) {
   }
 
   @last_seen = latest
-  @drop_new_voids(state)
+  @follow_log(state)
 }
 
-fn Sample.drop_new_voids(edit self, state: State) {
+// Looks again at each bag that has been voided or restored since.
+fn Sample.follow_log(edit self, state: State) {
   claim @period == old @period
   claim if (old self).is_drawn_from(state) { @is_drawn_from(state) }
   claim if (old self).can_find_its_voids(state) { @has_no_voided_bag(state) }
 
   latest = state.void_log.count_under(@period.line)
-  var voided = Set<Int>()
+  var changed = Set<Int>()
   for place in @voids_seen + 1..latest + 1 {
     invariant every it in @voids_seen + 1..place {
-      state.void_log.row((@period.line, it)) is some(bag) and voided.has(bag)
+      state.void_log.row((@period.line, it)) is some(bag) and changed.has(bag)
     }
 
-    voided.add(state.void_log.get((@period.line, place)) else panic("the log has no gaps"))
+    changed.add(state.void_log.get((@period.line, place)) else panic("the log has no gaps"))
   }
 
-  for edit bags in @by_head { bags.retain(it => not voided.has(it.bag)) }
+  for edit bags in @by_head { bags.retain(it => not changed.has(it.bag)) }
+  for number in changed { @draw(number, state.bag(@period.line, number)) }
+  for edit bags in @by_head { bags.sort_by_int(it => it.bag) }
   @voids_seen = latest
 }
 
-// `bag` is one of the period's line.
+// `bag` is one of the period's line, and hasn't been counted yet.
 fn Sample.offer(edit self, number: Int, bag: Bag) {
-  // A bag is added to its own head's exactly when it's in the period and isn't voided.
-  claim @period == old @period and @by_head.size == old @by_head.size
-  claim @voids_seen == old @voids_seen
-  claim if succeeds {
-    every i in 0..@by_head.size {
-      @by_head[i]
-        == if @period.has(@period.line, bag) and bag.void is none and bag.head == i + 1 {
-          (old @by_head)[i] + [Drawn { bag: number, grams: bag.grams }]
-        } else {
-          (old @by_head)[i]
-        }
-    }
-  }
-
-  if bag.product != @period.product { return }
-  if bag.at < @period.from or bag.at > @period.to { return }
+  if not @period.covers(bag) { return }
   if @count >= @max_bags {
     fail error.new(422, "choose a period of at most {@max_bags} bags", code: "too_many_bags")
   }
 
   @count += 1
-  if bag.void is none {
+  @draw(number, bag)
+}
+
+fn Sample.draw(edit self, number: Int, bag: Bag) {
+  // A bag is added to its own head's exactly when it's in the period and isn't voided.
+  claim @period == old @period and @by_head.size == old @by_head.size
+  claim @voids_seen == old @voids_seen
+  claim every i in 0..@by_head.size {
+    @by_head[i]
+      == if @period.has(@period.line, bag) and bag.void is none and bag.head == i + 1 {
+        (old @by_head)[i] + [Drawn { bag: number, grams: bag.grams }]
+      } else {
+        (old @by_head)[i]
+      }
+  }
+
+  if @period.covers(bag) and bag.void is none {
     @by_head[bag.head - 1].push(Drawn { bag: number, grams: bag.grams })
   }
 }
+
+fn Period.covers(self, bag: Bag) -> Bool { bag.product == @product and @from <= bag.at <= @to }
 
 spec fn Period.has(self, line: Code, bag: Bag) -> Bool {
   line == @line and bag.product == @product and @from <= bag.at <= @to

@@ -14,6 +14,11 @@ fn void_bag(edit plant: State, line: Code, number: Int) {
   plant.void_log.insert((line, plant.void_log.count_under(line) + 1), number)
 }
 
+fn restore_bag(edit plant: State, line: Code, number: Int) {
+  expect plant.bags.update((line, number), bag => bag.void = none)
+  plant.void_log.insert((line, plant.void_log.count_under(line) + 1), number)
+}
+
 test "a period with more bags than the limit is refused, and isn't cut short" {
   var plant = State {}
   plant.products.put("whole", terms)
@@ -31,6 +36,12 @@ test "a period with more bags than the limit is refused, and isn't cut short" {
   void_bag(edit plant, "north", 2)
   expect Sample.read(plant, period, 3).by_head[0].size == 2
   expect Sample.read(plant, period, 2) fails error.Error { status: 422, .. }
+
+  // It doesn't count again if it's restored, and it goes back in its place.
+  var early = Sample.read(plant, period, 3)
+  restore_bag(edit plant, "north", 2)
+  early.catch_up(plant)
+  expect early.by_head[0].map(it => it.bag) == [1, 2, 3]
 }
 
 // One code begins with the other, so that a walk of the index that overshot would reach it.
@@ -45,7 +56,8 @@ type TestHead = Int where 1 <= it <= 2
 type Gap = Int where -1 <= it <= 2
 type Instant = Int where 0 <= it <= 6
 
-// Once it's saved, the bag of its line that's `voids` places before it may be voided.
+// Once it's saved, the bag of its line that's `voids` places before it may be voided, or
+// restored if it's voided already.
 type Places = Int where 0 <= it <= 6
 data TestBag { line: TestCode, product: TestCode, head: TestHead, gap: Gap, voids: Places? }
 
@@ -70,6 +82,7 @@ test "a sample has every unvoided bag of its line, product and period, in order"
   }
 
   var early = Sample.read(plant, period, bags.size), expected: List<List<Drawn>> = [[], []], ms = 0
+  var voided = Set<(TestCode, Int)>()
   for index, bag in bags {
     if index == read_after { early = Sample.read(plant, period, bags.size) }
     ms += bag.gap
@@ -89,13 +102,16 @@ test "a sample has every unvoided bag of its line, product and period, in order"
     }
 
     wrong = number - (bag.voids else continue)
-    if wrong < 1 or plant.bag(bag.line.code, wrong).void is not none { continue }
-    void_bag(edit plant, bag.line.code, wrong)
-    if bag.line == line {
-      for edit own in expected { own.retain(it => it.bag != wrong) }
+    if wrong < 1 { continue }
+    if voided.swap_remove((bag.line, wrong)) {
+      restore_bag(edit plant, bag.line.code, wrong)
+    } else {
+      void_bag(edit plant, bag.line.code, wrong)
+      voided.add((bag.line, wrong))
     }
   }
 
+  for edit own in expected { own.retain(it => not voided.has((line, it.bag))) }
   early.catch_up(plant)
   expect Sample.read(plant, period, bags.size).by_head == expected and early.by_head == expected
 }

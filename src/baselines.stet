@@ -136,6 +136,7 @@ fn save(edit state: State, sample: Sample, chosen_by: Str, now: Moment) -> Basel
 
   number = state.baselines.count_under((line, product)) + 1
   state.baselines.insert((line, product, number), baseline)
+  state.voids_seen.put((line, product, number), state.void_log.count_under(line))
   end_alerts(edit state, line, product)
   to_json(product, number, baseline, voided_since: 0)
 }
@@ -144,7 +145,7 @@ fn save(edit state: State, sample: Sample, chosen_by: Str, now: Moment) -> Basel
 // that was made from them.
 pub fn count_voided(edit state: State, line: Code, product: Code, bags: [Bag]) {
   for (key, baseline) in state.baselines.all().under((line, product)).to_list() {
-    count = bags.count(bag => was_made_from(key.2, baseline, bag))
+    count = bags.count(bag => was_in_period(key.2, baseline, bag))
     if count > 0 {
       state.voided_since.put(key, (state.voided_since.get(key) else 0) + count)
     }
@@ -153,8 +154,27 @@ pub fn count_voided(edit state: State, line: Code, product: Code, bags: [Bag]) {
 
 // If the clock was set back, a bag can have a time in the period though it came after the baseline.
 // It was then weighed under that baseline or a later one.
-fn was_made_from(number: Int, baseline: Baseline, bag: Bag) -> Bool {
+fn was_in_period(number: Int, baseline: Baseline, bag: Bag) -> Bool {
   baseline.from <= bag.at <= baseline.to and (bag.baseline else 0) < number
+}
+
+// Fills in `voids_seen` for the baselines that were saved before there were restores. It has to run
+// before the first restore, while the last `voided_since` of a period's bags in the log are still
+// just those that were voided after its baseline. Their times can't tell, since two may be the same
+// and the clock may have been set back.
+pub fn upgrade(edit state: State) {
+  for (key, baseline) in state.baselines.all().to_list() {
+    if state.voids_seen.has(key) { continue }
+    (line, product, number) = key
+    var place = state.void_log.count_under(line), later_voids = state.voided_since.get(key) else 0
+    while later_voids > 0 {
+      bag = state.bag(line, state.logged_bag(line, place))
+      if bag.product == product and was_in_period(number, baseline, bag) { later_voids -= 1 }
+      place -= 1
+    }
+
+    state.voids_seen.put(key, place)
+  }
 }
 
 // They were raised under the baseline that's being replaced.

@@ -6,6 +6,7 @@ import settings
 import system
 import server/config
 import server/http
+import server/rules
 import server/saved_state
 import server/saved_state_disk
 import ./access
@@ -46,6 +47,7 @@ fn main() {
   // Check the settings first, since opening the data may upgrade it, and that can't be undone.
   http_config.validate(host)
   with saved_state.Store = saved_state_disk.open(database, store_options) {
+    database.change(rules.no_caller(), (state, _) => baselines.upgrade(edit state))
     cores.each(config.core_count(port), _ => {
       http.serve(
         host,

@@ -92,7 +92,7 @@ fn Sample.follow_log(edit self, state: State) {
       state.void_log.row((@period.line, it)) is some(bag) and changed.has(bag)
     }
 
-    changed.add(state.void_log.get((@period.line, place)) else panic("the log has no gaps"))
+    changed.add(state.logged_bag(@period.line, place))
   }
 
   for edit bags in @by_head { bags.retain(it => not changed.has(it.bag)) }

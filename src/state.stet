@@ -105,7 +105,10 @@ pub type State {
   // By line, product and number. The one with the highest number is in force.
   pub baselines: store.Table<(Code, Code, Int), Baseline> = store.Table(),
 
-  // By a baseline's key: how many of the bags that it was made from have been voided, if any have.
+  // By a baseline's key: how many entries its line's log had when it was saved.
+  pub voids_seen: store.Table<(Code, Code, Int), Int> = store.Table(),
+
+  // By a baseline's key: how many of the bags that it was made from are voided, if any have been.
   pub voided_since: store.Table<(Code, Code, Int), Int> = store.Table(),
 
   // By line, first bag and kind. One is saved as it's raised and again as it ends, and in between
@@ -134,6 +137,13 @@ pub fn State.bag(self, line: Code, number: Int) -> Bag {
   claim @bags.row((line, number)) == some(result)
 
   @bags.get((line, number)) else panic("a bag is never removed")
+}
+
+// The number of the bag at this place in a line's log of voids and restores.
+pub fn State.logged_bag(self, line: Code, place: Int) -> Int {
+  claim @void_log.row((line, place)) == some(result)
+
+  @void_log.get((line, place)) else panic("the log has no gaps")
 }
 
 pub fn State.save_alert(edit self, line: Code, alert: Alert) {
@@ -165,6 +175,7 @@ pub State is saved_state.Stored {
       past_voids,
       void_log: _,
       baselines,
+      voids_seen: _,
       voided_since: _,
       alerts: _,
     } = after

@@ -78,6 +78,7 @@ fn add_baseline(edit plant: State, product: Str, number: Int, center: Int) {
   }
 
   plant.baselines.insert(("north", product, number), baseline)
+  plant.voids_seen.insert(("north", product, number), plant.void_log.count_under("north"))
 }
 
 fn new_plant() -> State {

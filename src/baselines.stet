@@ -141,13 +141,24 @@ fn save(edit state: State, sample: Sample, chosen_by: Str, now: Moment) -> Basel
   to_json(product, number, baseline, voided_since: 0)
 }
 
-// Counts these bags of one line and product, which have just been voided, against each baseline
-// that was made from them.
-pub fn count_voided(edit state: State, line: Code, product: Code, bags: [Bag]) {
+// These bags of one line and product have just been voided, or restored if `step` is -1. Moves the
+// `voided_since` of each baseline that was made from them.
+pub fn count_voided(edit state: State, line: Code, product: Code, bags: [(Int, Bag)], step: Int) {
+  places = bags.map(((number, _)) => {
+    state.void_log.all_with_key(it => it.bag, (line, number)).keys().map(key => key.1)
+  })
+
   for (key, baseline) in state.baselines.all().under((line, product)).to_list() {
-    count = bags.count(bag => was_in_period(key.2, baseline, bag))
-    if count > 0 {
-      state.voided_since.put(key, (state.voided_since.get(key) else 0) + count)
+    seen = state.voids_seen.get(key) else panic("`upgrade` has run")
+    var change = 0
+    for index, (_, bag) in bags {
+      // A bag's entries in the log are voids and restores by turns.
+      was_voided_then = places[index].count(place => place <= seen) % 2 == 1
+      if was_in_period(key.2, baseline, bag) and not was_voided_then { change += step }
+    }
+
+    if change != 0 {
+      state.voided_since.put(key, (state.voided_since.get(key) else 0) + change)
     }
   }
 }

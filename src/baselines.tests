@@ -1,6 +1,6 @@
 import server/store
 import ./acceptance { Tally, Terms }
-import ./state { Line, Lot }
+import ./state { Line, Lot, Restore }
 import ./voids
 import ./watch { Watch }
 
@@ -95,4 +95,51 @@ test "an upgrade puts each older baseline just before the first void that it cou
   void(edit plant, :whole, 4)
   upgrade(edit plant)
   expect plant.voids_seen.all().values() == [1, 2, 4]
+}
+
+type Step =
+  | void(product: TestProduct, nth: Spare)
+  | restore(product: TestProduct, nth: Spare)
+  | choose(product: TestProduct, from: Edge, to: Edge)  // It ends at `to` + 2 ms.
+
+data ModelBaseline { product: TestProduct, number: Int, made_from: List<Int> }
+
+// The model keeps a list of the bags that each baseline was made from. The `earlier` steps come
+// before the upgrade, and so have no restores.
+test "a baseline counts those of the bags that it was made from that are voided now" (
+  earlier: List<Step>,
+  later: List<Step>,
+) {
+  var plant = new_plant(), voided = Set<(TestProduct, Int)>(), chosen = List<ModelBaseline>()
+  before_upgrade = earlier.filter(step => step is not :restore(_, _))
+  for index, step in before_upgrade + later {
+    if index == before_upgrade.size {
+      plant.voids_seen = store.Table()
+      upgrade(edit plant)
+    }
+
+    match step {
+      :void(product, nth) => {
+        void(edit plant, product, nth)
+        voided.add((product, nth))
+      }
+      :restore(product, nth) => {
+        restored = Restore { by: "mara", at: now, reason: "dry" }
+        voids.restore_all(edit plant, product.name, [number_of(product, nth)], restored)
+        _ = voided.swap_remove((product, nth))
+      }
+      :choose(product, from, to) => chosen.push(ModelBaseline {
+        product,
+        number: add_baseline(edit plant, product, from, to + 2),
+        made_from: List
+          .filled_by(spare, i => i + 1)
+          .filter(nth => from <= nth - 1 <= to + 2 and not voided.has((product, nth))),
+      })
+    }
+
+    for it in chosen {
+      expect (plant.voided_since.get(("north", it.product.name, it.number)) else 0)
+        == it.made_from.count(nth => voided.has((it.product, nth)))
+    }
+  }
 }

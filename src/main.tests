@@ -1441,6 +1441,53 @@ test "voiding a restored bag again doesn't unsettle an alert that it had no say 
   })
 }
 
+test "a new baseline has a restored bag, and a saved one counts it only if it was made from it" {
+  is_closed = each(false, true)
+  with_server(() => {
+    set_up_two_heads()
+    post_bags(normal_rounds("L1", 21, [1, 2]))
+    first = choose_baseline("whole", Moment.epoch())
+    to = time_at(first, "to")
+    expect head_1_limits(first) == "491.26 512.54"
+    _ = void("L1", [41])
+    second = choose_baseline("whole", Moment.epoch(), to)
+    expect head_1_limits(second) == "491.36 512.64" and voided_since() == [1, 0]
+
+    if is_closed { _ = operator().post("/lots/L1/close", "") }
+    _ = restore("L1", [41])
+    expect operator().get("/lines/north/baselines").json_at("items")
+      == "[{first.body},{second.body}]"
+    expect voided_since() == [0, 0]
+    expect head_1_limits(choose_baseline("whole", Moment.epoch(), to)) == "491.26 512.54"
+
+    kill()
+    start([])
+    _ = void("L1", [41])
+    expect voided_since() == [1, 0, 1]
+  })
+}
+
+test "a bag that's restored as a baseline is chosen is later counted just if it was put in" {
+  with_server(() => {
+    set_up_two_heads()
+    fill_with_an_empty_bag()
+    _ = void("L1", [21])
+    wait(1m)
+    replies = simulate(only: [], () => tasks.map_index(2, i => {
+      if i == 0 {
+        choose_baseline("whole", Moment.epoch(), Clock.now() - 1s)
+      } else {
+        restore("L1", [21])
+      }
+    }))
+
+    expect voided_since() == [0]
+    _ = void("L1", [21])
+    expect "{head_1_limits(replies[0])} {voided_since()[0]}" is "491.36 512.64 0"
+      | "334.99 621.21 1"
+  })
+}
+
 // There's one plant, whose people share all of its data, so these only have roles to test.
 fn set_up_people(name: Str) -> Customer {
   (product, line, lot) = ("{name}-whole", "{name}-north", "{name}-1")

@@ -62,6 +62,12 @@ pub BagIndexes is store.Indexes<(Code, Int), Bag> {
   }
 }
 
+pub data LogIndexes { bag: store.Index<(Code, Int)> }  // by line and number
+
+pub LogIndexes is store.Indexes<(Code, Int), Int> {
+  fn add_keys(edit self, key: (Code, Int), number: Int) { @bag.add((key.0, number)) }
+}
+
 // `by_head` starts with head 1, and has none for a head that filled no bags in the period.
 pub data Baseline {
   from: Moment,
@@ -100,7 +106,7 @@ pub type State {
   pub past_voids: store.Table<(Code, Int, Int), PastVoid, store.OnDisk> = store.Table(),
 
   // A bag's number for each void and each restore, by line and by their order, from 1.
-  pub void_log: store.Table<(Code, Int), Int, store.OnDisk> = store.Table(),
+  pub void_log: store.Table<(Code, Int), Int, store.OnDisk, LogIndexes> = store.Table(),
 
   // By line, product and number. The one with the highest number is in force.
   pub baselines: store.Table<(Code, Code, Int), Baseline> = store.Table(),

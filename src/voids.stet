@@ -57,7 +57,7 @@ pub fn void_all(edit state: State, code: Code, numbers: [Int], reason: Str, by: 
     }
   }
 
-  baselines.count_voided(edit state, lot.line, lot.product, voided.map(it => it.1))
+  baselines.count_voided(edit state, lot.line, lot.product, voided, step: 1)
 
   // A bag that was restored has had no say in any alert since its first void.
   first_voids = voided.filter(((_, bag)) => bag.restores == 0)
@@ -181,7 +181,13 @@ fn restore(manager: Manager, request: Request, lot: Code, chosen: Chosen) -> Res
 
 // The line isn't told, so its runs, drifts and alerts go on treating the bags as voided.
 pub fn restore_all(edit state: State, code: Code, numbers: [Int], restored: Restore) {
-  for number in numbers { _ = restore_bag(edit state, code, number, restored) }
+  lot = state.lot(code)
+  var bags = List<(Int, Bag)>()
+  for number in numbers {
+    if restore_bag(edit state, code, number, restored) is some(bag) { bags.push((number, bag)) }
+  }
+
+  baselines.count_voided(edit state, lot.line, lot.product, bags, step: -1)
 }
 
 // Returns the bag, or none if it wasn't voided.

@@ -1488,6 +1488,53 @@ test "a bag that's restored as a baseline is chosen is later counted just if it 
   })
 }
 
+test "when a lot is closed as its bag is restored twice and voided, its report has the bag at most once" {
+  with_server(() => {
+    set_up_two_heads()
+    fill_by_turns("L1", [498, 5_000])
+    _ = void("L1", [2])
+    replies = simulate(only: [], () => tasks.map_index(4, i => match i {
+      0 => operator().post("/lots/L1/close", "")
+      1 => void("L1", [2], "again")
+      else => restore("L1", [2], "reason {i}")
+    }))
+
+    expect replies.all(reply => reply.status() == 200)
+    expect operator().get("/lots/L1").body == replies[0].body
+    expect fields(replies[0], "status bags voided_bags") is `"passed" 2 0` | `"failed" 1 1`
+
+    // The second void may come before both restores, between them or after them.
+    point = operator().get("/lots/L1/voids")
+    is_voided = point.json_at("items.0.void") != "null"
+    expect (point.int_at("items.0.past_voids.size"), is_voided) is (1, _) | (2, false)
+  })
+}
+
+test "whatever fails, an acknowledged restore is kept, and its bags are restored all or none" {
+  with_server(() => {
+    set_up_two_heads()
+    fill_by_turns("L1", [501, 502, 503])
+    _ = void("L1", [2, 3])
+    reply = simulate(() => restore("L1", [2, 3]))
+
+    records =
+      fields(operator().get("/lots/L1/voids"), "items.0.past_voids.size items.1.past_voids.size")
+    found = "{records} {operator().get("/lots/L1").int_at("bags")}"
+    expect found == "1 1 3" or (found == "0 0 1" and reply.end is not :status(200))
+    expect fields(restore("L1", [2, 3]), "bags voided_bags excess_grams") == "3 0 6.00"
+  })
+}
+
+test "with nothing to upgrade, the server starts on a full disk" {
+  with_server(() => {
+    set_up_two_watched_heads()
+    kill()
+    scenarios.set_disk_fault(:full)
+    start([])
+    expect voided_since() == [0]
+  })
+}
+
 // There's one plant, whose people share all of its data, so these only have roles to test.
 fn set_up_people(name: Str) -> Customer {
   (product, line, lot) = ("{name}-whole", "{name}-north", "{name}-1")

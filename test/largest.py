@@ -1,6 +1,6 @@
 #!/usr/bin/env python3
 """Runs the built server at its largest sizes: 64 heads, full batches, the longest codes, the longest
-baseline period and the largest voids. Then kills it, and checks that nothing was lost."""
+baseline period and the largest voids and restores. Then kills it, and checks that nothing was lost."""
 import json
 import os
 import random
@@ -42,7 +42,7 @@ def timed(what, work):
 
 
 sent = []  # every bag's weight, in hundredths of a gram
-voided = set()  # the numbers of those that were voided
+voided = set()  # the numbers of those that are voided
 noise = random.Random(2027)
 
 
@@ -70,6 +70,12 @@ def void(numbers):
     assert report["voided_bags"] == len(voided) and report["bags"] == len(sent) - len(voided)
 
 
+def restore(numbers):
+    voided.difference_update(numbers)
+    report = call("manager", f"/lots/{LOT}/restores", {"bags": numbers, "reason": "🍑" * 200})
+    assert report["voided_bags"] == len(voided) and report["bags"] == len(sent) - len(voided)
+
+
 def check_voiding_the_heaviest():
     page = timed("the heaviest bags", lambda: call("operator", f"/lots/{LOT}/bags?order=heaviest&limit={BATCH}"))
     heaviest = [point["bag"] for point in page["items"]]
@@ -78,6 +84,22 @@ def check_voiding_the_heaviest():
     page = timed("the voids", lambda: call("operator", f"/lots/{LOT}/voids?limit={BATCH}"))
     assert [point["bag"] for point in page["items"]] == sorted(heaviest)
     assert call("operator", f"/lines/{LINE}/baselines")["items"][0]["voided_since"] == BATCH
+
+
+def check_restoring_them():
+    numbers = sorted(voided)
+    for _ in range(3):
+        timed("restoring them", lambda: restore(numbers))
+        assert call("operator", f"/lines/{LINE}/baselines")["items"][0]["voided_since"] == 0
+        timed("voiding them again", lambda: void(numbers))
+        assert call("operator", f"/lines/{LINE}/baselines")["items"][0]["voided_since"] == BATCH
+
+    # Points with such long records don't all fit on one page.
+    points, cursor = [], ""
+    while cursor is not None:
+        page = timed("a page of them", lambda: call("operator", f"/lots/{LOT}/voids?limit={BATCH}&cursor={cursor}"))
+        points, cursor = points + page["items"], page["next"]
+    assert [(point["bag"], len(point["past_voids"])) for point in points] == [(bag, 3) for bag in numbers]
 
 
 def check_blind_spots(limits):
@@ -124,6 +146,7 @@ try:
         assert abs(head["lower_grams"] - 497) < 0.5 and abs(head["upper_grams"] - 509) < 0.5, head
 
     check_voiding_the_heaviest()
+    check_restoring_them()
 
     fill(1, lambda head, round: stable(head, round) + (2_000 if head == 17 else 0))
     status = call("operator", f"/lines/{LINE}")

@@ -1,0 +1,39 @@
+#!/usr/bin/env python3
+"""Starts the built server on data that the version before restores saved. In it, lot L1 has 44 bags.
+A baseline was made of them, bag 41 was voided, another baseline was made, and bag 43 was voided."""
+import json
+import os
+import subprocess
+import tarfile
+import urllib.request
+
+TOKENS = {f"{role.upper()}_TOKENS": f"{role}:token-of-the-{role}" for role in ["manager", "operator", "scale"]}
+
+
+def call(path, body=None):
+    data = None if body is None else json.dumps(body).encode()
+    headers = {"authorization": "Bearer [REDACTED]", "content-type": "application/json"}
+    return json.load(urllib.request.urlopen(urllib.request.Request(os.environ["URL"] + path, data, headers)))
+
+
+def voided_since():
+    return [baseline["voided_since"] for baseline in call("/lines/north/baselines")["items"]]
+
+
+with tarfile.open(os.path.join(os.path.dirname(__file__), "data", "before-restores.tar.gz")) as saved:
+    saved.extractall("data")
+
+server = subprocess.Popen([os.environ["PROGRAM"]], env=os.environ | TOKENS | {"DATA": "data"},
+                          stdout=subprocess.PIPE, stderr=open("server.log", "a"))
+try:
+    assert server.stdout.readline(), "the server didn't start"
+    assert voided_since() == [2, 1]
+    for route, bag, bags, counts in [("restores", 41, 43, [1, 1]), ("restores", 43, 44, [0, 0]),
+                                     ("voids", 41, 43, [1, 0])]:
+        assert call(f"/lots/L1/{route}", {"bags": [bag], "reason": "second thoughts"})["bags"] == bags
+        assert voided_since() == counts
+
+    past = [[void["reason"] for void in point["past_voids"]] for point in call("/lots/L1/voids")["items"]]
+    assert past == [["wet"], ["wet"]]
+finally:
+    server.kill()

@@ -107,6 +107,7 @@ spec fn is_saved(before: State, after: State, new: NewBag, receipt: Receipt) -> 
     and bag.product == lot.product
     and bag.baseline == history.latest_baseline(before, lot.line, lot.product)
     and (bag.signals == receipt.signals and bag.void is none)
+    and (bag.restores == 0 and not bag.stays_out)
 }
 
 spec fn is_judged_rightly(state: State, new: NewBag, receipt: Receipt) -> Bool {

@@ -54,6 +54,13 @@ fn point(state: State, line: Code, heads: Head, number: Int, bag: Bag) -> Point 
   // A voided bag is shown with its weight, and with who voided it, when and why.
   claim result.grams == bag.grams and result.void == bag.void
 
+  // So is each void that it was restored from, oldest first, with its restore.
+  claim result.past_voids.size == bag.restores
+  claim every i, shown in result.past_voids {
+    state.past_voids.row((line, number, i + 1)) is some(past)
+      and (shown.void.value == past.void and shown.restored == past.restored)
+  }
+
   setup = Setup { product: bag.product, baseline: bag.baseline }
   limits = state.control_limits(line, heads, setup)[bag.head - 1]
   Point {

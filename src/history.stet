@@ -22,8 +22,8 @@ pub spec fn saved_limits(state: State, line: Code, setup: Setup, head: Int) -> c
 }
 
 // A head's weights, oldest first, among the line's bags up to number `last`. It looks back only as
-// far as a bag of another product or baseline, whichever head filled that, or a voided one of its
-// own.
+// far as a bag of another product or baseline, whichever head filled that, or one of its own that
+// was ever voided.
 pub spec fn weights_since_change(
   bags: Bags,
   line: Code,
@@ -36,7 +36,7 @@ pub spec fn weights_since_change(
   if last <= 0 { return [] }
   bag = bags.row((line, last)) else return []
   if bag.product != setup.product or bag.baseline != setup.baseline { return [] }
-  if bag.head == head and bag.void is not none { return [] }
+  if bag.head == head and (bag.void is not none or bag.restores > 0) { return [] }
   earlier = weights_since_change(bags, line, last - 1, setup, head)
   if bag.head == head { earlier + [bag.grams] } else { earlier }
 }

@@ -23,8 +23,9 @@ type Figure =
 spec fn share(bag: Bag, group: Group, terms: Terms, figure: Figure) -> Int {
   if bag.lot != group.lot or (group.head is some(head) and head != bag.head) { return 0 }
 
-  // A bag that was voided while its lot was open is in the voided figures, and in no others.
-  is_dropped = bag.void is some(void) and not void.after_close
+  // A bag that was voided while its lot was open, and wasn't restored while it was, is in the
+  // voided figures and in no others.
+  is_dropped = bag.stays_out or (bag.void is some(void) and not void.after_close)
   if is_dropped != (figure is :voided_bags | :voided_light_bags | :voided_total) { return 0 }
   match figure {
     :bags | :voided_bags => 1

@@ -181,9 +181,21 @@ fn restore(manager: Manager, request: Request, lot: Code, chosen: Chosen) -> Res
 
 // The line isn't told, so its runs, drifts and alerts go on treating the bags as voided.
 pub fn restore_all(edit state: State, code: Code, numbers: [Int], restored: Restore) {
+  // No restore changes a closed lot, a saved baseline or an alert.
+  claim only_changes_open_lots(old state, state)
+  claim identical(state.baselines, (old state).baselines)
+  claim identical(state.lines, (old state).lines) and identical(state.alerts, (old state).alerts)
+  claim if succeeds and lines_remember_their_bags(old state) { lines_remember_their_bags(state) }
+  claim if succeeds and lots_add_up(old state) { lots_add_up(state) }
+
   lot = state.lot(code)
   var bags = List<(Int, Bag)>()
   for number in numbers {
+    invariant only_changes_open_lots(old state, state)
+    invariant identical(state.baselines, (old state).baselines)
+    invariant if lines_remember_their_bags(old state) { lines_remember_their_bags(state) }
+    invariant if lots_add_up(old state) { lots_add_up(state) }
+
     if restore_bag(edit state, code, number, restored) is some(bag) { bags.push((number, bag)) }
   }
 
@@ -192,22 +204,65 @@ pub fn restore_all(edit state: State, code: Code, numbers: [Int], restored: Rest
 
 // Returns the bag, or none if it wasn't voided.
 fn restore_bag(edit state: State, code: Code, number: Int, restored: Restore) -> Bag? {
+  claim if succeeds {
+    is_restore_on_record(old state, state, code, number, restored)
+  }
+
+  // It counts once in an open lot again, and still no run or drift reaches past it.
+  claim if succeeds and lots_add_up(old state) { lots_add_up(state) }
+  claim if succeeds and lines_remember_their_bags(old state) { lines_remember_their_bags(state) }
+  claim only_changes_open_lots(old state, state)
+  claim identical(state.baselines, (old state).baselines)
+
+  // It's refused for just the bags that a void is.
+  claim succeeds == is_in_lot(old state, code, number)
+
   var lot = state.lot(code)
   was = bag_of_lot(state, code, lot.line, state.line(lot.line).bags, number)
   void = was.void else return none
 
+  spec key = (lot.line, number)
   stays_out = lot.closed_at is not none and not was.counts_in_lot()
   bag = Bag { ..was, void: none, restores: was.restores + 1, stays_out }
   state.bags.put((lot.line, number), bag)
   state.past_voids.insert((lot.line, number, bag.restores), PastVoid { void, restored })
   state.void_log.insert((lot.line, state.void_log.count_under(lot.line) + 1), number)
-  if bag.counts_in_lot() and not was.counts_in_lot() {
+  rejoins_lot = bag.counts_in_lot() and not was.counts_in_lot()
+  if rejoins_lot {
     lot.tally.restore(bag.grams, lot.terms)
     lot.by_head[bag.head - 1].restore(bag.grams, lot.terms)
     state.lots.put(code, lot)
   }
 
+  proof if lines_remember_their_bags(old state) {
+    history.lines_ignore_a_restore(old state, state, key)
+  }
+
+  proof if rejoins_lot { ledger.lots_keep_up(old state, state, key) }
   bag
+}
+
+// Whether that bag's void, if it had one, has become its latest past void, and no other bag or past
+// void has changed. Only a closed lot goes on leaving it out.
+spec fn is_restore_on_record(
+  before: State,
+  after: State,
+  code: Code,
+  number: Int,
+  restored: Restore,
+) -> Bool {
+  lot = before.lots.row(code) else return false
+  was = before.bags.row((lot.line, number)) else return false
+  bag = after.bags.row((lot.line, number)) else return false
+  void = was.void else return identical(after, before)
+  key = (lot.line, number, bag.restores)
+  after.bags.differs_only_at(before.bags, (lot.line, number))
+    and bag == Bag { ..was, void: none, restores: bag.restores, stays_out: bag.stays_out }
+    and bag.restores == was.restores + 1
+    and bag.stays_out == (lot.closed_at is not none and (was.stays_out or not void.after_close))
+    and after.past_voids.differs_only_at(before.past_voids, key)
+    and before.past_voids.row(key) is none
+    and after.past_voids.row(key) == some(PastVoid { void, restored })
 }
 
 // `latest` is the number of the line's latest bag.

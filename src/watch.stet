@@ -8,9 +8,9 @@ import ./units { Code, Head, Weight }
 pub data Setup { product: Code, baseline: Int? }
 
 // `by_head` starts with head 1, and has each head's latest bags since the setup last changed
-// and since its latest voided bag, oldest first. No other module can write it, so none can carry a
-// run over to another product. `trails` is empty in a line that was saved before there were any,
-// until its heads fill more bags.
+// and since its latest bag that was ever voided, oldest first. No other module can write it, so
+// none can carry a run over to another product. `trails` is empty in a line that was saved before
+// there were any, until its heads fill more bags.
 pub type Watch {
   pub readonly setup: Setup? = none,
   pub readonly by_head: List<List<Weight>>,

@@ -19,7 +19,7 @@ proof fn a_watch_keeps_up(before: Bags, after: Bags, code: Code, was: Line, line
   require line.bags == was.bags + 1 and after.differs_only_at(before, (code, line.bags))
   require after.row((code, line.bags)) == some(bag)
   require is_after_bag(line.watch, was.watch, setup, line.bags, bag.head, bag.grams)
-  require bag.void is none
+  require bag.void is none and bag.restores == 0
   require remembers_its_bags(before, code, was)
 
   claim remembers_its_bags(after, code, line)
@@ -70,7 +70,7 @@ pub spec fn is_one_bag_on(before: State, after: State, code: Code) -> Bool {
   line.bags == was.bags + 1
     and after.lines.differs_only_at(before.lines, code)
     and after.bags.differs_only_at(before.bags, (code, line.bags))
-    and bag.void is none
+    and (bag.void is none and bag.restores == 0)
     and is_after_bag(line.watch, was.watch, setup, line.bags, bag.head, bag.grams)
 }
 
@@ -222,6 +222,75 @@ pub proof fn lines_follow_a_void(before: State, after: State, code: Code, voided
   prove every other: Code {
     if other != code and after.lines.row(other) is some(found) {
       remembers_its_bags(after.bags, other, found)
+    }
+  }
+}
+
+// Whether one voided bag has been restored, and the others are as they were.
+pub spec fn is_restored(before: Bags, after: Bags, key: (Code, Int)) -> Bool {
+  was = before.row(key) else return false
+  bag = after.row(key) else return false
+  after.differs_only_at(before, key)
+    and (was.void is not none and bag.restores > 0)
+    and (bag.product == was.product and bag.baseline == was.baseline)
+    and bag.head == was.head
+}
+
+proof fn a_restore_brings_back_no_weight(
+  before: Bags,
+  after: Bags,
+  key: (Code, Int),
+  code: Code,
+  last: Int,
+  setup: Setup,
+  head: Int,
+) {
+  require is_restored(before, after, key)
+
+  claim numbers_since_change(after, code, last, setup, head)
+    == numbers_since_change(before, code, last, setup, head)
+  claim weights_since_change(after, code, last, setup, head)
+    == weights_since_change(before, code, last, setup, head)
+
+  decreases last
+
+  if last > 0 {
+    a_restore_brings_back_no_weight(before, after, key, code, last - 1, setup, head)
+  }
+}
+
+proof fn a_watch_ignores_a_restore(
+  before: Bags,
+  after: Bags,
+  key: (Code, Int),
+  code: Code,
+  line: Line,
+) {
+  require is_restored(before, after, key) and remembers_its_bags(before, code, line)
+  claim remembers_its_bags(after, code, line)
+
+  prove every setup: Setup {
+    every i in 0..line.watch.by_head.size {
+      weights_since_change(after, code, line.bags, setup, i + 1)
+          == weights_since_change(before, code, line.bags, setup, i + 1)
+        and numbers_since_change(after, code, line.bags, setup, i + 1)
+          == numbers_since_change(before, code, line.bags, setup, i + 1)
+    }
+  } by {
+    a_restore_brings_back_no_weight(before, after, key, code, line.bags, setup, i + 1)
+  }
+}
+
+pub proof fn lines_ignore_a_restore(before: State, after: State, key: (Code, Int)) {
+  require lines_remember_their_bags(before) and identical(after.lines, before.lines)
+  require is_restored(before.bags, after.bags, key)
+  claim lines_remember_their_bags(after)
+
+  prove every code: Code {
+    if after.lines.row(code) is some(line) { remembers_its_bags(after.bags, code, line) }
+  } by {
+    if after.lines.row(code) is some(line) {
+      a_watch_ignores_a_restore(before.bags, after.bags, key, code, line)
     }
   }
 }

@@ -11,8 +11,8 @@ spec fn has_followed(was: Tally, tally: Tally, earlier: Bag?, bag: Bag, terms: T
   }
 }
 
-// Whether one bag has been saved or voided, its lot has followed, and the other lots are as they
-// were.
+// Whether one bag has been saved, voided or restored, its lot has followed, and the other lots are
+// as they were.
 pub spec fn is_counted(before: State, after: State, key: (Code, Int)) -> Bool {
   bag = after.bags.row(key) else return false
   was = before.lots.row(bag.lot) else return false

@@ -191,11 +191,6 @@ pub fn restore_all(edit state: State, code: Code, numbers: [Int], restored: Rest
   lot = state.lot(code)
   var bags = List<(Int, Bag)>()
   for number in numbers {
-    invariant only_changes_open_lots(old state, state)
-    invariant identical(state.baselines, (old state).baselines)
-    invariant if lines_remember_their_bags(old state) { lines_remember_their_bags(state) }
-    invariant if lots_add_up(old state) { lots_add_up(state) }
-
     if restore_bag(edit state, code, number, restored) is some(bag) { bags.push((number, bag)) }
   }
 

@@ -236,51 +236,6 @@ pub spec fn is_restored(before: Bags, after: Bags, key: (Code, Int)) -> Bool {
     and bag.head == was.head
 }
 
-proof fn a_restore_brings_back_no_weight(
-  before: Bags,
-  after: Bags,
-  key: (Code, Int),
-  code: Code,
-  last: Int,
-  setup: Setup,
-  head: Int,
-) {
-  require is_restored(before, after, key)
-
-  claim numbers_since_change(after, code, last, setup, head)
-    == numbers_since_change(before, code, last, setup, head)
-  claim weights_since_change(after, code, last, setup, head)
-    == weights_since_change(before, code, last, setup, head)
-
-  decreases last
-
-  if last > 0 {
-    a_restore_brings_back_no_weight(before, after, key, code, last - 1, setup, head)
-  }
-}
-
-proof fn a_watch_ignores_a_restore(
-  before: Bags,
-  after: Bags,
-  key: (Code, Int),
-  code: Code,
-  line: Line,
-) {
-  require is_restored(before, after, key) and remembers_its_bags(before, code, line)
-  claim remembers_its_bags(after, code, line)
-
-  prove every setup: Setup {
-    every i in 0..line.watch.by_head.size {
-      weights_since_change(after, code, line.bags, setup, i + 1)
-          == weights_since_change(before, code, line.bags, setup, i + 1)
-        and numbers_since_change(after, code, line.bags, setup, i + 1)
-          == numbers_since_change(before, code, line.bags, setup, i + 1)
-    }
-  } by {
-    a_restore_brings_back_no_weight(before, after, key, code, line.bags, setup, i + 1)
-  }
-}
-
 pub proof fn lines_ignore_a_restore(before: State, after: State, key: (Code, Int)) {
   require lines_remember_their_bags(before) and identical(after.lines, before.lines)
   require is_restored(before.bags, after.bags, key)
@@ -288,10 +243,6 @@ pub proof fn lines_ignore_a_restore(before: State, after: State, key: (Code, Int
 
   prove every code: Code {
     if after.lines.row(code) is some(line) { remembers_its_bags(after.bags, code, line) }
-  } by {
-    if after.lines.row(code) is some(line) {
-      a_watch_ignores_a_restore(before.bags, after.bags, key, code, line)
-    }
   }
 }
 

@@ -103,6 +103,20 @@ fn Sample.follow_log(edit self, state: State) {
 
 // `bag` is one of the period's line, and hasn't been counted yet.
 fn Sample.offer(edit self, number: Int, bag: Bag) {
+  // A bag is added to its own head's exactly when it's in the period and isn't voided.
+  claim @period == old @period and @by_head.size == old @by_head.size
+  claim @voids_seen == old @voids_seen
+  claim if succeeds {
+    every i in 0..@by_head.size {
+      @by_head[i]
+        == if @period.has(@period.line, bag) and bag.void is none and bag.head == i + 1 {
+          (old @by_head)[i] + [Drawn { bag: number, grams: bag.grams }]
+        } else {
+          (old @by_head)[i]
+        }
+    }
+  }
+
   if not @period.covers(bag) { return }
   if @count >= @max_bags {
     fail error.new(422, "choose a period of at most {@max_bags} bags", code: "too_many_bags")
@@ -113,18 +127,6 @@ fn Sample.offer(edit self, number: Int, bag: Bag) {
 }
 
 fn Sample.draw(edit self, number: Int, bag: Bag) {
-  // A bag is added to its own head's exactly when it's in the period and isn't voided.
-  claim @period == old @period and @by_head.size == old @by_head.size
-  claim @voids_seen == old @voids_seen
-  claim every i in 0..@by_head.size {
-    @by_head[i]
-      == if @period.has(@period.line, bag) and bag.void is none and bag.head == i + 1 {
-        (old @by_head)[i] + [Drawn { bag: number, grams: bag.grams }]
-      } else {
-        (old @by_head)[i]
-      }
-  }
-
   if @period.covers(bag) and bag.void is none {
     @by_head[bag.head - 1].push(Drawn { bag: number, grams: bag.grams })
   }

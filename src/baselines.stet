@@ -169,6 +169,10 @@ fn was_in_period(number: Int, baseline: Baseline, bag: Bag) -> Bool {
   baseline.from <= bag.at <= baseline.to and (bag.baseline else 0) < number
 }
 
+pub fn need_upgrade(state: State) -> Bool {
+  state.baselines.all().keys().any(key => not state.voids_seen.has(key))
+}
+
 // Fills in `voids_seen` for the baselines that were saved before there were restores. It has to run
 // before the first restore, while the last `voided_since` of a period's bags in the log are still
 // just those that were voided after its baseline. Their times can't tell, since two may be the same

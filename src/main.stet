@@ -47,7 +47,11 @@ fn main() {
   // Check the settings first, since opening the data may upgrade it, and that can't be undone.
   http_config.validate(host)
   with saved_state.Store = saved_state_disk.open(database, store_options) {
-    database.change(rules.no_caller(), (state, _) => baselines.upgrade(edit state))
+    // Even an empty change can fail on a full disk, when the server should still answer reads.
+    if baselines.need_upgrade(database.state()) {
+      database.change(rules.no_caller(), (state, _) => baselines.upgrade(edit state))
+    }
+
     cores.each(config.core_count(port), _ => {
       http.serve(
         host,

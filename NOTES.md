@@ -2,9 +2,9 @@
 
 ## Open questions about the spec
 - **What should a restore do once the lot is closed?** The ticket says that a restored bag counts in
-  its lot again, but rule 5 says that a closed lot never changes. Rule 5 is kept: the bag is restored
-  on the chart and for baselines, and the lot's report and giveaway stay as they were. So a lot that
-  passed only because of a mistaken void stays `passed`, with `rests_on_voids` true.
+  its lot again, but rule 5 says that a closed lot never changes. Rule 5 is kept: the bag is
+  restored on the chart and for baselines, and the lot's report and giveaway stay as they were. So a
+  lot that passed only because of a mistaken void stays `passed`, with `rests_on_voids` true.
 
 ## Rules that must always hold
 1. Control limits come only from the baseline that the quality manager chose. No later bag moves

@@ -39,6 +39,11 @@ The manager can find a wrong reading and take it back:
     as manager /lots/L2/voids --json '{"bags": [54], "reason": "hand on the pan"}'  # "average_grams":498.50
     as operator /lots/L2/voids  # "void":{"by":"mara", …
 
+    # One that was voided by mistake can be restored.
+    as manager /lots/L2/voids --json '{"bags": [53], "reason": "hand on the pan"}'  # "bags":1
+    as manager /lots/L2/restores --json '{"bags": [53], "reason": "wrong number"}'  # "bags":2
+    as operator /lots/L2/voids  # "void":null,"past_voids":[{"by":"mara", …
+
     # A closed lot keeps its figures, but its bag no longer belongs in the baseline.
     as manager /lots/L1/voids --json '{"bags": [1], "reason": "scale not zeroed"}'
     as manager /lines/north/baselines  # "voided_since":1, so choose again
@@ -60,12 +65,13 @@ The manager may also use the operators' routes. Only scales may post bags.
 | Manager | `PUT /products/:product/limits` | Sets the acceptance limits for lots that are opened from now on |
 | Manager | `POST /lines/:line/baselines` | Fixes a `product`'s control limits from the period `from` to `to`, or to now |
 | Manager | `POST /lots/:lot/voids` | Voids 1 to 1,000 `bags` by number, for a `reason` of 1 to 200 characters, and returns the lot's report. It voids all or none |
+| Manager | `POST /lots/:lot/restores` | The same, but restores them |
 | Scale | `POST /bags` | Saves a bag's `lot`, `head` and `grams`, and returns its signals |
 | Scale | `POST /bags/batch` | The same for up to 1,000 `bags`, in the order they were filled. It saves all or none |
 | Operator | `POST /lots`, `POST /lots/:lot/close` | Opens a lot, or closes it as `passed` or `failed` |
 | Operator | `GET /lots/:lot` | Its average, light bags and excess grams, in all and for each head |
 | Operator | `GET /lots/:lot/bags?order=` | Its bags as chart points, voided ones too: `lightest` first, with ties by number, or `heaviest` for the reverse |
-| Operator | `GET /lots/:lot/voids` | Its voided bags as chart points, lowest number first |
+| Operator | `GET /lots/:lot/voids` | Its voided and restored bags as chart points, lowest number first |
 | Operator | `GET /giveaway?from=&before=` | Excess grams by product, for the lots opened between those optional times. It refuses a `to` |
 | Operator | `GET /lines/:line` | `no_baseline`, `steady`, `unwatched`, `undecided`, `head_moved` or `line_moved`, and the ongoing alerts |
 | Operator | `GET /lines/:line/chart?head=` | The line's bags, or one head's, with their limits and signals, newest first |
@@ -74,8 +80,9 @@ The manager may also use the operators' routes. Only scales may post bags.
 | Anyone | `GET /healthz` | Says that it's up |
 
 Weights are grams with up to two decimal places, and times are RFC 3339. A list takes `limit`, and
-`cursor`, which is the last page's `next`. A scale should send an `Idempotency-Key` header, so that
-a retry within a day doesn't count a bag twice.
+`cursor`, which is the last page's `next`. A page of points with many past voids may be shorter than
+its `limit`. A scale should send an `Idempotency-Key` header, so that a retry within a day doesn't
+count a bag twice.
 
 ## How it judges
 Each head has its own limits for each product: the mean of its baseline bags, plus and minus 2.66
@@ -118,7 +125,7 @@ time, for what `reason`, and whether it was `after_close`. Voiding it again chan
   with those bags counted.
 - **A closed lot's** report and giveaway don't change.
 - **A baseline** that's chosen afterwards leaves it out. A saved one keeps its limits, and its
-  `voided_since` counts how many of its bags have been voided.
+  `voided_since` counts how many of the bags that it was made from are voided now.
 - **An ongoing alert** ends if the bag is among the one, nine or six that last showed it. Others
   keep their scope until the line's next bag, and from then on the voided weight has no say.
 - **A void can delay a real run** or drift, since those count only the bags that a head filled after
@@ -127,20 +134,36 @@ time, for what `reason`, and whether it was `after_close`. Voiding it again chan
 - **The bag was still filled.** It counts in the line's `bags`, in product changes, and in whether
   its head is filling or has stopped.
 
-The first start on data from before there were voids indexes its bags, which takes about a second
-for 250,000. Once it has saved anything, going back to the earlier version may take a backup.
+## What a restore does
+A restored bag's `void` goes back to null, and is added to its `past_voids`, oldest first. Each of
+those also has `restored`, which says `by` whom, `at` what time and for what `reason`. The bag can
+be voided again. Restoring one that isn't voided changes nothing.
+- **An open lot** counts it again in every figure, and so in its verdict and the giveaway. It leaves
+  `voided_bags`.
+- **A closed lot's** report and giveaway don't change, so restore a bag before its lot is closed.
+  A lot that passed without it stays `passed`.
+- **A baseline** that's chosen afterwards includes it. A saved one keeps its limits.
+- **No alert changes.** Later runs, drifts and scopes still treat the bag as voided.
+
+The first start on an earlier version's data upgrades it, which takes about a second for 250,000
+bags, and longer if many are voided. Take a backup first, since the earlier version can't open the
+data afterwards.
 
 ## What's proved, and what isn't
 **Proved**
 - Each lot's count, total, light count, excess and shortfall are the sums of its saved bags, in all
-  and for each head, whichever route is called. Bags that were voided while it was open are left
-  out, and counted in `voided_bags`. Its report has those counts, that excess and shortfall, and the
-  average rounded down.
+  and for each head, whichever route is called. No bag counts twice, however often it's voided and
+  restored. Bags that were voided while it was open, and not restored while it was, are left out and
+  counted in `voided_bags`. Its report has those counts, that excess and shortfall, and the average
+  rounded down.
 - A closed lot is reported as passed exactly when it has bags that count and they meet both limits.
   `rests_on_voids` is true exactly when they meet both, but all of its saved bags together don't.
 - No route changes a closed lot, a lot's acceptance limits or a saved baseline's limits.
-- Voiding a bag is refused only if it isn't in that lot. It keeps its weight, signals and any
-  earlier void, or else gains one with the given name, time and reason. No other bag changes.
+- Voiding a bag is refused only if it isn't in that lot. It keeps its weight, signals and any void
+  that it has, or else gains one with the given name, time and reason. No other bag changes.
+- Restoring a bag is refused only if it isn't in that lot. Its void, if it has one, becomes its
+  latest past void, with the given name, time and reason. No other bag or past void changes, and no
+  alert does.
 - Each weight that a baseline is made of is that of a saved bag of its line, product, head and
   period. None is voided, even as it's being chosen, given the log of voids that's checked below.
   The saved center and width follow the formula above, to the nearest 0.01 g, and the new baseline
@@ -149,7 +172,8 @@ for 250,000. Once it has saved anything, going back to the earlier version may t
   under the latest baseline of its lot's line and product.
 - A bag's signals are exactly the three patterns above, by that baseline's limits for its own head,
   and among that head's saved bags since the product or baseline last changed and since its latest
-  voided bag. The chart gives it the same limits, and shows its weight and any void.
+  bag that was ever voided. The chart gives it the same limits, and shows its weight, any void and
+  its past voids.
 - Given what the other heads answered, an alert is put down to the line when most of them followed,
   and to its head when at least half stayed put. With fewer answers an earlier scope may stand, but
   not against most of those answers. When an alert's head fills a bag, stopped heads lose their say.
@@ -169,25 +193,30 @@ for 250,000. Once it has saved anything, going back to the earlier version may t
 
 **Checked on every change**
 - Every figure of a lot and of its heads moves by just the bags that were saved for it, or voided
-  while it was open.
+  or restored while it was open.
 - A bag is saved under its lot's line and product, and the baseline in force.
 - A baseline is saved only once its period is over, and a bag has the time at which it's saved.
-- Only the manager sets limits or baselines or voids a bag, and only a scale adds one.
-- No bag is removed or changed, except to be voided once. The void has the caller's name, the time
-  and whether the lot was closed, and goes at the end of its line's log of voids.
+- Only the manager sets limits or baselines or voids or restores a bag, and only a scale adds one.
+- No bag is removed or changed, except to be voided or restored. Each of those has the caller's name
+  and the time, and goes at the end of its line's log of voids. A void says whether the lot was
+  closed.
+- A restore keeps its void as a past void, and none of those is ever changed or removed.
 
 **Only tested**
 - That a baseline has all of its period's unvoided bags, once each and in order. That includes bags
-  exactly on its ends, bags that are saved while it's being chosen, and a clock that was set back.
+  exactly on its ends, bags that are saved or restored while it's being chosen, and a clock that was
+  set back.
 - What another head answers, and so that the right cause is blamed. Generated moves of one head and
   of the whole line are run with heads up to eight times as fast as each other, and heads that stop,
   slow down or restart.
 - An alert's life from start to end, whose alerts count as a stopped head's, and which a diagnosis
   names.
 - Which alerts a void ends, and that a voided weight has no say in a later scope. Generated lines
-  that differ only in that weight are compared.
-- A baseline's `voided_since`, the order of a lot's bags and voids, and that a request voids all of
-  its bags or none.
+  that differ only in that weight are compared. That a restored weight has none either, and that
+  voiding it again changes no alert.
+- A baseline's `voided_since`, even for one from before there were restores, and that the last
+  version's data opens.
+- The order of a lot's bags and voids, and that a request voids or restores all of its bags or none.
 - The giveaway's totals and its refusal of `to`, and who may use each route.
-- That an acknowledged bag or void survives crashes and disk faults, and that a retry counts it
-  once.
+- That an acknowledged bag, void or restore survives crashes and disk faults, and that a retry
+  counts it once.

@@ -151,45 +151,47 @@ data afterwards.
 
 ## What's proved, and what isn't
 **Proved**
-- Each lot's count, total, light count, excess and shortfall are the sums of its saved bags, in all
-  and for each head, whichever route is called. No bag counts twice, however often it's voided and
-  restored. Bags that were voided while it was open, and not restored while it was, are left out and
-  counted in `voided_bags`. Its report has those counts, that excess and shortfall, and the average
-  rounded down.
+- A lot's report adds up its saved bags, in all and for each head: the count, light bags, excess,
+  shortfall and average, which is rounded down. No bag counts twice, however often it's voided and
+  restored.
+- An open lot leaves out its voided bags, and counts them in `voided_bags`. A closed one goes by
+  those that were voided when it was closed, even if they've since been restored.
 - A closed lot is reported as passed exactly when it has bags that count and they meet both limits.
   `rests_on_voids` is true exactly when they meet both, but all of its saved bags together don't.
 - No route changes a closed lot, a lot's acceptance limits or a saved baseline's limits.
-- Voiding a bag is refused only if it isn't in that lot. It keeps its weight, signals and any void
-  that it has, or else gains one with the given name, time and reason. No other bag changes.
+- Voiding a bag is refused only if it isn't in that lot. It keeps its weight and signals, and gains
+  a void with the given name, time and reason, unless it has one already. No other bag changes.
 - Restoring a bag is refused only if it isn't in that lot. Its void, if it has one, becomes its
   latest past void, with the given name, time and reason. No other bag or past void changes, and no
   alert does.
-- Each weight that a baseline is made of is that of a saved bag of its line, product, head and
-  period. None is voided, even as it's being chosen, given the log of voids that's checked below.
-  The saved center and width follow the formula above, to the nearest 0.01 g, and the new baseline
-  is then the latest.
-- Recording a bag is refused only if its lot isn't open or its line has no such head. It's saved
+- A head's limits come only from unvoided bags that it filled with that product in the baseline's
+  period. They follow the formula above, to the nearest 0.01 g, and the new baseline is then the
+  latest. For a void that comes as it's being chosen, this relies on the log of voids, below.
+- A well-formed bag is refused only if its lot isn't open or its line has no such head. It's saved
   under the latest baseline of its lot's line and product.
-- A bag's signals are exactly the three patterns above, by that baseline's limits for its own head,
-  and among that head's saved bags since the product or baseline last changed and since its latest
-  bag that was ever voided. The chart gives it the same limits, and shows its weight, any void and
-  its past voids.
-- Given what the other heads answered, an alert is put down to the line when most of them followed,
-  and to its head when at least half stayed put. With fewer answers an earlier scope may stand, but
-  not against most of those answers. When an alert's head fills a bag, stopped heads lose their say.
-  After a void, this holds again from the line's next bag, and the void itself changes no scope.
-- Given the alerts of a line with a baseline, it's `line_moved` exactly when a head that's filling,
-  and isn't named, has one that's put down to the line. Otherwise it's `head_moved` exactly when one
-  is put down to a head. It's never `steady` while a head that's filling has any.
+- A bag's signals are exactly the three patterns above, by that baseline's limits for its own head.
+  No run or drift reaches back past a change of product or baseline, or past a bag of that head that
+  was ever voided. The chart gives the bag the same limits, and shows its weight, any void and its
+  past voids.
+- An alert is put down to the line when most of the other heads count as having moved too, and to
+  its head when at least half count as having stayed put. Until enough have filled a bag, an earlier
+  scope may stand, but not against most of those that have. A void changes no scope until the line's
+  next bag.
+- A line with a baseline is `line_moved` exactly when a head that's filling, and isn't named, has an
+  alert that's put down to the line. Otherwise it's `head_moved` exactly when an alert is put down
+  to a head. It's never `steady` while a head that's filling has an alert.
 - A line is never `steady` while its saved bags show either of the two cases for `unwatched`, and
   it's `unwatched` only then. That never hides a named head, or an alert of a head that's filling.
 
 **Where the proofs stop**
-- They take the store's word for what it saves and reads, and end before a reply is turned into
-  JSON. Those about one bag or baseline are about the functions that the routes call, and it's only
-  tested that the routes pass them what was sent.
-- The sums and the bags since a change are proved of a new server, and to be kept by every change.
-  Data that an earlier version saved isn't checked again.
+- **It isn't proved that a fault raises an alert, or that the right cause is blamed.** The rules on
+  scopes and diagnoses start from a line's alerts, and from which heads count as having moved,
+  stayed put or stopped. Working those out is only tested.
+- The proofs take the store's word for what it saves and reads, and end before a reply is turned
+  into JSON. Those about one bag, baseline or diagnosis are about the functions that the routes
+  call. It's only tested that the routes pass them the right things.
+- The rules on a lot's sums and a bag's signals take it that any data from an earlier version was
+  right. It isn't checked again.
 
 **Checked on every change**
 - Every figure of a lot and of its heads moves by just the bags that were saved for it, or voided
@@ -206,14 +208,13 @@ data afterwards.
 - That a baseline has all of its period's unvoided bags, once each and in order. That includes bags
   exactly on its ends, bags that are saved or restored while it's being chosen, and a clock that was
   set back.
-- What another head answers, and so that the right cause is blamed. Generated moves of one head and
-  of the whole line are run with heads up to eight times as fast as each other, and heads that stop,
-  slow down or restart.
-- An alert's life from start to end, whose alerts count as a stopped head's, and which a diagnosis
-  names.
-- Which alerts a void ends, and that a voided weight has no say in a later scope. Generated lines
-  that differ only in that weight are compared. That a restored weight has none either, and that
-  voiding it again changes no alert.
+- That the right cause is blamed, and that a stopped head has no say in it. Generated moves of one
+  head and of the whole line are run with heads up to eight times as fast as each other, and heads
+  that stop, slow down or restart.
+- When an alert starts and ends, and which heads are in `moved_heads`.
+- Which alerts a void ends, and that voiding a restored bag again changes none.
+- That a voided weight has no say in a later scope, even once it's restored. The tests miss cases in
+  which it still has, and REVIEWS.md gives three.
 - A baseline's `voided_since`, even for one from before there were restores, and that the last
   version's data opens.
 - The order of a lot's bags and voids, and that a request voids or restores all of its bags or none.

@@ -1,5 +1,61 @@
 # Reviews
 
+## 2027-01-07, of a726220
+The code is the same as in the review below, so this one looked elsewhere, mostly at slow drifts
+beside heads that vary as usual. It found one more bug. The earlier one and its seven items are still
+open.
+
+### Bug: one head's drift is put down to the whole line
+SPEC.md asks for the drifting head to be identified, and NOTES.md's rule 7 says that the line isn't
+blamed when the other heads stayed put. README.md's "When the blame can be wrong" excuses small
+outliers and slow heads, but not a drift among heads of one speed. No void is needed.
+
+Each case starts afresh on a line of two heads, with the ticket's twenty normal rounds as its
+baseline: 500 g from each head, then 504 g, and so on by turns. Head 2 carries on just like that,
+from 500 g, and has no signal. In each round, post head 1's bag, then head 2's, and then read
+`GET /lines/:line`.
+
+| Case | Head 1's bags | What it reads |
+|-|-|-|
+| a | 501, 502, 503, 504, 505, 506 g, as in README.md's example | `line_moved` at 506 g |
+| b | 492 g, and 1.5 g more each round | `line_moved` for nine rounds, from 499.5 g to 511.5 g. Head 1 is first named at 513 g, as an outlier |
+| c | 503 g, and 1 g less each round | `head_moved` at 498 g, then `line_moved` from 497 g to 494 g, then `head_moved` |
+
+The right answer from the sixth round on is `head_moved`, with `moved_heads` of [1], since head 2 does
+exactly what it did in the baseline. Each `line_moved` above comes with no head named, so an operator
+would adjust the whole line and leave the faulty head alone.
+- A line of 24 heads gives the same answers, with 23 of them unchanged.
+- If head 1 goes back to 502 g after case a, `GET /lines/:line/alerts` keeps the drift as the `line`'s.
+- Case a gives `head_moved` if head 2 fills exactly 502 g each time, as it does in README.md.
+- It happens with random weights too, though less often. With a sigma of 2 g and head 1 alone gaining
+  1 g a round, its drift alerts had the scope `line` at 21 of 95 looks on two heads, and at 4 of 119
+  on eight.
+
+### For the owner to decide
+1. **A slow drift of the whole line often names a head first.** With a sigma of 2 g and every head
+   gaining 1 g a round, the first diagnosis to blame anything was `head_moved` in 33 of 200 trials on
+   two heads, 82 on three and 51 on eight. At 0.25 g a round it was 45, 111 and 92. Some of those are
+   the false alerts that README.md warns of. Over the whole drift, at least 93% of the looks that
+   blamed anything read `line_moved`.
+2. **The giveaway ignores a filter that it doesn't have.** `GET /giveaway?line=x` gets 200 and the
+   whole plant's total, even if there's no such line, and so does `?product=B`. A test shows that
+   this is meant, but the reply doesn't say which lines it covers.
+
+### Tried, with no fault found
+- 1,500 steps and ramps without noise, of one head or the whole line, with and without a return, on
+  two to six heads at up to four times each other's speed. Each was found, and never blamed wrongly.
+- Data from two builds before voids (56debcd and 41e390e), on 150 random lines each, then 9,000 bags,
+  voids and restores against lines that had always run on this build. Lot figures, signals and the
+  alerts raised all agreed. After 56debcd, which kept no trails, the diagnosis differed at 7% of the
+  steps, mostly as `undecided`. Both builds refused the upgraded data, and left it usable.
+- 64 heads with 192 ongoing alerts: 0.1 s for a full batch or for 1,000 voids, and 40 batches at once
+  were all saved.
+- 60,000 lots of 64 heads: 0.1 s for the giveaway, 1 s to start, and each lot on exactly one page.
+- 2,000,000 bags in one lot, in 124 MB of memory. Lists took 0.01 s, and a baseline of them all was
+  refused in 0.9 s. A SIGTERM as four callers posted kept exactly the acknowledged bags.
+- The data folder reached through a link, and copied eight times while busy. Each copy opened with
+  every bag that had been acknowledged. Once the folder was replaced or removed, bags got 503.
+
 ## 2027-01-07, of 183d68d
 One bug, in the blame after a void. None was found in restoring, in the lots' figures or in storage.
 

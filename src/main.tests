@@ -1535,6 +1535,45 @@ test "with nothing to upgrade, the server starts on a full disk" {
   })
 }
 
+// Opens the lot L1 on a line of this many heads, with 20 normal rounds as its baseline.
+fn set_up_watched_line(heads: Int) {
+  _ = manager().post("/products", product_json("whole"))
+  _ = manager().post("/lines", json.object().put("line", "north").put("heads", heads).finish())
+  _ = open_lot("L1", "whole")
+  post_bags(normal_rounds("L1", 20, List.filled_by(heads, i => i + 1)))
+  expect head_1_limits(choose_baseline("whole", Moment.epoch())) == "491.36 512.64"
+}
+
+// Posts one bag from each head, from head 1 up.
+fn fill_round(weights: [Grams]) {
+  post_bags(List.filled_by(weights.size, i => bag_json("L1", i + 1, weights[i])))
+}
+
+test "a head that drifts is named, while the others fill as they did in the baseline" {
+  heads = each(2, 24)
+  (rounds, first, step) = each<(Int, Grams, Grams)>((6, 501, 1), (16, 492, 1.5), (13, 503, -1))
+  with_server(() => {
+    set_up_watched_line(heads)
+    for round in 0..rounds {
+      fill_round([first + step * round] + List.filled(heads - 1, normal_grams(round)))
+      if round >= 5 { expect diagnosis() == "head_moved [1]" }
+    }
+  })
+}
+
+test "a drift of the whole line names no head, even if one rises unevenly" {
+  (rounds, first, step, wobble) =
+    each<(Int, Grams, Grams, Grams)>((6, 501, 1, 0), (16, 498, 1.5, 2))
+  with_server(() => {
+    set_up_watched_line(2)
+    for round in 0..rounds {
+      grams = first + step * round
+      fill_round([grams, if round % 2 == 0 { grams - wobble } else { grams + wobble }])
+      if round >= 5 { expect diagnosis() == "line_moved []" }
+    }
+  })
+}
+
 // There's one plant, whose people share all of its data, so these only have roles to test.
 fn set_up_people(name: Str) -> Customer {
   (product, line, lot) = ("{name}-whole", "{name}-north", "{name}-1")

@@ -100,6 +100,34 @@ test "a drift is the line's if the others rise too, however unevenly" {
   expect alone.now() == "1 drift head" and together.now() == "1 drift line"
 }
 
+// A head's bags are light and heavy by turns, by up to 5 g. `Slope` is the line's gain in a round.
+// Both are in tenths of a gram.
+type Wobble = Int where -50 <= it <= 50
+type Wobbles = List<Wobble> where 1 <= it.size <= 5
+type Slope = Int where -30 <= it <= 30 and it != 0
+
+test "a drift is put down to its cause, however far the other heads go up and down by turns" (
+  others: Wobbles,
+  slope: Slope,
+) {
+  (cause, own_place) = (each(Scope.head, Scope.line), each(0, others.size))
+  wobbles = others[..own_place] + [Wobble(0)] + others[own_place..]
+  var bench = Bench(wobbles.size)
+  for round in 0..16 {
+    for index, wobble in wobbles {
+      gain = if cause is :line or index == own_place { slope * round } else { 0 }
+      tenths = 5_000 + gain + if round % 2 == 0 { wobble } else { -wobble }
+      bench.weigh(index + 1, Grams(tenths).div(10, :down))
+    }
+
+    drifts = bench.ongoing.map(it => it.alert).filter(it => it.signal.kind is :drift)
+    expect drifts.all(it => it.scope == cause or it.scope is :undecided)
+    if round >= 6 {
+      expect drifts.any(it => it.head == own_place + 1 and it.scope == cause)
+    }
+  }
+}
+
 test "a product change ends every alert, and another product's bags decide nothing" {
   var bench = Bench(2)
   bench.weigh(1, 510)

@@ -67,6 +67,11 @@ pub fn signals(recent: [Weight], limits: Limits) -> List<Signal> {
 // How far a head's latest bags have gone the way of this pattern, whether or not they show it.
 // Returns none if there are too few of them to say.
 pub fn Signal.movement(self, recent: [Weight], limits: Limits) -> Grams? {
+  // A head that only goes up and down by turns hasn't drifted at all.
+  claim if @kind is :drift and result is some(moved) {
+    if every i in 2..recent.size { recent[i] == recent[i - 2] } { moved == 0 }
+  }
+
   if recent.size < @kind.span { return none }
   bags = recent[recent.size - @kind.span..]
   match @kind {

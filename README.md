@@ -95,6 +95,10 @@ An alert's `scope` is `line` if most of the other heads moved at least half as f
 `head` if at least half of them didn't. It's `undecided` until enough of them have filled a bag.
 Heads may fill at different speeds, so each is read at the moments of the pattern's own bags.
 
+A drift is measured from the average of its first two bags to that of its last two. **Another head
+drifted too if it moved at least half as far by the same measure,** read just before those bags or
+just after them. So a head of the same speed that only goes up and down by turns hasn't drifted.
+
 A head is named in `moved_heads` while it has an alert with the scope `head`. Its own alerts then
 don't make the diagnosis `line_moved`, whatever their scope, but other heads' alerts still do.
 
@@ -110,6 +114,11 @@ comes first. It can't tell if:
   a move of the whole line is put down to some of its heads.
 - **An outlier no larger than the other heads' noise.** Chance can decide its scope. So a precise
   head that moves alone may give `line_moved` until it's named, as it is once it shows a run.
+- **A drift no larger than the other heads' noise.** Four bags can't always tell, so one head's
+  drift may give `line_moved` for a few rounds. That's likeliest on two heads, or beside a much
+  slower one, which has only two or three bags to go by.
+- **A slow drift of the whole line may name a head first.** The head that chance takes furthest
+  shows a pattern before the others have moved half as far. Later looks mostly read `line_moved`.
 - **A very slow or restarted head.** If it's over ten times slower than the rest, or back from a
   long stop, its run or drift may be undecided. If it's still off when the line has been put right,
   it can give `line_moved` for about four more of its bags. A move of the line that's over before
@@ -173,6 +182,7 @@ data afterwards.
   No run or drift reaches back past a change of product or baseline, or past a bag of that head that
   was ever voided. The chart gives the bag the same limits, and shows its weight, any void and its
   past voids.
+- Weights that only go up and down by turns measure as no drift at all.
 - An alert is put down to the line when most of the other heads count as having moved too, and to
   its head when at least half count as having stayed put. Until enough have filled a bag, an earlier
   scope may stand, but not against most of those that have. A void changes no scope until the line's
@@ -210,7 +220,7 @@ data afterwards.
   set back.
 - That the right cause is blamed, and that a stopped head has no say in it. Generated moves of one
   head and of the whole line are run with heads up to eight times as fast as each other, and heads
-  that stop, slow down or restart.
+  that stop, slow down or restart. Generated drifts are run beside heads that go up and down.
 - When an alert starts and ends, and which heads are in `moved_heads`.
 - Which alerts a void ends, and that voiding a restored bag again changes none.
 - That a voided weight has no say in a later scope, even once it's restored. The tests miss cases in

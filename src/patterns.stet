@@ -12,6 +12,9 @@ pub table Kind | span: Size {
 
 pub const longest_span = Kind.run.span
 
+// A drift is measured from its first two bags to its last two, which come this many bags later.
+pub const drift_gap = Kind.drift.span - 2
+
 pub type Direction = heavier | lighter
 pub data Signal is Json { kind: Kind, direction: Direction }
 
@@ -76,6 +79,6 @@ pub fn Signal.movement(self, recent: [Weight], limits: Limits) -> Grams? {
   bags = recent[recent.size - @kind.span..]
   match @kind {
     :outlier | :run => bags.sum(bag => @direction.past(bag, limits.center))
-    :drift => @direction.past(bags[bags.size - 1], bags[0])
+    :drift => @direction.past(bags[drift_gap] + bags[drift_gap + 1], bags[0] + bags[1])
   }
 }

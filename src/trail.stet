@@ -1,7 +1,7 @@
 // When each head filled its latest bags, so that heads of different speeds can be compared over the
 // same stretch. Time is told by the line's bag numbers, since a batch's bags share one clock time.
 import server/store
-import ./patterns { longest_span, Kind }
+import ./patterns { drift_gap, longest_span, Kind }
 import ./units { Head, Weight }
 
 // This lets a head's run be compared with a head that's ten times as fast.
@@ -107,20 +107,17 @@ pub fn Trails.alongside(self, witness: Head, head: Head, kind: Kind, side: Side)
   var weights = List.filled(pattern.size, Weight(0)), next = marks.size
   for index, own in reverse pattern {
     while next > 0 and marks[next - 1].bag > own.bag { next -= 1 }
-    nearest = if side is :before {
-      last_weighed(marks[..next])
-    } else {
-      first_weighed(marks[next..])
-    }
+    (previous, following) = (last_weighed(marks[..next]), first_weighed(marks[next..]))
 
+    // A drift is measured from each of its first two bags to a later one. If the witness filled
+    // none between those, it's measured from its last one before.
+    is_idle = kind is :drift
+      and pattern.get(index + drift_gap) is some(later)
+      and following is some(first)
+      and first.bag > later.bag
+
+    nearest = if side is :before or is_idle { previous } else { following }
     weights[index] = try nearest?.grams
-  }
-
-  // A drift is measured between two bags. If the witness filled none during it, the first is its
-  // last one before.
-  is_idle = first_weighed(marks[next..]) is some(first) and first.bag > @latest_bag(head)
-  if kind is :drift and is_idle and last_weighed(marks[..next])?.grams is some(grams) {
-    weights[0] = grams
   }
 
   weights

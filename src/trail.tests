@@ -68,7 +68,7 @@ test "a witness is read at its bags on either side of each of the pattern's" (
 
     // The witness has to have been filling since before the pattern, and not too fast.
     first = pattern[0]
-    prior = witness.last_where(it => it < first) else continue
+    if not witness.any(it => it < first) { continue }
     if witness.count(it => it > first) >= max_marks { continue }
 
     before = pattern.filter_map(own => witness.filter(it => it < own).max())
@@ -78,7 +78,10 @@ test "a witness is read at its bags on either side of each of the pattern's" (
     if after.size < kind.span {
       expect trails.alongside(2, 1, kind, :after) is none
     } else {
-      if kind is :drift and after[0] == after[5] { after[0] = prior }
+      for i in 0..2 {
+        if kind is :drift and after[i] == after[i + 4] { after[i] = before[i] }
+      }
+
       expect trails.alongside(2, 1, kind, :after) == some(after.map(it => Weight(Grams(it))))
     }
   }

@@ -1574,6 +1574,23 @@ test "a drift of the whole line names no head, even if one rises unevenly" {
   })
 }
 
+test "the blame goes by the heads that are filling, and is undecided if no other is" {
+  // A head that has no weight here fills normal bags.
+  (heads, filling, expected) = each<(Int, List<Grams?>, Str)>(
+    (3, [560, 560], "line_moved []"),
+    (4, [560, none], "head_moved [1]"),
+    (3, [560], "undecided []"),
+  )
+
+  with_server(() => {
+    set_up_watched_line(heads)
+    for round in 0..100 {
+      fill_round(filling.map(grams => grams else normal_grams(round)))
+      if round >= 9 { expect diagnosis() == expected }
+    }
+  })
+}
+
 // There's one plant, whose people share all of its data, so these only have roles to test.
 fn set_up_people(name: Str) -> Customer {
   (product, line, lot) = ("{name}-whole", "{name}-north", "{name}-1")

@@ -237,9 +237,28 @@ spec fn Ongoing.is_fair(self) -> Bool {
   }
 }
 
+// Whether it counts each other head that has limits and is filling, and no more. Once its own head
+// has stopped, it may also count those that had answered.
+spec fn Ongoing.goes_by_filling_heads(self, trails: Trails, limits: [control.Limits?]) -> Bool {
+  every head: Head {
+    if @witnesses.get(head - 1) is some(witness) {
+      if head != @alert.head
+          and limits.get(head - 1) is some(some(_))
+          and not trails.has_stopped(head) {
+        witness is not :excluded
+      } else {
+        witness is :excluded or (witness is not :waiting and trails.has_stopped(@alert.head))
+      }
+    }
+  }
+}
+
 // Brings a line's ongoing alerts up to date with a bag. Returns those that it raised or ended.
 pub fn observe(edit ongoing: List<Ongoing>, reading: Reading) -> List<Alert> {
   claim if (old ongoing).all(it => it.is_fair() or it.is_stale) { ongoing.all(it => it.is_fair()) }
+
+  // "The other heads" are those that are filling, so no alert waits for one that has stopped.
+  claim ongoing.all(it => it.goes_by_filling_heads(reading.trails, reading.limits))
 
   // No alert outlasts a change of product or baseline.
   claim ongoing.all(it => it.alert.setup == reading.setup)

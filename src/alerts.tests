@@ -289,30 +289,20 @@ fn scopes_after(pace: Pace, others: [Other], first: Grams, second: Grams) -> Lis
   bench.ongoing.filter(it => it.alert.head == 1).map(it => it.alert.scope)
 }
 
-test "a head that stays off when the line is put right is blamed, if half the others still fill" (
+test "a head that stays off when the line is put right is blamed, if any other still fills" (
   pace: Pace,
   others: Others,
 ) {
-  filling = others.count(it => it.stops_at is none)
   scopes = scopes_after(pace, others, 10, 0)
-  if 2 * filling >= others.size {
-    expect scopes == [:head, :head]
-  } else if filling > 0 {
-    expect scopes == [:undecided, :undecided]
-  }
+  if others.any(it => it.stops_at is none) { expect scopes == [:head, :head] }
 }
 
 test "a head isn't blamed once the others that still fill have followed it" (
   pace: Pace,
   others: Others,
 ) {
-  filling = others.count(it => it.stops_at is none)
   scopes = scopes_after(pace, others, 0, 10)
-  if 2 * filling > others.size {
-    expect scopes == [:line, :line]
-  } else if filling > 0 {
-    expect scopes == [:undecided, :undecided]
-  }
+  if others.any(it => it.stops_at is none) { expect scopes == [:line, :line] }
 }
 
 test "a head that fills between each two of the others' bags is still blamed" {
@@ -328,9 +318,37 @@ test "a head that fills between each two of the others' bags is still blamed" {
 test "heads that stopped while the line was off don't speak for a later outlier" {
   var bench = Bench(4)
   bench.rounds(1, [510, 510, 510, 510])
-  bench.rounds(each(1, 20), [500, 500])
+
+  // After one round they may only be slow.
+  (rounds, scope) = each((1, Scope.undecided), (20, Scope.head))
+  bench.rounds(rounds, [500, 500])
   bench.rounds(1, [510, 500])
-  expect bench.now().ends_with("1 outlier undecided")
+  expect bench.now().ends_with("1 outlier {scope}")
+}
+
+test "a head stops counting as soon as it has stopped, and counts again from its next bag" {
+  var bench = Bench(3)
+  bench.weigh(3, 500)
+  for _ in 0..7 { bench.weigh(2, 500) }
+  bench.rounds(1, [510, 505])
+  expect bench.now() == "1 outlier undecided"
+  bench.weigh(2, 500)
+  expect bench.now() == "1 outlier line"
+  bench.weigh(3, 500)
+  expect bench.now() == "1 outlier head"
+}
+
+test "a stopped head's alert keeps the answers that it had, and waits for no stopped head" {
+  var answered = Bench(3), unanswered = Bench(4)
+  answered.rounds(1, [510, 500, 505])
+  unanswered.rounds(1, [510, 500])
+  expect answered.now() == "1 outlier head" and unanswered.now() == "1 outlier undecided"
+  for _ in 0..200 {
+    answered.weigh(3, 500)
+    unanswered.weigh(2, 500)
+  }
+
+  expect answered.now() == "1 outlier head" and unanswered.now() == "1 outlier head"
 }
 
 test "a fast head isn't blamed for the last bag of a move that a very slow one showed too" {
@@ -537,6 +555,23 @@ data Spell { bags: List<(BenchHead, Offset)>, rounds: Rounds }
 
 fn spell_bags(spells: [Spell]) -> List<(BenchHead, Offset)> {
   spells.flat_map(spell => List.filled(spell.rounds, spell.bags).flat_map(bags => copy bags))
+}
+
+type Stopped = List<Offset> where 1 <= it.size <= 4
+
+test "a line with stopped heads is judged as one without them, whatever they last filled" (
+  stopped: Stopped,
+  spells: List<Spell>,
+) {
+  var small = Bench(3), large = Bench(3 + stopped.size)
+  for index, offset in stopped { large.weigh(4 + index, Grams(500 + offset)) }
+  small.rounds(9, [500, 500, 500])
+  large.rounds(9, [500, 500, 500])
+  for (head, offset) in spell_bags(spells) {
+    small.weigh(head, Grams(500 + offset))
+    large.weigh(head, Grams(500 + offset))
+    expect describe(large.ongoing.map(it => it.alert).filter(it => it.head <= 3)) == small.now()
+  }
 }
 
 // Two lines fill the same bags, but for one wrong reading.

@@ -18,7 +18,7 @@
    is voided or restored.
 6. Only the quality manager chooses baselines and acceptance limits and voids or restores bags, and
    only scales add bags.
-7. A head isn't blamed when the other heads moved with it, nor the line when they stayed put.
+7. A head isn't blamed when the other filling heads moved with it, nor the line when they stayed put.
 8. A line never reads `steady` while a head that's filling has no limits, or while its product keeps
    changing.
 9. The line is never blamed on the word of a named head's alerts alone.
@@ -36,8 +36,9 @@
 - `line_moved` lasts while most of a run's nine bags are from the move, even once most heads are
   back on target.
 - A head has stopped when another has filled nine bags since its last. Until then it may only be
-  slow, and what it last showed still counts. A stopped head is still one of "the other heads", so
-  if most are stopped a new alert stays undecided.
+  slow, and what it last showed still counts. From then until its next bag it isn't one of "the
+  other heads". With no other head filling, a new alert stays undecided, and an older one keeps its
+  scope.
 - A line's bags must arrive in the order that they were filled. They're charted as they arrive, and
   timed by the server's clock. So a late bag from an earlier product's open lot counts as a product
   change.
@@ -57,8 +58,8 @@
   repeated weight breaks a drift.
 - An alert lasts until its head fills a bag without that signal, the product or baseline changes, or
   one of the bags that last showed it is voided. Its scope can change until then, and stays
-  undecided if too few other heads are filling. It goes back to undecided if those few are against
-  it.
+  undecided until enough of the other heads have answered. It goes back to undecided if too few have
+  answered its latest bag, and those few are against it.
 - When heads are compared, a voided bag is passed over, and its head's bags on either side stand in
   for it.
 - After a void, an alert keeps its scope until the line's next bag. If the voided bag was filled
@@ -68,7 +69,8 @@
   head that's over ten times slower than the rest, or has just restarted, may be undecided, whatever
   it was put down to before.
 - A stopped head's alerts stay listed. One that was put down to the line no longer makes the
-  diagnosis `line_moved`, but one that was put down to the head still names it.
+  diagnosis `line_moved`, but one that was put down to the head still names it. They keep the
+  answers of heads that have stopped too, but don't wait for those that gave none.
 - The limit on light bags is a count for the lot, and doesn't grow with its size.
 - A lot keeps the acceptance limits that its product had when it was opened.
 - Excess is measured from the label weight, bag by bag, and a light bag doesn't cancel a heavy one.

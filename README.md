@@ -95,6 +95,10 @@ An alert's `scope` is `line` if most of the other heads moved at least half as f
 `head` if at least half of them didn't. It's `undecided` until enough of them have filled a bag.
 Heads may fill at different speeds, so each is read at the moments of the pattern's own bags.
 
+Only heads that are filling count among the others. A head has stopped once another has filled nine
+bags since its last, and counts again from its next bag. With no other head filling, a new alert
+stays `undecided`.
+
 A drift is measured from the average of its first two bags to that of its last two. **Another head
 drifted too if it moved at least half as far by the same measure,** read just before those bags or
 just after them. So a head of the same speed that only goes up and down by turns hasn't drifted.
@@ -107,7 +111,7 @@ comes first. It can't tell if:
 - Two or more of the line's latest bags were product changes, counting back nine bags for each of
   its heads. That happens when it packs two products at once.
 - A head without limits has filled a bag since the product or baseline last changed, and hasn't
-  stopped. A head has stopped once another has filled nine bags since its last.
+  stopped.
 
 ### When the blame can be wrong
 - **Scales that post each head's bags in separate batches.** The bags then arrive out of order, and
@@ -187,6 +191,8 @@ data afterwards.
   its head when at least half count as having stayed put. Until enough have filled a bag, an earlier
   scope may stand, but not against most of those that have. A void changes no scope until the line's
   next bag.
+- After each bag, a filling head's alert counts as "the other heads" just those that have limits and
+  haven't stopped. No alert waits for a head that has stopped.
 - A line with a baseline is `line_moved` exactly when a head that's filling, and isn't named, has an
   alert that's put down to the line. Otherwise it's `head_moved` exactly when an alert is put down
   to a head. It's never `steady` while a head that's filling has an alert.

@@ -25,7 +25,7 @@ pub data Alert {
   scope: Scope = :undecided,
 }
 
-// What another head last said of the alert. A head without limits can't be a witness.
+// What another head last said of the alert. One that has no limits or has stopped is excluded.
 pub type Witness = excluded | waiting | followed | stayed
 
 // An alert whose head hasn't yet filled a bag without the signal. `witnesses` starts with head 1.
@@ -114,6 +114,7 @@ fn Ongoing.new(
 
   // A head that has stopped has no say.
   claim only_filling_heads_speak(result.witnesses, reading.trails)
+  claim result.goes_by_filling_heads(reading.trails, reading.limits)
 
   limits = reading.limits[reading.head - 1] else panic("a head that shows a pattern has limits")
   var ongoing = Ongoing {
@@ -125,17 +126,16 @@ fn Ongoing.new(
     heard_to: reading.number,
   }
 
+  ongoing.call_roll(reading.trails, reading.limits)
   since = oldest_evidence(ongoing.alert, reading.trails)
   for head in 1..=reading.limits.size {
-    if head == reading.head or reading.limits[head - 1] is none {
-      ongoing.witnesses[head - 1] = :excluded
-    } else if ongoing.has_followed(head, :before, reading.trails, reading.limits)
-        is some(has_followed) {
+    if ongoing.witnesses[head - 1] is :excluded { continue }
+    if ongoing.has_followed(head, :before, reading.trails, reading.limits) is some(has_followed) {
       if not reading.trails.has_weighed_since(head, since) { continue }
-      ongoing.witnesses[head - 1] = if has_followed {
-        :followed
-      } else {
-        earlier.get(head - 1) else :waiting
+      if has_followed or earlier.get(head - 1) is some(:followed) {
+        ongoing.witnesses[head - 1] = :followed
+      } else if earlier.get(head - 1) is some(:stayed) {
+        ongoing.witnesses[head - 1] = :stayed
       }
     } else if not reading.trails.of(head).is_empty() {
       // Its trail doesn't reach back over the pattern, so it may never be able to speak against the
@@ -154,6 +154,23 @@ spec fn only_filling_heads_speak(witnesses: [Witness], trails: Trails) -> Bool {
   }
 }
 
+// Excludes the witnesses that have stopped, and counts those that have started again. If the
+// alert's own head has stopped it can't ask again, so it keeps the answers that it has.
+fn Ongoing.call_roll(edit self, trails: Trails, limits: [control.Limits?]) {
+  claim @goes_by_filling_heads(trails, limits)
+
+  horizon = trails.horizon()
+  keeps_answers = trails.latest_bag(@alert.head) < horizon
+  for head in 1..=@witnesses.size {
+    witness = @witnesses[head - 1]
+    if head != @alert.head and limits[head - 1] is not none and trails.latest_bag(head) >= horizon {
+      if witness is :excluded { @witnesses[head - 1] = :waiting }
+    } else if witness is :waiting or not keeps_answers {
+      @witnesses[head - 1] = :excluded
+    }
+  }
+}
+
 // A witness has no say until it has filled a bag with this number or a later one. So one that has
 // stopped has none, and nor does one whose last bag may belong to an earlier outlier.
 fn oldest_evidence(alert: Alert, trails: Trails) -> Int {
@@ -164,17 +181,15 @@ fn oldest_evidence(alert: Alert, trails: Trails) -> Int {
 
 // Only a witness's first bag after the alert's latest is heard, not counting voided ones.
 fn Ongoing.hear(edit self, reading: Reading) {
-  claim if (old self).is_fair() { @is_fair() }
+  claim @is_fair() and @goes_by_filling_heads(reading.trails, reading.limits)
 
+  @call_roll(reading.trails, reading.limits)
   marks = reading.trails.of(reading.head)
-  if @witnesses[reading.head - 1] is :excluded { return }
-  if trail.last_weighed(marks[..marks.size - 1]) is some(previous)
-      and previous.bag > @alert.last_bag {
-    return
+  is_first = (trail.last_weighed(marks[..marks.size - 1])?.bag else 0) < @alert.last_bag
+  if @witnesses[reading.head - 1] is not :excluded and is_first {
+    if @take_answer(reading.head, reading.trails, reading.limits) { @heard_to = reading.number }
   }
 
-  if not @take_answer(reading.head, reading.trails, reading.limits) { return }
-  @heard_to = reading.number
   @revise_scope()
 }
 
@@ -255,7 +270,7 @@ spec fn Ongoing.goes_by_filling_heads(self, trails: Trails, limits: [control.Lim
 
 // Brings a line's ongoing alerts up to date with a bag. Returns those that it raised or ended.
 pub fn observe(edit ongoing: List<Ongoing>, reading: Reading) -> List<Alert> {
-  claim if (old ongoing).all(it => it.is_fair() or it.is_stale) { ongoing.all(it => it.is_fair()) }
+  claim ongoing.all(it => it.is_fair())
 
   // "The other heads" are those that are filling, so no alert waits for one that has stopped.
   claim ongoing.all(it => it.goes_by_filling_heads(reading.trails, reading.limits))

@@ -1591,6 +1591,41 @@ test "the blame goes by the heads that are filling, and is undecided if no other
   })
 }
 
+test "a closed lot's report says that a bag has since been voided, until it's restored" {
+  with_server(() => {
+    set_up_two_heads()
+    fill_by_turns("L1", [498, 499, 5_000, 498])
+    shown = "corrected_since_close status bags excess_grams voided_bags"
+    expect fields(operator().post("/lots/L1/close", ""), shown) == `0 "passed" 4 4500.00 0`
+    report = void("L1", [3])
+    expect fields(report, shown) == `1 "passed" 4 4500.00 0`
+    expect operator().get("/lots").json_at("items") == "[{report.body}]"
+    expect fields(restore("L1", [3]), shown) == `0 "passed" 4 4500.00 0`
+  })
+}
+
+// What a lot's report was at closing, but for this many corrections since.
+fn with_corrections(closed: Reply, count: Int) -> Text {
+  expect closed.int_at("corrected_since_close") == 0
+  closed.body.replace(`"corrected_since_close":0`, `"corrected_since_close":` + "{count}")
+}
+
+test "a restore after closing is a correction too, until the bag is voided again" {
+  with_server(() => {
+    set_up_two_heads()
+    fill_by_turns("L1", [510, 480, 510, 480, 525])
+    expect void("L1", [4]).int_at("corrected_since_close") == 0
+    closed = operator().post("/lots/L1/close", "")
+    expect closed.text_at("status") == "passed"
+    expect restore("L1", [4]).body == with_corrections(closed, 1)
+    expect void("L1", [1]).body == with_corrections(closed, 2)
+    expect void("L1", [4]).body == with_corrections(closed, 1)
+    kill()
+    start([])
+    expect operator().get("/lots/L1").body == with_corrections(closed, 1)
+  })
+}
+
 // There's one plant, whose people share all of its data, so these only have roles to test.
 fn set_up_people(name: Str) -> Customer {
   (product, line, lot) = ("{name}-whole", "{name}-north", "{name}-1")

@@ -1626,6 +1626,46 @@ test "a restore after closing is a correction too, until the bag is voided again
   })
 }
 
+// Bags 1 to 3 are in L1, and 4 to 6 in L10.
+type SixBags = Int where 1 <= it <= 6
+data Correction { bag: SixBags, is_void: Bool }
+type Corrections = List<Correction> where it.size <= 10
+
+test "a closed lot's report differs from the one at closing by just its count of corrected bags" (
+  earlier: Corrections,
+  later: Corrections,
+) {
+  with_server(() => {
+    set_up_two_heads()
+    _ = open_lot("L10", "whole")
+    for lot in ["L1", "L10"] { fill_by_turns(lot, [510, 480, 525]) }
+
+    var is_voided = [false; 6]
+    for it in earlier {
+      expect it.make(edit is_voided).int_at("corrected_since_close") == 0
+    }
+
+    closed = operator().post("/lots/L1/close", "")
+    was_voided = copy is_voided
+    for it in later {
+      reply = it.make(edit is_voided)
+      count = [0, 1, 2].count(i => is_voided[i] != was_voided[i])
+      (report, still_open) = (with_corrections(closed, count), operator().get("/lots/L10"))
+      expect operator().get("/lots/L1").body == report
+      expect operator().post("/lots/L1/close", "").body == report
+      expect still_open.int_at("corrected_since_close") == 0
+      expect reply.body == if it.bag <= 3 { report } else { still_open.body }
+      expect operator().get("/lots").json_at("items") == "[{still_open.body},{report}]"
+    }
+  })
+}
+
+fn Correction.make(self, edit is_voided: [Bool; 6]) -> Reply {
+  is_voided[@bag - 1] = @is_void
+  lot = if @bag <= 3 { "L1" } else { "L10" }
+  if @is_void { void(lot, [@bag]) } else { restore(lot, [@bag]) }
+}
+
 // There's one plant, whose people share all of its data, so these only have roles to test.
 fn set_up_people(name: Str) -> Customer {
   (product, line, lot) = ("{name}-whole", "{name}-north", "{name}-1")

@@ -1,10 +1,7 @@
 # Notes
 
 ## Open questions about the spec
-- **What should a restore do once the lot is closed?** The ticket says that a restored bag counts in
-  its lot again, but rule 5 says that a closed lot never changes. Rule 5 is kept: the bag is
-  restored on the chart and for baselines, and the lot's report and giveaway stay as they were. So a
-  lot that passed only because of a mistaken void stays `passed`, with `rests_on_voids` true.
+None.
 
 ## Rules that must always hold
 1. Control limits come only from the baseline that the quality manager chose. No later bag moves
@@ -14,8 +11,9 @@
 4. Every bag that a scale was told is saved counts exactly once in its lot's figures, unless it was
    voided while the lot was open and hasn't been restored while it was open. No bag counts twice,
    however often it's voided and restored.
-5. A closed lot's figures and verdict never change, and nor do a saved baseline's limits, whatever
-   is voided or restored.
+5. A closed lot's figures, verdict and giveaway never change, and nor do a saved baseline's limits,
+   whatever is voided or restored. Only `corrected_since_close` moves in its report. So a lot that
+   passed because of a mistaken void stays `passed` when the bag is restored.
 6. Only the quality manager chooses baselines and acceptance limits and voids or restores bags, and
    only scales add bags.
 7. A head isn't blamed when the other filling heads moved with it, nor the line when they stayed put.

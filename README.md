@@ -45,7 +45,7 @@ The manager can find a wrong reading and take it back:
     as operator /lots/L2/voids  # "void":null,"past_voids":[{"by":"mara", …
 
     # A closed lot keeps its figures, but its bag no longer belongs in the baseline.
-    as manager /lots/L1/voids --json '{"bags": [1], "reason": "scale not zeroed"}'
+    as manager /lots/L1/voids --json '{"bags": [1], "reason": "scale not zeroed"}'  # "corrected_since_close":1
     as manager /lines/north/baselines  # "voided_since":1, so choose again
     as manager /lines/north/baselines --json '{"product": "whole-500", "from": "2020-01-01T00:00:00Z"}'
 
@@ -136,7 +136,9 @@ time, for what `reason`, and whether it was `after_close`. Voiding it again chan
 - **An open lot** drops it from every figure, and so from its verdict and the giveaway. The report
   counts it in `voided_bags`. `rests_on_voids` is true if the lot meets both limits, but wouldn't
   with those bags counted.
-- **A closed lot's** report and giveaway don't change.
+- **A closed lot's** figures, verdict and giveaway don't change. Its report's
+  `corrected_since_close` counts the bags that are voided now but weren't at closing, and those that
+  were but aren't now. Check it before releasing a lot. It's 0 for an open one.
 - **A baseline** that's chosen afterwards leaves it out. A saved one keeps its limits, and its
   `voided_since` counts how many of the bags that it was made from are voided now.
 - **An ongoing alert** ends if the bag is among the one, nine or six that last showed it. Others
@@ -153,8 +155,8 @@ those also has `restored`, which says `by` whom, `at` what time and for what `re
 be voided again. Restoring one that isn't voided changes nothing.
 - **An open lot** counts it again in every figure, and so in its verdict and the giveaway. It leaves
   `voided_bags`.
-- **A closed lot's** report and giveaway don't change, so restore a bag before its lot is closed.
-  A lot that passed without it stays `passed`.
+- **A closed lot's** figures, verdict and giveaway don't change, so restore a bag before its lot is
+  closed. A lot that passed without it stays `passed`, and counts it in `corrected_since_close`.
 - **A baseline** that's chosen afterwards includes it. A saved one keeps its limits.
 - **No alert changes.** Later runs, drifts and scopes still treat the bag as voided.
 
@@ -233,6 +235,7 @@ data afterwards.
   which it still has, and REVIEWS.md gives three.
 - A baseline's `voided_since`, even for one from before there were restores, and that the last
   version's data opens.
+- A lot's `corrected_since_close`.
 - The order of a lot's bags and voids, and that a request voids or restores all of its bags or none.
 - The giveaway's totals and its refusal of `to`, and who may use each route.
 - That an acknowledged bag, void or restore survives crashes and disk faults, and that a retry

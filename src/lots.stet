@@ -7,7 +7,7 @@ import server/verbs { Verbs }
 import ./acceptance { Tally }
 import ./access { Operator }
 import ./paging { Page, Wanted }
-import ./state { database, Lot }
+import ./state { database, Lot, State }
 import ./units { Code, Grams }
 
 pub fn add_routes(edit router: http.Router<Text>) {
@@ -44,6 +44,7 @@ pub data LotReport {
   meets_average: Bool,
   meets_light_count: Bool,
   rests_on_voids: Bool,
+  corrected_since_close: Int,
   figures: format.Flat<Figures>,
   heads: List<HeadReport>,
 }
@@ -67,7 +68,7 @@ spec fn shows(shown: Figures, tally: Tally) -> Bool {
     and (shown.average_grams == tally.average() and shown.voided_bags == tally.voided.bags)
 }
 
-pub fn report(code: Str, lot: Lot) -> LotReport {
+pub fn report(state: State, code: Code, lot: Lot) -> LotReport {
   claim (result.status is :passed)
     == (lot.closed_at is not none and lot.tally.passes(lot.terms.limits))
 
@@ -94,6 +95,7 @@ pub fn report(code: Str, lot: Lot) -> LotReport {
     meets_average: lot.tally.meets_average(limits),
     meets_light_count: lot.tally.meets_light_count(limits),
     rests_on_voids: lot.tally.rests_on_voids(limits),
+    corrected_since_close: state.bags.count_by(it => it.corrected, code),
     figures: figures(lot.tally),
     heads: List.filled_by(lot.by_head.size, i => HeadReport {
       head: i + 1,
@@ -105,13 +107,14 @@ pub fn report(code: Str, lot: Lot) -> LotReport {
 fn list(_: Operator, request: Request, wanted: Wanted) -> Page<LotReport> {
   database.read(request, state => {
     newest_first = state.lots.all_by(it => it.opened_at).reversed()
-    page = newest_first.page(wanted.cursor, wanted.limit, (code, lot) => some(report(code, lot)))
+    page =
+      newest_first.page(wanted.cursor, wanted.limit, (code, lot) => some(report(state, code, lot)))
     Page { items: page.items, next: page.next }
   })
 }
 
 fn show(_: Operator, request: Request, lot: Code) -> LotReport {
-  database.read(request, state => report(lot, state.lot(lot)))
+  database.read(request, state => report(state, lot, state.lot(lot)))
 }
 
 data NewLot is Json { lot: Code, line: Code, product: Code }
@@ -131,7 +134,7 @@ fn open(operator: Operator, request: Request, new: NewLot) -> Response {
     }
 
     state.lots.insert(new.lot, lot)
-    Created(report(new.lot, lot)).respond()
+    Created(report(state, new.lot, lot)).respond()
   })
 }
 
@@ -144,6 +147,6 @@ fn close(operator: Operator, request: Request, lot: Code) -> Response {
       state.lots.put(lot, found)
     }
 
-    http.json_of(200, report(lot, found))
+    http.json_of(200, report(state, lot, found))
   })
 }

@@ -999,7 +999,7 @@ test "a pass that rests on a void says so, and a void after closing changes no f
     closed = operator().post("/lots/L1/close", "")
     expect fields(closed, "status voided_bags rests_on_voids") == `"passed" 1 true`
     late = void("L1", [2, 4])
-    expect late.status() == 200 and late.body == closed.body
+    expect late.status() == 200 and late.body == with_corrections(closed, 1)
     expect fields(operator().get("/giveaway"), "products.0.bags excess_grams") == "4 45.00"
 
     voids = operator().get("/lots/L1/voids")
@@ -1078,9 +1078,10 @@ test "when a lot is closed as its bag is voided twice, the one void agrees with 
     }))
 
     expect replies.all(reply => reply.status() == 200)
-    expect operator().get("/lots/L1").body == replies[0].body
     expect listed_bags("/lots/L1/voids?") == [2]
     was_late = operator().get("/lots/L1/voids").json_at("items.0.void.after_close") == "true"
+    expect operator().get("/lots/L1").body
+      == with_corrections(replies[0], if was_late { 1 } else { 0 })
     expect fields(replies[0], "status bags voided_bags")
       == if was_late { `"passed" 2 0` } else { `"failed" 1 1` }
   })
@@ -1382,7 +1383,8 @@ test "a restore changes no figure of a closed lot, whenever the bag was voided" 
     giveaway = operator().get("/giveaway")
     expect fields(closed, "status voided_bags rests_on_voids") == `"passed" 1 true`
     for _ in 0..2 {
-      expect void("L1", [2, 4]).body == closed.body and restore("L1", [2, 4]).body == closed.body
+      expect void("L1", [2, 4]).body == with_corrections(closed, 1)
+      expect restore("L1", [2, 4]).body == with_corrections(closed, 1)
     }
 
     expect operator().get("/giveaway").body == giveaway.body
@@ -1500,13 +1502,16 @@ test "when a lot is closed as its bag is restored twice and voided, its report h
     }))
 
     expect replies.all(reply => reply.status() == 200)
-    expect operator().get("/lots/L1").body == replies[0].body
     expect fields(replies[0], "status bags voided_bags") is `"passed" 2 0` | `"failed" 1 1`
 
     // The second void may come before both restores, between them or after them.
     point = operator().get("/lots/L1/voids")
     is_voided = point.json_at("items.0.void") != "null"
     expect (point.int_at("items.0.past_voids.size"), is_voided) is (1, _) | (2, false)
+
+    was_voided = replies[0].int_at("voided_bags") == 1
+    expect operator().get("/lots/L1").body
+      == with_corrections(replies[0], if is_voided == was_voided { 0 } else { 1 })
   })
 }
 

@@ -46,11 +46,16 @@ pub fn Bag.counts_in_lot(self) -> Bool { not @stays_out and @void?.after_close !
 
 pub fn Bag.was_ever_voided(self) -> Bool { @void is not none or @restores > 0 }
 
+// Whether it has been voided or restored since its lot was closed, and not put back as it was. An
+// open lot follows its voids, so none of its bags is.
+fn Bag.is_corrected(self) -> Bool { @counts_in_lot() == (@void is not none) }
+
 pub data BagIndexes {
   period: store.Index<(Code, Code, Moment)>,  // by line, product and time
   head: store.Index<(Code, Int)>,             // by line and head
   weight: store.Index<(Code, Int)>,           // by lot and hundredths of a gram
   voided: store.Index<Code>,                  // by lot
+  corrected: store.Index<Code>,               // by lot
 }
 
 pub BagIndexes is store.Indexes<(Code, Int), Bag> {
@@ -59,6 +64,7 @@ pub BagIndexes is store.Indexes<(Code, Int), Bag> {
     @head.add((key.0, bag.head))
     @weight.add((bag.lot, bag.grams.units))
     if bag.was_ever_voided() { @voided.add(bag.lot) }
+    if bag.is_corrected() { @corrected.add(bag.lot) }
   }
 }
 

@@ -33,7 +33,7 @@ data Chosen is Json { bags: Numbers, reason: Reason }
 fn add(manager: Manager, request: Request, lot: Code, chosen: Chosen) -> Response {
   database.write(request, manager, (state, tx) => {
     void_all(edit state, lot, chosen.bags, chosen.reason, tx.user_id, tx.now)
-    http.json_of(200, lots.report(lot, state.lot(lot)))
+    http.json_of(200, lots.report(state, lot, state.lot(lot)))
   })
 }
 
@@ -175,7 +175,7 @@ fn restore(manager: Manager, request: Request, lot: Code, chosen: Chosen) -> Res
   database.write(request, manager, (state, tx) => {
     restored = Restore { by: tx.user_id, at: tx.now, reason: chosen.reason }
     restore_all(edit state, lot, chosen.bags, restored)
-    http.json_of(200, lots.report(lot, state.lot(lot)))
+    http.json_of(200, lots.report(state, lot, state.lot(lot)))
   })
 }
 

@@ -102,6 +102,21 @@ def check_restoring_them():
     assert [(point["bag"], len(point["past_voids"])) for point in points] == [(bag, 3) for bag in numbers]
 
 
+def check_corrections(closed):
+    """Restores and voids bags of the closed lot, and lists it with a full page of others."""
+    restored, others = sorted(voided)[:BATCH], [bag for bag in range(1, 2 * BATCH) if bag not in voided][:BATCH]
+    for route, numbers, count in [("restores", restored, BATCH), ("voids", others, 2 * BATCH)]:
+        report = timed(f"{route} after closing",
+                       lambda: call("manager", f"/lots/{LOT}/{route}", {"bags": numbers, "reason": "late"}))
+        assert report == closed | {"corrected_since_close": count}
+
+    call("manager", "/lines", {"line": "west", "heads": 1}, 201)
+    for lot in range(BATCH - 1):
+        call("operator", "/lots", {"lot": f"W{lot}", "line": "west", "product": PRODUCT}, 201)
+    page = timed("a page of lots", lambda: call("operator", f"/lots?limit={BATCH}"))
+    assert [lot["corrected_since_close"] for lot in page["items"]] == [0] * (BATCH - 1) + [2 * BATCH]
+
+
 def check_blind_spots(limits):
     """Runs a second line, whose last head has no limits, to the bag at which each blind spot ends."""
     def post(lot, heads, grams=502):
@@ -184,6 +199,7 @@ try:
     assert round(report["excess_grams"] * 100) == sum(max(bag - 50_000, 0) for bag in counted)
     assert call("operator", "/giveaway")["excess_grams"] == report["excess_grams"]
 
+    check_corrections(report)
     check_blind_spots(limits)
 
     server.terminate()

@@ -1,6 +1,5 @@
 #!/usr/bin/env python3
-"""Starts the built server on data that the version before restores saved. In it, lot L1 has 44 bags.
-A baseline was made of them, bag 41 was voided, another baseline was made, and bag 43 was voided."""
+"""Starts the built server on data that earlier versions saved."""
 import json
 import os
 import subprocess
@@ -20,13 +19,9 @@ def voided_since():
     return [baseline["voided_since"] for baseline in call("/lines/north/baselines")["items"]]
 
 
-with tarfile.open(os.path.join(os.path.dirname(__file__), "data", "before-restores.tar.gz")) as saved:
-    saved.extractall("data")
-
-server = subprocess.Popen([os.environ["PROGRAM"]], env=os.environ | TOKENS | {"DATA": "data"},
-                          stdout=subprocess.PIPE, stderr=open("server.log", "a"))
-try:
-    assert server.stdout.readline(), "the server didn't start"
+def check_before_restores():
+    """Lot L1 has 44 bags. A baseline was made of them, bag 41 was voided, another baseline was made,
+    and bag 43 was voided."""
     assert voided_since() == [2, 1]
     for route, bag, bags, counts in [("restores", 41, 43, [1, 1]), ("restores", 43, 44, [0, 0]),
                                      ("voids", 41, 43, [1, 0])]:
@@ -35,5 +30,27 @@ try:
 
     past = [[void["reason"] for void in point["past_voids"]] for point in call("/lots/L1/voids")["items"]]
     assert past == [["wet"], ["wet"]]
-finally:
-    server.kill()
+
+
+def check_before_corrections():
+    """Lot L1 has five bags, and was closed with bag 4 voided. Then bag 4 was restored, bag 1 was
+    voided, and bag 4 was voided again."""
+    report = call("/lots/L1")
+    assert (report["corrected_since_close"], report["status"], report["bags"]) == (1, "passed", 4)
+    for bag, count in [(4, 2), (1, 1)]:
+        restored = call("/lots/L1/restores", {"bags": [bag], "reason": "second thoughts"})
+        assert restored == report | {"corrected_since_close": count}
+
+
+for name, check in [("before-restores", check_before_restores), ("before-corrections", check_before_corrections)]:
+    with tarfile.open(os.path.join(os.path.dirname(__file__), "data", f"{name}.tar.gz")) as saved:
+        saved.extractall(name)
+
+    server = subprocess.Popen([os.environ["PROGRAM"]], env=os.environ | TOKENS | {"DATA": name},
+                              stdout=subprocess.PIPE, stderr=open("server.log", "a"))
+    try:
+        assert server.stdout.readline(), "the server didn't start"
+        check()
+    finally:
+        server.kill()
+        server.wait()

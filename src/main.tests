@@ -1671,6 +1671,56 @@ fn Correction.make(self, edit is_voided: [Bool; 6]) -> Reply {
   if @is_void { void(lot, [@bag]) } else { restore(lot, [@bag]) }
 }
 
+// The diagnosis, the named heads and each ongoing alert's scope.
+fn blame() -> Text {
+  status = operator().get("/lines/north")
+  scopes = List.filled_by(status.int_at("alerts.size"), i => {
+    fields(status, "alerts.{i}.head alerts.{i}.kind alerts.{i}.scope").replace(`"`, "")
+  })
+
+  "{diagnosis()}: {scopes.join(", ")}"
+}
+
+// Each of these bags has a head and a weight, but for the wrong reading, which has none. That's
+// voided, and may be restored, before the `later` bags. Expects the same blame after each of those,
+// whatever it was, and returns the last.
+fn blame_after_void(bags: [(Int, Grams?)], later: [(Int, Grams)]) -> Text {
+  number = 41 + (bags.find_where(bag => bag.1 is none) else panic("one reading is wrong"))
+  var seen = List<List<Text>>()
+  for wrong in [Grams(0), Grams(502), Grams(5_000)] {
+    for is_restored in [false, true] {
+      with_server(() => {
+        set_up_watched_line(2)
+        post_bags(bags.map(((head, grams)) => bag_json("L1", head, grams else wrong)))
+        expect void("L1", [number]).status() == 200
+        if is_restored { expect restore("L1", [number]).status() == 200 }
+        seen.push(later.map(((head, grams)) => {
+          _ = weigh("L1", head, grams)
+          blame()
+        }))
+      })
+    }
+  }
+
+  expect seen.size == 6
+  for blames in seen { expect blames == seen[0] }
+  seen[0][later.size - 1]
+}
+
+test "what a voided bag weighed doesn't decide the scope of its own head's next outlier" {
+  expect blame_after_void([(1, 552), (2, none), (2, 520)], [(2, 520)])
+    == "head_moved [1]: 1 outlier head, 2 outlier undecided"
+  expect blame_after_void([(1, 520), (2, none), (2, 520)], [(1, 502)])
+    == "undecided []: 2 outlier undecided"
+}
+
+test "what a voided bag weighed doesn't decide the scope of its own head's run" {
+  var bags: List<(Int, Grams?)> = [(2, none), (2, 505), (1, 502)]
+  bags.grow_by(8, (2, 505))
+  bags.append([(1, 502), (2, 505)])
+  expect blame_after_void(bags, [(2, 505), (1, 502)]) == "head_moved [2]: 2 run head"
+}
+
 // There's one plant, whose people share all of its data, so these only have roles to test.
 fn set_up_people(name: Str) -> Customer {
   (product, line, lot) = ("{name}-whole", "{name}-north", "{name}-1")

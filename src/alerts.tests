@@ -607,6 +607,76 @@ test "once a bag is voided, no later scope depends on what it weighed" (
   }
 }
 
+// A bag's head and weight, or the number of a bag that's voided.
+type Event = bag(Head, Weight) | void(Int)
+
+fn pick(choices: [Int], edit rng: random.Rng) -> Int { choices[rng.below(choices.size)] }
+
+// Heads hold an error for a while, so that their alerts last, and fill in bursts, so that others
+// stop or are forgotten. Now and then a bag is voided, which is mostly a recent one.
+fn draw_events(heads: Head, edit rng: random.Rng) -> List<Event> {
+  var events = List<Event>(), offsets = List.filled(heads, 0), unvoided = List<Int>(), bags = 0
+  for _ in 0..16 {
+    index = rng.below(heads)
+    if rng.below(2) == 0 {
+      offsets[index] = pick([0, 1, 3, 5, 7, 10, 20, -10], edit rng)
+    }
+
+    length = if rng.below(50) == 0 { 110 } else { pick([1, 1, 1, 2, 2, 3, 8, 9], edit rng) }
+    slope = rng.below(2)
+    for step in 0..length {
+      events.push(:bag(index + 1, Grams(5_000 + 10 * offsets[index] + slope * step).div(10, :down)))
+      bags += 1
+      unvoided.push(bags)
+    }
+
+    if rng.below(4) == 0 {
+      reach = min(pick([3, 12, 30, 200], edit rng), unvoided.size)
+      events.push(:void(unvoided.remove(unvoided.size - 1 - rng.below(reach))))
+    }
+  }
+
+  events
+}
+
+// The ongoing alerts' scopes after each bag from the void of bag `wrong` on. That weighs `misread`,
+// if it's given.
+fn scopes_since_void(heads: Head, events: [Event], wrong: Int, misread: Weight?) -> List<Text> {
+  var bench = Bench(heads), is_voided = false, seen = List<Text>()
+  for event in events {
+    match event {
+      :bag(head, grams) => {
+        bench.weigh(head, if bench.bags + 1 == wrong { misread else grams } else { grams })
+        if is_voided {
+          seen.push(bench.ongoing.map(it => describe([it.alert])).sorted().join(", "))
+        }
+      }
+      :void(number) => {
+        bench.void(number)
+        if number == wrong { is_voided = true }
+      }
+    }
+  }
+
+  seen
+}
+
+// In one line the reading is like its head's others, so it's a part of that head's alerts. In the
+// other it breaks them. No alert is let off, and other bags are voided before and after it.
+test "two lines that differ only in a voided weight have the same scopes from the next bag on" {
+  heads = each(2, 3, 4)
+  var rng = random.new(2027)
+  for _ in 0..1_000 {
+    events = draw_events(heads, edit rng)
+    for event in events {
+      :void(wrong) = event else continue
+      misread = Weight(Grams(pick([0, 500, 5_000], edit rng)))
+      expect scopes_since_void(heads, events, wrong, misread)
+        == scopes_since_void(heads, events, wrong, none)
+    }
+  }
+}
+
 // Head 1 or 2 posts a reading that it never filled, which is voided some ticks later.
 type Fraction = Int where 0 <= it <= 99
 data Glitch { is_head_1: Bool, percent_through: Fraction, is_heavy: Bool, voided_after: Ticks }

@@ -62,7 +62,9 @@ None.
   for it.
 - After a void, an alert keeps its scope until the line's next bag. If the voided bag was filled
   during the alert or shortly before it, the scope is then decided afresh from the bags that are
-  left. It's undecided until enough of the other heads have answered again.
+  left. It's undecided until enough of the other heads have answered again. If the bag was the
+  alert's own head's, any later void on the line does the same to that alert.
+- An outlier is compared only with bags from after its head's last good or voided one.
 - A run or a drift can't be compared with a head that filled over 100 bags during it. So that of a
   head that's over ten times slower than the rest, or has just restarted, may be undecided, whatever
   it was put down to before.

@@ -231,8 +231,8 @@ data afterwards.
   that stop, slow down or restart. Generated drifts are run beside heads that go up and down.
 - When an alert starts and ends, and which heads are in `moved_heads`.
 - Which alerts a void ends, and that voiding a restored bag again changes none.
-- That a voided weight has no say in a later scope, even once it's restored. The tests miss cases in
-  which it still has, and REVIEWS.md gives three.
+- That a voided weight has no say in a later scope, even once it's restored. Thousands of pairs of
+  generated lines that differ in just that weight are compared after every later bag.
 - A baseline's `voided_since`, even for one from before there were restores, and that the last
   version's data opens.
 - A lot's `corrected_since_close`.

@@ -9,7 +9,7 @@
 import ./control
 import ./patterns { Signal }
 import ./trail { Trails }
-import ./units { Grams, Head, Weight }
+import ./units { max_heads, Grams, Head, Weight }
 import ./watch { Setup }
 
 pub type Scope = undecided | head | line
@@ -31,7 +31,8 @@ pub type Witness = excluded | waiting | followed | stayed
 // An alert whose head hasn't yet filled a bag without the signal. `witnesses` starts with head 1.
 // Only the bags from `heard_from` to `heard_to` can have had a say in its scope, and it's stale if
 // one of them has been voided since the line's latest bag. In one that was saved before those were
-// kept, any bag may have.
+// kept, any bag may have. A witness `is_settled` if its next bag after the alert's latest gave its
+// answer, which then rests on none of the head's bags from before that pattern.
 pub data Ongoing {
   alert: Alert,
   movement: Grams,
@@ -39,6 +40,7 @@ pub data Ongoing {
   heard_from: Int = 0,
   heard_to: Int = Int.max_value(),
   is_stale: Bool = false,
+  is_settled: [Bool; max_heads] = [false; max_heads],
 }
 
 proof fn each_witness_is_counted(witnesses: [Witness]) {
@@ -172,10 +174,12 @@ fn Ongoing.call_roll(edit self, trails: Trails, limits: [control.Limits?]) {
 }
 
 // A witness has no say until it has filled a bag with this number or a later one. So one that has
-// stopped has none, and nor does one whose last bag may belong to an earlier outlier.
+// stopped has none, and nor does one whose last bag may belong to an earlier outlier. A voided bag
+// is taken to have ended that, whatever it weighed.
 fn oldest_evidence(alert: Alert, trails: Trails) -> Int {
   if alert.signal.kind is not :outlier { return trails.horizon() }
-  last_good = trails.of(alert.head).last_where(mark => mark.bag < alert.first_bag)
+  last_good =
+    trails.of(alert.head).last_where(mark => mark.bag < alert.first_bag or mark.grams is none)
   max(trails.horizon(), last_good?.bag else 0)
 }
 
@@ -203,10 +207,9 @@ fn Ongoing.take_answer(
   follows_now = @has_followed(witness, :after, trails, limits) else return false
 
   // If its previous bag had followed, it hasn't stayed put, even if that was too long ago to count.
-  if follows_now {
-    @witnesses[witness - 1] = :followed
-  } else if @has_followed(witness, :before, trails, limits) != true {
-    @witnesses[witness - 1] = :stayed
+  if follows_now or @has_followed(witness, :before, trails, limits) != true {
+    @witnesses[witness - 1] = if follows_now { :followed } else { :stayed }
+    @is_settled[witness - 1] = true
   }
 
   true
@@ -315,37 +318,47 @@ pub fn observe(edit ongoing: List<Ongoing>, reading: Reading) -> List<Alert> {
   changed
 }
 
-// Bags that have just been voided, by number and head. `recent` and `trails` no longer have their
-// weights.
+// `next_bag` is the number of the next that its head filled, if there is one.
+pub data VoidedBag { bag: Int, head: Head, next_bag: Int? }
+
+// Bags that have just been voided. `recent` and `trails` no longer have their weights.
 pub type Voiding {
-  pub bags: [(Int, Head)],
+  pub bags: [VoidedBag],
   pub recent: [List<Weight>],
   pub trails: read Trails,
   pub limits: [control.Limits?],
 }
 
-// Replaces each answer that a voided bag may have had a part in.
+// The bag before a pattern counts too, since its weight decides whether the alert began sooner.
+fn Ongoing.may_rest_on(self, voided: VoidedBag) -> Bool {
+  reach = if voided.head == @alert.head { voided.next_bag else voided.bag } else { voided.bag }
+  @heard_from <= reach and voided.bag <= @heard_to
+}
+
+// Replaces all that a voided bag may have had a part in.
 fn Ongoing.forget(edit self, voiding: Voiding) {
   claim @alert == old @alert and (@is_stale or self == old self)
 
-  heard = voiding.bags.filter(((number, _)) => @heard_from <= number <= @heard_to)
-  heads = Set.of(heard.map(((_, head)) => head))
+  heads = Set.of(voiding.bags.filter(it => @may_rest_on(it)).map(it => it.head))
   if heads.is_empty() { return }
 
+  // One of its own head's bags may have decided when it began, and so which later voids reach it.
   @is_stale = true
+  is_own = heads.has(@alert.head)
+  if is_own { @heard_from = 0 }
   for witness in 1..=@witnesses.size {
-    // One that hasn't answered the alert's latest bag was measured against its head's earlier ones.
-    is_behind = not voiding.trails.has_weighed_since(witness, @alert.last_bag)
-    if heads.has(witness) or (heads.has(@alert.head) and is_behind) {
+    if heads.has(witness) or (is_own and not @is_settled[witness - 1]) {
       @ask_again(witness, voiding.trails, voiding.limits)
     }
   }
 }
 
-// It's asked as of its bags on either side of the alert's latest, as it was the first time.
+// It's asked as of its bags on either side of the alert's latest, as it was the first time. If it
+// has stopped, the line's next bag excludes it again.
 fn Ongoing.ask_again(edit self, witness: Head, trails: Trails, limits: [control.Limits?]) {
-  if @witnesses[witness - 1] is :excluded { return }
+  if witness == @alert.head or limits[witness - 1] is none { return }
 
+  @is_settled[witness - 1] = false
   since = oldest_evidence(@alert, trails)
   had_followed = @has_followed(witness, :before, trails, limits) == true
     and trails.of(witness).any(it => it.grams is not none and since <= it.bag < @alert.last_bag)

@@ -468,8 +468,9 @@ fn Bench.void(edit self, number: Int) {
   head = @filled_by[number - 1]
   filled_since = @filled_by[number..].count(it => it == head)
   @watch.void(number, head, filled_since)
+  next_bag = @filled_by[number..].find(head).map(index => number + index + 1)
   voiding = Voiding {
-    bags: [(number, head)],
+    bags: [VoidedBag { bag: number, head, next_bag }],
     recent: @watch.by_head,
     trails: @watch.trails,
     limits: @limits,
@@ -544,6 +545,40 @@ test "a void from long before an alert, or after its head stopped, leaves it alo
   bench.void(each(1, 2, 80, 278))
   bench.weigh(1, 500)
   expect bench.now() == "2 run head"
+}
+
+test "a stopped head's alert keeps its scope when an earlier bag of its own is voided much later" {
+  var bench = Bench(2)
+  (other, scope) = each<(Weight, Str)>((500, "head"), (506, "line"))
+  bench.rounds(1, [5_000, other])
+  bench.rounds(2, [510, other])
+  for _ in 0..200 { bench.weigh(2, 500) }
+  bench.void(1)
+  bench.weigh(2, 500)
+  expect bench.now() == "1 outlier {scope}"
+}
+
+test "a voided weight doesn't decide whether a later void reaches its head's alert" {
+  var bench = Bench(2)
+  bench.rounds(15, [510, 500])
+  bench.rounds(1, [each<Weight>(500, 510), 500])
+  bench.rounds(2, [510, 500])
+  bench.void(31)
+  for _ in 0..200 { bench.weigh(2, 500) }
+  bench.void(2)
+  bench.weigh(2, 500)
+  expect bench.now() == "1 outlier undecided"
+}
+
+test "a voided weight doesn't decide whether a stopped witness is asked again" {
+  var bench = Bench(3)
+  bench.weigh(2, 506)
+  bench.weigh(1, each<Weight>(500, 510))
+  bench.rounds(1, [510, 500, 505])
+  for _ in 0..8 { bench.weigh(3, 500) }
+  for number in [1, 2] { bench.void(number) }
+  bench.weigh(3, 500)
+  expect bench.now() == "1 outlier head"
 }
 
 type BenchHead = Int where 1 <= it <= 3

@@ -60,8 +60,7 @@ pub fn void_all(edit state: State, code: Code, numbers: [Int], reason: Str, by: 
   baselines.count_voided(edit state, lot.line, lot.product, voided, step: 1)
 
   // A bag that was restored has had no say in any alert since its first void.
-  first_voids = voided.filter(((_, bag)) => bag.restores == 0)
-  revise_alerts(edit state, lot.line, first_voids.map(((number, bag)) => (number, bag.head)))
+  revise_alerts(edit state, lot.line, voided.filter(((_, bag)) => bag.restores == 0))
 }
 
 // Returns the bag, or none if it was already voided, and so keeps that void.
@@ -138,7 +137,13 @@ spec fn is_on_record(
 }
 
 // This is done once for all of a request's bags, since each alert may have to ask every head again.
-fn revise_alerts(edit state: State, code: Code, bags: [(Int, Head)]) {
+fn revise_alerts(edit state: State, code: Code, voided: [(Int, Bag)]) {
+  bags = voided.map(((number, bag)) => alerts.VoidedBag {
+    bag: number,
+    head: bag.head,
+    next_bag: filled_after(state, code, number, bag.head, most: 1).first(),
+  })
+
   var line = state.line(code)
   setup = line.watch.setup else panic("a line that has filled a bag has a setup")
   limits = state.control_limits(code, line.heads, setup)
@@ -166,8 +171,13 @@ fn count_filled_since(state: State, code: Code, line: Line, number: Int, head: H
   if marks.size >= line.watch.by_head[head - 1].size { return marks.count(it => it.bag > number) }
 
   // The line was saved before there were trails, so it has weights without their numbers.
+  filled_after(state, code, number, head, most: longest_span).size
+}
+
+// The numbers of the next bags that a head filled after this one.
+fn filled_after(state: State, code: Code, number: Int, head: Head, most: Size) -> List<Int> {
   own = state.bags.all_with_key(it => it.head, (code, head))
-  own.after((code, number)).limit(longest_span).keys().size
+  own.after((code, number)).limit(most).keys().map(key => key.1)
 }
 
 // If one bag is refused, none is restored.

@@ -9,9 +9,9 @@ import urllib.request
 TOKENS = {f"{role.upper()}_TOKENS": f"{role}:token-of-the-{role}" for role in ["manager", "operator", "scale"]}
 
 
-def call(path, body=None):
+def call(path, body=None, role="manager"):
     data = None if body is None else json.dumps(body).encode()
-    headers = {"authorization": "Bearer [REDACTED]", "content-type": "application/json"}
+    headers = {"authorization": f"Bearer token-of-the-{role}", "content-type": "application/json"}
     return json.load(urllib.request.urlopen(urllib.request.Request(os.environ["URL"] + path, data, headers)))
 
 
@@ -34,12 +34,19 @@ def check_before_restores():
 
 def check_before_corrections():
     """Lot L1 has five bags, and was closed with bag 4 voided. Then bag 4 was restored, bag 1 was
-    voided, and bag 4 was voided again."""
+    voided, and bag 4 was voided again. On the lines south and west, head 2 has a run. They differ
+    only in its bag 41, which weighed 502 g on one and 5,000 g on the other."""
     report = call("/lots/L1")
     assert (report["corrected_since_close"], report["status"], report["bags"]) == (1, "passed", 4)
     for bag, count in [(4, 2), (1, 1)]:
         restored = call("/lots/L1/restores", {"bags": [bag], "reason": "second thoughts"})
         assert restored == report | {"corrected_since_close": count}
+
+    for line in ["south", "west"]:
+        call(f"/lots/{line}/voids", {"bags": [41], "reason": "wet"})
+        for head, grams, diagnosis in [(2, 505, "undecided"), (1, 502, "head_moved")]:
+            call("/bags", {"lot": line, "head": head, "grams": grams}, "scale")
+            assert call(f"/lines/{line}")["diagnosis"] == diagnosis
 
 
 for name, check in [("before-restores", check_before_restores), ("before-corrections", check_before_corrections)]:

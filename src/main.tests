@@ -1721,6 +1721,23 @@ test "what a voided bag weighed doesn't decide the scope of its own head's run" 
   expect blame_after_void(bags, [(2, 505), (1, 502)]) == "head_moved [2]: 2 run head"
 }
 
+// The status, code and message with which a baseline of all the line's bags is refused.
+fn refusal() -> Text {
+  refused = choose_baseline("whole", Moment.epoch())
+  "{refused.status()} {refused.text_at("error")}: {refused.text_at("message")}"
+}
+
+test "a baseline that voids have left too few bags for is refused for that reason" {
+  with_server(() => {
+    set_up_two_heads()
+    post_bags(normal_rounds("L1", 20, [1, 2]))
+    _ = void("L1", [1, 3])
+    expect refusal() == "422 too_few_bags: head 1 has 18 unvoided bags in the period, and needs 20"
+    _ = void("L1", List.filled_by(40, i => i + 1))
+    expect refusal() == "422 too_few_bags: the period has no unvoided bags of that product"
+  })
+}
+
 // There's one plant, whose people share all of its data, so these only have roles to test.
 fn set_up_people(name: Str) -> Customer {
   (product, line, lot) = ("{name}-whole", "{name}-north", "{name}-1")

@@ -1738,6 +1738,39 @@ test "a baseline that voids have left too few bags for is refused for that reaso
   })
 }
 
+// How many of a head's bags in the period are left, and how many more are voided.
+type Left = Int where 0 <= it <= 21
+type Voided = Int where 0 <= it <= 3
+data HeadsBags { left: Left, voided: Voided }
+
+test "a refused baseline tells how many bags are left, whether or not any are voided" (
+  first: HeadsBags,
+  second: HeadsBags,
+) {
+  with_server(() => {
+    set_up_two_heads()
+    var filled = 0
+    for index, bags in [first, second] {
+      post_bags(normal_rounds("L1", bags.voided + bags.left, [index + 1]))
+      if bags.voided > 0 {
+        _ = void("L1", List.filled_by(bags.voided, i => filled + i + 1))
+      }
+
+      filled += bags.voided + bags.left
+    }
+
+    left = [first.left, second.left]
+    if left.find_where(count => 0 < count < 20) is some(index) {
+      reason = "head {index + 1} has {left[index]} unvoided bags in the period, and needs 20"
+      expect refusal() == "422 too_few_bags: {reason}"
+    } else if left == [0, 0] {
+      expect refusal() == "422 too_few_bags: the period has no unvoided bags of that product"
+    } else {
+      expect choose_baseline("whole", Moment.epoch()).status() == 201
+    }
+  })
+}
+
 // There's one plant, whose people share all of its data, so these only have roles to test.
 fn set_up_people(name: Str) -> Customer {
   (product, line, lot) = ("{name}-whole", "{name}-north", "{name}-1")

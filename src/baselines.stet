@@ -123,7 +123,7 @@ fn save(edit state: State, sample: Sample, chosen_by: Str, now: Moment) -> Basel
 
   Period { line, product, from, to } = sample.period
   if sample.by_head.all(bags => bags.is_empty()) {
-    fail error.new(422, "the line packed none of that product in the period", code: "too_few_bags")
+    fail error.new(422, "the period has no unvoided bags of that product", code: "too_few_bags")
   }
 
   baseline = Baseline {
@@ -227,7 +227,7 @@ fn head_limits(head: Int, bags: [Weight]) -> control.Limits {
     fail match why {
       :too_few_bags => error.new(
         422,
-        "head {head} filled {bags.size} bags in the period, and needs {control.min_bags}",
+        "head {head} has {bags.size} unvoided bags in the period, and needs {control.min_bags}",
         code: "too_few_bags",
       )
       :no_variation => error.new(

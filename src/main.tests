@@ -398,7 +398,7 @@ test "a period that can't give limits is refused, and an idle head gets none" {
     expect choose_baseline("whole", from).text_at("error") == "too_few_bags"
 
     for _ in 0..19 { fill("W", [500]) }
-    expect choose_baseline("whole", from).contains("head 1 filled 19 bags")
+    expect choose_baseline("whole", from).contains("head 1 has 19 unvoided bags")
     fill("W", [500])
     expect choose_baseline("whole", from).text_at("error") == "no_variation"
     fill("W", [501])

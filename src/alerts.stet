@@ -89,6 +89,17 @@ pub fn Reading.signals(self) -> List<Signal> {
   patterns.signals(@recent[@head - 1], limits)
 }
 
+// Whether each head has limits and is filling, starting with head 1.
+fn Reading.watched(self) -> List<Bool> {
+  claim result.size == @limits.size
+  claim every index, is_watched in result {
+    is_watched == (@limits[index] is not none and not @trails.has_stopped(index + 1))
+  }
+
+  horizon = @trails.horizon()
+  List.filled_by(@limits.size, i => @limits[i] is not none and @trails.latest_bag(i + 1) >= horizon)
+}
+
 // A witness has followed if it's nearer to having moved as far than to not having moved at all.
 // Returns none if it has no bags to tell by.
 fn Ongoing.has_followed(
@@ -111,12 +122,13 @@ fn Ongoing.new(
   earlier: [Witness],
   heard_from: Int,
   reading: Reading,
+  watched: [Bool],
 ) -> Ongoing {
   claim result.is_fair() and result.witnesses.size == reading.limits.size
 
   // A head that has stopped has no say.
   claim only_filling_heads_speak(result.witnesses, reading.trails)
-  claim result.goes_by_filling_heads(reading.trails, reading.limits)
+  claim result.goes_by(watched)
 
   limits = reading.limits[reading.head - 1] else panic("a head that shows a pattern has limits")
   var ongoing = Ongoing {
@@ -128,7 +140,7 @@ fn Ongoing.new(
     heard_to: reading.number,
   }
 
-  ongoing.call_roll(reading.trails, reading.limits)
+  ongoing.call_roll(watched)
   since = oldest_evidence(ongoing.alert, reading.trails)
   for head in 1..=reading.limits.size {
     if ongoing.witnesses[head - 1] is :excluded { continue }
@@ -158,17 +170,15 @@ spec fn only_filling_heads_speak(witnesses: [Witness], trails: Trails) -> Bool {
 
 // Excludes the witnesses that have stopped, and counts those that have started again. If the
 // alert's own head has stopped it can't ask again, so it keeps the answers that it has.
-fn Ongoing.call_roll(edit self, trails: Trails, limits: [control.Limits?]) {
-  claim @goes_by_filling_heads(trails, limits)
+fn Ongoing.call_roll(edit self, watched: [Bool]) {
+  claim @goes_by(watched)
 
-  horizon = trails.horizon()
-  keeps_answers = trails.latest_bag(@alert.head) < horizon
-  for head in 1..=@witnesses.size {
-    witness = @witnesses[head - 1]
-    if head != @alert.head and limits[head - 1] is not none and trails.latest_bag(head) >= horizon {
-      if witness is :excluded { @witnesses[head - 1] = :waiting }
+  (own, keeps_answers) = (@alert.head - 1, not watched[@alert.head - 1])
+  for index, edit witness in @witnesses {
+    if watched[index] and index != own {
+      if witness is :excluded { witness = :waiting }
     } else if witness is :waiting or not keeps_answers {
-      @witnesses[head - 1] = :excluded
+      witness = :excluded
     }
   }
 }
@@ -184,10 +194,10 @@ fn oldest_evidence(alert: Alert, trails: Trails) -> Int {
 }
 
 // Only a witness's first bag after the alert's latest is heard, not counting voided ones.
-fn Ongoing.hear(edit self, reading: Reading) {
-  claim @is_fair() and @goes_by_filling_heads(reading.trails, reading.limits)
+fn Ongoing.hear(edit self, reading: Reading, watched: [Bool]) {
+  claim @is_fair() and @goes_by(watched)
 
-  @call_roll(reading.trails, reading.limits)
+  @call_roll(watched)
   marks = reading.trails.of(reading.head)
   is_first = (trail.last_weighed(marks[..marks.size - 1])?.bag else 0) < @alert.last_bag
   if @witnesses[reading.head - 1] is not :excluded and is_first {
@@ -255,18 +265,14 @@ spec fn Ongoing.is_fair(self) -> Bool {
   }
 }
 
-// Whether it counts each other head that has limits and is filling, and no more. Once its own head
-// has stopped, it may also count those that had answered.
-spec fn Ongoing.goes_by_filling_heads(self, trails: Trails, limits: [control.Limits?]) -> Bool {
-  every head: Head {
-    if @witnesses.get(head - 1) is some(witness) {
-      if head != @alert.head
-          and limits.get(head - 1) is some(some(_))
-          and not trails.has_stopped(head) {
-        witness is not :excluded
-      } else {
-        witness is :excluded or (witness is not :waiting and trails.has_stopped(@alert.head))
-      }
+// Whether it counts each other head that's `watched`, and no more. Once its own head isn't, it may
+// also count those that had answered.
+spec fn Ongoing.goes_by(self, watched: [Bool]) -> Bool {
+  every index, witness in @witnesses {
+    if index + 1 != @alert.head and watched.get(index) == true {
+      witness is not :excluded
+    } else {
+      witness is :excluded or (witness is not :waiting and watched.get(@alert.head - 1) == false)
     }
   }
 }
@@ -276,11 +282,12 @@ pub fn observe(edit ongoing: List<Ongoing>, reading: Reading) -> List<Alert> {
   claim ongoing.all(it => it.is_fair())
 
   // "The other heads" are those that are filling, so no alert waits for one that has stopped.
-  claim ongoing.all(it => it.goes_by_filling_heads(reading.trails, reading.limits))
+  claim ongoing.all(it => it.goes_by(reading.watched()))
 
   // No alert outlasts a change of product or baseline.
   claim ongoing.all(it => it.alert.setup == reading.setup)
 
+  watched = reading.watched()
   var changed = List<Alert>(), kept = List<Ongoing>(), new_signals = reading.signals()
   for earlier in replace(edit ongoing, []) {
     alert = earlier.alert
@@ -288,12 +295,12 @@ pub fn observe(edit ongoing: List<Ongoing>, reading: Reading) -> List<Alert> {
       changed.push(alert)
     } else if alert.head != reading.head {
       var heard = earlier.refreshed()
-      heard.hear(reading)
+      heard.hear(reading, watched)
       kept.push(heard)
     } else if new_signals.find(alert.signal) is some(index) {
       _ = new_signals.remove(index)
       fresh = earlier.refreshed()
-      kept.push(Ongoing(fresh.alert, fresh.witnesses, fresh.heard_from, reading))
+      kept.push(Ongoing(fresh.alert, fresh.witnesses, fresh.heard_from, reading, watched))
     } else {
       changed.push(alert)
     }
@@ -309,7 +316,7 @@ pub fn observe(edit ongoing: List<Ongoing>, reading: Reading) -> List<Alert> {
       raised_at: reading.at,
     }
 
-    raised = Ongoing(alert, [], reading.trails.oldest_bag(), reading)
+    raised = Ongoing(alert, [], reading.trails.oldest_bag(), reading, watched)
     changed.push(raised.alert)
     kept.push(raised)
   }

@@ -107,16 +107,20 @@ pub fn Trails.alongside(self, witness: Head, head: Head, kind: Kind, side: Side)
   var weights = List.filled(pattern.size, Weight(0)), next = marks.size
   for index, own in reverse pattern {
     while next > 0 and marks[next - 1].bag > own.bag { next -= 1 }
-    (previous, following) = (last_weighed(marks[..next]), first_weighed(marks[next..]))
 
     // A drift is measured from each of its first two bags to a later one. If the witness filled
     // none between those, it's measured from its last one before.
     is_idle = kind is :drift
       and pattern.get(index + drift_gap) is some(later)
-      and following is some(first)
+      and first_weighed(marks[next..]) is some(first)
       and first.bag > later.bag
 
-    nearest = if side is :before or is_idle { previous } else { following }
+    nearest = if side is :before or is_idle {
+      last_weighed(marks[..next])
+    } else {
+      first_weighed(marks[next..])
+    }
+
     weights[index] = try nearest?.grams
   }
 

@@ -122,7 +122,8 @@ comes first. It can't tell if:
   drift may give `line_moved` for a few rounds. That's likeliest on two heads, or beside a much
   slower one, which has only two or three bags to go by.
 - **A slow drift of the whole line may name a head first.** The head that chance takes furthest
-  shows a pattern before the others have moved half as far. Later looks mostly read `line_moved`.
+  shows a pattern before the others have moved half as far. With a sigma of 2 g and a gain of 1 g a
+  round, that happened in about one trial in six. Later looks mostly read `line_moved`.
 - **A very slow or restarted head.** If it's over ten times slower than the rest, or back from a
   long stop, its run or drift may be undecided. If it's still off when the line has been put right,
   it can give `line_moved` for about four more of its bags. A move of the line that's over before
@@ -160,9 +161,9 @@ be voided again. Restoring one that isn't voided changes nothing.
 - **A baseline** that's chosen afterwards includes it. A saved one keeps its limits.
 - **No alert changes.** Later runs, drifts and scopes still treat the bag as voided.
 
-The first start on an earlier version's data upgrades it, which takes about a second for 250,000
+The first start on an earlier version's data upgrades it, which takes a second or two for 250,000
 bags, and longer if many are voided. Take a backup first, since the earlier version can't open the
-data afterwards.
+data afterwards. An ongoing alert keeps the scope that it had until the heads fill more bags.
 
 ## What's proved, and what isn't
 **Proved**
@@ -173,7 +174,8 @@ data afterwards.
   those that were voided when it was closed, even if they've since been restored.
 - A closed lot is reported as passed exactly when it has bags that count and they meet both limits.
   `rests_on_voids` is true exactly when they meet both, but all of its saved bags together don't.
-- No route changes a closed lot, a lot's acceptance limits or a saved baseline's limits.
+- No route changes a closed lot's figures or verdict, a lot's acceptance limits or a saved
+  baseline's limits.
 - Voiding a bag is refused only if it isn't in that lot. It keeps its weight and signals, and gains
   a void with the given name, time and reason, unless it has one already. No other bag changes.
 - Restoring a bag is refused only if it isn't in that lot. Its void, if it has one, becomes its
@@ -194,7 +196,7 @@ data afterwards.
   scope may stand, but not against most of those that have. A void changes no scope until the line's
   next bag.
 - After each bag, a filling head's alert counts as "the other heads" just those that have limits and
-  haven't stopped. No alert waits for a head that has stopped.
+  haven't stopped, and no alert is left waiting for one that has.
 - A line with a baseline is `line_moved` exactly when a head that's filling, and isn't named, has an
   alert that's put down to the line. Otherwise it's `head_moved` exactly when an alert is put down
   to a head. It's never `steady` while a head that's filling has an alert.
@@ -234,7 +236,7 @@ data afterwards.
 - That a voided weight has no say in a later scope, even once it's restored. Thousands of pairs of
   generated lines that differ in just that weight are compared after every later bag.
 - A baseline's `voided_since`, even for one from before there were restores, and that the last
-  version's data opens.
+  two versions' data opens.
 - A lot's `corrected_since_close`.
 - The order of a lot's bags and voids, and that a request voids or restores all of its bags or none.
 - The giveaway's totals and its refusal of `to`, and who may use each route.

@@ -16,7 +16,8 @@ None.
    passed because of a mistaken void stays `passed` when the bag is restored.
 6. Only the quality manager chooses baselines and acceptance limits and voids or restores bags, and
    only scales add bags.
-7. A head isn't blamed when the other filling heads moved with it, nor the line when they stayed put.
+7. A head isn't blamed when the other filling heads moved with it, nor the line when they stayed
+   put.
 8. A line never reads `steady` while a head that's filling has no limits, or while its product keeps
    changing.
 9. The line is never blamed on the word of a named head's alerts alone.

@@ -125,6 +125,7 @@ fn Ongoing.new(
   watched: [Bool],
 ) -> Ongoing {
   claim result.is_fair() and result.witnesses.size == reading.limits.size
+  claim result.alert.setup == alert.setup
 
   // A head that has stopped has no say.
   claim only_filling_heads_speak(result.witnesses, reading.trails)
@@ -195,7 +196,7 @@ fn oldest_evidence(alert: Alert, trails: Trails) -> Int {
 
 // Only a witness's first bag after the alert's latest is heard, not counting voided ones.
 fn Ongoing.hear(edit self, reading: Reading, watched: [Bool]) {
-  claim @is_fair() and @goes_by(watched)
+  claim @is_fair() and @goes_by(watched) and @alert.setup == old @alert.setup
 
   @call_roll(watched)
   marks = reading.trails.of(reading.head)

@@ -34,6 +34,149 @@ fn product_json(code: Str) -> Text {
     .replace("LIMITS", usual_limits)
 }
 
+// Each product's usual lot.
+table TestProduct | lot: Str {
+  whole           | "L1"
+  diced           | "D"
+}
+
+fn add_line(line: Str, heads: Int) {
+  body = json.object().put("line", line).put("heads", heads).finish()
+  expect manager().post("/lines", body).status() == 201
+}
+
+fn open_lot(lot: Str, product: Str, line: Str = "north") -> Reply {
+  operator()
+    .post("/lots", json.object().put("lot", lot).put("line", line).put("product", product).finish())
+}
+
+fn bag_json(lot: Str, head: Int, grams: Grams) -> Text {
+  json.object().put("lot", lot).put("head", head).put("grams", grams).finish()
+}
+
+fn batch_json(bags: [Text]) -> Text { `{"bags":[` + bags.join(",") + "]}" }
+
+fn post_bags(bags: [Text]) {
+  expect scale().post("/bags/batch", batch_json(bags)).status() == 201
+}
+
+// Posts these weights as one batch, from head 1 up. If `heads` is given, that many take turns.
+fn fill(lot: Str, weights: [Grams], heads: Int? = none) {
+  turn = heads else weights.size
+  post_bags(List.filled_by(weights.size, i => bag_json(lot, i % turn + 1, weights[i])))
+}
+
+// Posts one bag, and returns the kinds of its signals.
+fn weigh(lot: Str, head: Int, grams: Grams) -> Text {
+  receipt = scale().post("/bags", bag_json(lot, head, grams))
+  List.filled_by(receipt.int_at("signals.size"), i => receipt.text_at("signals.{i}.kind")).join(" ")
+}
+
+// Normal rounds are `spread` below and above 502 g by turns. As a baseline, the usual 500 g and
+// 504 g give limits of 502 g ± 10.64 g, and a spread of 1 g gives 502 g ± 5.32 g.
+fn normal_grams(round: Int, spread: Grams = 2) -> Grams {
+  if round % 2 == 0 { 502 - spread } else { 502 + spread }
+}
+
+fn normal_rounds(
+  lot: Str,
+  count: Int,
+  heads: [Int] = [1, 2, 3, 4],
+  spread: Grams = 2,
+) -> List<Text> {
+  List.filled_by(
+    count * heads.size,
+    i => bag_json(lot, heads[i % heads.size], normal_grams(i / heads.size, spread)),
+  )
+}
+
+fn period_json(product: Str, from: Moment, to: Moment? = none) -> Text {
+  json.object().put("product", product).put("from", from).put("to", to).finish()
+}
+
+fn choose_baseline(product: Str, from: Moment, to: Moment? = none) -> Reply {
+  manager().post("/lines/north/baselines", period_json(product, from, to))
+}
+
+// Posts these bags, and makes a baseline of all that the line has filled with the product.
+fn fill_baseline(product: Str, bags: [Text]) -> Reply {
+  post_bags(bags)
+  chosen = choose_baseline(product, Moment.epoch())
+  expect chosen.status() == 201
+  chosen
+}
+
+// The body of a void or a restore.
+fn correction_json(bags: [Int], reason: Str = "hand on the pan") -> Text {
+  json.object().put("bags", copy bags).put("reason", reason).finish()
+}
+
+fn void(lot: Str, bags: [Int], reason: Str = "hand on the pan") -> Reply {
+  manager().post("/lots/{lot}/voids", correction_json(bags, reason))
+}
+
+fn restore(lot: Str, bags: [Int], reason: Str = "wrong number") -> Reply {
+  manager().post("/lots/{lot}/restores", correction_json(bags, reason))
+}
+
+// Adds both products and the line "north", and opens these lots of whole fruit on it.
+fn set_up_plant(heads: Int, lots: [Str] = ["L1"]) {
+  for product in TestProduct.all {
+    expect manager().post("/products", product_json(product.name)).status() == 201
+  }
+
+  add_line("north", heads)
+  for lot in lots { expect open_lot(lot, "whole").status() == 201 }
+}
+
+// Sets up the plant, and gives each of these products in turn its usual lot, with 20 normal rounds
+// as its baseline. So on two heads, the first bag after one product's baseline is bag 41.
+fn set_up_watched_line(heads: Int, products: [TestProduct] = [:whole], spread: Int = 2) {
+  set_up_plant(heads, lots: [])
+  (all_heads, width) = (List.filled_by(heads, i => i + 1), Grams(5.32) * spread)
+  for product in products {
+    expect open_lot(product.lot, product.name).status() == 201
+    chosen = fill_baseline(product.name, normal_rounds(product.lot, 20, all_heads, Grams(spread)))
+    expect head_1_limits(chosen) == "{502 - width} {502 + width}"
+  }
+}
+
+// Some fields of a reply, as JSON, with spaces between.
+fn fields(reply: Reply, paths: Str) -> Text { paths.words().map(it => reply.json_at(it)).join(" ") }
+
+fn time_at(reply: Reply, path: Str) -> Moment {
+  time.parse(reply.text_at(path)) else panic("the server sends RFC 3339")
+}
+
+// When the line's latest bag was weighed, as the manager reads it from the chart.
+fn latest_time() -> Moment { time_at(manager().get("/lines/north/chart"), "items.0.at") }
+
+fn diagnosis() -> Text {
+  status = operator().get("/lines/north")
+  "{status.text_at("diagnosis")} {status.json_at("moved_heads")}"
+}
+
+// The numbers of a list's bags, which it reads two to a page. `path` ends in "?" or "&".
+fn listed_bags(path: Str) -> List<Int> {
+  var numbers = List<Int>(), cursor = ""
+  loop {
+    page = operator().get("{path}limit=2&cursor={cursor}")
+    for i in 0..page.int_at("items.size") { numbers.push(page.int_at("items.{i}.bag")) }
+    if page.json_at("next") == "null" { return numbers }
+    cursor = page.text_at("next")
+  }
+}
+
+fn head_1_limits(baseline: Reply) -> Text {
+  fields(baseline, "heads.0.lower_grams heads.0.upper_grams")
+}
+
+// For each of the line's baselines, by product and then number.
+fn voided_since() -> List<Int> {
+  listed = operator().get("/lines/north/baselines")
+  List.filled_by(listed.int_at("items.size"), i => listed.int_at("items.{i}.voided_since"))
+}
+
 test "a product survives a crash, and its code can't be used again" {
   with_server(() => {
     added = manager().post("/products", product_json("whole"))
@@ -81,23 +224,9 @@ test "lines have 1 to 64 heads, and are listed a page at a time" {
   })
 }
 
-// Adds two products, and the line "north" with four heads.
-fn set_up_plant() {
-  for code in ["whole", "diced"] {
-    expect manager().post("/products", product_json(code)).status() == 201
-  }
-
-  expect manager().post("/lines", `{"line":"north","heads":4}`).status() == 201
-}
-
-fn open_lot(lot: Str, product: Str, line: Str = "north") -> Reply {
-  operator()
-    .post("/lots", json.object().put("lot", lot).put("line", line).put("product", product).finish())
-}
-
 test "a lot needs a known line and product, and a code of its own" {
   with_server(() => {
-    set_up_plant()
+    set_up_plant(4, lots: [])
     expect open_lot("L1", "plums").text_at("error") == "unknown_product"
     expect open_lot("L1", "whole", "south").text_at("error") == "unknown_line"
     expect open_lot("L1", "whole").text_at("status") == "open"
@@ -108,8 +237,7 @@ test "a lot needs a known line and product, and a code of its own" {
 
 test "a lot keeps the limits that it was opened with, and the newest lot is listed first" {
   with_server(() => {
-    set_up_plant()
-    _ = open_lot("old", "whole")
+    set_up_plant(4, lots: ["old"])
     stricter = usual_limits.replace("485", "490")
     _ = manager().put("/products/whole/limits", stricter)
     wait(1m)
@@ -122,8 +250,7 @@ test "a lot keeps the limits that it was opened with, and the newest lot is list
 
 test "a lot that's closed with no bags fails, and closing it again changes nothing" {
   with_server(() => {
-    set_up_plant()
-    _ = open_lot("L1", "whole")
+    set_up_plant(4)
     closed = operator().post("/lots/L1/close", "")
     expect closed.text_at("status") == "failed" and closed.json_at("average_grams") == "null"
     wait(1h)
@@ -131,23 +258,10 @@ test "a lot that's closed with no bags fails, and closing it again changes nothi
   })
 }
 
-fn bag_json(lot: Str, head: Int, grams: Grams) -> Text {
-  json.object().put("lot", lot).put("head", head).put("grams", grams).finish()
-}
-
-fn batch_json(bags: [Text]) -> Text { `{"bags":[` + bags.join(",") + "]}" }
-
-// Posts these weights as one batch, from the heads 1 to 4 in turn.
-fn fill(lot: Str, weights: [Grams]) {
-  bags = List.filled_by(weights.size, i => bag_json(lot, i % 4 + 1, weights[i]))
-  expect scale().post("/bags/batch", batch_json(bags)).status() == 201
-}
-
 test "a lot's report has its excess grams, in all and for each head" {
   with_server(() => {
-    set_up_plant()
-    _ = open_lot("L1", "whole")
-    fill("L1", [501, 498, 512.5, 484, 503, 500, 514.25, 499])
+    set_up_plant(4)
+    fill("L1", [501, 498, 512.5, 484, 503, 500, 514.25, 499], heads: 4)
     report = operator().post("/lots/L1/close", "")
     expect report.text_at("status") == "passed"
     expect report.int_at("bags") == 8 and report.int_at("light_bags") == 1
@@ -162,8 +276,7 @@ test "a lot's report has its excess grams, in all and for each head" {
 
 test "a lot fails on its average alone, or on its light bags alone" {
   with_server(() => {
-    set_up_plant()
-    for lot in ["low", "uneven"] { _ = open_lot(lot, "whole") }
+    set_up_plant(4, lots: ["low", "uneven"])
     fill("low", [500, 499.99])
     fill("uneven", [484, 484, 600])
 
@@ -180,8 +293,7 @@ test "a lot fails on its average alone, or on its light bags alone" {
 
 test "a bad bag is refused, along with the rest of its batch" {
   with_server(() => {
-    set_up_plant()
-    for lot in ["L1", "done"] { _ = open_lot(lot, "whole") }
+    set_up_plant(4, lots: ["L1", "done"])
     _ = operator().post("/lots/done/close", "")
     for (bad, status) in [
       (bag_json("done", 1, 500), 409),
@@ -205,8 +317,7 @@ test "a bad bag is refused, along with the rest of its batch" {
 
 test "when a lot is closed as two scales post, its report has just the bags that were accepted" {
   with_server(() => {
-    set_up_plant()
-    _ = open_lot("L1", "whole")
+    set_up_plant(4)
     replies = simulate(only: [], () => tasks.map_index(3, i => {
       if i == 0 { return operator().post("/lots/L1/close", "") }
       client("scale-{i}").post("/bags", bag_json("L1", i, 500))
@@ -226,8 +337,7 @@ fn post_with_key(i: Int) -> Reply {
 // sync, at each write and sync in turn.
 test "whatever fails, an acknowledged bag is kept and a retry doesn't count it twice" {
   with_server(() => {
-    set_up_plant()
-    _ = open_lot("L1", "whole")
+    set_up_plant(4)
     replies = simulate(() => tasks.map_index(3, i => post_with_key(i)))
 
     saved = operator().get("/lots/L1")
@@ -245,8 +355,7 @@ test "scales share their idempotency keys only if they share a name" {
   (name, counted) = each(("scale-1", 1), ("scale-2", 2))
   scales = "SCALE_TOKENS=scale-1:token-of-scale-1-for-tests,{name}:token-of-scale-2-for-tests"
   scenarios.run(main, settings: [tokens[0], tokens[1], scales], () => {
-    set_up_plant()
-    _ = open_lot("L1", "whole")
+    set_up_plant(4)
     for each_scale in [client("scale-1"), client("scale-2")] {
       keyed = each_scale.with_header("idempotency-key", "bag-1")
       expect keyed.post("/bags", bag_json("L1", 1, 502)).status() == 201
@@ -256,41 +365,27 @@ test "scales share their idempotency keys only if they share a name" {
   })
 }
 
-// Each head fills 20 bags of 501 g and 503 g by turns, which gives limits of 502 g ± 5.32 g.
-fn fill_stable(lot: Str) {
-  fill(lot, List.filled_by(80, i => if i / 4 % 2 == 0 { Grams(501) } else { Grams(503) }))
-}
-
-fn period_json(product: Str, from: Moment, to: Moment? = none) -> Text {
-  json.object().put("product", product).put("from", from).put("to", to).finish()
-}
-
-fn choose_baseline(product: Str, from: Moment, to: Moment? = none) -> Reply {
-  manager().post("/lines/north/baselines", period_json(product, from, to))
-}
-
 const stable_limits: Str =
   `{"head":1,"center_grams":502.00,"lower_grams":496.68,"upper_grams":507.32}`
 
 test "a baseline uses only its own period, product and line" {
   with_server(() => {
-    set_up_plant()
-    _ = manager().post("/lines", `{"line":"south","heads":4}`)
-    _ = open_lot("W", "whole")
+    set_up_plant(4)
+    add_line("south", 4)
     _ = open_lot("D", "diced")
     _ = open_lot("S", "whole", "south")
 
-    fill("W", [600])
+    fill("L1", [600])
     wait(1m)
     from = Clock.now()
     wait(1m)
-    fill_stable("W")
+    post_bags(normal_rounds("L1", 20, spread: 1))
     fill("D", [600])
     fill("S", [600])
     wait(1m)
     to = Clock.now()
     wait(1m)
-    fill("W", [600])
+    fill("L1", [600])
 
     chosen = choose_baseline("whole", from, to)
     expect chosen.json_at("heads.0") == stable_limits and chosen.text_at("chosen_by") == "mara"
@@ -300,23 +395,15 @@ test "a baseline uses only its own period, product and line" {
   })
 }
 
-fn time_at(reply: Reply, path: Str) -> Moment {
-  time.parse(reply.text_at(path)) else panic("the server sends RFC 3339")
-}
-
-// When the line's latest bag was weighed, as the manager reads it from the chart.
-fn latest_time() -> Moment { time_at(manager().get("/lines/north/chart"), "items.0.at") }
-
 test "a bag exactly on an end of the period is in the baseline, and one just outside isn't" {
   with_server(() => {
-    set_up_plant()
-    _ = open_lot("W", "whole")
-    fill("W", [523])
+    set_up_plant(4)
+    fill("L1", [523])
     first = latest_time()
     wait(1m)
-    fill_stable("W")
+    post_bags(normal_rounds("L1", 20, spread: 1))
     wait(1m)
-    fill("W", [544])
+    fill("L1", [544])
     last = latest_time()
     wait(1m)
 
@@ -334,13 +421,12 @@ test "a bag exactly on an end of the period is in the baseline, and one just out
 
 test "a baseline that's chosen as scales post has the bags that were saved in its period" {
   with_server(() => {
-    set_up_plant()
-    _ = open_lot("W", "whole")
-    fill_stable("W")
+    set_up_plant(4)
+    post_bags(normal_rounds("L1", 20, spread: 1))
     wait(1m)
     replies = simulate(only: [], () => tasks.map_index(3, i => {
       if i == 0 { return choose_baseline("whole", Moment.epoch()) }
-      client("scale-{i}").post("/bags", bag_json("W", i, 523))
+      client("scale-{i}").post("/bags", bag_json("L1", i, 523))
     }))
 
     to = time_at(replies[0], "to")
@@ -355,15 +441,14 @@ test "a baseline that's chosen as scales post has the bags that were saved in it
 
 test "choosing the same period again gives the same limits, even if a bag came at once" {
   with_server(() => {
-    set_up_plant()
-    _ = open_lot("W", "whole")
-    fill_stable("W")
+    set_up_plant(4)
+    post_bags(normal_rounds("L1", 20, spread: 1))
     wait(1m)
 
     // A real machine can save several changes in one millisecond, and this lets the fake one too.
     scenarios.main_host().set_clock_speed(1)
     first = choose_baseline("whole", Moment.epoch())
-    fill("W", [523])
+    fill("L1", [523])
     wait(1m)
     again = choose_baseline("whole", Moment.epoch(), time_at(first, "to"))
     expect again.json_at("heads") == first.json_at("heads")
@@ -372,11 +457,10 @@ test "choosing the same period again gives the same limits, even if a bag came a
 
 test "a baseline takes its bags in the order they came, even if the clock was set back" {
   with_server(() => {
-    set_up_plant()
-    _ = open_lot("W", "whole")
+    set_up_plant(4)
     for step in 0..20 {
       if step == 10 { scenarios.move_clock(-1h) }
-      fill("W", [Grams(500 + step)])
+      fill("L1", [Grams(500 + step)])
     }
 
     // Each bag is 1 g more than the one before, so the limits are 2.66 g from the center.
@@ -388,8 +472,7 @@ test "a baseline takes its bags in the order they came, even if the clock was se
 
 test "a period that can't give limits is refused, and an idle head gets none" {
   with_server(() => {
-    set_up_plant()
-    _ = open_lot("W", "whole")
+    set_up_plant(4)
     from = Clock.now()
     wait(1m)
     expect choose_baseline("plums", from).text_at("error") == "unknown_product"
@@ -397,36 +480,19 @@ test "a period that can't give limits is refused, and an idle head gets none" {
     expect choose_baseline("whole", from, from - 1s).text_at("error") == "bad_period"
     expect choose_baseline("whole", from).text_at("error") == "too_few_bags"
 
-    for _ in 0..19 { fill("W", [500]) }
+    for _ in 0..19 { fill("L1", [500]) }
     expect choose_baseline("whole", from).contains("head 1 has 19 unvoided bags")
-    fill("W", [500])
+    fill("L1", [500])
     expect choose_baseline("whole", from).text_at("error") == "no_variation"
-    fill("W", [501])
+    fill("L1", [501])
     expect choose_baseline("whole", from).json_at("heads_without_limits") == "[2,3,4]"
   })
 }
 
-// Opens the lots W and D, of whole and diced fruit, and gives each product the stable baseline.
-fn set_up_baselines() {
-  set_up_plant()
-  from = Clock.now() - 1m
-  for (lot, product) in [("D", "diced"), ("W", "whole")] {
-    _ = open_lot(lot, product)
-    fill_stable(lot)
-    expect choose_baseline(product, from).status() == 201
-  }
-}
-
-// Posts one bag, and returns the kinds of its signals.
-fn weigh(lot: Str, head: Int, grams: Grams) -> Text {
-  receipt = scale().post("/bags", bag_json(lot, head, grams))
-  List.filled_by(receipt.int_at("signals.size"), i => receipt.text_at("signals.{i}.kind")).join(" ")
-}
-
 test "the chart shows each bag against the limits that it was weighed under" {
   with_server(() => {
-    set_up_baselines()
-    expect weigh("W", 2, 507.33) == "outlier" and weigh("W", 1, 507.32) == ""
+    set_up_watched_line(4, [:diced, :whole], spread: 1)
+    expect weigh("L1", 2, 507.33) == "outlier" and weigh("L1", 1, 507.32) == ""
 
     chart = operator().get("/lines/north/chart?limit=3")
     expect chart.int_at("items.0.bag") == 162 and chart.int_at("items.1.head") == 2
@@ -444,14 +510,18 @@ test "the chart shows each bag against the limits that it was weighed under" {
 
 test "each line, product and head is judged by limits of its own" {
   with_server(() => {
-    set_up_plant()
-    _ = manager().post("/lines", `{"line":"south","heads":4}`)
+    set_up_plant(4, lots: [])
+    add_line("south", 4)
     lots = [("NW", "north", "whole"), ("ND", "north", "diced"), ("SW", "south", "whole")]
 
     // The centers are 20 g apart, which is far more than any head's limits allow.
     for index, (lot, line, product) in lots {
       _ = open_lot(lot, product, line)
-      fill(lot, List.filled_by(80, i => Grams(499 + 80 * index + 20 * (i % 4) + 2 * (i / 4 % 2))))
+      fill(
+        lot,
+        List.filled_by(80, i => Grams(499 + 80 * index + 20 * (i % 4) + 2 * (i / 4 % 2))),
+        heads: 4,
+      )
       chosen = manager().post("/lines/{line}/baselines", period_json(product, Moment.epoch()))
       expect chosen.json_at("heads.3.center_grams") == "{560 + 80 * index}.00"
     }
@@ -470,15 +540,15 @@ test "each line, product and head is judged by limits of its own" {
 
 test "limits don't follow a drift, until the manager chooses a new baseline" {
   with_server(() => {
-    set_up_baselines()
+    set_up_watched_line(4, [:diced, :whole], spread: 1)
     wait(1m)
     from = Clock.now()
-    fill("W", List.filled_by(400, i => Grams(520 + i / 4 % 2)))
-    expect weigh("W", 1, 520) == "outlier run"
+    fill("L1", List.filled_by(400, i => Grams(520 + i / 4 % 2)), heads: 4)
+    expect weigh("L1", 1, 520) == "outlier run"
     expect operator().get("/lines/north/chart").json_at("items.0.upper_grams") == "507.32"
 
     expect choose_baseline("whole", from).int_at("baseline") == 2
-    expect weigh("W", 1, 520) == ""
+    expect weigh("L1", 1, 520) == ""
     chart = operator().get("/lines/north/chart")
     expect chart.json_at("items.0.center_grams") == "520.50"
     expect chart.json_at("items.1.center_grams") == "502.00"
@@ -487,45 +557,40 @@ test "limits don't follow a drift, until the manager chooses a new baseline" {
 
 test "a run goes on through a new lot of the same product, and a power cut" {
   with_server(() => {
-    set_up_baselines()
-    for _ in 0..8 { expect weigh("W", 1, 503) == "" }
-    _ = open_lot("W2", "whole")
+    set_up_watched_line(4, [:diced, :whole], spread: 1)
+    for _ in 0..8 { expect weigh("L1", 1, 503) == "" }
+    _ = open_lot("L2", "whole")
     power_loss()
     start([])
-    expect weigh("W2", 1, 503) == "run"
+    expect weigh("L2", 1, 503) == "run"
   })
 }
 
 test "a run starts again after a product change, even one that its head took no part in" {
   with_server(() => {
-    set_up_baselines()
-    for _ in 0..8 { expect weigh("W", 1, 503) == "" }
+    set_up_watched_line(4, [:diced, :whole], spread: 1)
+    for _ in 0..8 { expect weigh("L1", 1, 503) == "" }
     expect weigh("D", each(1, 2), 503) == ""
-    for _ in 0..8 { expect weigh("W", 1, 503) == "" }
-    expect weigh("W", 1, 503) == "run"
+    for _ in 0..8 { expect weigh("L1", 1, 503) == "" }
+    expect weigh("L1", 1, 503) == "run"
   })
 }
 
 test "a drift isn't counted across a product change" {
   with_server(() => {
-    set_up_baselines()
-    for grams in 498..=502 { expect weigh("W", 1, Grams(grams)) == "" }
+    set_up_watched_line(4, [:diced, :whole], spread: 1)
+    for grams in 498..=502 { expect weigh("L1", 1, Grams(grams)) == "" }
     for grams in 503..=507 { expect weigh("D", 1, Grams(grams)) == "" }
     expect weigh("D", 1, 507.1) == "drift"
   })
 }
 
-fn diagnosis() -> Text {
-  status = operator().get("/lines/north")
-  "{status.text_at("diagnosis")} {status.json_at("moved_heads")}"
-}
-
 test "a line isn't called steady until it has a baseline for what it's packing" {
   with_server(() => {
-    set_up_plant()
+    set_up_plant(4, lots: [])
     expect diagnosis() == "no_baseline []"
-    for (lot, product) in [("W", "whole"), ("D", "diced")] { _ = open_lot(lot, product) }
-    fill_stable("W")
+    for (lot, product) in [("L1", "whole"), ("D", "diced")] { _ = open_lot(lot, product) }
+    post_bags(normal_rounds("L1", 20, spread: 1))
     _ = choose_baseline("whole", Clock.now() - 1m)
     expect diagnosis() == "steady []"
     fill("D", [900])
@@ -536,15 +601,15 @@ test "a line isn't called steady until it has a baseline for what it's packing" 
 
 test "operators are told which head drifts, and the alert is kept once it's over" {
   with_server(() => {
-    set_up_baselines()
-    for step in 0..7 { fill("W", [502, 502, Grams(499 + step), 502]) }
+    set_up_watched_line(4, [:diced, :whole], spread: 1)
+    for step in 0..7 { fill("L1", [502, 502, Grams(499 + step), 502]) }
     expect diagnosis() == "head_moved [3]"
     ongoing = operator().get("/lines/north/alerts")
     expect ongoing.json_at("items") == operator().get("/lines/north").json_at("alerts")
     expect ongoing.text_at("items.0.kind") == "drift"
       and ongoing.text_at("items.0.direction") == "heavier"
 
-    fill("W", [502, 502, 502, 502])
+    fill("L1", [502, 502, 502, 502])
     expect diagnosis() == "steady []"
     ended = operator().get("/lines/north/alerts")
     expect ended.json_at("items") == ongoing.json_at("items").replace("true", "false")
@@ -554,41 +619,41 @@ test "operators are told which head drifts, and the alert is kept once it's over
 
 test "operators are told when the whole line moves, and of a head that has moved further" {
   with_server(() => {
-    set_up_baselines()
-    fill("W", [492])
+    set_up_watched_line(4, [:diced, :whole], spread: 1)
+    fill("L1", [492])
     expect diagnosis() == "undecided []"
-    fill("W", [492, 492, 492, 492])
+    fill("L1", [492, 492, 492, 492])
     expect diagnosis() == "line_moved []"
-    for _ in 0..2 { fill("W", [492, 450, 492, 492]) }
+    for _ in 0..2 { fill("L1", [492, 450, 492, 492]) }
     expect diagnosis() == "line_moved [2]"
   })
 }
 
 test "a head that stopped during a move of the line doesn't keep the line blamed" {
   with_server(() => {
-    set_up_baselines()
-    fill("W", [492, 492, 492, 492])
-    for _ in 0..8 { fill("W", [502, 502, 502]) }
+    set_up_watched_line(4, [:diced, :whole], spread: 1)
+    fill("L1", [492, 492, 492, 492])
+    for _ in 0..8 { fill("L1", [502, 502, 502]) }
     expect diagnosis() == "line_moved []"  // Head 4 may only be slow.
-    fill("W", [502, 502, 502])
+    fill("L1", [502, 502, 502])
     expect diagnosis() == "steady []"
-    for _ in 0..2 { fill("W", [512, 502, 502]) }
+    for _ in 0..2 { fill("L1", [512, 502, 502]) }
     expect diagnosis() == "head_moved [1]"
   })
 }
 
 test "a head that was stopped because it had moved is still named" {
   with_server(() => {
-    set_up_baselines()
-    fill("W", [502, 502, 502, 492])
-    for _ in 0..12 { fill("W", [502, 502, 502]) }
+    set_up_watched_line(4, [:diced, :whole], spread: 1)
+    fill("L1", [502, 502, 502, 492])
+    for _ in 0..12 { fill("L1", [502, 502, 502]) }
     expect diagnosis() == "head_moved [4]"
   })
 }
 
 test "a slow head's drift is compared with a fast one's bags from before a power cut" {
   with_server(() => {
-    set_up_baselines()
+    set_up_watched_line(4, [:diced, :whole], spread: 1)
     (others_rise, expected) = each((0, "head_moved [1]"), (1, "line_moved []"))
     for step in -2..=3 {
       if step == 2 {
@@ -596,8 +661,8 @@ test "a slow head's drift is compared with a fast one's bags from before a power
         start([])
       }
 
-      fast = List.filled_by(15, i => bag_json("W", 2 + i % 3, Grams(502 + others_rise * step)))
-      _ = scale().post("/bags/batch", batch_json([bag_json("W", 1, Grams(502 + step))] + fast))
+      fast = List.filled_by(15, i => bag_json("L1", 2 + i % 3, Grams(502 + others_rise * step)))
+      _ = scale().post("/bags/batch", batch_json([bag_json("L1", 1, Grams(502 + step))] + fast))
     }
 
     expect diagnosis() == expected
@@ -606,52 +671,26 @@ test "a slow head's drift is compared with a fast one's bags from before a power
 
 test "a new baseline ends the alerts under the old one" {
   with_server(() => {
-    set_up_baselines()
+    set_up_watched_line(4, [:diced, :whole], spread: 1)
     to = Clock.now()
     wait(1m)
-    fill("W", [520, 520, 520, 520])
+    fill("L1", [520, 520, 520, 520])
     _ = choose_baseline("whole", to - 1m, to)
     expect diagnosis() == "steady []"
     expect not operator().get("/lines/north/alerts").contains(`"is_ongoing":true`)
   })
 }
 
-// Normal rounds weigh 500 g and 504 g by turns. As a baseline, they give 502 g ± 10.64 g.
-fn normal_grams(round: Int) -> Grams {
-  if round % 2 == 0 { 500 } else { 504 }
-}
-
-fn normal_rounds(lot: Str, count: Int, heads: [Int] = [1, 2, 3, 4]) -> List<Text> {
-  List.filled_by(
-    count * heads.size,
-    i => bag_json(lot, heads[i % heads.size], normal_grams(i / heads.size)),
-  )
-}
-
-fn post_bags(bags: [Text]) {
-  expect scale().post("/bags/batch", batch_json(bags)).status() == 201
-}
-
-// Opens the lot W and then D, and gives each one's product 20 normal rounds as its baseline.
-fn set_up_two_products() {
-  set_up_plant()
-  for (lot, product) in [("W", "whole"), ("D", "diced")] {
-    _ = open_lot(lot, product)
-    post_bags(normal_rounds(lot, 20))
-    expect choose_baseline(product, Moment.epoch()).json_at("heads.0.upper_grams") == "512.64"
-  }
-}
-
 test "a line that packs two products at once is unwatched" {
   with_server(() => {
-    set_up_two_products()
+    set_up_watched_line(4, [:whole, :diced])
     expect diagnosis() == "steady []"
     for round in 0..20 {
       grams = normal_grams(round)
       post_bags([
-        bag_json("W", 1, 560),
+        bag_json("L1", 1, 560),
         bag_json("D", 3, grams),
-        bag_json("W", 2, grams),
+        bag_json("L1", 2, grams),
         bag_json("D", 4, grams),
       ])
     }
@@ -668,8 +707,8 @@ test "a line that packs two products at once is unwatched" {
 
 test "a late bag of another product leaves the line unwatched for nine bags a head" {
   with_server(() => {
-    set_up_two_products()
-    fill("W", [502])
+    set_up_watched_line(4, [:whole, :diced])
+    fill("L1", [502])
     expect diagnosis() == "steady []"
     bags = normal_rounds("D", 9)
     post_bags(bags[..35])
@@ -681,72 +720,61 @@ test "a late bag of another product leaves the line unwatched for nine bags a he
 
 test "a head that moves is named, even while the product keeps changing" {
   with_server(() => {
-    set_up_two_products()
-    fill("W", [502])
-    fill("D", [500, 560, 500, 500, 504])
+    set_up_watched_line(4, [:whole, :diced])
+    fill("L1", [502])
+    fill("D", [500, 560, 500, 500, 504], heads: 4)
     expect diagnosis() == "head_moved [2]"
   })
 }
 
-// Opens the lot W, and makes a baseline of these bags.
-fn set_up_one_product(baseline: [Text]) {
-  set_up_plant()
-  _ = open_lot("W", "whole")
-  post_bags(baseline)
-  expect choose_baseline("whole", Moment.epoch()).status() == 201
-}
-
 test "a line is unwatched from when heads without limits fill, until they've stopped" {
   with_server(() => {
-    set_up_one_product(normal_rounds("W", 20, [1, 2]))
+    set_up_plant(4)
+    _ = fill_baseline("whole", normal_rounds("L1", 20, [1, 2]))
     expect diagnosis() == "steady []"
     expect operator().get("/lines/north").json_at("heads_without_limits") == "[3,4]"
 
-    post_bags(List.filled_by(100, i => bag_json("W", 3 + i % 2, 400)))
+    post_bags(List.filled_by(100, i => bag_json("L1", 3 + i % 2, 400)))
     expect diagnosis() == "unwatched []"
     kill()
     start([])
     expect diagnosis() == "unwatched []"
 
-    post_bags(normal_rounds("W", 8, [1, 2]))
+    post_bags(normal_rounds("L1", 8, [1, 2]))
     expect diagnosis() == "unwatched []"
-    fill("W", [500])
+    fill("L1", [500])
     expect diagnosis() == "steady []"
   })
 }
 
 test "an alert comes before a head without limits, and a new baseline forgets that head's bags" {
   with_server(() => {
-    set_up_one_product(normal_rounds("W", 20, [1, 2]))
+    set_up_plant(4)
+    _ = fill_baseline("whole", normal_rounds("L1", 20, [1, 2]))
     to = latest_time()
-    fill("W", [560, 500, 400])
+    fill("L1", [560, 500, 400])
     expect diagnosis() == "head_moved [1]"
-    fill("W", [500, 560, 400])
+    fill("L1", [500, 560, 400])
     expect diagnosis() == "undecided []"
-    fill("W", [560, 560, 400])
+    fill("L1", [560, 560, 400])
     expect diagnosis() == "line_moved []"
 
     expect choose_baseline("whole", Moment.epoch(), to).json_at("heads_without_limits") == "[3,4]"
     expect diagnosis() == "steady []"
-    fill("W", [500, 500, 400])
+    fill("L1", [500, 500, 400])
     expect diagnosis() == "unwatched []"
   })
 }
 
 test "a precise head that moves alone doesn't get the line blamed, until the others move too" {
   with_server(() => {
-    set_up_one_product(
-      List
-        .filled_by(20, round => {
-          [bag_json("W", 1, if round % 2 == 0 { 501.8 } else { 502.2 })]
-            + List.filled_by(3, i => bag_json("W", 2 + i, normal_grams(round)))
-        })
-        .flat_map(bags => copy bags)
-    )
-
+    set_up_plant(4)
+    spreads: List<Grams> = [0.2, 2, 2, 2]
+    bags = List.filled_by(80, i => bag_json("L1", i % 4 + 1, normal_grams(i / 4, spreads[i % 4])))
+    _ = fill_baseline("whole", bags)
     for round in 0..12 {
       others = normal_grams(round)
-      fill("W", [504.5, others, others, others])
+      fill("L1", [504.5, others, others, others])
     }
 
     status = operator().get("/lines/north")
@@ -756,18 +784,13 @@ test "a precise head that moves alone doesn't get the line blamed, until the oth
 
     expect scopes == [`1 "outlier" "line"`, `1 "run" "head"`]
     expect diagnosis() == "head_moved [1]"
-    fill("W", [530, 530, 530, 530])
+    fill("L1", [530, 530, 530, 530])
     expect diagnosis() == "line_moved []"
   })
 }
 
 // The next test compares the diagnosis with a model that keeps every bag, and works it out from the
 // words of README.md. Its bags are on target, so that they raise no alerts.
-table TestProduct | lot: Str {
-  whole           | "W"
-  diced           | "D"
-}
-
 type FewHeads = Int where 1 <= it <= 3
 type Length = Int where 1 <= it <= 14
 
@@ -819,10 +842,9 @@ test "a line without alerts is steady just when a fault would have been seen" (
   streaks: Streaks,
 ) {
   with_server(() => {
-    _ = manager().post("/lines", json.object().put("line", "north").put("heads", heads).finish())
+    set_up_plant(heads, lots: [])
     var model = Model { heads }, filled_at = List<Moment>()
     for product in TestProduct.all {
-      _ = manager().post("/products", product_json(product.name))
       _ = open_lot(product.lot, product.name)
 
       // One head fills after another, so that a period can leave out the last ones.
@@ -853,14 +875,14 @@ test "a line without alerts is steady just when a fault would have been seen" (
 
 test "giveaway is totaled by product, and a lot is in just one of two adjoining periods" {
   with_server(() => {
-    set_up_plant()
+    set_up_plant(4, lots: [])
     expect operator().get("/giveaway").body == `{"excess_grams":0.00,"products":[]}`
-    _ = open_lot("W1", "whole")
+    _ = open_lot("L1", "whole")
     wait(1h)
-    boundary = open_lot("W2", "whole").text_at("opened_at")
+    boundary = open_lot("L2", "whole").text_at("opened_at")
     _ = open_lot("D1", "diced")
-    fill("W1", [501, 490])
-    fill("W2", [502.5])
+    fill("L1", [501, 490])
+    fill("L2", [502.5])
     fill("D1", [510])
 
     all = operator().get("/giveaway")
@@ -874,9 +896,8 @@ test "giveaway is totaled by product, and a lot is in just one of two adjoining 
 
 test "the giveaway refuses `to`, and says to use `before`" {
   with_server(() => {
-    set_up_plant()
-    _ = open_lot("W", "whole")
-    fill("W", [510])
+    set_up_plant(4)
+    fill("L1", [510])
     refused = operator().get("/giveaway?to=2020-01-01T00:00:00Z")
     expect refused.status() == 400 and refused.text_at("message").contains("before")
     expect operator().get("/giveaway?before=2020-01-01T00:00:00Z").body
@@ -886,9 +907,8 @@ test "the giveaway refuses `to`, and says to use `before`" {
 
 test "any `to` is refused by the giveaway, and no other unknown name changes its answer" {
   with_server(() => {
-    set_up_plant()
-    _ = open_lot("W", "whole")
-    fill("W", [510])
+    set_up_plant(4)
+    fill("L1", [510])
     for rest in ["", "&from=2020-01-01T00:00:00Z", "&before=2020-01-01T00:00:00Z"] {
       usual = operator().get("/giveaway?{rest.trim_prefix("&")}")
       expect usual.status() == 200
@@ -906,34 +926,11 @@ test "any `to` is refused by the giveaway, and no other unknown name changes its
   })
 }
 
-// The tests of voids have a line of two heads, with the open lot L1.
-fn set_up_two_heads() {
-  for code in ["whole", "diced"] { _ = manager().post("/products", product_json(code)) }
-  _ = manager().post("/lines", `{"line":"north","heads":2}`)
-  expect open_lot("L1", "whole").status() == 201
-}
-
-fn fill_by_turns(lot: Str, weights: [Grams]) {
-  post_bags(List.filled_by(weights.size, i => bag_json(lot, i % 2 + 1, weights[i])))
-}
-
-// The numbers of a list's bags, which it reads two to a page. `path` ends in "?" or "&".
-fn listed_bags(path: Str) -> List<Int> {
-  var numbers = List<Int>(), cursor = ""
-  loop {
-    page = operator().get("{path}limit=2&cursor={cursor}")
-    for i in 0..page.int_at("items.size") { numbers.push(page.int_at("items.{i}.bag")) }
-    if page.json_at("next") == "null" { return numbers }
-    cursor = page.text_at("next")
-  }
-}
-
 test "a lot's bags are listed by weight, and the heaviest first is the exact reverse" {
   with_server(() => {
-    set_up_two_heads()
-    _ = open_lot("L10", "whole")
-    fill_by_turns("L1", [498, 499, 5_000, 498])
-    fill_by_turns("L10", [500.01, 500, 0, 500, 500, 100_000])
+    set_up_plant(2, lots: ["L1", "L10"])
+    fill("L1", [498, 499, 5_000, 498], heads: 2)
+    fill("L10", [500.01, 500, 0, 500, 500, 100_000], heads: 2)
     expect listed_bags("/lots/L1/bags?") == [1, 4, 2, 3]
     expect listed_bags("/lots/L1/bags?order=heaviest&") == [3, 2, 4, 1]
     expect listed_bags("/lots/L10/bags?order=lightest&") == [7, 6, 8, 9, 5, 10]
@@ -949,21 +946,10 @@ test "a lot's bags are listed by weight, and the heaviest first is the exact rev
   })
 }
 
-fn voids_json(bags: [Int], reason: Str = "hand on the pan") -> Text {
-  json.object().put("bags", copy bags).put("reason", reason).finish()
-}
-
-fn void(lot: Str, bags: [Int], reason: Str = "hand on the pan") -> Reply {
-  manager().post("/lots/{lot}/voids", voids_json(bags, reason))
-}
-
-// Some fields of a reply, as JSON, with spaces between.
-fn fields(reply: Reply, paths: Str) -> Text { paths.words().map(it => reply.json_at(it)).join(" ") }
-
 test "a voided bag leaves its open lot, and stays on the chart with its first void" {
   with_server(() => {
-    set_up_two_heads()
-    fill_by_turns("L1", [498, 499, 5_000, 498])
+    set_up_plant(2)
+    fill("L1", [498, 499, 5_000, 498], heads: 2)
     wait(1m)
     began = Clock.now() - 1ms
     report = void("L1", [3, 3])
@@ -991,8 +977,8 @@ test "a voided bag leaves its open lot, and stays on the chart with its first vo
 
 test "a pass that rests on a void says so, and a void after closing changes no figure" {
   with_server(() => {
-    set_up_two_heads()
-    fill_by_turns("L1", [510, 480, 510, 480, 525])
+    set_up_plant(2)
+    fill("L1", [510, 480, 510, 480, 525], heads: 2)
     expect fields(void("L1", [4]), "bags average_grams light_bags rests_on_voids")
       == "4 506.25 1 true"
 
@@ -1010,22 +996,23 @@ test "a pass that rests on a void says so, and a void after closing changes no f
 
 test "a lot whose bags are all voided fails" {
   with_server(() => {
-    set_up_two_heads()
-    fill_by_turns("L1", [510, 510])
+    set_up_plant(2)
+    fill("L1", [510, 510])
     _ = void("L1", [1, 2])
     expect fields(operator().post("/lots/L1/close", ""), "status bags average_grams rests_on_voids")
       == `"failed" 0 null false`
   })
 }
 
-fn bad_voids() -> List<Text> {
+// Bodies that are refused, as a void and as a restore.
+fn bad_corrections() -> List<Text> {
   [
-    voids_json([]),
-    voids_json([1; 1_001]),
-    voids_json([1], ""),
-    voids_json([1], "   "),
-    voids_json([1], "\t\n\u{a0}\u{3000}"),
-    voids_json([1], "x".repeat(201)),
+    correction_json([]),
+    correction_json([1; 1_001]),
+    correction_json([1], ""),
+    correction_json([1], "   "),
+    correction_json([1], "\t\n\u{a0}\u{3000}"),
+    correction_json([1], "x".repeat(201)),
     `{"bags":[1]}`,
     `{"reason":"wet"}`,
     `{"bags":[1.5],"reason":"wet"}`,
@@ -1034,14 +1021,13 @@ fn bad_voids() -> List<Text> {
 
 test "a bad void is refused, along with the rest of its bags" {
   with_server(() => {
-    set_up_two_heads()
-    _ = open_lot("L2", "whole")
-    for lot in ["L1", "L2"] { fill_by_turns(lot, [500]) }
+    set_up_plant(2, lots: ["L1", "L2"])
+    for lot in ["L1", "L2"] { fill(lot, [500]) }
     for caller in [operator(), scale()] {
-      expect caller.post("/lots/L1/voids", voids_json([1])).status() == 403
+      expect caller.post("/lots/L1/voids", correction_json([1])).status() == 403
     }
 
-    for bad in bad_voids() { expect manager().post("/lots/L1/voids", bad).status() == 400 }
+    for bad in bad_corrections() { expect manager().post("/lots/L1/voids", bad).status() == 400 }
     for other in [2, 3, 0, -1, Int.max_value()] {
       refused = void("L1", [1, other])
       expect refused.status() == 404 and refused.text_at("error") == "unknown_bag"
@@ -1056,9 +1042,8 @@ test "a bad void is refused, along with the rest of its bags" {
 
 test "a lot's voids are listed by number, without another lot's" {
   with_server(() => {
-    set_up_two_heads()
-    _ = open_lot("L10", "whole")
-    for lot in ["L1", "L10", "L1"] { fill_by_turns(lot, [503, 502, 501, 500]) }
+    set_up_plant(2, lots: ["L1", "L10"])
+    for lot in ["L1", "L10", "L1"] { fill(lot, [503, 502, 501, 500], heads: 2) }
     for (lot, bag) in [("L1", 12), ("L10", 6), ("L1", 2), ("L1", 10), ("L1", 1), ("L1", 9)] {
       expect void(lot, [bag]).status() == 200
     }
@@ -1071,8 +1056,8 @@ test "a lot's voids are listed by number, without another lot's" {
 
 test "when a lot is closed as its bag is voided twice, the one void agrees with the verdict" {
   with_server(() => {
-    set_up_two_heads()
-    fill_by_turns("L1", [498, 5_000])
+    set_up_plant(2)
+    fill("L1", [498, 5_000])
     replies = simulate(only: [], () => tasks.map_index(3, i => {
       if i == 0 { operator().post("/lots/L1/close", "") } else { void("L1", [2], "reason {i}") }
     }))
@@ -1089,8 +1074,8 @@ test "when a lot is closed as its bag is voided twice, the one void agrees with 
 
 test "whatever fails, an acknowledged void is kept, and its bags are voided all or none" {
   with_server(() => {
-    set_up_two_heads()
-    fill_by_turns("L1", [501, 5_000, 5_000])
+    set_up_plant(2)
+    fill("L1", [501, 5_000, 5_000], heads: 2)
     reply = simulate(() => void("L1", [2, 3]))
 
     voided = listed_bags("/lots/L1/voids?")
@@ -1098,16 +1083,6 @@ test "whatever fails, an acknowledged void is kept, and its bags are voided all 
     expect operator().get("/lots/L1").int_at("voided_bags") == voided.size
     expect fields(void("L1", [2, 3]), "bags voided_bags excess_grams") == "1 2 1.00"
   })
-}
-
-fn head_1_limits(baseline: Reply) -> Text {
-  fields(baseline, "heads.0.lower_grams heads.0.upper_grams")
-}
-
-// For each of the line's baselines, by product and then number.
-fn voided_since() -> List<Int> {
-  listed = operator().get("/lines/north/baselines")
-  List.filled_by(listed.int_at("items.size"), i => listed.int_at("items.{i}.voided_since"))
 }
 
 // Bag 21 is head 1's, and is empty.
@@ -1118,7 +1093,7 @@ fn fill_with_an_empty_bag() {
 
 test "a new baseline leaves voided bags out, and a saved one keeps its limits" {
   with_server(() => {
-    set_up_two_heads()
+    set_up_plant(2)
     fill_with_an_empty_bag()
     _ = operator().post("/lots/L1/close", "")
     first = choose_baseline("whole", Moment.epoch())
@@ -1144,27 +1119,27 @@ test "a new baseline leaves voided bags out, and a saved one keeps its limits" {
 
 test "a baseline counts the voids of just the bags that it was made from" {
   with_server(() => {
-    set_up_two_heads()
-    _ = manager().post("/lines", `{"line":"south","heads":2}`)
+    set_up_plant(2)
+    add_line("south", 2)
     for (lot, product, line) in [("D", "diced", "north"), ("S", "whole", "south")] {
       _ = open_lot(lot, product, line)
     }
 
-    fill_by_turns("L1", [500])
+    fill("L1", [500])
     wait(1m)
-    fill_by_turns("L1", [500])
+    fill("L1", [500])
     from = latest_time()
     for lot in ["L1", "D", "S"] { post_bags(normal_rounds(lot, 20, [1, 2])) }
     wait(1m)
-    fill_by_turns("L1", [500])
+    fill("L1", [500])
     to = latest_time()
     wait(1m)
-    fill_by_turns("L1", [500])
+    fill("L1", [500])
     expect choose_baseline("whole", from, to).status() == 201
 
     // Bag 85 gets a time in the period, though it comes after the baseline.
     scenarios.move_clock(-90s)
-    fill_by_turns("L1", [500])
+    fill("L1", [500])
     expect from < latest_time() < to
 
     for (lot, bag) in [("L1", 1), ("D", 43), ("S", 3), ("L1", 84), ("L1", 85)] {
@@ -1178,7 +1153,7 @@ test "a baseline counts the voids of just the bags that it was made from" {
 
 test "a bag that's voided as a baseline is chosen is either left out of it or counted since" {
   with_server(() => {
-    set_up_two_heads()
+    set_up_plant(2)
     fill_with_an_empty_bag()
     wait(1m)
     replies = simulate(only: [], () => tasks.map_index(2, i => {
@@ -1194,13 +1169,6 @@ test "a bag that's voided as a baseline is chosen is either left out of it or co
   })
 }
 
-// Bags 1 to 40 are the baseline, which gives limits of 491.36 g to 512.64 g.
-fn set_up_two_watched_heads() {
-  set_up_two_heads()
-  post_bags(normal_rounds("L1", 20, [1, 2]))
-  expect head_1_limits(choose_baseline("whole", Moment.epoch())) == "491.36 512.64"
-}
-
 // Head 1 fills 505 g and head 2 a normal bag. Returns the kinds of head 1's signals.
 fn heavy_round(round: Int) -> Text {
   kinds = weigh("L1", 1, 505)
@@ -1211,9 +1179,9 @@ fn heavy_round(round: Int) -> Text {
 test "a run ends when one of its last nine bags is voided, and the next starts after that bag" {
   is_closed = each(false, true)
   with_server(() => {
-    set_up_two_watched_heads()
+    set_up_watched_line(2)
     _ = open_lot("L2", "whole")
-    for round in 0..10 { fill_by_turns("L2", [505, normal_grams(round)]) }
+    for round in 0..10 { fill("L2", [505, normal_grams(round)]) }
     if is_closed { _ = operator().post("/lots/L2/close", "") }
     expect diagnosis() == "head_moved [1]"
     _ = void("L2", [41])
@@ -1234,7 +1202,7 @@ test "a run ends when one of its last nine bags is voided, and the next starts a
 test "a voided outlier ends, and its weight isn't compared with another head's" {
   is_voided = each(true, false)
   with_server(() => {
-    set_up_two_watched_heads()
+    set_up_watched_line(2)
     expect weigh("L1", 2, 5_000) == "outlier" and diagnosis() == "undecided []"
     if is_voided {
       _ = void("L1", [41])
@@ -1252,8 +1220,8 @@ test "a voided outlier ends, and its weight isn't compared with another head's" 
 
 test "another head's alert keeps its scope after a void, until the next bag decides it afresh" {
   with_server(() => {
-    set_up_two_watched_heads()
-    fill_by_turns("L1", [560, 5_000])
+    set_up_watched_line(2)
+    fill("L1", [560, 5_000])
     _ = void("L1", [42])
     kill()
     start([])
@@ -1267,7 +1235,7 @@ test "another head's alert keeps its scope after a void, until the next bag deci
 
 test "a voided bag of another product is still a product change" {
   with_server(() => {
-    set_up_two_watched_heads()
+    set_up_watched_line(2)
     _ = open_lot("D", "diced")
     for _ in 0..5 { expect weigh("L1", 1, 505) == "" }
     expect weigh("D", 2, 500) == "" and void("D", [46]).status() == 200
@@ -1278,24 +1246,21 @@ test "a voided bag of another product is still a product change" {
 
 test "a voided bag still counts in whether a head is filling or has stopped" {
   with_server(() => {
-    set_up_one_product(normal_rounds("W", 20, [1, 2]))
-    _ = weigh("W", 3, 400)
-    _ = void("W", [41])
+    set_up_plant(4)
+    _ = fill_baseline("whole", normal_rounds("L1", 20, [1, 2]))
+    _ = weigh("L1", 3, 400)
+    _ = void("L1", [41])
     expect diagnosis() == "unwatched []"
-    post_bags(normal_rounds("W", 9, [1]))
-    _ = void("W", [43, 50])
+    post_bags(normal_rounds("L1", 9, [1]))
+    _ = void("L1", [43, 50])
     expect diagnosis() == "steady []"
   })
 }
 
-fn restore(lot: Str, bags: [Int], reason: Str = "wrong number") -> Reply {
-  manager().post("/lots/{lot}/restores", voids_json(bags, reason))
-}
-
 test "a restored bag counts in its lot again, and its void stays on record" {
   with_server(() => {
-    set_up_two_heads()
-    fill_by_turns("L1", [510, 480, 510, 480, 525])
+    set_up_plant(2)
+    fill("L1", [510, 480, 510, 480, 525], heads: 2)
     unvoided = operator().get("/lots/L1")
     expect fields(void("L1", [4]), "rests_on_voids") == "true"
     first = operator().get("/lots/L1/voids").json_at("items.0.void")
@@ -1329,8 +1294,8 @@ test "a restored bag counts in its lot again, and its void stays on record" {
 
 test "a restored bag can be voided again, and its past voids come oldest first" {
   with_server(() => {
-    set_up_two_heads()
-    fill_by_turns("L1", [498, 5_000, 499])
+    set_up_plant(2)
+    fill("L1", [498, 5_000, 499], heads: 2)
     _ = void("L1", [2], "first")
     _ = restore("L1", [2])
     expect fields(void("L1", [2], "second"), "bags average_grams voided_bags") == "2 498.50 1"
@@ -1349,16 +1314,15 @@ test "a restored bag can be voided again, and its past voids come oldest first" 
 
 test "a bad restore is refused, along with the rest of its bags" {
   with_server(() => {
-    set_up_two_heads()
-    _ = open_lot("L2", "whole")
-    for lot in ["L1", "L2"] { fill_by_turns(lot, [500]) }
+    set_up_plant(2, lots: ["L1", "L2"])
+    for lot in ["L1", "L2"] { fill(lot, [500]) }
     _ = void("L1", [1])
     voided = operator().get("/lots/L1/voids")
     for caller in [operator(), scale()] {
-      expect caller.post("/lots/L1/restores", voids_json([1])).status() == 403
+      expect caller.post("/lots/L1/restores", correction_json([1])).status() == 403
     }
 
-    for bad in bad_voids() {
+    for bad in bad_corrections() {
       expect manager().post("/lots/L1/restores", bad).status() == 400
     }
 
@@ -1376,8 +1340,8 @@ test "a bad restore is refused, along with the rest of its bags" {
 
 test "a restore changes no figure of a closed lot, whenever the bag was voided" {
   with_server(() => {
-    set_up_two_heads()
-    fill_by_turns("L1", [510, 480, 510, 480, 525])
+    set_up_plant(2)
+    fill("L1", [510, 480, 510, 480, 525], heads: 2)
     _ = void("L1", [4])
     closed = operator().post("/lots/L1/close", "")
     giveaway = operator().get("/giveaway")
@@ -1399,7 +1363,7 @@ test "a restore changes no figure of a closed lot, whenever the bag was voided" 
 
 test "a restore brings back no alert, and the next run still starts after that bag" {
   with_server(() => {
-    set_up_two_watched_heads()
+    set_up_watched_line(2)
     for round in 0..10 { _ = heavy_round(round) }
     expect diagnosis() == "head_moved [1]"
     _ = void("L1", [51])
@@ -1415,7 +1379,7 @@ test "a restore brings back no alert, and the next run still starts after that b
 
 test "a restored bag's weight isn't compared with another head's" {
   with_server(() => {
-    set_up_two_watched_heads()
+    set_up_watched_line(2)
     _ = weigh("L1", 2, 5_000)
     _ = void("L1", [41])
     _ = restore("L1", [41])
@@ -1428,11 +1392,11 @@ test "a restored bag's weight isn't compared with another head's" {
 
 test "voiding a restored bag again doesn't unsettle an alert that it had no say in" {
   with_server(() => {
-    set_up_two_watched_heads()
-    fill_by_turns("L1", [500, 5_000])
+    set_up_watched_line(2)
+    fill("L1", [500, 5_000])
     _ = void("L1", [42])
     _ = restore("L1", [42])
-    fill_by_turns("L1", [560, 500])
+    fill("L1", [560, 500])
 
     // Head 2 then stops, so nobody could answer if the scope were decided afresh.
     for _ in 0..10 { _ = weigh("L1", 1, 560) }
@@ -1446,7 +1410,7 @@ test "voiding a restored bag again doesn't unsettle an alert that it had no say 
 test "a new baseline has a restored bag, and a saved one counts it only if it was made from it" {
   is_closed = each(false, true)
   with_server(() => {
-    set_up_two_heads()
+    set_up_plant(2)
     post_bags(normal_rounds("L1", 21, [1, 2]))
     first = choose_baseline("whole", Moment.epoch())
     to = time_at(first, "to")
@@ -1471,7 +1435,7 @@ test "a new baseline has a restored bag, and a saved one counts it only if it wa
 
 test "a bag that's restored as a baseline is chosen is later counted just if it was put in" {
   with_server(() => {
-    set_up_two_heads()
+    set_up_plant(2)
     fill_with_an_empty_bag()
     _ = void("L1", [21])
     wait(1m)
@@ -1492,8 +1456,8 @@ test "a bag that's restored as a baseline is chosen is later counted just if it 
 
 test "when a lot is closed as its bag is restored twice and voided, its report has the bag at most once" {
   with_server(() => {
-    set_up_two_heads()
-    fill_by_turns("L1", [498, 5_000])
+    set_up_plant(2)
+    fill("L1", [498, 5_000])
     _ = void("L1", [2])
     replies = simulate(only: [], () => tasks.map_index(4, i => match i {
       0 => operator().post("/lots/L1/close", "")
@@ -1517,8 +1481,8 @@ test "when a lot is closed as its bag is restored twice and voided, its report h
 
 test "whatever fails, an acknowledged restore is kept, and its bags are restored all or none" {
   with_server(() => {
-    set_up_two_heads()
-    fill_by_turns("L1", [501, 502, 503])
+    set_up_plant(2)
+    fill("L1", [501, 502, 503], heads: 2)
     _ = void("L1", [2, 3])
     reply = simulate(() => restore("L1", [2, 3]))
 
@@ -1532,26 +1496,12 @@ test "whatever fails, an acknowledged restore is kept, and its bags are restored
 
 test "with nothing to upgrade, the server starts on a full disk" {
   with_server(() => {
-    set_up_two_watched_heads()
+    set_up_watched_line(2)
     kill()
     scenarios.set_disk_fault(:full)
     start([])
     expect voided_since() == [0]
   })
-}
-
-// Opens the lot L1 on a line of this many heads, with 20 normal rounds as its baseline.
-fn set_up_watched_line(heads: Int) {
-  _ = manager().post("/products", product_json("whole"))
-  _ = manager().post("/lines", json.object().put("line", "north").put("heads", heads).finish())
-  _ = open_lot("L1", "whole")
-  post_bags(normal_rounds("L1", 20, List.filled_by(heads, i => i + 1)))
-  expect head_1_limits(choose_baseline("whole", Moment.epoch())) == "491.36 512.64"
-}
-
-// Posts one bag from each head, from head 1 up.
-fn fill_round(weights: [Grams]) {
-  post_bags(List.filled_by(weights.size, i => bag_json("L1", i + 1, weights[i])))
 }
 
 test "a head that drifts is named, while the others fill as they did in the baseline" {
@@ -1560,7 +1510,7 @@ test "a head that drifts is named, while the others fill as they did in the base
   with_server(() => {
     set_up_watched_line(heads)
     for round in 0..rounds {
-      fill_round([first + step * round] + List.filled(heads - 1, normal_grams(round)))
+      fill("L1", [first + step * round] + List.filled(heads - 1, normal_grams(round)))
       if round >= 5 { expect diagnosis() == "head_moved [1]" }
     }
   })
@@ -1573,7 +1523,7 @@ test "a drift of the whole line names no head, even if one rises unevenly" {
     set_up_watched_line(2)
     for round in 0..rounds {
       grams = first + step * round
-      fill_round([grams, if round % 2 == 0 { grams - wobble } else { grams + wobble }])
+      fill("L1", [grams, if round % 2 == 0 { grams - wobble } else { grams + wobble }])
       if round >= 5 { expect diagnosis() == "line_moved []" }
     }
   })
@@ -1590,7 +1540,7 @@ test "the blame goes by the heads that are filling, and is undecided if no other
   with_server(() => {
     set_up_watched_line(heads)
     for round in 0..100 {
-      fill_round(filling.map(grams => grams else normal_grams(round)))
+      fill("L1", filling.map(grams => grams else normal_grams(round)))
       if round >= 9 { expect diagnosis() == expected }
     }
   })
@@ -1598,8 +1548,8 @@ test "the blame goes by the heads that are filling, and is undecided if no other
 
 test "a closed lot's report says that a bag has since been voided, until it's restored" {
   with_server(() => {
-    set_up_two_heads()
-    fill_by_turns("L1", [498, 499, 5_000, 498])
+    set_up_plant(2)
+    fill("L1", [498, 499, 5_000, 498], heads: 2)
     shown = "corrected_since_close status bags excess_grams voided_bags"
     expect fields(operator().post("/lots/L1/close", ""), shown) == `0 "passed" 4 4500.00 0`
     report = void("L1", [3])
@@ -1617,8 +1567,8 @@ fn with_corrections(closed: Reply, count: Int) -> Text {
 
 test "a restore after closing is a correction too, until the bag is voided again" {
   with_server(() => {
-    set_up_two_heads()
-    fill_by_turns("L1", [510, 480, 510, 480, 525])
+    set_up_plant(2)
+    fill("L1", [510, 480, 510, 480, 525], heads: 2)
     expect void("L1", [4]).int_at("corrected_since_close") == 0
     closed = operator().post("/lots/L1/close", "")
     expect closed.text_at("status") == "passed"
@@ -1641,9 +1591,8 @@ test "a closed lot's report differs from the one at closing by just its count of
   later: Corrections,
 ) {
   with_server(() => {
-    set_up_two_heads()
-    _ = open_lot("L10", "whole")
-    for lot in ["L1", "L10"] { fill_by_turns(lot, [510, 480, 525]) }
+    set_up_plant(2, lots: ["L1", "L10"])
+    for lot in ["L1", "L10"] { fill(lot, [510, 480, 525], heads: 2) }
 
     var is_voided = [false; 6]
     for it in earlier {
@@ -1729,7 +1678,7 @@ fn refusal() -> Text {
 
 test "a baseline that voids have left too few bags for is refused for that reason" {
   with_server(() => {
-    set_up_two_heads()
+    set_up_plant(2)
     post_bags(normal_rounds("L1", 20, [1, 2]))
     _ = void("L1", [1, 3])
     expect refusal() == "422 too_few_bags: head 1 has 18 unvoided bags in the period, and needs 20"
@@ -1748,7 +1697,7 @@ test "a refused baseline tells how many bags are left, whether or not any are vo
   second: HeadsBags,
 ) {
   with_server(() => {
-    set_up_two_heads()
+    set_up_plant(2)
     var filled = 0
     for index, bags in [first, second] {
       post_bags(normal_rounds("L1", bags.voided + bags.left, [index + 1]))
@@ -1776,7 +1725,7 @@ fn set_up_people(name: Str) -> Customer {
   (product, line, lot) = ("{name}-whole", "{name}-north", "{name}-1")
   _ = manager().post("/products", product_json(product))
   _ = manager().put("/products/{product}/limits", usual_limits)
-  _ = manager().post("/lines", json.object().put("line", line).put("heads", 2).finish())
+  add_line(line, 2)
   for code in [lot, "{name}-2"] { _ = open_lot(code, product, line) }
   _ = scale()
     .post("/bags/batch", batch_json(List.filled_by(20, i => bag_json(lot, 1, Grams(501 + i % 2)))))

@@ -1,10 +1,9 @@
-// These tests run the real server on a simulated network, disk and clock.
+// The tests in scenes/ run the real server on a simulated network, disk and clock, with a file for
+// each subject. This one has the helpers that they share, and the tests of starting the server.
 import json
 import tasks
 import time
-import server/access_test { Customer }
-import server/request_search
-import server/scenarios { Reply, TestClient, anonymous, as_user, kill, power_loss, start, wait }
+import server/scenarios { Reply, TestClient, as_user, kill, power_loss, start, wait }
 import ./units { Grams }
 
 with scenarios
@@ -15,20 +14,24 @@ const tokens: List<Text> = [
   "SCALE_TOKENS=scale-1:token-of-scale-1-for-tests,scale-2:token-of-scale-2-for-tests",
 ]
 
-fn with_server(scene: fn()) { scenarios.run(main, settings: tokens, scene) }
+pub fn with_server(scene: fn()) { scenarios.run(main, settings: tokens, scene) }
 
-fn client(name: Str) -> TestClient {
+pub fn with_scale_tokens(setting: Text, scene: fn()) {
+  scenarios.run(main, settings: [tokens[0], tokens[1], setting], scene)
+}
+
+pub fn client(name: Str) -> TestClient {
   as_user(name).with_header("authorization", "Bearer token-of-{name}-for-tests")
 }
 
-fn manager() -> TestClient { client("mara") }
-fn operator() -> TestClient { client("omar") }
-fn scale() -> TestClient { client("scale-1") }
+pub fn manager() -> TestClient { client("mara") }
+pub fn operator() -> TestClient { client("omar") }
+pub fn scale() -> TestClient { client("scale-1") }
 
-const usual_limits: Str =
+pub const usual_limits: Str =
   `{"min_average_grams":500.00,"light_below_grams":485.00,"max_light_bags":1}`
 
-fn product_json(code: Str) -> Text {
+pub fn product_json(code: Str) -> Text {
   `{"product":"CODE","label_grams":500.00,"limits":LIMITS}`
     .replace("CODE", code)
     .replace("LIMITS", usual_limits)
@@ -40,28 +43,28 @@ table TestProduct | lot: Str {
   diced           | "D"
 }
 
-fn add_line(line: Str, heads: Int) {
+pub fn add_line(line: Str, heads: Int) {
   body = json.object().put("line", line).put("heads", heads).finish()
   expect manager().post("/lines", body).status() == 201
 }
 
-fn open_lot(lot: Str, product: Str, line: Str = "north") -> Reply {
+pub fn open_lot(lot: Str, product: Str, line: Str = "north") -> Reply {
   operator()
     .post("/lots", json.object().put("lot", lot).put("line", line).put("product", product).finish())
 }
 
-fn bag_json(lot: Str, head: Int, grams: Grams) -> Text {
+pub fn bag_json(lot: Str, head: Int, grams: Grams) -> Text {
   json.object().put("lot", lot).put("head", head).put("grams", grams).finish()
 }
 
-fn batch_json(bags: [Text]) -> Text { `{"bags":[` + bags.join(",") + "]}" }
+pub fn batch_json(bags: [Text]) -> Text { `{"bags":[` + bags.join(",") + "]}" }
 
 fn post_bags(bags: [Text]) {
   expect scale().post("/bags/batch", batch_json(bags)).status() == 201
 }
 
 // Posts these weights as one batch, from head 1 up. If `heads` is given, that many take turns.
-fn fill(lot: Str, weights: [Grams], heads: Int? = none) {
+pub fn fill(lot: Str, weights: [Grams], heads: Int? = none) {
   turn = heads else weights.size
   post_bags(List.filled_by(weights.size, i => bag_json(lot, i % turn + 1, weights[i])))
 }
@@ -90,7 +93,7 @@ fn normal_rounds(
   )
 }
 
-fn period_json(product: Str, from: Moment, to: Moment? = none) -> Text {
+pub fn period_json(product: Str, from: Moment, to: Moment? = none) -> Text {
   json.object().put("product", product).put("from", from).put("to", to).finish()
 }
 
@@ -111,16 +114,16 @@ fn correction_json(bags: [Int], reason: Str = "hand on the pan") -> Text {
   json.object().put("bags", copy bags).put("reason", reason).finish()
 }
 
-fn void(lot: Str, bags: [Int], reason: Str = "hand on the pan") -> Reply {
+pub fn void(lot: Str, bags: [Int], reason: Str = "hand on the pan") -> Reply {
   manager().post("/lots/{lot}/voids", correction_json(bags, reason))
 }
 
-fn restore(lot: Str, bags: [Int], reason: Str = "wrong number") -> Reply {
+pub fn restore(lot: Str, bags: [Int], reason: Str = "wrong number") -> Reply {
   manager().post("/lots/{lot}/restores", correction_json(bags, reason))
 }
 
 // Adds both products and the line "north", and opens these lots of whole fruit on it.
-fn set_up_plant(heads: Int, lots: [Str] = ["L1"]) {
+pub fn set_up_plant(heads: Int, lots: [Str] = ["L1"]) {
   for product in TestProduct.all {
     expect manager().post("/products", product_json(product.name)).status() == 201
   }
@@ -157,7 +160,7 @@ fn diagnosis() -> Text {
 }
 
 // The numbers of a list's bags, which it reads two to a page. `path` ends in "?" or "&".
-fn listed_bags(path: Str) -> List<Int> {
+pub fn listed_bags(path: Str) -> List<Int> {
   var numbers = List<Int>(), cursor = ""
   loop {
     page = operator().get("{path}limit=2&cursor={cursor}")
@@ -175,194 +178,6 @@ fn head_1_limits(baseline: Reply) -> Text {
 fn voided_since() -> List<Int> {
   listed = operator().get("/lines/north/baselines")
   List.filled_by(listed.int_at("items.size"), i => listed.int_at("items.{i}.voided_since"))
-}
-
-test "a product survives a crash, and its code can't be used again" {
-  with_server(() => {
-    added = manager().post("/products", product_json("whole"))
-    expect added.status() == 201 and added.body == product_json("whole")
-    kill()
-    start([])
-    expect manager().post("/products", product_json("whole")).text_at("error") == "product_exists"
-  })
-}
-
-test "only the manager adds products" {
-  with_server(() => {
-    expect anonymous().post("/products", product_json("whole")).status() == 401
-    expect client("stranger").post("/products", product_json("whole")).status() == 401
-    expect scale().post("/products", product_json("whole")).status() == 403
-    expect operator().post("/products", product_json("whole")).status() == 403
-  })
-}
-
-test "the manager changes a product's limits, and operators can read them" {
-  with_server(() => {
-    _ = manager().post("/products", product_json("whole"))
-    stricter = usual_limits.replace("485", "490")
-    expect operator().put("/products/whole/limits", stricter).status() == 403
-    expect manager().put("/products/diced/limits", stricter).status() == 404
-    expect manager().put("/products/whole/limits", stricter).status() == 200
-    expect operator().get("/products").json_at("items.0.limits") == stricter
-    expect scale().get("/products").status() == 403
-  })
-}
-
-test "lines have 1 to 64 heads, and are listed a page at a time" {
-  with_server(() => {
-    expect manager().post("/lines", `{"line":"a","heads":0}`).status() == 400
-    expect manager().post("/lines", `{"line":"a","heads":65}`).status() == 400
-    expect manager().post("/lines", `{"line":"a/b","heads":4}`).status() == 400
-    expect manager().post("/lines", `{"line":"b","heads":64}`).status() == 201
-    expect manager().post("/lines", `{"line":"a","heads":1}`).status() == 201
-    expect manager().post("/lines", `{"line":"a","heads":2}`).status() == 409
-
-    first = operator().get("/lines?limit=1")
-    expect first.json_at("items") == `[{"line":"a","heads":1}]`
-    expect operator().get("/lines?limit=1&cursor={first.text_at("next")}").body
-      == `{"items":[{"line":"b","heads":64}],"next":null}`
-  })
-}
-
-test "a lot needs a known line and product, and a code of its own" {
-  with_server(() => {
-    set_up_plant(4, lots: [])
-    expect open_lot("L1", "plums").text_at("error") == "unknown_product"
-    expect open_lot("L1", "whole", "south").text_at("error") == "unknown_line"
-    expect open_lot("L1", "whole").text_at("status") == "open"
-    expect open_lot("L1", "diced").text_at("error") == "lot_exists"
-    expect operator().get("/lots/L2").status() == 404
-  })
-}
-
-test "a lot keeps the limits that it was opened with, and the newest lot is listed first" {
-  with_server(() => {
-    set_up_plant(4, lots: ["old"])
-    stricter = usual_limits.replace("485", "490")
-    _ = manager().put("/products/whole/limits", stricter)
-    wait(1m)
-    _ = open_lot("new", "whole")
-    listed = operator().get("/lots")
-    expect listed.json_at("items.0.limits") == stricter
-    expect listed.json_at("items.1.limits") == usual_limits
-  })
-}
-
-test "a lot that's closed with no bags fails, and closing it again changes nothing" {
-  with_server(() => {
-    set_up_plant(4)
-    closed = operator().post("/lots/L1/close", "")
-    expect closed.text_at("status") == "failed" and closed.json_at("average_grams") == "null"
-    wait(1h)
-    expect operator().post("/lots/L1/close", "").body == closed.body
-  })
-}
-
-test "a lot's report has its excess grams, in all and for each head" {
-  with_server(() => {
-    set_up_plant(4)
-    fill("L1", [501, 498, 512.5, 484, 503, 500, 514.25, 499], heads: 4)
-    report = operator().post("/lots/L1/close", "")
-    expect report.text_at("status") == "passed"
-    expect report.int_at("bags") == 8 and report.int_at("light_bags") == 1
-    expect report.json_at("average_grams") == "501.46"
-    expect report.json_at("excess_grams") == "30.75"
-      and report.json_at("shortfall_grams") == "19.00"
-    expect report.json_at("heads.2")
-      == `{"head":3,"bags":2,"average_grams":513.37,"light_bags":0,"excess_grams":26.75,"shortfall_grams":0.00,"voided_bags":0}`
-    expect report.int_at("voided_bags") == 0 and report.json_at("rests_on_voids") == "false"
-  })
-}
-
-test "a lot fails on its average alone, or on its light bags alone" {
-  with_server(() => {
-    set_up_plant(4, lots: ["low", "uneven"])
-    fill("low", [500, 499.99])
-    fill("uneven", [484, 484, 600])
-
-    low = operator().post("/lots/low/close", "")
-    expect low.text_at("status") == "failed"
-    expect low.json_at("meets_average") == "false" and low.json_at("meets_light_count") == "true"
-
-    uneven = operator().post("/lots/uneven/close", "")
-    expect uneven.text_at("status") == "failed"
-    expect uneven.json_at("meets_average") == "true"
-      and uneven.json_at("meets_light_count") == "false"
-  })
-}
-
-test "a bad bag is refused, along with the rest of its batch" {
-  with_server(() => {
-    set_up_plant(4, lots: ["L1", "done"])
-    _ = operator().post("/lots/done/close", "")
-    for (bad, status) in [
-      (bag_json("done", 1, 500), 409),
-      (bag_json("L9", 1, 500), 404),
-      (bag_json("L1", 0, 500), 400),
-      (bag_json("L1", 5, 500), 400),
-      (bag_json("L1", 1, -0.01), 400),
-      (bag_json("L1", 1, 100_000.01), 400),
-      (`{"lot":"L1","head":1,"grams":500.001}`, 400),
-    ] {
-      expect scale().post("/bags", bad).status() == status
-      refused = scale().post("/bags/batch", batch_json([bag_json("L1", 1, 500), bad]))
-      expect refused.status() == status and refused.text_at("field").starts_with("bags[1]")
-    }
-
-    expect operator().post("/bags", bag_json("L1", 1, 500)).status() == 403
-    expect manager().post("/bags", bag_json("L1", 1, 500)).status() == 403
-    expect operator().get("/lots/L1").int_at("bags") == 0
-  })
-}
-
-test "when a lot is closed as two scales post, its report has just the bags that were accepted" {
-  with_server(() => {
-    set_up_plant(4)
-    replies = simulate(only: [], () => tasks.map_index(3, i => {
-      if i == 0 { return operator().post("/lots/L1/close", "") }
-      client("scale-{i}").post("/bags", bag_json("L1", i, 500))
-    }))
-
-    expect replies[1..].all(reply => reply.status() is 201 | 409)
-    expect replies[0].int_at("bags") == replies[1..].count(reply => reply.status() == 201)
-    expect operator().get("/lots/L1").body == replies[0].body
-  })
-}
-
-fn post_with_key(i: Int) -> Reply {
-  scale().with_header("idempotency-key", "bag-{i}").post("/bags", bag_json("L1", i + 1, 502))
-}
-
-// This runs many times, each with a different fault: a crash, a power loss, a full disk or a failed
-// sync, at each write and sync in turn.
-test "whatever fails, an acknowledged bag is kept and a retry doesn't count it twice" {
-  with_server(() => {
-    set_up_plant(4)
-    replies = simulate(() => tasks.map_index(3, i => post_with_key(i)))
-
-    saved = operator().get("/lots/L1")
-    for i, reply in replies {
-      if reply.end is :status(201) { expect saved.int_at("heads.{i}.bags") == 1 }
-    }
-
-    for i in 0..3 { expect post_with_key(i).status() == 201 }
-    report = operator().get("/lots/L1")
-    expect report.int_at("bags") == 3 and report.json_at("excess_grams") == "6.00"
-  })
-}
-
-test "scales share their idempotency keys only if they share a name" {
-  (name, counted) = each(("scale-1", 1), ("scale-2", 2))
-  scales = "SCALE_TOKENS=scale-1:token-of-scale-1-for-tests,{name}:token-of-scale-2-for-tests"
-  scenarios.run(main, settings: [tokens[0], tokens[1], scales], () => {
-    set_up_plant(4)
-    for each_scale in [client("scale-1"), client("scale-2")] {
-      keyed = each_scale.with_header("idempotency-key", "bag-1")
-      expect keyed.post("/bags", bag_json("L1", 1, 502)).status() == 201
-    }
-
-    expect operator().get("/lots/L1").int_at("bags") == counted
-  })
 }
 
 const stable_limits: Str =
@@ -870,79 +685,6 @@ test "a line without alerts is steady just when a fault would have been seen" (
         expect diagnosis() == "{model.expected()} []"
       }
     }
-  })
-}
-
-test "giveaway is totaled by product, and a lot is in just one of two adjoining periods" {
-  with_server(() => {
-    set_up_plant(4, lots: [])
-    expect operator().get("/giveaway").body == `{"excess_grams":0.00,"products":[]}`
-    _ = open_lot("L1", "whole")
-    wait(1h)
-    boundary = open_lot("L2", "whole").text_at("opened_at")
-    _ = open_lot("D1", "diced")
-    fill("L1", [501, 490])
-    fill("L2", [502.5])
-    fill("D1", [510])
-
-    all = operator().get("/giveaway")
-    expect all.json_at("excess_grams") == "13.50" and all.text_at("products.0.product") == "diced"
-    expect all.json_at("products.1") == `{"product":"whole","lots":2,"bags":3,"excess_grams":3.50}`
-    expect operator().get("/giveaway?before={boundary}").json_at("excess_grams") == "1.00"
-    expect operator().get("/giveaway?from={boundary}").json_at("excess_grams") == "12.50"
-    expect operator().get("/giveaway?from={boundary}&before=2020-01-01T00:00:00Z").status() == 400
-  })
-}
-
-test "the giveaway refuses `to`, and says to use `before`" {
-  with_server(() => {
-    set_up_plant(4)
-    fill("L1", [510])
-    refused = operator().get("/giveaway?to=2020-01-01T00:00:00Z")
-    expect refused.status() == 400 and refused.text_at("message").contains("before")
-    expect operator().get("/giveaway?before=2020-01-01T00:00:00Z").body
-      == `{"excess_grams":0.00,"products":[]}`
-  })
-}
-
-test "any `to` is refused by the giveaway, and no other unknown name changes its answer" {
-  with_server(() => {
-    set_up_plant(4)
-    fill("L1", [510])
-    for rest in ["", "&from=2020-01-01T00:00:00Z", "&before=2020-01-01T00:00:00Z"] {
-      usual = operator().get("/giveaway?{rest.trim_prefix("&")}")
-      expect usual.status() == 200
-      for value in ["=2030-01-01T00:00:00Z", "=2020-01-01", "=now", "=", ""] {
-        for query in ["to{value}{rest}", "to{value}{rest}&to{value}"] {
-          refused = operator().get("/giveaway?{query}")
-          expect refused.status() == 400 and refused.text_at("message").contains("before")
-        }
-
-        for name in ["until", "total", "t"] {
-          expect operator().get("/giveaway?{name}{value}{rest}").body == usual.body
-        }
-      }
-    }
-  })
-}
-
-test "a lot's bags are listed by weight, and the heaviest first is the exact reverse" {
-  with_server(() => {
-    set_up_plant(2, lots: ["L1", "L10"])
-    fill("L1", [498, 499, 5_000, 498], heads: 2)
-    fill("L10", [500.01, 500, 0, 500, 500, 100_000], heads: 2)
-    expect listed_bags("/lots/L1/bags?") == [1, 4, 2, 3]
-    expect listed_bags("/lots/L1/bags?order=heaviest&") == [3, 2, 4, 1]
-    expect listed_bags("/lots/L10/bags?order=lightest&") == [7, 6, 8, 9, 5, 10]
-    expect listed_bags("/lots/L10/bags?order=heaviest&") == [10, 5, 9, 8, 6, 7]
-    expect operator().get("/lots/L10/bags?order=heaviest").json_at("items.0")
-      == operator().get("/lines/north/chart").json_at("items.0")
-
-    for order in ["newest", "Heaviest", ""] {
-      expect operator().get("/lots/L1/bags?order={order}").status() == 400
-    }
-
-    expect operator().get("/lots/L2/bags").text_at("error") == "unknown_lot"
   })
 }
 
@@ -1718,43 +1460,6 @@ test "a refused baseline tells how many bags are left, whether or not any are vo
       expect choose_baseline("whole", Moment.epoch()).status() == 201
     }
   })
-}
-
-// There's one plant, whose people share all of its data, so these only have roles to test.
-fn set_up_people(name: Str) -> Customer {
-  (product, line, lot) = ("{name}-whole", "{name}-north", "{name}-1")
-  _ = manager().post("/products", product_json(product))
-  _ = manager().put("/products/{product}/limits", usual_limits)
-  add_line(line, 2)
-  for code in [lot, "{name}-2"] { _ = open_lot(code, product, line) }
-  _ = scale()
-    .post("/bags/batch", batch_json(List.filled_by(20, i => bag_json(lot, 1, Grams(501 + i % 2)))))
-  _ = manager().post("/lines/{line}/baselines", period_json(product, Moment.epoch()))
-  _ = scale().post("/bags", bag_json(lot, 1, 520))
-  _ = void(lot, [1, 2])
-  _ = restore(lot, [2])
-  _ = operator().post("/lots/{name}-2/close", "")
-  Customer {
-    people: [manager(), operator(), scale()],
-    refused: [
-      (scale(), "/* except /bags/* /healthz"),
-      (operator(), "POST PUT /* except /lots/*"),
-      (operator(), "POST /lots/:lot/voids"),
-      (operator(), "POST /lots/:lot/restores"),
-      (manager(), "/bags/*"),
-    ],
-  }
-}
-
-test "each route is refused to strangers, and to roles that don't need it" {
-  set_time_limit(5m)
-  access_test.run(with_server, set_up_people, [:shared("/*")])
-}
-
-// This sends thousands of generated requests, and fails if one breaks a rule in state.stet, causes
-// a panic or gets a 500.
-test "no sequence of requests breaks a rule" (seed: request_search.Seed) {
-  request_search.run(with_server, seed, set_up_people)
 }
 
 test "the server doesn't start if two roles share a name or a token" {

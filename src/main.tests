@@ -38,9 +38,9 @@ pub fn product_json(code: Str) -> Text {
 }
 
 // Each product's usual lot.
-table TestProduct | lot: Str {
-  whole           | "L1"
-  diced           | "D"
+pub table TestProduct | lot: Str {
+  whole               | "L1"
+  diced               | "D"
 }
 
 pub fn add_line(line: Str, heads: Int) {
@@ -59,7 +59,7 @@ pub fn bag_json(lot: Str, head: Int, grams: Grams) -> Text {
 
 pub fn batch_json(bags: [Text]) -> Text { `{"bags":[` + bags.join(",") + "]}" }
 
-fn post_bags(bags: [Text]) {
+pub fn post_bags(bags: [Text]) {
   expect scale().post("/bags/batch", batch_json(bags)).status() == 201
 }
 
@@ -70,7 +70,7 @@ pub fn fill(lot: Str, weights: [Grams], heads: Int? = none) {
 }
 
 // Posts one bag, and returns the kinds of its signals.
-fn weigh(lot: Str, head: Int, grams: Grams) -> Text {
+pub fn weigh(lot: Str, head: Int, grams: Grams) -> Text {
   receipt = scale().post("/bags", bag_json(lot, head, grams))
   List.filled_by(receipt.int_at("signals.size"), i => receipt.text_at("signals.{i}.kind")).join(" ")
 }
@@ -81,7 +81,7 @@ fn normal_grams(round: Int, spread: Grams = 2) -> Grams {
   if round % 2 == 0 { 502 - spread } else { 502 + spread }
 }
 
-fn normal_rounds(
+pub fn normal_rounds(
   lot: Str,
   count: Int,
   heads: [Int] = [1, 2, 3, 4],
@@ -97,7 +97,7 @@ pub fn period_json(product: Str, from: Moment, to: Moment? = none) -> Text {
   json.object().put("product", product).put("from", from).put("to", to).finish()
 }
 
-fn choose_baseline(product: Str, from: Moment, to: Moment? = none) -> Reply {
+pub fn choose_baseline(product: Str, from: Moment, to: Moment? = none) -> Reply {
   manager().post("/lines/north/baselines", period_json(product, from, to))
 }
 
@@ -134,7 +134,7 @@ pub fn set_up_plant(heads: Int, lots: [Str] = ["L1"]) {
 
 // Sets up the plant, and gives each of these products in turn its usual lot, with 20 normal rounds
 // as its baseline. So on two heads, the first bag after one product's baseline is bag 41.
-fn set_up_watched_line(heads: Int, products: [TestProduct] = [:whole], spread: Int = 2) {
+pub fn set_up_watched_line(heads: Int, products: [TestProduct] = [:whole], spread: Int = 2) {
   set_up_plant(heads, lots: [])
   (all_heads, width) = (List.filled_by(heads, i => i + 1), Grams(5.32) * spread)
   for product in products {
@@ -147,12 +147,12 @@ fn set_up_watched_line(heads: Int, products: [TestProduct] = [:whole], spread: I
 // Some fields of a reply, as JSON, with spaces between.
 fn fields(reply: Reply, paths: Str) -> Text { paths.words().map(it => reply.json_at(it)).join(" ") }
 
-fn time_at(reply: Reply, path: Str) -> Moment {
+pub fn time_at(reply: Reply, path: Str) -> Moment {
   time.parse(reply.text_at(path)) else panic("the server sends RFC 3339")
 }
 
 // When the line's latest bag was weighed, as the manager reads it from the chart.
-fn latest_time() -> Moment { time_at(manager().get("/lines/north/chart"), "items.0.at") }
+pub fn latest_time() -> Moment { time_at(manager().get("/lines/north/chart"), "items.0.at") }
 
 fn diagnosis() -> Text {
   status = operator().get("/lines/north")
@@ -170,234 +170,14 @@ pub fn listed_bags(path: Str) -> List<Int> {
   }
 }
 
-fn head_1_limits(baseline: Reply) -> Text {
+pub fn head_1_limits(baseline: Reply) -> Text {
   fields(baseline, "heads.0.lower_grams heads.0.upper_grams")
 }
 
 // For each of the line's baselines, by product and then number.
-fn voided_since() -> List<Int> {
+pub fn voided_since() -> List<Int> {
   listed = operator().get("/lines/north/baselines")
   List.filled_by(listed.int_at("items.size"), i => listed.int_at("items.{i}.voided_since"))
-}
-
-const stable_limits: Str =
-  `{"head":1,"center_grams":502.00,"lower_grams":496.68,"upper_grams":507.32}`
-
-test "a baseline uses only its own period, product and line" {
-  with_server(() => {
-    set_up_plant(4)
-    add_line("south", 4)
-    _ = open_lot("D", "diced")
-    _ = open_lot("S", "whole", "south")
-
-    fill("L1", [600])
-    wait(1m)
-    from = Clock.now()
-    wait(1m)
-    post_bags(normal_rounds("L1", 20, spread: 1))
-    fill("D", [600])
-    fill("S", [600])
-    wait(1m)
-    to = Clock.now()
-    wait(1m)
-    fill("L1", [600])
-
-    chosen = choose_baseline("whole", from, to)
-    expect chosen.json_at("heads.0") == stable_limits and chosen.text_at("chosen_by") == "mara"
-    expect operator().get("/lines/north/baselines").json_at("items") == "[{chosen.body}]"
-    expect operator().get("/lines/south/baselines").json_at("items") == "[]"
-    expect operator().post("/lines/north/baselines", period_json("whole", from, to)).status() == 403
-  })
-}
-
-test "a bag exactly on an end of the period is in the baseline, and one just outside isn't" {
-  with_server(() => {
-    set_up_plant(4)
-    fill("L1", [523])
-    first = latest_time()
-    wait(1m)
-    post_bags(normal_rounds("L1", 20, spread: 1))
-    wait(1m)
-    fill("L1", [544])
-    last = latest_time()
-    wait(1m)
-
-    for (from, to, center) in [
-      (first, last, "504.86"),
-      (first, last - 1ms, "503.00"),
-      (first + 1ms, last, "504.00"),
-      (first + 1ms, last - 1ms, "502.00"),
-      (first + 999us, last - 1us, "503.00"),  // The ends are rounded down, as a bag's time is.
-    ] {
-      expect choose_baseline("whole", from, to).json_at("heads.0.center_grams") == center
-    }
-  })
-}
-
-test "a baseline that's chosen as scales post has the bags that were saved in its period" {
-  with_server(() => {
-    set_up_plant(4)
-    post_bags(normal_rounds("L1", 20, spread: 1))
-    wait(1m)
-    replies = simulate(only: [], () => tasks.map_index(3, i => {
-      if i == 0 { return choose_baseline("whole", Moment.epoch()) }
-      client("scale-{i}").post("/bags", bag_json("L1", i, 523))
-    }))
-
-    to = time_at(replies[0], "to")
-    for head in 1..=2 {
-      bag = operator().get("/lines/north/chart?head={head}")
-      is_in = time_at(bag, "items.0.at") <= to
-      expect replies[0].json_at("heads.{head - 1}.center_grams")
-        == if is_in { "503.00" } else { "502.00" }
-    }
-  })
-}
-
-test "choosing the same period again gives the same limits, even if a bag came at once" {
-  with_server(() => {
-    set_up_plant(4)
-    post_bags(normal_rounds("L1", 20, spread: 1))
-    wait(1m)
-
-    // A real machine can save several changes in one millisecond, and this lets the fake one too.
-    scenarios.main_host().set_clock_speed(1)
-    first = choose_baseline("whole", Moment.epoch())
-    fill("L1", [523])
-    wait(1m)
-    again = choose_baseline("whole", Moment.epoch(), time_at(first, "to"))
-    expect again.json_at("heads") == first.json_at("heads")
-  })
-}
-
-test "a baseline takes its bags in the order they came, even if the clock was set back" {
-  with_server(() => {
-    set_up_plant(4)
-    for step in 0..20 {
-      if step == 10 { scenarios.move_clock(-1h) }
-      fill("L1", [Grams(500 + step)])
-    }
-
-    // Each bag is 1 g more than the one before, so the limits are 2.66 g from the center.
-    wait(2h)
-    expect choose_baseline("whole", Moment.epoch()).json_at("heads.0")
-      == `{"head":1,"center_grams":509.50,"lower_grams":506.84,"upper_grams":512.16}`
-  })
-}
-
-test "a period that can't give limits is refused, and an idle head gets none" {
-  with_server(() => {
-    set_up_plant(4)
-    from = Clock.now()
-    wait(1m)
-    expect choose_baseline("plums", from).text_at("error") == "unknown_product"
-    expect choose_baseline("whole", from, from + 1h).text_at("error") == "bad_period"
-    expect choose_baseline("whole", from, from - 1s).text_at("error") == "bad_period"
-    expect choose_baseline("whole", from).text_at("error") == "too_few_bags"
-
-    for _ in 0..19 { fill("L1", [500]) }
-    expect choose_baseline("whole", from).contains("head 1 has 19 unvoided bags")
-    fill("L1", [500])
-    expect choose_baseline("whole", from).text_at("error") == "no_variation"
-    fill("L1", [501])
-    expect choose_baseline("whole", from).json_at("heads_without_limits") == "[2,3,4]"
-  })
-}
-
-test "the chart shows each bag against the limits that it was weighed under" {
-  with_server(() => {
-    set_up_watched_line(4, [:diced, :whole], spread: 1)
-    expect weigh("L1", 2, 507.33) == "outlier" and weigh("L1", 1, 507.32) == ""
-
-    chart = operator().get("/lines/north/chart?limit=3")
-    expect chart.int_at("items.0.bag") == 162 and chart.int_at("items.1.head") == 2
-    expect chart.json_at("items.1.signals") == `[{"kind":"outlier","direction":"heavier"}]`
-    expect chart.json_at("items.1.upper_grams") == "507.32"
-    expect chart.json_at("items.2.upper_grams") == "null"  // It came before the baseline.
-
-    first = operator().get("/lines/north/chart?head=2&limit=1")
-    second = operator().get("/lines/north/chart?head=2&limit=1&cursor={first.text_at("next")}")
-    expect first.int_at("items.0.bag") == 161 and second.int_at("items.0.bag") == 158
-    expect operator().get("/lines/north/chart?head=5").status() == 400
-    expect operator().get("/lines/south/chart").status() == 404
-  })
-}
-
-test "each line, product and head is judged by limits of its own" {
-  with_server(() => {
-    set_up_plant(4, lots: [])
-    add_line("south", 4)
-    lots = [("NW", "north", "whole"), ("ND", "north", "diced"), ("SW", "south", "whole")]
-
-    // The centers are 20 g apart, which is far more than any head's limits allow.
-    for index, (lot, line, product) in lots {
-      _ = open_lot(lot, product, line)
-      fill(
-        lot,
-        List.filled_by(80, i => Grams(499 + 80 * index + 20 * (i % 4) + 2 * (i / 4 % 2))),
-        heads: 4,
-      )
-      chosen = manager().post("/lines/{line}/baselines", period_json(product, Moment.epoch()))
-      expect chosen.json_at("heads.3.center_grams") == "{560 + 80 * index}.00"
-    }
-
-    for head in 1..=4 {
-      for index, (lot, line, _) in lots {
-        center = Grams(480 + 80 * index + 20 * head)
-        expect weigh(lot, head, center + 5.32) == ""
-          and weigh(lot, head, center - 5.33) == "outlier"
-        expect operator().get("/lines/{line}/chart?limit=1").json_at("items.0.center_grams")
-          == center.text()
-      }
-    }
-  })
-}
-
-test "limits don't follow a drift, until the manager chooses a new baseline" {
-  with_server(() => {
-    set_up_watched_line(4, [:diced, :whole], spread: 1)
-    wait(1m)
-    from = Clock.now()
-    fill("L1", List.filled_by(400, i => Grams(520 + i / 4 % 2)), heads: 4)
-    expect weigh("L1", 1, 520) == "outlier run"
-    expect operator().get("/lines/north/chart").json_at("items.0.upper_grams") == "507.32"
-
-    expect choose_baseline("whole", from).int_at("baseline") == 2
-    expect weigh("L1", 1, 520) == ""
-    chart = operator().get("/lines/north/chart")
-    expect chart.json_at("items.0.center_grams") == "520.50"
-    expect chart.json_at("items.1.center_grams") == "502.00"
-  })
-}
-
-test "a run goes on through a new lot of the same product, and a power cut" {
-  with_server(() => {
-    set_up_watched_line(4, [:diced, :whole], spread: 1)
-    for _ in 0..8 { expect weigh("L1", 1, 503) == "" }
-    _ = open_lot("L2", "whole")
-    power_loss()
-    start([])
-    expect weigh("L2", 1, 503) == "run"
-  })
-}
-
-test "a run starts again after a product change, even one that its head took no part in" {
-  with_server(() => {
-    set_up_watched_line(4, [:diced, :whole], spread: 1)
-    for _ in 0..8 { expect weigh("L1", 1, 503) == "" }
-    expect weigh("D", each(1, 2), 503) == ""
-    for _ in 0..8 { expect weigh("L1", 1, 503) == "" }
-    expect weigh("L1", 1, 503) == "run"
-  })
-}
-
-test "a drift isn't counted across a product change" {
-  with_server(() => {
-    set_up_watched_line(4, [:diced, :whole], spread: 1)
-    for grams in 498..=502 { expect weigh("L1", 1, Grams(grams)) == "" }
-    for grams in 503..=507 { expect weigh("D", 1, Grams(grams)) == "" }
-    expect weigh("D", 1, 507.1) == "drift"
-  })
 }
 
 test "a line isn't called steady until it has a baseline for what it's packing" {
@@ -827,90 +607,6 @@ test "whatever fails, an acknowledged void is kept, and its bags are voided all 
   })
 }
 
-// Bag 21 is head 1's, and is empty.
-fn fill_with_an_empty_bag() {
-  rounds = normal_rounds("L1", 10, [1, 2])
-  post_bags(rounds + [bag_json("L1", 1, 0)] + rounds)
-}
-
-test "a new baseline leaves voided bags out, and a saved one keeps its limits" {
-  with_server(() => {
-    set_up_plant(2)
-    fill_with_an_empty_bag()
-    _ = operator().post("/lots/L1/close", "")
-    first = choose_baseline("whole", Moment.epoch())
-    to = time_at(first, "to")
-    expect head_1_limits(first) == "334.99 621.21"
-
-    _ = void("L1", [21])
-    saved = operator().get("/lines/north/baselines")
-    expect saved.json_at("items.0.heads") == first.json_at("heads") and voided_since() == [1]
-    second = choose_baseline("whole", Moment.epoch(), to)
-    expect head_1_limits(second) == "491.36 512.64" and second.int_at("voided_since") == 0
-
-    _ = void("L1", [1, 1, 21])
-    expect voided_since() == [2, 1]
-    refused = choose_baseline("whole", Moment.epoch(), to)
-    expect refused.status() == 422 and refused.text_at("error") == "too_few_bags"
-
-    // With none of its bags left, head 1 is like a head that filled none.
-    _ = void("L1", List.filled_by(10, i => 2 * i + 1) + List.filled_by(10, i => 2 * i + 22))
-    expect choose_baseline("whole", Moment.epoch(), to).json_at("heads_without_limits") == "[1]"
-  })
-}
-
-test "a baseline counts the voids of just the bags that it was made from" {
-  with_server(() => {
-    set_up_plant(2)
-    add_line("south", 2)
-    for (lot, product, line) in [("D", "diced", "north"), ("S", "whole", "south")] {
-      _ = open_lot(lot, product, line)
-    }
-
-    fill("L1", [500])
-    wait(1m)
-    fill("L1", [500])
-    from = latest_time()
-    for lot in ["L1", "D", "S"] { post_bags(normal_rounds(lot, 20, [1, 2])) }
-    wait(1m)
-    fill("L1", [500])
-    to = latest_time()
-    wait(1m)
-    fill("L1", [500])
-    expect choose_baseline("whole", from, to).status() == 201
-
-    // Bag 85 gets a time in the period, though it comes after the baseline.
-    scenarios.move_clock(-90s)
-    fill("L1", [500])
-    expect from < latest_time() < to
-
-    for (lot, bag) in [("L1", 1), ("D", 43), ("S", 3), ("L1", 84), ("L1", 85)] {
-      expect void(lot, [bag]).status() == 200 and voided_since() == [0]
-    }
-
-    _ = void("L1", [2, 83])
-    expect voided_since() == [2]
-  })
-}
-
-test "a bag that's voided as a baseline is chosen is either left out of it or counted since" {
-  with_server(() => {
-    set_up_plant(2)
-    fill_with_an_empty_bag()
-    wait(1m)
-    replies = simulate(only: [], () => tasks.map_index(2, i => {
-      if i == 0 {
-        choose_baseline("whole", Moment.epoch(), Clock.now() - 1s)
-      } else {
-        void("L1", [21])
-      }
-    }))
-
-    expect "{head_1_limits(replies[0])} {voided_since()[0]}" is "491.36 512.64 0"
-      | "334.99 621.21 1"
-  })
-}
-
 // Head 1 fills 505 g and head 2 a normal bag. Returns the kinds of head 1's signals.
 fn heavy_round(round: Int) -> Text {
   kinds = weigh("L1", 1, 505)
@@ -1149,53 +845,6 @@ test "voiding a restored bag again doesn't unsettle an alert that it had no say 
   })
 }
 
-test "a new baseline has a restored bag, and a saved one counts it only if it was made from it" {
-  is_closed = each(false, true)
-  with_server(() => {
-    set_up_plant(2)
-    post_bags(normal_rounds("L1", 21, [1, 2]))
-    first = choose_baseline("whole", Moment.epoch())
-    to = time_at(first, "to")
-    expect head_1_limits(first) == "491.26 512.54"
-    _ = void("L1", [41])
-    second = choose_baseline("whole", Moment.epoch(), to)
-    expect head_1_limits(second) == "491.36 512.64" and voided_since() == [1, 0]
-
-    if is_closed { _ = operator().post("/lots/L1/close", "") }
-    _ = restore("L1", [41])
-    expect operator().get("/lines/north/baselines").json_at("items")
-      == "[{first.body},{second.body}]"
-    expect voided_since() == [0, 0]
-    expect head_1_limits(choose_baseline("whole", Moment.epoch(), to)) == "491.26 512.54"
-
-    kill()
-    start([])
-    _ = void("L1", [41])
-    expect voided_since() == [1, 0, 1]
-  })
-}
-
-test "a bag that's restored as a baseline is chosen is later counted just if it was put in" {
-  with_server(() => {
-    set_up_plant(2)
-    fill_with_an_empty_bag()
-    _ = void("L1", [21])
-    wait(1m)
-    replies = simulate(only: [], () => tasks.map_index(2, i => {
-      if i == 0 {
-        choose_baseline("whole", Moment.epoch(), Clock.now() - 1s)
-      } else {
-        restore("L1", [21])
-      }
-    }))
-
-    expect voided_since() == [0]
-    _ = void("L1", [21])
-    expect "{head_1_limits(replies[0])} {voided_since()[0]}" is "491.36 512.64 0"
-      | "334.99 621.21 1"
-  })
-}
-
 test "when a lot is closed as its bag is restored twice and voided, its report has the bag at most once" {
   with_server(() => {
     set_up_plant(2)
@@ -1410,56 +1059,6 @@ test "what a voided bag weighed doesn't decide the scope of its own head's run" 
   bags.grow_by(8, (2, 505))
   bags.append([(1, 502), (2, 505)])
   expect blame_after_void(bags, [(2, 505), (1, 502)]) == "head_moved [2]: 2 run head"
-}
-
-// The status, code and message with which a baseline of all the line's bags is refused.
-fn refusal() -> Text {
-  refused = choose_baseline("whole", Moment.epoch())
-  "{refused.status()} {refused.text_at("error")}: {refused.text_at("message")}"
-}
-
-test "a baseline that voids have left too few bags for is refused for that reason" {
-  with_server(() => {
-    set_up_plant(2)
-    post_bags(normal_rounds("L1", 20, [1, 2]))
-    _ = void("L1", [1, 3])
-    expect refusal() == "422 too_few_bags: head 1 has 18 unvoided bags in the period, and needs 20"
-    _ = void("L1", List.filled_by(40, i => i + 1))
-    expect refusal() == "422 too_few_bags: the period has no unvoided bags of that product"
-  })
-}
-
-// How many of a head's bags in the period are left, and how many more are voided.
-type Left = Int where 0 <= it <= 21
-type Voided = Int where 0 <= it <= 3
-data HeadsBags { left: Left, voided: Voided }
-
-test "a refused baseline tells how many bags are left, whether or not any are voided" (
-  first: HeadsBags,
-  second: HeadsBags,
-) {
-  with_server(() => {
-    set_up_plant(2)
-    var filled = 0
-    for index, bags in [first, second] {
-      post_bags(normal_rounds("L1", bags.voided + bags.left, [index + 1]))
-      if bags.voided > 0 {
-        _ = void("L1", List.filled_by(bags.voided, i => filled + i + 1))
-      }
-
-      filled += bags.voided + bags.left
-    }
-
-    left = [first.left, second.left]
-    if left.find_where(count => 0 < count < 20) is some(index) {
-      reason = "head {index + 1} has {left[index]} unvoided bags in the period, and needs 20"
-      expect refusal() == "422 too_few_bags: {reason}"
-    } else if left == [0, 0] {
-      expect refusal() == "422 too_few_bags: the period has no unvoided bags of that product"
-    } else {
-      expect choose_baseline("whole", Moment.epoch()).status() == 201
-    }
-  })
 }
 
 test "the server doesn't start if two roles share a name or a token" {

@@ -77,7 +77,7 @@ pub fn weigh(lot: Str, head: Int, grams: Grams) -> Text {
 
 // Normal rounds are `spread` below and above 502 g by turns. As a baseline, the usual 500 g and
 // 504 g give limits of 502 g ± 10.64 g, and a spread of 1 g gives 502 g ± 5.32 g.
-fn normal_grams(round: Int, spread: Grams = 2) -> Grams {
+pub fn normal_grams(round: Int, spread: Grams = 2) -> Grams {
   if round % 2 == 0 { 502 - spread } else { 502 + spread }
 }
 
@@ -102,7 +102,7 @@ pub fn choose_baseline(product: Str, from: Moment, to: Moment? = none) -> Reply 
 }
 
 // Posts these bags, and makes a baseline of all that the line has filled with the product.
-fn fill_baseline(product: Str, bags: [Text]) -> Reply {
+pub fn fill_baseline(product: Str, bags: [Text]) -> Reply {
   post_bags(bags)
   chosen = choose_baseline(product, Moment.epoch())
   expect chosen.status() == 201
@@ -145,7 +145,9 @@ pub fn set_up_watched_line(heads: Int, products: [TestProduct] = [:whole], sprea
 }
 
 // Some fields of a reply, as JSON, with spaces between.
-fn fields(reply: Reply, paths: Str) -> Text { paths.words().map(it => reply.json_at(it)).join(" ") }
+pub fn fields(reply: Reply, paths: Str) -> Text {
+  paths.words().map(it => reply.json_at(it)).join(" ")
+}
 
 pub fn time_at(reply: Reply, path: Str) -> Moment {
   time.parse(reply.text_at(path)) else panic("the server sends RFC 3339")
@@ -154,7 +156,7 @@ pub fn time_at(reply: Reply, path: Str) -> Moment {
 // When the line's latest bag was weighed, as the manager reads it from the chart.
 pub fn latest_time() -> Moment { time_at(manager().get("/lines/north/chart"), "items.0.at") }
 
-fn diagnosis() -> Text {
+pub fn diagnosis() -> Text {
   status = operator().get("/lines/north")
   "{status.text_at("diagnosis")} {status.json_at("moved_heads")}"
 }
@@ -178,294 +180,6 @@ pub fn head_1_limits(baseline: Reply) -> Text {
 pub fn voided_since() -> List<Int> {
   listed = operator().get("/lines/north/baselines")
   List.filled_by(listed.int_at("items.size"), i => listed.int_at("items.{i}.voided_since"))
-}
-
-test "a line isn't called steady until it has a baseline for what it's packing" {
-  with_server(() => {
-    set_up_plant(4, lots: [])
-    expect diagnosis() == "no_baseline []"
-    for (lot, product) in [("L1", "whole"), ("D", "diced")] { _ = open_lot(lot, product) }
-    post_bags(normal_rounds("L1", 20, spread: 1))
-    _ = choose_baseline("whole", Clock.now() - 1m)
-    expect diagnosis() == "steady []"
-    fill("D", [900])
-    expect diagnosis() == "no_baseline []"
-    expect operator().get("/lines/north").json_at("heads_without_limits") == "[1,2,3,4]"
-  })
-}
-
-test "operators are told which head drifts, and the alert is kept once it's over" {
-  with_server(() => {
-    set_up_watched_line(4, [:diced, :whole], spread: 1)
-    for step in 0..7 { fill("L1", [502, 502, Grams(499 + step), 502]) }
-    expect diagnosis() == "head_moved [3]"
-    ongoing = operator().get("/lines/north/alerts")
-    expect ongoing.json_at("items") == operator().get("/lines/north").json_at("alerts")
-    expect ongoing.text_at("items.0.kind") == "drift"
-      and ongoing.text_at("items.0.direction") == "heavier"
-
-    fill("L1", [502, 502, 502, 502])
-    expect diagnosis() == "steady []"
-    ended = operator().get("/lines/north/alerts")
-    expect ended.json_at("items") == ongoing.json_at("items").replace("true", "false")
-    expect ended.int_at("items.0.first_bag") == 183 and ended.int_at("items.0.last_bag") == 187
-  })
-}
-
-test "operators are told when the whole line moves, and of a head that has moved further" {
-  with_server(() => {
-    set_up_watched_line(4, [:diced, :whole], spread: 1)
-    fill("L1", [492])
-    expect diagnosis() == "undecided []"
-    fill("L1", [492, 492, 492, 492])
-    expect diagnosis() == "line_moved []"
-    for _ in 0..2 { fill("L1", [492, 450, 492, 492]) }
-    expect diagnosis() == "line_moved [2]"
-  })
-}
-
-test "a head that stopped during a move of the line doesn't keep the line blamed" {
-  with_server(() => {
-    set_up_watched_line(4, [:diced, :whole], spread: 1)
-    fill("L1", [492, 492, 492, 492])
-    for _ in 0..8 { fill("L1", [502, 502, 502]) }
-    expect diagnosis() == "line_moved []"  // Head 4 may only be slow.
-    fill("L1", [502, 502, 502])
-    expect diagnosis() == "steady []"
-    for _ in 0..2 { fill("L1", [512, 502, 502]) }
-    expect diagnosis() == "head_moved [1]"
-  })
-}
-
-test "a head that was stopped because it had moved is still named" {
-  with_server(() => {
-    set_up_watched_line(4, [:diced, :whole], spread: 1)
-    fill("L1", [502, 502, 502, 492])
-    for _ in 0..12 { fill("L1", [502, 502, 502]) }
-    expect diagnosis() == "head_moved [4]"
-  })
-}
-
-test "a slow head's drift is compared with a fast one's bags from before a power cut" {
-  with_server(() => {
-    set_up_watched_line(4, [:diced, :whole], spread: 1)
-    (others_rise, expected) = each((0, "head_moved [1]"), (1, "line_moved []"))
-    for step in -2..=3 {
-      if step == 2 {
-        power_loss()
-        start([])
-      }
-
-      fast = List.filled_by(15, i => bag_json("L1", 2 + i % 3, Grams(502 + others_rise * step)))
-      _ = scale().post("/bags/batch", batch_json([bag_json("L1", 1, Grams(502 + step))] + fast))
-    }
-
-    expect diagnosis() == expected
-  })
-}
-
-test "a new baseline ends the alerts under the old one" {
-  with_server(() => {
-    set_up_watched_line(4, [:diced, :whole], spread: 1)
-    to = Clock.now()
-    wait(1m)
-    fill("L1", [520, 520, 520, 520])
-    _ = choose_baseline("whole", to - 1m, to)
-    expect diagnosis() == "steady []"
-    expect not operator().get("/lines/north/alerts").contains(`"is_ongoing":true`)
-  })
-}
-
-test "a line that packs two products at once is unwatched" {
-  with_server(() => {
-    set_up_watched_line(4, [:whole, :diced])
-    expect diagnosis() == "steady []"
-    for round in 0..20 {
-      grams = normal_grams(round)
-      post_bags([
-        bag_json("L1", 1, 560),
-        bag_json("D", 3, grams),
-        bag_json("L1", 2, grams),
-        bag_json("D", 4, grams),
-      ])
-    }
-
-    expect diagnosis() == "unwatched []"
-      and operator().get("/lines/north").json_at("alerts") == "[]"
-    listed = operator().get("/lines/north/alerts")
-    expect listed.int_at("items.size") == 20
-    for i in 0..20 {
-      expect listed.int_at("items.{i}.head") == 1 and listed.text_at("items.{i}.kind") == "outlier"
-    }
-  })
-}
-
-test "a late bag of another product leaves the line unwatched for nine bags a head" {
-  with_server(() => {
-    set_up_watched_line(4, [:whole, :diced])
-    fill("L1", [502])
-    expect diagnosis() == "steady []"
-    bags = normal_rounds("D", 9)
-    post_bags(bags[..35])
-    expect diagnosis() == "unwatched []"
-    post_bags(bags[35..])
-    expect diagnosis() == "steady []"
-  })
-}
-
-test "a head that moves is named, even while the product keeps changing" {
-  with_server(() => {
-    set_up_watched_line(4, [:whole, :diced])
-    fill("L1", [502])
-    fill("D", [500, 560, 500, 500, 504], heads: 4)
-    expect diagnosis() == "head_moved [2]"
-  })
-}
-
-test "a line is unwatched from when heads without limits fill, until they've stopped" {
-  with_server(() => {
-    set_up_plant(4)
-    _ = fill_baseline("whole", normal_rounds("L1", 20, [1, 2]))
-    expect diagnosis() == "steady []"
-    expect operator().get("/lines/north").json_at("heads_without_limits") == "[3,4]"
-
-    post_bags(List.filled_by(100, i => bag_json("L1", 3 + i % 2, 400)))
-    expect diagnosis() == "unwatched []"
-    kill()
-    start([])
-    expect diagnosis() == "unwatched []"
-
-    post_bags(normal_rounds("L1", 8, [1, 2]))
-    expect diagnosis() == "unwatched []"
-    fill("L1", [500])
-    expect diagnosis() == "steady []"
-  })
-}
-
-test "an alert comes before a head without limits, and a new baseline forgets that head's bags" {
-  with_server(() => {
-    set_up_plant(4)
-    _ = fill_baseline("whole", normal_rounds("L1", 20, [1, 2]))
-    to = latest_time()
-    fill("L1", [560, 500, 400])
-    expect diagnosis() == "head_moved [1]"
-    fill("L1", [500, 560, 400])
-    expect diagnosis() == "undecided []"
-    fill("L1", [560, 560, 400])
-    expect diagnosis() == "line_moved []"
-
-    expect choose_baseline("whole", Moment.epoch(), to).json_at("heads_without_limits") == "[3,4]"
-    expect diagnosis() == "steady []"
-    fill("L1", [500, 500, 400])
-    expect diagnosis() == "unwatched []"
-  })
-}
-
-test "a precise head that moves alone doesn't get the line blamed, until the others move too" {
-  with_server(() => {
-    set_up_plant(4)
-    spreads: List<Grams> = [0.2, 2, 2, 2]
-    bags = List.filled_by(80, i => bag_json("L1", i % 4 + 1, normal_grams(i / 4, spreads[i % 4])))
-    _ = fill_baseline("whole", bags)
-    for round in 0..12 {
-      others = normal_grams(round)
-      fill("L1", [504.5, others, others, others])
-    }
-
-    status = operator().get("/lines/north")
-    scopes = List.filled_by(status.int_at("alerts.size"), i => {
-      ["head", "kind", "scope"].map(field => status.json_at("alerts.{i}.{field}")).join(" ")
-    })
-
-    expect scopes == [`1 "outlier" "line"`, `1 "run" "head"`]
-    expect diagnosis() == "head_moved [1]"
-    fill("L1", [530, 530, 530, 530])
-    expect diagnosis() == "line_moved []"
-  })
-}
-
-// The next test compares the diagnosis with a model that keeps every bag, and works it out from the
-// words of README.md. Its bags are on target, so that they raise no alerts.
-type FewHeads = Int where 1 <= it <= 3
-type Length = Int where 1 <= it <= 14
-
-// A head fills some bags. First the line may switch to the other product, and the manager may give
-// one a new baseline, with limits for the heads from 1 to `covers`.
-data Streak { switches: Bool, choice: Choice?, head: FewHeads, length: Length }
-data Choice { product: TestProduct, covers: FewHeads }
-type Streaks = List<Streak> where it.size <= 12
-
-// `baselines` has what each of a product's baselines covers, and a bag has the count of those then.
-data ModelBag { product: TestProduct, head: Int, baseline: Int }
-data Model { heads: Int, bags: List<ModelBag> = [], baselines: List<List<Int>> = [[], []] }
-
-fn Model.add(edit self, product: TestProduct, head: Int) {
-  @bags.push(ModelBag { product, head, baseline: @baselines[Int(product)].size })
-}
-
-fn Model.expected(self) -> Str {
-  product = @bags[@bags.size - 1].product
-  chosen = @baselines[Int(product)]
-  covers = chosen.last() else return "no_baseline"
-
-  is_change = List.filled_by(@bags.size, i => i > 0 and @bags[i].product != @bags[i - 1].product)
-  if is_change.last_items(9 * @heads).count(it => it) >= 2 { return "unwatched" }
-
-  last_other = @bags.find_last_where(bag => bag.product != product or bag.baseline != chosen.size)
-  since_change = @bags[(last_other else -1) + 1..].map(bag => bag.head)
-  for head in covers + 1..=@heads {
-    later = since_change[(since_change.find_last_where(it => it == head) else continue) + 1..]
-    has_stopped = later.any(other => later.count(it => it == other) >= 9)
-    if not has_stopped { return "unwatched" }
-  }
-
-  "steady"
-}
-
-// `filled_at` has when each head filled its first bags, for one product and then the other.
-fn Model.choose(edit self, choice: Choice, filled_at: [Moment]) {
-  covers = min(choice.covers, @heads)
-  to = filled_at[Int(choice.product) * @heads + covers - 1]
-  expect choose_baseline(choice.product.name, Moment.epoch(), to).status() == 201
-  @baselines[Int(choice.product)].push(covers)
-  expect diagnosis() == "{@expected()} []"
-}
-
-test "a line without alerts is steady just when a fault would have been seen" (
-  heads: FewHeads,
-  covers: FewHeads,
-  streaks: Streaks,
-) {
-  with_server(() => {
-    set_up_plant(heads, lots: [])
-    var model = Model { heads }, filled_at = List<Moment>()
-    for product in TestProduct.all {
-      _ = open_lot(product.lot, product.name)
-
-      // One head fills after another, so that a period can leave out the last ones.
-      for head in 1..=heads {
-        wait(1s)
-        post_bags(normal_rounds(product.lot, 20, [head]))
-        for _ in 0..20 { model.add(product, head) }
-        filled_at.push(latest_time())
-      }
-    }
-
-    for product in TestProduct.all { model.choose(Choice { product, covers }, filled_at) }
-    var product = TestProduct.diced
-    for streak in streaks {
-      if streak.switches {
-        product = if product is :whole { :diced } else { :whole }
-      }
-
-      if streak.choice is some(choice) { model.choose(choice, filled_at) }
-      for _ in 0..streak.length {
-        expect weigh(product.lot, min(streak.head, heads), 502) == ""
-        model.add(product, min(streak.head, heads))
-        expect diagnosis() == "{model.expected()} []"
-      }
-    }
-  })
 }
 
 test "a voided bag leaves its open lot, and stays on the chart with its first void" {
@@ -607,94 +321,6 @@ test "whatever fails, an acknowledged void is kept, and its bags are voided all 
   })
 }
 
-// Head 1 fills 505 g and head 2 a normal bag. Returns the kinds of head 1's signals.
-fn heavy_round(round: Int) -> Text {
-  kinds = weigh("L1", 1, 505)
-  expect weigh("L1", 2, normal_grams(round)) == ""
-  kinds
-}
-
-test "a run ends when one of its last nine bags is voided, and the next starts after that bag" {
-  is_closed = each(false, true)
-  with_server(() => {
-    set_up_watched_line(2)
-    _ = open_lot("L2", "whole")
-    for round in 0..10 { fill("L2", [505, normal_grams(round)]) }
-    if is_closed { _ = operator().post("/lots/L2/close", "") }
-    expect diagnosis() == "head_moved [1]"
-    _ = void("L2", [41])
-    expect diagnosis() == "head_moved [1]"
-    _ = void("L2", [51])
-    expect diagnosis() == "steady []"
-    expect fields(
-      operator().get("/lines/north/alerts"),
-      "items.size items.0.scope items.0.is_ongoing",
-    ) == `1 "head" false`
-    expect operator().get("/lines/north/chart?head=1").text_at("items.0.signals.0.kind") == "run"
-
-    for round in 10..14 { expect heavy_round(round) == "" }
-    expect heavy_round(14) == "run"
-  })
-}
-
-test "a voided outlier ends, and its weight isn't compared with another head's" {
-  is_voided = each(true, false)
-  with_server(() => {
-    set_up_watched_line(2)
-    expect weigh("L1", 2, 5_000) == "outlier" and diagnosis() == "undecided []"
-    if is_voided {
-      _ = void("L1", [41])
-      expect fields(operator().get("/lines/north"), "diagnosis bags") == `"steady" 41`
-      expect fields(operator().get("/lines/north/alerts"), "items.0.kind items.0.is_ongoing")
-        == `"outlier" false`
-    }
-
-    _ = weigh("L1", 1, 560)
-    expect diagnosis() == if is_voided { "undecided []" } else { "line_moved [2]" }
-    _ = weigh("L1", 2, 500)
-    expect diagnosis() == if is_voided { "head_moved [1]" } else { "line_moved []" }
-  })
-}
-
-test "another head's alert keeps its scope after a void, until the next bag decides it afresh" {
-  with_server(() => {
-    set_up_watched_line(2)
-    fill("L1", [560, 5_000])
-    _ = void("L1", [42])
-    kill()
-    start([])
-    expect diagnosis() == "line_moved []"
-    _ = weigh("L1", 1, 560)
-    expect diagnosis() == "undecided []"
-    _ = weigh("L1", 2, 500)
-    expect diagnosis() == "head_moved [1]"
-  })
-}
-
-test "a voided bag of another product is still a product change" {
-  with_server(() => {
-    set_up_watched_line(2)
-    _ = open_lot("D", "diced")
-    for _ in 0..5 { expect weigh("L1", 1, 505) == "" }
-    expect weigh("D", 2, 500) == "" and void("D", [46]).status() == 200
-    for _ in 0..4 { expect weigh("L1", 1, 505) == "" }
-    expect diagnosis() == "unwatched []"
-  })
-}
-
-test "a voided bag still counts in whether a head is filling or has stopped" {
-  with_server(() => {
-    set_up_plant(4)
-    _ = fill_baseline("whole", normal_rounds("L1", 20, [1, 2]))
-    _ = weigh("L1", 3, 400)
-    _ = void("L1", [41])
-    expect diagnosis() == "unwatched []"
-    post_bags(normal_rounds("L1", 9, [1]))
-    _ = void("L1", [43, 50])
-    expect diagnosis() == "steady []"
-  })
-}
-
 test "a restored bag counts in its lot again, and its void stays on record" {
   with_server(() => {
     set_up_plant(2)
@@ -799,52 +425,6 @@ test "a restore changes no figure of a closed lot, whenever the bag was voided" 
   })
 }
 
-test "a restore brings back no alert, and the next run still starts after that bag" {
-  with_server(() => {
-    set_up_watched_line(2)
-    for round in 0..10 { _ = heavy_round(round) }
-    expect diagnosis() == "head_moved [1]"
-    _ = void("L1", [51])
-    expect diagnosis() == "steady []"
-    alerts = operator().get("/lines/north/alerts")
-    expect restore("L1", [51]).int_at("bags") == 60 and diagnosis() == "steady []"
-    expect operator().get("/lines/north/alerts").body == alerts.body
-
-    for round in 10..14 { expect heavy_round(round) == "" }
-    expect heavy_round(14) == "run"
-  })
-}
-
-test "a restored bag's weight isn't compared with another head's" {
-  with_server(() => {
-    set_up_watched_line(2)
-    _ = weigh("L1", 2, 5_000)
-    _ = void("L1", [41])
-    _ = restore("L1", [41])
-    _ = weigh("L1", 1, 560)
-    expect diagnosis() == "undecided []"
-    _ = weigh("L1", 2, 500)
-    expect diagnosis() == "head_moved [1]"
-  })
-}
-
-test "voiding a restored bag again doesn't unsettle an alert that it had no say in" {
-  with_server(() => {
-    set_up_watched_line(2)
-    fill("L1", [500, 5_000])
-    _ = void("L1", [42])
-    _ = restore("L1", [42])
-    fill("L1", [560, 500])
-
-    // Head 2 then stops, so nobody could answer if the scope were decided afresh.
-    for _ in 0..10 { _ = weigh("L1", 1, 560) }
-    expect diagnosis() == "head_moved [1]"
-    expect void("L1", [42]).int_at("voided_bags") == 1
-    _ = weigh("L1", 1, 560)
-    expect diagnosis() == "head_moved [1]"
-  })
-}
-
 test "when a lot is closed as its bag is restored twice and voided, its report has the bag at most once" {
   with_server(() => {
     set_up_plant(2)
@@ -892,48 +472,6 @@ test "with nothing to upgrade, the server starts on a full disk" {
     scenarios.set_disk_fault(:full)
     start([])
     expect voided_since() == [0]
-  })
-}
-
-test "a head that drifts is named, while the others fill as they did in the baseline" {
-  heads = each(2, 24)
-  (rounds, first, step) = each<(Int, Grams, Grams)>((6, 501, 1), (16, 492, 1.5), (13, 503, -1))
-  with_server(() => {
-    set_up_watched_line(heads)
-    for round in 0..rounds {
-      fill("L1", [first + step * round] + List.filled(heads - 1, normal_grams(round)))
-      if round >= 5 { expect diagnosis() == "head_moved [1]" }
-    }
-  })
-}
-
-test "a drift of the whole line names no head, even if one rises unevenly" {
-  (rounds, first, step, wobble) =
-    each<(Int, Grams, Grams, Grams)>((6, 501, 1, 0), (16, 498, 1.5, 2))
-  with_server(() => {
-    set_up_watched_line(2)
-    for round in 0..rounds {
-      grams = first + step * round
-      fill("L1", [grams, if round % 2 == 0 { grams - wobble } else { grams + wobble }])
-      if round >= 5 { expect diagnosis() == "line_moved []" }
-    }
-  })
-}
-
-test "the blame goes by the heads that are filling, and is undecided if no other is" {
-  // A head that has no weight here fills normal bags.
-  (heads, filling, expected) = each<(Int, List<Grams?>, Str)>(
-    (3, [560, 560], "line_moved []"),
-    (4, [560, none], "head_moved [1]"),
-    (3, [560], "undecided []"),
-  )
-
-  with_server(() => {
-    set_up_watched_line(heads)
-    for round in 0..100 {
-      fill("L1", filling.map(grams => grams else normal_grams(round)))
-      if round >= 9 { expect diagnosis() == expected }
-    }
   })
 }
 
@@ -1009,56 +547,6 @@ fn Correction.make(self, edit is_voided: [Bool; 6]) -> Reply {
   is_voided[@bag - 1] = @is_void
   lot = if @bag <= 3 { "L1" } else { "L10" }
   if @is_void { void(lot, [@bag]) } else { restore(lot, [@bag]) }
-}
-
-// The diagnosis, the named heads and each ongoing alert's scope.
-fn blame() -> Text {
-  status = operator().get("/lines/north")
-  scopes = List.filled_by(status.int_at("alerts.size"), i => {
-    fields(status, "alerts.{i}.head alerts.{i}.kind alerts.{i}.scope").replace(`"`, "")
-  })
-
-  "{diagnosis()}: {scopes.join(", ")}"
-}
-
-// Each of these bags has a head and a weight, but for the wrong reading, which has none. That's
-// voided, and may be restored, before the `later` bags. Expects the same blame after each of those,
-// whatever it was, and returns the last.
-fn blame_after_void(bags: [(Int, Grams?)], later: [(Int, Grams)]) -> Text {
-  number = 41 + (bags.find_where(bag => bag.1 is none) else panic("one reading is wrong"))
-  var seen = List<List<Text>>()
-  for wrong in [Grams(0), Grams(502), Grams(5_000)] {
-    for is_restored in [false, true] {
-      with_server(() => {
-        set_up_watched_line(2)
-        post_bags(bags.map(((head, grams)) => bag_json("L1", head, grams else wrong)))
-        expect void("L1", [number]).status() == 200
-        if is_restored { expect restore("L1", [number]).status() == 200 }
-        seen.push(later.map(((head, grams)) => {
-          _ = weigh("L1", head, grams)
-          blame()
-        }))
-      })
-    }
-  }
-
-  expect seen.size == 6
-  for blames in seen { expect blames == seen[0] }
-  seen[0][later.size - 1]
-}
-
-test "what a voided bag weighed doesn't decide the scope of its own head's next outlier" {
-  expect blame_after_void([(1, 552), (2, none), (2, 520)], [(2, 520)])
-    == "head_moved [1]: 1 outlier head, 2 outlier undecided"
-  expect blame_after_void([(1, 520), (2, none), (2, 520)], [(1, 502)])
-    == "undecided []: 2 outlier undecided"
-}
-
-test "what a voided bag weighed doesn't decide the scope of its own head's run" {
-  var bags: List<(Int, Grams?)> = [(2, none), (2, 505), (1, 502)]
-  bags.grow_by(8, (2, 505))
-  bags.append([(1, 502), (2, 505)])
-  expect blame_after_void(bags, [(2, 505), (1, 502)]) == "head_moved [2]: 2 run head"
 }
 
 test "the server doesn't start if two roles share a name or a token" {

@@ -2,9 +2,9 @@
 import tasks
 import server/scenarios { kill, start, wait }
 import ../main {
-  add_line, bag_json, choose_baseline, client, fill, head_1_limits, latest_time, normal_rounds,
-  open_lot, operator, period_json, post_bags, restore, set_up_plant, time_at, void, voided_since,
-  with_server,
+  add_line, bag_json, choose_baseline, client, fields, fill, head_1_limits, latest_time,
+  normal_rounds, open_lot, operator, period_json, post_bags, restore, set_up_plant, time_at, void,
+  voided_since, with_server,
 }
 import ../units { Grams }
 
@@ -185,6 +185,21 @@ test "a refused baseline tells how many bags are left, whether or not any are vo
     } else {
       expect choose_baseline("whole", Moment.epoch()).status() == 201
     }
+  })
+}
+
+test "a head whose only different bag is voided gets no limits until that's restored" {
+  with_server(() => {
+    set_up_plant(2)
+    fill("L1", List.filled(20, Grams(500)) + [Grams(521)], heads: 1)
+    _ = void("L1", [21])
+    reason = "head 1's bags hardly vary, so every other weight would be an outlier"
+    expect refusal() == "422 no_variation: {reason}"
+
+    _ = restore("L1", [21])
+    chosen = choose_baseline("whole", Moment.epoch())
+    expect head_1_limits(chosen) == "498.21 503.79"
+    expect fields(chosen, "heads.0.center_grams heads_without_limits") == "501.00 [2]"
   })
 }
 

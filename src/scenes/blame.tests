@@ -1,8 +1,9 @@
 // Whether a head or the whole line is blamed. blame_after_voids.tests has what voids add.
 import server/scenarios { power_loss, start, wait }
 import ../main {
-  bag_json, batch_json, choose_baseline, diagnosis, fill, fill_baseline, normal_grams, operator,
-  scale, set_up_plant, set_up_watched_line, with_server,
+  bag_json, batch_json, choose_baseline, diagnosis, fields, fill, fill_baseline, normal_grams,
+  normal_rounds, open_lot, operator, post_bags, scale, set_up_plant, set_up_watched_line,
+  with_server,
 }
 import ../units { Grams }
 
@@ -47,6 +48,23 @@ test "a new baseline ends the alerts under the old one" {
     _ = choose_baseline("whole", to - 1m, to)
     expect diagnosis() == "steady []"
     expect not operator().get("/lines/north/alerts").contains(`"is_ongoing":true`)
+  })
+}
+
+test "a baseline for a product that the line isn't packing leaves its alerts alone" {
+  with_server(() => {
+    set_up_plant(2)
+    _ = open_lot("D", "diced")
+    post_bags(normal_rounds("D", 20, [1, 2]))
+    _ = fill_baseline("whole", normal_rounds("L1", 20, [1, 2]))
+    fill("L1", [560, 500])
+    expect diagnosis() == "head_moved [1]"
+
+    before = operator().get("/lines/north")
+    expect choose_baseline("diced", Moment.epoch()).status() == 201
+    expect operator().get("/lines/north").body == before.body
+    expect fields(operator().get("/lines/north/alerts"), "items.size items.0.is_ongoing")
+      == "1 true"
   })
 }
 

@@ -173,3 +173,16 @@ test "what a voided bag weighed doesn't decide the scope of its own head's run" 
   bags.append([(1, 502), (2, 505)])
   expect blame_after_void(bags, [(2, 505), (1, 502)]) == "head_moved [2]: 2 run head"
 }
+
+test "once an alert's own bag is voided, any older bag's void reaches it, but no later bag's does" {
+  (second, expected) = each((2, "undecided []"), (200, "head_moved [1]"))
+  with_server(() => {
+    set_up_watched_line(2)
+    for _ in 0..3 { fill("L1", [560, 502]) }
+    expect void("L1", [41]).status() == 200
+    post_bags(List.filled(200, bag_json("L1", 2, 502)))
+    expect void("L1", [second]).status() == 200
+    _ = weigh("L1", 2, 502)
+    expect diagnosis() == expected
+  })
+}

@@ -30,6 +30,16 @@ test "a pass that rests on a void says so, and a void after closing changes no f
   })
 }
 
+test "a failed lot stays failed when one of its light bags is voided" {
+  with_server(() => {
+    set_up_plant(2)
+    fill("L1", [484, 484, 600], heads: 2)
+    expect operator().post("/lots/L1/close", "").text_at("status") == "failed"
+    expect fields(void("L1", [1]), "status light_bags corrected_since_close") == `"failed" 2 1`
+    expect fields(operator().get("/giveaway"), "products.0.bags excess_grams") == "3 100.00"
+  })
+}
+
 test "a restore changes no figure of a closed lot, whenever the bag was voided" {
   with_server(() => {
     set_up_plant(2)

@@ -1,9 +1,9 @@
 // How scales post bags: what's refused, and what a retry does.
 import tasks
-import server/scenarios { Reply }
+import server/scenarios { Reply, kill, start }
 import ../main {
-  bag_json, batch_json, client, manager, operator, scale, set_up_plant, with_scale_tokens,
-  with_server,
+  add_line, bag_json, batch_json, client, fields, manager, open_lot, operator, scale, set_up_plant,
+  with_scale_tokens, with_server,
 }
 
 with scenarios
@@ -29,6 +29,42 @@ test "a bad bag is refused, along with the rest of its batch" {
     expect operator().post("/bags", bag_json("L1", 1, 500)).status() == 403
     expect manager().post("/bags", bag_json("L1", 1, 500)).status() == 403
     expect operator().get("/lots/L1").int_at("bags") == 0
+  })
+}
+
+test "a batch may be empty, or have bags of several lines, which each number their own" {
+  with_server(() => {
+    set_up_plant(2)
+    add_line("south", 2)
+    _ = open_lot("S", "whole", "south")
+    empty = scale().post("/bags/batch", batch_json([]))
+    expect empty.status() == 201 and empty.body == `{"bags":[]}`
+
+    bags = [bag_json("L1", 1, 501), bag_json("S", 1, 502), bag_json("L1", 1, 503)]
+    receipts = scale().post("/bags/batch", batch_json(bags))
+    expect List.filled_by(3, i => fields(receipts, "bags.{i}.line bags.{i}.bag"))
+      == [`"north" 1`, `"south" 1`, `"north" 2`]
+
+    report = operator().get("/lots/L1")
+    expect fields(report, "heads.0.bags heads.0.average_grams") == "2 502.00"
+    expect fields(report, "heads.1.bags heads.1.average_grams") == "0 null"
+  })
+}
+
+test "a key is refused for another bag, and gets its first reply even after a restart" {
+  with_server(() => {
+    set_up_plant(2)
+    keyed = scale().with_header("idempotency-key", "bag-1")
+    first = keyed.post("/bags", bag_json("L1", 1, 502))
+    expect first.status() == 201 and first.int_at("bag") == 1
+    reused = keyed.post("/bags", bag_json("L1", 1, 503))
+    expect reused.status() == 409 and reused.text_at("error") == "key_reused"
+
+    kill()
+    start([])
+    again = keyed.post("/bags", bag_json("L1", 1, 502))
+    expect again.status() == 201 and again.body == first.body
+    expect fields(operator().get("/lots/L1"), "bags excess_grams") == "1 2.00"
   })
 }
 

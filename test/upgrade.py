@@ -49,7 +49,30 @@ def check_before_corrections():
             assert call(f"/lines/{line}")["diagnosis"] == diagnosis
 
 
-for name, check in [("before-restores", check_before_restores), ("before-corrections", check_before_corrections)]:
+def check_ongoing_v1():
+    """Each line has two heads and a lot of its own name, and head 1 has had an outlier since bag 41.
+    What a void does to that alert depends on what was saved with it."""
+    for line, void, (head, grams), diagnosis in [
+        # On these, head 1 stopped after three rounds, and head 2 went on for 200 bags.
+        ("settled", 41, (2, 502), "head_moved"),
+        ("unreached", 2, (2, 502), "head_moved"),
+        # The same, and then bag 41 was voided.
+        ("reached", 2, (2, 502), "undecided"),
+        ("too-late", 200, (2, 502), "head_moved"),
+        # Head 2 has answered bag 41, but not yet bag 43.
+        ("provisional", 41, (1, 560), "undecided"),
+        # The bag by which head 2 followed has just been voided.
+        ("stale", None, (1, 560), "undecided"),
+    ]:
+        assert call(f"/lines/{line}")["diagnosis"] == ("line_moved" if line == "stale" else "head_moved"), line
+        if void:
+            call(f"/lots/{line}/voids", {"bags": [void], "reason": "wet"})
+        call("/bags", {"lot": line, "head": head, "grams": grams}, "scale")
+        assert call(f"/lines/{line}")["diagnosis"] == diagnosis, line
+
+
+for name, check in [("before-restores", check_before_restores), ("before-corrections", check_before_corrections),
+                    ("ongoing-v1", check_ongoing_v1)]:
     with tarfile.open(os.path.join(os.path.dirname(__file__), "data", f"{name}.tar.gz")) as saved:
         saved.extractall(name)
 

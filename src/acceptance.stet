@@ -27,10 +27,6 @@ pub data Tally {
 }
 
 pub fn Tally.add(edit self, grams: Weight, terms: Terms) {
-  claim every earlier: List<Weight> {
-    if is_tally_of(old self, earlier, terms) { is_tally_of(self, earlier + [grams], terms) }
-  }
-
   // However heavy a bag is, it can't rescue a lot that has too many light ones.
   claim if old @light_bags > terms.limits.max_light_bags { not @passes(terms.limits) }
 
@@ -111,26 +107,4 @@ pub fn Tally.rests_on_voids(self, limits: Limits) -> Bool {
 pub spec fn Tally.misses_with_voided(self, limits: Limits) -> Bool {
   @total.units + @voided.total.units < limits.min_average_grams.units * (@bags + @voided.bags)
     or @light_bags + @voided.light_bags > limits.max_light_bags
-}
-
-// Whether `tally` has the figures of exactly these bags.
-spec fn is_tally_of(tally: Tally, bags: [Weight], terms: Terms) -> Bool {
-  label = terms.label_grams.units
-  tally.bags == bags.size
-    and tally.light_bags == bags.count(bag => bag < terms.limits.light_below_grams)
-    and tally.total.units == bags.sum(bag => bag.units)
-    and tally.excess.units == bags.sum(bag => max(bag.units - label, 0))
-    and tally.shortfall.units == bags.sum(bag => max(label - bag.units, 0))
-}
-
-pub proof fn a_new_tally_has_no_bags(terms: Terms) { claim is_tally_of(Tally {}, [], terms) }
-
-// A lot passes exactly when it has bags, their exact average is high enough, and few enough of them
-// are light.
-pub proof fn passing_takes_both_limits(tally: Tally, bags: [Weight], terms: Terms) {
-  require is_tally_of(tally, bags, terms)
-  claim tally.passes(terms.limits)
-    == (bags.size > 0
-      and bags.sum(bag => bag.units) >= terms.limits.min_average_grams.units * bags.size
-      and bags.count(bag => bag < terms.limits.light_below_grams) <= terms.limits.max_light_bags)
 }

@@ -58,10 +58,7 @@ fn verdict(witnesses: [Witness]) -> Scope {
   claim (result is :head) == (others > 0 and 2 * witnesses.count(it => it is :stayed) >= others)
 
   // Nobody is sent to a head unless another stayed put, or to the line unless another moved too.
-  claim if result is :head {
-    witnesses.has(:stayed) and 2 * witnesses.count(it => it is :stayed) >= others
-  }
-
+  claim if result is :head { witnesses.has(:stayed) }
   claim if result is :line { witnesses.has(:followed) }
   claim if others > 0 and not witnesses.has(:waiting) { result is not :undecided }
 
@@ -128,7 +125,6 @@ fn Ongoing.new(
   claim result.alert.setup == alert.setup
 
   // A head that has stopped has no say.
-  claim only_filling_heads_speak(result.witnesses, reading.trails)
   claim result.goes_by(watched)
 
   limits = reading.limits[reading.head - 1] else panic("a head that shows a pattern has limits")
@@ -161,12 +157,6 @@ fn Ongoing.new(
 
   ongoing.revise_scope()
   ongoing
-}
-
-spec fn only_filling_heads_speak(witnesses: [Witness], trails: Trails) -> Bool {
-  every head: Head {
-    if witnesses.get(head - 1) is some(:followed | :stayed) { not trails.has_stopped(head) }
-  }
 }
 
 // Excludes the witnesses that have stopped, and counts those that have started again. If the

@@ -1,0 +1,152 @@
+// Decides whether an alert's head or the whole line moved.
+//
+// The other heads are the witnesses. Each is asked as of its bag just before the signal, and again
+// after its next. Either alone would blame a head for a move of the whole line: the first head to
+// show it is ahead of all the rest, and the last is behind them when the line is put right.
+//
+// Heads fill at different speeds, so a witness is read at the moments of the pattern's own bags.
+// Its latest few bags could cover a much longer or shorter time.
+part of alerts
+
+// What another head last said of the alert. One that has no limits or has stopped is excluded.
+pub type Witness = excluded | waiting | followed | stayed
+
+// Only a witness's first bag after the alert's latest is heard, not counting voided ones.
+fn Ongoing.hear(edit self, reading: Reading, watched: [Bool]) {
+  claim @is_fair() and @goes_by(watched) and @alert.setup == old @alert.setup
+
+  @call_roll(watched)
+  marks = reading.trails.of(reading.head)
+  is_first = (trail.last_weighed(marks[..marks.size - 1])?.bag else 0) < @alert.last_bag
+  if @witnesses[reading.head - 1] is not :excluded and is_first {
+    if @take_answer(reading.head, reading.trails, reading.limits) { @heard_to = reading.number }
+  }
+
+  @revise_scope()
+}
+
+// Excludes the witnesses that have stopped, and counts those that have started again. If the
+// alert's own head has stopped it can't ask again, so it keeps the answers that it has.
+fn Ongoing.call_roll(edit self, watched: [Bool]) {
+  claim @goes_by(watched)
+
+  (own, keeps_answers) = (@alert.head - 1, not watched[@alert.head - 1])
+  for index, edit witness in @witnesses {
+    if watched[index] and index != own {
+      if witness is :excluded { witness = :waiting }
+    } else if witness is :waiting or not keeps_answers {
+      witness = :excluded
+    }
+  }
+}
+
+// A witness has no say until it has filled a bag with this number or a later one. So one that has
+// stopped has none, and nor does one whose last bag may belong to an earlier outlier. A voided bag
+// is taken to have ended that, whatever it weighed.
+fn oldest_evidence(alert: Alert, trails: Trails) -> Int {
+  if alert.signal.kind is not :outlier { return trails.horizon() }
+  last_good =
+    trails.of(alert.head).last_where(mark => mark.bag < alert.first_bag or mark.grams is none)
+  max(trails.horizon(), last_good?.bag else 0)
+}
+
+// Goes by the witness's first bag after the alert's latest. Returns false if it can't tell by that.
+fn Ongoing.take_answer(
+  edit self,
+  witness: Head,
+  trails: Trails,
+  limits: [control.Limits?],
+) -> Bool {
+  follows_now = @has_followed(witness, :after, trails, limits) else return false
+
+  // If its previous bag had followed, it hasn't stayed put, even if that was too long ago to count.
+  if follows_now or @has_followed(witness, :before, trails, limits) != true {
+    @witnesses[witness - 1] = if follows_now { :followed } else { :stayed }
+    @is_settled[witness - 1] = true
+  }
+
+  true
+}
+
+// A witness has followed if it's nearer to having moved as far than to not having moved at all.
+// Returns none if it has no bags to tell by.
+fn Ongoing.has_followed(
+  self,
+  witness: Head,
+  side: trail.Side,
+  trails: Trails,
+  limits: [control.Limits?],
+) -> Bool? {
+  weights = try trails.alongside(witness, @alert.head, @alert.signal.kind, side)
+  other = try @alert.signal.movement(weights, try limits[witness - 1])
+  other * 2 >= @movement
+}
+
+// If too few have answered for a verdict, the earlier one stands, unless those few are against it.
+fn Ongoing.revise_scope(edit self) {
+  claim @is_fair() and @witnesses == old @witnesses
+  claim @alert.scope == verdict(@witnesses)
+    or (verdict(@witnesses) is :undecided and @alert.scope == old @alert.scope)
+
+  latest = verdict(@witnesses)
+  if latest is not :undecided {
+    @alert.scope = latest
+    return
+  }
+
+  (followed, stayed) =
+    (@witnesses.count(it => it is :followed), @witnesses.count(it => it is :stayed))
+  leaning = if followed > stayed { Scope.line } else { Scope.head }
+  if followed + stayed > 0 and leaning != @alert.scope { @alert.scope = :undecided }
+}
+
+fn verdict(witnesses: [Witness]) -> Scope {
+  spec others = witnesses.count(it => it is not :excluded)
+  claim (result is :line) == (2 * witnesses.count(it => it is :followed) > others)
+  claim (result is :head) == (others > 0 and 2 * witnesses.count(it => it is :stayed) >= others)
+
+  // Nobody is sent to a head unless another stayed put, or to the line unless another moved too.
+  claim if result is :head { witnesses.has(:stayed) }
+  claim if result is :line { witnesses.has(:followed) }
+  claim if others > 0 and not witnesses.has(:waiting) { result is not :undecided }
+
+  proof each_witness_is_counted(witnesses)
+  count = witnesses.count(it => it is not :excluded)
+  if 2 * witnesses.count(it => it is :followed) > count { return :line }
+  if count > 0 and 2 * witnesses.count(it => it is :stayed) >= count { return :head }
+  :undecided
+}
+
+proof fn each_witness_is_counted(witnesses: [Witness]) {
+  claim witnesses.count(it => it is not :excluded)
+    == witnesses.count(it => it is :waiting)
+      + witnesses.count(it => it is :followed)
+      + witnesses.count(it => it is :stayed)
+
+  if witnesses.size > 0 { each_witness_is_counted(witnesses[..witnesses.size - 1]) }
+}
+
+// Rule 7, as far as the witnesses have answered. Their verdict holds if they have one. Either way,
+// a head isn't blamed while most answers say followed, nor the line while at least half say stayed.
+spec fn Ongoing.is_fair(self) -> Bool {
+  (followed, stayed) =
+    (@witnesses.count(it => it is :followed), @witnesses.count(it => it is :stayed))
+  if verdict(@witnesses) is not :undecided and verdict(@witnesses) != @alert.scope { return false }
+  match @alert.scope {
+    :head => followed <= stayed
+    :line => stayed == 0 or stayed < followed
+    :undecided => true
+  }
+}
+
+// Whether it counts each other head that's `watched`, and no more. Once its own head isn't, it may
+// also count those that had answered.
+spec fn Ongoing.goes_by(self, watched: [Bool]) -> Bool {
+  every index, witness in @witnesses {
+    if index + 1 != @alert.head and watched.get(index) == true {
+      witness is not :excluded
+    } else {
+      witness is :excluded or (witness is not :waiting and watched.get(@alert.head - 1) == false)
+    }
+  }
+}

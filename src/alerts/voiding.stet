@@ -1,0 +1,93 @@
+// What a void adds to the blame. It ends the alerts that its bag last showed. In the others, each
+// witness whose answer may rest on that bag is asked again, and the line's next bag decides the
+// scope afresh.
+part of alerts
+
+// `next_bag` is the number of the next that its head filled, if there is one.
+pub data VoidedBag { bag: Int, head: Head, next_bag: Int? }
+
+// Bags that have just been voided. `recent` and `trails` no longer have their weights.
+pub type Voiding {
+  pub bags: [VoidedBag],
+  pub recent: [List<Weight>],
+  pub trails: read Trails,
+  pub limits: [control.Limits?],
+}
+
+// Brings a line's ongoing alerts up to date with voids. Returns those that it ended. The others
+// keep their scope until the line's next bag.
+pub fn observe_void(edit ongoing: List<Ongoing>, voiding: Voiding) -> List<Alert> {
+  // No alert is changed or lost. It ends just when its head no longer has the bags to show it.
+  spec was = (old ongoing).map(it => it.alert)
+  claim result == was.filter(it => voiding.recent[it.head - 1].size < it.signal.kind.span)
+  claim ongoing.map(it => it.alert)
+    == was.filter(it => voiding.recent[it.head - 1].size >= it.signal.kind.span)
+
+  // One whose answers have changed is decided afresh by the next bag.
+  claim if (old ongoing).all(it => it.is_fair() or it.is_stale) {
+    ongoing.all(it => it.is_fair() or it.is_stale)
+  }
+
+  var ended = List<Alert>(), kept = List<Ongoing>()
+  for earlier in replace(edit ongoing, []) {
+    // It was last shown by its head's latest bags, and `recent` stops short at a voided one.
+    if voiding.recent[earlier.alert.head - 1].size < earlier.alert.signal.kind.span {
+      ended.push(earlier.alert)
+    } else {
+      var other = earlier
+      other.forget(voiding)
+      kept.push(other)
+    }
+  }
+
+  ongoing = kept
+  ended
+}
+
+// Replaces all that a voided bag may have had a part in.
+fn Ongoing.forget(edit self, voiding: Voiding) {
+  claim @alert == old @alert and (@is_stale or self == old self)
+
+  heads = Set.of(voiding.bags.filter(it => @may_rest_on(it)).map(it => it.head))
+  if heads.is_empty() { return }
+
+  // One of its own head's bags may have decided when it began, and so which later voids reach it.
+  @is_stale = true
+  is_own = heads.has(@alert.head)
+  if is_own { @heard_from = 0 }
+  for witness in 1..=@witnesses.size {
+    if heads.has(witness) or (is_own and not @is_settled[witness - 1]) {
+      @ask_again(witness, voiding.trails, voiding.limits)
+    }
+  }
+}
+
+// The bag before a pattern counts too, since its weight decides whether the alert began sooner.
+fn Ongoing.may_rest_on(self, voided: VoidedBag) -> Bool {
+  reach = if voided.head == @alert.head { voided.next_bag else voided.bag } else { voided.bag }
+  @heard_from <= reach and voided.bag <= @heard_to
+}
+
+// It's asked as of its bags on either side of the alert's latest, as it was the first time. If it
+// has stopped, the line's next bag excludes it again.
+fn Ongoing.ask_again(edit self, witness: Head, trails: Trails, limits: [control.Limits?]) {
+  if witness == @alert.head or limits[witness - 1] is none { return }
+
+  @is_settled[witness - 1] = false
+  since = oldest_evidence(@alert, trails)
+  had_followed = @has_followed(witness, :before, trails, limits) == true
+    and trails.of(witness).any(it => it.grams is not none and since <= it.bag < @alert.last_bag)
+  @witnesses[witness - 1] = if had_followed { :followed } else { :waiting }
+  if @take_answer(witness, trails, limits) {
+    @heard_to = max(@heard_to, trails.latest_bag(witness))
+  }
+}
+
+// A scope that may rest on a voided bag can't be left standing, as an earlier verdict usually is.
+fn Ongoing.refreshed(take self) -> Ongoing {
+  if not @is_stale { return self }
+  var fresh = Ongoing { ..self, is_stale: false }
+  fresh.alert.scope = :undecided
+  fresh.revise_scope()
+  fresh
+}

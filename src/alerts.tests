@@ -1,4 +1,4 @@
-import random
+// The bench and the generated inputs here also serve the tests in alerts/.
 import ./watch { Watch }
 
 // A line whose heads all have limits of 500 g ± 6 g, so that sigma is 2 g.
@@ -39,431 +39,6 @@ fn Bench.weigh(edit self, head: Head, grams: Weight) {
   }
 }
 
-// Each head fills a bag in turn, this many times over.
-fn Bench.rounds(edit self, count: Int, weights: [Weight]) {
-  for _ in 0..count {
-    for index, grams in weights { @weigh(index + 1, grams) }
-  }
-}
-
-fn describe(alerts: [Alert]) -> Text {
-  alerts.map(alert => "{alert.head} {alert.signal.kind} {alert.scope}").join(", ")
-}
-
-fn Bench.now(self) -> Text { describe(@ongoing.map(it => it.alert)) }
-
-test "a head that jumps alone is blamed once the others have had their turn" {
-  var bench = Bench(4)
-  bench.rounds(1, [500, 500, 510, 500])
-  expect bench.now() == "3 outlier undecided"
-  bench.weigh(1, 501)
-  expect bench.now() == "3 outlier head"
-}
-
-test "the first head to show a jump of the whole line isn't blamed, nor the last to recover" {
-  var bench = Bench(3)
-  bench.rounds(1, [500, 500, 490])
-  bench.rounds(each(0, 1, 5), [490, 490, 490])
-  bench.rounds(1, [490, 490, 500])
-  bench.rounds(1, [500, 500, 500])
-  expect bench.now() == ""
-  expect describe(bench.saved.values()) == "3 outlier line, 1 outlier line, 2 outlier line"
-}
-
-test "two heads out of four aren't the whole line" {
-  var bench = Bench(4)
-  bench.rounds(2, [510, 510, 500, 500])
-  expect bench.now() == "1 outlier head, 2 outlier head"
-}
-
-test "heads that go opposite ways haven't moved together" {
-  var bench = Bench(2)
-  bench.rounds(2, [510, 490])
-  expect bench.now() == "1 outlier head, 2 outlier head"
-}
-
-test "a head that stays off after the line is put right is then blamed" {
-  var bench = Bench(3)
-  bench.rounds(50, [502, 502, 502])
-  expect bench.now() == "1 run line, 2 run line, 3 run line"
-  bench.rounds(6, [500, 502, 500])
-  expect bench.now() == "2 run head"
-}
-
-test "a drift is the line's if the others rise too, however unevenly" {
-  var alone = Bench(2), together = Bench(2)
-  for step, uneven in [497, 499, 498, 501, 500, 502] {
-    alone.rounds(1, [Grams(497 + step), 500])
-    together.rounds(1, [Grams(497 + step), Grams(uneven)])
-  }
-
-  expect alone.now() == "1 drift head" and together.now() == "1 drift line"
-}
-
-// A head's bags are light and heavy by turns, by up to 5 g. `Slope` is the line's gain in a round.
-// Both are in tenths of a gram.
-type Wobble = Int where -50 <= it <= 50
-type Wobbles = List<Wobble> where 1 <= it.size <= 5
-type Slope = Int where -30 <= it <= 30 and it != 0
-
-test "a drift is put down to its cause, however far the other heads go up and down by turns" (
-  others: Wobbles,
-  slope: Slope,
-) {
-  (cause, own_place) = (each(Scope.head, Scope.line), each(0, others.size))
-  wobbles = others[..own_place] + [Wobble(0)] + others[own_place..]
-  var bench = Bench(wobbles.size)
-  for round in 0..16 {
-    for index, wobble in wobbles {
-      gain = if cause is :line or index == own_place { slope * round } else { 0 }
-      tenths = 5_000 + gain + if round % 2 == 0 { wobble } else { -wobble }
-      bench.weigh(index + 1, Grams(tenths).div(10, :down))
-    }
-
-    drifts = bench.ongoing.map(it => it.alert).filter(it => it.signal.kind is :drift)
-    expect drifts.all(it => it.scope == cause or it.scope is :undecided)
-    if round >= 6 {
-      expect drifts.any(it => it.head == own_place + 1 and it.scope == cause)
-    }
-  }
-}
-
-test "a product change ends every alert, and another product's bags decide nothing" {
-  var bench = Bench(2)
-  bench.weigh(1, 510)
-  bench.product = "diced"
-  bench.weigh(2, 500)
-  expect bench.now() == "" and describe(bench.saved.values()) == "1 outlier undecided"
-}
-
-test "heads without limits have no say, and a head with no witness stays undecided" {
-  var bench = Bench(4), single = Bench(1)
-  for index in 2..4 { bench.limits[index] = none }
-  bench.rounds(1, [510, 500, 510, 510])
-  single.rounds(3, [510])
-  expect bench.now() == "1 outlier head" and single.now() == "1 outlier undecided"
-}
-
-test "a witness is measured from its own center" {
-  var bench = Bench(2)
-  bench.limits[1] = control.Limits { center: 520, width: 6 }
-  (other, scope) = each<(Weight, Str)>((524.99, "head"), (525, "line"))
-  bench.rounds(1, [510, other])
-  expect bench.now() == "1 outlier {scope}"
-}
-
-// Runs eight noisy heads for 40 rounds, with the first `moved` of them two sigma heavy. Returns how
-// many rounds, of the last 30, ended with head 1's run put down to this scope.
-fn rounds_blaming(scope: Scope, moved: Int, edit rng: random.Rng) -> Int {
-  var bench = Bench(8), count = 0
-  for round in 0..40 {
-    for head in 1..=8 {
-      grams = 500.0 + 2.0 * rng.normal() + if head <= moved { 4.0 } else { 0.0 }
-      bench.weigh(head, Grams.from_float(grams, :half_up) else panic("it's near 500"))
-    }
-
-    if round < 10 { continue }
-    count += bench.ongoing.count(
-      it => it.alert.head == 1 and it.alert.signal.kind is :run and it.alert.scope == scope
-    )
-  }
-
-  count
-}
-
-// A run of nine is under way in 81% of rounds at that shift, which is 487 of these 600.
-test "through noise, a shift of two sigma is found and put down to the right cause" {
-  var rng = random.new(2027), right = [0, 0], wrong = 0
-  for _ in 0..20 {
-    right[0] += rounds_blaming(:head, 1, edit rng)
-    right[1] += rounds_blaming(:line, 8, edit rng)
-    wrong += rounds_blaming(:line, 1, edit rng) + rounds_blaming(:head, 8, edit rng)
-  }
-
-  expect right[0] > 400 and right[1] > 400 and wrong == 0
-}
-
-// The tests below give each head a pace of its own. It fills a bag once in that many ticks.
-type Pace = Int where 1 <= it <= 8
-
-// Runs the line for some ticks. `offset` gives a head's error in grams at a tick, or none while
-// it's stopped. `check` is called after each bag.
-fn Bench.run(
-  edit self,
-  paces: [Pace],
-  ticks: Int,
-  offset: fn(Int, Int) -> Grams?,
-  check: fn(List<Alert>),
-) {
-  for tick in 0..ticks {
-    for index, pace in paces {
-      if (tick + index) % pace != 0 { continue }
-      @weigh(index + 1, 500 + (offset(index + 1, tick) else continue))
-      check(@ongoing.map(it => it.alert))
-    }
-  }
-}
-
-// A move that sets in over `rise` ticks, holds, and is put right over `fall` ticks. It holds for
-// long enough that the slowest head fills a bag.
-type Ticks = Int where 1 <= it <= 80
-type Height = Int where -20 <= it <= 20
-data Move { start: Ticks, rise: Ticks, hold: Ticks, fall: Ticks, grams: Height }
-
-fn Move.ticks(self) -> Int { 8 + @start + @rise + 8 + @hold + @fall + 16 }
-
-fn Move.at(self, tick: Int) -> Grams {
-  (begun, left) = (tick - 8 - @start, @ticks() - 16 - tick)
-  risen = Grams(@grams * begun.clamp(0, @rise)).div(@rise, :down)
-  if left >= @fall { risen } else { Grams(@grams * max(left, 0)).div(@fall, :down) }
-}
-
-type Paces = List<Pace> where 2 <= it.size <= 5
-
-test "no head is blamed for a move of the whole line, however fast each fills" (
-  paces: Paces,
-  move: Move,
-) {
-  var bench = Bench(paces.size)
-  bench.run(
-    paces,
-    move.ticks(),
-    (_, tick) => move.at(tick),
-    alerts => { expect not alerts.any(alert => alert.scope is :head) },
-  )
-}
-
-test "the line isn't blamed for a move of one head, however fast each fills" (
-  paces: Paces,
-  move: Move,
-) {
-  var bench = Bench(paces.size)
-  bench.run(
-    paces,
-    move.ticks(),
-    (head, tick) => if head == 1 { move.at(tick) } else { 0 },
-    alerts => {
-      expect alerts.all(alert => alert.head == 1 and alert.scope is not :line)
-    },
-  )
-}
-
-test "a slow head's drift is the line's if a fast one rose as far in that time" {
-  var together = Bench(2), alone = Bench(2)
-  together.run([8, 1], 50, (_, tick) => Grams(tick).div(10, :down) - 3, _ => {})
-  alone.run(
-    [8, 1],
-    50,
-    (head, tick) => if head == 1 { Grams(tick).div(10, :down) - 3 } else { 0 },
-    _ => {},
-  )
-  expect together.now().contains("1 drift line") and alone.now() == "1 drift head"
-}
-
-test "a fast head's run is the line's if a slow one has moved since it began" {
-  var bench = Bench(2)
-  bench.run([1, 8], 96, (_, tick) => if tick >= 80 { 2 } else { 0 }, _ => {})
-  expect bench.now() == "1 run line"
-}
-
-// What one of head 1's witnesses does. It may stop for good, some ticks into a test's first part.
-data Other { pace: Pace, stops_at: Ticks? }
-type Others = List<Other> where 1 <= it.size <= 5
-
-// Keeps head 1 ten grams heavy throughout. The others are out by `first` and then by `second`, and
-// each part is long enough for the slowest head to show a run. Returns head 1's alerts' scopes.
-fn scopes_after(pace: Pace, others: [Other], first: Grams, second: Grams) -> List<Scope> {
-  var bench = Bench(others.size + 1)
-  offset_by_part = [first, first, second]
-  bench.run(
-    [pace] + others.map(it => it.pace),
-    240,
-    (head, tick) => {
-      if head == 1 { return 10 }
-      if others[head - 2].stops_at is some(stop) and tick >= 80 + stop { return none }
-      offset_by_part[tick / 80]
-    },
-    _ => {},
-  )
-
-  bench.ongoing.filter(it => it.alert.head == 1).map(it => it.alert.scope)
-}
-
-test "a head that stays off when the line is put right is blamed, if any other still fills" (
-  pace: Pace,
-  others: Others,
-) {
-  scopes = scopes_after(pace, others, 10, 0)
-  if others.any(it => it.stops_at is none) { expect scopes == [:head, :head] }
-}
-
-test "a head isn't blamed once the others that still fill have followed it" (
-  pace: Pace,
-  others: Others,
-) {
-  scopes = scopes_after(pace, others, 0, 10)
-  if others.any(it => it.stops_at is none) { expect scopes == [:line, :line] }
-}
-
-test "a head that fills between each two of the others' bags is still blamed" {
-  var bench = Bench(4)
-  for other in 2..=4 {
-    bench.weigh(1, 510)
-    bench.weigh(other, 500)
-  }
-
-  expect bench.now() == "1 outlier head"
-}
-
-test "heads that stopped while the line was off don't speak for a later outlier" {
-  var bench = Bench(4)
-  bench.rounds(1, [510, 510, 510, 510])
-
-  // After one round they may only be slow.
-  (rounds, scope) = each((1, Scope.undecided), (20, Scope.head))
-  bench.rounds(rounds, [500, 500])
-  bench.rounds(1, [510, 500])
-  expect bench.now().ends_with("1 outlier {scope}")
-}
-
-test "a head stops counting as soon as it has stopped, and counts again from its next bag" {
-  var bench = Bench(3)
-  bench.weigh(3, 500)
-  for _ in 0..7 { bench.weigh(2, 500) }
-  bench.rounds(1, [510, 505])
-  expect bench.now() == "1 outlier undecided"
-  bench.weigh(2, 500)
-  expect bench.now() == "1 outlier line"
-  bench.weigh(3, 500)
-  expect bench.now() == "1 outlier head"
-}
-
-test "a stopped head's alert keeps the answers that it had, and waits for no stopped head" {
-  var answered = Bench(3), unanswered = Bench(4)
-  answered.rounds(1, [510, 500, 505])
-  unanswered.rounds(1, [510, 500])
-  expect answered.now() == "1 outlier head" and unanswered.now() == "1 outlier undecided"
-  for _ in 0..200 {
-    answered.weigh(3, 500)
-    unanswered.weigh(2, 500)
-  }
-
-  expect answered.now() == "1 outlier head" and unanswered.now() == "1 outlier head"
-}
-
-test "a fast head isn't blamed for the last bag of a move that a very slow one showed too" {
-  var bench = Bench(2)
-  bench.rounds(2, [510, 510])
-  bench.rounds(20, [510])
-  bench.weigh(2, 500)
-  expect bench.now() == "1 outlier line, 1 run line"
-  bench.weigh(1, 510)
-  bench.weigh(2, 500)
-  expect bench.now().starts_with("1 outlier head")
-}
-
-test "a head that slows right down doesn't keep a verdict from before the others changed" {
-  var bench = Bench(3)
-  (first, second, was) = each<(Weight, Weight, Str)>((498, 500, "line"), (500, 498, "head"))
-  bench.rounds(12, [498, first, first])
-  expect bench.now().starts_with("1 run {was}")
-  for _ in 0..12 {
-    for i in 0..60 { bench.weigh(2 + i % 2, second) }
-    bench.weigh(1, 498)
-  }
-
-  expect bench.now().starts_with("1 run undecided")
-}
-
-test "a head that restarts long after the line was put right doesn't blame the line again" {
-  var bench = Bench(3)
-  bench.rounds(12, [498, 498, 498])
-  for i in 0..400 { bench.weigh(2 + i % 2, 500) }
-  bench.weigh(1, 498)
-  expect bench.now() == "1 run undecided"
-  bench.rounds(8, [498, 500, 500])
-  expect bench.now() == "1 run head"
-}
-
-// How many bags each of the others fills between two of head 1's.
-type Gap = Int where 1 <= it <= 150
-type Heads = Int where 2 <= it <= 4
-
-test "a run isn't put down to a cause that's long gone, however its head slows and restarts" (
-  heads: Heads,
-  gaps: List<Gap>,
-) {
-  var bench = Bench(heads), rounds_since_change = 0
-  (first, second, gone, cause) =
-    each<(Weight, Weight, Scope, Scope)>((498, 500, :line, :head), (500, 498, :head, :line))
-  bench.rounds(12, [Weight(498)] + List.filled(heads - 1, first))
-  expect bench.scope_of_head_1() == gone
-
-  for gap in gaps {
-    for _ in 0..gap {
-      for head in 2..=heads { bench.weigh(head, second) }
-    }
-
-    rounds_since_change += gap
-    for head in 1..=heads {
-      bench.weigh(head, if head == 1 { 498 } else { second })
-      if rounds_since_change > 100 { expect bench.scope_of_head_1() != gone }
-    }
-  }
-
-  // Once it's back up to speed, the right cause is found.
-  bench.rounds(9, [Weight(498)] + List.filled(heads - 1, second))
-  expect bench.scope_of_head_1() == cause
-}
-
-fn Bench.scope_of_head_1(self) -> Scope? {
-  @ongoing.first_where(it => it.alert.head == 1)?.alert.scope
-}
-
-test "no head is blamed for a move of the whole line, whichever heads stop during it" (
-  heads: Others,
-  move: Move,
-) {
-  var bench = Bench(heads.size)
-  bench.run(
-    heads.map(it => it.pace),
-    move.ticks(),
-    (head, tick) => {
-      if heads[head - 1].stops_at is some(stop) and tick >= 3 * stop { return none }
-      move.at(tick)
-    },
-    alerts => { expect not alerts.any(alert => alert.scope is :head) },
-  )
-}
-
-// As `rounds_blaming`, with heads of many speeds. Returns the scope of head 1's run after each bag.
-fn noisy_scopes(pace: Pace, moved: Int, edit rng: random.Rng) -> List<Scope> {
-  var bench = Bench(8), scopes = List<Scope>()
-  paces: List<Pace> = [pace, 1, 2, 3, 4, 5, 6, 8]
-  bench.run(
-    paces,
-    40 * pace,
-    (head, _) => {
-      Grams.from_float(2.0 * rng.normal() + if head <= moved { 4.0 } else { 0.0 }, :half_up)
-    },
-    alerts => {
-      if alerts.first_where(it => it.head == 1 and it.signal.kind is :run) is some(run) {
-        scopes.push(run.scope)
-      }
-    },
-  )
-
-  scopes
-}
-
-test "through noise, a shift of two sigma is put down to the right cause at any speed" {
-  var rng = random.new(2027), scopes = List<Scope>()
-  pace = each<Pace>(1, 3, 8)
-  (moved, right, wrong) = each((1, Scope.head, Scope.line), (8, Scope.line, Scope.head))
-  for _ in 0..20 { scopes.append(noisy_scopes(pace, moved, edit rng)) }
-  expect 10 * scopes.count(it => it == right) > 9 * scopes.size and not scopes.has(wrong)
-}
-
 fn Bench.void(edit self, number: Int) {
   head = @filled_by[number - 1]
   filled_since = @filled_by[number..].count(it => it == head)
@@ -479,106 +54,67 @@ fn Bench.void(edit self, number: Int) {
   _ = observe_void(edit @ongoing, voiding)
 }
 
-test "a scope that rested on a voided bag lasts only until the line's next bag" {
-  var bench = Bench(2)
-  bench.rounds(1, [510, 5_000])
-  bench.void(2)
-  expect bench.now() == "1 outlier line"
-  (head, grams, scope) =
-    each<(Head, Weight, Str)>((1, 510, "undecided"), (2, 500, "head"), (2, 506, "line"))
-  bench.weigh(head, grams)
-  expect bench.now() == "1 outlier {scope}"
-}
-
-test "a witness's next bag answers in place of a voided one, even if it has already been filled" {
-  var bench = Bench(2)
-  bench.rounds(1, [510, 5_000])
-  bench.weigh(2, 500)
-  bench.void(2)
-  (head, grams) = each<(Head, Weight)>((1, 510), (2, 500))
-  bench.weigh(head, grams)
-  expect bench.now() == "1 outlier head"
-}
-
-test "a run is its head's again as soon as another head's wrong reading is voided" {
-  var bench = Bench(2)
-  bench.rounds(12, [502, 500])
-  bench.rounds(1, [502, 5_000])
-  bench.rounds(2, [502, 500])
-  bench.void(26)
-  expect bench.now() == "1 run line"
-  for _ in 0..10 {
-    for (head, grams) in [(1, 502), (2, 500)] {
-      bench.weigh(head, Grams(grams))
-      expect bench.now() == "1 run head"
-    }
+// Each head fills a bag in turn, this many times over.
+fn Bench.rounds(edit self, count: Int, weights: [Weight]) {
+  for _ in 0..count {
+    for index, grams in weights { @weigh(index + 1, grams) }
   }
 }
 
-test "an answer that was measured against a head's own voided bag doesn't stand" {
-  var bench = Bench(2)
-  (wrong, was) = each<(Weight, Str)>((507, "line"), (5_000, "head"))
-  bench.rounds(1, [wrong, 504])
-  bench.weigh(1, 520)
-  bench.void(1)
-  expect bench.now() == "1 outlier {was}"
-  bench.weigh(1, 520)
-  expect bench.now() == "1 outlier undecided"
+// A head fills a bag once in this many ticks.
+type Pace = Int where 1 <= it <= 8
+type Paces = List<Pace> where 2 <= it.size <= 5
+
+// Each head whose turn it is fills a bag. `offset` gives a head's error in grams at a tick, or none
+// while it's stopped. `check` is called after each bag.
+fn Bench.run_tick(
+  edit self,
+  paces: [Pace],
+  tick: Int,
+  offset: fn(Int, Int) -> Grams?,
+  check: fn(List<Alert>),
+) {
+  for index, pace in paces {
+    if (tick + index) % pace != 0 { continue }
+    @weigh(index + 1, 500 + (offset(index + 1, tick) else continue))
+    check(@ongoing.map(it => it.alert))
+  }
 }
 
-test "a void doesn't give a say to a bag from before its head stopped" {
-  var bench = Bench(2)
-  bench.rounds(1, [510, 510])
-  bench.rounds(20, [500])
-  bench.rounds(1, [510, 5_000])
-  bench.weigh(2, 500)
-  bench.void(24)
-  bench.weigh(2, 500)
-  expect bench.now() == "1 outlier undecided"
+fn Bench.run(
+  edit self,
+  paces: [Pace],
+  ticks: Int,
+  offset: fn(Int, Int) -> Grams?,
+  check: fn(List<Alert>),
+) {
+  for tick in 0..ticks { @run_tick(paces, tick, offset, check) }
 }
 
-test "a void from long before an alert, or after its head stopped, leaves it alone" {
-  var bench = Bench(2)
-  bench.rounds(30, [500, 500])
-  bench.rounds(9, [500, 498])
-  bench.rounds(200, [500])
-  bench.void(each(1, 2, 80, 278))
-  bench.weigh(1, 500)
-  expect bench.now() == "2 run head"
+fn describe(alerts: [Alert]) -> Text {
+  alerts.map(alert => "{alert.head} {alert.signal.kind} {alert.scope}").join(", ")
 }
 
-test "a stopped head's alert keeps its scope when an earlier bag of its own is voided much later" {
-  var bench = Bench(2)
-  (other, scope) = each<(Weight, Str)>((500, "head"), (506, "line"))
-  bench.rounds(1, [5_000, other])
-  bench.rounds(2, [510, other])
-  for _ in 0..200 { bench.weigh(2, 500) }
-  bench.void(1)
-  bench.weigh(2, 500)
-  expect bench.now() == "1 outlier {scope}"
+fn Bench.now(self) -> Text { describe(@ongoing.map(it => it.alert)) }
+
+fn Bench.scope_of_head_1(self) -> Scope? {
+  @ongoing.first_where(it => it.alert.head == 1)?.alert.scope
 }
 
-test "a voided weight doesn't decide whether a later void reaches its head's alert" {
-  var bench = Bench(2)
-  bench.rounds(15, [510, 500])
-  bench.rounds(1, [each<Weight>(500, 510), 500])
-  bench.rounds(2, [510, 500])
-  bench.void(31)
-  for _ in 0..200 { bench.weigh(2, 500) }
-  bench.void(2)
-  bench.weigh(2, 500)
-  expect bench.now() == "1 outlier undecided"
-}
+// Generated inputs
 
-test "a voided weight doesn't decide whether a stopped witness is asked again" {
-  var bench = Bench(3)
-  bench.weigh(2, 506)
-  bench.weigh(1, each<Weight>(500, 510))
-  bench.rounds(1, [510, 500, 505])
-  for _ in 0..8 { bench.weigh(3, 500) }
-  for number in [1, 2] { bench.void(number) }
-  bench.weigh(3, 500)
-  expect bench.now() == "1 outlier head"
+// A move that sets in over `rise` ticks, holds, and is put right over `fall` ticks. It holds for
+// long enough that the slowest head fills a bag.
+type Ticks = Int where 1 <= it <= 80
+type Height = Int where -20 <= it <= 20
+data Move { start: Ticks, rise: Ticks, hold: Ticks, fall: Ticks, grams: Height }
+
+fn Move.ticks(self) -> Int { 8 + @start + @rise + 8 + @hold + @fall + 16 }
+
+fn Move.at(self, tick: Int) -> Grams {
+  (begun, left) = (tick - 8 - @start, @ticks() - 16 - tick)
+  risen = Grams(@grams * begun.clamp(0, @rise)).div(@rise, :down)
+  if left >= @fall { risen } else { Grams(@grams * max(left, 0)).div(@fall, :down) }
 }
 
 type BenchHead = Int where 1 <= it <= 3
@@ -592,152 +128,12 @@ fn spell_bags(spells: [Spell]) -> List<(BenchHead, Offset)> {
   spells.flat_map(spell => List.filled(spell.rounds, spell.bags).flat_map(bags => copy bags))
 }
 
-type Stopped = List<Offset> where 1 <= it.size <= 4
+// An alert's life
 
-test "a line with stopped heads is judged as one without them, whatever they last filled" (
-  stopped: Stopped,
-  spells: List<Spell>,
-) {
-  var small = Bench(3), large = Bench(3 + stopped.size)
-  for index, offset in stopped { large.weigh(4 + index, Grams(500 + offset)) }
-  small.rounds(9, [500, 500, 500])
-  large.rounds(9, [500, 500, 500])
-  for (head, offset) in spell_bags(spells) {
-    small.weigh(head, Grams(500 + offset))
-    large.weigh(head, Grams(500 + offset))
-    expect describe(large.ongoing.map(it => it.alert).filter(it => it.head <= 3)) == small.now()
-  }
-}
-
-// Two lines fill the same bags, but for one wrong reading.
-test "once a bag is voided, no later scope depends on what it weighed" (
-  first: List<Spell>,
-  wrong_head: BenchHead,
-  wrong_offset: Offset,
-  until_voided: List<Spell>,
-  later: List<Spell>,
-) {
-  var benches = [Bench(3), Bench(3)]
-  weights: List<Weight> = [each<Weight>(0, 500.01, 5_000), Grams(500 + wrong_offset)]
-  for index, edit bench in benches {
-    for (head, offset) in spell_bags(first) { bench.weigh(head, Grams(500 + offset)) }
-    bench.weigh(wrong_head, weights[index])
-    wrong = bench.bags
-    for (head, offset) in spell_bags(until_voided) { bench.weigh(head, Grams(500 + offset)) }
-    bench.void(wrong)
-  }
-
-  voided_at = benches[0].bags
-  for (head, offset) in spell_bags(later) {
-    for edit bench in benches { bench.weigh(head, Grams(500 + offset)) }
-    for Ongoing { alert, .. } in benches[0].ongoing {
-      twin = benches[1].ongoing.first_where(
-        it => it.alert.first_bag == alert.first_bag and it.alert.signal == alert.signal
-      )
-
-      // No bag is judged again, so the wrong reading may have begun an alert of its own head.
-      if twin is none and alert.head == wrong_head and alert.first_bag <= voided_at { continue }
-      expect twin?.alert == alert
-    }
-  }
-}
-
-// A bag's head and weight, or the number of a bag that's voided.
-type Event = bag(Head, Weight) | void(Int)
-
-fn pick(choices: [Int], edit rng: random.Rng) -> Int { choices[rng.below(choices.size)] }
-
-// Heads hold an error for a while, so that their alerts last, and fill in bursts, so that others
-// stop or are forgotten. Now and then a bag is voided, which is mostly a recent one.
-fn draw_events(heads: Head, edit rng: random.Rng) -> List<Event> {
-  var events = List<Event>(), offsets = List.filled(heads, 0), unvoided = List<Int>(), bags = 0
-  for _ in 0..16 {
-    index = rng.below(heads)
-    if rng.below(2) == 0 {
-      offsets[index] = pick([0, 1, 3, 5, 7, 10, 20, -10], edit rng)
-    }
-
-    length = if rng.below(50) == 0 { 110 } else { pick([1, 1, 1, 2, 2, 3, 8, 9], edit rng) }
-    slope = rng.below(2)
-    for step in 0..length {
-      events.push(:bag(index + 1, Grams(5_000 + 10 * offsets[index] + slope * step).div(10, :down)))
-      bags += 1
-      unvoided.push(bags)
-    }
-
-    if rng.below(4) == 0 {
-      reach = min(pick([3, 12, 30, 200], edit rng), unvoided.size)
-      events.push(:void(unvoided.remove(unvoided.size - 1 - rng.below(reach))))
-    }
-  }
-
-  events
-}
-
-// The ongoing alerts' scopes after each bag from the void of bag `wrong` on. That weighs `misread`,
-// if it's given.
-fn scopes_since_void(heads: Head, events: [Event], wrong: Int, misread: Weight?) -> List<Text> {
-  var bench = Bench(heads), is_voided = false, seen = List<Text>()
-  for event in events {
-    match event {
-      :bag(head, grams) => {
-        bench.weigh(head, if bench.bags + 1 == wrong { misread else grams } else { grams })
-        if is_voided {
-          seen.push(bench.ongoing.map(it => describe([it.alert])).sorted().join(", "))
-        }
-      }
-      :void(number) => {
-        bench.void(number)
-        if number == wrong { is_voided = true }
-      }
-    }
-  }
-
-  seen
-}
-
-// In one line the reading is like its head's others, so it's a part of that head's alerts. In the
-// other it breaks them. No alert is let off, and other bags are voided before and after it.
-test "two lines that differ only in a voided weight have the same scopes from the next bag on" {
-  heads = each(2, 3, 4)
-  var rng = random.new(2027)
-  for _ in 0..1_000 {
-    events = draw_events(heads, edit rng)
-    for event in events {
-      :void(wrong) = event else continue
-      misread = Weight(Grams(pick([0, 500, 5_000], edit rng)))
-      expect scopes_since_void(heads, events, wrong, misread)
-        == scopes_since_void(heads, events, wrong, none)
-    }
-  }
-}
-
-// Head 1 or 2 posts a reading that it never filled, which is voided some ticks later.
-type Fraction = Int where 0 <= it <= 99
-data Glitch { is_head_1: Bool, percent_through: Fraction, is_heavy: Bool, voided_after: Ticks }
-
-test "once a wrong reading is voided, neither a head nor the line is blamed for the other's move" (
-  paces: Paces,
-  move: Move,
-  glitch: Glitch,
-) {
-  (moved_heads, wrong_scope) = each((1, Scope.line), (paces.size, Scope.head))
-  var bench = Bench(paces.size), wrong = 0
-  posted_at = move.ticks() * glitch.percent_through / 100
-  voided_at = posted_at + glitch.voided_after - 1
-  for tick in 0..move.ticks() {
-    if tick == posted_at {
-      bench.weigh(if glitch.is_head_1 { 1 } else { 2 }, if glitch.is_heavy { 5_000 } else { 0 })
-      wrong = bench.bags
-    }
-
-    if tick == voided_at { bench.void(wrong) }
-    for index, pace in paces {
-      if (tick + index) % pace != 0 { continue }
-      bench.weigh(index + 1, 500 + if index < moved_heads { move.at(tick) } else { 0 })
-      if tick >= voided_at {
-        expect not bench.ongoing.any(it => it.alert.scope == wrong_scope)
-      }
-    }
-  }
+test "a product change ends every alert, and another product's bags decide nothing" {
+  var bench = Bench(2)
+  bench.weigh(1, 510)
+  bench.product = "diced"
+  bench.weigh(2, 500)
+  expect bench.now() == "" and describe(bench.saved.values()) == "1 outlier undecided"
 }

@@ -9,7 +9,7 @@ import ./control
 import ./patterns { Signal }
 import ./trail { Trails }
 import ./units { max_heads, Grams, Head, Weight }
-import ./watch { Setup }
+import ./watch { Setup, Watch }
 
 pub type Scope = undecided | head | line
 
@@ -39,32 +39,37 @@ pub data Ongoing {
   is_settled: [Bool; max_heads] = [false; max_heads],
 }
 
-// A bag that has just been weighed. `recent` and `trails` have every head's latest bags, including
-// this one, and `limits` has every head's limits.
-pub type Reading {
-  pub number: Int,
-  pub at: Moment,
-  pub setup: Setup,
-  pub head: Head,
-  pub recent: [List<Weight>],
-  pub trails: read Trails,
-  pub limits: [control.Limits?],
+// What's known of a line's heads after its latest bag or void. Each list starts with head 1.
+// `recent` has the weights that a pattern can be made of, and a head is `watched` if it has limits
+// and is filling.
+pub type LineView {
+  recent: [List<Weight>],
+  trails: read Trails,
+  limits: [control.Limits?],
+  watched: List<Bool>,
 }
-
-pub fn Reading.signals(self) -> List<Signal> {
-  limits = @limits[@head - 1] else return []
-  patterns.signals(@recent[@head - 1], limits)
-}
-
-// Whether each head has limits and is filling, starting with head 1.
-fn Reading.watched(self) -> List<Bool> {
-  claim result.size == @limits.size
-  claim every index, is_watched in result {
+  claim @watched.size == @limits.size <= max_heads
+  claim every index, is_watched in @watched {
     is_watched == (@limits[index] is not none and not @trails.has_stopped(index + 1))
   }
 
-  horizon = @trails.horizon()
-  List.filled_by(@limits.size, i => @limits[i] is not none and @trails.latest_bag(i + 1) >= horizon)
+pub fn LineView.new(watch: Watch, limits: [control.Limits?]) -> LineView {
+  require limits.size <= max_heads
+
+  horizon = watch.trails.horizon()
+  watched = List.filled_by(limits.size, i => {
+    limits[i] is not none and watch.trails.latest_bag(i + 1) >= horizon
+  })
+
+  LineView { recent: watch.by_head, trails: watch.trails, limits, watched }
+}
+
+// A bag that has just been weighed. `line` already includes it.
+pub data Reading { number: Int, at: Moment, setup: Setup, head: Head, line: LineView }
+
+pub fn Reading.signals(self) -> List<Signal> {
+  limits = @line.limits[@head - 1] else return []
+  patterns.signals(@line.recent[@head - 1], limits)
 }
 
 // Brings a line's ongoing alerts up to date with a bag. Returns those that it raised or ended.
@@ -72,12 +77,11 @@ pub fn observe(edit ongoing: List<Ongoing>, reading: Reading) -> List<Alert> {
   claim ongoing.all(it => it.is_fair())
 
   // "The other heads" are those that are filling, so no alert waits for one that has stopped.
-  claim ongoing.all(it => it.goes_by(reading.watched()))
+  claim ongoing.all(it => it.goes_by(reading.line.watched))
 
   // No alert outlasts a change of product or baseline.
   claim ongoing.all(it => it.alert.setup == reading.setup)
 
-  watched = reading.watched()
   var changed = List<Alert>(), kept = List<Ongoing>(), new_signals = reading.signals()
   for earlier in replace(edit ongoing, []) {
     alert = earlier.alert
@@ -85,12 +89,12 @@ pub fn observe(edit ongoing: List<Ongoing>, reading: Reading) -> List<Alert> {
       changed.push(alert)
     } else if alert.head != reading.head {
       var heard = earlier.refreshed()
-      heard.hear(reading, watched)
+      heard.hear(reading)
       kept.push(heard)
     } else if new_signals.find(alert.signal) is some(index) {
       _ = new_signals.remove(index)
       fresh = earlier.refreshed()
-      kept.push(Ongoing(fresh.alert, fresh.witnesses, fresh.heard_from, reading, watched))
+      kept.push(Ongoing(fresh.alert, fresh.witnesses, fresh.heard_from, reading))
     } else {
       changed.push(alert)
     }
@@ -106,7 +110,7 @@ pub fn observe(edit ongoing: List<Ongoing>, reading: Reading) -> List<Alert> {
       raised_at: reading.at,
     }
 
-    raised = Ongoing(alert, [], reading.trails.oldest_bag(), reading, watched)
+    raised = Ongoing(alert, [], reading.line.trails.oldest_bag(), reading)
     changed.push(raised.alert)
     kept.push(raised)
   }
@@ -123,36 +127,36 @@ fn Ongoing.new(
   earlier: [Witness],
   heard_from: Int,
   reading: Reading,
-  watched: [Bool],
 ) -> Ongoing {
-  claim result.is_fair() and result.witnesses.size == reading.limits.size
+  claim result.is_fair() and result.witnesses.size == reading.line.limits.size
   claim result.alert.setup == alert.setup
 
   // A head that has stopped has no say.
-  claim result.goes_by(watched)
+  claim result.goes_by(reading.line.watched)
 
-  limits = reading.limits[reading.head - 1] else panic("a head that shows a pattern has limits")
+  limits =
+    reading.line.limits[reading.head - 1] else panic("a head that shows a pattern has limits")
   var ongoing = Ongoing {
     alert: Alert { ..alert, last_bag: reading.number },
-    movement: alert.signal.movement(reading.recent[reading.head - 1], limits)
+    movement: alert.signal.movement(reading.line.recent[reading.head - 1], limits)
       else panic("a head that shows a pattern has enough bags"),
-    witnesses: List.filled(reading.limits.size, Witness.waiting),
+    witnesses: List.filled(reading.line.limits.size, Witness.waiting),
     heard_from,
     heard_to: reading.number,
   }
 
-  ongoing.call_roll(watched)
-  since = oldest_evidence(ongoing.alert, reading.trails)
-  for head in 1..=reading.limits.size {
+  ongoing.call_roll(reading.line.watched)
+  since = oldest_evidence(ongoing.alert, reading.line.trails)
+  for head in 1..=reading.line.limits.size {
     if ongoing.witnesses[head - 1] is :excluded { continue }
-    if ongoing.has_followed(head, :before, reading.trails, reading.limits) is some(has_followed) {
-      if not reading.trails.has_weighed_since(head, since) { continue }
+    if ongoing.has_followed(head, :before, reading.line) is some(has_followed) {
+      if not reading.line.trails.has_weighed_since(head, since) { continue }
       if has_followed or earlier.get(head - 1) is some(:followed) {
         ongoing.witnesses[head - 1] = :followed
       } else if earlier.get(head - 1) is some(:stayed) {
         ongoing.witnesses[head - 1] = :stayed
       }
-    } else if not reading.trails.of(head).is_empty() {
+    } else if not reading.line.trails.of(head).is_empty() {
       // Its trail doesn't reach back over the pattern, so it may never be able to speak against the
       // earlier verdict. That can't be left standing.
       ongoing.alert.scope = :undecided

@@ -29,9 +29,7 @@ fn Bench.weigh(edit self, head: Head, grams: Weight) {
     at: Moment.epoch(),
     setup,
     head,
-    recent: @watch.by_head,
-    trails: @watch.trails,
-    limits: @limits,
+    line: LineView(@watch, @limits),
   }
 
   for alert in observe(edit @ongoing, reading) {
@@ -44,14 +42,8 @@ fn Bench.void(edit self, number: Int) {
   filled_since = @filled_by[number..].count(it => it == head)
   @watch.void(number, head, filled_since)
   next_bag = @filled_by[number..].find(head).map(index => number + index + 1)
-  voiding = Voiding {
-    bags: [VoidedBag { bag: number, head, next_bag }],
-    recent: @watch.by_head,
-    trails: @watch.trails,
-    limits: @limits,
-  }
-
-  _ = observe_void(edit @ongoing, voiding)
+  voided = VoidedBag { bag: number, head, next_bag }
+  _ = observe_void(edit @ongoing, [voided], LineView(@watch, @limits))
 }
 
 // Each head fills a bag in turn, this many times over.

@@ -64,9 +64,7 @@ fn record(edit state: State, new: NewBag, now: Moment) -> Receipt {
     at: now,
     setup,
     head: new.head,
-    recent: line.watch.by_head,
-    trails: line.watch.trails,
-    limits,
+    line: alerts.LineView(line.watch, limits),
   }
 
   signals = reading.signals()

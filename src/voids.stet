@@ -147,8 +147,8 @@ fn revise_alerts(edit state: State, code: Code, voided: [(Int, Bag)]) {
   var line = state.line(code)
   setup = line.watch.setup else panic("a line that has filled a bag has a setup")
   limits = state.control_limits(code, line.heads, setup)
-  voiding = alerts.Voiding { bags, recent: line.watch.by_head, trails: line.watch.trails, limits }
-  for alert in alerts.observe_void(edit line.ongoing, voiding) { state.save_alert(code, alert) }
+  ended = alerts.observe_void(edit line.ongoing, bags, alerts.LineView(line.watch, limits))
+  for alert in ended { state.save_alert(code, alert) }
   state.lines.put(code, line)
 }
 

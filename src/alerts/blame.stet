@@ -12,14 +12,14 @@ part of alerts
 pub type Witness = excluded | waiting | followed | stayed
 
 // Only a witness's first bag after the alert's latest is heard, not counting voided ones.
-fn Ongoing.hear(edit self, reading: Reading, watched: [Bool]) {
-  claim @is_fair() and @goes_by(watched) and @alert.setup == old @alert.setup
+fn Ongoing.hear(edit self, reading: Reading) {
+  claim @is_fair() and @goes_by(reading.line.watched) and @alert.setup == old @alert.setup
 
-  @call_roll(watched)
-  marks = reading.trails.of(reading.head)
+  @call_roll(reading.line.watched)
+  marks = reading.line.trails.of(reading.head)
   is_first = (trail.last_weighed(marks[..marks.size - 1])?.bag else 0) < @alert.last_bag
   if @witnesses[reading.head - 1] is not :excluded and is_first {
-    if @take_answer(reading.head, reading.trails, reading.limits) { @heard_to = reading.number }
+    if @take_answer(reading.head, reading.line) { @heard_to = reading.number }
   }
 
   @revise_scope()
@@ -51,16 +51,11 @@ fn oldest_evidence(alert: Alert, trails: Trails) -> Int {
 }
 
 // Goes by the witness's first bag after the alert's latest. Returns false if it can't tell by that.
-fn Ongoing.take_answer(
-  edit self,
-  witness: Head,
-  trails: Trails,
-  limits: [control.Limits?],
-) -> Bool {
-  follows_now = @has_followed(witness, :after, trails, limits) else return false
+fn Ongoing.take_answer(edit self, witness: Head, line: LineView) -> Bool {
+  follows_now = @has_followed(witness, :after, line) else return false
 
   // If its previous bag had followed, it hasn't stayed put, even if that was too long ago to count.
-  if follows_now or @has_followed(witness, :before, trails, limits) != true {
+  if follows_now or @has_followed(witness, :before, line) != true {
     @witnesses[witness - 1] = if follows_now { :followed } else { :stayed }
     @is_settled[witness - 1] = true
   }
@@ -70,15 +65,9 @@ fn Ongoing.take_answer(
 
 // A witness has followed if it's nearer to having moved as far than to not having moved at all.
 // Returns none if it has no bags to tell by.
-fn Ongoing.has_followed(
-  self,
-  witness: Head,
-  side: trail.Side,
-  trails: Trails,
-  limits: [control.Limits?],
-) -> Bool? {
-  weights = try trails.alongside(witness, @alert.head, @alert.signal.kind, side)
-  other = try @alert.signal.movement(weights, try limits[witness - 1])
+fn Ongoing.has_followed(self, witness: Head, side: trail.Side, line: LineView) -> Bool? {
+  weights = try line.trails.alongside(witness, @alert.head, @alert.signal.kind, side)
+  other = try @alert.signal.movement(weights, try line.limits[witness - 1])
   other * 2 >= @movement
 }
 

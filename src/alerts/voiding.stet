@@ -6,22 +6,15 @@ part of alerts
 // `next_bag` is the number of the next that its head filled, if there is one.
 pub data VoidedBag { bag: Int, head: Head, next_bag: Int? }
 
-// Bags that have just been voided. `recent` and `trails` no longer have their weights.
-pub type Voiding {
-  pub bags: [VoidedBag],
-  pub recent: [List<Weight>],
-  pub trails: read Trails,
-  pub limits: [control.Limits?],
-}
-
-// Brings a line's ongoing alerts up to date with voids. Returns those that it ended. The others
-// keep their scope until the line's next bag.
-pub fn observe_void(edit ongoing: List<Ongoing>, voiding: Voiding) -> List<Alert> {
+// Brings a line's ongoing alerts up to date with the void of these bags, whose weights `line` no
+// longer has. Returns the alerts that it ended. The rest keep their scope until the line's next
+// bag.
+pub fn observe_void(edit ongoing: List<Ongoing>, bags: [VoidedBag], line: LineView) -> List<Alert> {
   // No alert is changed or lost. It ends just when its head no longer has the bags to show it.
   spec was = (old ongoing).map(it => it.alert)
-  claim result == was.filter(it => voiding.recent[it.head - 1].size < it.signal.kind.span)
+  claim result == was.filter(it => line.recent[it.head - 1].size < it.signal.kind.span)
   claim ongoing.map(it => it.alert)
-    == was.filter(it => voiding.recent[it.head - 1].size >= it.signal.kind.span)
+    == was.filter(it => line.recent[it.head - 1].size >= it.signal.kind.span)
 
   // One whose answers have changed is decided afresh by the next bag.
   claim if (old ongoing).all(it => it.is_fair() or it.is_stale) {
@@ -31,11 +24,11 @@ pub fn observe_void(edit ongoing: List<Ongoing>, voiding: Voiding) -> List<Alert
   var ended = List<Alert>(), kept = List<Ongoing>()
   for earlier in replace(edit ongoing, []) {
     // It was last shown by its head's latest bags, and `recent` stops short at a voided one.
-    if voiding.recent[earlier.alert.head - 1].size < earlier.alert.signal.kind.span {
+    if line.recent[earlier.alert.head - 1].size < earlier.alert.signal.kind.span {
       ended.push(earlier.alert)
     } else {
       var other = earlier
-      other.forget(voiding)
+      other.forget(bags, line)
       kept.push(other)
     }
   }
@@ -45,10 +38,10 @@ pub fn observe_void(edit ongoing: List<Ongoing>, voiding: Voiding) -> List<Alert
 }
 
 // Replaces all that a voided bag may have had a part in.
-fn Ongoing.forget(edit self, voiding: Voiding) {
+fn Ongoing.forget(edit self, bags: [VoidedBag], line: LineView) {
   claim @alert == old @alert and (@is_stale or self == old self)
 
-  heads = Set.of(voiding.bags.filter(it => @may_rest_on(it)).map(it => it.head))
+  heads = Set.of(bags.filter(it => @may_rest_on(it)).map(it => it.head))
   if heads.is_empty() { return }
 
   // One of its own head's bags may have decided when it began, and so which later voids reach it.
@@ -56,9 +49,7 @@ fn Ongoing.forget(edit self, voiding: Voiding) {
   is_own = heads.has(@alert.head)
   if is_own { @heard_from = 0 }
   for witness in 1..=@witnesses.size {
-    if heads.has(witness) or (is_own and not @is_settled[witness - 1]) {
-      @ask_again(witness, voiding.trails, voiding.limits)
-    }
+    if heads.has(witness) or (is_own and not @is_settled[witness - 1]) { @ask_again(witness, line) }
   }
 }
 
@@ -70,17 +61,16 @@ fn Ongoing.may_rest_on(self, voided: VoidedBag) -> Bool {
 
 // It's asked as of its bags on either side of the alert's latest, as it was the first time. If it
 // has stopped, the line's next bag excludes it again.
-fn Ongoing.ask_again(edit self, witness: Head, trails: Trails, limits: [control.Limits?]) {
-  if witness == @alert.head or limits[witness - 1] is none { return }
+fn Ongoing.ask_again(edit self, witness: Head, line: LineView) {
+  if witness == @alert.head or line.limits[witness - 1] is none { return }
 
   @is_settled[witness - 1] = false
-  since = oldest_evidence(@alert, trails)
-  had_followed = @has_followed(witness, :before, trails, limits) == true
-    and trails.of(witness).any(it => it.grams is not none and since <= it.bag < @alert.last_bag)
+  since = oldest_evidence(@alert, line.trails)
+  had_followed = @has_followed(witness, :before, line) == true
+    and line.trails.of(witness)
+      .any(it => it.grams is not none and since <= it.bag < @alert.last_bag)
   @witnesses[witness - 1] = if had_followed { :followed } else { :waiting }
-  if @take_answer(witness, trails, limits) {
-    @heard_to = max(@heard_to, trails.latest_bag(witness))
-  }
+  if @take_answer(witness, line) { @heard_to = max(@heard_to, line.trails.latest_bag(witness)) }
 }
 
 // A scope that may rest on a voided bag can't be left standing, as an earlier verdict usually is.

@@ -72,6 +72,13 @@ pub fn Reading.signals(self) -> List<Signal> {
   patterns.signals(@line.recent[@head - 1], limits)
 }
 
+// How far the bag's head has moved, by the measure of a signal that the bag shows.
+fn Reading.movement(self, signal: Signal) -> Grams {
+  limits = @line.limits[@head - 1] else panic("a head that shows a pattern has limits")
+  signal.movement(@line.recent[@head - 1], limits)
+    else panic("a head that shows a pattern has enough bags")
+}
+
 // Brings a line's ongoing alerts up to date with a bag. Returns those that it raised or ended.
 pub fn observe(edit ongoing: List<Ongoing>, reading: Reading) -> List<Alert> {
   claim ongoing.all(it => it.is_fair())
@@ -93,24 +100,16 @@ pub fn observe(edit ongoing: List<Ongoing>, reading: Reading) -> List<Alert> {
       kept.push(heard)
     } else if new_signals.find(alert.signal) is some(index) {
       _ = new_signals.remove(index)
-      fresh = earlier.refreshed()
-      kept.push(Ongoing(fresh.alert, fresh.witnesses, fresh.heard_from, reading))
+      var extended = earlier.refreshed()
+      extended.extend(reading)
+      kept.push(extended)
     } else {
       changed.push(alert)
     }
   }
 
   for signal in new_signals {
-    alert = Alert {
-      setup: reading.setup,
-      head: reading.head,
-      signal,
-      first_bag: reading.number,
-      last_bag: reading.number,
-      raised_at: reading.at,
-    }
-
-    raised = Ongoing(alert, [], reading.line.trails.oldest_bag(), reading)
+    raised = Ongoing.raise(signal, reading)
     changed.push(raised.alert)
     kept.push(raised)
   }
@@ -119,50 +118,31 @@ pub fn observe(edit ongoing: List<Ongoing>, reading: Reading) -> List<Alert> {
   changed
 }
 
-// Asks the witnesses about this bag, which shows the alert's signal. `earlier` is what they said of
-// the head's previous bag. An answer stands until the witness fills again or stops, since a fast
-// head would otherwise ask again before enough of them had answered.
-fn Ongoing.new(
-  take alert: Alert,
-  earlier: [Witness],
-  heard_from: Int,
-  reading: Reading,
-) -> Ongoing {
-  claim result.is_fair() and result.witnesses.size == reading.line.limits.size
-  claim result.alert.setup == alert.setup
-
-  // A head that has stopped has no say.
-  claim result.goes_by(reading.line.watched)
-
-  limits =
-    reading.line.limits[reading.head - 1] else panic("a head that shows a pattern has limits")
-  var ongoing = Ongoing {
-    alert: Alert { ..alert, last_bag: reading.number },
-    movement: alert.signal.movement(reading.line.recent[reading.head - 1], limits)
-      else panic("a head that shows a pattern has enough bags"),
-    witnesses: List.filled(reading.line.limits.size, Witness.waiting),
-    heard_from,
+// Begins an alert for a signal that this bag is the first to show.
+fn Ongoing.raise(signal: Signal, reading: Reading) -> Ongoing {
+  var raised = Ongoing {
+    alert: Alert {
+      setup: reading.setup,
+      head: reading.head,
+      signal,
+      first_bag: reading.number,
+      last_bag: reading.number,
+      raised_at: reading.at,
+    },
+    movement: reading.movement(signal),
+    witnesses: [],
+    heard_from: reading.line.trails.oldest_bag(),
     heard_to: reading.number,
   }
 
-  ongoing.call_roll(reading.line.watched)
-  since = oldest_evidence(ongoing.alert, reading.line.trails)
-  for head in 1..=reading.line.limits.size {
-    if ongoing.witnesses[head - 1] is :excluded { continue }
-    if ongoing.has_followed(head, :before, reading.line) is some(has_followed) {
-      if not reading.line.trails.has_weighed_since(head, since) { continue }
-      if has_followed or earlier.get(head - 1) is some(:followed) {
-        ongoing.witnesses[head - 1] = :followed
-      } else if earlier.get(head - 1) is some(:stayed) {
-        ongoing.witnesses[head - 1] = :stayed
-      }
-    } else if not reading.line.trails.of(head).is_empty() {
-      // Its trail doesn't reach back over the pattern, so it may never be able to speak against the
-      // earlier verdict. That can't be left standing.
-      ongoing.alert.scope = :undecided
-    }
-  }
+  raised.poll(reading.line)
+  raised
+}
 
-  ongoing.revise_scope()
-  ongoing
+// Carries the alert on to its head's next bag, which shows the signal too.
+fn Ongoing.extend(edit self, reading: Reading) {
+  @alert.last_bag = reading.number
+  @movement = reading.movement(@alert.signal)
+  @heard_to = reading.number
+  @poll(reading.line)
 }

@@ -62,13 +62,13 @@ pub spec fn Trails.latest_nine(self, head: Int) -> [Int] {
 // The number of a head's latest bag, or 0 if it has filled none.
 pub fn Trails.latest_bag(self, head: Head) -> Int { @of(head).last()?.bag else 0 }
 
-// Whether a head has filled a bag with this number or a later one, that hasn't been voided.
-pub fn Trails.has_weighed_since(self, head: Head, number: Int) -> Bool {
-  claim if result { @latest_bag(head) >= number }
+// Whether a head has an unvoided bag whose number is at least `from`, and less than `before`.
+pub fn Trails.has_weighed_between(self, head: Head, from: Int, before: Int) -> Bool {
+  claim if result { @latest_bag(head) >= from }
 
   for mark in reverse @of(head) {
-    if mark.bag < number { return false }
-    if mark.grams is not none { return true }
+    if mark.bag < from { return false }
+    if mark.bag < before and mark.grams is not none { return true }
   }
 
   false

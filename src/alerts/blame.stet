@@ -11,15 +11,42 @@ part of alerts
 // What another head last said of the alert. One that has no limits or has stopped is excluded.
 pub type Witness = excluded | waiting | followed | stayed
 
-// Only a witness's first bag after the alert's latest is heard, not counting voided ones.
+// Asks the witnesses about the alert's latest bag, which has just been weighed.
+fn Ongoing.poll(edit self, line: LineView) {
+  claim @is_fair() and @witnesses.size == line.limits.size
+  claim @alert.setup == old @alert.setup
+
+  // A head that has stopped has no say.
+  claim @goes_by(line.watched)
+
+  earlier = replace(edit @witnesses, List.filled(line.limits.size, Witness.waiting))
+  @is_settled = [false; max_heads]
+  @call_roll(line)
+  since = oldest_evidence(@alert, line.trails)
+  for head in 1..=line.limits.size {
+    if @witnesses[head - 1] is :excluded { continue }
+    if @first_answer(head, earlier.get(head - 1), since, line) is some(answer) {
+      @witnesses[head - 1] = answer
+    } else if not line.trails.of(head).is_empty() {
+      // Its trail doesn't reach back over the pattern, so it may never be able to speak against the
+      // earlier verdict. That can't be left standing.
+      @alert.scope = :undecided
+    }
+  }
+
+  @revise_scope()
+}
+
+// Takes in another head's bag. Only a witness's first bag after the alert's latest gives an answer,
+// not counting voided ones.
 fn Ongoing.hear(edit self, reading: Reading) {
   claim @is_fair() and @goes_by(reading.line.watched) and @alert.setup == old @alert.setup
 
-  @call_roll(reading.line.watched)
+  @call_roll(reading.line)
   marks = reading.line.trails.of(reading.head)
   is_first = (trail.last_weighed(marks[..marks.size - 1])?.bag else 0) < @alert.last_bag
   if @witnesses[reading.head - 1] is not :excluded and is_first {
-    if @take_answer(reading.head, reading.line) { @heard_to = reading.number }
+    if @settle(reading.head, reading.line) { @heard_to = reading.number }
   }
 
   @revise_scope()
@@ -27,12 +54,12 @@ fn Ongoing.hear(edit self, reading: Reading) {
 
 // Excludes the witnesses that have stopped, and counts those that have started again. If the
 // alert's own head has stopped it can't ask again, so it keeps the answers that it has.
-fn Ongoing.call_roll(edit self, watched: [Bool]) {
-  claim @goes_by(watched)
+fn Ongoing.call_roll(edit self, line: LineView) {
+  claim @goes_by(line.watched)
 
-  (own, keeps_answers) = (@alert.head - 1, not watched[@alert.head - 1])
+  (own, keeps_answers) = (@alert.head - 1, not line.watched[@alert.head - 1])
   for index, edit witness in @witnesses {
-    if watched[index] and index != own {
+    if line.watched[index] and index != own {
       if witness is :excluded { witness = :waiting }
     } else if witness is :waiting or not keeps_answers {
       witness = :excluded
@@ -50,8 +77,26 @@ fn oldest_evidence(alert: Alert, trails: Trails) -> Int {
   max(trails.horizon(), last_good?.bag else 0)
 }
 
-// Goes by the witness's first bag after the alert's latest. Returns false if it can't tell by that.
-fn Ongoing.take_answer(edit self, witness: Head, line: LineView) -> Bool {
+// What a witness says as of its last bag before the alert's latest, or none if it can't tell by
+// that. `since` is the alert's `oldest_evidence`, and `earlier` is what the witness said of the
+// head's previous bag. An answer stands until the witness fills again or stops, since a fast head
+// would otherwise ask again before enough of them had answered.
+fn Ongoing.first_answer(
+  self,
+  witness: Head,
+  earlier: Witness?,
+  since: Int,
+  line: LineView,
+) -> Witness? {
+  has_followed = try @has_followed(witness, :before, line)
+  if not line.trails.has_weighed_between(witness, since, @alert.last_bag) { return :waiting }
+  if has_followed or earlier is some(:followed) { return :followed }
+  if earlier is some(:stayed) { :stayed } else { :waiting }
+}
+
+// Asks a witness as of its first bag after the alert's latest. Returns false if it can't tell by
+// that.
+fn Ongoing.settle(edit self, witness: Head, line: LineView) -> Bool {
   follows_now = @has_followed(witness, :after, line) else return false
 
   // If its previous bag had followed, it hasn't stayed put, even if that was too long ago to count.

@@ -66,11 +66,8 @@ fn Ongoing.ask_again(edit self, witness: Head, line: LineView) {
 
   @is_settled[witness - 1] = false
   since = oldest_evidence(@alert, line.trails)
-  had_followed = @has_followed(witness, :before, line) == true
-    and line.trails.of(witness)
-      .any(it => it.grams is not none and since <= it.bag < @alert.last_bag)
-  @witnesses[witness - 1] = if had_followed { :followed } else { :waiting }
-  if @take_answer(witness, line) { @heard_to = max(@heard_to, line.trails.latest_bag(witness)) }
+  @witnesses[witness - 1] = @first_answer(witness, earlier: none, since, line) else :waiting
+  if @settle(witness, line) { @heard_to = max(@heard_to, line.trails.latest_bag(witness)) }
 }
 
 // A scope that may rest on a voided bag can't be left standing, as an earlier verdict usually is.

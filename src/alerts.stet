@@ -3,8 +3,9 @@
 //
 // alerts/blame.stet decides whether the head or the whole line moved. Read that next, and then
 // alerts/voiding.stet, which takes a voided bag's part in the decision back.
-part alerts/blame, alerts/voiding
+part alerts/blame, alerts/voiding, alerts/old_versions
 
+import server/store
 import ./control
 import ./patterns { Signal }
 import ./trail { Trails }
@@ -24,20 +25,9 @@ pub data Alert {
   scope: Scope = :undecided,
 }
 
-// An alert whose head hasn't yet filled a bag without the signal. `witnesses` starts with head 1.
-// Only the bags from `heard_from` to `heard_to` can have had a say in its scope, and it's stale if
-// one of them has been voided since the line's latest bag. In one that was saved before those were
-// kept, any bag may have. A witness `is_settled` if its next bag after the alert's latest gave its
-// answer, which then rests on none of the head's bags from before that pattern.
-pub data Ongoing {
-  alert: Alert,
-  movement: Grams,
-  witnesses: List<Witness>,
-  heard_from: Int = 0,
-  heard_to: Int = Int.max_value(),
-  is_stale: Bool = false,
-  is_settled: [Bool; max_heads] = [false; max_heads],
-}
+// An alert whose head hasn't yet filled a bag without the signal. `movement` is how far that head
+// has moved, and `witnesses` starts with head 1. Only voids need `heard`.
+pub data Ongoing { alert: Alert, movement: Grams, witnesses: List<Witness>, heard: HeardBags }
 
 // What's known of a line's heads after its latest bag or void. Each list starts with head 1.
 // `recent` has the weights that a pattern can be made of, and a head is `watched` if it has limits
@@ -130,9 +120,8 @@ fn Ongoing.raise(signal: Signal, reading: Reading) -> Ongoing {
       raised_at: reading.at,
     },
     movement: reading.movement(signal),
-    witnesses: [],
-    heard_from: reading.line.trails.oldest_bag(),
-    heard_to: reading.number,
+    witnesses: List.filled(reading.line.limits.size, Witness.waiting),
+    heard: HeardBags { from: :bag(reading.line.trails.oldest_bag()), to: reading.number },
   }
 
   raised.poll(reading.line)
@@ -143,6 +132,6 @@ fn Ongoing.raise(signal: Signal, reading: Reading) -> Ongoing {
 fn Ongoing.extend(edit self, reading: Reading) {
   @alert.last_bag = reading.number
   @movement = reading.movement(@alert.signal)
-  @heard_to = reading.number
+  @heard.to = reading.number
   @poll(reading.line)
 }

@@ -8,8 +8,20 @@
 // Its latest few bags could cover a much longer or shorter time.
 part of alerts
 
-// What another head last said of the alert. One that has no limits or has stopped is excluded.
-pub type Witness = excluded | waiting | followed | stayed
+// What another head last said of the alert. One that has no limits or has stopped is excluded. An
+// answer is provisional until the witness's next bag after the alert's latest settles it. The cases
+// hold no values, since that made a batch under many alerts take 70% longer.
+pub type Witness =
+  | excluded
+  | waiting
+  | followed_provisional
+  | followed_settled
+  | stayed_provisional
+  | stayed_settled
+
+fn Witness.followed(self) -> Bool { self is :followed_provisional | :followed_settled }
+fn Witness.stayed(self) -> Bool { self is :stayed_provisional | :stayed_settled }
+fn Witness.is_settled(self) -> Bool { self is :followed_settled | :stayed_settled }
 
 // Asks the witnesses about the alert's latest bag, which has just been weighed.
 fn Ongoing.poll(edit self, line: LineView) {
@@ -20,12 +32,11 @@ fn Ongoing.poll(edit self, line: LineView) {
   claim @goes_by(line.watched)
 
   earlier = replace(edit @witnesses, List.filled(line.limits.size, Witness.waiting))
-  @is_settled = [false; max_heads]
   @call_roll(line)
   since = oldest_evidence(@alert, line.trails)
   for head in 1..=line.limits.size {
     if @witnesses[head - 1] is :excluded { continue }
-    if @first_answer(head, earlier.get(head - 1), since, line) is some(answer) {
+    if @first_answer(head, earlier[head - 1], since, line) is some(answer) {
       @witnesses[head - 1] = answer
     } else if not line.trails.of(head).is_empty() {
       // Its trail doesn't reach back over the pattern, so it may never be able to speak against the
@@ -46,7 +57,7 @@ fn Ongoing.hear(edit self, reading: Reading) {
   marks = reading.line.trails.of(reading.head)
   is_first = (trail.last_weighed(marks[..marks.size - 1])?.bag else 0) < @alert.last_bag
   if @witnesses[reading.head - 1] is not :excluded and is_first {
-    if @settle(reading.head, reading.line) { @heard_to = reading.number }
+    if @settle(reading.head, reading.line) { @heard.to = reading.number }
   }
 
   @revise_scope()
@@ -84,14 +95,14 @@ fn oldest_evidence(alert: Alert, trails: Trails) -> Int {
 fn Ongoing.first_answer(
   self,
   witness: Head,
-  earlier: Witness?,
+  earlier: Witness,
   since: Int,
   line: LineView,
 ) -> Witness? {
   has_followed = try @has_followed(witness, :before, line)
   if not line.trails.has_weighed_between(witness, since, @alert.last_bag) { return :waiting }
-  if has_followed or earlier is some(:followed) { return :followed }
-  if earlier is some(:stayed) { :stayed } else { :waiting }
+  if has_followed or earlier.followed() { return :followed_provisional }
+  if earlier.stayed() { :stayed_provisional } else { :waiting }
 }
 
 // Asks a witness as of its first bag after the alert's latest. Returns false if it can't tell by
@@ -101,8 +112,7 @@ fn Ongoing.settle(edit self, witness: Head, line: LineView) -> Bool {
 
   // If its previous bag had followed, it hasn't stayed put, even if that was too long ago to count.
   if follows_now or @has_followed(witness, :before, line) != true {
-    @witnesses[witness - 1] = if follows_now { :followed } else { :stayed }
-    @is_settled[witness - 1] = true
+    @witnesses[witness - 1] = if follows_now { :followed_settled } else { :stayed_settled }
   }
 
   true
@@ -128,34 +138,33 @@ fn Ongoing.revise_scope(edit self) {
     return
   }
 
-  (followed, stayed) =
-    (@witnesses.count(it => it is :followed), @witnesses.count(it => it is :stayed))
+  (followed, stayed) = (@witnesses.count(it => it.followed()), @witnesses.count(it => it.stayed()))
   leaning = if followed > stayed { Scope.line } else { Scope.head }
   if followed + stayed > 0 and leaning != @alert.scope { @alert.scope = :undecided }
 }
 
 fn verdict(witnesses: [Witness]) -> Scope {
   spec others = witnesses.count(it => it is not :excluded)
-  claim (result is :line) == (2 * witnesses.count(it => it is :followed) > others)
-  claim (result is :head) == (others > 0 and 2 * witnesses.count(it => it is :stayed) >= others)
+  claim (result is :line) == (2 * witnesses.count(it => it.followed()) > others)
+  claim (result is :head) == (others > 0 and 2 * witnesses.count(it => it.stayed()) >= others)
 
   // Nobody is sent to a head unless another stayed put, or to the line unless another moved too.
-  claim if result is :head { witnesses.has(:stayed) }
-  claim if result is :line { witnesses.has(:followed) }
+  claim if result is :head { witnesses.any(it => it.stayed()) }
+  claim if result is :line { witnesses.any(it => it.followed()) }
   claim if others > 0 and not witnesses.has(:waiting) { result is not :undecided }
 
   proof each_witness_is_counted(witnesses)
   count = witnesses.count(it => it is not :excluded)
-  if 2 * witnesses.count(it => it is :followed) > count { return :line }
-  if count > 0 and 2 * witnesses.count(it => it is :stayed) >= count { return :head }
+  if 2 * witnesses.count(it => it.followed()) > count { return :line }
+  if count > 0 and 2 * witnesses.count(it => it.stayed()) >= count { return :head }
   :undecided
 }
 
 proof fn each_witness_is_counted(witnesses: [Witness]) {
   claim witnesses.count(it => it is not :excluded)
     == witnesses.count(it => it is :waiting)
-      + witnesses.count(it => it is :followed)
-      + witnesses.count(it => it is :stayed)
+      + witnesses.count(it => it.followed())
+      + witnesses.count(it => it.stayed())
 
   if witnesses.size > 0 { each_witness_is_counted(witnesses[..witnesses.size - 1]) }
 }
@@ -163,8 +172,7 @@ proof fn each_witness_is_counted(witnesses: [Witness]) {
 // Rule 7, as far as the witnesses have answered. Their verdict holds if they have one. Either way,
 // a head isn't blamed while most answers say followed, nor the line while at least half say stayed.
 spec fn Ongoing.is_fair(self) -> Bool {
-  (followed, stayed) =
-    (@witnesses.count(it => it is :followed), @witnesses.count(it => it is :stayed))
+  (followed, stayed) = (@witnesses.count(it => it.followed()), @witnesses.count(it => it.stayed()))
   if verdict(@witnesses) is not :undecided and verdict(@witnesses) != @alert.scope { return false }
   match @alert.scope {
     :head => followed <= stayed

@@ -1,4 +1,6 @@
-// The stored data, and the rules that every change to it has to follow.
+// The stored data. Every change to it has to follow the rules in state/rules.stet.
+part state/rules
+
 import error
 import json { Json }
 import server/saved_state { Tx }
@@ -174,134 +176,4 @@ pub fn State.control_limits(self, line: Code, heads: Head, setup: Setup) -> List
   number = setup.baseline else return List.filled(heads, none)
   baseline = @baselines.get((line, setup.product, number)) else panic("a baseline is never removed")
   baseline.by_head
-}
-
-pub State is saved_state.Stored {
-  fn rules(before: State, after: State, edit tx: Tx) {
-    // A new table won't compile until it's listed here.
-    State {
-      products,
-      lines: _,
-      lots,
-      bags,
-      past_voids,
-      void_log: _,
-      baselines,
-      voids_seen: _,
-      voided_since: _,
-      alerts: _,
-    } = after
-
-    by_manager = products.all_changes(before.products, (_, _, _) => tx.role >= manager_role)
-      and baselines.all_changes(before.baselines, (_, _, _) => tx.role >= manager_role)
-
-    tx.guard_rule("only the manager sets limits", by_manager)
-
-    only_added = baselines.all_old_rows(before.baselines, _ => false)
-    kept_baselines = tx.keeps_rule("a baseline's limits never change", only_added)
-    proved require kept_baselines
-
-    // `current_setup` finds the latest by counting them.
-    in_order = baselines.all_changes(before.baselines, ((line, product, number), _, _) => {
-      before.baselines.count_under((line, product))
-        < number
-        <= baselines.count_under((line, product))
-    })
-
-    kept_order = tx.keeps_rule("baselines are numbered in the order they're chosen", in_order)
-    proved require kept_order
-
-    // With the next rule, no bag can join a period once its limits are saved, unless the clock is
-    // set back.
-    after_its_period = baselines.all_changes(before.baselines, (_, _, new_baseline) => {
-      baseline = new_baseline else return true
-      baseline.to < tx.now
-    })
-
-    tx.guard_rule("a baseline is saved only once its period is over", after_its_period)
-
-    timed_now = bags.all_changes(before.bags, (_, old_bag, new_bag) => {
-      old_bag is not none or new_bag?.at == some(tx.now)
-    })
-
-    tx.guard_rule("a bag has the time at which it's saved", timed_now)
-
-    only_open_lots = lots.all_old_rows(before.lots, lot => lot.closed_at is none)
-    kept_closed_lots = tx.keeps_rule("a closed lot never changes", only_open_lots)
-    proved require kept_closed_lots
-
-    same_terms = lots.all_changes(before.lots, (_, old_lot, new_lot) => {
-      lot = new_lot else return false
-      if old_lot is some(was) { return lot.terms == was.terms }
-      before.products.get(lot.product) == some(lot.terms)
-    })
-
-    kept_terms = tx.keeps_rule("a lot keeps the limits that its product had", same_terms)
-    proved require kept_terms
-
-    added_by_scale = bags.all_changes(before.bags, (_, old_bag, _) => {
-      old_bag is not none or tx.role == scale_role
-    })
-
-    tx.guard_rule("only a scale adds a bag", added_by_scale)
-
-    only_voided = bags.all_changes(before.bags, ((line, number), old_bag, new_bag) => {
-      bag = new_bag else return false
-      was = old_bag else return bag.void is none and bag.restores == 0 and not bag.stays_out
-      void = was.void else return bag == Bag { ..was, void: bag.void }
-      is_closed = before.lots.get(bag.lot)?.closed_at is not none
-      stays_out = was.stays_out or (is_closed and not void.after_close)
-      bag == Bag { ..was, void: none, restores: was.restores + 1, stays_out }
-        and past_voids.get((line, number, bag.restores))?.void == some(void)
-    })
-
-    tx.guard_rule("a saved bag never changes, except to be voided or restored", only_voided)
-
-    restored_openly = past_voids.all_changes(
-      before.past_voids,
-      ((line, number, place), old_row, new_row) => {
-        restored = new_row?.restored else return false
-        (tx.role >= manager_role and restored.by == tx.user_id and restored.at == tx.now)
-          and old_row is none
-          and before.bags.get((line, number))?.restores == some(place - 1)
-          and bags.get((line, number))?.restores == some(place)
-      },
-    )
-
-    tx.guard_rule("only the manager restores a bag, and that stays on record", restored_openly)
-
-    voided_openly = bags.all_changes(before.bags, (_, _, new_bag) => {
-      bag = new_bag else return true
-      void = bag.void else return true
-      (tx.role >= manager_role and void.by == tx.user_id and void.at == tx.now)
-        and void.after_close == (before.lots.get(bag.lot)?.closed_at is not none)
-    })
-
-    tx.guard_rule("only the manager voids a bag, and the void says who and when", voided_openly)
-
-    // A baseline that's being chosen relies on this to find those that came meanwhile.
-    tx.guard_rule(
-      "each void and restore goes at the end of its line's log",
-      recount.log_follows_voids(before, after),
-    )
-
-    under_its_setup = bags.all_changes(before.bags, ((line, _), old_bag, new_bag) => {
-      if old_bag is not none { return true }
-      bag = new_bag else return true
-      lot = lots.get(bag.lot) else return false
-      line == lot.line
-        and before.current_setup(line, lot.product)
-          == Setup { product: bag.product, baseline: bag.baseline }
-    })
-
-    tx.guard_rule("a bag is saved under its lot's line, product and baseline", under_its_setup)
-
-    tx.guard_rule("each bag counts once in its lot", recount.lots_follow_bags(before, after))
-
-    // Only tests skip these proofs, as package.stet says.
-    if not tx.skips_proof {
-      proved require if lines_remember_their_bags(before) { lines_remember_their_bags(after) }
-      proved require if lots_add_up(before) { lots_add_up(after) }
-    }
-  }
 }

@@ -1,6 +1,6 @@
 // These tests break each rule in `State.rules` on purpose. The routes never do, so nothing else
 // would notice if a rule were weakened or removed.
-import ./access { operator_role }
+import ../access { operator_role }
 
 const terms = Terms {
   label_grams: 500,

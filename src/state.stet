@@ -44,19 +44,28 @@ pub data Bag {
   stays_out: Bool = false,
 }
 
-pub fn Bag.counts_in_lot(self) -> Bool { not @stays_out and @void?.after_close != false }
+// Where a bag stands in its lot's figures. An open lot follows its voids, so its bags are `counted`
+// or `voided`. A closed lot keeps its figures, and a bag that has since changed sides is corrected,
+// until it's put back as it was.
+pub table Standing     | counts_in_lot: Bool | is_corrected: Bool {
+  counted              | true                | false
+  voided               | false               | false
+  voided_since_close   | true                | true
+  restored_since_close | false               | true
+}
+
+pub fn Bag.standing(self) -> Standing {
+  void = @void else return if @stays_out { :restored_since_close } else { :counted }
+  if void.after_close and not @stays_out { :voided_since_close } else { :voided }
+}
 
 pub fn Bag.was_ever_voided(self) -> Bool { @void is not none or @restores > 0 }
-
-// Whether it has been voided or restored since its lot was closed, and not put back as it was. An
-// open lot follows its voids, so none of its bags is.
-fn Bag.is_corrected(self) -> Bool { @counts_in_lot() == (@void is not none) }
 
 pub data BagIndexes {
   period: store.Index<(Code, Code, Moment)>,  // by line, product and time
   head: store.Index<(Code, Int)>,             // by line and head
   weight: store.Index<(Code, Int)>,           // by lot and hundredths of a gram
-  voided: store.Index<Code>,                  // by lot
+  voided: store.Index<Code>,                  // by lot, including those that have been restored
   corrected: store.Index<Code>,               // by lot
 }
 
@@ -66,7 +75,7 @@ pub BagIndexes is store.Indexes<(Code, Int), Bag> {
     @head.add((key.0, bag.head))
     @weight.add((bag.lot, bag.grams.units))
     if bag.was_ever_voided() { @voided.add(bag.lot) }
-    if bag.is_corrected() { @corrected.add(bag.lot) }
+    if bag.standing().is_corrected { @corrected.add(bag.lot) }
   }
 }
 
@@ -113,13 +122,14 @@ pub type State {
   // By line, bag and the order of restoring, from 1.
   pub past_voids: store.Table<(Code, Int, Int), PastVoid, store.OnDisk> = store.Table(),
 
-  // A bag's number for each void and each restore, by line and by their order, from 1.
+  // Despite its saved name, this logs restores as well as voids. Each entry is a bag's number, by
+  // line and by their order, from 1. So one bag's entries are voids and restores by turns.
   pub void_log: store.Table<(Code, Int), Int, store.OnDisk, LogIndexes> = store.Table(),
 
   // By line, product and number. The one with the highest number is in force.
   pub baselines: store.Table<(Code, Code, Int), Baseline> = store.Table(),
 
-  // By a baseline's key: how many entries its line's log had when it was saved.
+  // By a baseline's key: the size of its line's log when it was saved, so restores count too.
   pub voids_seen: store.Table<(Code, Code, Int), Int> = store.Table(),
 
   // By a baseline's key: how many of the bags that it was made from are voided, if any have been.

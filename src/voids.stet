@@ -91,7 +91,7 @@ fn void_bag(edit state: State, code: Code, number: Int, reason: Str, by: Str, no
   voided = Bag { ..bag, void }
   state.bags.put((lot.line, number), voided)
   state.void_log.insert((lot.line, state.void_log.count_under(lot.line) + 1), number)
-  leaves_lot = bag.counts_in_lot() and not voided.counts_in_lot()
+  leaves_lot = bag.standing().counts_in_lot and not voided.standing().counts_in_lot
   if leaves_lot {
     lot.tally.void(bag.grams, lot.terms)
     lot.by_head[bag.head - 1].void(bag.grams, lot.terms)
@@ -227,12 +227,12 @@ fn restore_bag(edit state: State, code: Code, number: Int, restored: Restore) ->
   void = was.void else return none
 
   spec key = (lot.line, number)
-  stays_out = lot.closed_at is not none and not was.counts_in_lot()
+  stays_out = lot.closed_at is not none and not was.standing().counts_in_lot
   bag = Bag { ..was, void: none, restores: was.restores + 1, stays_out }
   state.bags.put((lot.line, number), bag)
   state.past_voids.insert((lot.line, number, bag.restores), PastVoid { void, restored })
   state.void_log.insert((lot.line, state.void_log.count_under(lot.line) + 1), number)
-  rejoins_lot = bag.counts_in_lot() and not was.counts_in_lot()
+  rejoins_lot = bag.standing().counts_in_lot and not was.standing().counts_in_lot
   if rejoins_lot {
     lot.tally.restore(bag.grams, lot.terms)
     lot.by_head[bag.head - 1].restore(bag.grams, lot.terms)

@@ -2,7 +2,7 @@
 // answer out from the spec's words. The model calls none of the code that it checks.
 import ./acceptance { Tally, Terms }
 import ./control
-import ./state { Baseline, Line, Lot, Restore }
+import ./state { Baseline, Line, Lot, Signoff }
 import ./units { Grams }
 import ./voids
 import ./watch { Watch }
@@ -78,7 +78,7 @@ fn add_baseline(edit plant: State, product: Str, number: Int, center: Int) {
   }
 
   plant.baselines.insert(("north", product, number), baseline)
-  plant.voids_seen.insert(("north", product, number), plant.void_log.count_under("north"))
+  plant.voids_seen.insert(("north", product, number), plant.log_size("north"))
 }
 
 fn new_plant() -> State {
@@ -98,6 +98,8 @@ fn new_plant() -> State {
   plant
 }
 
+const signoff = Signoff { by: "mara", at: Moment.epoch(), reason: "checked by hand" }
+
 // Voids a bag, and checks that the only alerts to end are those that it was last shown by.
 fn check_void(edit plant: State, edit history: List<ModelBag>, number: Int) {
   history[number - 1].is_voided = true
@@ -114,7 +116,7 @@ fn check_void(edit plant: State, edit history: List<ModelBag>, number: Int) {
     alert.head != bag.head or later >= shown_by
   })
 
-  voids.void_all(edit plant, bag.lot.name, [number], "wet", "mara", Moment.epoch())
+  voids.void_all(edit plant, bag.lot.name, [number], signoff)
   expect plant.line("north").ongoing.map(it => it.alert) == expected
 }
 
@@ -127,13 +129,9 @@ fn check_change_of_mind(edit plant: State, edit history: List<ModelBag>, nth: In
   history[number - 1].is_voided = is_void
   (lot, line) = (history[number - 1].lot.name, plant.line("north"))
   if is_void {
-    voids.void_all(edit plant, lot, [number], "wet", "mara", Moment.epoch())
+    voids.void_all(edit plant, lot, [number], signoff)
   } else {
-    voids.restore_all(edit plant, lot, [number], Restore {
-      by: "mara",
-      at: Moment.epoch(),
-      reason: "dry",
-    })
+    voids.restore_all(edit plant, lot, [number], signoff)
   }
 
   expect plant.line("north") == line

@@ -136,7 +136,7 @@ fn save(edit state: State, sample: Sample, chosen_by: Str, now: Moment) -> Basel
 
   number = state.baselines.count_under((line, product)) + 1
   state.baselines.insert((line, product, number), baseline)
-  state.voids_seen.put((line, product, number), state.void_log.count_under(line))
+  state.voids_seen.put((line, product, number), state.log_size(line))
   end_alerts(edit state, line, product)
   to_json(product, number, baseline, voided_since: 0)
 }
@@ -181,7 +181,7 @@ pub fn upgrade(edit state: State) {
   for (key, baseline) in state.baselines.all().to_list() {
     if state.voids_seen.has(key) { continue }
     (line, product, number) = key
-    var place = state.void_log.count_under(line), later_voids = state.voided_since.get(key) else 0
+    var place = state.log_size(line), later_voids = state.voided_since.get(key) else 0
     while later_voids > 0 {
       bag = state.bag(line, state.logged_bag(line, place))
       if bag.product == product and was_in_period(number, baseline, bag) { later_voids -= 1 }

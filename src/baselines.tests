@@ -1,6 +1,6 @@
 import server/store
 import ./acceptance { Tally, Terms }
-import ./state { Line, Lot, Restore }
+import ./state { Line, Lot, Signoff }
 import ./voids
 import ./watch { Watch }
 
@@ -60,9 +60,10 @@ fn new_plant() -> State {
 
 // Every void and baseline has this time, so that times can't tell their order.
 const now = Moment.epoch() + 1h
+const signoff = Signoff { by: "mara", at: now, reason: "checked by hand" }
 
 fn void(edit plant: State, product: TestProduct, nth: Spare) {
-  voids.void_all(edit plant, product.name, [number_of(product, nth)], "wet", "mara", now)
+  voids.void_all(edit plant, product.name, [number_of(product, nth)], signoff)
 }
 
 // Returns the baseline's number.
@@ -124,8 +125,7 @@ test "a baseline counts those of the bags that it was made from that are voided 
         voided.add((product, nth))
       }
       :restore(product, nth) => {
-        restored = Restore { by: "mara", at: now, reason: "dry" }
-        voids.restore_all(edit plant, product.name, [number_of(product, nth)], restored)
+        voids.restore_all(edit plant, product.name, [number_of(product, nth)], signoff)
         _ = voided.swap_remove((product, nth))
       }
       :choose(product, from, to) => chosen.push(ModelBaseline {

@@ -9,7 +9,7 @@ import ./access { Operator }
 import ./history
 import ./paging { Page, PageSize }
 import ./patterns { Signal }
-import ./state { database, Bag, Restore, State, Void }
+import ./state { database, Bag, Signoff, State, Void }
 import ./units { Code, Grams, Head }
 import ./watch { Setup }
 
@@ -19,7 +19,7 @@ pub fn add_routes(edit router: http.Router<Text>) {
   router.read("GET /lots/:lot/voids", list_voided)
 }
 
-data PastVoidJson is Json { void: format.Flat<Void>, restored: Restore }
+data PastVoidJson is Json { void: format.Flat<Void>, restored: Signoff }
 
 // A bag, with the limits that were in force for its head when it was weighed.
 data Point {

@@ -27,7 +27,7 @@ pub fn Sample.read(state: State, period: Period, max_bags: Size) -> Sample {
   _ = state.product(period.product)
   line = state.line(period.line)
   by_head = List.filled(line.heads, List<Drawn>())
-  voids_seen = state.void_log.count_under(period.line)
+  voids_seen = state.log_size(period.line)
   var sample = Sample { period, by_head, last_seen: line.bags, voids_seen, max_bags }
 
   // The index is in order of time, which isn't the order of filling if the clock was set back. One
@@ -85,7 +85,7 @@ fn Sample.follow_log(edit self, state: State) {
   claim if (old self).is_drawn_from(state) { @is_drawn_from(state) }
   claim if (old self).can_find_its_voids(state) { @has_no_voided_bag(state) }
 
-  latest = state.void_log.count_under(@period.line)
+  latest = state.log_size(@period.line)
   var changed = Set<Int>()
   for place in @voids_seen + 1..latest + 1 {
     invariant every it in @voids_seen + 1..place {

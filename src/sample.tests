@@ -11,12 +11,12 @@ const terms = acceptance.Terms {
 fn void_bag(edit plant: State, line: Code, number: Int) {
   void = Void { by: "mara", at: Moment.epoch(), reason: "wet", after_close: true }
   expect plant.bags.update((line, number), bag => bag.void = copy void)
-  plant.void_log.insert((line, plant.void_log.count_under(line) + 1), number)
+  plant.log_void_or_restore(line, number)
 }
 
 fn restore_bag(edit plant: State, line: Code, number: Int) {
   expect plant.bags.update((line, number), bag => bag.void = none)
-  plant.void_log.insert((line, plant.void_log.count_under(line) + 1), number)
+  plant.log_void_or_restore(line, number)
 }
 
 test "a period with more bags than the limit is refused, and isn't cut short" {

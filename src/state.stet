@@ -19,14 +19,15 @@ import ./watch { Setup, Watch }
 // `bags` is how many it has filled, and so the number of its latest.
 pub data Line { heads: Head, bags: Size = 0, watch: Watch, ongoing: List<Ongoing> = [] }
 
+// Who voided or restored a bag, when and why.
+pub data Signoff is Json { by: Text, at: Moment, reason: Text }
+
 // The manager's word that a bag's reading was wrong. One that came after its lot was closed leaves
 // the lot's figures alone.
 pub data Void is Json { by: Text, at: Moment, reason: Text, after_close: Bool }
 
-// The manager's word that a void was a mistake.
-pub data Restore is Json { by: Text, at: Moment, reason: Text }
-
-pub data PastVoid { void: Void, restored: Restore }
+// A void that the manager took back as a mistake.
+pub data PastVoid { void: Void, restored: Signoff }
 
 // `at` is when the server received it, and `baseline` is the number of the one in force then.
 // `restores` is how many past voids it has. It `stays_out` of a lot that was closed without it,
@@ -161,6 +162,13 @@ pub fn State.bag(self, line: Code, number: Int) -> Bag {
   claim @bags.row((line, number)) == some(result)
 
   @bags.get((line, number)) else panic("a bag is never removed")
+}
+
+// How many voids and restores a line has had.
+pub fn State.log_size(self, line: Code) -> Int { @void_log.count_under(line) }
+
+pub fn State.log_void_or_restore(edit self, line: Code, number: Int) {
+  @void_log.insert((line, @log_size(line) + 1), number)
 }
 
 // The number of the bag at this place in a line's log of voids and restores.

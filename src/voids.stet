@@ -2,6 +2,7 @@
 import error
 import json { Json }
 import server/http { Request, Response }
+import server/saved_state { Tx }
 import server/verbs { Verbs }
 import ./access { Manager }
 import ./alerts
@@ -10,14 +11,14 @@ import ./history { lines_remember_their_bags }
 import ./ledger { lots_add_up, only_changes_open_lots }
 import ./lots
 import ./patterns { longest_span }
-import ./state { database, Bag, Line, PastVoid, Restore, State, Void }
+import ./state { database, Bag, Line, PastVoid, Signoff, State, Void }
 import ./units { Code, Head }
 
 const max_bags = 1_000
 const max_reason_chars = 200
 
 pub fn add_routes(edit router: http.Router<Text>) {
-  router.write("POST /lots/:lot/voids", add)
+  router.write("POST /lots/:lot/voids", void)
   router.write("POST /lots/:lot/restores", restore)
 }
 
@@ -29,22 +30,26 @@ type Reason = Text
 
 data Chosen is Json { bags: Numbers, reason: Reason }
 
+fn Chosen.signoff(self, tx: Tx) -> Signoff {
+  Signoff { by: tx.user_id, at: tx.now, reason: @reason }
+}
+
 // If one bag is refused, none is voided.
-fn add(manager: Manager, request: Request, lot: Code, chosen: Chosen) -> Response {
+fn void(manager: Manager, request: Request, lot: Code, chosen: Chosen) -> Response {
   database.write(request, manager, (state, tx) => {
-    void_all(edit state, lot, chosen.bags, chosen.reason, tx.user_id, tx.now)
+    void_all(edit state, lot, chosen.bags, chosen.signoff(tx))
     http.json_of(200, lots.report(state, lot, state.lot(lot)))
   })
 }
 
-pub fn void_all(edit state: State, code: Code, numbers: [Int], reason: Str, by: Str, now: Moment) {
+pub fn void_all(edit state: State, lot_code: Code, numbers: [Int], signoff: Signoff) {
   // No void changes a closed lot or a saved baseline.
   claim only_changes_open_lots(old state, state)
   claim identical(state.baselines, (old state).baselines)
   claim if succeeds and lines_remember_their_bags(old state) { lines_remember_their_bags(state) }
   claim if succeeds and lots_add_up(old state) { lots_add_up(state) }
 
-  lot = state.lot(code)
+  lot = state.lot(lot_code)
   var voided = List<(Int, Bag)>()
   for number in numbers {
     invariant only_changes_open_lots(old state, state)
@@ -52,9 +57,7 @@ pub fn void_all(edit state: State, code: Code, numbers: [Int], reason: Str, by: 
     invariant if lines_remember_their_bags(old state) { lines_remember_their_bags(state) }
     invariant if lots_add_up(old state) { lots_add_up(state) }
 
-    if void_bag(edit state, code, number, reason, by, now) is some(bag) {
-      voided.push((number, bag))
-    }
+    if void_bag(edit state, lot_code, number, signoff) is some(bag) { voided.push((number, bag)) }
   }
 
   baselines.count_voided(edit state, lot.line, lot.product, voided, step: 1)
@@ -64,9 +67,9 @@ pub fn void_all(edit state: State, code: Code, numbers: [Int], reason: Str, by: 
 }
 
 // Returns the bag, or none if it was already voided, and so keeps that void.
-fn void_bag(edit state: State, code: Code, number: Int, reason: Str, by: Str, now: Moment) -> Bag? {
+fn void_bag(edit state: State, lot_code: Code, number: Int, signoff: Signoff) -> Bag? {
   claim if succeeds {
-    is_on_record(old state, state, code, number, reason, by, now)
+    is_void_on_record(old state, state, lot_code, number, signoff)
   }
 
   // It leaves each figure of an open lot and its head, and no later run or drift reaches past it.
@@ -76,10 +79,10 @@ fn void_bag(edit state: State, code: Code, number: Int, reason: Str, by: Str, no
   claim identical(state.baselines, (old state).baselines)
 
   // Any bag of the lot can be voided, and no other.
-  claim succeeds == is_in_lot(old state, code, number)
+  claim succeeds == is_in_lot(old state, lot_code, number)
 
-  var lot = state.lot(code), line = state.line(lot.line)
-  bag = bag_of_lot(state, code, lot.line, line.bags, number)
+  var lot = state.lot(lot_code), line = state.line(lot.line)
+  bag = bag_of_lot(state, lot_code, lot.line, line.bags, number)
   if bag.void is not none { return none }
 
   spec key = (lot.line, number)
@@ -87,15 +90,15 @@ fn void_bag(edit state: State, code: Code, number: Int, reason: Str, by: Str, no
   line.watch.void(number, bag.head, filled_since)
   state.lines.put(lot.line, line)
 
-  void = Void { by, at: now, reason, after_close: lot.closed_at is not none }
-  voided = Bag { ..bag, void }
+  Signoff { by, at, reason } = signoff
+  voided = Bag { ..bag, void: Void { by, at, reason, after_close: lot.closed_at is not none } }
   state.bags.put((lot.line, number), voided)
-  state.void_log.insert((lot.line, state.void_log.count_under(lot.line) + 1), number)
+  state.log_void_or_restore(lot.line, number)
   leaves_lot = bag.standing().counts_in_lot and not voided.standing().counts_in_lot
   if leaves_lot {
     lot.tally.void(bag.grams, lot.terms)
     lot.by_head[bag.head - 1].void(bag.grams, lot.terms)
-    state.lots.put(code, lot)
+    state.lots.put(lot_code, lot)
   }
 
   proof if lines_remember_their_bags(old state) {
@@ -106,23 +109,21 @@ fn void_bag(edit state: State, code: Code, number: Int, reason: Str, by: Str, no
   bag
 }
 
-spec fn is_in_lot(state: State, code: Code, number: Int) -> Bool {
-  lot = state.lots.row(code) else return false
+spec fn is_in_lot(state: State, lot_code: Code, number: Int) -> Bool {
+  lot = state.lots.row(lot_code) else return false
   line = state.lines.row(lot.line) else return false
-  1 <= number <= line.bags and state.bags.row((lot.line, number))?.lot == some(code)
+  1 <= number <= line.bags and state.bags.row((lot.line, number))?.lot == some(lot_code)
 }
 
 // Whether that bag is as it was but for its void, and no other has changed.
-spec fn is_on_record(
+spec fn is_void_on_record(
   before: State,
   after: State,
-  code: Code,
+  lot_code: Code,
   number: Int,
-  reason: Str,
-  by: Str,
-  now: Moment,
+  signoff: Signoff,
 ) -> Bool {
-  lot = before.lots.row(code) else return false
+  lot = before.lots.row(lot_code) else return false
   was = before.bags.row((lot.line, number)) else return false
   bag = after.bags.row((lot.line, number)) else return false
   void = bag.void else return false
@@ -131,66 +132,67 @@ spec fn is_on_record(
     and if was.void is some(first) {
       void == first
     } else {
-      (void.by == by and void.at == now and void.reason == reason)
+      (void.by == signoff.by and void.at == signoff.at and void.reason == signoff.reason)
         and void.after_close == (lot.closed_at is not none)
     }
 }
 
 // This is done once for all of a request's bags, since each alert may have to ask every head again.
-fn revise_alerts(edit state: State, code: Code, voided: [(Int, Bag)]) {
+fn revise_alerts(edit state: State, line_code: Code, voided: [(Int, Bag)]) {
   bags = voided.map(((number, bag)) => alerts.VoidedBag {
     bag: number,
     head: bag.head,
-    next_bag: filled_after(state, code, number, bag.head, most: 1).first(),
+    next_bag: filled_after(state, line_code, number, bag.head, most: 1).first(),
   })
 
-  var line = state.line(code)
+  var line = state.line(line_code)
   setup = line.watch.setup else panic("a line that has filled a bag has a setup")
-  limits = state.control_limits(code, line.heads, setup)
+  limits = state.control_limits(line_code, line.heads, setup)
   ended = alerts.observe_void(edit line.ongoing, bags, alerts.LineView(line.watch, limits))
-  for alert in ended { state.save_alert(code, alert) }
-  state.lines.put(code, line)
+  for alert in ended { state.save_alert(line_code, alert) }
+  state.lines.put(line_code, line)
 }
 
 // How many bags a head has filled after this one, as far back as its line remembers them.
-fn count_filled_since(state: State, code: Code, line: Line, number: Int, head: Head) -> Size {
-  claim if history.remembers_its_bags(state.bags, code, line) and line.watch.setup is not none {
+fn count_filled_since(state: State, line_code: Code, line: Line, number: Int, head: Head) -> Size {
+  claim if history.remembers_its_bags(state.bags, line_code, line)
+      and line.watch.setup is not none {
     result == line.watch.trails.latest_nine(head).count(it => it > number)
   }
 
   marks = line.watch.trails.of(head).last_items(longest_span)
-  prove if history.remembers_its_bags(state.bags, code, line)
+  prove if history.remembers_its_bags(state.bags, line_code, line)
       and line.watch.setup is some(setup)
       and head <= line.watch.by_head.size {
-    history.numbers_since_change(state.bags, code, line.bags, setup, head).last_items(9).size
+    history.numbers_since_change(state.bags, line_code, line.bags, setup, head).last_items(9).size
         == marks.size
-      and history.weights_since_change(state.bags, code, line.bags, setup, head).last_items(9).size
+      and history.weights_since_change(state.bags, line_code, line.bags, setup, head)
+          .last_items(9).size
         == line.watch.by_head[head - 1].size
   }
 
   if marks.size >= line.watch.by_head[head - 1].size { return marks.count(it => it.bag > number) }
 
   // The line was saved before there were trails, so it has weights without their numbers.
-  filled_after(state, code, number, head, most: longest_span).size
+  filled_after(state, line_code, number, head, most: longest_span).size
 }
 
 // The numbers of the next bags that a head filled after this one.
-fn filled_after(state: State, code: Code, number: Int, head: Head, most: Size) -> List<Int> {
-  own = state.bags.all_with_key(it => it.head, (code, head))
-  own.after((code, number)).limit(most).keys().map(key => key.1)
+fn filled_after(state: State, line_code: Code, number: Int, head: Head, most: Size) -> List<Int> {
+  own = state.bags.all_with_key(it => it.head, (line_code, head))
+  own.after((line_code, number)).limit(most).keys().map(key => key.1)
 }
 
 // If one bag is refused, none is restored.
 fn restore(manager: Manager, request: Request, lot: Code, chosen: Chosen) -> Response {
   database.write(request, manager, (state, tx) => {
-    restored = Restore { by: tx.user_id, at: tx.now, reason: chosen.reason }
-    restore_all(edit state, lot, chosen.bags, restored)
+    restore_all(edit state, lot, chosen.bags, chosen.signoff(tx))
     http.json_of(200, lots.report(state, lot, state.lot(lot)))
   })
 }
 
 // The line isn't told, so its runs, drifts and alerts go on treating the bags as voided.
-pub fn restore_all(edit state: State, code: Code, numbers: [Int], restored: Restore) {
+pub fn restore_all(edit state: State, lot_code: Code, numbers: [Int], signoff: Signoff) {
   // No restore changes a closed lot, a saved baseline or an alert.
   claim only_changes_open_lots(old state, state)
   claim identical(state.baselines, (old state).baselines)
@@ -198,19 +200,19 @@ pub fn restore_all(edit state: State, code: Code, numbers: [Int], restored: Rest
   claim if succeeds and lines_remember_their_bags(old state) { lines_remember_their_bags(state) }
   claim if succeeds and lots_add_up(old state) { lots_add_up(state) }
 
-  lot = state.lot(code)
+  lot = state.lot(lot_code)
   var bags = List<(Int, Bag)>()
   for number in numbers {
-    if restore_bag(edit state, code, number, restored) is some(bag) { bags.push((number, bag)) }
+    if restore_bag(edit state, lot_code, number, signoff) is some(bag) { bags.push((number, bag)) }
   }
 
   baselines.count_voided(edit state, lot.line, lot.product, bags, step: -1)
 }
 
 // Returns the bag, or none if it wasn't voided.
-fn restore_bag(edit state: State, code: Code, number: Int, restored: Restore) -> Bag? {
+fn restore_bag(edit state: State, lot_code: Code, number: Int, signoff: Signoff) -> Bag? {
   claim if succeeds {
-    is_restore_on_record(old state, state, code, number, restored)
+    is_restore_on_record(old state, state, lot_code, number, signoff)
   }
 
   // It counts once in an open lot again, and still no run or drift reaches past it.
@@ -220,23 +222,23 @@ fn restore_bag(edit state: State, code: Code, number: Int, restored: Restore) ->
   claim identical(state.baselines, (old state).baselines)
 
   // It's refused for just the bags that a void is.
-  claim succeeds == is_in_lot(old state, code, number)
+  claim succeeds == is_in_lot(old state, lot_code, number)
 
-  var lot = state.lot(code)
-  was = bag_of_lot(state, code, lot.line, state.line(lot.line).bags, number)
+  var lot = state.lot(lot_code)
+  was = bag_of_lot(state, lot_code, lot.line, state.line(lot.line).bags, number)
   void = was.void else return none
 
   spec key = (lot.line, number)
   stays_out = lot.closed_at is not none and not was.standing().counts_in_lot
   bag = Bag { ..was, void: none, restores: was.restores + 1, stays_out }
   state.bags.put((lot.line, number), bag)
-  state.past_voids.insert((lot.line, number, bag.restores), PastVoid { void, restored })
-  state.void_log.insert((lot.line, state.void_log.count_under(lot.line) + 1), number)
+  state.past_voids.insert((lot.line, number, bag.restores), PastVoid { void, restored: signoff })
+  state.log_void_or_restore(lot.line, number)
   rejoins_lot = bag.standing().counts_in_lot and not was.standing().counts_in_lot
   if rejoins_lot {
     lot.tally.restore(bag.grams, lot.terms)
     lot.by_head[bag.head - 1].restore(bag.grams, lot.terms)
-    state.lots.put(code, lot)
+    state.lots.put(lot_code, lot)
   }
 
   proof if lines_remember_their_bags(old state) {
@@ -252,11 +254,11 @@ fn restore_bag(edit state: State, code: Code, number: Int, restored: Restore) ->
 spec fn is_restore_on_record(
   before: State,
   after: State,
-  code: Code,
+  lot_code: Code,
   number: Int,
-  restored: Restore,
+  signoff: Signoff,
 ) -> Bool {
-  lot = before.lots.row(code) else return false
+  lot = before.lots.row(lot_code) else return false
   was = before.bags.row((lot.line, number)) else return false
   bag = after.bags.row((lot.line, number)) else return false
   void = was.void else return identical(after, before)
@@ -267,14 +269,14 @@ spec fn is_restore_on_record(
     and bag.stays_out == (lot.closed_at is not none and (was.stays_out or not void.after_close))
     and after.past_voids.differs_only_at(before.past_voids, key)
     and before.past_voids.row(key) is none
-    and after.past_voids.row(key) == some(PastVoid { void, restored })
+    and after.past_voids.row(key) == some(PastVoid { void, restored: signoff })
 }
 
 // `latest` is the number of the line's latest bag.
-fn bag_of_lot(state: State, lot: Code, line: Code, latest: Int, number: Int) -> Bag {
+fn bag_of_lot(state: State, lot_code: Code, line_code: Code, latest: Int, number: Int) -> Bag {
   if not (1 <= number <= latest) { fail unknown_bag(number) }
-  bag = state.bag(line, number)
-  if bag.lot != lot { fail unknown_bag(number) }
+  bag = state.bag(line_code, number)
+  if bag.lot != lot_code { fail unknown_bag(number) }
   bag
 }
 

@@ -269,7 +269,7 @@ test "each void goes at the end of its line's log, and nothing else does" {
   expect not is_allowed_from(plant, manager_role, state => state.void_log.put(("north", 2), 1))
 }
 
-const usual_restore = Restore { by: "someone", at: Moment.epoch(), reason: "wrong number" }
+const usual_restore = Signoff { by: "someone", at: Moment.epoch(), reason: "wrong number" }
 
 fn plant_with_a_void(grams: Weight = 500) -> State {
   var plant = plant_with_a_bag(grams)
@@ -278,7 +278,7 @@ fn plant_with_a_void(grams: Weight = 500) -> State {
 }
 
 // Restores that bag, and puts it back in its lot if that's open.
-fn restore_bag(edit state: State, restored: Restore = usual_restore) {
+fn restore_bag(edit state: State, restored: Signoff = usual_restore) {
   (was, is_closed) = (state.bag("north", 1), state.lot("open").closed_at is not none)
   state.bags.put(("north", 1), Bag { ..was, void: none, restores: 1, stays_out: is_closed })
   state.past_voids.put(("north", 1, 1), PastVoid { void: usual_void, restored })
@@ -298,8 +298,8 @@ test "only the manager restores a bag, and the restore says who did and when" {
   }
 
   untrue = each(
-    Restore { ..usual_restore, by: "another" },
-    Restore { ..usual_restore, at: Moment.epoch() - 1ms },
+    Signoff { ..usual_restore, by: "another" },
+    Signoff { ..usual_restore, at: Moment.epoch() - 1ms },
   )
 
   expect not is_allowed_from(plant, manager_role, state => restore_bag(edit state, untrue))

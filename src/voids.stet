@@ -11,7 +11,7 @@ import ./history { lines_remember_their_bags }
 import ./ledger { lots_add_up, only_changes_open_lots }
 import ./lots
 import ./patterns { longest_span }
-import ./state { database, Bag, Line, PastVoid, Signoff, State, Void }
+import ./state { Lot, database, Bag, Line, PastVoid, Signoff, State, Void }
 import ./units { Code, Head }
 
 const max_bags = 1_000
@@ -81,31 +81,26 @@ fn void_bag(edit state: State, lot_code: Code, number: Int, signoff: Signoff) ->
   // Any bag of the lot can be voided, and no other.
   claim succeeds == is_in_lot(old state, lot_code, number)
 
-  var lot = state.lot(lot_code), line = state.line(lot.line)
-  bag = bag_of_lot(state, lot_code, lot.line, line.bags, number)
-  if bag.void is not none { return none }
+  lot = state.lot(lot_code)
+  var line = state.line(lot.line)
+  was = bag_of_lot(state, lot_code, lot.line, line.bags, number)
+  if was.void is not none { return none }
 
-  spec key = (lot.line, number)
-  filled_since = count_filled_since(state, lot.line, line, number, bag.head)
-  line.watch.void(number, bag.head, filled_since)
+  filled_since = line.watch.count_filled_since(number, was.head)
+    else filled_after(state, lot.line, number, was.head, most: longest_span).size
+  line.watch.void(number, was.head, filled_since)
   state.lines.put(lot.line, line)
 
+  spec line_code = lot.line
   Signoff { by, at, reason } = signoff
-  voided = Bag { ..bag, void: Void { by, at, reason, after_close: lot.closed_at is not none } }
-  state.bags.put((lot.line, number), voided)
-  state.log_void_or_restore(lot.line, number)
-  leaves_lot = bag.standing().counts_in_lot and not voided.standing().counts_in_lot
-  if leaves_lot {
-    lot.tally.void(bag.grams, lot.terms)
-    lot.by_head[bag.head - 1].void(bag.grams, lot.terms)
-    state.lots.put(lot_code, lot)
-  }
+  bag = Bag { ..was, void: Void { by, at, reason, after_close: lot.closed_at is not none } }
+  save_change(edit state, lot, number, was, bag)
 
   proof if lines_remember_their_bags(old state) {
-    history.lines_follow_a_void(old state, state, key.0, number)
+    history.a_line_can_count_since(old state, line_code, number, was.head)
+    history.lines_follow_a_void(old state, state, line_code, number)
   }
 
-  proof if leaves_lot { ledger.lots_keep_up(old state, state, key) }
   bag
 }
 
@@ -151,30 +146,6 @@ fn revise_alerts(edit state: State, line_code: Code, voided: [(Int, Bag)]) {
   ended = alerts.observe_void(edit line.ongoing, bags, alerts.LineView(line.watch, limits))
   for alert in ended { state.save_alert(line_code, alert) }
   state.lines.put(line_code, line)
-}
-
-// How many bags a head has filled after this one, as far back as its line remembers them.
-fn count_filled_since(state: State, line_code: Code, line: Line, number: Int, head: Head) -> Size {
-  claim if history.remembers_its_bags(state.bags, line_code, line)
-      and line.watch.setup is not none {
-    result == line.watch.trails.latest_nine(head).count(it => it > number)
-  }
-
-  marks = line.watch.trails.of(head).last_items(longest_span)
-  prove if history.remembers_its_bags(state.bags, line_code, line)
-      and line.watch.setup is some(setup)
-      and head <= line.watch.by_head.size {
-    history.numbers_since_change(state.bags, line_code, line.bags, setup, head).last_items(9).size
-        == marks.size
-      and history.weights_since_change(state.bags, line_code, line.bags, setup, head)
-          .last_items(9).size
-        == line.watch.by_head[head - 1].size
-  }
-
-  if marks.size >= line.watch.by_head[head - 1].size { return marks.count(it => it.bag > number) }
-
-  // The line was saved before there were trails, so it has weights without their numbers.
-  filled_after(state, line_code, number, head, most: longest_span).size
 }
 
 // The numbers of the next bags that a head filled after this one.
@@ -224,28 +195,20 @@ fn restore_bag(edit state: State, lot_code: Code, number: Int, signoff: Signoff)
   // It's refused for just the bags that a void is.
   claim succeeds == is_in_lot(old state, lot_code, number)
 
-  var lot = state.lot(lot_code)
+  lot = state.lot(lot_code)
   was = bag_of_lot(state, lot_code, lot.line, state.line(lot.line).bags, number)
   void = was.void else return none
 
   spec key = (lot.line, number)
   stays_out = lot.closed_at is not none and not was.standing().counts_in_lot
   bag = Bag { ..was, void: none, restores: was.restores + 1, stays_out }
-  state.bags.put((lot.line, number), bag)
   state.past_voids.insert((lot.line, number, bag.restores), PastVoid { void, restored: signoff })
-  state.log_void_or_restore(lot.line, number)
-  rejoins_lot = bag.standing().counts_in_lot and not was.standing().counts_in_lot
-  if rejoins_lot {
-    lot.tally.restore(bag.grams, lot.terms)
-    lot.by_head[bag.head - 1].restore(bag.grams, lot.terms)
-    state.lots.put(lot_code, lot)
-  }
+  save_change(edit state, lot, number, was, bag)
 
   proof if lines_remember_their_bags(old state) {
     history.lines_ignore_a_restore(old state, state, key)
   }
 
-  proof if rejoins_lot { ledger.lots_keep_up(old state, state, key) }
   bag
 }
 
@@ -270,6 +233,31 @@ spec fn is_restore_on_record(
     and after.past_voids.differs_only_at(before.past_voids, key)
     and before.past_voids.row(key) is none
     and after.past_voids.row(key) == some(PastVoid { void, restored: signoff })
+}
+
+// Saves and logs a bag that has been voided or restored. If that takes it out of its lot's figures,
+// or puts it back, they follow.
+fn save_change(edit state: State, take lot: Lot, number: Int, was: Bag, bag: Bag) {
+  proved require state.lots.row(was.lot) == some(lot)
+  proved require state.bags.row((lot.line, number)) == some(was)
+  proved require bag.lot == was.lot and bag.head == was.head and bag.grams == was.grams
+
+  spec key = (lot.line, number)
+  state.bags.put((lot.line, number), bag)
+  state.log_void_or_restore(lot.line, number)
+
+  counts = bag.standing().counts_in_lot
+  if counts == was.standing().counts_in_lot { return }
+  if counts {
+    lot.tally.restore(bag.grams, lot.terms)
+    lot.by_head[bag.head - 1].restore(bag.grams, lot.terms)
+  } else {
+    lot.tally.void(bag.grams, lot.terms)
+    lot.by_head[bag.head - 1].void(bag.grams, lot.terms)
+  }
+
+  state.lots.put(bag.lot, lot)
+  proof ledger.lots_keep_up(old state, state, key)
 }
 
 // `latest` is the number of the line's latest bag.

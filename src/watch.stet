@@ -54,6 +54,15 @@ pub fn Watch.add(edit self, setup: Setup, bag: Int, head: Head, grams: Weight) {
   @trails.add(head, Mark { bag, grams })
 }
 
+// How many of a head's latest nine bags came after this one. Returns none if the line was saved
+// before there were trails, and still has weights without their numbers.
+pub fn Watch.count_filled_since(self, bag: Int, head: Head) -> Size? {
+  require head <= @by_head.size
+
+  marks = @trails.of(head).last_items(longest_span)
+  if marks.size < @by_head[head - 1].size { none } else { marks.count(it => it.bag > bag) }
+}
+
 // This bag has been voided, and its head has filled `filled_since` more. Only those can be
 // part of a later run or drift.
 pub fn Watch.void(edit self, bag: Int, head: Head, filled_since: Size) {

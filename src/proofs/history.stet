@@ -153,6 +153,25 @@ proof fn later_numbers_come_last(
   later_numbers_come_last(bags, code, voided, last - 1, setup, head, most - 1)
 }
 
+// A line that remembers its bags has the number of each, so it can count those after any one.
+pub proof fn a_line_can_count_since(state: State, code: Code, number: Int, head: Head) {
+  claim if state.lines.row(code) is some(line)
+      and remembers_its_bags(state.bags, code, line)
+      and (line.watch.setup is not none and head <= line.watch.by_head.size) {
+    line.watch.count_filled_since(number, head) is some(count)
+      and count == line.watch.trails.latest_nine(head).count(it => it > number)
+  }
+
+  line = state.lines.row(code) else return
+  setup = line.watch.setup else return
+  prove if remembers_its_bags(state.bags, code, line) and head <= line.watch.by_head.size {
+    numbers_since_change(state.bags, code, line.bags, setup, head).last_items(9).size
+        == line.watch.trails.latest_nine(head).size
+      and weights_since_change(state.bags, code, line.bags, setup, head).last_items(9).size
+        == line.watch.by_head[head - 1].size
+  }
+}
+
 // What `Watch.void` does, given how many of the head's latest nine came after the voided bag.
 spec fn is_after_void(watch: Watch, was: Watch, voided: Int, head: Head) -> Bool {
   later = was.trails.latest_nine(head).count(it => it > voided)

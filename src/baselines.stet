@@ -9,7 +9,7 @@ import ./control
 import ./history
 import ./paging { Page, Wanted }
 import ./sample { Period, Sample }
-import ./state { database, Bag, Baseline, State }
+import ./state { database, Baseline, State }
 import ./units { Code, Grams, Weight }
 
 // This keeps a request well within its time limit.
@@ -139,57 +139,6 @@ fn save(edit state: State, sample: Sample, chosen_by: Str, now: Moment) -> Basel
   state.voids_seen.put((line, product, number), state.log_size(line))
   end_alerts(edit state, line, product)
   to_json(product, number, baseline, voided_since: 0)
-}
-
-// These bags of one line and product have just been voided, or restored if `step` is -1. Moves the
-// `voided_since` of each baseline that was made from them.
-pub fn count_voided(edit state: State, line: Code, product: Code, bags: [(Int, Bag)], step: Int) {
-  places = bags.map(((number, _)) => {
-    state.void_log.all_with_key(it => it.bag, (line, number)).keys().map(key => key.1)
-  })
-
-  for (key, baseline) in state.baselines.all().under((line, product)).to_list() {
-    seen = state.voids_seen.get(key) else panic("`upgrade` has run")
-    var change = 0
-    for index, (_, bag) in bags {
-      // A bag's entries in the log are voids and restores by turns.
-      was_voided_then = places[index].count(place => place <= seen) % 2 == 1
-      if was_in_period(key.2, baseline, bag) and not was_voided_then { change += step }
-    }
-
-    if change != 0 {
-      state.voided_since.put(key, (state.voided_since.get(key) else 0) + change)
-    }
-  }
-}
-
-// If the clock was set back, a bag can have a time in the period though it came after the baseline.
-// It was then weighed under that baseline or a later one.
-fn was_in_period(number: Int, baseline: Baseline, bag: Bag) -> Bool {
-  baseline.from <= bag.at <= baseline.to and (bag.baseline else 0) < number
-}
-
-pub fn need_upgrade(state: State) -> Bool {
-  state.baselines.all().keys().any(key => not state.voids_seen.has(key))
-}
-
-// Fills in `voids_seen` for the baselines that were saved before there were restores. It has to run
-// before the first restore, while the last `voided_since` of a period's bags in the log are still
-// just those that were voided after its baseline. Their times can't tell, since two may be the same
-// and the clock may have been set back.
-pub fn upgrade(edit state: State) {
-  for (key, baseline) in state.baselines.all().to_list() {
-    if state.voids_seen.has(key) { continue }
-    (line, product, number) = key
-    var place = state.log_size(line), later_voids = state.voided_since.get(key) else 0
-    while later_voids > 0 {
-      bag = state.bag(line, state.logged_bag(line, place))
-      if bag.product == product and was_in_period(number, baseline, bag) { later_voids -= 1 }
-      place -= 1
-    }
-
-    state.voids_seen.put(key, place)
-  }
 }
 
 // They were raised under the baseline that's being replaced.

@@ -19,6 +19,7 @@ import ./lots
 import ./products
 import ./state { database }
 import ./status
+import ./upgrade
 import ./voids
 
 fn add_routes(edit router: http.Router<Text>) {
@@ -48,8 +49,8 @@ fn main() {
   http_config.validate(host)
   with saved_state.Store = saved_state_disk.open(database, store_options) {
     // Even an empty change can fail on a full disk, when the server should still answer reads.
-    if baselines.need_upgrade(database.state()) {
-      database.change(rules.no_caller(), (state, _) => baselines.upgrade(edit state))
+    if upgrade.is_needed(database.state()) {
+      database.change(rules.no_caller(), (state, _) => upgrade.run(edit state))
     }
 
     cores.each(config.core_count(port), _ => {

@@ -8,14 +8,14 @@ pub data Period { line: Code, product: Code, from: Moment, to: Moment }
 
 pub data Drawn { bag: Int, grams: Weight }
 
-// `by_head` starts with head 1, and leaves out voided bags, though `count` has them. `last_seen`
-// and `voids_seen` are how many bags and entries of its log the line had when they were read. No
-// other module can write these, so none can add a bag from outside the period.
+// `by_head` starts with head 1, and leaves out voided bags, though `count` has them. When they were
+// read, the line had `last_seen` bags, and `log_size` voids and restores. No other module can write
+// these, so none can add a bag from outside the period.
 pub type Sample {
   pub readonly period: Period,
   pub readonly by_head: List<List<Drawn>>,
   last_seen: Int,
-  voids_seen: Int,
+  log_size: Int,
   count: Size = 0,
   max_bags: Size,
 }
@@ -27,8 +27,8 @@ pub fn Sample.read(state: State, period: Period, max_bags: Size) -> Sample {
   _ = state.product(period.product)
   line = state.line(period.line)
   by_head = List.filled(line.heads, List<Drawn>())
-  voids_seen = state.log_size(period.line)
-  var sample = Sample { period, by_head, last_seen: line.bags, voids_seen, max_bags }
+  log_size = state.log_size(period.line)
+  var sample = Sample { period, by_head, last_seen: line.bags, log_size, max_bags }
 
   // The index is in order of time, which isn't the order of filling if the clock was set back. One
   // more than the most is enough to refuse the period.
@@ -87,8 +87,8 @@ fn Sample.follow_log(edit self, state: State) {
 
   latest = state.log_size(@period.line)
   var changed = Set<Int>()
-  for place in @voids_seen + 1..latest + 1 {
-    invariant every it in @voids_seen + 1..place {
+  for place in @log_size + 1..latest + 1 {
+    invariant every it in @log_size + 1..place {
       state.void_log.row((@period.line, it)) is some(bag) and changed.has(bag)
     }
 
@@ -98,14 +98,14 @@ fn Sample.follow_log(edit self, state: State) {
   for edit bags in @by_head { bags.retain(it => not changed.has(it.bag)) }
   for number in changed { @draw(number, state.bag(@period.line, number)) }
   for edit bags in @by_head { bags.sort_by_int(it => it.bag) }
-  @voids_seen = latest
+  @log_size = latest
 }
 
 // `bag` is one of the period's line, and hasn't been counted yet.
 fn Sample.offer(edit self, number: Int, bag: Bag) {
   // A bag is added to its own head's exactly when it's in the period and isn't voided.
   claim @period == old @period and @by_head.size == old @by_head.size
-  claim @voids_seen == old @voids_seen
+  claim @log_size == old @log_size
   claim if succeeds {
     every i in 0..@by_head.size {
       @by_head[i]
@@ -163,7 +163,7 @@ spec fn Sample.can_find_its_voids(self, state: State) -> Bool {
   every i in 0..@by_head.size {
     every drawn in @by_head[i] {
       state.bags.row((line, drawn.bag))?.void is none or any key: (Code, Int) {
-        (key.0 == line and @voids_seen < key.1 <= state.void_log.count_in(:under(line)))
+        (key.0 == line and @log_size < key.1 <= state.void_log.count_in(:under(line)))
           and state.void_log.row(key) == some(drawn.bag)
       }
     }

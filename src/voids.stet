@@ -6,13 +6,13 @@ import server/saved_state { Tx }
 import server/verbs { Verbs }
 import ./access { Manager }
 import ./alerts
-import ./baselines
 import ./history { lines_remember_their_bags }
 import ./ledger { lots_add_up, only_changes_open_lots }
 import ./lots
 import ./patterns { longest_span }
 import ./state { Lot, database, Bag, Line, PastVoid, Signoff, State, Void }
 import ./units { Code, Head }
+import ./voided_since
 
 const max_bags = 1_000
 const max_reason_chars = 200
@@ -60,7 +60,7 @@ pub fn void_all(edit state: State, lot_code: Code, numbers: [Int], signoff: Sign
     if void_bag(edit state, lot_code, number, signoff) is some(bag) { voided.push((number, bag)) }
   }
 
-  baselines.count_voided(edit state, lot.line, lot.product, voided, step: 1)
+  voided_since.record_voids(edit state, lot.line, lot.product, voided)
 
   // A bag that was restored has had no say in any alert since its first void.
   revise_alerts(edit state, lot.line, voided.filter(((_, bag)) => bag.restores == 0))
@@ -172,12 +172,14 @@ pub fn restore_all(edit state: State, lot_code: Code, numbers: [Int], signoff: S
   claim if succeeds and lots_add_up(old state) { lots_add_up(state) }
 
   lot = state.lot(lot_code)
-  var bags = List<(Int, Bag)>()
+  var restored = List<(Int, Bag)>()
   for number in numbers {
-    if restore_bag(edit state, lot_code, number, signoff) is some(bag) { bags.push((number, bag)) }
+    if restore_bag(edit state, lot_code, number, signoff) is some(bag) {
+      restored.push((number, bag))
+    }
   }
 
-  baselines.count_voided(edit state, lot.line, lot.product, bags, step: -1)
+  voided_since.record_restores(edit state, lot.line, lot.product, restored)
 }
 
 // Returns the bag, or none if it wasn't voided.

@@ -145,12 +145,18 @@ fn Ongoing.revise_scope(edit self) {
 
 fn verdict(witnesses: [Witness]) -> Scope {
   spec others = witnesses.count(it => it is not :excluded)
-  claim (result is :line) == (2 * witnesses.count(it => it.followed()) > others)
-  claim (result is :head) == (others > 0 and 2 * witnesses.count(it => it.stayed()) >= others)
+  claim (result is :line) == (2 * count_followed(witnesses) > others)
+  claim (result is :head) == (others > 0 and 2 * count_stayed(witnesses) >= others)
 
   // Nobody is sent to a head unless another stayed put, or to the line unless another moved too.
-  claim if result is :head { witnesses.any(it => it.stayed()) }
-  claim if result is :line { witnesses.any(it => it.followed()) }
+  claim if result is :head {
+    witnesses.any(it => it is :stayed_provisional | :stayed_settled)
+  }
+
+  claim if result is :line {
+    witnesses.any(it => it is :followed_provisional | :followed_settled)
+  }
+
   claim if others > 0 and not witnesses.has(:waiting) { result is not :undecided }
 
   proof each_witness_is_counted(witnesses)
@@ -160,11 +166,18 @@ fn verdict(witnesses: [Witness]) -> Scope {
   :undecided
 }
 
+// The claims name the cases themselves, so that they don't share a slip in Witness's methods.
+spec fn count_followed(witnesses: [Witness]) -> Int {
+  witnesses.count(it => it is :followed_provisional | :followed_settled)
+}
+
+spec fn count_stayed(witnesses: [Witness]) -> Int {
+  witnesses.count(it => it is :stayed_provisional | :stayed_settled)
+}
+
 proof fn each_witness_is_counted(witnesses: [Witness]) {
   claim witnesses.count(it => it is not :excluded)
-    == witnesses.count(it => it is :waiting)
-      + witnesses.count(it => it.followed())
-      + witnesses.count(it => it.stayed())
+    == witnesses.count(it => it is :waiting) + count_followed(witnesses) + count_stayed(witnesses)
 
   if witnesses.size > 0 { each_witness_is_counted(witnesses[..witnesses.size - 1]) }
 }
@@ -172,7 +185,7 @@ proof fn each_witness_is_counted(witnesses: [Witness]) {
 // Rule 7, as far as the witnesses have answered. Their verdict holds if they have one. Either way,
 // a head isn't blamed while most answers say followed, nor the line while at least half say stayed.
 spec fn Ongoing.is_fair(self) -> Bool {
-  (followed, stayed) = (@witnesses.count(it => it.followed()), @witnesses.count(it => it.stayed()))
+  (followed, stayed) = (count_followed(@witnesses), count_stayed(@witnesses))
   if verdict(@witnesses) is not :undecided and verdict(@witnesses) != @alert.scope { return false }
   match @alert.scope {
     :head => followed <= stayed

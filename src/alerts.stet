@@ -70,6 +70,7 @@ fn Reading.movement(self, signal: Signal) -> Grams {
 }
 
 // Brings a line's ongoing alerts up to date with a bag. Returns those that it raised or ended.
+// `refreshed` changes an alert only if a void has reached it since the previous bag.
 pub fn observe(edit ongoing: List<Ongoing>, reading: Reading) -> List<Alert> {
   claim ongoing.all(it => it.is_fair())
 

@@ -10,7 +10,7 @@ import ./history { lines_remember_their_bags }
 import ./ledger { lots_add_up, only_changes_open_lots }
 import ./lots
 import ./patterns { longest_span }
-import ./state { Lot, database, Bag, Line, PastVoid, Signoff, State, Void }
+import ./state { database, Bag, Lot, PastVoid, Signoff, State, Void }
 import ./units { Code, Head }
 import ./voided_since
 
@@ -86,6 +86,7 @@ fn void_bag(edit state: State, lot_code: Code, number: Int, signoff: Signoff) ->
   was = bag_of_lot(state, lot_code, lot.line, line.bags, number)
   if was.void is not none { return none }
 
+  // Only a line from before there were trails needs the saved bags for this.
   filled_since = line.watch.count_filled_since(number, was.head)
     else filled_after(state, lot.line, number, was.head, most: longest_span).size
   line.watch.void(number, was.head, filled_since)

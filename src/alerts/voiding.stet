@@ -12,8 +12,7 @@ pub type Earliest = bag(Int) | any_earlier_bag
 pub data VoidedBag { bag: Int, head: Head, next_bag: Int? }
 
 // Brings a line's ongoing alerts up to date with the void of these bags, whose weights `line` no
-// longer has. Returns the alerts that it ended. The rest keep their scope until the line's next
-// bag.
+// longer has. Returns the alerts that it ended. The rest keep their scope until the next bag.
 pub fn observe_void(edit ongoing: List<Ongoing>, bags: [VoidedBag], line: LineView) -> List<Alert> {
   // No alert is changed or lost. It ends just when its head no longer has the bags to show it.
   spec was = (old ongoing).map(it => it.alert)

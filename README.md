@@ -1,18 +1,40 @@
 # Apricot Bag Weight Charts
-An HTTP service that keeps control charts of packed bag weights, tells operators whether one filler
-head or the whole line has moved, and totals the fruit given away through overfilling.
+A packer of dried apricots loses money on heavy bags, and customers on light ones. This HTTP service
+takes each bag's weight from the scales, and tells operators when the weights have moved, and
+whether to look at one filler head or the whole line. It also decides whether each lot passes, and
+totals the fruit that's given away through overfilling.
+
+- A **line** is a packing machine, and its **heads** are the chutes that fill the bags. A line
+  numbers its heads from 1, and its bags too.
+- A **product** is what's being packed. It has a label weight and two **acceptance limits**: the
+  least average weight, and the most bags that may be light.
+- A **lot** is a batch of one product from one line. An operator opens it, scales add bags to it,
+  and when it's closed it passes only if it meets both acceptance limits.
+- A bag's **excess** is what it weighs above the label, and the **giveaway** adds that up over lots.
+- A **baseline** is a period in which the line ran well, which the quality manager chooses. It gives
+  each head a center and two **control limits** for that product, and later bags are judged by
+  those. They stay fixed until the manager chooses again.
+- A **signal** is an unusual pattern in one head's weights. It raises an **alert**, which lasts for
+  as long as that head's bags show it.
+- A **void** is the manager's word that a bag's reading was wrong, and a **restore** takes a void
+  back. Both stay on record.
 
 ## Running it
-Build it with `stet build`. Each role has a setting of comma-separated `name:token` pairs, so choose
-your own long random tokens. HOST and PORT default to 127.0.0.1:8080, and DATA, the folder that it
-saves in, to data/.
+There are three roles: the quality manager, operators and scales. Each has a setting of
+comma-separated `name:token` pairs, and in a real plant you should choose long random tokens. These
+commands build the service and start it:
 
+    stet build
     export MANAGER_TOKENS=mara:manager-token-to-change
     export OPERATOR_TOKENS=omar:operator-token-to-change
     export SCALE_TOKENS=scale-1:scale-token-to-change
     tmp/main
 
-Then, in another shell:
+It listens on 127.0.0.1:8080 and saves in the folder data/, unless you set HOST, PORT or DATA.
+
+Run this example in another Bash shell, against a service that has no data yet. It sets up a line,
+chooses a baseline, finds a head that drifts and closes the lot. The comments show parts of the
+replies.
 
     as() { role=$1 path=$2; shift 2; curl -s "127.0.0.1:8080$path" -H "Authorization: Bearer $role-token-to-change" "$@"; echo; }
     bag() { as scale /bags --json "{\"lot\": \"L1\", \"head\": $1, \"grams\": $2}"; }
@@ -49,12 +71,18 @@ The manager can find a wrong reading and take it back:
     as manager /lines/north/baselines  # "voided_since":1, so choose again
     as manager /lines/north/baselines --json '{"product": "whole-500", "from": "2020-01-01T00:00:00Z"}'
 
-When you connect the scales:
+### Connecting the scales
 - **A line's bags must arrive in the order that they were filled,** across all of its heads. The
   service goes by that order, and can't check it.
 - **Give each scale a name of its own.** A name is one caller, however many tokens it has. Scales
   that shared one would share their idempotency keys, so one's bag could be refused, or be taken for
   a retry of the other's and not counted.
+- **Send an `Idempotency-Key` header,** so that a retry within a day doesn't count a bag twice.
+
+### Upgrading
+Take a backup before you start a new version, since the earlier one can't open the data afterwards.
+The first start upgrades the data, which takes up to a few seconds for a million bags, and longer if
+many are voided. An ongoing alert keeps the scope that it had until the heads fill more bags.
 
 ## Routes
 The manager may also use the operators' routes. Only scales may post bags.
@@ -73,7 +101,7 @@ The manager may also use the operators' routes. Only scales may post bags.
 | Operator | `GET /lots/:lot/bags?order=` | Its bags as chart points, voided ones too: `lightest` first, with ties by number, or `heaviest` for the reverse |
 | Operator | `GET /lots/:lot/voids` | Its voided and restored bags as chart points, lowest number first |
 | Operator | `GET /giveaway?from=&before=` | Excess grams by product, for the lots opened between those optional times. It refuses a `to` |
-| Operator | `GET /lines/:line` | `no_baseline`, `steady`, `unwatched`, `undecided`, `head_moved` or `line_moved`, and the ongoing alerts |
+| Operator | `GET /lines/:line` | Its diagnosis, the heads that moved by themselves, and the ongoing alerts |
 | Operator | `GET /lines/:line/chart?head=` | The line's bags, or one head's, with their limits and signals, newest first |
 | Operator | `GET /lines/:line/alerts` | Past and ongoing alerts, newest first |
 | Operator | `GET /lines`, `/products`, `/lots`, `/lines/:line/baselines` | Lists them |
@@ -81,12 +109,27 @@ The manager may also use the operators' routes. Only scales may post bags.
 
 Weights are grams with up to two decimal places, and times are RFC 3339. A list takes `limit`, and
 `cursor`, which is the last page's `next`. A page of points with many past voids may be shorter than
-its `limit`. A scale should send an `Idempotency-Key` header, so that a retry within a day doesn't
-count a bag twice.
+its `limit`.
+
+**A name in a query that the route doesn't know is ignored.** So `/giveaway?line=north` gives the
+whole plant's total, and not that line's.
+
+## Reading a diagnosis
+`GET /lines/:line` gives the first of these six that applies.
+
+| Diagnosis | What it means |
+|-|-|
+| `no_baseline` | The line has filled no bags, or has no baseline for the product of its latest bag. |
+| `line_moved` | The whole line has moved: a head that's filling has an alert, and most of the others moved with it. Any head in `moved_heads` has also moved by itself. |
+| `head_moved` | The heads in `moved_heads` have moved, and the rest of the line hasn't moved with them. |
+| `undecided` | A head has an alert, but the other heads' bags don't yet show whether they moved too. |
+| `unwatched` | Nothing is known to have moved, but a fault could go unseen. Either the product keeps changing, or a head is filling without control limits. |
+| `steady` | Every head that's filling has control limits, and none of them has an alert. |
 
 ## How it judges
 Each head has its own limits for each product: the mean of its baseline bags, plus and minus 2.66
-times the average difference between one bag and the next. Three patterns raise an alert:
+times the average difference between one bag and the next. Three patterns, which are the usual
+Nelson rules, raise an alert:
 - An **outlier** is a bag beyond a limit.
 - A **run** is nine of a head's bags in a row on one side of its center.
 - A **drift** is six in a row, each heavier than the last, or each lighter.
@@ -106,8 +149,7 @@ just after them. So a head of the same speed that only goes up and down by turns
 A head is named in `moved_heads` while it has an alert with the scope `head`. Its own alerts then
 don't make the diagnosis `line_moved`, whatever their scope, but other heads' alerts still do.
 
-A line is `unwatched`, in place of `steady`, when the service can't tell. Every other diagnosis
-comes first. It can't tell if:
+A line is `unwatched`, in place of `steady`, in two cases:
 - Two or more of the line's latest bags were product changes, counting back nine bags for each of
   its heads. That happens when it packs two products at once.
 - A head without limits has filled a bag since the product or baseline last changed, and hasn't
@@ -123,7 +165,8 @@ comes first. It can't tell if:
   slower one, which has only two or three bags to go by.
 - **A slow drift of the whole line may name a head first.** The head that chance takes furthest
   shows a pattern before the others have moved half as far. With a sigma of 2 g and a gain of 1 g a
-  round, that happened in about one trial in six. Later looks mostly read `line_moved`.
+  round, that happened in 19 of 120 trials on two heads, in 46 of 120 on three, and in 27 of 120 on
+  eight. Later looks mostly read `line_moved`.
 - **A very slow or restarted head.** If it's over ten times slower than the rest, or back from a
   long stop, its run or drift may be undecided. If it's still off when the line has been put right,
   it can give `line_moved` for about four more of its bags. A move of the line that's over before
@@ -159,14 +202,24 @@ be voided again. Restoring one that isn't voided changes nothing.
 - **A closed lot's** figures, verdict and giveaway don't change, so restore a bag before its lot is
   closed. A lot that passed without it stays `passed`, and counts it in `corrected_since_close`.
 - **A baseline** that's chosen afterwards includes it. A saved one keeps its limits.
-- **No alert changes.** Later runs, drifts and scopes still treat the bag as voided.
-
-The first start on an earlier version's data upgrades it, which takes a second or two for 250,000
-bags, and longer if many are voided. Take a backup first, since the earlier version can't open the
-data afterwards. An ongoing alert keeps the scope that it had until the heads fill more bags.
+- **No alert changes.** Later runs, drifts and scopes still treat the bag as voided, so voiding it
+  again changes no alert either.
 
 ## What's proved, and what isn't
-**Proved**
+In short:
+- **It's proved** that a lot's figures and verdict follow from its saved bags, that control limits
+  come only from the chosen baseline, and that a bag's signals are exactly the three patterns, never
+  counted across a product change. It's also proved that no route changes a closed lot's figures
+  or a saved baseline's limits.
+- **It's checked on every change** that only scales add bags, that only the manager sets limits,
+  voids or restores, and that every void stays on record. A change that fails a check isn't saved.
+- **It's only tested** that a fault raises an alert, and that the right head, or the line, gets the
+  blame. So are the giveaway's totals, and that a crash loses no acknowledged bag.
+
+`stet prove --thorough` checks the proofs, and `stet test --thorough --scripts` runs the tests. The
+rest of this page has the details.
+
+### Proved
 - A lot's report adds up its saved bags, in all and for each head: the count, light bags, excess,
   shortfall and average, which is rounded down. No bag counts twice, however often it's voided and
   restored.
@@ -203,7 +256,7 @@ data afterwards. An ongoing alert keeps the scope that it had until the heads fi
 - A line is never `steady` while its saved bags show either of the two cases for `unwatched`, and
   it's `unwatched` only then. That never hides a named head, or an alert of a head that's filling.
 
-**Where the proofs stop**
+### Where the proofs stop
 - **It isn't proved that a fault raises an alert, or that the right cause is blamed.** The rules on
   scopes and diagnoses start from a line's alerts, and from which heads count as having moved,
   stayed put or stopped. Working those out is only tested.
@@ -213,7 +266,7 @@ data afterwards. An ongoing alert keeps the scope that it had until the heads fi
 - The rules on a lot's sums and a bag's signals take it that any data from an earlier version was
   right. It isn't checked again.
 
-**Checked on every change**
+### Checked on every change
 - Every figure of a lot and of its heads moves by just the bags that were saved for it, or voided
   or restored while it was open.
 - A bag is saved under its lot's line and product, and the baseline in force.
@@ -224,7 +277,7 @@ data afterwards. An ongoing alert keeps the scope that it had until the heads fi
   closed.
 - A restore keeps its void as a past void, and none of those is ever changed or removed.
 
-**Only tested**
+### Only tested
 - That a baseline has all of its period's unvoided bags, once each and in order. That includes bags
   exactly on its ends, bags that are saved or restored while it's being chosen, and a clock that was
   set back.
@@ -236,7 +289,7 @@ data afterwards. An ongoing alert keeps the scope that it had until the heads fi
 - That a voided weight has no say in a later scope, even once it's restored. Thousands of pairs of
   generated lines that differ in just that weight are compared after every later bag.
 - A baseline's `voided_since`, even for one from before there were restores, and that the last
-  two versions' data opens.
+  three versions' data opens.
 - A lot's `corrected_since_close`.
 - The order of a lot's bags and voids, and that a request voids or restores all of its bags or none.
 - The giveaway's totals and its refusal of `to`, and who may use each route.

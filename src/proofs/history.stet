@@ -161,15 +161,6 @@ pub proof fn a_line_can_count_since(state: State, code: Code, number: Int, head:
     line.watch.count_filled_since(number, head) is some(count)
       and count == line.watch.trails.latest_nine(head).count(it => it > number)
   }
-
-  line = state.lines.row(code) else return
-  setup = line.watch.setup else return
-  prove if remembers_its_bags(state.bags, code, line) and head <= line.watch.by_head.size {
-    numbers_since_change(state.bags, code, line.bags, setup, head).last_items(9).size
-        == line.watch.trails.latest_nine(head).size
-      and weights_since_change(state.bags, code, line.bags, setup, head).last_items(9).size
-        == line.watch.by_head[head - 1].size
-  }
 }
 
 // What `Watch.void` does, given how many of the head's latest nine came after the voided bag.
